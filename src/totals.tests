@@ -1,0 +1,51 @@
+fn expect_every_total(numbers: [Int]) {
+  bytes = encode(numbers)
+  totals = Totals.open(bytes, numbers.size)
+  var sum = 0
+  expect totals.sum_of_first(0) == 0
+  for index, number in numbers {
+    sum += number
+    expect totals.sum_of_first(index + 1) == sum
+  }
+}
+
+test "the format, worked by hand" {
+  // The totals are 5, 6 and 15, and the width is 2. Their low bits are 1, 2 and 3, and their high
+  // bits rise by 1, 0 and 2.
+  var expected = List<u8>()
+  for word in [0, 0, 15, 12] { expected.put_le_i64(word) }
+  expect encode([5, 1, 9]) == expected + [0b10_11_10_01, 0b100_1]
+}
+
+test "every running total reads back" (numbers: List<u32>, shift: u8) {
+  expect_every_total(numbers.map(number => Int(number) << (shift % 20)))
+}
+
+test "every width, at the edges of a block" {
+  count = each(0, 1, 127, 128, 129, 256, 300)
+  for width in 0..=54 {
+    expect_every_total(List.filled_by(count, i => ((1 << width) - 1) / (1 + i % 3)))
+  }
+}
+
+test "one huge number among zeros" {
+  count = each(1, 2, 128, 129)
+  for at in [0, count / 2, count - 1] {
+    expect_every_total(List.filled_by(count, i => if i == at { Int.max_value() } else { 0 }))
+  }
+}
+
+test "select matches a plain version" (word: u64) {
+  var rank = 0
+  for position in 0..64 {
+    if (word >> position) & 1 == 0 { continue }
+    expect select(word, rank) == position
+    rank += 1
+  }
+}
+
+test "a missing directory or missing bits are refused" {
+  bytes = encode([5, 1, 9])
+  expect Totals.open(bytes[..31], 3) fails :bad_totals
+  expect Totals.open(bytes[..33], 3).sum_of_first(1) fails :bad_totals
+}
