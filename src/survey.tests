@@ -1,0 +1,54 @@
+import random
+import ./samples { File, SampleFile }
+
+fn expect_every_size(files: [File]) {
+  bytes = samples.pack(samples.listing_of(files))
+  survey = Survey.open(bytes)
+  for path in [""] + samples.all_paths(files) {
+    item = survey.find(path) else panic("{path} is missing")
+    expect item.size == samples.size_at(files, path)
+    expect item.file_count() == files.count(file => samples.is_at_or_in(file.path, path))
+    expect item.is_folder == not files.any(file => file.path == path)
+    if path != "" {
+      expect path.bytes.ends_with(concat(["/", survey.name(item)]))
+    }
+
+    expect survey.find("{path}/missing") is none
+  }
+}
+
+test "a folder's size is the sum of the files beneath it" (disk: List<SampleFile>) {
+  expect_every_size(samples.files_of(disk))
+}
+
+test "sizes are right across blocks" { expect_every_size(samples.many_files(400)) }
+
+test "a name from elsewhere in the survey isn't found" {
+  bytes = samples.pack("1 a/b\n2 c")
+  expect Survey.open(bytes).find(each("b", "a/c", "c/a", "a/b/b", "a/..")) is none
+}
+
+test "the listing's order never affects the file" (disk: List<SampleFile>, seed: u32) {
+  var files = samples.files_of(disk), rng = random.new(seed)
+  expected = samples.pack(samples.listing_of(files))
+  files = files + files.first_items(2)  // Nor do repeated lines.
+  rng.shuffle(edit files)
+  expect samples.pack(samples.listing_of(files)) == expected
+}
+
+test "any flipped bit, or any cut, is refused" {
+  bytes = samples.pack("1 a/b\n2 c")
+  for at in 0..bytes.size {
+    expect Survey.open(bytes[..at]) fails Damage(_)
+    for bit in 0..8 {
+      var damaged = copy bytes
+      damaged[at] ^= u8(1 << bit)
+      expect Survey.open(damaged) fails Damage(_)
+    }
+  }
+}
+
+test "other files and other versions are told apart" {
+  expect Survey.open("1 a/b\n") fails :not_a_survey
+  expect Survey.open(concat(["SURVEY", [2, 0, 0, 0, 0]])) fails :other_version
+}
