@@ -1,0 +1,28 @@
+// How paths and sizes are shown to a person.
+
+// A name can hold any bytes, and comes from someone else's machine. This shows whatever isn't safe
+// for a terminal as \xNN, and doubles a backslash, so different paths never look the same.
+pub fn path(bytes: [u8]) -> Text {
+  var text = "", at = 0
+  while at < bytes.size {
+    if bytes.decode_char(at) is some((char, size)) and not char.is_unsafe_to_print() {
+      if char == '\\' { text.push('\\') }
+      text.push_char(char)
+      at += size
+    } else {
+      text.add("\\x{Int(bytes[at]).hex(2)}")
+      at += 1
+    }
+  }
+
+  text
+}
+
+expect path("/é b") == "/é b"
+expect path(concat(["a\n", [0x1b, 0xff], "\u{202e}\\x"])) == `a\x0a\x1b\xff\xe2\x80\xae\\x`
+
+pub fn count(number: Int, noun: Str) -> Text {
+  "{number.with_commas()} {noun}{if number == 1 { "" } else { "s" }}"
+}
+
+expect count(1, "file") == "1 file" and count(1200, "file") == "1,200 files"
