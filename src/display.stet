@@ -1,4 +1,5 @@
 // How paths and sizes are shown to a person.
+import printf
 
 // A name can hold any bytes, and comes from someone else's machine. This shows whatever isn't safe
 // for a terminal as \xNN, and doubles a backslash, so different paths never look the same.
@@ -26,3 +27,29 @@ pub fn count(number: Int, noun: Str) -> Text {
 }
 
 expect count(1, "file") == "1 file" and count(1200, "file") == "1,200 files"
+
+// A folder's path ends with a slash.
+pub fn item_path(bytes: [u8], is_folder: Bool) -> Text {
+  if is_folder { path(bytes) + "/" } else { path(bytes) }
+}
+
+pub fn rounded(bytes: Int) -> Text { printf.format_size(bytes, :binary) }
+
+// One line of a report. The exact number is there so that the lines add up.
+pub data Row { exact: Text, rounded: Text, label: Text }
+
+pub fn size_row(bytes: Int, label: Str) -> Row {
+  Row { exact: bytes.with_commas(), rounded: rounded(bytes), label }
+}
+
+pub fn aligned(rows: [Row]) -> Text {
+  exact_width = rows.map(row => row.exact.size).max() else 0
+  rounded_width = rows.map(row => row.rounded.size).max() else 0
+  var text = ""
+  for row in rows {
+    text.add("{row.exact.pad_start(exact_width)}  {row.rounded.pad_start(rounded_width)}  ")
+    text.add("{row.label}\n")
+  }
+
+  text
+}

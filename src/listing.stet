@@ -67,3 +67,10 @@ fn parse_line(text: [u8]) -> Line {
 
 // Whether a part of a path is a step down. So /a/b, ./a/b and a//b are all the same path.
 pub fn is_name(part: [u8]) -> Bool { not part.is_empty() and part != ".".bytes }
+
+// Spells a path with one slash before each name. The root's path is empty.
+pub fn plain_path(path: [u8]) -> List<u8> {
+  path.split('/').filter(is_name).flat_map(name => concat(["/", name]))
+}
+
+expect plain_path("./a//b/") == "/a/b".bytes and plain_path("/") == []

@@ -1,17 +1,23 @@
 // The command line, and all that touches files or the standard streams.
 import cli
 import io
-import printf
 import system
+import ./damage { Damage }
 import ./display
+import ./largest { Limit }
 import ./listing
-import ./survey
+import ./reports
+import ./survey { Survey }
 import ./tree
 
 // Records what fills a disk in a few bytes per file, and explains growth between two records.
 type Command =
   // make a survey from lines of SIZE and PATH, or from - for stdin
   | pack(listing: cli.FileOrDash, Pack)
+  // show a folder's size, and its largest children
+  | ls(survey: cli.File, path: Text?, Ls)
+  // show the largest files at any depth
+  | top(survey: cli.File, path: Text?, Top)
 
 data Pack {
   out: cli.File,  // the survey to write
@@ -19,7 +25,18 @@ data Pack {
   force: Bool,    // replace the survey if it exists
 }
 
+data Ls {
+  limit: Limit = 20,  // how many children to show
+}
+
+data Top {
+  limit: Limit = 10,  // how many to show
+  folders: Bool,      // rank folders in place of files
+}
+
 Command is cli.Cli
+Ls is cli.Cli { limit as "-n --limit" }
+Top is cli.Cli { limit as "-n --limit" }
 
 Pack is cli.Cli {
   out as "-o --out SURVEY", null as "-0 --null", force as "-f --force"
@@ -60,10 +77,26 @@ fn pack(source: cli.FileOrDash, options: Pack) {
 
   files = gathered.sizes.size
   io.print_error(
-    "Recorded {display.count(files, "file")} ({printf.format_size(gathered.sizes.sum(), :binary)})"
+    "Recorded {display.count(files, "file")} ({display.rounded(gathered.sizes.sum())})"
       + " in {display.count(bytes.size, "byte")}, {(F64(bytes.size) / F64(files)).to_fixed(1)} per file."
   )
 }
+
+// Damage may come to light at any step of `read`, so this is where it gets the file's name.
+fn with_survey<T: Owned, E>(file: cli.File, read: fn(Survey) -> T fails E | Damage) -> T {
+  bytes = io.read(file.path())
+  read(Survey.open(bytes)) catch Damage(damage) {
+    fail Refused { message: "{file_name(file)}: {damage.message}" }
+  }
+}
+
+fn show_largest(file: cli.File, path: Text?, among: largest.Among, limit: Limit) {
+  report = with_survey(file, disk => reports.largest_items(disk, path_bytes(path), among, limit))
+  io.with_stdout(add => add(report))
+}
+
+// With no path, a command is about the root.
+fn path_bytes(path: Text?) -> List<u8> { listing.plain_path(system.raw_name_bytes(path else "")) }
 
 fn already_exists(out: cli.File) -> Refused {
   Refused { message: "{file_name(out)} exists already. To replace it, use --force" }
@@ -84,6 +117,9 @@ fn explain(refusal: tree.Refusal) -> Text {
 fn run(command: Command) {
   match command {
     :pack(source, options) => pack(source, options)
+    :ls(file, path, options) => show_largest(file, path, :children, options.limit)
+    :top(file, path, options) =>
+      show_largest(file, path, if options.folders { :folders } else { :files }, options.limit)
   }
 }
 
@@ -99,6 +135,7 @@ fn main() -> u8 {
       Refused(refused) => refuse(refused.message)
       listing.BadLine(line) => refuse("line {line.number}: {line.mistake.message}")
       tree.Refusal(refusal) => refuse(explain(refusal))
+      reports.NotFound(missing) => refuse("{display.path(missing.path)} isn't in the survey")
       io.Error(failure) => io.report(2, "survey: {failure}")
     }
   }

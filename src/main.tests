@@ -84,3 +84,54 @@ test "two commands at once act as if one ran after the other" (
 ) with scenarios {
   with_tool(() => check_concurrent(first.arguments, second.arguments))
 }
+
+fn printed(lines: [Str]) -> CommandResult { CommandResult { stdout: lines.join("\n") + "\n" } }
+
+fn with_january(scene: fn()) {
+  with_tool(() => {
+    scenarios.write_file("jan", samples.pack(january))
+    scene()
+  })
+}
+
+test "ls shows children that add up to their folder" with scenarios {
+  with_january(() => {
+    expect run_command("ls jan") == printed([
+      " 94,500   92.3 KiB  /home/  (3 files)",
+      "  9,000    8.8 KiB  /var/  (2 files)",
+      "  4,000    3.9 KiB  /swap",
+      "107,500  105.0 KiB  total of /  (6 files)",
+    ])
+    expect run_command("ls jan ./home/ -n 1") == printed([
+      "94,000  91.8 KiB  /home/ann/  (2 files)",
+      "   500     500 B  everything else  (1 file)",
+      "94,500  92.3 KiB  total of /home/  (3 files)",
+    ])
+    expect run_command("ls jan /var/db") == printed(["7,000  6.8 KiB  /var/db"])
+  })
+}
+
+test "top shows the largest files or folders" with scenarios {
+  with_january(() => {
+    expect run_command("top jan -n 3") == printed([
+      " 90,000   87.9 KiB  /home/ann/video.mp4",
+      "  7,000    6.8 KiB  /var/db",
+      "  4,000    3.9 KiB  /home/ann/notes.txt",
+      "  6,500    6.3 KiB  everything else  (3 files)",
+      "107,500  105.0 KiB  total of /  (6 files)",
+    ])
+    expect run_command("top jan --folders -n 2")
+      == printed(["94,500  92.3 KiB  /home/  (3 files)", "94,000  91.8 KiB  /home/ann/  (2 files)"])
+  })
+}
+
+test "a wrong path, limit or file is explained" with scenarios {
+  with_january(() => {
+    expect run_command("ls jan home/eve") == refused("/home/eve isn't in the survey")
+    expect run_command("top jan -n 0").exit_code == 2
+    expect run_command("ls jan.txt") == refused("jan.txt: this isn't a survey")
+    scenarios.write_file("cut", samples.pack(january)[..100])
+    expect run_command("top cut")
+      == refused("cut: this survey is damaged or incomplete: its checksum is wrong")
+  })
+}
