@@ -4,6 +4,7 @@ import io
 import system
 import ./damage { Damage }
 import ./display
+import ./dump
 import ./largest { Limit }
 import ./listing
 import ./reports
@@ -18,6 +19,8 @@ type Command =
   | ls(survey: cli.File, path: Text?, Ls)
   // show the largest files at any depth
   | top(survey: cli.File, path: Text?, Top)
+  // print the listing that a survey holds
+  | dump(survey: cli.File, Dump)
 
 data Pack {
   out: cli.File,  // the survey to write
@@ -34,7 +37,12 @@ data Top {
   folders: Bool,      // rank folders in place of files
 }
 
+data Dump {
+  null: Bool,  // end lines with NUL
+}
+
 Command is cli.Cli
+Dump is cli.Cli { null as "-0 --null" }
 Ls is cli.Cli { limit as "-n --limit" }
 Top is cli.Cli { limit as "-n --limit" }
 
@@ -64,7 +72,7 @@ fn pack(source: cli.FileOrDash, options: Pack) {
     fail Refused { message: "the survey would replace its own listing" }
   }
 
-  gathered = read_listing(source, if options.null { :nul } else { :newline })
+  gathered = read_listing(source, line_ending(options.null))
   if gathered.sizes.is_empty() { fail Refused { message: "the listing has no files" } }
   bytes = survey.encode(gathered)
   if options.force {
@@ -95,6 +103,14 @@ fn show_largest(file: cli.File, path: Text?, among: largest.Among, limit: Limit)
   io.with_stdout(add => add(report))
 }
 
+fn show_listing(file: cli.File, ending: listing.Ending) {
+  with_survey(file, disk => io.with_stdout(add => dump.write(disk, ending, add)))
+}
+
+fn line_ending(is_nul: Bool) -> listing.Ending {
+  if is_nul { :nul } else { :newline }
+}
+
 // With no path, a command is about the root.
 fn path_bytes(path: Text?) -> List<u8> { listing.plain_path(system.raw_name_bytes(path else "")) }
 
@@ -120,6 +136,7 @@ fn run(command: Command) {
     :ls(file, path, options) => show_largest(file, path, :children, options.limit)
     :top(file, path, options) =>
       show_largest(file, path, if options.folders { :folders } else { :files }, options.limit)
+    :dump(file, options) => show_listing(file, line_ending(options.null))
   }
 }
 
@@ -136,6 +153,7 @@ fn main() -> u8 {
       listing.BadLine(line) => refuse("line {line.number}: {line.mistake.message}")
       tree.Refusal(refusal) => refuse(explain(refusal))
       reports.NotFound(missing) => refuse("{display.path(missing.path)} isn't in the survey")
+      dump.HasLineBreak(bad) => refuse("the name {display.path(bad.name)} has a line break. Use -0")
       io.Error(failure) => io.report(2, "survey: {failure}")
     }
   }

@@ -135,3 +135,13 @@ test "a wrong path, limit or file is explained" with scenarios {
       == refused("cut: this survey is damaged or incomplete: its checksum is wrong")
   })
 }
+
+test "dump prints the listing, with NULs if it has to" with scenarios {
+  with_tool(() => {
+    expect run_command("pack - -0 -o a", input: "2 b\01 a/x\ny").exit_code == 0
+    expect run_command("dump a") == refused(`the name x\x0ay has a line break. Use -0`)
+    expect run_command("dump a -0") == CommandResult { stdout: "1\t/a/x\ny\02\t/b\0" }
+    expect run_command("pack one.txt -o b").exit_code == 0
+    expect run_command("dump b") == printed(["1\t/a"])
+  })
+}

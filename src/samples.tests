@@ -51,8 +51,8 @@ pub fn listing_of(files: [File]) -> Text {
   files.map(file => "{file.size}\t{file.path}\n").join("")
 }
 
-pub fn pack(text: [u8]) -> List<u8> {
-  var parser = listing.Parser.new(:newline), builder = tree.Builder.new()
+pub fn pack(text: [u8], ending: listing.Ending = :newline) -> List<u8> {
+  var parser = listing.Parser.new(ending), builder = tree.Builder.new()
   parser.add(text, line => builder.add(line))
   parser.finish(line => builder.add(line))
   survey.encode(builder.finish())
