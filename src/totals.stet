@@ -95,7 +95,7 @@ pub fn Totals.sum_of_first(self, count: Int) -> Int {
 }
 
 // Counts the 0 bits from `start` up to the 1 bit that has `rank` others before it.
-fn zeros_before_one(bits: [u8], start: Int, end: Int, rank: Int) -> Int {
+fn zeros_before_one(bits: [u8], start: Int, end: Int, rank: Int) -> Size {
   var position = start, left = rank
   while position < end {
     word = low_bits.peek_at(bits, position) & word_mask
