@@ -1,0 +1,33 @@
+import ./samples { File, SampleFile }
+
+fn expect_as_plain(old_files: [File], new_files: [File], folder: Str) {
+  old_bytes = samples.pack(samples.listing_of(old_files))
+  new_bytes = samples.pack(samples.listing_of(new_files))
+  (before, after) = (Survey.open(old_bytes), Survey.open(new_bytes))
+  var visited = List<(Text, Int?, Int?)>()
+  start = Pair { before: before.find(folder), after: after.find(folder) }
+  each_child(before, after, start, (name, pair) => {
+    visited.push(("{folder}/{name.utf8_lossy()}", pair.before?.size, pair.after?.size))
+  })
+
+  expected = samples.all_paths(old_files + new_files)
+    .filter(path => path.cut_last('/').0 == folder)
+    .map(path => (path, size_if_there(old_files, path), size_if_there(new_files, path)))
+  expect visited == expected
+}
+
+fn size_if_there(files: [File], path: Str) -> Int? {
+  if not files.any(file => samples.is_at_or_in(file.path, path)) { return none }
+  samples.size_at(files, path)
+}
+
+test "matches a plain version" (old_disk: List<SampleFile>, new_disk: List<SampleFile>) {
+  for folder in ["", "/a", "/b/a"] {
+    expect_as_plain(samples.files_of(old_disk), samples.files_of(new_disk), folder)
+  }
+}
+
+test "with dictionaries that number their names differently" {
+  files = samples.many_files(900)
+  expect_as_plain(files[..600], files[200..], "/d1/e3")
+}
