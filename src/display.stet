@@ -42,6 +42,11 @@ pub fn size_row(bytes: Int, label: Str) -> Row {
   Row { exact: bytes.with_commas(), rounded: rounded(bytes), label }
 }
 
+pub fn change_row(change: Int, label: Str) -> Row {
+  sign = if change > 0 { "+" } else if change < 0 { "-" } else { "" }
+  Row { exact: sign + change.abs().with_commas(), rounded: sign + rounded(change.abs()), label }
+}
+
 pub fn aligned(rows: [Row]) -> Text {
   exact_width = rows.map(row => row.exact.size).max() else 0
   rounded_width = rows.map(row => row.rounded.size).max() else 0

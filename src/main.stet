@@ -19,6 +19,8 @@ type Command =
   | ls(survey: cli.File, path: Text?, Ls)
   // show the largest files at any depth
   | top(survey: cli.File, path: Text?, Top)
+  // name the few items that explain the change between two surveys
+  | growth(before: cli.File, after: cli.File, path: Text?, Growth)
   // print the listing that a survey holds
   | dump(survey: cli.File, Dump)
 
@@ -37,11 +39,16 @@ data Top {
   folders: Bool,      // rank folders in place of files
 }
 
+data Growth {
+  limit: Limit = 10,  // the most items to name
+}
+
 data Dump {
   null: Bool,  // end lines with NUL
 }
 
 Command is cli.Cli
+Growth is cli.Cli { limit as "-n --limit" }
 Dump is cli.Cli { null as "-0 --null" }
 Ls is cli.Cli { limit as "-n --limit" }
 Top is cli.Cli { limit as "-n --limit" }
@@ -90,16 +97,26 @@ fn pack(source: cli.FileOrDash, options: Pack) {
   )
 }
 
-// Damage may come to light at any step of `read`, so this is where it gets the file's name.
 fn with_survey<T: Owned, E>(file: cli.File, read: fn(Survey) -> T fails E | Damage) -> T {
   bytes = io.read(file.path())
-  read(Survey.open(bytes)) catch Damage(damage) {
-    fail Refused { message: "{file_name(file)}: {damage.message}" }
-  }
+  read(Survey.open(bytes)) catch Damage(damage) { fail damaged(file_name(file), damage) }
 }
+
+fn damaged(name: Str, damage: Damage) -> Refused { Refused { message: "{name}: {damage.message}" } }
 
 fn show_largest(file: cli.File, path: Text?, among: largest.Among, limit: Limit) {
   report = with_survey(file, disk => reports.largest_items(disk, path_bytes(path), among, limit))
+  io.with_stdout(add => add(report))
+}
+
+fn show_growth(old_file: cli.File, new_file: cli.File, path: Text?, limit: Limit) {
+  (old_bytes, new_bytes) = (io.read(old_file.path()), io.read(new_file.path()))
+  before = Survey.open(old_bytes) catch damage { fail damaged(file_name(old_file), damage) }
+  after = Survey.open(new_bytes) catch damage { fail damaged(file_name(new_file), damage) }
+  report = reports.changes(before, after, path_bytes(path), limit) catch Damage(damage) {
+    fail damaged("{file_name(old_file)} or {file_name(new_file)}", damage)
+  }
+
   io.with_stdout(add => add(report))
 }
 
@@ -136,6 +153,7 @@ fn run(command: Command) {
     :ls(file, path, options) => show_largest(file, path, :children, options.limit)
     :top(file, path, options) =>
       show_largest(file, path, if options.folders { :folders } else { :files }, options.limit)
+    :growth(before, after, path, options) => show_growth(before, after, path, options.limit)
     :dump(file, options) => show_listing(file, line_ending(options.null))
   }
 }

@@ -145,3 +145,36 @@ test "dump prints the listing, with NULs if it has to" with scenarios {
     expect run_command("dump b") == printed(["1\t/a"])
   })
 }
+
+const february = """
+  4100\t/home/ann/notes.txt
+  90000\t/home/ann/video.mp4
+  12000\t/home/eve/a/b
+  500\t/home/bob/todo
+  52000\t/var/log/app.log
+  16000\t/var/db/data
+  """
+
+test "growth names what changed, and its lines add up" with scenarios {
+  with_january(() => {
+    scenarios.write_file("feb", samples.pack(february))
+    expect run_command("growth jan feb") == printed([
+      "+50,000  +48.8 KiB  /var/log/app.log  (was 2.0 KiB)",
+      "+12,000  +11.7 KiB  /home/eve/  (new)",
+      " +9,000   +8.8 KiB  /var/db/  (was a file of 6.8 KiB)",
+      " -4,000   -3.9 KiB  /swap  (gone)",
+      "   +100     +100 B  everything else",
+      "+67,100  +65.5 KiB  total of /  (was 105.0 KiB)",
+    ])
+    expect run_command("growth feb jan home/eve") == printed([
+      "-12,000  -11.7 KiB  /home/eve/a/  (gone)",
+      "      0        0 B  everything else",
+      "-12,000  -11.7 KiB  total of /home/eve/  (gone)",
+    ])
+    expect run_command("growth jan jan -n 1")
+      == printed(["0  0 B  everything else", "0  0 B  total of /  (was 105.0 KiB)"])
+    expect run_command("growth jan feb opt") == refused("/opt isn't in the survey")
+    expect run_command("growth jan jan.txt") == refused("jan.txt: this isn't a survey")
+    expect run_command("growth one.txt jan") == refused("one.txt: this isn't a survey")
+  })
+}

@@ -1,11 +1,12 @@
-// The text that each command prints.
+// The text that each command prints. Paths are in the form that `listing.plain_path` gives.
 import ./display
+import ./growth
 import ./largest { Among, Limit }
+import ./pairs { Pair }
 import ./survey { Item, Survey }
 
 pub data NotFound { path: List<u8> }
 
-// The path is in the form that `listing.plain_path` gives.
 pub fn largest_items(disk: Survey, path: [u8], among: Among, limit: Limit) -> Text {
   start = disk.find(path) else fail NotFound { path }
   if not start.is_folder { return display.aligned([item_row(start, path)]) }
@@ -36,3 +37,33 @@ fn item_row(item: Item, path: [u8]) -> display.Row {
 }
 
 fn with_file_count(label: Str, files: Int) -> Text { "{label}  ({display.count(files, "file")})" }
+
+pub fn changes(before: Survey, after: Survey, path: [u8], limit: Limit) -> Text {
+  start = Pair { before: before.find(path), after: after.find(path) }
+  if start.before is none and start.after is none { fail NotFound { path } }
+  report = growth.explain(before, after, start, limit)
+  var rows = report.entries.map(entry => {
+    display.change_row(entry.change, pair_label(entry.pair, concat([path, entry.path])))
+  })
+
+  rows.push(display.change_row(report.remainder, "everything else"))
+  rows.push(display.change_row(report.total, "total of {pair_label(start, path)}"))
+  display.aligned(rows)
+}
+
+fn pair_label(pair: Pair, path: [u8]) -> Text {
+  (is_folder, note) = match (pair.before, pair.after) {
+    (none, some(added)) => (added.is_folder, "new")
+    (some(removed), none) => (removed.is_folder, "gone")
+    (some(before), some(after)) => (after.is_folder, "was {former_state(before, after)}")
+    (none, none) => panic("a report only names what's in one of the surveys")
+  }
+
+  "{display.item_path(path, is_folder)}  ({note})"
+}
+
+fn former_state(before: Item, after: Item) -> Text {
+  size = display.rounded(before.size)
+  if before.is_folder == after.is_folder { return size }
+  "a {if before.is_folder { "folder" } else { "file" }} of {size}"
+}
