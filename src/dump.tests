@@ -23,5 +23,7 @@ test "a name may hold any bytes but a slash and NUL" (bytes: List<u8>) {
 }
 
 test "a name that would be misread as a line is refused" {
-  expect dumped(samples.pack(each("1 a\nb", "1 a\r", "1 a\n/b"), :nul)) fails HasLineBreak { .. }
+  expect dumped(samples.pack(each("1 a\nb\0", "1 a\r\0", "1 a\n/b\0"), :nul)) fails HasLineBreak {
+    ..,
+  }
 }

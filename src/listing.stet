@@ -10,6 +10,7 @@ pub table Mistake | message: Str {
   has_nul         | "there's a NUL byte. If those end the lines, use -0"
   no_file_name    | "the path doesn't end in a file's name"
   has_dot_dot     | "the path has .. in it. List the folder by its full path, or from inside it"
+  cut_short       | "there's no NUL at its end, so the listing was cut short"
 }
 
 pub data BadLine { number: Int, mistake: Mistake }
@@ -39,8 +40,14 @@ pub fn Parser.add<E>(edit self, piece: [u8], handle: fn(Line) fails E) {
   @unfinished.extend(rest)
 }
 
-// The last line needs no ending.
-pub fn Parser.finish<E>(edit self, handle: fn(Line) fails E) { @add([@ending.byte], handle) }
+// People often leave out a last newline, but a program that ends lines with NUL always writes it.
+pub fn Parser.finish<E>(edit self, handle: fn(Line) fails E) {
+  if @ending == :nul and not @unfinished.is_empty() {
+    fail BadLine { number: @line_number + 1, mistake: :cut_short }
+  }
+
+  @add([@ending.byte], handle)
+}
 
 inline fn handle_line<E>(bytes: [u8], number: Int, ending: Ending, handle: fn(Line) fails E) {
   text = if ending == :newline { bytes.strip_suffix("\r") else bytes } else { bytes }

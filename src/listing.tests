@@ -40,3 +40,7 @@ test "a path that isn't plainly a file's is refused" {
 
   expect parse_in_pieces("1 a\02 b\0") fails BadLine { mistake: :has_nul, .. }
 }
+
+test "with NUL endings, a listing that stops inside a line is refused" {
+  expect parse_in_pieces("1 a\02 b", :nul) fails BadLine { number: 2, mistake: :cut_short }
+}

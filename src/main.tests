@@ -29,7 +29,7 @@ test "pack reads a file or standard input" with scenarios {
 
     expect run_command("pack jan.txt -o a") == summary
     expect run_command("pack - -o b", input: january) == summary
-    expect run_command("pack - -0 -o c", input: january.replace("\n", "\0")) == summary
+    expect run_command("pack - -0 -o c", input: january.replace("\n", "\0") + "\0") == summary
     for name in ["a", "b", "c"] { expect read_file_bytes(name) == samples.pack(january) }
   })
 }
@@ -138,7 +138,7 @@ test "a wrong path, limit or file is explained" with scenarios {
 
 test "dump prints the listing, with NULs if it has to" with scenarios {
   with_tool(() => {
-    expect run_command("pack - -0 -o a", input: "2 b\01 a/x\ny").exit_code == 0
+    expect run_command("pack - -0 -o a", input: "2 b\01 a/x\ny\0").exit_code == 0
     expect run_command("dump a") == refused(`the name x\x0ay has a line break. Use -0`)
     expect run_command("dump a -0") == CommandResult { stdout: "1\t/a/x\ny\02\t/b\0" }
     expect run_command("pack one.txt -o b").exit_code == 0
