@@ -1,3 +1,4 @@
+import codec
 import random
 import ./samples { File, SampleFile }
 
@@ -51,4 +52,16 @@ test "any flipped bit, or any cut, is refused" {
 test "other files and other versions are told apart" {
   expect Survey.open("1 a/b\n") fails :not_a_survey
   expect Survey.open(concat(["SURVEY", [2, 0, 0, 0, 0]])) fails :other_version
+}
+
+// Surveys are kept for years. If this fails, the format has changed and needs a new version.
+test "version 1 of the format stays as it is" {
+  expect codec.hex(samples.pack("5 a/b\n1 a/c\n9 b"))
+    == [
+      "53555256455901021b0022000000000000000000000000000000000f000000000000000c00000000",
+      "000000b9092100000000000000000000000000000000020000000000000006000000000000002d55",
+      "0322000000000000000000000000000000007d010000000000000a000000000000007d0205c2444c",
+      "c6020000000000000000000000200040040088000001000000000000000000000000000000000000",
+      "00010022062afca84d",
+    ].join("")
 }

@@ -1,0 +1,49 @@
+import crc
+import ./damage { Damage }
+import ./dump
+import ./samples
+
+// Runs every command on a survey whose checksum has been mended, as someone might on purpose. Its
+// answers may be wrong, but each command has to end with an answer or a refusal. Returns
+// false if it's refused as it's opened.
+fn try_forged(original: [u8], take body: List<u8>) -> Bool {
+  body.put_le32(crc.crc32(0, body))
+  honest = Survey.open(original)
+  forged = Survey.open(body) catch _ { return false }
+  for among in Among.all {
+    _ = largest_items(forged, "", among, 5) catch _ { "" }
+  }
+
+  _ = largest_items(forged, "/d1/e1", :children, 5) catch _ { "" }
+  _ = changes(honest, forged, "", 5) catch _ { "" }
+  _ = changes(forged, honest, "/d1", 5) catch _ { "" }
+  dump.write(forged, :nul, _ => {}) catch Damage(_) {}
+  true
+}
+
+test "no forged bit makes a command panic" {
+  set_time_limit(120s)
+  original = samples.pack("1 d1/e1/a\n70000 d1/e1/ab\n300 d1/b\n0 c")
+  var opened = 0
+  for at in 0..original.size - 4 {
+    for bit in 0..8 {
+      var body = copy original[..original.size - 4]
+      body[at] ^= u8(1 << bit)
+      opened += Int(try_forged(original, body))
+    }
+  }
+
+  expect opened > original.size  // Many forgeries get as far as the commands.
+}
+
+test "nor do forged bytes in a survey of several blocks" (forgeries: List<(u16, u8)>) {
+  set_time_limit(120s)
+  original = samples.pack(samples.listing_of(samples.many_files(150)))
+  var body = copy original[..original.size - 4]
+  for (position, byte) in forgeries.first_items(4) {
+    at = Int(position) * 31 % body.size
+    body[at] = byte
+  }
+
+  expect try_forged(original, body) or not forgeries.is_empty()
+}
