@@ -2,9 +2,30 @@
 # Surveys a real folder with the built program, $PROGRAM. It runs in an empty folder.
 set -eu
 
-mkdir -p disk/log
-printf 'hello' > 'disk/a b'
+odd=$(printf 'caf\351')  # This isn't UTF-8.
+mkdir -p disk/log "disk/$odd"
+printf 'hello' > "disk/$odd/a b"
 head -c 3000 /dev/zero > disk/log/app
 find disk -type f -printf '%s\t%p\0' | "$PROGRAM" pack - -0 -o before
 find disk -type f -printf '%s\t%p\n' | sort -r | "$PROGRAM" pack - -o reordered
 cmp before reordered
+
+"$PROGRAM" ls before "disk/$odd" > out
+diff - out <<'END'
+5  5 B  /disk/caf\xe9/a b
+5  5 B  total of /disk/caf\xe9/  (1 file)
+END
+
+head -c 5000 /dev/zero >> disk/log/app
+find disk -type f -printf '%s\t%p\0' | "$PROGRAM" pack - -0 -o after
+"$PROGRAM" growth before after > out
+diff - out <<'END'
++5,000  +4.9 KiB  /disk/log/app  (was 2.9 KiB)
+     0       0 B  everything else
++5,000  +4.9 KiB  total of /  (was 2.9 KiB)
+END
+
+# Output that was lost is an error.
+code=0
+"$PROGRAM" dump before > /dev/full || code=$?
+[ "$code" = 2 ]
