@@ -13,3 +13,16 @@
 5. Every file that I listed comes back with its exact name and size.
 6. A damaged survey is refused, and never gives me wrong numbers.
 7. A survey that I already have is never lost or half overwritten.
+
+## Other rules
+- `/a/b`, `./a/b` and `a//b` are one path, which is shown as `/a/b`. Names are compared byte by byte, so case matters. Two surveys only match up if they were listed from the same place.
+- A listing is refused, and nothing is written, if a line is malformed, a path has `..` or ends in a slash, a path has two sizes or is both a file and a folder, or there are no files.
+- A line that's repeated counts once. Empty lines are skipped.
+- Without `-0`, a CR before a newline is dropped, and the last newline is optional. With `-0`, a missing last NUL means that the listing was cut short, and it's refused. A listing that stops between two lines can't be told from a whole one.
+- A survey holds less than 2^63 bytes, and fewer than 2^31 files and folders.
+- `pack` won't write over the listing that it's given by name, even with `--force`. It prints its summary to standard error.
+- Items of equal size, or equal change, are shown in the order of their paths. Growth is ordered by the size of the change, whatever its sign.
+- `top --folders` may show a folder and one inside it, so it has no total.
+- A path that was a file and is now a folder, or the reverse, is one entry in the growth report.
+- If change is spread so thinly that no item is worth naming, the growth report has only its remainder.
+- Reports show control characters and bytes that aren't UTF-8 as `\xNN`, and a backslash as `\\`. `dump` prints names as they are, and without `-0` it refuses a survey in which a name has a newline or ends with a CR.
