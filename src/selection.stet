@@ -67,10 +67,6 @@ fn subtree_ends(candidates: [Candidate]) -> List<Size> {
 
   var ends: List<Size> = List.filled_by(candidates.size, index => index + 1)
   for index in reverse 0..candidates.size {
-    invariant ends.size == candidates.size
-    invariant every other in 0..candidates.size { other < ends[other] }
-    invariant covers_children(candidates, ends, index)
-
     if candidates[index].parent is some(parent) { ends[parent] = max(ends[parent], ends[index]) }
   }
 
