@@ -69,8 +69,8 @@ fn read_listing(source: cli.FileOrDash, ending: listing.Ending) -> tree.Tree {
 
 fn pack(source: cli.FileOrDash, options: Pack) {
   // Without --force, nothing is called that could replace a file.
-  claim if not options.force { io.save never called }
-  claim never uses files except [files.read, io.save, io.save_new]
+  claim if not options.force { io.update never called }
+  claim never uses files except [files.read, io.update, io.save_new]
 
   // `save_new` would refuse too, but only after the whole disk had been listed.
   out = options.out.path()
@@ -83,7 +83,7 @@ fn pack(source: cli.FileOrDash, options: Pack) {
   if gathered.sizes.is_empty() { fail Refused { message: "the listing has no files" } }
   bytes = survey.encode(gathered)
   if options.force {
-    io.save(out, bytes)
+    io.update(out, _ => copy bytes)  // Unlike `save`, this waits for another run to finish.
   } else {
     io.save_new(out, bytes) catch io.Error { reason: :exists, .. } {
       fail already_exists(options.out)
