@@ -11,6 +11,7 @@
 import cursor
 import leb128
 import cursor/low_bits
+import ./region { Region, Window }
 import ./damage { Damage }
 import ./huffman { Context }
 import ./name_list { NameList }
@@ -20,10 +21,11 @@ const bucket_size = 32
 const max_shared = 255
 const shared_context = 256  // For the counts of shared bytes. A name's first byte has context 0.
 
+// A bookmark does all the reading, so several cores can share one dictionary.
 pub type Dictionary {
   pub readonly count: Size,
   offsets: Totals,
-  bits: [u8],
+  bits: Region,
   decoder: huffman.Decoder,
 }
 
@@ -69,21 +71,40 @@ inline fn spell(names: NameList, id: Int, put: fn(Context, u8)) {
   put(previous, 0)
 }
 
-pub fn Dictionary.open(bytes: [u8]) -> Dictionary {
-  var input = cursor.new(bytes)
-  count = input.varint_size() catch _ { fail Damage.bad_layout }
-  offset_bytes = input.length_prefixed() catch _ { fail Damage.bad_layout }
-  bits = bytes[input.position()..]
-  var reader = low_bits.reader(bits)
+pub fn Dictionary.open(bytes: Region) -> Dictionary {
+  (count, rest) = bytes.cut_varint()
+  (offset_bytes, bits) = rest.cut_part()
+  var offsets = Totals.open(offset_bytes, count.ceil_div(bucket_size))
+  first_bucket = if count == 0 { bits.size } else { offsets.sum_of_first(1).ceil_div(8) }
+  if first_bucket > bits.size { fail Damage.bad_names }
+  code_lengths = bits.bytes_at(0, first_bucket)
+  var reader = low_bits.reader(code_lengths)
   decoder = huffman.Decoder.new(edit reader)
-  offsets = Totals.open(offset_bytes, count.ceil_div(bucket_size))
   Dictionary { count, offsets, bits, decoder }
 }
 
 // Remembers the last name that was read, so that reading nearby ids in rising order is quick.
-pub type Bookmark { name: List<u8>, next_id: Int, position: Int }
+pub type Bookmark {
+  offsets: Totals,
+  bits: Window,
+  name: List<u8> = [],
+  next_id: Int = 0,
+  position: Int = 0,
+  bucket_end: Int = 0,
+}
 
-pub fn Bookmark.new() -> Bookmark { Bookmark { name: [], next_id: 0, position: 0 } }
+pub fn Dictionary.bookmark(edit self) -> Bookmark {
+  Bookmark { offsets: @offsets, bits: Window.new(@bits) }
+}
+
+// Returns the bits at which a bucket starts and ends.
+fn Bookmark.bucket_bits(edit self, bucket: Int) -> (Int, Int) {
+  last_bit = 8 * @bits.region.size
+  start = @offsets.sum_of_first(bucket + 1)
+  end = if bucket + 1 < @offsets.count { @offsets.sum_of_first(bucket + 2) } else { last_bit }
+  if not start <= end <= last_bit { fail Damage.bad_names }
+  (start, end)
+}
 
 pub fn Bookmark.name(self) -> [u8] { @name }
 
@@ -94,31 +115,34 @@ pub fn Dictionary.seek(self, edit mark: Bookmark, id: Int) {
   bucket = id / bucket_size
   if not bucket * bucket_size < mark.next_id <= id + 1 {
     mark.next_id = bucket * bucket_size
-    mark.position = @offsets.sum_of_first(bucket + 1)
+    (mark.position, mark.bucket_end) = mark.bucket_bits(bucket)
   }
 
   while mark.next_id <= id { @read_next(edit mark) }
 }
 
 fn Dictionary.read_next(self, edit mark: Bookmark) {
-  var position = mark.position, shared = u8(0)
-  if mark.next_id % bucket_size > 0 { shared = @decoder.read(@bits, edit position, shared_context) }
+  first_byte = mark.position / 8
+  size = mark.bucket_end.ceil_div(8) - first_byte
+  bits = mark.bits.view(first_byte, first_byte + size)[..size]
+  var position = mark.position % 8, shared = u8(0)
+  if mark.next_id % bucket_size > 0 { shared = @decoder.read(bits, edit position, shared_context) }
   if shared > mark.name.size { fail Damage.bad_names }
   mark.name.truncate(shared)
   var byte = mark.name.last() else 0
   loop {
-    byte = @decoder.read(@bits, edit position, byte)
+    byte = @decoder.read(bits, edit position, byte)
     if byte == 0 { break }
     mark.name.push(byte)
   }
 
-  mark.position = position
+  mark.position = 8 * first_byte + position
   mark.next_id += 1
 }
 
 // Returns a name's id, or none if it isn't here.
-pub fn Dictionary.find(self, name: [u8]) -> Int? {
-  var mark = Bookmark.new(), low = 0, high = @count
+pub fn Dictionary.find(edit self, name: [u8]) -> Int? {
+  var mark = @bookmark(), low = 0, high = @count
   while low < high {
     middle = (low + high) / 2
     @seek(edit mark, middle)
@@ -130,8 +154,8 @@ pub fn Dictionary.find(self, name: [u8]) -> Int? {
 }
 
 // Decodes every name, for a caller that will need them all.
-pub fn Dictionary.unpack(self) -> NameList {
-  var names = NameList.new(), mark = Bookmark.new()
+pub fn Dictionary.unpack(edit self) -> NameList {
+  var names = NameList.new(), mark = @bookmark()
   for id in 0..@count {
     @seek(edit mark, id)
     names.push(mark.name)

@@ -4,11 +4,11 @@ fn expect_every_name(unsorted: [List<u8>]) {
   var names = unsorted.sorted()
   names.dedup()
   bytes = encode(NameList.of(names))
-  dictionary = Dictionary.open(bytes)
+  var dictionary = Dictionary.open(Region.of(bytes))
   expect dictionary.unpack() == NameList.of(names)
 
   // One bookmark jumps back, jumps forward and stays where it is.
-  var mark = Bookmark.new()
+  var mark = dictionary.bookmark()
   for step in 0..names.size {
     for id in [names.size - 1 - step, step, step] {
       dictionary.seek(edit mark, id)

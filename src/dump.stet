@@ -7,7 +7,7 @@ const piece_size = 1 << 16
 // A name wouldn't read back from lines that end with newlines.
 pub data HasLineBreak { name: List<u8> }
 
-pub fn write<E>(disk: Survey, ending: Ending, add: fn([u8]) fails E) {
+pub fn write<E>(edit disk: Survey, ending: Ending, add: fn([u8]) fails E) {
   names = disk.names.unpack()
   if ending == :newline {
     for id in 0..names.count() {
@@ -20,7 +20,7 @@ pub fn write<E>(disk: Survey, ending: Ending, add: fn([u8]) fails E) {
   var open: List<(survey.Children, Size)> = [(disk.children(disk.root()), 0)]
   var path = List<u8>(), piece = List<u8>()
   while edit open.last() is some((children, folder_path_size)) {
-    item = children.next() else {
+    item = disk.next_child(edit children) else {
       open.pop()
       continue
     }

@@ -1,8 +1,8 @@
 import ./samples { File, SampleFile }
 
 fn dumped(bytes: [u8], ending: Ending = :newline) -> List<u8> {
-  var out = List<u8>()
-  write(Survey.open(bytes), ending, piece => out.extend(piece))
+  var out = List<u8>(), disk = samples.open(bytes)
+  write(edit disk, ending, piece => out.extend(piece))
   out
 }
 

@@ -32,14 +32,14 @@ pub type Report {
 data Suspect { name: List<u8>, pair: Pair, share: Int, depth: Int, parent: Size? }
 
 // The largest changes come first, and equal ones in the order of their paths.
-pub fn explain(before: Survey, after: Survey, start: Pair, limit: Limit) -> Report {
+pub fn explain(edit before: Survey, edit after: Survey, start: Pair, limit: Limit) -> Report {
   claim if succeeds {
     result.total == (start.after?.size else 0) - (start.before?.size else 0)
   }
 
   claim if succeeds { result.entries.size <= limit }
 
-  suspects = find_suspects(before, after, start)
+  suspects = find_suspects(edit before, edit after, start)
   candidates = suspects.map(suspect => Candidate { parent: suspect.parent, worth: worth(suspect) })
   var entries = selection.choose(candidates, min(limit, max_entries)).map(index => {
     pair = suspects[index].pair
@@ -57,13 +57,14 @@ fn worth(suspect: Suspect) -> i32 {
 }
 
 // Returns them in depth-first order.
-fn find_suspects(before: Survey, after: Survey, start: Pair) -> List<Suspect> {
+fn find_suspects(edit before: Survey, edit after: Survey, start: Pair) -> List<Suspect> {
   top = Suspect { name: [], pair: start, share: whole_share, depth: 0, parent: none }
-  var suspects = List<Suspect>(), waiting = suspects_in(before, after, top, none).reversed()
+  var suspects = List<Suspect>()
+  var waiting = suspects_in(edit before, edit after, top, none).reversed()
   while waiting.pop() is some(suspect) {
     // A folder that's new or gone is its own explanation.
     if suspect.pair.before?.is_folder == true and suspect.pair.after?.is_folder == true {
-      waiting.append(suspects_in(before, after, suspect, suspects.size).reversed())
+      waiting.append(suspects_in(edit before, edit after, suspect, suspects.size).reversed())
     }
 
     suspects.push(suspect)
@@ -72,9 +73,14 @@ fn find_suspects(before: Survey, after: Survey, start: Pair) -> List<Suspect> {
   suspects
 }
 
-fn suspects_in(before: Survey, after: Survey, folder: Suspect, index: Size?) -> List<Suspect> {
+fn suspects_in(
+  edit before: Survey,
+  edit after: Survey,
+  folder: Suspect,
+  index: Size?,
+) -> List<Suspect> {
   var movement = i128(0), inside = List<Suspect>()
-  pairs.each_child(before, after, folder.pair, (name, pair) => {
+  pairs.each_child(edit before, edit after, folder.pair, (name, pair) => {
     // A share only falls as the movement grows, so a huge folder leaves few children to keep.
     moved = i128(pair.change().abs())
     movement += moved

@@ -2,8 +2,9 @@ import ./samples { File, SampleFile }
 
 fn report_of(old_listing: Str, new_listing: Str, limit: Limit, folder: Str = "") -> Report {
   (old_bytes, new_bytes) = (samples.pack(old_listing), samples.pack(new_listing))
-  (before, after) = (Survey.open(old_bytes), Survey.open(new_bytes))
-  explain(before, after, Pair { before: before.find(folder), after: after.find(folder) }, limit)
+  var before = samples.open(old_bytes), after = samples.open(new_bytes)
+  start = Pair { before: before.find(folder), after: after.find(folder) }
+  explain(edit before, edit after, start, limit)
 }
 
 fn summary(old_listing: Str, new_listing: Str, limit: Limit = 10) -> Text {

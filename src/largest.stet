@@ -13,11 +13,11 @@ pub data Found { item: Item, path: List<u8> }  // The path is from the folder, a
 data Place { item: Item, parent: Int? }
 
 // Returns the largest first, and those of equal size in the order of their paths.
-pub fn find(disk: Survey, folder: Item, among: Among, limit: Limit) -> List<Found> {
+pub fn find(edit disk: Survey, folder: Item, among: Among, limit: Limit) -> List<Found> {
   var best = Heap<Place>(), entered = List<Place>()
   var open: List<(survey.Children, Int?)> = [(disk.children(folder), none)]
   while edit open.last() is some((children, parent)) {
-    item = children.next() else {
+    item = disk.next_child(edit children) else {
       open.pop()
       continue
     }
@@ -38,14 +38,14 @@ pub fn find(disk: Survey, folder: Item, among: Among, limit: Limit) -> List<Foun
 
   var places = best.into_list()
   places.sort_with((a, b) => ranks_below(b, a))
-  places.map(place => Found { item: place.item, path: path_of(disk, entered, place) })
+  places.map(place => Found { item: place.item, path: path_of(edit disk, entered, place) })
 }
 
 fn ranks_below(a: Place, b: Place) -> Bool {
   (a.item.size, b.item.order()) < (b.item.size, a.item.order())
 }
 
-fn path_of(disk: Survey, entered: [Place], place: Place) -> List<u8> {
+fn path_of(edit disk: Survey, entered: [Place], place: Place) -> List<u8> {
   var items: List<Item> = [place.item], parent = place.parent
   while parent is some(index) {
     items.push(entered[index].item)

@@ -21,11 +21,12 @@ fn plain_find(files: [File], folder: Str, among: Among, limit: Limit) -> List<(T
 
 fn expect_as_plain(files: [File], among: Among, limit: Limit) {
   bytes = samples.pack(samples.listing_of(files))
-  disk = Survey.open(bytes)
+  var disk = samples.open(bytes)
   for path in ["", "/a", "/d1"] {
     folder = disk.find(path) else continue
     if not folder.is_folder { continue }
-    expect find(disk, folder, among, limit).map(found => (found.path.utf8_lossy(), found.item.size))
+    expect find(edit disk, folder, among, limit)
+        .map(found => (found.path.utf8_lossy(), found.item.size))
       == plain_find(files, path, among, limit)
   }
 }

@@ -7,6 +7,7 @@ import ./display
 import ./dump
 import ./largest { Limit }
 import ./listing
+import ./region { Region }
 import ./reports
 import ./survey { Survey }
 import ./tree
@@ -97,31 +98,68 @@ fn pack(source: cli.FileOrDash, options: Pack) {
   )
 }
 
-fn with_survey<T: Owned, E>(file: cli.File, read: fn(Survey) -> T fails E | Damage) -> T {
-  bytes = io.read(file.path())
-  read(Survey.open(bytes)) catch Damage(damage) { fail damaged(file_name(file), damage) }
+// A survey's file. One that can't be read at an offset, such as a pipe, is read whole.
+type Stored = in_place(io.File) | whole(List<u8>)
+
+fn Stored.open(name: cli.File) -> Stored {
+  file = io.open(name.path())
+  if has_offsets(file) { :in_place(file) } else { :whole(file.read_all()) }
+}
+
+// A file in /proc or /sys says that it's empty or one page long, whatever it holds.
+fn has_offsets(file: io.File) -> Bool {
+  stat = file.stat()
+  stat.kind is :file and stat.size > 1 << 16
+}
+
+// Fails if the file is written to meanwhile, since its checksum would no longer speak for it.
+fn Stored.with_bytes<T: Owned, E>(self, use: fn(Region) -> T fails E | io.Error) -> T {
+  match self {
+    :in_place(file) => file.fail_if_changed(() => use(Region.of_file(file)))
+    :whole(bytes) => use(Region.of(bytes))
+  }
+}
+
+fn open_survey(file: cli.File, bytes: Region) -> Survey {
+  from bytes
+
+  Survey.open(bytes) catch Damage(damage) { fail damaged(file_name(file), damage) }
+}
+
+fn with_survey<T: Owned, E>(
+  file: cli.File,
+  use: fn(edit Survey) -> T fails E | Damage | io.Error,
+) -> T {
+  Stored.open(file).with_bytes(bytes => {
+    var disk = open_survey(file, bytes)
+    use(edit disk) catch Damage(damage) { fail damaged(file_name(file), damage) }
+  })
 }
 
 fn damaged(name: Str, damage: Damage) -> Refused { Refused { message: "{name}: {damage.message}" } }
 
 fn show_largest(file: cli.File, path: Text?, among: largest.Among, limit: Limit) {
-  report = with_survey(file, disk => reports.largest_items(disk, path_bytes(path), among, limit))
+  report = with_survey(
+    file,
+    (edit disk) => reports.largest_items(edit disk, path_bytes(path), among, limit),
+  )
   io.with_stdout(add => add(report))
 }
 
 fn show_growth(old_file: cli.File, new_file: cli.File, path: Text?, limit: Limit) {
-  (old_bytes, new_bytes) = (io.read(old_file.path()), io.read(new_file.path()))
-  before = Survey.open(old_bytes) catch damage { fail damaged(file_name(old_file), damage) }
-  after = Survey.open(new_bytes) catch damage { fail damaged(file_name(new_file), damage) }
-  report = reports.changes(before, after, path_bytes(path), limit) catch Damage(damage) {
-    fail damaged("{file_name(old_file)} or {file_name(new_file)}", damage)
-  }
+  (old_stored, new_stored) = (Stored.open(old_file), Stored.open(new_file))
+  report = old_stored.with_bytes(old_bytes => new_stored.with_bytes(new_bytes => {
+    var before = open_survey(old_file, old_bytes), after = open_survey(new_file, new_bytes)
+    reports.changes(edit before, edit after, path_bytes(path), limit) catch Damage(damage) {
+      fail damaged("{file_name(old_file)} or {file_name(new_file)}", damage)
+    }
+  }))
 
   io.with_stdout(add => add(report))
 }
 
 fn show_listing(file: cli.File, ending: listing.Ending) {
-  with_survey(file, disk => io.with_stdout(add => dump.write(disk, ending, add)))
+  with_survey(file, (edit disk) => io.with_stdout(add => dump.write(edit disk, ending, add)))
 }
 
 fn line_ending(is_nul: Bool) -> listing.Ending {

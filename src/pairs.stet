@@ -10,36 +10,36 @@ pub fn Pair.size_after(self) -> Int { @after?.size else 0 }
 pub fn Pair.change(self) -> Int { @size_after() - @size_before() }
 
 // Visits each name that either folder has, in order. A file or a missing item has no children.
-pub fn each_child(before: Survey, after: Survey, folder: Pair, visit: fn([u8], Pair)) {
-  var left = Side.new(before, folder.before), right = Side.new(after, folder.after)
+pub fn each_child(edit before: Survey, edit after: Survey, folder: Pair, visit: fn([u8], Pair)) {
+  var left = Side.new(edit before, folder.before), right = Side.new(edit after, folder.after)
   while left.item is not none or right.item is not none {
     if right.item is none or (left.item is not none and left.name().less(right.name())) {
       visit(left.name(), Pair { before: left.item, after: none })
-      left.advance()
+      left.advance(edit before)
     } else if left.item is none or left.name() != right.name() {
       visit(right.name(), Pair { before: none, after: right.item })
-      right.advance()
+      right.advance(edit after)
     } else {
       visit(left.name(), Pair { before: left.item, after: right.item })
-      left.advance()
-      right.advance()
+      left.advance(edit before)
+      right.advance(edit after)
     }
   }
 }
 
 // One survey's child that's next to be matched. Ids differ between surveys, so its name is decoded.
-type Side { disk: read Survey, rest: Children?, item: Item?, mark: Bookmark }
+type Side { rest: Children?, item: Item?, mark: Bookmark }
 
-fn Side.new(disk: Survey, folder: Item?) -> Side {
+fn Side.new(edit disk: Survey, folder: Item?) -> Side {
   rest = if folder is some(item) and item.is_folder { disk.children(item) } else { none }
-  var side = Side { disk, rest, item: none, mark: Bookmark.new() }
-  side.advance()
+  var side = Side { rest, item: none, mark: disk.names.bookmark() }
+  side.advance(edit disk)
   side
 }
 
 fn Side.name(self) -> [u8] { @mark.name() }
 
-fn Side.advance(edit self) {
-  if edit @rest is some(children) { @item = children.next() }
-  if @item is some(item) { @disk.names.seek(edit @mark, @disk.name_id(item)) }
+fn Side.advance(edit self, edit disk: Survey) {
+  if edit @rest is some(children) { @item = disk.next_child(edit children) }
+  if @item is some(item) { disk.names.seek(edit @mark, disk.name_id(item)) }
 }

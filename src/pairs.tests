@@ -3,10 +3,10 @@ import ./samples { File, SampleFile }
 fn expect_as_plain(old_files: [File], new_files: [File], folder: Str) {
   old_bytes = samples.pack(samples.listing_of(old_files))
   new_bytes = samples.pack(samples.listing_of(new_files))
-  (before, after) = (Survey.open(old_bytes), Survey.open(new_bytes))
+  var before = samples.open(old_bytes), after = samples.open(new_bytes)
   var visited = List<(Text, Int?, Int?)>()
   start = Pair { before: before.find(folder), after: after.find(folder) }
-  each_child(before, after, start, (name, pair) => {
+  each_child(edit before, edit after, start, (name, pair) => {
     visited.push(("{folder}/{name.utf8_lossy()}", pair.before?.size, pair.after?.size))
   })
 

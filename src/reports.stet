@@ -7,10 +7,10 @@ import ./survey { Item, Survey }
 
 pub data NotFound { path: List<u8> }
 
-pub fn largest_items(disk: Survey, path: [u8], among: Among, limit: Limit) -> Text {
+pub fn largest_items(edit disk: Survey, path: [u8], among: Among, limit: Limit) -> Text {
   start = disk.find(path) else fail NotFound { path }
   if not start.is_folder { return display.aligned([item_row(start, path)]) }
-  found = largest.find(disk, start, among, limit)
+  found = largest.find(edit disk, start, among, limit)
   var rows = found.map(each => item_row(each.item, concat([path, each.path])))
 
   // Folders at different depths overlap, so they add up to nothing useful.
@@ -38,10 +38,10 @@ fn item_row(item: Item, path: [u8]) -> display.Row {
 
 fn with_file_count(label: Str, files: Int) -> Text { "{label}  ({display.count(files, "file")})" }
 
-pub fn changes(before: Survey, after: Survey, path: [u8], limit: Limit) -> Text {
+pub fn changes(edit before: Survey, edit after: Survey, path: [u8], limit: Limit) -> Text {
   start = Pair { before: before.find(path), after: after.find(path) }
   if start.before is none and start.after is none { fail NotFound { path } }
-  report = growth.explain(before, after, start, limit)
+  report = growth.explain(edit before, edit after, start, limit)
   var rows = report.entries.map(entry => {
     display.change_row(entry.change, pair_label(entry.pair, concat([path, entry.path])))
   })

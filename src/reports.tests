@@ -8,16 +8,16 @@ import ./samples
 // false if it's refused as it's opened.
 fn try_forged(original: [u8], take body: List<u8>) -> Bool {
   body.put_le32(crc.crc32(0, body))
-  honest = Survey.open(original)
-  forged = Survey.open(body) catch _ { return false }
+  var honest = samples.open(original)
+  var forged = samples.open(body) catch _ { return false }
   for among in Among.all {
-    _ = largest_items(forged, "", among, 5) catch _ { "" }
+    _ = largest_items(edit forged, "", among, 5) catch _ { "" }
   }
 
-  _ = largest_items(forged, "/d1/e1", :children, 5) catch _ { "" }
-  _ = changes(honest, forged, "", 5) catch _ { "" }
-  _ = changes(forged, honest, "/d1", 5) catch _ { "" }
-  dump.write(forged, :nul, _ => {}) catch Damage(_) {}
+  _ = largest_items(edit forged, "/d1/e1", :children, 5) catch _ { "" }
+  _ = changes(edit honest, edit forged, "", 5) catch _ { "" }
+  _ = changes(edit forged, edit honest, "/d1", 5) catch _ { "" }
+  dump.write(edit forged, :nul, _ => {}) catch Damage(_) {}
   true
 }
 

@@ -1,6 +1,7 @@
 // Generated disks, and a plain model of them: a list of paths with sizes.
 import ./listing
-import ./survey
+import ./region { Region }
+import ./survey { Survey }
 import ./tree
 
 // There are few names, so that paths often share folders. "a.b" sorts between "a" and "a/b".
@@ -57,6 +58,8 @@ pub fn pack(text: [u8], ending: listing.Ending = :newline) -> List<u8> {
   parser.finish(line => builder.add(line))
   survey.encode(builder.finish())
 }
+
+pub fn open(bytes: [u8]) -> Survey { Survey.open(Region.of(bytes)) }
 
 // Enough files to fill several blocks of totals and buckets of names.
 pub fn many_files(count: Int) -> List<File> {

@@ -16,7 +16,7 @@ pub data Position {
   files: Int = 0,  // The files before it.
 }
 
-pub type Shape { bits: [u8], pub readonly end: Position }
+pub type Shape { bits: List<u8>, pub readonly end: Position }
 
 pub fn encode(child_counts: [u32]) -> List<u8> {
   var writer = low_bits.Writer.new()
@@ -30,7 +30,7 @@ pub fn encode(child_counts: [u32]) -> List<u8> {
 }
 
 // Checks that the bits are one whole tree, so that no later step can leave them.
-pub fn Shape.open(bits: [u8]) -> Shape {
+pub fn Shape.open(take bits: List<u8>) -> Shape {
   (child_count, first_child) = read_count(bits, Position {})
   end = skip_items(bits, first_child, child_count)
   if end.bit.ceil_div(8) != bits.size { fail Damage.bad_shape }

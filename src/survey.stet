@@ -12,7 +12,8 @@
 import crc
 import cursor
 import ./damage { Damage }
-import ./dictionary { Bookmark, Dictionary }
+import ./dictionary { Dictionary }
+import ./region { Region }
 import ./listing
 import ./shape { Position, Shape }
 import ./totals { Totals }
@@ -21,7 +22,7 @@ import ./tree { Tree }
 const magic = "SURVEY"
 const version: u8 = 1
 
-pub type Survey { shape: Shape, sizes: Totals, name_ids: Totals, pub readonly names: Dictionary }
+pub type Survey { shape: Shape, sizes: Totals, name_ids: Totals, pub names: Dictionary }
 
 // A file or a folder.
 pub type Item {
@@ -52,28 +53,29 @@ fn name_steps(tree: Tree) -> List<Int> {
   })
 }
 
-pub fn Survey.open(bytes: [u8]) -> Survey {
-  if not bytes.starts_with(magic) { fail Damage.not_a_survey }
-  if bytes.get(magic.size) is some(found) and found != version { fail Damage.other_version }
-  body = bytes.slice(magic.size + 1, bytes.size - 4) else fail Damage.bad_checksum
-  if bytes.le32(bytes.size - 4) != crc.crc32(0, bytes[..bytes.size - 4]) {
+// Every byte is checked, but none is kept.
+pub fn Survey.open(bytes: Region) -> Survey {
+  header = bytes.bytes_at(0, magic.size + 1)
+  if not header.starts_with(magic) { fail Damage.not_a_survey }
+  if header.get(magic.size) is some(found) and found != version { fail Damage.other_version }
+  end = bytes.size - 4
+  if end <= magic.size or bytes.bytes_at(end, 4).load_le32(0) != bytes.between(0, end).crc32() {
     fail Damage.bad_checksum
   }
 
-  var parts = cursor.new(body)
-  tree_shape = Shape.open(next_part(edit parts))
-  sizes = Totals.open(next_part(edit parts), tree_shape.end.files)
-  name_ids = Totals.open(next_part(edit parts), tree_shape.end.ones)
-  names = Dictionary.open(next_part(edit parts))
-  if not parts.is_at_end() or (names.count == 0 and name_ids.count > 0) { fail Damage.bad_layout }
+  (shape_bytes, after_shape) = bytes.between(header.size, end).cut_part()
+  tree_shape = Shape.open(shape_bytes.bytes_at(0, shape_bytes.size))
+  (size_bytes, after_sizes) = after_shape.cut_part()
+  sizes = Totals.open(size_bytes, tree_shape.end.files)
+  (id_bytes, after_ids) = after_sizes.cut_part()
+  name_ids = Totals.open(id_bytes, tree_shape.end.ones)
+  (name_bytes, rest) = after_ids.cut_part()
+  names = Dictionary.open(name_bytes)
+  if rest.size > 0 or (names.count == 0 and name_ids.count > 0) { fail Damage.bad_layout }
   Survey { shape: tree_shape, sizes, name_ids, names }
 }
 
-fn next_part(edit parts: cursor.Cursor) -> [u8] {
-  parts.length_prefixed() catch _ { fail Damage.bad_layout }
-}
-
-pub fn Survey.root(self) -> Item {
+pub fn Survey.root(edit self) -> Item {
   size = @sizes.sum_of_first(@sizes.count)
   Item {
     is_folder: true,
@@ -92,19 +94,19 @@ pub fn Item.file_count(self) -> Int { @end.files - @start.files }
 pub fn Item.order(self) -> Int { @start.bit }
 
 // The item can't be the root.
-pub fn Survey.name_id(self, item: Item) -> Int {
+pub fn Survey.name_id(edit self, item: Item) -> Int {
   @name_ids.sum_of_first(item.name_slot + 1) % @names.count
 }
 
-pub fn Survey.name(self, item: Item) -> List<u8> {
-  var mark = Bookmark.new()
-  @names.seek(edit mark, @name_id(item))
+pub fn Survey.name(edit self, item: Item) -> List<u8> {
+  id = @name_id(item)
+  var mark = @names.bookmark()
+  @names.seek(edit mark, id)
   copy mark.name()
 }
 
 // A folder's children that are still to come, in the order of their names.
 pub type Children {
-  survey: read Survey,
   left: Int,
   name_slot: Int,
   bytes_before: Int,
@@ -117,7 +119,6 @@ pub fn Survey.children(self, folder: Item) -> Children {
 
   (left, start) = @shape.enter(folder.start)
   Children {
-    survey: self,
     left,
     name_slot: folder.start.ones,
     bytes_before: folder.bytes_before,
@@ -126,33 +127,31 @@ pub fn Survey.children(self, folder: Item) -> Children {
   }
 }
 
-pub Children is Iterator {
-  fn next(edit self) -> Item? fails Damage {
-    if @left == 0 { return none }
+pub fn Survey.next_child(edit self, edit children: Children) -> Item? {
+  if children.left == 0 { return none }
 
-    // The last child ends where its folder does, so a long chain of folders isn't scanned twice.
-    end = if @left == 1 { @folder_end } else { @survey.shape.skip(@start) }
-    bytes_after = @survey.sizes.sum_of_first(end.files)
-    if bytes_after < @bytes_before { fail Damage.bad_totals }
-    item = Item {
-      is_folder: @survey.shape.has_children(@start),
-      size: bytes_after - @bytes_before,
-      name_slot: @name_slot,
-      bytes_before: @bytes_before,
-      start: @start,
-      end,
-    }
-
-    @left -= 1
-    @name_slot += 1
-    @bytes_before = bytes_after
-    @start = end
-    item
+  // The last child ends where its folder does, so a long chain of folders isn't scanned twice.
+  end = if children.left == 1 { children.folder_end } else { @shape.skip(children.start) }
+  bytes_after = @sizes.sum_of_first(end.files)
+  if bytes_after < children.bytes_before { fail Damage.bad_totals }
+  item = Item {
+    is_folder: @shape.has_children(children.start),
+    size: bytes_after - children.bytes_before,
+    name_slot: children.name_slot,
+    bytes_before: children.bytes_before,
+    start: children.start,
+    end,
   }
+
+  children.left -= 1
+  children.name_slot += 1
+  children.bytes_before = bytes_after
+  children.start = end
+  item
 }
 
 // Returns the item at a path, which is spelled as in a listing.
-pub fn Survey.find(self, path: [u8]) -> Item? {
+pub fn Survey.find(edit self, path: [u8]) -> Item? {
   var item = @root()
   for part in path.split('/') {
     if listing.is_name(part) { item = try @child_named(item, part) }
@@ -161,10 +160,11 @@ pub fn Survey.find(self, path: [u8]) -> Item? {
   item
 }
 
-fn Survey.child_named(self, parent: Item, name: [u8]) -> Item? {
+fn Survey.child_named(edit self, parent: Item, name: [u8]) -> Item? {
   if not parent.is_folder { return none }
   id = try @names.find(name)
-  for child in @children(parent) {
+  var children = @children(parent)
+  while @next_child(edit children) is some(child) {
     if @name_id(child) == id { return child }
   }
 

@@ -4,7 +4,7 @@ import ./samples { File, SampleFile }
 
 fn expect_every_size(files: [File]) {
   bytes = samples.pack(samples.listing_of(files))
-  survey = Survey.open(bytes)
+  var survey = samples.open(bytes)
   for path in [""] + samples.all_paths(files) {
     item = survey.find(path) else panic("{path} is missing")
     expect item.size == samples.size_at(files, path)
@@ -26,7 +26,8 @@ test "sizes are right across blocks" { expect_every_size(samples.many_files(400)
 
 test "a name from elsewhere in the survey isn't found" {
   bytes = samples.pack("1 a/b\n2 c")
-  expect Survey.open(bytes).find(each("b", "a/c", "c/a", "a/b/b", "a/..")) is none
+  var survey = samples.open(bytes)
+  expect survey.find(each("b", "a/c", "c/a", "a/b/b", "a/..")) is none
 }
 
 test "the listing's order never affects the file" (disk: List<SampleFile>, seed: u32) {
@@ -40,18 +41,18 @@ test "the listing's order never affects the file" (disk: List<SampleFile>, seed:
 test "any flipped bit, or any cut, is refused" {
   bytes = samples.pack("1 a/b\n2 c")
   for at in 0..bytes.size {
-    expect Survey.open(bytes[..at]) fails Damage(_)
+    expect samples.open(bytes[..at]) fails Damage(_)
     for bit in 0..8 {
       var damaged = copy bytes
       damaged[at] ^= u8(1 << bit)
-      expect Survey.open(damaged) fails Damage(_)
+      expect samples.open(damaged) fails Damage(_)
     }
   }
 }
 
 test "other files and other versions are told apart" {
-  expect Survey.open("1 a/b\n") fails :not_a_survey
-  expect Survey.open(concat(["SURVEY", [2, 0, 0, 0, 0]])) fails :other_version
+  expect samples.open("1 a/b\n") fails :not_a_survey
+  expect samples.open(concat(["SURVEY", [2, 0, 0, 0, 0]])) fails :other_version
 }
 
 // Surveys are kept for years. If this fails, the format has changed and needs a new version.

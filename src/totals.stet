@@ -11,15 +11,28 @@
 // The count of numbers isn't stored here.
 import cursor/low_bits
 import ./damage { Damage }
+import ./region { Region, Window }
 
 const block_size = 128
 const entry_bytes = 16
 const word_bits = 56  // How many bits are used from each load.
 const word_mask = (u64(1) << word_bits) - 1
 
+type Total = Int where it >= 0
 type Width = Int where 0 <= it <= word_bits
 
-pub type Totals { directory: [u8], bits: [u8], pub readonly count: Size }
+// A block's part of the directory.
+data Block { before: Total, span: Total, start_bit: Size, end_bit: Size, count: Int }
+  where 0 < count <= block_size
+
+// It keeps the block that it last decoded, so nearby totals are quick to read.
+pub type Totals {
+  directory: Window,
+  bits: Window,
+  pub readonly count: Size,
+  decoded_block: Size? = none,
+  sums: [Total; block_size + 1] = [0; block_size + 1],  // The total before it, and then its own.
+}
 
 // The numbers' sum has to fit in an Int.
 pub fn encode(numbers: [Int]) -> List<u8> {
@@ -63,62 +76,74 @@ fn put_block(edit writer: low_bits.Writer, block: [Int], width: Width) {
   }
 }
 
-pub fn Totals.open(bytes: [u8], count: Size) -> Totals {
+pub fn Totals.open(bytes: Region, count: Size) -> Totals {
   directory_size = (count.ceil_div(block_size) + 1) * entry_bytes
-  if directory_size > bytes.size or bytes.load_le64(0) != 0 { fail Damage.bad_totals }
-  Totals { directory: bytes[..directory_size], bits: bytes[directory_size..], count }
+  if directory_size > bytes.size { fail Damage.bad_totals }
+  var directory = Window.new(bytes.between(0, directory_size))
+  if directory.view(0, 8).load_le64(0) != 0 { fail Damage.bad_totals }
+  Totals { directory, bits: Window.new(bytes.between(directory_size, bytes.size)), count }
 }
 
 // Returns the sum of the first `count` numbers.
-pub fn Totals.sum_of_first(self, count: Int) -> Int {
+pub inline fn Totals.sum_of_first(edit self, count: Int) -> Int {
   require 0 <= count <= @count
-  claim if succeeds { result >= 0 }
+  tested claim if succeeds { result >= 0 }
 
   if count == 0 { return 0 }
   block = (count - 1) / block_size
-  index = (count - 1) % block_size
-  entry = @directory[block * entry_bytes..(block + 2) * entry_bytes]
+  if @decoded_block != block { @decode(block) }
+  @sums[count - block * block_size]
+}
+
+inline fn Totals.block(edit self, index: Size) -> Block {
+  (bit_count, count) = (8 * @bits.region.size, min(block_size, @count - index * block_size))
+  entry = @directory.view(index * entry_bytes, (index + 2) * entry_bytes)
   (before, start) = (entry.load_le64(0), entry.load_le64(8))
   (after, end) = (entry.load_le64(16), entry.load_le64(24))
-  if not (before <= after <= Int.max_value() and start <= end <= 8 * @bits.size) {
+  if not (before <= after <= Int.max_value() and start <= end <= bit_count) {
     fail Damage.bad_totals
   }
 
-  span = Int(after - before)
-  numbers = min(block_size, @count - block * block_size)
-  width = low_width(span, numbers)
-  low = low_bits.peek_at(@bits, Int(start) + index * width) & ((u64(1) << width) - 1)
-  high = zeros_before_one(@bits, Int(start) + numbers * width, Int(end), index)
-  offset = (i128(high) << width) + low
-  if offset > span { fail Damage.bad_totals }
-  Int(before + offset)
+  Block {
+    before: Int(before),
+    span: Int(after - before),
+    start_bit: Int(start),
+    end_bit: Int(end),
+    count,
+  }
 }
 
-// Counts the 0 bits from `start` up to the 1 bit that has `rank` others before it.
-fn zeros_before_one(bits: [u8], start: Int, end: Int, rank: Int) -> Size {
-  var position = start, left = rank
-  while position < end {
-    word = low_bits.peek_at(bits, position) & word_mask
-    ones = word.count_ones()
-    if left < ones { return position + select(word, left) - start - rank }
-    left -= ones
-    position += word_bits
+simd fn Totals.decode(edit self, index: Size) {
+  block = @block(index)
+  width = low_width(block.span, block.count)
+  low_mask = (u64(1) << width) - 1
+  bytes = @bits.view(block.start_bit / 8, block.end_bit.ceil_div(8))
+  low_start = block.start_bit % 8
+  high_start = low_start + block.count * width
+  high_size = low_start + block.end_bit - block.start_bit - high_start
+  @decoded_block = none
+  @sums[0] = block.before
+
+  var word_start = -word_bits, word = u64(0), previous = u64(0)
+  for number in 0..block.count {
+    while word == 0 {
+      word_start += word_bits
+      if word_start >= high_size { fail Damage.bad_totals }
+      word = word_at(bytes, high_start + word_start)
+    }
+
+    high = word_start + word.trailing_zeros() - number
+    word &= word - 1
+    if high > block.span >> width { fail Damage.bad_totals }
+    offset = (u64(high) << width) | (word_at(bytes, low_start + number * width) & low_mask)
+    if not previous <= offset <= block.span { fail Damage.bad_totals }
+    previous = offset
+    @sums[number + 1] = block.before + Int(offset)
   }
 
-  fail Damage.bad_totals
+  @decoded_block = index
 }
 
-// Returns the position of the 1 bit that has `rank` others below it.
-fn select(word: u64, rank: Int) -> Int {
-  require 0 <= rank < word.count_ones()
-
-  var position = 0, left = rank
-  for half in [32, 16, 8, 4, 2, 1] {
-    ones = ((word >> position) & ((u64(1) << half) - 1)).count_ones()
-    is_above = Int(left >= ones)
-    position += half * is_above
-    left -= ones * is_above
-  }
-
-  position
+inline fn word_at(bytes: [u8], bit: Int) -> u64 {
+  (bytes.load_le64(bit >> 3) >> (bit & 7)) & word_mask
 }

@@ -1,6 +1,6 @@
 fn expect_every_total(numbers: [Int]) {
   bytes = encode(numbers)
-  totals = Totals.open(bytes, numbers.size)
+  var totals = Totals.open(Region.of(bytes), numbers.size)
   var sum = 0
   expect totals.sum_of_first(0) == 0
   for index, number in numbers {
@@ -35,17 +35,9 @@ test "one huge number among zeros" {
   }
 }
 
-test "select matches a plain version" (word: u64) {
-  var rank = 0
-  for position in 0..64 {
-    if (word >> position) & 1 == 0 { continue }
-    expect select(word, rank) == position
-    rank += 1
-  }
-}
-
 test "a missing directory or missing bits are refused" {
   bytes = encode([5, 1, 9])
-  expect Totals.open(bytes[..31], 3) fails :bad_totals
-  expect Totals.open(bytes[..33], 3).sum_of_first(1) fails :bad_totals
+  expect Totals.open(Region.of(bytes[..31]), 3) fails :bad_totals
+  var cut = Totals.open(Region.of(bytes[..33]), 3)
+  expect cut.sum_of_first(1) fails :bad_totals
 }

@@ -36,6 +36,13 @@ disk 500 | "$PROGRAM" pack - -o after
 printf '500000 /d3/e07/\n0 everything\n500000 total\n' > expected
 "$PROGRAM" growth before after | numbers | diff expected -
 
+# A survey may come through a pipe, and damage is found even where a command has no need to look.
+"$PROGRAM" top before > expected
+cat before | "$PROGRAM" top /dev/stdin | diff expected -
+cp before damaged
+printf 'oops' | dd of=damaged bs=1 seek=1500000 conv=notrunc 2> /dev/null
+"$PROGRAM" ls damaged /d0/e00 2>&1 | grep -q 'its checksum is wrong'
+
 # Half a million files in one folder.
 awk 'BEGIN { for (i = 0; i < 500000; i++) print 2, "mail/" i }' | "$PROGRAM" pack - -o wide
 "$PROGRAM" dump wide | sed 's/^2/3/' | "$PROGRAM" pack - -o wider

@@ -1,0 +1,139 @@
+// A run of bytes that may be in memory or still in a file, so that a command only has to hold the
+// few that it needs.
+import cores
+import crc
+import cursor
+import io
+import ./damage { Damage }
+
+// Reads of this size stay in the processor's cache, and are long enough to hide a call's cost.
+const chunk_size = 1 << 16
+
+// What one core checks at a time.
+const stretch_size = 1 << 20
+
+type Source = memory([u8]) | file(read io.File)
+
+pub type Region { source: Source, start: Size, pub readonly size: Size }
+
+pub fn Region.of(bytes: [u8]) -> Region {
+  Region { source: :memory(bytes), start: 0, size: bytes.size }
+}
+
+pub fn Region.of_file(file: io.File) -> Region {
+  Region { source: :file(file), start: 0, size: file.size() }
+}
+
+pub fn Region.between(self, start: Size, end: Size) -> Region {
+  require start <= end <= @size
+
+  Region { source: @source, start: @start + start, size: end - start }
+}
+
+pub fn Region.read_into(self, at: Size, edit into: [u8]) {
+  require at + into.size <= @size
+
+  match @source {
+    :memory(bytes) => into.copy_from(bytes[@start + at..@start + at + into.size])
+    :file(file) => if file.read_at(@start + at, edit into) < into.size { fail file.error(:changed) }
+  }
+}
+
+// Returns fewer bytes if the region ends first.
+pub fn Region.bytes_at(self, at: Size, most: Size) -> List<u8> {
+  require at <= @size
+
+  var bytes = List.filled(min(most, @size - at), u8(0))
+  @read_into(at, edit bytes)
+  bytes
+}
+
+// Returns the varint at the start, and what follows it.
+pub fn Region.cut_varint(self) -> (Size, Region) {
+  bytes = @bytes_at(0, 10)
+  var input = cursor.new(bytes)
+  number = input.varint_size() catch _ { fail Damage.bad_layout }
+  (number, @between(input.position(), @size))
+}
+
+// Returns the part at the start, which begins with its size as a varint, and what follows it.
+pub fn Region.cut_part(self) -> (Region, Region) {
+  (size, rest) = @cut_varint()
+  if size > rest.size { fail Damage.bad_layout }
+  (rest.between(0, size), rest.between(size, rest.size))
+}
+
+pub fn Region.crc32(self, stretch: Size = stretch_size) -> u32 {
+  starts = List.filled_by(@size.ceil_div(stretch), index => index * stretch)
+  sums = cores.map(starts, start => @between(start, min(start + stretch, @size)).crc32_in_order())
+  whole_shift = shift_for(stretch)
+  var sum = u32(0)
+  for index, start in starts {
+    shift = if start + stretch <= @size { whole_shift } else { shift_for(@size - start) }
+    sum = multiply(sum, shift) ^ sums[index]
+  }
+
+  sum
+}
+
+fn Region.crc32_in_order(self) -> u32 {
+  var buffer = [u8(0); chunk_size], sum = u32(0)
+  for at in 0..@size by chunk_size {
+    size = min(chunk_size, @size - at)
+    @read_into(at, edit buffer[..size])
+    sum = crc.crc32(sum, buffer[..size])
+  }
+
+  sum
+}
+
+// A CRC is a polynomial, with x^0 in its top bit. Each byte that follows multiplies it by x^8.
+fn shift_for(bytes: Size) -> u32 {
+  var shift = u32(1) << 31, square = u32(1) << 23
+  for bit in 0..u64(bytes).bit_width() {
+    if (bytes >> bit) & 1 == 1 { shift = multiply(shift, square) }
+    square = multiply(square, square)
+  }
+
+  shift
+}
+
+// Multiplies modulo CRC-32's polynomial.
+fn multiply(a: u32, b: u32) -> u32 {
+  var product = u32(0), term = b
+  for bit in reverse 0..32 {
+    product ^= term * ((a >> bit) & 1)
+    term = (term >> 1) ^ (0xedb8_8320 * (term & 1))
+  }
+
+  product
+}
+
+// So that a word can be loaded from any byte of a view.
+pub const padding = 8
+
+const least_read = 512
+
+// Keeps the part of a region that was last read. It reads further ahead while it's used in order.
+pub type Window { pub readonly region: Region, start: Size, end: Size, buffer: List<u8> }
+
+pub fn Window.new(region: Region) -> Window {
+  Window { region, start: 0, end: 0, buffer: List.filled(padding, 0) }
+}
+
+// Returns the bytes from `start` to `end`, and then `padding` more, which may be anything.
+pub inline fn Window.view(edit self, start: Size, end: Size) -> edit [u8] fails io.Error {
+  if start < @start or end > @end { @move_to(start, end) }
+  @buffer[start - @start..end - @start + padding]
+}
+
+fn Window.move_to(edit self, start: Size, end: Size) {
+  require start <= end <= @region.size
+
+  ahead = if @start <= start <= @end { min(2 * (@end - @start), chunk_size) } else { 0 }
+  size = min(max(end - start, max(ahead, least_read)), @region.size - start)
+  (@start, @end) = (start, start)
+  @buffer.grow_to(size + padding, 0)
+  @region.read_into(start, edit @buffer[..size])
+  @end = start + size
+}
