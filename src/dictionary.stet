@@ -140,19 +140,6 @@ fn Dictionary.read_next(self, edit mark: Bookmark) {
   mark.next_id += 1
 }
 
-// Returns a name's id, or none if it isn't here.
-pub fn Dictionary.find(edit self, name: [u8]) -> Int? {
-  var mark = @bookmark(), low = 0, high = @count
-  while low < high {
-    middle = (low + high) / 2
-    @seek(edit mark, middle)
-    if mark.name == name { return middle }
-    if mark.name.less(name) { low = middle + 1 } else { high = middle }
-  }
-
-  none
-}
-
 // Decodes every name, for a caller that will need them all.
 pub fn Dictionary.unpack(edit self) -> NameList {
   var names = NameList.new(), mark = @bookmark()

@@ -15,14 +15,9 @@ fn expect_every_name(unsorted: [List<u8>]) {
       expect mark.name == names[id]
     }
   }
-
-  for id, name in names {
-    expect dictionary.find(name) == id
-    expect dictionary.find(name + [0]) is none
-  }
 }
 
-test "every name reads back, and is found" (names: List<List<NameByte>>) {
+test "every name reads back" (names: List<List<NameByte>>) {
   expect_every_name(names.map(name => name.map(byte => u8(byte))))
 }
 

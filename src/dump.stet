@@ -27,7 +27,7 @@ pub fn write<E>(edit disk: Survey, ending: Ending, add: fn([u8]) fails E) {
 
     path.truncate(folder_path_size)
     path.push('/')
-    path.extend(names.at(disk.name_id(item)))
+    path.extend(names.at(disk.name_id(item.name_slot)))
     if item.is_folder {
       open.push((disk.children(item), path.size))
       continue

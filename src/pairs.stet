@@ -41,5 +41,5 @@ fn Side.name(self) -> [u8] { @mark.name() }
 
 fn Side.advance(edit self, edit disk: Survey) {
   if edit @rest is some(children) { @item = disk.next_child(edit children) }
-  if @item is some(item) { disk.names.seek(edit @mark, disk.name_id(item)) }
+  if @item is some(item) { disk.names.seek(edit @mark, disk.name_id(item.name_slot)) }
 }

@@ -2,12 +2,17 @@
 // of its children and then a 0 bit. The root comes first. Any other item with no children is a
 // file.
 //
-// There's no index. Skipping a folder costs one step for each folder inside it, and counts all that
-// the other parts of a survey are indexed by.
+// No index is stored. One is made as the bits are opened, with a summary of each block, so that
+// skipping a folder only reads the blocks at its two ends.
+import cores
 import cursor/low_bits
 import ./damage { Damage }
+import ./region { Region, Window }
 
 const word_bits = 56  // How many bits are used from each load.
+const block_bits = 128 * word_bits
+const block_bytes = block_bits / 8
+const blocks_per_job = 128
 
 // A place between two items' bits.
 pub data Position {
@@ -16,7 +21,10 @@ pub data Position {
   files: Int = 0,  // The files before it.
 }
 
-pub type Shape { bits: List<u8>, pub readonly end: Position }
+// What a block's bits add to a position, and their `fall`.
+data Summary { ones: i16, files: i16, fall: i16 }
+
+pub type Shape { bits: Window, blocks: List<Summary>, pub readonly end: Position }
 
 pub fn encode(child_counts: [u32]) -> List<u8> {
   var writer = low_bits.Writer.new()
@@ -30,28 +38,85 @@ pub fn encode(child_counts: [u32]) -> List<u8> {
 }
 
 // Checks that the bits are one whole tree, so that no later step can leave them.
-pub fn Shape.open(take bits: List<u8>) -> Shape {
-  (child_count, first_child) = read_count(bits, Position {})
-  end = skip_items(bits, first_child, child_count)
-  if end.bit.ceil_div(8) != bits.size { fail Damage.bad_shape }
-  Shape { bits, end }
+pub fn Shape.open(bits: Region) -> Shape {
+  count = bits.size.ceil_div(block_bytes)
+  firsts = List.filled_by(count.ceil_div(blocks_per_job), job => job * blocks_per_job)
+  blocks = cores.map(firsts, first => summarize(bits, first, min(blocks_per_job, count - first)))
+  var shape = Shape { bits: Window.new(bits), blocks: blocks.flatten(), end: Position {} }
+  (child_count, first_child) = shape.enter(Position {})
+  shape.end = shape.skip(first_child, child_count)
+  if shape.end.bit.ceil_div(8) != bits.size { fail Damage.bad_shape }
+  shape
+}
+
+simd fn summarize(bits: Region, first_block: Size, count: Size) -> List<Summary> {
+  var bytes = List.filled(count * block_bytes + 1, u8(0)), summaries = List<Summary>()
+  size = min(bytes.size, bits.size - first_block * block_bytes)
+  bits.read_into(first_block * block_bytes, edit bytes[..size])
+  for index in 0..count {
+    block = bytes[index * block_bytes..][..block_bytes + 1]
+    var at = Position {}, deepest = 0
+    for byte in 0..block_bytes by word_bits / 8 {
+      word = block.load_le64(byte)
+      next = at.after(word, word_bits)
+      fallen = at.bit - 2 * at.ones
+      zeros = word_bits - (next.ones - at.ones)
+      if fallen + zeros > deepest { deepest = max(deepest, fallen + fall(word)) }
+      at = next
+    }
+
+    summaries.push(Summary { ones: i16(at.ones), files: i16(at.files), fall: i16(deepest) })
+  }
+
+  summaries
+}
+
+// Moves past the first `size` bits of a word. Each 0 is a file unless it ends a folder's count, and
+// that's taken off at the 1 before it, so `files` is only right once an item has ended.
+inline fn Position.after(self, word: u64, size: Int) -> Position {
+  passed = word & ((u64(1) << size) - 1)
+  (ones, folders) = (passed.count_ones(), (passed & ~(word >> 1)).count_ones())
+  Position { bit: @bit + size, ones: @ones + ones, files: @files + size - ones - folders }
+}
+
+// Each 1 adds an item to those that are still to come, and each 0 ends one. A run of bits' fall is
+// the most by which their number drops, at any point in it.
+inline fn fall(word: u64) -> Int {
+  var most = 0
+  for index in reverse 0..word_bits / 8 {
+    byte = u8.wrap(word >> (8 * index))
+    most = max(Int(byte_falls[byte]), most + 8 - 2 * byte.count_ones())
+  }
+
+  most
+}
+
+const byte_falls: List<u8> = List.filled_by(256, byte => byte_fall(u8(byte)))
+
+fn byte_fall(byte: u8) -> u8 {
+  var most = 0
+  for bit in reverse 0..8 {
+    most = if (byte >> bit) & 1 == 0 { most + 1 } else { max(most - 1, 0) }
+  }
+
+  u8(most)
+}
+
+// Returns at least `word_bits` + 1 bits. Any that are past the end may be anything.
+inline fn Shape.word_at(edit self, bit: Int) -> u64 {
+  (byte, size) = (bit >> 3, @bits.region.size)
+  if byte >= size { fail Damage.bad_shape }
+  @bits.view(byte, min(byte + 8, size)).load_le64(0) >> (bit & 7)
 }
 
 // Whether the item that starts here has children.
-pub fn Shape.has_children(self, item: Position) -> Bool {
-  (@bits[item.bit / 8] >> (item.bit % 8)) & 1 == 1
-}
+pub inline fn Shape.has_children(edit self, item: Position) -> Bool { @word_at(item.bit) & 1 == 1 }
 
 // Returns how many children a folder has, and where the first of them starts.
-pub fn Shape.enter(self, folder: Position) -> (Int, Position) { read_count(@bits, folder) }
-
-// Returns the position after an item and all that's beneath it.
-pub fn Shape.skip(self, item: Position) -> Position { skip_items(@bits, item, 1) }
-
-inline fn read_count(bits: [u8], folder: Position) -> (Int, Position) {
+pub fn Shape.enter(edit self, folder: Position) -> (Int, Position) {
   var count = 0
   loop {
-    run = min((~low_bits.peek_at(bits, folder.bit + count)).trailing_zeros(), word_bits)
+    run = min((~@word_at(folder.bit + count)).trailing_zeros(), word_bits)
     count += run
     if run < word_bits { break }
   }
@@ -59,22 +124,54 @@ inline fn read_count(bits: [u8], folder: Position) -> (Int, Position) {
   (count, Position { ..folder, bit: folder.bit + count + 1, ones: folder.ones + count })
 }
 
-// Bits past the end read as files, so this ends even if the tree is cut short.
-fn skip_items(bits: [u8], start: Position, count: Int) -> Position {
-  var at = start, left = count
-  while left > 0 {
-    zeros = low_bits.peek_at(bits, at.bit).trailing_zeros()
-    if zeros > 0 {
-      files = min(min(zeros, word_bits), left)
-      at.bit += files
-      at.files += files
-      left -= files
-    } else {
-      (child_count, first_child) = read_count(bits, at)
-      at = first_child
-      left += child_count - 1
-    }
+// Returns how many of the `siblings` that start here are files, before the first that's a folder.
+pub fn Shape.leading_files(edit self, start: Position, siblings: Int) -> Int {
+  var count = 0
+  while count < siblings {
+    run = min(@word_at(start.bit + count).trailing_zeros(), word_bits)
+    count += run
+    if run < word_bits { break }
   }
 
-  at
+  min(count, siblings)
+}
+
+pub fn Position.after_files(self, count: Int) -> Position {
+  Position { ..self, bit: @bit + count, files: @files + count }
+}
+
+// Returns the position after some siblings and all that's beneath them.
+pub simd fn Shape.skip(edit self, start: Position, siblings: Int) -> Position {
+  var at = start
+  loop {
+    left = siblings + 2 * (at.ones - start.ones) - (at.bit - start.bit)
+    if left == 0 { return at }
+    if at.bit % block_bits == 0
+        and @blocks.get(at.bit / block_bits) is some(block)
+        and block.fall < left {
+      at = Position {
+        bit: at.bit + block_bits,
+        ones: at.ones + block.ones,
+        files: at.files + block.files,
+      }
+
+      continue
+    }
+
+    word = @word_at(at.bit)
+    size = if fall(word) < left { word_bits } else { bits_to_fall(word, left) }
+    at = at.after(word, min(size, block_bits - at.bit % block_bits))
+  }
+}
+
+// The word has to fall at least this far.
+inline fn bits_to_fall(word: u64, depth: Int) -> Int {
+  var size = 0, left = depth
+  loop {
+    zeros = (word >> size).trailing_zeros()
+    if zeros >= left { return size + left }
+    ones = (~word >> (size + zeros)).trailing_zeros()
+    size += zeros + ones
+    left += ones - zeros
+  }
 }

@@ -1,3 +1,5 @@
+import random
+
 // Makes child counts into one whole tree, by dropping what's after its end or adding files.
 fn whole_tree(counts: [u32]) -> List<u32> {
   var tree = List<u32>(), left = 1
@@ -18,7 +20,7 @@ fn plain_position(tree: [u32], item: Int) -> Position {
 
 fn expect_every_step(tree: [u32]) {
   bits = encode(tree)
-  shape = Shape.open(bits)
+  var shape = Shape.open(Region.of(bits))
   expect shape.end == plain_position(tree, tree.size)
   for item, count in tree {
     start = plain_position(tree, item)
@@ -28,7 +30,7 @@ fn expect_every_step(tree: [u32]) {
     }
 
     if item > 0 {
-      expect shape.skip(start) == plain_position(tree, item + whole_tree(tree[item..]).size)
+      expect shape.skip(start, 1) == plain_position(tree, item + whole_tree(tree[item..]).size)
     }
   }
 }
@@ -51,9 +53,59 @@ test "runs of ones and zeros that are longer than a load" {
   expect_every_step(whole_tree([3, 0, count, 0, 1, count]))
 }
 
+// The position before each item, and after the last.
+fn plain_positions(tree: [u32]) -> List<Position> {
+  var positions: List<Position> = [Position {}]
+  for index, count in tree {
+    at = positions[index]
+    positions.push(Position {
+      bit: at.bit + count + 1,
+      ones: at.ones + count,
+      files: at.files + Int(count == 0),
+    })
+  }
+
+  positions
+}
+
+// Adds the child counts of a tree of this many items.
+fn add_any_tree(edit tree: List<u32>, items: Int, edit rng: random.Rng) {
+  root = tree.size
+  tree.push(0)
+  while tree.size < root + items {
+    tree[root] += 1
+    add_any_tree(
+      edit tree,
+      if rng.below(4) == 0 { 1 + rng.below(root + items - tree.size) } else { 1 },
+      edit rng,
+    )
+  }
+}
+
+test "skipping across blocks matches a plain version" (seed: u32) {
+  var tree = List<u32>(), rng = random.new(seed)
+  add_any_tree(edit tree, 3 * block_bits + rng.below(3), edit rng)
+  (bits, positions) = (encode(tree), plain_positions(tree))
+  var shape = Shape.open(Region.of(bits))
+  expect shape.end == positions[tree.size]
+  for item in 1..40 {
+    expect shape.skip(positions[item], 1) == positions[item + whole_tree(tree[item..]).size]
+  }
+}
+
+test "a tree that's summarized by several jobs" {
+  count = blocks_per_job * block_bits / 2 + each(-3, -2, 100)
+  bits = encode(whole_tree([2, u32(count)]))
+  var shape = Shape.open(Region.of(bits))
+  (_, folder) = shape.enter(Position {})
+  expect shape.skip(folder, 1) == Position { bit: 2 * count + 4, ones: count + 2, files: count }
+  expect shape.leading_files(folder, 2) == 0
+  expect shape.leading_files(shape.enter(folder).1, count) == count
+}
+
 test "bits that aren't one whole tree are refused" {
-  expect Shape.open([]) fails :bad_shape
-  expect Shape.open([0xff]) fails :bad_shape
-  expect Shape.open([0b0000_1111]) fails :bad_shape
-  expect Shape.open([0b01, 0]) fails :bad_shape
+  expect Shape.open(Region.of([])) fails :bad_shape
+  expect Shape.open(Region.of([0xff])) fails :bad_shape
+  expect Shape.open(Region.of([0b0000_1111])) fails :bad_shape
+  expect Shape.open(Region.of([0b01, 0])) fails :bad_shape
 }

@@ -28,8 +28,7 @@ pub type Survey { shape: Shape, sizes: Totals, name_ids: Totals, pub names: Dict
 pub type Item {
   pub readonly is_folder: Bool,
   pub readonly size: Int,
-  name_slot: Int,     // Its place among the name ids. The root has no name, and has -1.
-  bytes_before: Int,  // The running total where it starts.
+  pub readonly name_slot: Int,  // Its place among the name ids. The root has no name, and has -1.
   start: Position,
   end: Position,
 } where size >= 0
@@ -64,7 +63,7 @@ pub fn Survey.open(bytes: Region) -> Survey {
   }
 
   (shape_bytes, after_shape) = bytes.between(header.size, end).cut_part()
-  tree_shape = Shape.open(shape_bytes.bytes_at(0, shape_bytes.size))
+  tree_shape = Shape.open(shape_bytes)
   (size_bytes, after_sizes) = after_shape.cut_part()
   sizes = Totals.open(size_bytes, tree_shape.end.files)
   (id_bytes, after_ids) = after_sizes.cut_part()
@@ -77,14 +76,7 @@ pub fn Survey.open(bytes: Region) -> Survey {
 
 pub fn Survey.root(edit self) -> Item {
   size = @sizes.sum_of_first(@sizes.count)
-  Item {
-    is_folder: true,
-    size,
-    name_slot: -1,
-    bytes_before: 0,
-    start: Position {},
-    end: @shape.end,
-  }
+  Item { is_folder: true, size, name_slot: -1, start: Position {}, end: @shape.end }
 }
 
 // How many files are beneath a folder. For a file, it's 1.
@@ -93,61 +85,54 @@ pub fn Item.file_count(self) -> Int { @end.files - @start.files }
 // Within one survey, this rises in the order of items' paths.
 pub fn Item.order(self) -> Int { @start.bit }
 
-// The item can't be the root.
-pub fn Survey.name_id(edit self, item: Item) -> Int {
-  @name_ids.sum_of_first(item.name_slot + 1) % @names.count
+pub fn Survey.name_id(edit self, slot: Int) -> Int {
+  @name_ids.sum_of_first(slot + 1) % @names.count
 }
 
+// The item can't be the root.
 pub fn Survey.name(edit self, item: Item) -> List<u8> {
-  id = @name_id(item)
+  id = @name_id(item.name_slot)
   var mark = @names.bookmark()
   @names.seek(edit mark, id)
   copy mark.name()
 }
 
 // A folder's children that are still to come, in the order of their names.
-pub type Children {
-  left: Int,
-  name_slot: Int,
-  bytes_before: Int,
-  start: Position,
-  folder_end: Position,
-}
+pub type Children { left: Int, name_slot: Int, start: Position, folder_end: Position }
 
-pub fn Survey.children(self, folder: Item) -> Children {
+pub fn Survey.children(edit self, folder: Item) -> Children {
   require folder.is_folder
 
   (left, start) = @shape.enter(folder.start)
-  Children {
-    left,
-    name_slot: folder.start.ones,
-    bytes_before: folder.bytes_before,
-    start,
-    folder_end: folder.end,
-  }
+  Children { left, name_slot: folder.start.ones, start, folder_end: folder.end }
 }
 
-pub fn Survey.next_child(edit self, edit children: Children) -> Item? {
-  if children.left == 0 { return none }
+fn Children.pass(edit self, count: Int, end: Position) {
+  @left -= count
+  @name_slot += count
+  @start = end
+}
 
+fn Survey.skip(edit self, edit children: Children, count: Int) {
   // The last child ends where its folder does, so a long chain of folders isn't scanned twice.
-  end = if children.left == 1 { children.folder_end } else { @shape.skip(children.start) }
-  bytes_after = @sizes.sum_of_first(end.files)
-  if bytes_after < children.bytes_before { fail Damage.bad_totals }
-  item = Item {
-    is_folder: @shape.has_children(children.start),
-    size: bytes_after - children.bytes_before,
-    name_slot: children.name_slot,
-    bytes_before: children.bytes_before,
-    start: children.start,
-    end,
+  end = if count == children.left {
+    children.folder_end
+  } else {
+    @shape.skip(children.start, count)
   }
 
-  children.left -= 1
-  children.name_slot += 1
-  children.bytes_before = bytes_after
-  children.start = end
-  item
+  children.pass(count, end)
+}
+
+pub inline fn Survey.next_child(edit self, edit children: Children) -> Item? {
+  if children.left == 0 { return none }
+  (name_slot, start) = (children.name_slot, children.start)
+  is_folder = @shape.has_children(start)
+  if is_folder { @skip(edit children, 1) } else { children.pass(1, start.after_files(1)) }
+  bytes_before = @sizes.sum_of_first(start.files)
+  bytes_after = @sizes.sum_of_first(children.start.files)
+  if bytes_after < bytes_before { fail Damage.bad_totals }
+  Item { is_folder, size: bytes_after - bytes_before, name_slot, start, end: children.start }
 }
 
 // Returns the item at a path, which is spelled as in a listing.
@@ -162,10 +147,17 @@ pub fn Survey.find(edit self, path: [u8]) -> Item? {
 
 fn Survey.child_named(edit self, parent: Item, name: [u8]) -> Item? {
   if not parent.is_folder { return none }
-  id = try @names.find(name)
-  var children = @children(parent)
-  while @next_child(edit children) is some(child) {
-    if @name_id(child) == id { return child }
+  var children = @children(parent), mark = @names.bookmark(), low = 0, high = children.left
+  while low < high {
+    middle = (low + high) / 2
+    id = @name_id(children.name_slot + middle)
+    @names.seek(edit mark, id)
+    if mark.name() == name {
+      @skip(edit children, middle)
+      return @next_child(edit children)
+    }
+
+    if mark.name().less(name) { low = middle + 1 } else { high = middle }
   }
 
   none
