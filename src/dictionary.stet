@@ -140,6 +140,17 @@ fn Dictionary.read_next(self, edit mark: Bookmark) {
   mark.next_id += 1
 }
 
+// Returns the names with these ids, in the same order.
+pub fn Dictionary.names_of(edit self, ids: [Int]) -> NameList {
+  var names = NameList.new(), mark = @bookmark()
+  for id in ids {
+    @seek(edit mark, id)
+    names.push(mark.name)
+  }
+
+  names
+}
+
 // Decodes every name, for a caller that will need them all.
 pub fn Dictionary.unpack(edit self) -> NameList {
   var names = NameList.new(), mark = @bookmark()

@@ -25,8 +25,7 @@ fn expect_as_plain(files: [File], among: Among, limit: Limit) {
   for path in ["", "/a", "/d1"] {
     folder = disk.find(path) else continue
     if not folder.is_folder { continue }
-    expect find(edit disk, folder, among, limit)
-        .map(found => (found.path.utf8_lossy(), found.item.size))
+    expect find(edit disk, folder, among, limit).map(found => (found.path.utf8_lossy(), found.size))
       == plain_find(files, path, among, limit)
   }
 }
@@ -43,4 +42,6 @@ test "ties go by path" (disk: List<SampleFile>, among: Among) {
   )
 }
 
-test "in a larger tree" { expect_as_plain(samples.many_files(200), each(Among.all), 7) }
+test "in a larger tree" {
+  expect_as_plain(samples.many_files(200), each(Among.all), each(7, 1, 500))
+}

@@ -11,12 +11,12 @@ pub fn largest_items(edit disk: Survey, path: [u8], among: Among, limit: Limit) 
   start = disk.find(path) else fail NotFound { path }
   if not start.is_folder { return display.aligned([item_row(start, path)]) }
   found = largest.find(edit disk, start, among, limit)
-  var rows = found.map(each => item_row(each.item, concat([path, each.path])))
+  var rows = found.map(each => row(each.size, each.file_count, concat([path, each.path])))
 
   // Folders at different depths overlap, so they add up to nothing useful.
   if among != :folders {
-    other_bytes = start.size - found.sum(each => each.item.size)
-    other_files = start.file_count() - found.sum(each => each.item.file_count())
+    other_bytes = start.size - found.sum(each => each.size)
+    other_files = start.file_count() - found.sum(each => each.file_count else 1)
     if other_files > 0 {
       rows.push(display.size_row(other_bytes, with_file_count("everything else", other_files)))
     }
@@ -28,11 +28,13 @@ pub fn largest_items(edit disk: Survey, path: [u8], among: Among, limit: Limit) 
   display.aligned(rows)
 }
 
-fn item_row(item: Item, path: [u8]) -> display.Row {
-  label = display.item_path(path, item.is_folder)
+fn item_row(item: Item, path: [u8]) -> display.Row { row(item.size, largest.files_in(item), path) }
+
+fn row(size: Int, file_count: Int?, path: [u8]) -> display.Row {
+  label = display.item_path(path, file_count is not none)
   display.size_row(
-    item.size,
-    if item.is_folder { with_file_count(label, item.file_count()) } else { label },
+    size,
+    if file_count is some(files) { with_file_count(label, files) } else { label },
   )
 }
 

@@ -15,6 +15,7 @@ import ./damage { Damage }
 import ./dictionary { Dictionary }
 import ./region { Region }
 import ./listing
+import ./name_list { NameList }
 import ./shape { Position, Shape }
 import ./totals { Totals }
 import ./tree { Tree }
@@ -89,16 +90,13 @@ pub fn Survey.name_id(edit self, slot: Int) -> Int {
   @name_ids.sum_of_first(slot + 1) % @names.count
 }
 
-// The item can't be the root.
-pub fn Survey.name(edit self, item: Item) -> List<u8> {
-  id = @name_id(item.name_slot)
-  var mark = @names.bookmark()
-  @names.seek(edit mark, id)
-  copy mark.name()
+pub fn Survey.names_at(edit self, slots: [Int]) -> NameList {
+  ids = slots.map(slot => @name_id(slot))
+  @names.names_of(ids)
 }
 
 // A folder's children that are still to come, in the order of their names.
-pub type Children { left: Int, name_slot: Int, start: Position, folder_end: Position }
+pub type Children { left: Int, pub readonly name_slot: Int, start: Position, folder_end: Position }
 
 pub fn Survey.children(edit self, folder: Item) -> Children {
   require folder.is_folder
@@ -133,6 +131,31 @@ pub inline fn Survey.next_child(edit self, edit children: Children) -> Item? {
   bytes_after = @sizes.sum_of_first(children.start.files)
   if bytes_after < bytes_before { fail Damage.bad_totals }
   Item { is_folder, size: bytes_after - bytes_before, name_slot, start, end: children.start }
+}
+
+// Files are numbered from 0 in the order of their paths. These bound those that are still to come.
+pub fn Children.first_file(self) -> Int { @start.files }
+pub fn Children.end_file(self) -> Int { @folder_end.files }
+
+// Passes the files that come before the next folder.
+pub fn Survey.skip_files(edit self, edit children: Children, most: Int = Int.max_value()) {
+  count = @shape.leading_files(children.start, min(children.left, most))
+  children.pass(count, children.start.after_files(count))
+}
+
+// Passes the next child, and returns its children if it's a folder. It reads no sizes.
+pub fn Survey.enter_next(edit self, edit children: Children) -> Children? {
+  if children.left == 0 { return none }
+  folder = children.start
+  @skip(edit children, 1)
+  (left, start) = @shape.enter(folder)
+  if left == 0 { return none }
+  Children { left, name_slot: folder.ones, start, folder_end: children.start }
+}
+
+// Visits the number and size of files beneath a folder, as `Totals.each_above` does.
+pub inline fn Survey.each_file_above(edit self, folder: Item, visit: fn(Int, Int) -> Int) {
+  @sizes.each_above(folder.start.files, folder.end.files, visit)
 }
 
 // Returns the item at a path, which is spelled as in a listing.

@@ -11,7 +11,7 @@ fn expect_every_size(files: [File]) {
     expect item.file_count() == files.count(file => samples.is_at_or_in(file.path, path))
     expect item.is_folder == not files.any(file => file.path == path)
     if path != "" {
-      expect path.bytes.ends_with(concat(["/", survey.name(item)]))
+      expect path.bytes.ends_with(concat(["/", survey.names_at([item.name_slot]).at(0)]))
     }
 
     expect survey.find("{path}/missing") is none

@@ -95,6 +95,35 @@ pub inline fn Totals.sum_of_first(edit self, count: Int) -> Int {
   @sums[count - block * block_size]
 }
 
+// Visits the numbers from `start` to `end` that are above a floor, in order and with their indexes.
+// At first they all are, and each visit returns the new floor.
+pub inline fn Totals.each_above(edit self, start: Int, end: Int, visit: fn(Int, Int) -> Int) {
+  require 0 <= start <= end <= @count
+
+  var floor = -1
+  for block in start / block_size..end.ceil_div(block_size) {
+    if not @may_have_above(block, floor) { continue }
+    @decode(block)
+    first = block * block_size
+    for index in max(start - first, 0)..min(end - first, block_size) {
+      number = @sums[index + 1] - @sums[index]
+      if number > floor { floor = visit(first + index, number) }
+    }
+  }
+}
+
+// Rules out most blocks by their span, and most others since a large number leaves a long run of
+// 0s.
+inline fn Totals.may_have_above(edit self, index: Size, floor: Int) -> Bool {
+  block = @block(index)
+  if block.span <= floor { return false }
+  width = low_width(block.span, block.count)
+  high_start = block.start_bit + block.count * width
+  if high_start > block.end_bit { fail Damage.bad_totals }
+  (first, end) = (high_start / 8, block.end_bit / 8)
+  @bits.view(first, end)[..end - first].count(byte => byte == 0) >= ((floor >> width) - 7) / 8
+}
+
 inline fn Totals.block(edit self, index: Size) -> Block {
   (bit_count, count) = (8 * @bits.region.size, min(block_size, @count - index * block_size))
   entry = @directory.view(index * entry_bytes, (index + 2) * entry_bytes)

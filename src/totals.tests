@@ -35,6 +35,24 @@ test "one huge number among zeros" {
   }
 }
 
+test "every number above the floor is visited" (peaks: List<(u16, u32)>, floor: u32, start: u8) {
+  var numbers = List.filled_by(700, i => i % 5)
+  for (at, peak) in peaks {
+    numbers[at % 700] = if at % 2 == 0 { Int(peak) } else { Int(floor) + at % 3 }
+  }
+
+  bytes = encode(numbers)
+  var totals = Totals.open(Region.of(bytes), numbers.size), visited = List<(Int, Int)>()
+  totals.each_above(start, 690, (index, number) => {
+    visited.push((index, number))
+    floor
+  })
+
+  expect visited == List
+    .filled_by(690, i => (i, numbers[i]))
+    .filter(((i, number)) => i == start or (i > start and number > floor))
+}
+
 test "a missing directory or missing bits are refused" {
   bytes = encode([5, 1, 9])
   expect Totals.open(Region.of(bytes[..31]), 3) fails :bad_totals
