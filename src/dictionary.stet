@@ -8,6 +8,9 @@
 //   varint   the size of the offsets
 //   offsets  the first bit of each bucket, as running totals
 //   bits     the lengths of the Huffman codes, and then the buckets
+part dictionary_lanes
+
+import cores
 import cursor
 import leb128
 import cursor/low_bits
@@ -18,6 +21,8 @@ import ./name_list { NameList }
 import ./totals { Totals }
 
 const bucket_size = 32
+const few_names = 100  // Up to this many, it's quicker to do without lanes and their table.
+const names_per_job = 512
 const max_shared = 255
 const shared_context = 256  // For the counts of shared bytes. A name's first byte has context 0.
 
@@ -27,6 +32,7 @@ pub type Dictionary {
   offsets: Totals,
   bits: Region,
   decoder: huffman.Decoder,
+  run_decoder: huffman.RunDecoder? = none,  // It's made when many names are first asked for.
 }
 
 // The names have to be in rising order, and have no 0 bytes.
@@ -142,6 +148,10 @@ fn Dictionary.read_next(self, edit mark: Bookmark) {
 
 // Returns the names with these ids, in the same order.
 pub fn Dictionary.names_of(edit self, ids: [Int]) -> NameList {
+  if ids.size > few_names {
+    return NameList.join(@in_jobs(ids.size, names_per_job, index => ids[index]))
+  }
+
   var names = NameList.new(), mark = @bookmark()
   for id in ids {
     @seek(edit mark, id)
@@ -149,6 +159,26 @@ pub fn Dictionary.names_of(edit self, ids: [Int]) -> NameList {
   }
 
   names
+}
+
+// Decodes `count` names on every core, and returns a list of them for each job.
+inline fn Dictionary.in_jobs(
+  edit self,
+  count: Size,
+  job_size: Size,
+  id_at: pure fn(Int) -> Int,
+) -> List<NameList> {
+  runs = @run_decoder.take() else huffman.RunDecoder.new(@decoder)
+  firsts = List.filled_by(count.ceil_div(job_size), job => job * job_size)
+  lists = cores.map(firsts, first => {
+    @read_in_lanes(
+      runs,
+      List.filled_by(min(job_size, count - first), index => id_at(first + index)),
+    )
+  })
+
+  @run_decoder = runs
+  lists
 }
 
 // Decodes every name, for a caller that will need them all.

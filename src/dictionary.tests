@@ -15,6 +15,24 @@ fn expect_every_name(unsorted: [List<u8>]) {
       expect mark.name == names[id]
     }
   }
+
+  // So do lanes.
+  runs = huffman.RunDecoder.new(dictionary.decoder)
+  for stride in [0, 1, 5, 40, names.size - 1] {
+    if names.is_empty() { break }
+    ids = List.filled_by(names.size, i => i * stride % names.size)
+    expect dictionary.read_in_lanes(runs, ids) == NameList.of(ids.map(id => names[id]))
+  }
+}
+
+test "names come back in the order that they're asked for, however many there are" {
+  names = List.filled_by(700, i => concat(["{i.zero_pad(3)}-{i * i}"]))
+  bytes = encode(NameList.of(names))
+  var dictionary = Dictionary.open(Region.of(bytes))
+  for count in [0, few_names, few_names + 1, 2 * names_per_job + 1] {
+    ids = List.filled_by(count, i => i * 3 % 700)
+    expect dictionary.names_of(ids) == NameList.of(ids.map(id => names[id]))
+  }
 }
 
 test "every name reads back" (names: List<List<NameByte>>) {

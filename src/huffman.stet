@@ -13,7 +13,23 @@ pub type Context = Int where 0 <= it < context_count
 
 // Both kinds of table have a length in an entry's low four bits, and a code or a byte above it.
 pub type Encoder { entries: List<u16> }
-pub type Decoder { entries: List<u16> }
+pub type Decoder { entries: List<u16>, used_contexts: List<Context> }
+
+// Decodes several bytes at a step, where each is the next one's context, and stops after a 0. An
+// entry has the length of up to three in its low byte, their count in that byte's top two bits, and
+// then the bytes.
+pub type RunDecoder { entries: List<u32> } where entries.size == context_count << max_length
+
+// The last byte, or 256 to start in context 0. A run that has stopped stays so, without a branch.
+pub type State = Int where 0 <= it <= 256
+pub const stopped = 0
+
+pub fn state_for(context: u8) -> State {
+  if context == 0 { 256 } else { context }
+}
+
+pub data Run { size: Int, bit_count: Int, state: State }
+pub const run_room = 16
 
 // How often each byte occurs in each context.
 pub type Counts { rows: List<[Int; 256]> }
@@ -48,8 +64,11 @@ pub inline fn Encoder.put(self, edit writer: low_bits.Writer, context: Context, 
 
 // Reads what `Encoder.new` wrote.
 pub fn Decoder.new(edit reader: low_bits.Reader) -> Decoder {
-  var entries = List.filled(context_count << max_length, u16(0))
+  var entries = List.filled(context_count << max_length, u16(0)), used_contexts = List<Context>()
   for context in 0..context_count {
+    is_used = reader.unsigned(1) catch _ { fail Damage.bad_names }
+    if is_used == 0 { continue }
+    used_contexts.push(context)
     lengths = read_lengths(edit reader) catch _ { fail Damage.bad_names }
     codes = canonical_codes(lengths) else fail Damage.bad_names
     for byte, length in lengths {
@@ -60,7 +79,7 @@ pub fn Decoder.new(edit reader: low_bits.Reader) -> Decoder {
     }
   }
 
-  Decoder { entries }
+  Decoder { entries, used_contexts }
 }
 
 // Decodes the byte at a position in the bits, and moves past it.
@@ -72,9 +91,54 @@ pub inline fn Decoder.read(self, bits: [u8], edit position: Int, context: Contex
   u8(entry >> 4)
 }
 
+pub fn RunDecoder.new(decoder: Decoder) -> RunDecoder {
+  var entries = List.filled(context_count << max_length, u32(0))
+  for context in decoder.used_contexts {
+    if context < 256 {
+      add_runs(decoder, u8(context), edit entries.chunk(state_for(u8(context)), 1 << max_length))
+    }
+  }
+
+  RunDecoder { entries }
+}
+
+fn add_runs(decoder: Decoder, context: u8, edit entries: [u32]) {
+  for bits, edit entry in entries {
+    var bytes = 0, count = 0, length = 0, last = context
+    while count < 3 {
+      next = decoder.entries[(Int(last) << max_length) + (bits >> length)]
+      if next == 0 or length + Int(next & 15) > max_length { break }
+      last = u8(next >> 4)
+      length += Int(next & 15)
+      count += 1
+      bytes |= Int(last) << (8 * count)
+      if last == 0 { break }
+    }
+
+    entry = u32(bytes | (count << 6) | length)
+  }
+}
+
+// Decodes the bytes in up to 40 bits. Bits that aren't a code stop it too.
+pub inline fn RunDecoder.read(self, next_bits: u64, start: State, edit out: [u8]) -> Run {
+  require out.size == run_room
+
+  var size = 0, bit_count = 0, state = start
+  for _ in 0..4 {
+    entry =
+      Int(@entries[(state << max_length) + Int((next_bits >> bit_count) & ((1 << max_length) - 1))])
+    out.store_le32(size, u32(entry >> 8))
+    count = (entry >> 6) & 3
+    size += count
+    bit_count += entry & 15
+    state = (entry >> (8 * count)) & 255
+  }
+
+  Run { size, bit_count, state }
+}
+
 fn read_lengths(edit reader: low_bits.Reader) -> [Int; 256] {
   var lengths = [0; 256]
-  if reader.unsigned(1) == 0 { return lengths }
   for _ in 0..=reader.unsigned(8) {
     byte = reader.unsigned(8)
     lengths[byte] = reader.unsigned(4)
@@ -86,15 +150,19 @@ fn read_lengths(edit reader: low_bits.Reader) -> [Int; 256] {
 // Returns each byte's code with its first bit lowest, or none if the lengths are impossible.
 fn canonical_codes(lengths: [Int; 256]) -> [Int; 256]? {
   if lengths.any(length => length > max_length) { return none }
-  var codes = [0; 256], next = 0
-  for length in 1..=max_length {
-    next *= 2
-    for byte in 0..256 {
-      if lengths[byte] != length { continue }
-      if next == 1 << length { return none }
-      codes[byte] = Int(u16(next).reverse_bits() >> (16 - length))
-      next += 1
-    }
+
+  // The codes of each length follow all the shorter ones.
+  var counts = [0; max_length + 1], next = [0; max_length + 1], codes = [0; 256]
+  for length in lengths {
+    if length > 0 { counts[length] += 1 }
+  }
+
+  for length in 1..=max_length { next[length] = 2 * (next[length - 1] + counts[length - 1]) }
+  for byte, length in lengths {
+    if length == 0 { continue }
+    if next[length] >= 1 << length { return none }
+    codes[byte] = Int(u16(next[length]).reverse_bits() >> (16 - length))
+    next[length] += 1
   }
 
   codes

@@ -10,6 +10,18 @@ pub fn NameList.of(names: [List<u8>]) -> NameList {
   list
 }
 
+pub fn NameList.join(lists: [NameList]) -> NameList {
+  var all = NameList.new()
+  all.bytes.reserve_exact(lists.sum(list => list.bytes.size))
+  all.starts.reserve_exact(lists.sum(list => list.count()))
+  for list in lists {
+    for start in list.starts[1..] { all.starts.push(all.bytes.size + start) }
+    all.bytes.extend(list.bytes)
+  }
+
+  all
+}
+
 pub fn NameList.count(self) -> Size { @starts.size - 1 }
 
 pub inline fn NameList.at(self, index: Int) -> [u8] { @bytes[@starts[index]..@starts[index + 1]] }

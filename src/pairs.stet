@@ -1,6 +1,9 @@
 // Walks one folder of two surveys side by side, matching children by name.
-import ./dictionary { Bookmark }
+import ./name_list { NameList }
 import ./survey { Children, Item, Survey }
+
+// How many names are decoded at a time.
+const batch_size = 1 << 14
 
 // What two surveys have at one path.
 pub data Pair { before: Item?, after: Item? }
@@ -10,8 +13,15 @@ pub fn Pair.size_after(self) -> Int { @after?.size else 0 }
 pub fn Pair.change(self) -> Int { @size_after() - @size_before() }
 
 // Visits each name that either folder has, in order. A file or a missing item has no children.
-pub fn each_child(edit before: Survey, edit after: Survey, folder: Pair, visit: fn([u8], Pair)) {
-  var left = Side.new(edit before, folder.before), right = Side.new(edit after, folder.after)
+pub fn each_child(
+  edit before: Survey,
+  edit after: Survey,
+  folder: Pair,
+  batch: Size = batch_size,
+  visit: fn([u8], Pair),
+) {
+  var left = Side.new(edit before, folder.before, batch)
+  var right = Side.new(edit after, folder.after, batch)
   while left.item is not none or right.item is not none {
     if right.item is none or (left.item is not none and left.name().less(right.name())) {
       visit(left.name(), Pair { before: left.item, after: none })
@@ -28,18 +38,30 @@ pub fn each_child(edit before: Survey, edit after: Survey, folder: Pair, visit: 
 }
 
 // One survey's child that's next to be matched. Ids differ between surveys, so its name is decoded.
-type Side { rest: Children?, item: Item?, mark: Bookmark }
+type Side {
+  rest: Children?,
+  batch: Size,
+  item: Item? = none,
+  names: NameList = NameList.new(),
+  names_used: Size = 0,
+}
 
-fn Side.new(edit disk: Survey, folder: Item?) -> Side {
+fn Side.new(edit disk: Survey, folder: Item?, batch: Size) -> Side {
   rest = if folder is some(item) and item.is_folder { disk.children(item) } else { none }
-  var side = Side { rest, item: none, mark: disk.names.bookmark() }
+  var side = Side { rest, batch }
   side.advance(edit disk)
   side
 }
 
-fn Side.name(self) -> [u8] { @mark.name() }
+fn Side.name(self) -> [u8] { @names.at(@names_used - 1) }
 
 fn Side.advance(edit self, edit disk: Survey) {
-  if edit @rest is some(children) { @item = disk.next_child(edit children) }
-  if @item is some(item) { disk.names.seek(edit @mark, disk.name_id(item.name_slot)) }
+  edit children = @rest else return
+  if @names_used == @names.count() {
+    @names = disk.names_at(List.filled_by(min(children.left, @batch), i => children.name_slot + i))
+    @names_used = 0
+  }
+
+  @item = disk.next_child(edit children)
+  @names_used += 1
 }

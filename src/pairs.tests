@@ -6,7 +6,7 @@ fn expect_as_plain(old_files: [File], new_files: [File], folder: Str) {
   var before = samples.open(old_bytes), after = samples.open(new_bytes)
   var visited = List<(Text, Int?, Int?)>()
   start = Pair { before: before.find(folder), after: after.find(folder) }
-  each_child(edit before, edit after, start, (name, pair) => {
+  each_child(edit before, edit after, start, each(3, batch_size), (name, pair) => {
     visited.push(("{folder}/{name.utf8_lossy()}", pair.before?.size, pair.after?.size))
   })
 

@@ -113,6 +113,7 @@ fn multiply(a: u32, b: u32) -> u32 {
 pub const padding = 8
 
 const least_read = 512
+const short_gap = 8192  // Reading through a gap this long costs about as much as another call.
 
 // Keeps the part of a region that was last read. It reads further ahead while it's used in order.
 pub type Window { pub readonly region: Region, start: Size, end: Size, buffer: List<u8> }
@@ -130,7 +131,7 @@ pub inline fn Window.view(edit self, start: Size, end: Size) -> edit [u8] fails 
 fn Window.move_to(edit self, start: Size, end: Size) {
   require start <= end <= @region.size
 
-  ahead = if @start <= start <= @end { min(2 * (@end - @start), chunk_size) } else { 0 }
+  ahead = if @start <= start <= @end + short_gap { min(2 * (@end - @start), chunk_size) } else { 0 }
   size = min(max(end - start, max(ahead, least_read)), @region.size - start)
   (@start, @end) = (start, start)
   @buffer.grow_to(size + padding, 0)

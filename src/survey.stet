@@ -96,7 +96,12 @@ pub fn Survey.names_at(edit self, slots: [Int]) -> NameList {
 }
 
 // A folder's children that are still to come, in the order of their names.
-pub type Children { left: Int, pub readonly name_slot: Int, start: Position, folder_end: Position }
+pub type Children {
+  pub readonly left: Int,
+  pub readonly name_slot: Int,
+  start: Position,
+  folder_end: Position,
+}
 
 pub fn Survey.children(edit self, folder: Item) -> Children {
   require folder.is_folder
