@@ -7,6 +7,12 @@
 // An item that's d levels down is worth d / (d + 1) of its share, since a deeper answer is more
 // useful, less a fee that keeps the report short. The report has the items that are worth the most
 // together. A share below the fee can't be worth anything, so most folders are never entered.
+//
+// Matching every name in a large folder is slow. If a few large children could be its only
+// suspects, just those are matched, which gives bounds on their shares. The rest are matched only
+// if the report would depend on where a share is within its bounds, so the answer is always the
+// exact one.
+import ./damage { Damage }
 import ./largest { Limit }
 import ./pairs { Pair }
 import ./selection { Candidate }
@@ -18,6 +24,9 @@ const fee = whole_share / 100
 // Each entry has to earn its fee, and separate items' shares add up to at most the whole.
 const max_entries = whole_share / fee
 
+// About how many children can be matched in order in the time that it takes to look one up.
+const usual_lookup_cost = 100
+
 // The path is from the starting folder, and begins with /.
 pub data Entry { path: List<u8>, pair: Pair, change: Int }
 
@@ -28,20 +37,39 @@ pub type Report {
 }
   claim @entries.sum(entry => entry.change) + @remainder == @total
 
-// An item whose share is above the fee.
-data Suspect { name: List<u8>, pair: Pair, share: Int, depth: Int, parent: Size? }
+data Bounds { low: i128, high: i128 }
+
+// The starting folder, or an item whose share may be above the fee.
+data Suspect {
+  name: List<u8>,
+  pair: Pair,
+  share: Bounds,
+  depth: Int,
+  parent: Size?,
+  movement: Bounds = exactly(0),  // How much its children grew or shrank, in all.
+}
+
+fn exactly(number: i128) -> Bounds { Bounds { low: number, high: number } }
+
+fn moved(pair: Pair) -> i128 { pair.change().abs() }
 
 // The largest changes come first, and equal ones in the order of their paths.
-pub fn explain(edit before: Survey, edit after: Survey, start: Pair, limit: Limit) -> Report {
-  claim if succeeds {
+pub fn explain(
+  edit before: Survey,
+  edit after: Survey,
+  start: Pair,
+  limit: Limit,
+  lookup_cost: Int = usual_lookup_cost,
+) -> Report {
+  tested claim if succeeds {
     result.total == (start.after?.size else 0) - (start.before?.size else 0)
   }
 
-  claim if succeeds { result.entries.size <= limit }
+  tested claim if succeeds { result.entries.size <= limit }
 
-  suspects = find_suspects(edit before, edit after, start)
-  candidates = suspects.map(suspect => Candidate { parent: suspect.parent, worth: worth(suspect) })
-  var entries = selection.choose(candidates, min(limit, max_entries)).map(index => {
+  var suspects = find_suspects(edit before, edit after, start, lookup_cost)
+  chosen = choose(edit before, edit after, edit suspects, min(limit, max_entries))
+  var entries = chosen.map(index => {
     pair = suspects[index].pair
     Entry { path: path_of(suspects, index), pair, change: pair.change() }
   })
@@ -52,19 +80,92 @@ pub fn explain(edit before: Survey, edit after: Survey, start: Pair, limit: Limi
   Report { total, entries, remainder }
 }
 
-fn worth(suspect: Suspect) -> i32 {
-  i32(suspect.share * suspect.depth / (suspect.depth + 1) - fee)
+// A choice holds for all shares within the bounds if it holds when they're most against it.
+fn choose(
+  edit before: Survey,
+  edit after: Survey,
+  edit suspects: [Suspect],
+  limit: Size,
+) -> List<Size> {
+  tested claim if succeeds { result.size <= limit }
+
+  loop {
+    chosen = selection.choose(suspects.map(suspect => candidate(suspect, suspect.share.low)), limit)
+    var rivals = suspects.map(suspect => candidate(suspect, suspect.share.high))
+    for index in chosen {
+      rivals[index] = candidate(suspects[index], suspects[index].share.low)
+    }
+
+    other = selection.choose(rivals, limit)
+    if other == chosen { return chosen }
+
+    disputed = (chosen + other).filter(index => chosen.has(index) != other.has(index))
+    folder = disputed.filter_map(index => inexact_folder_above(suspects, index)).first()
+      else panic("choices can only differ over a share that isn't exact")
+    exact = match_all(edit before, edit after, suspects[folder]).movement
+    if exact.low < suspects[folder].movement.low { fail Damage.bad_names }  // They're out of order.
+    suspects[folder].movement = exact
+    for index in folder + 1..suspects.size {
+      if suspects[index].parent is some(parent) {
+        suspects[index].share = share_of(suspects[index].pair, suspects[parent])
+      }
+    }
+  }
+}
+
+fn candidate(suspect: Suspect, share: i128) -> Candidate {
+  Candidate {
+    parent: suspect.parent,
+    worth: i32(Int(share) * suspect.depth / (suspect.depth + 1) - fee),
+  }
+}
+
+fn inexact_folder_above(suspects: [Suspect], index: Size) -> Size? {
+  var at = index
+  loop {
+    at = try suspects[at].parent
+    if suspects[at].movement.low < suspects[at].movement.high { return at }
+  }
+}
+
+fn share_of(child: Pair, folder: Suspect) -> Bounds {
+  if child.change() == 0 { return exactly(0) }
+  Bounds {
+    low: moved(child) * folder.share.low / folder.movement.high,
+    high: moved(child) * folder.share.high / folder.movement.low,
+  }
 }
 
 // Returns them in depth-first order.
-fn find_suspects(edit before: Survey, edit after: Survey, start: Pair) -> List<Suspect> {
-  top = Suspect { name: [], pair: start, share: whole_share, depth: 0, parent: none }
-  var suspects = List<Suspect>()
-  var waiting = suspects_in(edit before, edit after, top, none).reversed()
-  while waiting.pop() is some(suspect) {
+fn find_suspects(
+  edit before: Survey,
+  edit after: Survey,
+  start: Pair,
+  lookup_cost: Int,
+) -> List<Suspect> {
+  top = Suspect { name: [], pair: start, share: exactly(whole_share), depth: 0, parent: none }
+  var suspects = List<Suspect>(), waiting: List<Suspect> = [top]
+  while not waiting.is_empty() {
+    var suspect = waiting.remove(waiting.size - 1)
+
     // A folder that's new or gone is its own explanation.
-    if suspect.pair.before?.is_folder == true and suspect.pair.after?.is_folder == true {
-      waiting.append(suspects_in(edit before, edit after, suspect, suspects.size).reversed())
+    if suspect.depth == 0
+        or (suspect.pair.before?.is_folder == true and suspect.pair.after?.is_folder == true) {
+      inside = match_largest(edit before, edit after, suspect, lookup_cost)
+        else match_all(edit before, edit after, suspect)
+      suspect.movement = inside.movement
+      for (name, pair) in reverse inside.children {
+        share = share_of(pair, suspect)
+        if share.high > fee {
+          waiting.push(Suspect {
+            name,
+            pair,
+            share,
+            depth: suspect.depth + 1,
+            parent: suspects.size,
+          })
+        }
+      }
     }
 
     suspects.push(suspect)
@@ -73,35 +174,49 @@ fn find_suspects(edit before: Survey, edit after: Survey, start: Pair) -> List<S
   suspects
 }
 
-fn suspects_in(
+// `children` has at least those whose share is above the fee, in the order of their names.
+data Inside { movement: Bounds, children: List<(List<u8>, Pair)> }
+
+fn match_all(edit before: Survey, edit after: Survey, folder: Suspect) -> Inside {
+  var movement = i128(0), children = List<(List<u8>, Pair)>()
+  pairs.each_child(edit before, edit after, folder.pair, (name, pair) => {
+    // A share only falls as the movement grows, so a huge folder leaves few children to keep.
+    movement += moved(pair)
+    if moved(pair) * folder.share.high > movement * fee { children.push((name, pair)) }
+  })
+
+  Inside { movement: exactly(movement), children }
+}
+
+fn match_largest(
   edit before: Survey,
   edit after: Survey,
   folder: Suspect,
-  index: Size?,
-) -> List<Suspect> {
-  var movement = i128(0), inside = List<Suspect>()
-  pairs.each_child(edit before, edit after, folder.pair, (name, pair) => {
-    // A share only falls as the movement grows, so a huge folder leaves few children to keep.
-    moved = i128(pair.change().abs())
-    movement += moved
-    if moved * folder.share > movement * fee {
-      inside.push(Suspect { name, pair, share: 0, depth: folder.depth + 1, parent: index })
-    }
-  })
+  lookup_cost: Int,
+) -> Inside? {
+  folders = folder.pair.without_files()
 
-  for edit child in inside {
-    child.share = Int(i128(child.pair.change().abs()) * folder.share / movement)
+  // The movement is at least the folder's own change, so a child this small can't earn its fee.
+  floor = Int(moved(folders) * fee / folder.share.high)
+  children = try pairs.children_above(edit before, edit after, folders, floor, lookup_cost)
+  known = children.sum(((_, pair)) => moved(pair))
+  rest_before = i128(folders.size_before()) - children.sum(((_, pair)) => i128(pair.size_before()))
+  rest_after = i128(folders.size_after()) - children.sum(((_, pair)) => i128(pair.size_after()))
+  if rest_before < 0 or rest_after < 0 { fail Damage.bad_totals }
+
+  // At one extreme the rest all changed the same way, and at the other none of their names match.
+  least = max(rest_before, rest_after) - min(rest_before, rest_after)
+  Inside {
+    movement: Bounds { low: known + least, high: known + rest_before + rest_after },
+    children,
   }
-
-  inside.retain(child => child.share > fee)
-  inside
 }
 
 fn path_of(suspects: [Suspect], index: Size) -> List<u8> {
-  var names = List<[u8]>(), next: Size? = index
-  while next is some(at) {
+  var names = List<[u8]>(), at = index
+  while suspects[at].parent is some(parent) {
     names.push(suspects[at].name)
-    next = suspects[at].parent
+    at = parent
   }
 
   names.reversed().flat_map(name => concat(["/", name]))

@@ -1,10 +1,17 @@
+import random
 import ./samples { File, SampleFile }
 
-fn report_of(old_listing: Str, new_listing: Str, limit: Limit, folder: Str = "") -> Report {
+fn report_of(
+  old_listing: Str,
+  new_listing: Str,
+  limit: Limit,
+  folder: Str = "",
+  lookup_cost: Int = usual_lookup_cost,
+) -> Report {
   (old_bytes, new_bytes) = (samples.pack(old_listing), samples.pack(new_listing))
   var before = samples.open(old_bytes), after = samples.open(new_bytes)
   start = Pair { before: before.find(folder), after: after.find(folder) }
-  explain(edit before, edit after, start, limit)
+  explain(edit before, edit after, start, limit, lookup_cost)
 }
 
 fn summary(old_listing: Str, new_listing: Str, limit: Limit = 10) -> Text {
@@ -51,6 +58,85 @@ test "entries never nest, and the remainder is the change in all other files" (
 test "the rules hold in a larger tree" {
   files = samples.many_files(900)
   expect_rules(files[..600], files[200..], each(1, 5, 1000), each("", "/d2"))
+}
+
+// Adds everything beneath a folder with its exact share, from the paths alone.
+fn add_plain_candidates(
+  old_files: [File],
+  new_files: [File],
+  folder: Str,
+  share: Int,
+  depth: Int,
+  edit paths: List<Text>,
+  edit candidates: List<Candidate>,
+) {
+  parent = Size.of(paths.size - 1)
+  children = samples.all_paths(old_files + new_files).filter(path => path.cut_last('/').0 == folder)
+  moves = children.map(
+    path => (samples.size_at(new_files, path) - samples.size_at(old_files, path)).abs()
+  )
+  for index, path in children {
+    if moves[index] == 0 { continue }
+    own_share = Int(i128(moves[index]) * share / moves.sum())
+    paths.push(path)
+    candidates.push(Candidate { parent, worth: i32(own_share * depth / (depth + 1) - fee) })
+    if [old_files, new_files].all(files => files.any(file => file.path.starts_with("{path}/"))) {
+      add_plain_candidates(
+        old_files,
+        new_files,
+        path,
+        own_share,
+        depth + 1,
+        edit paths,
+        edit candidates,
+      )
+    }
+  }
+}
+
+fn expect_as_plain(old_files: [File], new_files: [File], folder: Str) {
+  var paths = List<Text>(), candidates = List<Candidate>()
+  add_plain_candidates(old_files, new_files, folder, whole_share, 1, edit paths, edit candidates)
+  (old_listing, new_listing) = (samples.listing_of(old_files), samples.listing_of(new_files))
+  for limit in [1, 3, 10] {
+    expected = selection.choose(candidates, limit).map(index => paths[index]).sorted()
+    for lookup_cost in [0, 2, usual_lookup_cost] {
+      report = report_of(old_listing, new_listing, limit, folder, lookup_cost)
+      expect report.entries.map(entry => folder + entry.path.utf8_lossy()).sorted() == expected
+    }
+  }
+}
+
+test "matches a plain version" (old_disk: List<SampleFile>, new_disk: List<SampleFile>) {
+  for folder in ["", "/a"] {
+    expect_as_plain(samples.files_of(old_disk), samples.files_of(new_disk), folder)
+  }
+}
+
+// A few large files among small ones, which together weigh enough to put the choice in doubt.
+fn any_visit(edit rng: random.Rng) -> List<File> {
+  List
+    .filled_by(80, i => File {
+      path: "/d{i % 2}/e{i % 4}/f{i}",
+      size: if rng.below(12) == 0 { rng.below(3000) } else { 10 },
+    })
+    .filter(_ => rng.below(5) > 0)
+}
+
+test "bounds on the shares never change the report" (seed: u32) {
+  var rng = random.new(seed)
+  old_files = any_visit(edit rng)
+  expect_as_plain(old_files, any_visit(edit rng), "")
+}
+
+test "small files that were renamed take a share from a large one" {
+  before = numbered("a/#", 300, 10) + "0 a/log"
+  expect summary(before, numbered("a/#", 300, 10) + "2000 a/log") == "/a/log 2000, rest 0"
+  expect summary(before, numbered("a/x#", 300, 10) + "2000 a/log") == "/a 2000, rest 0"
+}
+
+test "a starting folder that used to be a larger file" {
+  expect_as_plain([File { path: "/a", size: 9000 }], [File { path: "/a/b", size: 5 }], "/a")
 }
 
 test "one runaway file is named, however deep it is" {

@@ -12,6 +12,13 @@ pub fn Pair.size_before(self) -> Int { @before?.size else 0 }
 pub fn Pair.size_after(self) -> Int { @after?.size else 0 }
 pub fn Pair.change(self) -> Int { @size_after() - @size_before() }
 
+pub fn Pair.without_files(self) -> Pair {
+  Pair {
+    before: if @before?.is_folder == true { @before } else { none },
+    after: if @after?.is_folder == true { @after } else { none },
+  }
+}
+
 // Visits each name that either folder has, in order. A file or a missing item has no children.
 pub fn each_child(
   edit before: Survey,
@@ -37,6 +44,53 @@ pub fn each_child(
   }
 }
 
+// Returns the children that are larger than `floor` in either survey, in the order of their names.
+// It looks each up, which costs as much as matching `lookup_cost` children in `each_child`, so it
+// returns none if that would be quicker.
+pub fn children_above(
+  edit before: Survey,
+  edit after: Survey,
+  folder: Pair,
+  floor: Int,
+  lookup_cost: Int,
+) -> List<(List<u8>, Pair)>? {
+  var names = try names_above(edit before, folder.before, floor, lookup_cost)
+  names.append(try names_above(edit after, folder.after, floor, lookup_cost))
+  names.sort()
+  names.dedup()
+  names.map(name => {
+    (
+      copy name,
+      Pair {
+        before: child(edit before, folder.before, name),
+        after: child(edit after, folder.after, name),
+      },
+    )
+  })
+}
+
+fn names_above(edit disk: Survey, folder: Item?, floor: Int, lookup_cost: Int) -> List<List<u8>>? {
+  var children = children_of(edit disk, folder) else return List()
+  var slots = List<Int>(), budget = children.left
+  while disk.next_child(edit children) is some(item) {
+    if item.size <= floor { continue }
+    budget -= lookup_cost
+    if budget < 0 { return none }
+    slots.push(item.name_slot)
+  }
+
+  names = disk.names_at(slots)
+  List.filled_by(names.count(), index => copy names.at(index))
+}
+
+fn child(edit disk: Survey, folder: Item?, name: [u8]) -> Item? {
+  disk.child_named(try folder, name)
+}
+
+fn children_of(edit disk: Survey, folder: Item?) -> Children? {
+  if folder is some(item) and item.is_folder { disk.children(item) } else { none }
+}
+
 // One survey's child that's next to be matched. Ids differ between surveys, so its name is decoded.
 type Side {
   rest: Children?,
@@ -47,8 +101,7 @@ type Side {
 }
 
 fn Side.new(edit disk: Survey, folder: Item?, batch: Size) -> Side {
-  rest = if folder is some(item) and item.is_folder { disk.children(item) } else { none }
-  var side = Side { rest, batch }
+  var side = Side { rest: children_of(edit disk, folder), batch }
   side.advance(edit disk)
   side
 }

@@ -173,7 +173,7 @@ pub fn Survey.find(edit self, path: [u8]) -> Item? {
   item
 }
 
-fn Survey.child_named(edit self, parent: Item, name: [u8]) -> Item? {
+pub fn Survey.child_named(edit self, parent: Item, name: [u8]) -> Item? {
   if not parent.is_folder { return none }
   var children = @children(parent), mark = @names.bookmark(), low = 0, high = children.left
   while low < high {
