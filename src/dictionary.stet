@@ -23,6 +23,7 @@ import ./totals { Totals }
 const bucket_size = 32
 const few_names = 100  // Up to this many, it's quicker to do without lanes and their table.
 const names_per_job = 512
+const names_per_list = 8192
 const max_shared = 255
 const shared_context = 256  // For the counts of shared bytes. A name's first byte has context 0.
 
@@ -31,8 +32,9 @@ pub type Dictionary {
   pub readonly count: Size,
   offsets: Totals,
   bits: Region,
-  decoder: huffman.Decoder,
-  run_decoder: huffman.RunDecoder? = none,  // It's made when many names are first asked for.
+  decoder: Frozen<huffman.Decoder>,
+  // It's made when many names are first asked for.
+  run_decoder: Frozen<huffman.RunDecoder>? = none,
 }
 
 // The names have to be in rising order, and have no 0 bytes.
@@ -79,13 +81,14 @@ inline fn spell(names: NameList, id: Int, put: fn(Context, u8)) {
 
 pub fn Dictionary.open(bytes: Region) -> Dictionary {
   (count, rest) = bytes.cut_varint()
+  if count > i32.max_value() { fail Damage.bad_layout }
   (offset_bytes, bits) = rest.cut_part()
   var offsets = Totals.open(offset_bytes, count.ceil_div(bucket_size))
   first_bucket = if count == 0 { bits.size } else { offsets.sum_of_first(1).ceil_div(8) }
   if first_bucket > bits.size { fail Damage.bad_names }
   code_lengths = bits.bytes_at(0, first_bucket)
   var reader = low_bits.reader(code_lengths)
-  decoder = huffman.Decoder.new(edit reader)
+  decoder = Frozen.of(huffman.Decoder.new(edit reader))
   Dictionary { count, offsets, bits, decoder }
 }
 
@@ -132,12 +135,15 @@ fn Dictionary.read_next(self, edit mark: Bookmark) {
   size = mark.bucket_end.ceil_div(8) - first_byte
   bits = mark.bits.view(first_byte, first_byte + size)[..size]
   var position = mark.position % 8, shared = u8(0)
-  if mark.next_id % bucket_size > 0 { shared = @decoder.read(bits, edit position, shared_context) }
+  if mark.next_id % bucket_size > 0 {
+    shared = @decoder.next_byte(bits, edit position, shared_context)
+  }
+
   if shared > mark.name.size { fail Damage.bad_names }
   mark.name.truncate(shared)
   var byte = mark.name.last() else 0
   loop {
-    byte = @decoder.read(bits, edit position, byte)
+    byte = @decoder.next_byte(bits, edit position, byte)
     if byte == 0 { break }
     mark.name.push(byte)
   }
@@ -168,7 +174,7 @@ inline fn Dictionary.in_jobs(
   job_size: Size,
   id_at: pure fn(Int) -> Int,
 ) -> List<NameList> {
-  runs = @run_decoder.take() else huffman.RunDecoder.new(@decoder)
+  runs = @run_decoder.take() else Frozen.of(huffman.RunDecoder.new(@decoder))
   firsts = List.filled_by(count.ceil_div(job_size), job => job * job_size)
   lists = cores.map(firsts, first => {
     @read_in_lanes(
@@ -181,13 +187,18 @@ inline fn Dictionary.in_jobs(
   lists
 }
 
-// Decodes every name, for a caller that will need them all.
-pub fn Dictionary.unpack(edit self) -> NameList {
-  var names = NameList.new(), mark = @bookmark()
-  for id in 0..@count {
-    @seek(edit mark, id)
-    names.push(mark.name)
-  }
+// Every name, for a caller that will need them all.
+pub type Unpacked { pub readonly lists: List<NameList> }
 
-  names
+pub fn Dictionary.unpack(edit self) -> Unpacked {
+  Unpacked { lists: @in_jobs(@count, names_per_list, id => id) }
+}
+
+pub inline fn Unpacked.at(self, id: u32) -> [u8] {
+  @lists[id / names_per_list].at(id % names_per_list)
+}
+
+// Starts the load that `at` waits for.
+pub inline fn Unpacked.prefetch(self, id: u32) {
+  @lists[id / names_per_list].prefetch(id % names_per_list)
 }

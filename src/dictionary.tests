@@ -5,7 +5,7 @@ fn expect_every_name(unsorted: [List<u8>]) {
   names.dedup()
   bytes = encode(NameList.of(names))
   var dictionary = Dictionary.open(Region.of(bytes))
-  expect dictionary.unpack() == NameList.of(names)
+  expect NameList.join(dictionary.unpack().lists) == NameList.of(names)
 
   // One bookmark jumps back, jumps forward and stays where it is.
   var mark = dictionary.bookmark()

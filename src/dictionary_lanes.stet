@@ -150,7 +150,7 @@ inline fn Dictionary.begin_next_name(
   scratch: [u8],
 ) -> Head {
   var position: Int = head.position
-  shared = @decoder.read(bits, edit position, shared_context)
+  shared = @decoder.next_byte(bits, edit position, shared_context)
   name_end = lane.name_start + shared
   if name_end >= head.name_end { fail Damage.bad_names }
   lane.id += 1

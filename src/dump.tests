@@ -1,9 +1,8 @@
 import ./samples { File, SampleFile }
 
-fn dumped(bytes: [u8], ending: Ending = :newline) -> List<u8> {
-  var out = List<u8>(), disk = samples.open(bytes)
-  write(edit disk, ending, piece => out.extend(piece))
-  out
+fn dumped(bytes: [u8], ending: Ending = :newline, piece_size: Size = 100) -> List<u8> {
+  var disk = samples.open(bytes)
+  write(edit disk, ending, List<u8>(), piece_size, (edit out, lines) => out.extend(lines))
 }
 
 fn expect_round_trip(files: [File]) {

@@ -83,7 +83,7 @@ pub fn Decoder.new(edit reader: low_bits.Reader) -> Decoder {
 }
 
 // Decodes the byte at a position in the bits, and moves past it.
-pub inline fn Decoder.read(self, bits: [u8], edit position: Int, context: Context) -> u8 {
+pub inline fn Decoder.next_byte(self, bits: [u8], edit position: Int, context: Context) -> u8 {
   next = Int(low_bits.peek_at(bits, position) & ((1 << max_length) - 1))
   entry = @entries[(context << max_length) + next]
   position += Int(entry & 15)

@@ -8,7 +8,10 @@ fn expect_round_trip(symbols: [(Context, u8)]) {
   var reader = low_bits.reader(bits)
   decoder = Decoder.new(edit reader)
   var position = reader.position
-  for (context, byte) in symbols { expect decoder.read(bits, edit position, context) == byte }
+  for (context, byte) in symbols {
+    expect decoder.next_byte(bits, edit position, context) == byte
+  }
+
   expect position.ceil_div(8) == bits.size
 }
 
@@ -47,6 +50,6 @@ test "an unused context, and the end of the bits, are refused" {
   bits = writer.finish()
   var reader = low_bits.reader(bits), position = 0
   decoder = Decoder.new(edit reader)
-  expect decoder.read([0], edit position, 1) fails :bad_names
-  expect decoder.read([], edit position, 0) fails :bad_names
+  expect decoder.next_byte([0], edit position, 1) fails :bad_names
+  expect decoder.next_byte([], edit position, 0) fails :bad_names
 }

@@ -1,5 +1,6 @@
 // The command line, and all that touches files or the standard streams.
 import cli
+import cores
 import io
 import system
 import ./damage { Damage }
@@ -11,6 +12,9 @@ import ./region { Region }
 import ./reports
 import ./survey { Survey }
 import ./tree
+
+// With fewer than this, huge pages would cost memory and save no time.
+const many_names = 500_000
 
 // Records what fills a disk in a few bytes per file, and explains growth between two records.
 type Command =
@@ -159,7 +163,10 @@ fn show_growth(old_file: cli.File, new_file: cli.File, path: Text?, limit: Limit
 }
 
 fn show_listing(file: cli.File, ending: listing.Ending) {
-  with_survey(file, (edit disk) => io.with_stdout(add => dump.write(edit disk, ending, add)))
+  with_survey(file, (edit disk) => {
+    if disk.names.count > many_names { cores.use_huge_pages() }
+    dump.write(edit disk, ending, (), (edit _, lines) => io.with_stdout(add => add(lines)))
+  })
 }
 
 fn line_ending(is_nul: Bool) -> listing.Ending {

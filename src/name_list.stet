@@ -26,6 +26,10 @@ pub fn NameList.count(self) -> Size { @starts.size - 1 }
 
 pub inline fn NameList.at(self, index: Int) -> [u8] { @bytes[@starts[index]..@starts[index + 1]] }
 
+pub inline fn NameList.prefetch(self, index: Int) { @starts.prefetch(index) }
+
+pub fn NameList.has_byte(self, byte: u8) -> Bool { @bytes.has(byte) }
+
 pub fn NameList.push(edit self, name: [u8]) {
   @bytes.extend(name)
   @starts.push(@bytes.size)

@@ -17,7 +17,7 @@ fn try_forged(original: [u8], take body: List<u8>) -> Bool {
   _ = largest_items(edit forged, "/d1/e1", :children, 5) catch _ { "" }
   _ = changes(edit honest, edit forged, "", 5) catch _ { "" }
   _ = changes(edit forged, edit honest, "/d1", 5) catch _ { "" }
-  dump.write(edit forged, :nul, _ => {}) catch Damage(_) {}
+  dump.write(edit forged, :nul, (), (edit _, _) => {}) catch Damage(_) {}
   true
 }
 

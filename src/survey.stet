@@ -23,7 +23,7 @@ import ./tree { Tree }
 const magic = "SURVEY"
 const version: u8 = 1
 
-pub type Survey { shape: Shape, sizes: Totals, name_ids: Totals, pub names: Dictionary }
+pub type Survey { pub shape: Shape, sizes: Totals, name_ids: Totals, pub names: Dictionary }
 
 // A file or a folder.
 pub type Item {
@@ -88,6 +88,29 @@ pub fn Item.order(self) -> Int { @start.bit }
 
 pub fn Survey.name_id(edit self, slot: Int) -> Int {
   @name_ids.sum_of_first(slot + 1) % @names.count
+}
+
+// Adds the name ids of a folder's children, and returns where the first of them starts.
+pub fn Survey.add_name_ids(edit self, folder: Position, edit ids: List<u32>) -> Position {
+  (count, first_child) = @shape.enter(folder)
+  var base = 0  // Siblings' ids rise, so this seldom has to divide.
+  for slot in folder.ones..folder.ones + count {
+    total = @name_ids.sum_of_first(slot + 1)
+    if not 0 <= total - base < @names.count { base = total - total % @names.count }
+    ids.push(u32(total - base))
+  }
+
+  first_child
+}
+
+// Returns the sizes of some files, by their numbers.
+pub fn Survey.file_sizes(self, first: Int, count: Size) -> List<Int> {
+  var sizes = copy @sizes, before = sizes.sum_of_first(first)
+  List.filled_by(count, index => {
+    after = sizes.sum_of_first(first + index + 1)
+    if after < before { fail Damage.bad_totals }
+    after - replace(edit before, after)
+  })
 }
 
 pub fn Survey.names_at(edit self, slots: [Int]) -> NameList {
