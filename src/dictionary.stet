@@ -48,8 +48,8 @@ pub fn encode(names: NameList) -> List<u8> {
   encoder = huffman.Encoder.new(counts, edit writer)
   for id in 0..names.count() {
     if id % bucket_size == 0 {
-      steps.push(totals.bits_written(writer) - bucket_start)
-      bucket_start = totals.bits_written(writer)
+      steps.push(8 * writer.out.size + writer.pending - bucket_start)
+      bucket_start = 8 * writer.out.size + writer.pending
     }
 
     spell(names, id, (context, byte) => encoder.put(edit writer, context, byte))
@@ -57,7 +57,7 @@ pub fn encode(names: NameList) -> List<u8> {
 
   var out = List<u8>()
   leb128.put(edit out, u64(names.count()))
-  cursor.put_length_prefixed(edit out, totals.encode(steps))
+  cursor.put_length_prefixed(edit out, totals.encode(steps).into_bytes())
   out + writer.finish()
 }
 

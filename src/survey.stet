@@ -37,8 +37,8 @@ pub type Item {
 pub fn encode(tree: Tree) -> List<u8> {
   var out = concat([magic, [version]])
   cursor.put_length_prefixed(edit out, shape.encode(tree.child_counts))
-  cursor.put_length_prefixed(edit out, totals.encode(tree.sizes))
-  cursor.put_length_prefixed(edit out, totals.encode(name_steps(tree)))
+  cursor.put_length_prefixed(edit out, totals.encode(tree.sizes).into_bytes())
+  cursor.put_length_prefixed(edit out, totals.encode(name_steps(tree)).into_bytes())
   cursor.put_length_prefixed(edit out, dictionary.encode(tree.names))
   out.put_le32(crc.crc32(0, out))
   out

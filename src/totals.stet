@@ -9,7 +9,9 @@
 //              of each. Then, for each, a 0 for every step that its high bits rise, and a 1
 //
 // The count of numbers isn't stored here.
-import cursor/low_bits
+import masks
+import parallel
+import ./bits { Bits, Writer }
 import ./damage { Damage }
 import ./region { Region, Window }
 
@@ -35,24 +37,57 @@ pub type Totals {
 }
 
 // The numbers' sum has to fit in an Int.
-pub fn encode(numbers: [Int]) -> List<u8> {
-  require numbers.all(number => number >= 0)
+pub fn encode(numbers: [Int]) -> Bits {
+  encode_from(numbers.size, (first, edit into) => into.copy_from(numbers[first..first + into.size]))
+}
 
-  var directory = List<u8>(), writer = low_bits.Writer.new(), total = 0
-  for block in numbers.chunks(block_size) {
-    directory.put_le_i64(total)
-    directory.put_le_i64(bits_written(writer))
-    span = block.sum()
-    put_block(edit writer, block, low_width(span, block.size))
-    total += span
+// Encodes on every core. `fill` gives the numbers from a position on, and none may be negative.
+pub fn encode_from(count: Size, job_blocks: Size = 256, fill: pure fn(Int, edit [Int])) -> Bits {
+  job_size = job_blocks * block_size
+  jobs = parallel.filled_by(count.ceil_div(job_size), job => {
+    var numbers = List.filled(min(job_size, count - job * job_size), 0)
+    fill(job * job_size, edit numbers)
+    encode_blocks(numbers)
+  })
+
+  var directory = List<u8>(), all_bits = Bits.new(), total = 0
+  for job in take jobs {
+    for (span, first_bit) in job.blocks {
+      directory.put_le_i64(total)
+      directory.put_le_i64(all_bits.size + first_bit)
+      total += span
+    }
+
+    all_bits.append(take job.bits)
   }
 
   directory.put_le_i64(total)
-  directory.put_le_i64(bits_written(writer))
-  directory + writer.finish()
+  directory.put_le_i64(all_bits.size)
+  var out = Bits.of(directory)
+  out.append(all_bits)
+  out
 }
 
-pub fn bits_written(writer: low_bits.Writer) -> Int { 8 * writer.out.size + writer.pending }
+// `blocks` has the span and the first bit of each.
+data Encoded { blocks: List<(Int, Int)>, bits: Bits }
+
+simd fn encode_blocks(numbers: [Int]) -> Encoded {
+  var blocks = List<(Int, Int)>()
+  var writer = Writer.new()
+  var buffer = List.filled(8 * numbers.size + 32, u8(0))
+  for block in numbers.chunks(block_size) {
+    var sums = [u64(0); block_size], span = u64(0)
+    for index, number in block {
+      span += u64(number)
+      sums[index] = span
+    }
+
+    blocks.push((Int(span), writer.size()))
+    put_block(edit writer, edit buffer, sums[..block.size], low_width(Int(span), block.size))
+  }
+
+  Encoded { blocks, bits: writer.finish(buffer) }
+}
 
 // This width makes a block's high bits take two or three bits for each number.
 fn low_width(span: Int, count: Int) -> Width {
@@ -61,18 +96,18 @@ fn low_width(span: Int, count: Int) -> Width {
   (u64(span / count).bit_width() - 1).clamp(0, word_bits)
 }
 
-fn put_block(edit writer: low_bits.Writer, block: [Int], width: Width) {
-  var total = 0
-  for number in block {
-    total += number
-    writer.put(total, min(width, 32))
-    if width > 32 { writer.put(total >> 32, width - 32) }
+inline fn put_block(edit writer: Writer, edit buffer: [u8], sums: [u64], width: Width) {
+  // The high bits start as a byte each, so that setting one never waits for another.
+  var highs = [u8(0); 3 * block_size + 32], high_size = 0
+  for index, sum in sums {
+    writer.put(edit buffer, sum & ((u64(1) << width) - 1), width)
+    high_size = Int(sum >> width) + index + 1
+    highs[high_size - 1] = 1
   }
 
-  total = 0
-  for number in block {
-    writer.unary(u32(((total + number) >> width) - (total >> width)))
-    total += number
+  for at in 0..high_size by 32 {
+    row = highs[at..at + 32]
+    writer.put(edit buffer, masks.bitmask_x32(k => row[k] == 1), min(32, high_size - at))
   }
 }
 

@@ -1,5 +1,14 @@
+import ./plain_format
+
 fn expect_every_total(numbers: [Int]) {
-  bytes = encode(numbers)
+  bytes = encode(numbers).into_bytes()
+  expect bytes == plain_format.encode_totals(numbers)
+  in_jobs = encode_from(
+    numbers.size,
+    1,
+    (first, edit into) => into.copy_from(numbers[first..][..into.size]),
+  )
+  expect in_jobs.into_bytes() == bytes
   var totals = Totals.open(Region.of(bytes), numbers.size)
   var sum = 0
   expect totals.sum_of_first(0) == 0
@@ -14,7 +23,7 @@ test "the format, worked by hand" {
   // bits rise by 1, 0 and 2.
   var expected = List<u8>()
   for word in [0, 0, 15, 12] { expected.put_le_i64(word) }
-  expect encode([5, 1, 9]) == expected + [0b10_11_10_01, 0b100_1]
+  expect encode([5, 1, 9]).into_bytes() == expected + [0b10_11_10_01, 0b100_1]
 }
 
 test "every running total reads back" (numbers: List<u32>, shift: u8) {
@@ -41,7 +50,7 @@ test "every number above the floor is visited" (peaks: List<(u16, u32)>, floor: 
     numbers[at % 700] = if at % 2 == 0 { Int(peak) } else { Int(floor) + at % 3 }
   }
 
-  bytes = encode(numbers)
+  bytes = encode(numbers).into_bytes()
   var totals = Totals.open(Region.of(bytes), numbers.size), visited = List<(Int, Int)>()
   totals.each_above(start, 690, (index, number) => {
     visited.push((index, number))
@@ -54,7 +63,7 @@ test "every number above the floor is visited" (peaks: List<(u16, u32)>, floor: 
 }
 
 test "a missing directory or missing bits are refused" {
-  bytes = encode([5, 1, 9])
+  bytes = encode([5, 1, 9]).into_bytes()
   expect Totals.open(Region.of(bytes[..31]), 3) fails :bad_totals
   var cut = Totals.open(Region.of(bytes[..33]), 3)
   expect cut.sum_of_first(1) fails :bad_totals
