@@ -1,6 +1,7 @@
 // A string of bits that's written in pieces, on several cores, and only joined at the end.
 import leb128
 import parallel
+import cursor/low_bits
 
 // `bytes` has 0s after its `size` bits, and at least a byte of them.
 data Piece { bytes: List<u8>, size: Size }
@@ -10,6 +11,11 @@ pub type Bits { pieces: List<Piece> = [], pub readonly size: Size = 0 }
 pub fn Bits.new() -> Bits { Bits {} }
 
 pub fn Bits.of(bytes: [u8]) -> Bits { Bits.of_first(bytes, 8 * bytes.size) }
+
+pub fn Bits.written_by(take writer: low_bits.Writer) -> Bits {
+  size = 8 * writer.out.size + writer.pending
+  Bits.of_first(writer.finish(), size)
+}
 
 fn Bits.of_first(bytes: [u8], size: Size) -> Bits {
   Bits { pieces: [Piece { bytes: concat([bytes[..size.ceil_div(8)], [0]]), size }], size }

@@ -1,5 +1,3 @@
-import cursor/low_bits
-
 test "pieces join up as if they were written in one" (pieces: List<List<(u32, u8)>>) {
   var joined = Bits.new(), plain = low_bits.Writer.new()
   for fields in pieces {

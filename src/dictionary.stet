@@ -8,16 +8,16 @@
 //   varint   the size of the offsets
 //   offsets  the first bit of each bucket, as running totals
 //   bits     the lengths of the Huffman codes, and then the buckets
-part dictionary_lanes
+part dictionary_encoding, dictionary_lanes
 
 import cores
-import cursor
-import leb128
+import parallel
 import cursor/low_bits
-import ./region { Region, Window }
+import ./bits { Bits, Writer }
 import ./damage { Damage }
-import ./huffman { Context }
+import ./huffman
 import ./name_list { NameList }
+import ./region { Region, Window }
 import ./totals { Totals }
 
 const bucket_size = 32
@@ -35,48 +35,6 @@ pub type Dictionary {
   decoder: Frozen<huffman.Decoder>,
   // It's made when many names are first asked for.
   run_decoder: Frozen<huffman.RunDecoder>? = none,
-}
-
-// The names have to be in rising order, and have no 0 bytes.
-pub fn encode(names: NameList) -> List<u8> {
-  var counts = huffman.Counts.new()
-  for id in 0..names.count() {
-    spell(names, id, (context, byte) => counts.add(context, byte))
-  }
-
-  var writer = low_bits.Writer.new(), steps = List<Int>(), bucket_start = 0
-  encoder = huffman.Encoder.new(counts, edit writer)
-  for id in 0..names.count() {
-    if id % bucket_size == 0 {
-      steps.push(8 * writer.out.size + writer.pending - bucket_start)
-      bucket_start = 8 * writer.out.size + writer.pending
-    }
-
-    spell(names, id, (context, byte) => encoder.put(edit writer, context, byte))
-  }
-
-  var out = List<u8>()
-  leb128.put(edit out, u64(names.count()))
-  cursor.put_length_prefixed(edit out, totals.encode(steps).into_bytes())
-  out + writer.finish()
-}
-
-// Passes on each byte that stands for a name, with its context.
-inline fn spell(names: NameList, id: Int, put: fn(Context, u8)) {
-  name = names.at(id)
-  var shared = 0
-  if id % bucket_size > 0 {
-    shared = min(name.common_prefix(names.at(id - 1)).size, max_shared)
-    put(shared_context, u8(shared))
-  }
-
-  var previous = name[..shared].last() else 0
-  for byte in name[shared..] {
-    put(previous, byte)
-    previous = byte
-  }
-
-  put(previous, 0)
 }
 
 pub fn Dictionary.open(bytes: Region) -> Dictionary {

@@ -1,9 +1,22 @@
+import ./plain_format
+
 type NameByte = u8 where it > 0
+
+// The bytes are the plain encoder's, however the names are shared out.
+fn encoded(names: [List<u8>]) -> List<u8> {
+  bytes = plain_format.encode_dictionary(NameList.of(names))
+  for run_size in [3, 32, 10_000] {
+    runs = names.chunks(run_size).map(run => NameRun.of(run.map(name => name[..])))
+    expect encode([NameRun.of([])] + runs, 2).into_bytes() == bytes
+  }
+
+  bytes
+}
 
 fn expect_every_name(unsorted: [List<u8>]) {
   var names = unsorted.sorted()
   names.dedup()
-  bytes = encode(NameList.of(names))
+  bytes = encoded(names)
   var dictionary = Dictionary.open(Region.of(bytes))
   expect NameList.join(dictionary.unpack().lists) == NameList.of(names)
 
@@ -27,7 +40,7 @@ fn expect_every_name(unsorted: [List<u8>]) {
 
 test "names come back in the order that they're asked for, however many there are" {
   names = List.filled_by(700, i => concat(["{i.zero_pad(3)}-{i * i}"]))
-  bytes = encode(NameList.of(names))
+  bytes = encoded(names)
   var dictionary = Dictionary.open(Region.of(bytes))
   for count in [0, few_names, few_names + 1, 2 * names_per_job + 1] {
     ids = List.filled_by(count, i => i * 3 % 700)
@@ -50,5 +63,5 @@ test "names that share more bytes than a count can hold" {
 
 test "similar names take under three bytes each" {
   names = List.filled_by(5000, i => concat(["IMG_{i.zero_pad(5)}.jpg"]))
-  expect encode(NameList.of(names)).size < 3 * names.size
+  expect encoded(names).size < 3 * names.size
 }

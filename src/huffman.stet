@@ -4,6 +4,7 @@
 // unused. Otherwise it has a 1 bit, 8 bits for one less than its count of bytes, and for each of
 // those, 8 bits for the byte and 4 for the length of its code.
 import cursor/low_bits
+import ./bits { Writer }
 import ./damage { Damage }
 
 pub const context_count = 257
@@ -11,8 +12,11 @@ const max_length = 10  // This keeps the decoder's tables in the processor's cac
 
 pub type Context = Int where 0 <= it < context_count
 
-// Both kinds of table have a length in an entry's low four bits, and a code or a byte above it.
-pub type Encoder { entries: List<u16> }
+pub data Code { bits: u16, length: Length }
+pub type Length = u16 where it <= max_length
+pub type Encoder { pub readonly codes: List<Code> }
+
+// An entry has a length in its low four bits, and a byte above it.
 pub type Decoder { entries: List<u16>, used_contexts: List<Context> }
 
 // Decodes several bytes at a step, where each is the next one's context, and stops after a 0. An
@@ -31,35 +35,67 @@ pub fn state_for(context: u8) -> State {
 pub data Run { size: Int, bit_count: Int, state: State }
 pub const run_room = 16
 
-// How often each byte occurs in each context.
-pub type Counts { rows: List<[Int; 256]> }
+// A byte and its context, as one number.
+pub inline fn symbol(context: Context, byte: u8) -> u32 { (u32(context) << 8) | u32(byte) }
 
-pub fn Counts.new() -> Counts { Counts { rows: List.filled(context_count, [0; 256]) } }
+// How often each symbol occurs.
+pub type Counts { by_symbol: List<Int> }
 
-pub inline fn Counts.add(edit self, context: Context, byte: u8) { @rows[context][byte] += 1 }
+pub fn Counts.new() -> Counts { Counts { by_symbol: List.filled(context_count * 256, 0) } }
+
+pub inline fn Counts.add(edit self, symbols: [u32]) {
+  edit counts = @by_symbol[..]
+  for each_symbol in symbols { counts[each_symbol] += 1 }
+}
+
+pub fn Counts.add_all(edit self, more: Counts) {
+  for index, count in more.by_symbol {
+    if count > 0 { @by_symbol[index] += count }
+  }
+}
 
 // Chooses the codes, and writes their lengths.
 pub fn Encoder.new(counts: Counts, edit writer: low_bits.Writer) -> Encoder {
-  var entries = List<u16>()
-  for row in counts.rows {
-    lengths = limited_lengths(row)
-    used = lengths.count(length => length > 0)
+  var all_codes = List.filled(context_count * 256, Code { bits: 0, length: 0 })
+  for context in 0..context_count {
+    used = counts.by_symbol.chunk(context, 256).count(count => count > 0)
     writer.put(Int(used > 0), 1)
-    if used > 0 { writer.put(used - 1, 8) }
+    if used == 0 { continue }
+    writer.put(used - 1, 8)
+    var row = [0; 256]
+    row.copy_from(counts.by_symbol.chunk(context, 256))
+    lengths = limited_lengths(row)
     codes = canonical_codes(lengths) else panic("Huffman's lengths always make a prefix code")
     for byte, length in lengths {
       if length > 0 { writer.put(byte | (length << 8), 12) }
-      entries.push(u16((codes[byte] << 4) | length))
+      all_codes[context * 256 + byte] = Code { bits: u16(codes[byte]), length: u16(length) }
     }
   }
 
-  Encoder { entries }
+  Encoder { codes: all_codes }
 }
 
-// The byte has to have been counted in this context.
-pub inline fn Encoder.put(self, edit writer: low_bits.Writer, context: Context, byte: u8) {
-  entry = Int(@entries[context * 256 + byte])
-  writer.put(entry >> 4, entry & 15)
+// The symbols have to have been counted. The writer is passed by value to keep it in registers.
+pub inline fn Encoder.put(self, start: Writer, edit buffer: [u8], symbols: [u32]) -> Writer {
+  var writer = start, at = 0
+  codes = @codes[..]
+  while at + 5 <= symbols.size {
+    var word = u64(0), size = 0
+    for k in 0..5 {
+      code = codes[symbols[at + k]]
+      word |= u64(code.bits) << size
+      size += code.length
+    }
+
+    writer.put(edit buffer, word, size)
+    at += 5
+  }
+
+  for last in symbols[at..] {
+    writer.put(edit buffer, codes[last].bits, codes[last].length)
+  }
+
+  writer
 }
 
 // Reads what `Encoder.new` wrote.

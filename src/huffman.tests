@@ -1,9 +1,14 @@
+import ./bits { Bits }
+
 fn expect_round_trip(symbols: [(Context, u8)]) {
   var counts = Counts.new(), writer = low_bits.Writer.new()
-  for (context, byte) in symbols { counts.add(context, byte) }
+  numbers = symbols.map(((context, byte)) => symbol(context, byte))
+  counts.add(numbers)
   encoder = Encoder.new(counts, edit writer)
-  for (context, byte) in symbols { encoder.put(edit writer, context, byte) }
-  bits = writer.finish()
+  var written = Bits.written_by(writer), buffer = List.filled(2 * symbols.size + 8, u8(0))
+  end = encoder.put(Writer.new(), edit buffer, numbers)
+  written.append(end.finish(buffer))
+  bits = written.into_bytes()
 
   var reader = low_bits.reader(bits)
   decoder = Decoder.new(edit reader)
@@ -45,7 +50,7 @@ test "impossible lengths are refused" {
 
 test "an unused context, and the end of the bits, are refused" {
   var counts = Counts.new(), writer = low_bits.Writer.new()
-  counts.add(0, 'a')
+  counts.add([symbol(0, 'a')])
   _ = Encoder.new(counts, edit writer)
   bits = writer.finish()
   var reader = low_bits.reader(bits), position = 0

@@ -86,7 +86,7 @@ fn put_block(edit writer: low_bits.Writer, block: [Int], width: Int) {
 pub fn encode_dictionary(names: NameList) -> List<u8> {
   var counts = huffman.Counts.new()
   for id in 0..names.count() {
-    spell(names, id, (context, byte) => counts.add(context, byte))
+    spell(names, id, (context, byte) => counts.add([huffman.symbol(context, byte)]))
   }
 
   var writer = low_bits.Writer.new(), steps = List<Int>(), bucket_start = 0
@@ -97,7 +97,10 @@ pub fn encode_dictionary(names: NameList) -> List<u8> {
       bucket_start = bits_written(writer)
     }
 
-    spell(names, id, (context, byte) => encoder.put(edit writer, context, byte))
+    spell(names, id, (context, byte) => {
+      code = encoder.codes[huffman.symbol(context, byte)]
+      writer.put(code.bits, code.length)
+    })
   }
 
   var out = List<u8>()

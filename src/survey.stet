@@ -39,7 +39,8 @@ pub fn encode(tree: Tree) -> List<u8> {
   cursor.put_length_prefixed(edit out, shape.encode(tree.child_counts))
   cursor.put_length_prefixed(edit out, totals.encode(tree.sizes).into_bytes())
   cursor.put_length_prefixed(edit out, totals.encode(name_steps(tree)).into_bytes())
-  cursor.put_length_prefixed(edit out, dictionary.encode(tree.names))
+  names = dictionary.NameRun.of(List.filled_by(tree.names.count(), id => tree.names.at(id)))
+  cursor.put_length_prefixed(edit out, dictionary.encode([names]).into_bytes())
   out.put_le32(crc.crc32(0, out))
   out
 }

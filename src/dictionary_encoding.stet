@@ -1,0 +1,143 @@
+// Writes the dictionary on every core, each of which takes a run of the names.
+part of dictionary
+
+const row_size = 32  // How many bytes of a name are handled at once.
+const long_suffix = 255
+
+// Names in rising order, which have no 0 bytes. Each is kept as the count of bytes that it shares,
+// the count of the others (or `long_suffix` and a u64), their context, those bytes and a 0.
+pub type NameRun { bytes: List<u8>, pub readonly count: Size, last: List<u8> }
+
+pub inline fn NameRun.of(names: [[u8]]) -> NameRun {
+  var bytes = List<u8>(), previous: [u8] = []
+  bytes.reserve_exact(names.sum(name => name.size + 4) + row_size)
+  for name in names {
+    shared = min(name.common_prefix(previous).size, max_shared)
+    bytes.push(u8(shared))
+    bytes.push(u8(min(name.size - shared, long_suffix)))
+    if name.size - shared >= long_suffix { bytes.put_le_i64(name.size - shared) }
+    bytes.push(name[..shared].last() else 0)
+    bytes.extend(name[shared..])
+    bytes.push(0)
+    previous = name
+  }
+
+  bytes.grow_by(row_size, 0)
+  bytes.shrink_to_fit()
+  NameRun { bytes, count: names.size, last: previous.first_items(max_shared) }
+}
+
+// Each run's names have to come after those of the run before.
+pub fn encode(take runs: List<NameRun>, most_jobs: Size = 16) -> Bits {
+  runs.retain(run => run.count > 0)
+  var jobs = List<Job>(), count = 0, previous = List<u8>(), done = 0
+  job_size = runs.sum(run => run.bytes.size) / most_jobs
+  for run in take runs {
+    if done >= jobs.size * job_size { jobs.push(Job { first_id: count, previous }) }
+    (count, done, previous) = (count + run.count, done + run.bytes.size, run.last)
+    jobs[jobs.size - 1].runs.push(run)
+  }
+
+  var counts = huffman.Counts.new(), lengths = low_bits.Writer.new()
+  for more in parallel.map(jobs, job => job.count_symbols()) { counts.add_all(more) }
+  encoder = huffman.Encoder.new(counts, edit lengths)
+  jobs.parallel_each((_, edit job) => job.write(encoder))
+
+  var all_bits = Bits.written_by(lengths), steps = List<Int>(), bucket_start = 0
+  for job in take jobs {
+    for start in job.bucket_starts {
+      steps.push(all_bits.size + start - bucket_start)
+      bucket_start = all_bits.size + start
+    }
+
+    all_bits.append(take job.bits)
+  }
+
+  var out = Bits.new()
+  out.append_varint(count)
+  out.append_part(totals.encode(steps))
+  out.append(all_bits)
+  out
+}
+
+type Job {
+  first_id: Int,
+  previous: List<u8>,  // The name before its first.
+  runs: List<NameRun> = [],
+  bits: Bits = Bits.new(),
+  bucket_starts: List<Int> = [],
+}
+
+simd fn Job.count_symbols(self) -> huffman.Counts {
+  var counts = huffman.Counts.new(), id = @first_id, previous = @previous[..]
+  for run in @runs {
+    run.spell(id, previous, (symbols, _) => counts.add(symbols))
+    (id, previous) = (id + run.count, run.last[..])
+  }
+
+  counts
+}
+
+// Frees each run once it's written.
+simd fn Job.write(edit self, encoder: huffman.Encoder) {
+  var id = @first_id, buffer = List<u8>()
+  for run in take @runs.take() {
+    // A name that starts a bucket spells out what it shares, and no code is longer than two bytes.
+    buffer.grow_to(2 * (run.bytes.size + max_shared * run.count.ceil_div(bucket_size)), 0)
+    var writer = Writer.new(), starts = List<Int>()
+    run.spell(id, @previous, (symbols, starts_bucket) => {
+      if starts_bucket { starts.push(writer.size()) }
+      writer = encoder.put(writer, edit buffer, symbols)
+    })
+
+    for start in starts { @bucket_starts.push(@bits.size + start) }
+    @bits.append(writer.finish(buffer))
+    (id, @previous) = (id + run.count, run.last)
+  }
+}
+
+// Passes on the symbols that stand for each bucket's names, and whether the bucket starts with
+// them.
+inline fn NameRun.spell(self, first_id: Int, previous: [u8], put: fn([u32], Bool)) {
+  var symbols = List<u32>(), size = 0, at = 0, prefix = [u8(0); max_shared + row_size]
+  for id in first_id..first_id + @count {
+    var shared = Int(@bytes[at]), suffix_size = Int(@bytes[at + 1])
+    at += 2
+    if suffix_size == long_suffix {
+      suffix_size = Int(@bytes.load_le64(at))
+      at += 8
+    }
+
+    if id == first_id {  // It was kept whole.
+      shared = previous.common_prefix(@bytes[at + 1..][..suffix_size]).size
+      prefix[..shared].copy_from(previous[..shared])
+      (at, suffix_size) = (at + shared, suffix_size - shared)
+    }
+
+    room = size + max_shared + suffix_size + row_size
+    if symbols.size < room { symbols.grow_to(room, 0) }
+    if id % bucket_size > 0 {
+      symbols[size] = huffman.symbol(shared_context, u8(shared))
+      size += 1
+    } else {
+      for index, byte in prefix[..shared] {
+        symbols[index] = huffman.symbol(prefix[..index].last() else 0, byte)
+      }
+
+      size = shared
+    }
+
+    for done in 0..suffix_size + 1 by row_size {
+      text = @bytes[at + done..][..row_size + 1]
+      edit row = symbols[size + done..][..row_size]
+      for k in 0..row_size { row[k] = huffman.symbol(text[k], text[k + 1]) }
+      if shared + done < max_shared { prefix[shared + done..][..row_size].copy_from(text[1..]) }
+    }
+
+    (at, size) = (at + suffix_size + 2, size + suffix_size + 1)
+    if (id + 1) % bucket_size == 0 or id + 1 == first_id + @count {
+      put(symbols[..size], id - id % bucket_size >= first_id)
+      size = 0
+    }
+  }
+}
