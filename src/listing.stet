@@ -50,15 +50,19 @@ pub fn Parser.finish<E>(edit self, handle: fn(Line) fails E) {
 }
 
 inline fn handle_line<E>(bytes: [u8], number: Int, ending: Ending, handle: fn(Line) fails E) {
-  text = if ending == :newline { bytes.strip_suffix("\r") else bytes } else { bytes }
+  text = without_return(bytes, ending)
   if text.is_empty() { return }
   line = parse_line(text) catch mistake { fail BadLine { number, mistake } }
   handle(line)
 }
 
+pub fn without_return(line: [u8], ending: Ending) -> [u8] {
+  if ending == :newline { line.strip_suffix("\r") else line } else { line }
+}
+
 const separators = ascii_set(" \t")
 
-fn parse_line(text: [u8]) -> Line {
+pub fn parse_line(text: [u8]) -> Line {
   if text.has(0) { fail Mistake.has_nul }
   (digits, some(path)) = text.cut_in(separators) else fail Mistake.bad_size
   size = digits.parse_digits(10) else fail Mistake.bad_size
