@@ -17,9 +17,8 @@ fn scanned(text: [u8], ending: Ending) -> List<(Int, List<u8>)>? {
 }
 
 fn parsed(text: [u8], ending: Ending) -> List<(Int, List<u8>)>? {
-  var parser = listing.Parser.new(ending), files = List<(Int, List<u8>)>()
-  parser.add(text, line => files.push(file_of(line))) catch _ { return none }
-  parser.finish(line => files.push(file_of(line))) catch _ { return none }
+  var files = List<(Int, List<u8>)>()
+  listing.each_line(text, ending, line => files.push(file_of(line))) catch _ { return none }
   files
 }
 

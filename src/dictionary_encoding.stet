@@ -27,6 +27,32 @@ pub inline fn NameRun.of(names: [[u8]]) -> NameRun {
   NameRun { bytes, count: names.size, last: previous.first_items(max_shared) }
 }
 
+// Returns how many bytes a name shares and how many it doesn't, and moves on to their context.
+inline fn NameRun.read_counts(self, edit at: Int) -> (Int, Int) {
+  (shared, suffix_size) = (Int(@bytes[at]), Int(@bytes[at + 1]))
+  at += 2
+  if suffix_size < long_suffix { return (shared, suffix_size) }
+  at += 8
+  (shared, Int(@bytes.load_le64(at - 8)))
+}
+
+// Returns one name of some runs. It's slow, and only meant for a message.
+pub fn name_in(runs: [NameRun], index: Size) -> List<u8> {
+  var name = List<u8>(), left = index
+  for run in runs {
+    var at = 0
+    for _ in 0..run.count {
+      (shared, suffix_size) = run.read_counts(edit at)
+      name.truncate(shared)
+      name.extend(run.bytes[at + 1..][..suffix_size])
+      if left == 0 { return name }
+      (at, left) = (at + suffix_size + 2, left - 1)
+    }
+  }
+
+  panic("the runs have that many names")
+}
+
 // Each run's names have to come after those of the run before.
 pub fn encode(take runs: List<NameRun>, most_jobs: Size = 16) -> Bits {
   runs.retain(run => run.count > 0)
@@ -101,13 +127,7 @@ simd fn Job.write(edit self, encoder: huffman.Encoder) {
 inline fn NameRun.spell(self, first_id: Int, previous: [u8], put: fn([u32], Bool)) {
   var symbols = List<u32>(), size = 0, at = 0, prefix = [u8(0); max_shared + row_size]
   for id in first_id..first_id + @count {
-    var shared = Int(@bytes[at]), suffix_size = Int(@bytes[at + 1])
-    at += 2
-    if suffix_size == long_suffix {
-      suffix_size = Int(@bytes.load_le64(at))
-      at += 8
-    }
-
+    var (shared, suffix_size) = @read_counts(edit at)
     if id == first_id {  // It was kept whole.
       shared = previous.common_prefix(@bytes[at + 1..][..suffix_size]).size
       prefix[..shared].copy_from(previous[..shared])

@@ -17,43 +17,26 @@ pub data BadLine { number: Int, mistake: Mistake }
 
 pub data Line { size: Int, folder: [u8], name: [u8] }
 
-// Cuts a listing into lines as it arrives in pieces.
-pub type Parser { ending: Ending, unfinished: List<u8>, line_number: Int }
+// Reads a listing plainly. chunk.stet does so faster, and leaves it to this to explain a mistake.
+pub fn each_line(text: [u8], ending: Ending, handle: fn(Line)) {
+  var rest = text, number = 0
+  while not rest.is_empty() {
+    (bytes, after) = rest.cut(ending.byte)
+    (rest, number) = (after else [], number + 1)
 
-pub fn Parser.new(ending: Ending) -> Parser { Parser { ending, unfinished: [], line_number: 0 } }
-
-pub fn Parser.add<E>(edit self, piece: [u8], handle: fn(Line) fails E) {
-  var rest = piece
-  while rest.find(@ending.byte) is some(end) {
-    @line_number += 1
-    if @unfinished.is_empty() {
-      handle_line(rest[..end], @line_number, @ending, handle)
-    } else {
-      @unfinished.extend(rest[..end])
-      handle_line(@unfinished, @line_number, @ending, handle)
-      @unfinished.clear()
+    // People often leave out a last newline, but a program that ends lines with NUL always writes
+    // it.
+    if after is none and ending == :nul { fail BadLine { number, mistake: :cut_short } }
+    line = without_return(bytes, ending)
+    if not line.is_empty() {
+      handle(parse_line(line) catch mistake { fail BadLine { number, mistake } })
     }
-
-    rest = rest[end + 1..]
   }
-
-  @unfinished.extend(rest)
 }
 
-// People often leave out a last newline, but a program that ends lines with NUL always writes it.
-pub fn Parser.finish<E>(edit self, handle: fn(Line) fails E) {
-  if @ending == :nul and not @unfinished.is_empty() {
-    fail BadLine { number: @line_number + 1, mistake: :cut_short }
-  }
-
-  @add([@ending.byte], handle)
-}
-
-inline fn handle_line<E>(bytes: [u8], number: Int, ending: Ending, handle: fn(Line) fails E) {
-  text = without_return(bytes, ending)
-  if text.is_empty() { return }
-  line = parse_line(text) catch mistake { fail BadLine { number, mistake } }
-  handle(line)
+pub fn first_mistake(text: [u8], ending: Ending) -> BadLine? {
+  each_line(text, ending, _ => {}) catch line { return line }
+  none
 }
 
 pub fn without_return(line: [u8], ending: Ending) -> [u8] {

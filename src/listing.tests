@@ -1,7 +1,6 @@
-fn parse_in_pieces(text: [u8], ending: Ending = :newline, piece_size: Int = 1000) -> List<Text> {
-  var parser = Parser.new(ending), lines = List<Text>()
-  for piece in text.chunks(piece_size) { parser.add(piece, line => lines.push(describe(line))) }
-  parser.finish(line => lines.push(describe(line)))
+fn parse(text: [u8], ending: Ending = :newline) -> List<Text> {
+  var lines = List<Text>()
+  each_line(text, ending, line => lines.push(describe(line)))
   lines
 }
 
@@ -9,38 +8,37 @@ fn describe(line: Line) -> Text {
   "{line.size}|{line.folder.utf8_lossy()}|{line.name.utf8_lossy()}"
 }
 
-test "lines are the same wherever the pieces are cut" {
-  expect parse_in_pieces("12\t/a/b c\r\n\n0  x\t\n007 ./..a/b..", piece_size: each(1..40))
-    == ["12|/a/|b c", "0|| x\t", "7|./..a/|b.."]
+test "a line has a size, a folder and a name" {
+  expect parse("12\t/a/b c\r\n\n0  x\t\n007 ./..a/b..") == ["12|/a/|b c", "0|| x\t", "7|./..a/|b.."]
 }
 
 test "with NUL endings, a name keeps its line breaks" {
-  expect parse_in_pieces("1\ta\nb\r\02\tc\0", :nul) == ["1||a\nb\r", "2||c"]
+  expect parse("1\ta\nb\r\02\tc\0", :nul) == ["1||a\nb\r", "2||c"]
 }
 
 test "the largest size" {
-  expect parse_in_pieces("9223372036854775807 a") == ["9223372036854775807||a"]
+  expect parse("9223372036854775807 a") == ["9223372036854775807||a"]
 }
 
 test "a bad size is refused, with its line's number" {
   line = each("5", "a 5", "-5 a", "+5 a", "5.0 a", "4K a", " 5 a", "9223372036854775808 a")
-  expect parse_in_pieces("1 ok\n\n{line}\n") fails BadLine { number: 3, mistake: :bad_size }
+  expect parse("1 ok\n\n{line}\n") fails BadLine { number: 3, mistake: :bad_size }
 }
 
 test "a path that isn't plainly a file's is refused" {
-  expect parse_in_pieces(each("5 ", "5 /", "5 a/", "5 .", "5 a/.")) fails BadLine {
+  expect parse(each("5 ", "5 /", "5 a/", "5 .", "5 a/.")) fails BadLine {
     mistake: :no_file_name,
     ..,
   }
 
-  expect parse_in_pieces(each("5 ..", "5 ../a", "5 a/../b", "5 a/..")) fails BadLine {
+  expect parse(each("5 ..", "5 ../a", "5 a/../b", "5 a/..")) fails BadLine {
     mistake: :has_dot_dot,
     ..,
   }
 
-  expect parse_in_pieces("1 a\02 b\0") fails BadLine { mistake: :has_nul, .. }
+  expect parse("1 a\02 b\0") fails BadLine { mistake: :has_nul, .. }
 }
 
 test "with NUL endings, a listing that stops inside a line is refused" {
-  expect parse_in_pieces("1 a\02 b", :nul) fails BadLine { number: 2, mistake: :cut_short }
+  expect parse("1 a\02 b", :nul) fails BadLine { number: 2, mistake: :cut_short }
 }

@@ -6,15 +6,18 @@ import system
 import ./damage { Damage }
 import ./display
 import ./dump
+import ./intake { Intake }
 import ./largest { Limit }
 import ./listing
+import ./packing
 import ./region { Region }
 import ./reports
 import ./survey { Survey }
 import ./tree
 
-// With fewer than this, huge pages would cost memory and save no time.
+// Below these, huge pages would cost memory and save no time.
 const many_names = 500_000
+const long_listing = 32 << 20
 
 // Records what fills a disk in a few bytes per file, and explains growth between two records.
 type Command =
@@ -65,11 +68,36 @@ Pack is cli.Cli {
 // The input was read, but can't be used. The message is safe to print.
 type Refused { message: Text }
 
-fn read_listing(source: cli.FileOrDash, ending: listing.Ending) -> tree.Tree {
-  var parser = listing.Parser.new(ending), builder = tree.Builder.new()
-  for piece in io.reader_or_stdin(source.path()) { parser.add(piece, line => builder.add(line)) }
-  parser.finish(line => builder.add(line))
-  builder.finish()
+fn read_listing(source: cli.FileOrDash, ending: listing.Ending) -> Intake {
+  var listed = Intake.new(ending, intake.Tuning { seed: Random.bytes(8).load_le64(0) })
+  opened: io.File? = if source.path() is some(path) { io.open(path) } else { io.open_stdin() }
+  match take opened {
+    none => add_stream(edit listed, io.stdin())
+    some(file) => if has_offsets(file) {
+      if file.size() > long_listing { cores.use_huge_pages() }
+      listed.add(Region.of_file(file))
+    } else {
+      add_stream(edit listed, file.into_reader())
+    }
+  }
+
+  listed
+}
+
+fn add_stream(edit listed: Intake, take input: io.Reader) {
+  var text = List<u8>(), size = 0
+  for piece in take input {
+    text.extend(piece)
+    size += piece.size
+    if text.size >= listed.batch_size() and piece.find_last(listed.ending.byte) is some(last) {
+      if size > long_listing { cores.use_huge_pages() }
+      end = text.size - piece.size + last + 1
+      listed.add(Region.of(text[..end]))
+      text.remove_range(0, end)
+    }
+  }
+
+  listed.add(Region.of(text))
 }
 
 fn pack(source: cli.FileOrDash, options: Pack) {
@@ -84,9 +112,10 @@ fn pack(source: cli.FileOrDash, options: Pack) {
     fail Refused { message: "the survey would replace its own listing" }
   }
 
-  gathered = read_listing(source, line_ending(options.null))
-  if gathered.sizes.is_empty() { fail Refused { message: "the listing has no files" } }
-  bytes = survey.encode(gathered)
+  (gathered, names) = tree.build(read_listing(source, line_ending(options.null)))
+  (files, total) = (gathered.file_count, gathered.total)
+  if files == 0 { fail Refused { message: "the listing has no files" } }
+  bytes = packing.encode(gathered, names)
   if options.force {
     io.update(out, _ => copy bytes)  // Unlike `save`, this waits for another run to finish.
   } else {
@@ -95,9 +124,8 @@ fn pack(source: cli.FileOrDash, options: Pack) {
     }
   }
 
-  files = gathered.sizes.size
   io.print_error(
-    "Recorded {display.count(files, "file")} ({display.rounded(gathered.sizes.sum())})"
+    "Recorded {display.count(files, "file")} ({display.rounded(total)})"
       + " in {display.count(bytes.size, "byte")}, {(F64(bytes.size) / F64(files)).to_fixed(1)} per file."
   )
 }
@@ -188,7 +216,6 @@ fn explain(refusal: tree.Refusal) -> Text {
     :file_and_folder(path) =>
       "{display.path(path)} is listed as a file, but has files beneath it. List only files"
     :too_many_bytes => "the sizes add up to 2^63 bytes or more"
-    :too_many_items => "there are 2^31 or more files and folders"
   }
 }
 
@@ -214,6 +241,7 @@ fn main() -> u8 {
     return match e {
       Refused(refused) => refuse(refused.message)
       listing.BadLine(line) => refuse("line {line.number}: {line.mistake.message}")
+      intake.TooManyItems(_) => refuse("there are 2^31 or more files and folders")
       tree.Refusal(refusal) => refuse(explain(refusal))
       reports.NotFound(missing) => refuse("{display.path(missing.path)} isn't in the survey")
       dump.HasLineBreak(bad) => refuse("the name {display.path(bad.name)} has a line break. Use -0")

@@ -34,8 +34,3 @@ pub fn NameList.push(edit self, name: [u8]) {
   @bytes.extend(name)
   @starts.push(@bytes.size)
 }
-
-// Returns the index of each name, in the names' byte order.
-pub fn NameList.sorted_indexes(self) -> List<u32> {
-  List.filled_by(@count(), index => u32(index)).sorted_by(index => @at(index))
-}

@@ -5,7 +5,7 @@ import leb128
 import cursor/low_bits
 import ./huffman { Context }
 import ./name_list { NameList }
-import ./tree { Tree }
+import ./plain_tree { Tree }
 
 const block_size = 128
 const bucket_size = 32

@@ -1,5 +1,7 @@
 // Generated disks, and a plain model of them: a list of paths with sizes.
+import ./intake { Intake }
 import ./listing
+import ./packing
 import ./region { Region }
 import ./survey { Survey }
 import ./tree
@@ -52,11 +54,17 @@ pub fn listing_of(files: [File]) -> Text {
   files.map(file => "{file.size}\t{file.path}\n").join("")
 }
 
-pub fn pack(text: [u8], ending: listing.Ending = :newline) -> List<u8> {
-  var parser = listing.Parser.new(ending), builder = tree.Builder.new()
-  parser.add(text, line => builder.add(line))
-  parser.finish(line => builder.add(line))
-  survey.encode(builder.finish())
+// `scale` makes each stage divide its work as it would that of a large listing.
+pub fn pack(text: [u8], ending: listing.Ending = :newline, scale: Size = 1000) -> List<u8> {
+  var listed = Intake.new(ending, intake.Tuning {
+    chunk_size: scale,
+    sample_step: scale.ceil_div(100),
+    seed: u64(scale),
+  })
+
+  listed.add(Region.of(text))
+  (built, names) = tree.build(listed, scale)
+  packing.encode(built, names)
 }
 
 pub fn open(bytes: [u8]) -> Survey { Survey.open(Region.of(bytes)) }

@@ -6,6 +6,7 @@
 // skipping a folder only reads the blocks at its two ends.
 import cores
 import cursor/low_bits
+import ./bits { Bits }
 import ./damage { Damage }
 import ./region { Region, Window }
 
@@ -26,16 +27,23 @@ data Summary { ones: i16, files: i16, fall: i16 }
 
 pub type Shape { bits: Window, blocks: List<Summary>, pub readonly end: Position }
 
-pub fn encode(child_counts: [u32]) -> List<u8> {
-  var writer = low_bits.Writer.new()
-  for count in child_counts {
-    for _ in 0..count / 32 { writer.put(-1, 32) }
-    rest = Int(count % 32)
-    writer.put((1 << rest) - 1, rest + 1)
-  }
+// Takes the items in depth-first order.
+pub type Writer { out: low_bits.Writer }
 
-  writer.finish()
+pub fn Writer.new() -> Writer { Writer { out: low_bits.Writer.new() } }
+
+pub inline fn Writer.add_folder(edit self, child_count: u32) {
+  for _ in 0..child_count / 32 { @out.put(-1, 32) }
+  rest = Int(child_count % 32)
+  @out.put((1 << rest) - 1, rest + 1)
 }
+
+pub inline fn Writer.add_files(edit self, count: u32) {
+  for _ in 0..count / 32 { @out.put(0, 32) }
+  @out.put(0, count % 32)
+}
+
+pub fn Writer.finish(take self) -> Bits { Bits.written_by(take @out) }
 
 // Checks that the bits are one whole tree, so that no later step can leave them.
 pub fn Shape.open(bits: Region) -> Shape {

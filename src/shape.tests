@@ -1,5 +1,17 @@
 import random
 
+fn encode(child_counts: [u32]) -> List<u8> {
+  var writer = Writer.new()
+  for run in child_counts.chunks_by(count => count == 0) {
+    if run[0] == 0 { writer.add_files(u32(run.size)) }
+    for count in run {
+      if count > 0 { writer.add_folder(count) }
+    }
+  }
+
+  writer.finish().into_bytes()
+}
+
 // Makes child counts into one whole tree, by dropping what's after its end or adding files.
 fn whole_tree(counts: [u32]) -> List<u32> {
   var tree = List<u32>(), left = 1

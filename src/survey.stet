@@ -9,8 +9,6 @@
 //   4 bytes     the CRC-32 of all the above, little-endian
 //
 // Each of the four parts begins with its size, as a varint.
-import crc
-import cursor
 import ./damage { Damage }
 import ./dictionary { Dictionary }
 import ./region { Region }
@@ -18,10 +16,9 @@ import ./listing
 import ./name_list { NameList }
 import ./shape { Position, Shape }
 import ./totals { Totals }
-import ./tree { Tree }
 
-const magic = "SURVEY"
-const version: u8 = 1
+pub const magic = "SURVEY"
+pub const version: u8 = 1
 
 pub type Survey { pub shape: Shape, sizes: Totals, name_ids: Totals, pub names: Dictionary }
 
@@ -33,26 +30,6 @@ pub type Item {
   start: Position,
   end: Position,
 } where size >= 0
-
-pub fn encode(tree: Tree) -> List<u8> {
-  var out = concat([magic, [version]])
-  cursor.put_length_prefixed(edit out, shape.encode(tree.child_counts))
-  cursor.put_length_prefixed(edit out, totals.encode(tree.sizes).into_bytes())
-  cursor.put_length_prefixed(edit out, totals.encode(name_steps(tree)).into_bytes())
-  names = dictionary.NameRun.of(List.filled_by(tree.names.count(), id => tree.names.at(id)))
-  cursor.put_length_prefixed(edit out, dictionary.encode([names]).into_bytes())
-  out.put_le32(crc.crc32(0, out))
-  out
-}
-
-// Returns how far each name's id is above the one before, going around past the last name.
-fn name_steps(tree: Tree) -> List<Int> {
-  var previous = 0
-  tree.child_names.map(id => {
-    step = Int(id) - replace(edit previous, id)
-    if step < 0 { step + tree.names.count() } else { step }
-  })
-}
 
 // Every byte is checked, but none is kept.
 pub fn Survey.open(bytes: Region) -> Survey {

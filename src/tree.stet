@@ -1,141 +1,171 @@
 // Gathers a listing's lines, in any order, into the one tree that they describe.
-import ./listing { Line }
-import ./name_list { NameList }
+import parallel
+import ./dictionary { NameRun }
+import ./folders { Folders }
+import ./intake { Intake }
+import ./ranking { Entry, Section }
 
-// A survey stores sums of as many name ids as there are items, and those have to fit in an Int.
-const max_items = (1 << 31) - 1
+// A shelf of this many children is put in order within a core's cache.
+const usual_shelf_size = 1 << 16
+const most_shelves = 256
 
-// The columns of a survey. Items are in depth-first order, and siblings in the order of their
-// names.
-pub data Tree {
-  names: NameList,          // Each distinct name, in byte order.
-  child_counts: List<u32>,  // For each item, beginning with the root.
-  child_names: List<u32>,   // For each folder in turn, the ids of its children's names.
-  sizes: List<Int>,         // For each file.
+pub type Refusal = two_sizes(path: List<u8>) | file_and_folder(path: List<u8>) | too_many_bytes
+
+// The value is a file's size, or minus a folder's number.
+pub data Child { name: u32 = 0, value: Int = 0 }
+
+// Some siblings in a row.
+pub data Span { shelf: u32, start: u32, end: u32 }
+
+// `place` is among the shelf's children.
+data Subfolder { place: u32, number: u32 }
+
+// Where a folder's children are on its shelf, and the first of its subfolders.
+data Contents { start: u32 = 0, end: u32 = 0, first_subfolder: u32 = 0 }
+
+// The children of every folder whose number is the same modulo the number of shelves. Each folder's
+// are in the order of their names.
+data Shelf {
+  folders: List<Contents>,
+  children: List<Child>,
+  subfolders: List<Subfolder> = [],  // In the order of their places.
+  file_count: Int = 0,
+  total: i128 = 0,
+  clash: Clash? = none,
 }
 
-pub type Refusal =
-  | two_sizes(path: List<u8>)
-  | file_and_folder(path: List<u8>)
-  | too_many_bytes
-  | too_many_items
+// An entry that contradicts an earlier one.
+data Clash { section: Int, entry: Entry, is_two_sizes: Bool }
 
-// Folders are numbered as they're met. The root is 0 and is nobody's child, so 0 also marks a file.
-data Entry { size: Int = 0, parent: u32, folder: u32 = 0 }
-data Child { size: Int = 0, name: u32 = 0, folder: u32 = 0 }
-
-pub type Builder {
-  entries: List<Entry> = [],
-  entry_names: NameList = NameList.new(),
-  // The key is a parent's number and then a name. Folder n is at position n - 1.
-  folders: Map<List<u8>, ()> = Map(),
-  key: List<u8> = [],
-  // Most listings have many lines in a row from one folder.
-  last_path: List<u8> = [],
-  last_folder: u32 = 0,
+pub type Tree {
+  shelves: List<Shelf>,
+  shelf_bits: Int,
+  pub readonly file_count: Size,
+  pub readonly total: Int,
 }
 
-pub fn Builder.new() -> Builder { Builder {} }
+// Returns the tree, and each distinct name in byte order.
+pub fn build(take listed: Intake, shelf_size: Size = usual_shelf_size) -> (Tree, List<NameRun>) {
+  Intake { chunks, samples, folders, file_count, .. } = take listed
+  shelf_bits = u64(min(file_count / shelf_size, most_shelves - 1)).bit_width()
+  var sections = ranking.sections(chunks, samples, folders, 1 << shelf_bits)
+  var entries = List.filled_by(sections.size << shelf_bits, index => {
+    sections[index % sections.size].shelves[index / sections.size].take()
+  })
 
-pub fn Builder.add(edit self, line: Line) {
-  if line.folder != @last_path {
-    var folder = u32(0)
-    for part in line.folder.split('/') {
-      if listing.is_name(part) { folder = @subfolder(folder, part) }
-    }
+  bounds = List.filled_by((1 << shelf_bits) + 1, shelf => shelf * sections.size)
+  shelves = parallel.map_parts(edit entries, bounds, (_, edit lists) => {
+    fill_shelf(edit lists, sections, folders.count(), shelf_bits)
+  })
 
-    @last_folder = folder
-    @last_path.clear()
-    @last_path.extend(line.folder)
+  clashes = shelves.filter_map(shelf => shelf.clash)
+  if clashes.min_by(clash => (clash.section, clash.entry.rank)) is some(first) {
+    fail refusal(first, sections[first.section], folders)
   }
 
-  @add_entry(line.name, Entry { size: line.size, parent: @last_folder })
+  total = Int.of(shelves.sum(shelf => shelf.total)) else fail Refusal.too_many_bytes
+  var names = List<NameRun>()
+  for edit section in sections { names.append(section.names.take()) }
+  (Tree { file_count: shelves.sum(shelf => shelf.file_count), total, shelves, shelf_bits }, names)
 }
 
-fn Builder.subfolder(edit self, parent: u32, name: [u8]) -> u32 {
-  @key.clear()
-  @key.put_le32(parent)
-  @key.extend(name)
-  known = @folders.size
-  folder = u32(@folders.position_or_insert(@key, ()) + 1)
-  if @folders.size > known { @add_entry(name, Entry { parent, folder }) }
-  folder
-}
+// Takes a list of entries from each section. Filling each folder in that order sorts them all.
+simd fn fill_shelf(
+  edit lists: [List<Entry>],
+  sections: [Section],
+  folder_count: Size,
+  shelf_bits: Int,
+) -> Shelf {
+  var folders = List.filled((folder_count >> shelf_bits) + 1, Contents {}), taken = u32(0)
+  for entries in lists {
+    for entry in entries { folders[entry.parent >> shelf_bits].end += 1 }
+  }
 
-fn Builder.add_entry(edit self, name: [u8], entry: Entry) {
-  if @entries.size == max_items { fail Refusal.too_many_items }
-  @entries.push(entry)
-  @entry_names.push(name)
-}
-
-pub fn Builder.finish(take self) -> Tree {
-  // Give each folder a range of `children`. Filling those in the order of the names sorts them all.
-  var ranges = List.filled(@folders.size + 1, Range { start: 0, end: 0 }), taken = u32(0)
-  for entry in @entries { ranges[entry.parent].end += 1 }
-  for edit range in ranges {
-    count = range.end
-    range = Range { start: taken, end: taken }
+  for edit folder in folders {
+    count = folder.end
+    folder = Contents { start: taken, end: taken }
     taken += count
   }
 
-  var names = NameList.new(), children = List.filled(@entries.size, Child {})
-  for index in @entry_names.sorted_indexes() {
-    name = @entry_names.at(index)
-    if names.count() == 0 or names.at(names.count() - 1) != name { names.push(name) }
-    entry = @entries[index]
-    child = Child { size: entry.size, name: u32(names.count() - 1), folder: entry.folder }
-    edit range = ranges[entry.parent]
-    if range.end == range.start or children[range.end - 1].name != child.name {
-      children[range.end] = child
-      range.end += 1
-    } else if children[range.end - 1] != child {
-      path = @path(entry.parent, name)
-      if children[range.end - 1].folder != child.folder { fail Refusal.file_and_folder(path) }
-      fail Refusal.two_sizes(path)
-    }
-  }
-
-  depth_first(names, children, ranges)
-}
-
-data Range { start: u32, end: u32 }
-
-fn depth_first(take names: NameList, children: [Child], ranges: [Range]) -> Tree {
-  var tree = Tree { names, child_counts: [], child_names: [], sizes: [] }
-  var unvisited = List<Range>(), total = 0
-  tree.add_folder(children[ranges[0].start..ranges[0].end])
-  unvisited.push(ranges[0])
-  while unvisited.pop() is some(siblings) {
-    for index in siblings.start..siblings.end {
-      child = children[index]
-      if child.folder != 0 {
-        inside = ranges[child.folder]
-        tree.add_folder(children[inside.start..inside.end])
-        unvisited.extend([Range { start: u32(index + 1), end: siblings.end }, inside])
-        break
+  var children = List.filled(taken, Child {}), first_name = 0
+  for index, section in sections {
+    for entry in lists[index].take() {
+      child = Child { name: u32(first_name + section.name_index(entry.rank)), value: entry.value }
+      edit folder = folders[entry.parent >> shelf_bits]
+      if folder.end == folder.start or children[folder.end - 1].name != child.name {
+        children[folder.end] = child
+        folder.end += 1
+      } else if children[folder.end - 1].value != child.value {
+        is_two_sizes = children[folder.end - 1].value >= 0 and child.value >= 0
+        return Shelf {
+          folders: [],
+          children: [],
+          clash: Clash { section: index, entry, is_two_sizes },
+        }
       }
+    }
 
-      total = total.checked_add(child.size) else fail Refusal.too_many_bytes
-      tree.child_counts.push(0)
-      tree.sizes.push(child.size)
+    first_name += section.name_count
+  }
+
+  var subfolders = List<Subfolder>(), child_count = 0, total = i128(0)
+  for edit folder in folders {
+    folder.first_subfolder = u32(subfolders.size)
+    child_count += folder.end - folder.start
+    for place in folder.start..folder.end {
+      value = children[place].value
+      if value >= 0 {
+        total += value
+      } else {
+        subfolders.push(Subfolder { place: u32(place), number: u32(-value) })
+      }
     }
   }
 
-  tree
+  Shelf { file_count: child_count - subfolders.size, total, folders, children, subfolders }
 }
 
-fn Tree.add_folder(edit self, children: [Child]) {
-  @child_counts.push(u32(children.size))
-  for child in children { @child_names.push(child.name) }
+fn refusal(clash: Clash, section: Section, folders: Folders) -> Refusal {
+  name = dictionary.name_in(section.names, section.name_index(clash.entry.rank))
+  path = concat(["/", folders.path(clash.entry.parent), name])
+  if clash.is_two_sizes { :two_sizes(path) } else { :file_and_folder(path) }
 }
 
-fn Builder.path(self, parent: u32, name: [u8]) -> List<u8> {
-  var parts: List<[u8]> = [name], folder = parent
-  while folder != 0 {
-    key = @folders.key_at(folder - 1)
-    parts.push(key[4..])
-    folder = key.load_le32(0)
+pub inline fn Tree.children(self, span: Span) -> [Child] {
+  @shelves[span.shelf].children[span.start..span.end]
+}
+
+// A folder's children that are still to come, and the next of its shelf's subfolders.
+data Rest { span: Span, subfolder: u32 }
+
+// Goes through the tree in depth-first order. It visits all of a folder's children as it enters it,
+// with true, and each run of files as it comes to them, with false.
+pub inline fn Tree.walk(self, visit: fn(Span, Bool)) {
+  var rest = @rest_of(0), open = List<Rest>()
+  visit(rest.span, true)
+  loop {
+    span = rest.span
+    if @shelves[span.shelf].subfolders.get(rest.subfolder) is some(next) and next.place < span.end {
+      if span.start < next.place { visit(Span { ..span, end: next.place }, false) }
+      open.push(Rest {
+        span: Span { ..span, start: next.place + 1 },
+        subfolder: rest.subfolder + 1,
+      })
+
+      rest = @rest_of(next.number)
+      visit(rest.span, true)
+    } else {
+      if span.start < span.end { visit(span, false) }
+      rest = open.pop() else return
+    }
   }
+}
 
-  parts.reversed().flat_map(part => concat(["/", part]))
+inline fn Tree.rest_of(self, number: u32) -> Rest {
+  shelf = number & u32(@shelves.size - 1)
+  folder = @shelves[shelf].folders[number >> @shelf_bits]
+  Rest {
+    span: Span { shelf, start: folder.start, end: folder.end },
+    subfolder: folder.first_subfolder,
+  }
 }

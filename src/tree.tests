@@ -1,34 +1,81 @@
-fn build(text: Str) -> Tree {
-  var parser = listing.Parser.new(:newline), builder = Builder.new()
-  parser.add(text, line => builder.add(line))
-  parser.finish(line => builder.add(line))
-  builder.finish()
-}
+import random
+import ./listing { BadLine, Ending }
+import ./name_list { NameList }
+import ./plain_format
+import ./plain_tree
+import ./samples { SampleFile, pack }
 
 test "a tree, worked by hand" {
   // As whole paths, a.txt would sort before a/b. As names, a comes first.
-  expect build("1 /b\n2 /a/c/a\n3 /a.txt\n4 /a/b") == Tree {
+  expect pack("1 /b\n2 /a/c/a\n3 /a.txt\n4 /a/b") == plain_format.encode(plain_tree.Tree {
     names: NameList.of(["a", "a.txt", "b", "c"].map(name => concat([name]))),
     child_counts: [3, 2, 0, 1, 0, 0, 0],
     child_names: [0, 1, 2, 2, 3, 0],
     sizes: [4, 2, 3, 1],
-  }
+  })
 }
 
 test "an empty listing is an empty root" {
-  expect build("") == Tree { names: NameList.new(), child_counts: [0], child_names: [], sizes: [] }
+  expect pack("") == plain_format.encode(plain_tree.Tree {
+    names: NameList.new(),
+    child_counts: [0],
+    child_names: [],
+    sizes: [],
+  })
 }
 
 test "a file counts once, however its path is spelled" {
-  expect build("1 a/b\n1 /a/b\n1 ./a//./b") == build("1 a/b")
-  expect build("9223372036854775807 a\n9223372036854775807 a").sizes == [Int.max_value()]
+  expect pack("1 a/b\n1 /a/b\n1 ./a//./b") == pack("1 a/b")
+  expect pack("9223372036854775807 a\n9223372036854775807 a")
+    == plain_format.encode(plain_tree.build("9223372036854775807 a"))
 }
 
 test "a listing that contradicts itself is refused" {
-  expect build("1 x/y/a\n1 b\n2 x/y/a") fails :two_sizes(path) and path == "/x/y/a".bytes
-  expect build(each("0 x/a\n1 x/a/b", "1 x/a/b\n0 x/a")) fails :file_and_folder(_)
+  expect pack("1 x/y/a\n1 b\n2 x/y/a") fails :two_sizes(path) and path == "/x/y/a".bytes
+  expect pack(each("0 x/a\n1 x/a/b", "1 x/a/b\n0 x/a")) fails :file_and_folder(_)
 }
 
 test "a total that's too large is refused" {
-  expect build("9223372036854775807 a\n1 b/c") fails :too_many_bytes
+  expect pack("9223372036854775807 a\n1 b/c") fails :too_many_bytes
+}
+
+type Outcome = packed(List<u8>) | bad_line(BadLine) | refused(Refusal)
+
+fn outcome<E>(make: fn() -> List<u8> fails E | BadLine | Refusal) -> Outcome {
+  bytes = (make() catch BadLine(line) { return :bad_line(line) }) catch Refusal(why) {
+    return :refused(why)
+  }
+
+  :packed(bytes)
+}
+
+fn expect_as_plain(text: [u8], ending: Ending, scale: Size) {
+  expect outcome(() => pack(text, ending, scale))
+    == outcome(() => plain_format.encode(plain_tree.build(text, ending)))
+}
+
+test "matches the plain version" (disk: List<SampleFile>, scale: u8) {
+  expect_as_plain(samples.listing_of(samples.files_of(disk)), :newline, Int(scale) + 1)
+}
+
+test "a larger listing matches it, however the work is divided" {
+  expect_as_plain(samples.listing_of(samples.many_files(1500)), :newline, each(50, 700, 1 << 20))
+}
+
+test "lines are the same wherever the chunks are cut" {
+  scale = each(1..40)
+  expect_as_plain("12\t/a/b c\r\n\n0  x\t\n007 ./..a/b..", :newline, scale)
+  expect_as_plain("1 a\n/b\0\02 c\03 cut", :nul, scale)
+}
+
+test "of several mistakes, the same one is named" (seed: u32, ending: Ending, scale: u8) {
+  var rng = random.new(seed), text = List<u8>()
+  folders: List<Str> = ["a/", "b/", "c/", "./", "/"]
+  for _ in 0..rng.below(25) {
+    text.extend(if rng.below(80) == 0 { "1 ../" } else { "{rng.below(2)} " })
+    for _ in 0..1 + rng.below(3) { text.extend(folders[rng.below(folders.size)]) }
+    text.extend([u8('a' + rng.below(2)), ending.byte])
+  }
+
+  expect_as_plain(text, ending, Int(scale) + 1)
 }

@@ -1,0 +1,113 @@
+// Writes a tree as a survey file, whose layout is at the top of survey.stet.
+import parallel
+import ./bits { Bits }
+import ./dictionary { NameRun }
+import ./region { Region }
+import ./shape
+import ./survey
+import ./totals
+import ./tree { Child, Span, Tree }
+
+// Children in the order that a part of the survey has them. `ends` counts them up to each span's
+// end.
+data Sequence { spans: List<Span> = [], ends: List<u32> = [] }
+
+fn Sequence.size(self) -> u32 { @ends.last() else 0 }
+
+inline fn Sequence.add(edit self, span: Span) {
+  @ends.push(@size() + (span.end - span.start))
+  @spans.push(span)
+}
+
+// Fills a list with a number for each child, from the one at `first` on.
+inline fn Sequence.read(
+  self,
+  tree: Tree,
+  first: Int,
+  edit into: [Int],
+  number_for: fn(Child) -> Int,
+) {
+  var index = @ends.partition_point(end => end <= first), done = 0
+  while done < into.size {
+    if @spans.get(index + 8) is some(span) {
+      coming = tree.children(span)
+      coming.prefetch(0)
+      coming.prefetch(coming.size / 2)
+      coming.prefetch(coming.size - 1)
+    }
+
+    children = tree.children(@spans[index])
+      .last_items(@ends[index] - first - done)
+      .first_items(into.size - done)
+    for at, child in children { into[done + at] = number_for(child) }
+    done += children.size
+    index += 1
+  }
+}
+
+// Gives how far each name's id is above the one before, going around past the last name.
+simd fn name_steps(items: Sequence, tree: Tree, name_count: Int, first: Int, edit steps: [Int]) {
+  var before = [0]
+  if first > 0 {
+    items.read(tree, first - 1, edit before, child => child.name)
+  }
+
+  items.read(tree, first, edit steps, child => child.name)
+  var previous = before[0]
+  for edit step in steps {
+    rise = step - replace(edit previous, step)
+    step = rise + name_count * Int(rise < 0)
+  }
+}
+
+// Returns the parts that come before the dictionary.
+fn encode_tree(tree: Tree, name_count: Int) -> Bits {
+  var outline = shape.Writer.new(), items = Sequence {}, files = Sequence {}
+  tree.walk((span, is_entering) => {
+    if is_entering {
+      outline.add_folder(span.end - span.start)
+      items.add(span)
+    } else {
+      outline.add_files(span.end - span.start)
+      files.add(span)
+    }
+  })
+
+  var parts = Bits.new()
+  parts.append_part(outline.finish())
+  parts.append_part(
+    totals.encode_from(
+      files.size(),
+      (first, edit sizes) => files.read(tree, first, edit sizes, child => child.value),
+    )
+  )
+  parts.append_part(
+    totals.encode_from(
+      items.size(),
+      (first, edit steps) => name_steps(items, tree, name_count, first, edit steps),
+    )
+  )
+  parts
+}
+
+fn encode_parts(take tree: Tree, take names: List<NameRun>) -> Bits {
+  name_count = names.sum(run => run.count)
+  (tree_parts, name_part) = parallel.both_complete(
+    () => encode_tree(tree, name_count),
+    () => dictionary.encode(names.take()),
+  )
+  var all = Bits.of(concat([survey.magic, [survey.version]]))
+  all.append(tree_parts)
+  all.append_part(name_part)
+  all
+}
+
+pub fn encode(take tree: Tree, take names: List<NameRun>) -> List<u8> {
+  var all = encode_parts(tree, names)
+  all.append(Bits.of([0; 4]))  // Room for the checksum.
+  var bytes = all.into_bytes()
+  end = bytes.size - 4
+  checksum = Region.of(bytes[..end]).crc32()
+  bytes.store_le32(end, checksum)
+  bytes
+}
