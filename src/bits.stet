@@ -2,6 +2,9 @@
 import leb128
 import parallel
 import cursor/low_bits
+import ./pages { page_bytes }
+
+const piece_bytes = page_bytes - 1
 
 // `bytes` has 0s after its `size` bits, and at least a byte of them.
 data Piece { bytes: List<u8>, size: Size }
@@ -18,7 +21,14 @@ pub fn Bits.written_by(take writer: low_bits.Writer) -> Bits {
 }
 
 fn Bits.of_first(bytes: [u8], size: Size) -> Bits {
-  Bits { pieces: [Piece { bytes: concat([bytes[..size.ceil_div(8)], [0]]), size }], size }
+  var pieces = List<Piece>()
+  for index, some_bytes in bytes[..size.ceil_div(8)].chunks(piece_bytes) {
+    var page = List.filled(some_bytes.size + 1, u8(0))
+    page[..some_bytes.size].copy_from(some_bytes)
+    pieces.push(Piece { bytes: page, size: min(8 * piece_bytes, size - 8 * piece_bytes * index) })
+  }
+
+  Bits { pieces, size }
 }
 
 pub fn Bits.append(edit self, take more: Bits) {

@@ -4,6 +4,7 @@ import masks
 import ./folders { Folders }
 import ./listing { Ending }
 import ./name_list { NameList }
+import ./pages { Pages }
 import ./records { Record }
 
 // Lines are handled this many at a time, so that their waits for the table overlap.
@@ -14,10 +15,10 @@ const scan_size = 128
 
 pub data Chunk {
   // A parent from `known_folders` up stands for one of `new_paths`, which the table didn't have.
-  records: List<u8> = [],
+  records: List<List<u8>> = [],
   known_folders: Size,
   new_paths: NameList = NameList.new(),
-  new_hashes: List<u32> = [],
+  new_hashes: List<u32> = [],  // Each one's own, and then its parent's.
   samples: NameList = NameList.new(),
   line_count: Int = 0,
   file_count: Int = 0,
@@ -32,10 +33,9 @@ pub simd fn scan(text: [u8], ending: Ending, folders: Folders, sample_step: Size
   if ending == :newline and text.has(0) { return none }
   if ending == :nul and (text.last() else 0) != 0 { return none }
 
-  var chunk = Chunk { known_folders: folders.count() }, out = List<u8>(), at = 0
+  var chunk = Chunk { known_folders: folders.count() }, out = Pages.new<u8>(), at = 0
   var lines = [Line {}; group_size], hashes = [u32(0); group_size], guesses = [u32(0); group_size]
   var last_path: [u8] = [], parent = u32(0)
-  out.reserve_exact(text.size + records.room)
   while at < text.size {
     // `moves` has a bit for each line whose folder isn't that of the line before.
     var count = 0, moves = u64(0), move_count = 0
@@ -64,7 +64,7 @@ pub simd fn scan(text: [u8], ending: Ending, folders: Folders, sample_step: Size
         move_count += 1
       }
 
-      records.put(
+      records.add(
         edit out,
         Record { parent, value: line.size, name_start: line.name_start, end: line.end },
         text,
@@ -78,8 +78,7 @@ pub simd fn scan(text: [u8], ending: Ending, folders: Folders, sample_step: Size
     chunk.file_count += count
   }
 
-  out.shrink_to_fit()
-  chunk.records = out
+  chunk.records = out.take_all()
   chunk
 }
 
@@ -165,7 +164,7 @@ inline fn root_size(folder: [u8]) -> Int {
 // Returns none if it has .. in it.
 fn Chunk.unknown_folder(edit self, path: [u8], hash: u32, folders: Folders) -> u32? {
   if not (path.starts_with("/") or path.contains("//") or path.contains("./")) {
-    return @new_folder(path, hash)
+    return @new_folder(path, hash, folders)
   }
 
   var plain = List<u8>()
@@ -178,11 +177,11 @@ fn Chunk.unknown_folder(edit self, path: [u8], hash: u32, folders: Folders) -> u
   }
 
   plain_hash = folders.hash(plain)
-  folders.find(plain, plain_hash) else @new_folder(plain, plain_hash)
+  folders.find(plain, plain_hash) else @new_folder(plain, plain_hash, folders)
 }
 
-fn Chunk.new_folder(edit self, path: [u8], hash: u32) -> u32 {
+fn Chunk.new_folder(edit self, path: [u8], hash: u32, folders: Folders) -> u32 {
   @new_paths.push(path)
-  @new_hashes.push(hash)
-  u32(@known_folders + @new_hashes.size - 1)
+  @new_hashes.extend([hash, folders.parent_hash(path)])
+  u32(@known_folders + @new_paths.count() - 1)
 }

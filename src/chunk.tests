@@ -2,13 +2,14 @@ import random
 
 fn scanned(text: [u8], ending: Ending) -> List<(Int, List<u8>)>? {
   var folders = Folders.new(1), files = List<(Int, List<u8>)>(), at = 0
-  _ = folders.add("a/", folders.hash("a/"))
+  _ = folders.add("a/", folders.hash("a/"), folders.hash(""))
   chunk = try scan(text, ending, folders, 3)
-  while at < chunk.records.size {
-    record = records.at(chunk.records, at)
+  bytes = chunk.records.flatten()
+  while at < bytes.size {
+    record = records.at(bytes, at)
     new_index = Int(record.parent) - chunk.known_folders
     folder = if new_index < 0 { folders.path(record.parent) } else { chunk.new_paths.at(new_index) }
-    files.push((record.value, concat(["/", folder, chunk.records[record.name_start..record.end]])))
+    files.push((record.value, concat(["/", folder, bytes[record.name_start..record.end]])))
     at = record.end
   }
 

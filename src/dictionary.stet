@@ -17,6 +17,7 @@ import ./bits { Bits, Writer }
 import ./damage { Damage }
 import ./huffman
 import ./name_list { NameList }
+import ./pages { page_bytes }
 import ./region { Region, Window }
 import ./totals { Totals }
 

@@ -6,8 +6,8 @@ type NameByte = u8 where it > 0
 fn encoded(names: [List<u8>]) -> List<u8> {
   bytes = plain_format.encode_dictionary(NameList.of(names))
   for run_size in [3, 32, 10_000] {
-    runs = names.chunks(run_size).map(run => NameRun.of(run.map(name => name[..])))
-    expect encode([NameRun.of([])] + runs, 2).into_bytes() == bytes
+    runs = names.chunks(run_size).list().flat_map(run => runs_of(run.map(name => name[..])))
+    expect encode(runs, 2).into_bytes() == bytes
   }
 
   bytes

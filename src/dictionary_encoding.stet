@@ -8,23 +8,34 @@ const long_suffix = 255
 // the count of the others (or `long_suffix` and a u64), their context, those bytes and a 0.
 pub type NameRun { bytes: List<u8>, pub readonly count: Size, last: List<u8> }
 
-pub inline fn NameRun.of(names: [[u8]]) -> NameRun {
-  var bytes = List<u8>(), previous: [u8] = []
-  bytes.reserve_exact(names.sum(name => name.size + 4) + row_size)
+// Each run fills a page.
+pub simd fn runs_of(names: [[u8]]) -> List<NameRun> {
+  var runs = List<NameRun>(), done = 0
+  while done < names.size {
+    run = first_run(names[done..])
+    done += run.count
+    runs.push(run)
+  }
+
+  runs
+}
+
+inline fn first_run(names: [[u8]]) -> NameRun {
+  var bytes = List<u8>(), previous: [u8] = [], count = 0
+  bytes.reserve_exact(page_bytes)
   for name in names {
+    if count > 0 and bytes.size + name.size + 12 + row_size > page_bytes { break }
     shared = min(name.common_prefix(previous).size, max_shared)
-    bytes.push(u8(shared))
-    bytes.push(u8(min(name.size - shared, long_suffix)))
+    bytes.extend([u8(shared), u8(min(name.size - shared, long_suffix))])
     if name.size - shared >= long_suffix { bytes.put_le_i64(name.size - shared) }
-    bytes.push(name[..shared].last() else 0)
-    bytes.extend(name[shared..])
+    if shared == 0 { bytes.push(0) }
+    bytes.extend(name[max(shared - 1, 0)..])
     bytes.push(0)
-    previous = name
+    (previous, count) = (name, count + 1)
   }
 
   bytes.grow_by(row_size, 0)
-  bytes.shrink_to_fit()
-  NameRun { bytes, count: names.size, last: previous.first_items(max_shared) }
+  NameRun { bytes, count, last: previous.first_items(max_shared) }
 }
 
 // Returns how many bytes a name shares and how many it doesn't, and moves on to their context.
@@ -55,7 +66,6 @@ pub fn name_in(runs: [NameRun], index: Size) -> List<u8> {
 
 // Each run's names have to come after those of the run before.
 pub fn encode(take runs: List<NameRun>, most_jobs: Size = 16) -> Bits {
-  runs.retain(run => run.count > 0)
   var jobs = List<Job>(), count = 0, previous = List<u8>(), done = 0
   job_size = runs.sum(run => run.bytes.size) / most_jobs
   for run in take runs {
@@ -106,26 +116,33 @@ simd fn Job.count_symbols(self) -> huffman.Counts {
 
 // Frees each run once it's written.
 simd fn Job.write(edit self, encoder: huffman.Encoder) {
-  var id = @first_id, buffer = List<u8>()
+  var id = @first_id, buffer = List<u8>(), writer = Writer.new(), starts = List<Int>()
   for run in take @runs.take() {
     // A name that starts a bucket spells out what it shares, and no code is longer than two bytes.
-    buffer.grow_to(2 * (run.bytes.size + max_shared * run.count.ceil_div(bucket_size)), 0)
-    var writer = Writer.new(), starts = List<Int>()
+    most_symbols = run.bytes.size + max_shared * run.count.ceil_div(bucket_size)
+    buffer.grow_to(writer.size() / 8 + 2 * most_symbols, 0)
     run.spell(id, @previous, (symbols, starts_bucket) => {
-      if starts_bucket { starts.push(writer.size()) }
+      if starts_bucket { starts.push(@bits.size + writer.size()) }
       writer = encoder.put(writer, edit buffer, symbols)
     })
 
-    for start in starts { @bucket_starts.push(@bits.size + start) }
-    @bits.append(writer.finish(buffer))
+    if writer.size() / 8 > 32 * page_bytes {
+      @bits.append(replace(edit writer, Writer.new()).finish(buffer))
+    }
+
     (id, @previous) = (id + run.count, run.last)
   }
+
+  @bits.append(writer.finish(buffer))
+  @bucket_starts = starts
 }
 
 // Passes on the symbols that stand for each bucket's names, and whether the bucket starts with
 // them.
 inline fn NameRun.spell(self, first_id: Int, previous: [u8], put: fn([u32], Bool)) {
   var symbols = List<u32>(), size = 0, at = 0, prefix = [u8(0); max_shared + row_size]
+  pages.prefetch(@bytes)
+  symbols.grow_to(2048, 0)
   for id in first_id..first_id + @count {
     var (shared, suffix_size) = @read_counts(edit at)
     if id == first_id {  // It was kept whole.

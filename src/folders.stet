@@ -3,6 +3,8 @@
 // A folder is found by its whole path, in one step however deep it is. A path here has a slash
 // after each name and none before the first, so the root's is empty.
 
+import ./name_list
+
 // A folder that was met along with one inside it shares that one's bytes.
 data Folder { start: Size, end: Size, parent: u32 }
 
@@ -69,6 +71,8 @@ pub inline fn Folders.hash(self, path: [u8]) -> u32 {
   hasher.hash(path)
 }
 
+pub fn Folders.parent_hash(self, path: [u8]) -> u32 { @hash(path[..parent_size(path)]) }
+
 inline fn Folders.first_slot(self, hash: u32) -> Int { Int(hash) & (@slots.size - 1) }
 
 // Returns the first folder with this hash that passes a test.
@@ -102,21 +106,41 @@ pub inline fn Folders.prefetch_paths(self, hashes: [u32], edit numbers: [u32]) {
   }
 }
 
+// Adds some folders in order, and returns their numbers. Each has its own hash and then its
+// parent's.
+pub simd fn Folders.add_all(edit self, paths: name_list.NameList, hashes: [u32]) -> List<u32> {
+  var numbers = List<u32>(), guesses = [u32(0); 64]
+  for group in hashes.chunks(guesses.size) {
+    for hash in group { @prefetch_slot(hash) }
+    @prefetch_paths(group, edit guesses)
+    for at in 0..group.size by 2 {
+      numbers.push(@add(paths.at(numbers.size), group[at], group[at + 1]))
+    }
+  }
+
+  numbers
+}
+
+// Frees what only `find` and `add` need, which can't be called again.
+pub fn Folders.close(edit self) { @slots = [] }
+
 // Returns a folder's number. If it's new, it's added, along with any that are missing above it.
-pub fn Folders.add(edit self, path: [u8], hash: u32) -> u32 {
+pub fn Folders.add(edit self, path: [u8], hash: u32, parent_hash: u32) -> u32 {
   if @find(path, hash) is some(number) { return number }
   start = @paths.size
   @paths.extend(path)
   above = path[..parent_size(path)]
-  parent = @find(above, @hash(above)) else @add_missing(above, start)
+  parent = @find(above, parent_hash) else @add_missing(above, start)
   @push(Folder { start, end: start + path.size, parent }, hash)
 }
 
 // The path's bytes are at `start` already. This takes time in proportion to their number.
 fn Folders.add_missing(edit self, path: [u8], start: Size) -> u32 {
   var hasher = @hasher(), prefixes: List<(Size, u32)> = [(0, @hash([]))]
-  for at, byte in path {
-    if byte == '/' { prefixes.push((at + 1, hasher.hash(path[..at + 1]))) }
+  var end = 0
+  while end < path.size {
+    end += path[end..].find_or_end('/') + 1
+    prefixes.push((end, hasher.hash(path[..end])))
   }
 
   for known in reverse 0..prefixes.size {

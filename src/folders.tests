@@ -9,7 +9,11 @@ test "folders are numbered as a plain list would number them" (paths: List<List<
       plain.push_unique(path)
     }
 
-    expect folders.add(path, folders.hash(path)) == (plain.find(path) else -1)
+    expect folders.add(
+      path,
+      folders.hash(path),
+      if path == "" { 0 } else { folders.parent_hash(path) },
+    ) == (plain.find(path) else -1)
   }
 
   expect folders.count() == plain.size

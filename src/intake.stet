@@ -19,7 +19,7 @@ pub data Tuning { chunk_size: Size = 1 << 18, sample_step: Size = 1024, seed: u6
 
 // A chunk's records, and the numbers that were given to its `new_paths`.
 pub data Numbered {
-  records: List<u8>,
+  records: List<List<u8>>,
   known_folders: Size,
   new_numbers: List<u32>,
   first_new: u32,  // This is the first chunk to mention any folder from here up.
@@ -87,11 +87,7 @@ fn Intake.scan(self, text: Region, start: Size, end: Size) -> Scanned {
 
 fn Intake.add_chunk(edit self, take found: Chunk) {
   first_new = u32(@folders.count())
-  new_numbers = List.filled_by(found.new_hashes.size, index => {
-    if found.new_hashes.get(index + 8) is some(hash) { @folders.prefetch_slot(hash) }
-    @folders.add(found.new_paths.at(index), found.new_hashes[index])
-  })
-
+  new_numbers = @folders.add_all(found.new_paths, found.new_hashes)
   @line_count += found.line_count
   @file_count += found.file_count
   if @file_count + @folders.count() - 1 > max_items { fail TooManyItems {} }

@@ -1,5 +1,6 @@
 // Sorts names in two stages. A sample divides them among bins that each fit in a core's cache, and
 // each bin is then sorted by itself.
+import hint
 import sorted/numbers
 import ./records { Record }
 
@@ -71,7 +72,8 @@ inline fn Splitter.search<n>(self, fork: Fork, keys: [u64; n]) -> [Int; n] {
   while left > 1 {
     half = left >> 1
     for k in 0..n {
-      places[k] += half & -Int(limits[places[k] + half - 1] < keys[k])
+      middle = places[k] + half
+      places[k] = if limits[middle - 1] < keys[k] { middle } else { places[k] }
     }
 
     left -= half
@@ -103,8 +105,11 @@ inline fn Splitter.follow(
 pub fn Splitter.bin_of(self, name: [u8]) -> u32 { @follow(:fork(@root), 0, name, 0, name.size) }
 
 // Returns the bin of each record.
-pub simd fn Splitter.bins_of(self, bytes: [u8]) -> List<u32> {
+pub fn Splitter.bins_of(self, bytes: [u8]) -> List<u32> {
+  hint.no_inline()  // In a `simd` caller its search would be vectorized, which is slower.
+
   var bins = List<u32>(), at = 0, keys = [u64(0); search_lanes], names = [(0, 0); search_lanes]
+  bins.reserve(min(bytes.size / 8, 512))
   while at < bytes.size {
     var count = 0
     while count < search_lanes and at < bytes.size {

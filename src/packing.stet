@@ -30,18 +30,18 @@ inline fn Sequence.read(
   var index = @ends.partition_point(end => end <= first), done = 0
   while done < into.size {
     if @spans.get(index + 8) is some(span) {
-      coming = tree.children(span)
+      coming = tree.first_children(span)
       coming.prefetch(0)
       coming.prefetch(coming.size / 2)
       coming.prefetch(coming.size - 1)
     }
 
-    children = tree.children(@spans[index])
-      .last_items(@ends[index] - first - done)
+    (whole, left) = (@spans[index], @ends[index] - first - done)
+    children = tree.first_children(Span { ..whole, start: u32(whole.end - left) })
       .first_items(into.size - done)
     for at, child in children { into[done + at] = number_for(child) }
     done += children.size
-    index += 1
+    index += Int(children.size == left)
   }
 }
 

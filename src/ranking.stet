@@ -1,17 +1,18 @@
 // Puts every file and folder in the order of their names, and equal names in the listing's order.
-//
-// Each stage frees its input as it goes, in small lists whose memory the next stage's lists reuse.
 import parallel
 import ./dictionary { NameRun }
 import ./folders { Folders }
 import ./intake { Numbered }
 import ./name_list { NameList }
 import ./name_sort { Splitter }
+import ./pages { Pages, page_bytes }
 import ./records { Record }
 
-const page_size = 4096
-const dealing_jobs = 16
-const sorting_jobs = 128
+// Each job leaves a page partly empty for every bin or shelf, so there are only a few.
+const dealing_jobs = 8
+const sorting_jobs = 32
+
+const entries_per_page = page_bytes / 16
 
 // The value is a file's size, or minus a folder's number. The rank is its place in its section.
 pub data Entry { parent: u32, rank: u32, value: Int }
@@ -22,7 +23,7 @@ data NameMarks { is_new: u32 = 0, names_before: u32 }
 // The items whose names are in one range.
 pub type Section {
   pub names: List<NameRun> = [],
-  pub shelves: List<List<Entry>>,  // An entry's shelf is its parent modulo the number of shelves.
+  pub shelves: List<Pages<Entry>>,  // An entry's shelf is its parent modulo the number of shelves.
   pub readonly name_count: Size = 0,
   marks: List<NameMarks> = [],
   entry_count: u32 = 0,
@@ -53,9 +54,13 @@ pub fn sections(
   }
 
   parallel.map_parts(edit bins, even_bounds(bins.size, sorting_jobs), (_, edit some_bins) => {
-    var section = Section { shelves: List.filled(shelf_count, List<Entry>()) }
-    for edit bin in some_bins { section.add_bin(bin.pages.take().flatten()) }
-    for edit shelf in section.shelves { shelf.shrink_to_fit() }
+    var section = Section { shelves: List.filled(shelf_count, Pages.new<Entry>()) }
+    var bytes = List<u8>(), items = List<Record>()
+    for edit bin in some_bins {
+      bin.gather(edit bytes, edit items)
+      section.add_bin(bytes, items)
+    }
+
     section
   })
 }
@@ -70,59 +75,55 @@ data Bin { pages: List<List<u8>> = [] }
 
 // Moves records to their bins, and adds one for each folder where it was first mentioned.
 simd fn deal(edit chunks: [Numbered], folders: Folders, splitter: Splitter) -> List<Bin> {
-  var bins = List.filled(splitter.bin_count, Bin {})
-  var pages = List.filled(splitter.bin_count, List<u8>())
+  var bins = List.filled(splitter.bin_count, Pages.new<u8>())
   for edit chunk in chunks {
-    bytes = chunk.records.take()
-    var at = 0, next_folder = chunk.first_new
-    for bin in splitter.bins_of(bytes) {
-      file = records.at(bytes, at)
-      parent = chunk.folder(file.parent)
-      while next_folder <= parent {
-        name = folders.name(next_folder)
-        folder = Record {
-          parent: folders.parent(next_folder),
-          value: -Int(next_folder),
-          name_start: 0,
-          end: name.size,
+    var next_folder = chunk.first_new
+    for page in take chunk.records.take() {
+      pages.prefetch(page)
+      var at = 0
+      for bin in splitter.bins_of(page) {
+        file = records.at(page, at)
+        parent = chunk.folder(file.parent)
+        while next_folder <= parent {
+          deal_folder(next_folder, folders, splitter, edit bins)
+          next_folder += 1
         }
 
-        folder_bin = splitter.bin_of(name)
-        bins[folder_bin].add(edit pages[folder_bin], folder, name)
-        next_folder += 1
+        records.add(edit bins[bin], Record { ..file, parent }, page)
+        at = file.end
       }
-
-      bins[bin].add(edit pages[bin], Record { ..file, parent }, bytes)
-      at = file.end
     }
   }
 
-  for index, edit page in pages {
-    page.shrink_to_fit()
-    bins[index].pages.push(page.take())
-  }
-
-  bins
+  List.filled_by(bins.size, index => Bin { pages: bins[index].take_all() })
 }
 
-// `page` is the one that's being filled.
-inline fn Bin.add(edit self, edit page: List<u8>, record: Record, text: [u8]) {
-  if page.is_empty() or page.size + record.end - record.name_start + records.room > page_size {
-    if not page.is_empty() { @pages.push(page.take()) }
-    page.reserve_exact(page_size)
+fn deal_folder(number: u32, folders: Folders, splitter: Splitter, edit bins: [Pages<u8>]) {
+  name = folders.name(number)
+  record = Record {
+    parent: folders.parent(number),
+    value: -Int(number),
+    name_start: 0,
+    end: name.size,
   }
 
-  records.put(edit page, record, text)
+  records.add(edit bins[splitter.bin_of(name)], record, name)
 }
 
-simd fn Section.add_bin(edit self, bytes: [u8]) {
-  var items = List<Record>(), at = 0
+// Moves its records to two lists, in place of what they had.
+simd fn Bin.gather(edit self, edit bytes: List<u8>, edit items: List<Record>) {
+  bytes.clear()
+  items.clear()
+  for page in take @pages.take() { bytes.extend(page) }
+  var at = 0
   while at < bytes.size {
     record = records.at(bytes, at)
     items.push(record)
     at = record.end
   }
+}
 
+simd fn Section.add_bin(edit self, bytes: [u8], items: [Record]) {
   var names = List<[u8]>(), rank = @entry_count
   for place in name_sort.sort(items, bytes) {
     item = items[place.index]
@@ -136,11 +137,12 @@ simd fn Section.add_bin(edit self, bytes: [u8]) {
     }
 
     shelf = Int(item.parent) & (@shelves.size - 1)
-    @shelves[shelf].push(Entry { parent: item.parent, rank, value: item.value })
+    @shelves[shelf].make_room(1, entries_per_page)
+    @shelves[shelf].last.push(Entry { parent: item.parent, rank, value: item.value })
     rank += 1
   }
 
   @entry_count = rank
   @name_count += names.size
-  @names.push(NameRun.of(names))
+  @names.append(dictionary.runs_of(names))
 }

@@ -2,6 +2,7 @@
 //
 // The header is a u64, with the name's size in its low byte, the value in the next three and the
 // parent in the top four. If they don't fit, its low byte is `long`, and they follow as i64s.
+import ./pages { Pages, page_bytes }
 
 const long = 255
 const value_limit = 1 << 23
@@ -9,11 +10,14 @@ const value_limit = 1 << 23
 // A short name is copied along with what follows it, since copying a fixed size takes no branch.
 const copy_size = 64
 
-// `put` needs this much capacity beyond the name's size, or the list grows.
-pub const room = 8 + copy_size
-
 // The value is a file's size, or minus a folder's number.
 pub data Record { parent: u32, value: Int, name_start: Int, end: Int }
+
+// Adds a record, whose name is in `text`, so that it's all in one page.
+pub inline fn add(edit out: Pages<u8>, record: Record, text: [u8]) {
+  out.make_room(24 + max(record.end - record.name_start, copy_size), page_bytes)
+  put(edit out.last, record, text)
+}
 
 // The record's name is in `text`.
 pub inline fn put(edit out: List<u8>, record: Record, text: [u8]) {

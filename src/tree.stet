@@ -3,11 +3,14 @@ import parallel
 import ./dictionary { NameRun }
 import ./folders { Folders }
 import ./intake { Intake }
+import ./pages { page_bytes }
 import ./ranking { Entry, Section }
 
 // A shelf of this many children is put in order within a core's cache.
 const usual_shelf_size = 1 << 16
-const most_shelves = 256
+const most_shelves = 128
+
+const children_per_page = page_bytes / 12
 
 pub type Refusal = two_sizes(path: List<u8>) | file_and_folder(path: List<u8>) | too_many_bytes
 
@@ -27,7 +30,7 @@ data Contents { start: u32 = 0, end: u32 = 0, first_subfolder: u32 = 0 }
 // are in the order of their names.
 data Shelf {
   folders: List<Contents>,
-  children: List<Child>,
+  children: List<List<Child>>,       // In pages.
   subfolders: List<Subfolder> = [],  // In the order of their places.
   file_count: Int = 0,
   total: i128 = 0,
@@ -46,11 +49,12 @@ pub type Tree {
 
 // Returns the tree, and each distinct name in byte order.
 pub fn build(take listed: Intake, shelf_size: Size = usual_shelf_size) -> (Tree, List<NameRun>) {
+  listed.folders.close()
   Intake { chunks, samples, folders, file_count, .. } = take listed
   shelf_bits = u64(min(file_count / shelf_size, most_shelves - 1)).bit_width()
   var sections = ranking.sections(chunks, samples, folders, 1 << shelf_bits)
   var entries = List.filled_by(sections.size << shelf_bits, index => {
-    sections[index % sections.size].shelves[index / sections.size].take()
+    sections[index % sections.size].shelves[index / sections.size].take_all()
   })
 
   bounds = List.filled_by((1 << shelf_bits) + 1, shelf => shelf * sections.size)
@@ -71,14 +75,16 @@ pub fn build(take listed: Intake, shelf_size: Size = usual_shelf_size) -> (Tree,
 
 // Takes a list of entries from each section. Filling each folder in that order sorts them all.
 simd fn fill_shelf(
-  edit lists: [List<Entry>],
+  edit lists: [List<List<Entry>>],
   sections: [Section],
   folder_count: Size,
   shelf_bits: Int,
 ) -> Shelf {
   var folders = List.filled((folder_count >> shelf_bits) + 1, Contents {}), taken = u32(0)
   for entries in lists {
-    for entry in entries { folders[entry.parent >> shelf_bits].end += 1 }
+    for page in entries {
+      for entry in page { folders[entry.parent >> shelf_bits].end += 1 }
+    }
   }
 
   for edit folder in folders {
@@ -87,21 +93,23 @@ simd fn fill_shelf(
     taken += count
   }
 
-  var children = List.filled(taken, Child {}), first_name = 0
+  var children =
+    List.filled_by(taken.ceil_div(children_per_page), _ => List.filled(children_per_page, Child {}))
+  var first_name = 0
   for index, section in sections {
-    for entry in lists[index].take() {
-      child = Child { name: u32(first_name + section.name_index(entry.rank)), value: entry.value }
-      edit folder = folders[entry.parent >> shelf_bits]
-      if folder.end == folder.start or children[folder.end - 1].name != child.name {
-        children[folder.end] = child
-        folder.end += 1
-      } else if children[folder.end - 1].value != child.value {
-        is_two_sizes = children[folder.end - 1].value >= 0 and child.value >= 0
-        return Shelf {
-          folders: [],
-          children: [],
-          clash: Clash { section: index, entry, is_two_sizes },
+    for page in lists[index].take() {
+      for entry in page {
+        child = Child { name: u32(first_name + section.name_index(entry.rank)), value: entry.value }
+        edit folder = folders[entry.parent >> shelf_bits]
+        if folder.end > folder.start and child_at(children, folder.end - 1).name == child.name {
+          earlier = child_at(children, folder.end - 1).value
+          if earlier == child.value { continue }
+          clash = Clash { section: index, entry, is_two_sizes: earlier >= 0 and child.value >= 0 }
+          return Shelf { folders: [], children: [], clash }
         }
+
+        child_at(edit children, folder.end) = child
+        folder.end += 1
       }
     }
 
@@ -113,7 +121,7 @@ simd fn fill_shelf(
     folder.first_subfolder = u32(subfolders.size)
     child_count += folder.end - folder.start
     for place in folder.start..folder.end {
-      value = children[place].value
+      value = child_at(children, u32(place)).value
       if value >= 0 {
         total += value
       } else {
@@ -125,14 +133,20 @@ simd fn fill_shelf(
   Shelf { file_count: child_count - subfolders.size, total, folders, children, subfolders }
 }
 
+inline fn child_at(children: [List<Child>], place: u32) -> edit Child {
+  children[place / children_per_page][place % children_per_page]
+}
+
 fn refusal(clash: Clash, section: Section, folders: Folders) -> Refusal {
   name = dictionary.name_in(section.names, section.name_index(clash.entry.rank))
   path = concat(["/", folders.path(clash.entry.parent), name])
   if clash.is_two_sizes { :two_sizes(path) } else { :file_and_folder(path) }
 }
 
-pub inline fn Tree.children(self, span: Span) -> [Child] {
-  @shelves[span.shelf].children[span.start..span.end]
+// Returns the first of a span's children, as far as the end of their page. It can't be empty.
+pub inline fn Tree.first_children(self, span: Span) -> [Child] {
+  page = @shelves[span.shelf].children[span.start / children_per_page]
+  page[span.start % children_per_page..].first_items(span.end - span.start)
 }
 
 // A folder's children that are still to come, and the next of its shelf's subfolders.
