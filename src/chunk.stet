@@ -22,6 +22,7 @@ pub data Chunk {
   samples: NameList = NameList.new(),
   line_count: Int = 0,
   file_count: Int = 0,
+  move_count: Int = 0,  // How many files aren't in the folder of the one before.
 }
 
 // Where a line's parts are in the text. The folder leaves out a first / or ./, and may be
@@ -34,7 +35,7 @@ pub simd fn scan(text: [u8], ending: Ending, folders: Folders, sample_step: Size
   if ending == :nul and (text.last() else 0) != 0 { return none }
 
   var chunk = Chunk { known_folders: folders.count() }, out = Pages.new<u8>(), at = 0
-  var lines = [Line {}; group_size], hashes = [u32(0); group_size], guesses = [u32(0); group_size]
+  var lines = [Line {}; group_size], hashes = [u32(0); group_size]
   var last_path: [u8] = [], parent = u32(0)
   while at < text.size {
     // `moves` has a bit for each line whose folder isn't that of the line before.
@@ -54,7 +55,7 @@ pub simd fn scan(text: [u8], ending: Ending, folders: Folders, sample_step: Size
       count += 1
     }
 
-    folders.prefetch_paths(hashes[..move_count], edit guesses)
+    for hash in hashes[..move_count] { folders.prefetch_path(hash) }
     move_count = 0
     for index, line in lines[..count] {
       if (moves >> index) & 1 == 1 {
@@ -76,6 +77,7 @@ pub simd fn scan(text: [u8], ending: Ending, folders: Folders, sample_step: Size
     }
 
     chunk.file_count += count
+    chunk.move_count += move_count
   }
 
   chunk.records = out.take_all()

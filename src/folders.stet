@@ -3,13 +3,13 @@
 // A folder is found by its whole path, in one step however deep it is. A path here has a slash
 // after each name and none before the first, so the root's is empty.
 
-import ./name_list
+import ./name_list { NameList }
 
 // A folder that was met along with one inside it shares that one's bytes.
 data Folder { start: Size, end: Size, parent: u32 }
 
-// An empty slot has a hash of 0.
-data Slot { hash: u32 = 0, number: u32 = 0 }
+// An empty slot has a hash of 0. It says where the path is too, which saves a wait for memory.
+data Slot { hash: u32 = 0, number: u32 = 0, start: Size = 0, end: Size = 0 }
 
 pub type Folders { seed: u64, paths: List<u8>, folders: List<Folder>, slots: List<Slot> }
 
@@ -75,44 +75,40 @@ pub fn Folders.parent_hash(self, path: [u8]) -> u32 { @hash(path[..parent_size(p
 
 inline fn Folders.first_slot(self, hash: u32) -> Int { Int(hash) & (@slots.size - 1) }
 
-// Returns the first folder with this hash that passes a test.
-inline fn Folders.search(self, hash: u32, is_wanted: fn(u32) -> Bool) -> u32? {
+// Returns the first slot with this hash that passes a test.
+inline fn Folders.search(self, hash: u32, is_wanted: fn(Slot) -> Bool) -> Slot? {
   var at = @first_slot(hash)
   loop {
     slot = @slots[at]
-    if slot.hash == hash and is_wanted(slot.number) { return slot.number }
+    if slot.hash == hash and is_wanted(slot) { return slot }
     if slot.hash == 0 { return none }
     at = (at + 1) & (@slots.size - 1)
   }
 }
 
 pub inline fn Folders.find(self, path: [u8], hash: u32) -> u32? {
-  @search(hash, number => @path(number) == path)
+  @search(hash, slot => @paths[slot.start..slot.end] == path)?.number
 }
 
-pub inline fn Folders.prefetch_slot(self, hash: u32) { @slots.prefetch(@first_slot(hash)) }
+// A `find` waits for two loads in turn. These start them early.
+pub inline fn Folders.prefetch_slot(self, hash: u32) {
+  @slots.prefetch(@first_slot(hash))
+  @slots.prefetch(@first_slot(hash) + 2)
+}
 
-// A `find` waits for three loads in turn. This starts the second for many at once, and then the
-// third.
-pub inline fn Folders.prefetch_paths(self, hashes: [u32], edit numbers: [u32]) {
-  for index, hash in hashes {
-    numbers[index] = @search(hash, _ => true) else 0
-    @folders.prefetch(numbers[index])
-  }
-
-  for number in numbers[..hashes.size] {
-    @paths.prefetch(@folders[number].start)
-    @paths.prefetch(@folders[number].end - 1)
-  }
+pub inline fn Folders.prefetch_path(self, hash: u32) {
+  slot = @search(hash, _ => true) else return
+  @paths.prefetch(slot.start)
+  @paths.prefetch(slot.end - 1)
 }
 
 // Adds some folders in order, and returns their numbers. Each has its own hash and then its
 // parent's.
-pub simd fn Folders.add_all(edit self, paths: name_list.NameList, hashes: [u32]) -> List<u32> {
-  var numbers = List<u32>(), guesses = [u32(0); 64]
-  for group in hashes.chunks(guesses.size) {
+pub simd fn Folders.add_all(edit self, paths: NameList, hashes: [u32]) -> List<u32> {
+  var numbers = List<u32>()
+  for group in hashes.chunks(64) {
     for hash in group { @prefetch_slot(hash) }
-    @prefetch_paths(group, edit guesses)
+    for hash in group { @prefetch_path(hash) }
     for at in 0..group.size by 2 {
       numbers.push(@add(paths.at(numbers.size), group[at], group[at + 1]))
     }
@@ -156,7 +152,7 @@ fn Folders.add_missing(edit self, path: [u8], start: Size) -> u32 {
 }
 
 fn Folders.push(edit self, folder: Folder, hash: u32) -> u32 {
-  if 2 * @folders.size >= @slots.size {
+  if 4 * @folders.size >= 3 * @slots.size {
     old_slots = replace(edit @slots, List.filled(2 * @slots.size, Slot {}))
     for slot in old_slots {
       if slot.hash != 0 { @place(slot) }
@@ -165,7 +161,7 @@ fn Folders.push(edit self, folder: Folder, hash: u32) -> u32 {
 
   number = u32(@folders.size)
   @folders.push(folder)
-  @place(Slot { hash, number })
+  @place(Slot { hash, number, start: folder.start, end: folder.end })
   number
 }
 

@@ -1,5 +1,5 @@
-// Takes in a listing on every core, a batch of chunks at a time. Between batches, one core numbers
-// the new folders, in the listing's order.
+// Takes in a listing on every core, a batch of chunks at a time. One core numbers the new
+// folders, in the listing's order.
 import cores
 import ./chunk { Chunk }
 import ./folders { Folders }
@@ -37,6 +37,9 @@ pub data Intake {
   samples: List<NameList> = [],
   line_count: Int = 0,
   file_count: Int = 0,
+  // Whether a folder's files have lately come together, as find prints them. A scan would then find
+  // few of its folders in the table, so it does without, and the table is filled at the same time.
+  is_grouped: Bool = false,
 }
 
 pub fn Intake.new(ending: Ending, tuning: Tuning) -> Intake {
@@ -54,10 +57,18 @@ pub fn Intake.add(edit self, text: Region) {
   while done < text.size {
     (end, step) = (min(done + @batch_size(), text.size), @tuning.chunk_size)
     starts = List.filled_by((end - done).ceil_div(step), index => done + index * step)
-    for scanned in take cores.map(starts, start => @scan(text, start, min(start + step, end))) {
-      match take scanned {
-        :good(found) => @add_chunk(found)
-        :bad(line) => fail BadLine { ..line, number: @line_count + line.number }
+    if @is_grouped {
+      blank = Intake.new(@ending, @tuning)
+      self = cores.fold(
+        starts,
+        :in_order,
+        replace(edit self, copy blank),
+        start => blank.scan(text, start, min(start + step, end)),
+        (edit all, take scanned) => all.add_chunk(scanned),
+      )
+    } else {
+      for scanned in take cores.map(starts, start => @scan(text, start, min(start + step, end))) {
+        @add_chunk(scanned)
       }
     }
 
@@ -85,7 +96,13 @@ fn Intake.scan(self, text: Region, start: Size, end: Size) -> Scanned {
   :good(found)
 }
 
-fn Intake.add_chunk(edit self, take found: Chunk) {
+fn Intake.add_chunk(edit self, take scanned: Scanned) {
+  found = match take scanned {
+    :good(good) => good
+    :bad(line) => fail BadLine { ..line, number: @line_count + line.number }
+  }
+
+  @is_grouped = 3 * found.move_count <= found.file_count
   first_new = u32(@folders.count())
   new_numbers = @folders.add_all(found.new_paths, found.new_hashes)
   @line_count += found.line_count

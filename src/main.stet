@@ -1,6 +1,5 @@
 // The command line, and all that touches files or the standard streams.
 import cli
-import cores
 import io
 import system
 import ./damage { Damage }
@@ -14,10 +13,6 @@ import ./region { Region }
 import ./reports
 import ./survey { Survey }
 import ./tree
-
-// Below these, huge pages would cost memory and save no time.
-const many_names = 500_000
-const long_listing = 32 << 20
 
 // Records what fills a disk in a few bytes per file, and explains growth between two records.
 type Command =
@@ -74,7 +69,6 @@ fn read_listing(source: cli.FileOrDash, ending: listing.Ending) -> Intake {
   match take opened {
     none => add_stream(edit listed, io.stdin())
     some(file) => if has_offsets(file) {
-      if file.size() > long_listing { cores.use_huge_pages() }
       listed.add(Region.of_file(file))
     } else {
       add_stream(edit listed, file.into_reader())
@@ -85,12 +79,10 @@ fn read_listing(source: cli.FileOrDash, ending: listing.Ending) -> Intake {
 }
 
 fn add_stream(edit listed: Intake, take input: io.Reader) {
-  var text = List<u8>(), size = 0
+  var text = List<u8>()
   for piece in take input {
     text.extend(piece)
-    size += piece.size
     if text.size >= listed.batch_size() and piece.find_last(listed.ending.byte) is some(last) {
-      if size > long_listing { cores.use_huge_pages() }
       end = text.size - piece.size + last + 1
       listed.add(Region.of(text[..end]))
       text.remove_range(0, end)
@@ -192,7 +184,6 @@ fn show_growth(old_file: cli.File, new_file: cli.File, path: Text?, limit: Limit
 
 fn show_listing(file: cli.File, ending: listing.Ending) {
   with_survey(file, (edit disk) => {
-    if disk.names.count > many_names { cores.use_huge_pages() }
     dump.write(edit disk, ending, (), (edit _, lines) => io.with_stdout(add => add(lines)))
   })
 }

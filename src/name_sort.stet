@@ -1,6 +1,5 @@
 // Sorts names in two stages. A sample divides them among bins that each fit in a core's cache, and
 // each bin is then sorted by itself.
-import hint
 import sorted/numbers
 import ./records { Record }
 
@@ -9,7 +8,7 @@ const samples_per_bin = 8
 // Names that agree for this many bytes go in one bin, however large it gets.
 const deepest_split = 256
 
-const search_lanes = 8
+const group_size = 64  // How many records are placed at a time.
 
 // A choice among targets, by eight bytes of a name. Each takes the keys up to its own limit, and
 // the last limit is the largest key.
@@ -65,21 +64,36 @@ fn Splitter.add_bin(edit self) -> Target {
   :bin(u32(@bin_count - 1))
 }
 
-// Searches for several keys side by side, with no branch that depends on them.
-inline fn Splitter.search<n>(self, fork: Fork, keys: [u64; n]) -> [Int; n] {
-  var places = [Int(fork.start); n], left = Int(fork.count)
-  limits = @limits[..]
+// One step of a binary search, which compiles to no branch.
+inline fn narrow(limits: [u64], place: Int, half: Int, key: u64) -> Int {
+  middle = place + half
+  if limits[middle - 1] < key { middle } else { place }
+}
+
+inline fn Splitter.search(self, fork: Fork, key: u64) -> Target {
+  var place = Int(fork.start), left = Int(fork.count)
+  while left > 1 {
+    place = narrow(@limits, place, left >> 1, key)
+    left -= left >> 1
+  }
+
+  @targets[place]
+}
+
+// Searches the root for four keys side by side. As an array, they'd be vectorized and slower.
+inline fn Splitter.search_four(self, keys: [u64], edit places: [u32]) {
+  (limits, start) = (@limits[..], Int(@root.start))
+  var a = start, b = start, c = start, d = start, left = Int(@root.count)
   while left > 1 {
     half = left >> 1
-    for k in 0..n {
-      middle = places[k] + half
-      places[k] = if limits[middle - 1] < keys[k] { middle } else { places[k] }
-    }
-
+    a = narrow(limits, a, half, keys[0])
+    b = narrow(limits, b, half, keys[1])
+    c = narrow(limits, c, half, keys[2])
+    d = narrow(limits, d, half, keys[3])
     left -= half
   }
 
-  places
+  (places[0], places[1], places[2], places[3]) = (u32(a), u32(b), u32(c), u32(d))
 }
 
 // Follows a name to its bin, from the target that its first `known` bytes led to.
@@ -95,7 +109,7 @@ inline fn Splitter.follow(
   loop {
     match target {
       :bin(bin) => return bin
-      :fork(fork) => target = @targets[@search(fork, [records.key(text, at, end)])[0]]
+      :fork(fork) => target = @search(fork, records.key(text, at, end))
     }
 
     at += 8
@@ -104,22 +118,25 @@ inline fn Splitter.follow(
 
 pub fn Splitter.bin_of(self, name: [u8]) -> u32 { @follow(:fork(@root), 0, name, 0, name.size) }
 
-// Returns the bin of each record.
-pub fn Splitter.bins_of(self, bytes: [u8]) -> List<u32> {
-  hint.no_inline()  // In a `simd` caller its search would be vectorized, which is slower.
-
-  var bins = List<u32>(), at = 0, keys = [u64(0); search_lanes], names = [(0, 0); search_lanes]
-  bins.reserve(min(bytes.size / 8, 512))
+// Returns the bin of each record. Meanwhile it starts loading the bytes that are `coming` next.
+pub simd fn Splitter.bins_of(self, bytes: [u8], coming: [u8] = []) -> List<u32> {
+  var bins = List<u32>(), at = 0
+  var keys = [u64(0); group_size], places = [u32(0); group_size], names = [(0, 0); group_size]
+  bins.reserve(4 * group_size)
   while at < bytes.size {
     var count = 0
-    while count < search_lanes and at < bytes.size {
+    while count < group_size and at < bytes.size {
       record = records.at(bytes, at)
       keys[count] = records.key(bytes, record.name_start, record.end)
       names[count] = (record.name_start, record.end)
       (at, count) = (record.end, count + 1)
     }
 
-    places = @search(@root, keys)
+    for k in 0..count by 4 {
+      for ahead in [-64, 0, 64] { coming.prefetch(names[k].1 + ahead) }
+      @search_four(keys[k..k + 4], edit places[k..k + 4])
+    }
+
     for k in 0..count {
       bins.push(@follow(@targets[places[k]], 8, bytes, names[k].0, names[k].1))
     }

@@ -15,6 +15,7 @@ pub fn Pages.new<T>() -> Pages<T> { Pages { full: [], last: [] } }
 // or more if they were asked for at once.
 pub inline fn Pages.make_room<T>(edit self, count: Int, capacity: Size) {
   if @last.is_empty() or @last.size + count > capacity { @turn_page(max(count, capacity)) }
+  @last.prefetch(@last.size + capacity / 32)  // Two cache lines on, where later items will go.
 }
 
 fn Pages.turn_page<T>(edit self, capacity: Size) {
@@ -31,8 +32,8 @@ pub fn Pages.take_all<T>(edit self) -> List<List<T>> {
 }
 
 // Starts loading a page, whose reader would otherwise wait for each part of it in turn.
-pub inline fn prefetch(page: [u8]) {
-  for at in 0..page.size by 64 { page.prefetch(at) }
+pub inline fn prefetch<T>(page: [T], item_bytes: Size = 1) {
+  for at in 0..page.size by 64 / item_bytes { page.prefetch(at) }
 }
 
 test "items that are asked for together stay in one page" {

@@ -12,30 +12,31 @@ import ./records { Record }
 const dealing_jobs = 8
 const sorting_jobs = 32
 
-const entries_per_page = page_bytes / 16
+pub const entries_per_page = page_bytes / 16
 
-// The value is a file's size, or minus a folder's number. The rank is its place in its section.
-pub data Entry { parent: u32, rank: u32, value: Int }
-
-// For 32 ranks: a bit for each whose name is new, and how many names came before them.
-data NameMarks { is_new: u32 = 0, names_before: u32 }
+// The value is a file's size, or minus a folder's number. The name is an index in its section's.
+pub data Entry { parent: u32, name: u32, value: Int }
 
 // The items whose names are in one range.
 pub type Section {
   pub names: List<NameRun> = [],
   pub shelves: List<Pages<Entry>>,  // An entry's shelf is its parent modulo the number of shelves.
   pub readonly name_count: Size = 0,
-  marks: List<NameMarks> = [],
-  entry_count: u32 = 0,
+  shelf_order: List<u8> = [],  // Each entry's shelf, in the order that they were added.
 }
 
-// Returns the place of an entry's name among the section's names.
-pub inline fn Section.name_index(self, rank: u32) -> Int {
-  marks = @marks[rank / 32]
-  marks.names_before + (marks.is_new <<% (31 - rank % 32)).count_ones() - 1
+// Returns the place in the section of the entry at this index in a shelf. It's only for a message.
+pub fn Section.rank(self, shelf: Int, index: Int) -> Int {
+  var left = index
+  for rank, found in @shelf_order {
+    left -= Int(found == shelf)
+    if left < 0 { return rank }
+  }
+
+  panic("the shelf has that many entries")
 }
 
-// The number of shelves has to be a power of two.
+// The number of shelves has to be a power of two, up to 256.
 pub fn sections(
   take chunks: List<Numbered>,
   samples: [NameList],
@@ -78,10 +79,11 @@ simd fn deal(edit chunks: [Numbered], folders: Folders, splitter: Splitter) -> L
   var bins = List.filled(splitter.bin_count, Pages.new<u8>())
   for edit chunk in chunks {
     var next_folder = chunk.first_new
-    for page in take chunk.records.take() {
-      pages.prefetch(page)
+    for index in 0..chunk.records.size {
+      page = chunk.records[index].take()
+      next_page = chunk.records[min(index + 1, chunk.records.size - 1)][..]
       var at = 0
-      for bin in splitter.bins_of(page) {
+      for bin in splitter.bins_of(page, next_page) {
         file = records.at(page, at)
         parent = chunk.folder(file.parent)
         while next_folder <= parent {
@@ -114,7 +116,12 @@ fn deal_folder(number: u32, folders: Folders, splitter: Splitter, edit bins: [Pa
 simd fn Bin.gather(edit self, edit bytes: List<u8>, edit items: List<Record>) {
   bytes.clear()
   items.clear()
-  for page in take @pages.take() { bytes.extend(page) }
+  for index, page in @pages {
+    if @pages.get(index + 1) is some(next) { pages.prefetch(next) }
+    bytes.extend(page)
+  }
+
+  @pages = []
   var at = 0
   while at < bytes.size {
     record = records.at(bytes, at)
@@ -124,25 +131,21 @@ simd fn Bin.gather(edit self, edit bytes: List<u8>, edit items: List<Record>) {
 }
 
 simd fn Section.add_bin(edit self, bytes: [u8], items: [Record]) {
-  var names = List<[u8]>(), rank = @entry_count
+  var names = List<[u8]>()
+  names.reserve(items.size)
   for place in name_sort.sort(items, bytes) {
     item = items[place.index]
-    if rank % 32 == 0 {
-      @marks.push(NameMarks { names_before: u32(@name_count + names.size) })
-    }
-
-    if not place.is_repeat {
-      names.push(bytes[item.name_start..item.end])
-      @marks[rank / 32].is_new |= u32(1) << (rank % 32)
-    }
-
+    if not place.is_repeat { names.push(bytes[item.name_start..item.end]) }
     shelf = Int(item.parent) & (@shelves.size - 1)
+    @shelf_order.push(u8(shelf))
     @shelves[shelf].make_room(1, entries_per_page)
-    @shelves[shelf].last.push(Entry { parent: item.parent, rank, value: item.value })
-    rank += 1
+    @shelves[shelf].last.push(Entry {
+      parent: item.parent,
+      name: u32(@name_count + names.size - 1),
+      value: item.value,
+    })
   }
 
-  @entry_count = rank
   @name_count += names.size
   @names.append(dictionary.runs_of(names))
 }

@@ -7,7 +7,7 @@ import ./pages { page_bytes }
 import ./ranking { Entry, Section }
 
 // A shelf of this many children is put in order within a core's cache.
-const usual_shelf_size = 1 << 16
+const usual_shelf_size = 1 << 15
 const most_shelves = 128
 
 const children_per_page = page_bytes / 12
@@ -23,8 +23,8 @@ pub data Span { shelf: u32, start: u32, end: u32 }
 // `place` is among the shelf's children.
 data Subfolder { place: u32, number: u32 }
 
-// Where a folder's children are on its shelf, and the first of its subfolders.
-data Contents { start: u32 = 0, end: u32 = 0, first_subfolder: u32 = 0 }
+// Where a folder's children are on its shelf, and its subfolders.
+data Contents { start: u32 = 0, end: u32 = 0, first_subfolder: u32 = 0, end_subfolder: u32 = 0 }
 
 // The children of every folder whose number is the same modulo the number of shelves. Each folder's
 // are in the order of their names.
@@ -38,7 +38,7 @@ data Shelf {
 }
 
 // An entry that contradicts an earlier one.
-data Clash { section: Int, entry: Entry, is_two_sizes: Bool }
+data Clash { section: Int, rank: Int, entry: Entry, is_two_sizes: Bool }
 
 pub type Tree {
   shelves: List<Shelf>,
@@ -58,12 +58,12 @@ pub fn build(take listed: Intake, shelf_size: Size = usual_shelf_size) -> (Tree,
   })
 
   bounds = List.filled_by((1 << shelf_bits) + 1, shelf => shelf * sections.size)
-  shelves = parallel.map_parts(edit entries, bounds, (_, edit lists) => {
-    fill_shelf(edit lists, sections, folders.count(), shelf_bits)
+  shelves = parallel.map_parts(edit entries, bounds, (shelf, edit lists) => {
+    fill_shelf(shelf, edit lists, sections, folders.count(), shelf_bits)
   })
 
   clashes = shelves.filter_map(shelf => shelf.clash)
-  if clashes.min_by(clash => (clash.section, clash.entry.rank)) is some(first) {
+  if clashes.min_by(clash => (clash.section, clash.rank)) is some(first) {
     fail refusal(first, sections[first.section], folders)
   }
 
@@ -75,6 +75,7 @@ pub fn build(take listed: Intake, shelf_size: Size = usual_shelf_size) -> (Tree,
 
 // Takes a list of entries from each section. Filling each folder in that order sorts them all.
 simd fn fill_shelf(
+  shelf: Int,
   edit lists: [List<List<Entry>>],
   sections: [Section],
   folder_count: Size,
@@ -82,7 +83,8 @@ simd fn fill_shelf(
 ) -> Shelf {
   var folders = List.filled((folder_count >> shelf_bits) + 1, Contents {}), taken = u32(0)
   for entries in lists {
-    for page in entries {
+    for index, page in entries {
+      if entries.get(index + 1) is some(next) { pages.prefetch(next, 16) }
       for entry in page { folders[entry.parent >> shelf_bits].end += 1 }
     }
   }
@@ -97,14 +99,21 @@ simd fn fill_shelf(
     List.filled_by(taken.ceil_div(children_per_page), _ => List.filled(children_per_page, Child {}))
   var first_name = 0
   for index, section in sections {
-    for page in lists[index].take() {
-      for entry in page {
-        child = Child { name: u32(first_name + section.name_index(entry.rank)), value: entry.value }
+    for page_number, page in lists[index].take() {
+      for at, entry in page {
+        child = Child { name: u32(first_name + entry.name), value: entry.value }
         edit folder = folders[entry.parent >> shelf_bits]
         if folder.end > folder.start and child_at(children, folder.end - 1).name == child.name {
           earlier = child_at(children, folder.end - 1).value
           if earlier == child.value { continue }
-          clash = Clash { section: index, entry, is_two_sizes: earlier >= 0 and child.value >= 0 }
+          rank = section.rank(shelf, page_number * ranking.entries_per_page + at)
+          clash = Clash {
+            section: index,
+            rank,
+            entry,
+            is_two_sizes: earlier >= 0 and child.value >= 0,
+          }
+
           return Shelf { folders: [], children: [], clash }
         }
 
@@ -128,6 +137,8 @@ simd fn fill_shelf(
         subfolders.push(Subfolder { place: u32(place), number: u32(-value) })
       }
     }
+
+    folder.end_subfolder = u32(subfolders.size)
   }
 
   Shelf { file_count: child_count - subfolders.size, total, folders, children, subfolders }
@@ -138,7 +149,7 @@ inline fn child_at(children: [List<Child>], place: u32) -> edit Child {
 }
 
 fn refusal(clash: Clash, section: Section, folders: Folders) -> Refusal {
-  name = dictionary.name_in(section.names, section.name_index(clash.entry.rank))
+  name = dictionary.name_in(section.names, clash.entry.name)
   path = concat(["/", folders.path(clash.entry.parent), name])
   if clash.is_two_sizes { :two_sizes(path) } else { :file_and_folder(path) }
 }
@@ -149,37 +160,37 @@ pub inline fn Tree.first_children(self, span: Span) -> [Child] {
   page[span.start % children_per_page..].first_items(span.end - span.start)
 }
 
-// A folder's children that are still to come, and the next of its shelf's subfolders.
-data Rest { span: Span, subfolder: u32 }
-
 // Goes through the tree in depth-first order. It visits all of a folder's children as it enters it,
 // with true, and each run of files as it comes to them, with false.
 pub inline fn Tree.walk(self, visit: fn(Span, Bool)) {
-  var rest = @rest_of(0), open = List<Rest>()
-  visit(rest.span, true)
+  var shelf = u32(0), rest = @shelves[0].folders[0], open = List<(u32, Contents)>()
+  visit(Span { shelf, start: rest.start, end: rest.end }, true)
   loop {
-    span = rest.span
-    if @shelves[span.shelf].subfolders.get(rest.subfolder) is some(next) and next.place < span.end {
-      if span.start < next.place { visit(Span { ..span, end: next.place }, false) }
-      open.push(Rest {
-        span: Span { ..span, start: next.place + 1 },
-        subfolder: rest.subfolder + 1,
-      })
+    if rest.first_subfolder == rest.end_subfolder {
+      if rest.start < rest.end {
+        visit(Span { shelf, start: rest.start, end: rest.end }, false)
+      }
 
-      rest = @rest_of(next.number)
-      visit(rest.span, true)
-    } else {
-      if span.start < span.end { visit(span, false) }
-      rest = open.pop() else return
+      (shelf, rest) = open.pop() else return
+      continue
     }
+
+    next = @shelves[shelf].subfolders[rest.first_subfolder]
+    if rest.start < next.place {
+      visit(Span { shelf, start: rest.start, end: next.place }, false)
+    }
+
+    open.push(
+      (shelf, Contents { ..rest, start: next.place + 1, first_subfolder: rest.first_subfolder + 1 })
+    )
+    shelf = @shelf_of(next.number)
+    rest = @shelves[shelf].folders[next.number >> @shelf_bits]
+    for coming in @shelves[shelf].subfolders[rest.first_subfolder..rest.end_subfolder] {
+      @shelves[@shelf_of(coming.number)].folders.prefetch(coming.number >> @shelf_bits)
+    }
+
+    visit(Span { shelf, start: rest.start, end: rest.end }, true)
   }
 }
 
-inline fn Tree.rest_of(self, number: u32) -> Rest {
-  shelf = number & u32(@shelves.size - 1)
-  folder = @shelves[shelf].folders[number >> @shelf_bits]
-  Rest {
-    span: Span { shelf, start: folder.start, end: folder.end },
-    subfolder: folder.first_subfolder,
-  }
-}
+fn Tree.shelf_of(self, folder: u32) -> u32 { folder & u32(@shelves.size - 1) }
