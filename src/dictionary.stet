@@ -22,7 +22,7 @@ import ./region { Region, Window }
 import ./totals { Totals }
 
 const bucket_size = 32
-const few_names = 100  // Up to this many, it's quicker to do without lanes and their table.
+const few_names = 250  // Up to this many, it's quicker to do without lanes and their table.
 const names_per_job = 512
 const names_per_list = 8192
 const max_shared = 255

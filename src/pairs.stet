@@ -54,33 +54,48 @@ pub fn children_above(
   floor: Int,
   lookup_cost: Int,
 ) -> List<(List<u8>, Pair)>? {
-  var names = try names_above(edit before, folder.before, floor, lookup_cost)
-  names.append(try names_above(edit after, folder.after, floor, lookup_cost))
-  names.sort()
-  names.dedup()
-  names.map(name => {
-    (
-      copy name,
-      Pair {
-        before: child(edit before, folder.before, name),
-        after: child(edit after, folder.after, name),
-      },
-    )
-  })
+  var found = Map<List<u8>, Pair>()
+  (old_items, new_items) = (
+    try items_above(edit before, folder.before, floor, lookup_cost),
+    try items_above(edit after, folder.after, floor, lookup_cost),
+  )
+  for (name, item) in named(edit before, old_items) {
+    found[name] = Pair { before: item, after: none }
+  }
+
+  for (name, item) in named(edit after, new_items) {
+    found.get_or_insert(name, Pair { before: none, after: none }).after = item
+  }
+
+  found
+    .map((name, pair) => {
+      (
+        copy name,
+        Pair {
+          before: pair.before else child(edit before, folder.before, name),
+          after: pair.after else child(edit after, folder.after, name),
+        },
+      )
+    })
+    .sorted_by(((name, _)) => name[..])
 }
 
-fn names_above(edit disk: Survey, folder: Item?, floor: Int, lookup_cost: Int) -> List<List<u8>>? {
+fn items_above(edit disk: Survey, folder: Item?, floor: Int, lookup_cost: Int) -> List<Item>? {
   var children = children_of(edit disk, folder) else return List()
-  var slots = List<Int>(), budget = children.left
+  var items = List<Item>(), budget = children.left
   while disk.next_child(edit children) is some(item) {
     if item.size <= floor { continue }
     budget -= lookup_cost
     if budget < 0 { return none }
-    slots.push(item.name_slot)
+    items.push(item)
   }
 
-  names = disk.names_at(slots)
-  List.filled_by(names.count(), index => copy names.at(index))
+  items
+}
+
+fn named(edit disk: Survey, items: [Item]) -> List<(List<u8>, Item)> {
+  names = disk.names_at(items.map(item => item.name_slot))
+  List.filled_by(items.size, index => (copy names.at(index), items[index]))
 }
 
 fn child(edit disk: Survey, folder: Item?, name: [u8]) -> Item? {

@@ -11,9 +11,9 @@ import ./damage { Damage }
 import ./region { Region, Window }
 
 const word_bits = 56  // How many bits are used from each load.
-const block_bits = 128 * word_bits
-const block_bytes = block_bits / 8
-const blocks_per_job = 128
+const block_bytes = 256
+const block_bits = 8 * block_bytes
+const blocks_per_job = 256
 
 // A place between two items' bits.
 pub data Position {
@@ -25,7 +25,7 @@ pub data Position {
 // What a block's bits add to a position, and their `fall`.
 data Summary { ones: i16, files: i16, fall: i16 }
 
-pub type Shape { bits: Window, blocks: List<Summary>, pub readonly end: Position }
+pub type Shape { bits: Window, blocks: Frozen<List<Summary>>, pub readonly end: Position }
 
 // Takes the items in depth-first order.
 pub type Writer { out: low_bits.Writer }
@@ -50,7 +50,12 @@ pub fn Shape.open(bits: Region) -> Shape {
   count = bits.size.ceil_div(block_bytes)
   firsts = List.filled_by(count.ceil_div(blocks_per_job), job => job * blocks_per_job)
   blocks = cores.map(firsts, first => summarize(bits, first, min(blocks_per_job, count - first)))
-  var shape = Shape { bits: Window.new(bits), blocks: blocks.flatten(), end: Position {} }
+  var shape = Shape {
+    bits: Window.new(bits),
+    blocks: Frozen.of(blocks.flatten()),
+    end: Position {},
+  }
+
   (child_count, first_child) = shape.enter(Position {})
   shape.end = shape.skip(first_child, child_count)
   if shape.end.bit.ceil_div(8) != bits.size { fail Damage.bad_shape }
@@ -63,20 +68,55 @@ simd fn summarize(bits: Region, first_block: Size, count: Size) -> List<Summary>
   bits.read_into(first_block * block_bytes, edit bytes[..size])
   for index in 0..count {
     block = bytes[index * block_bytes..][..block_bytes + 1]
-    var at = Position {}, deepest = 0
-    for byte in 0..block_bytes by word_bits / 8 {
-      word = block.load_le64(byte)
-      next = at.after(word, word_bits)
-      fallen = at.bit - 2 * at.ones
-      zeros = word_bits - (next.ones - at.ones)
-      if fallen + zeros > deepest { deepest = max(deepest, fallen + fall(word)) }
-      at = next
-    }
-
-    summaries.push(Summary { ones: i16(at.ones), files: i16(at.files), fall: i16(deepest) })
+    summaries.push(summarize_block(block))
   }
 
   summaries
+}
+
+// For each of some runs of bits: its fall, and its count of 0s less its count of 1s.
+data Runs<n> { falls: [i8; n], drops: [i8; n] }
+
+// The block comes with the byte after it. No run here is longer than 64 bits, so nothing wraps.
+inline fn summarize_block(block: [u8]) -> Summary {
+  require block.size == block_bytes + 1
+
+  var bytes = Runs<block_bytes> { falls: [0; block_bytes], drops: [0; block_bytes] }
+  var folders = u16(0)
+  for at in 0..block_bytes {
+    (low, high) = (block[at] & 15, block[at] >> 4)
+    bytes.falls[at] = max(nibble_falls[low], nibble_drops[low] +% nibble_falls[high])
+    bytes.drops[at] = nibble_drops[low] +% nibble_drops[high]
+  }
+
+  for at in 0..block_bytes {
+    last_ones = block[at] & ~((block[at] >> 1) | (block[at + 1] <<% 7))
+    folders = folders +% u16(nibble_ones[last_ones & 15] +% nibble_ones[last_ones >> 4])
+  }
+
+  words = join_pairs<64, 32>(join_pairs<128, 64>(join_pairs<block_bytes, 128>(bytes)))
+  var deepest = 0, drop = 0
+  for at in 0..32 {
+    deepest = max(deepest, drop + words.falls[at])
+    drop += words.drops[at]
+  }
+
+  ones = (block_bits - drop) / 2
+  Summary { ones: i16(ones), files: i16(block_bits - ones - folders), fall: i16(deepest) }
+}
+
+const nibble_falls: [i8; 16] = [4, 2, 2, 0, 2, 0, 1, 0, 3, 1, 1, 0, 2, 0, 1, 0]
+const nibble_drops: [i8; 16] = [4, 2, 2, 0, 2, 0, 0, -2, 2, 0, 0, -2, 0, -2, -2, -4]
+const nibble_ones: [u8; 16] = [0, 1, 1, 2, 1, 2, 2, 3, 1, 2, 2, 3, 2, 3, 3, 4]
+
+inline fn join_pairs<n, half>(runs: Runs<n>) -> Runs<half> {
+  var joined = Runs<half> { falls: [0; half], drops: [0; half] }
+  for at in 0..half {
+    joined.falls[at] = max(runs.falls[2 * at], runs.drops[2 * at] +% runs.falls[2 * at + 1])
+    joined.drops[at] = runs.drops[2 * at] +% runs.drops[2 * at + 1]
+  }
+
+  joined
 }
 
 // Moves past the first `size` bits of a word. Each 0 is a file unless it ends a folder's count, and
@@ -167,7 +207,12 @@ pub simd fn Shape.skip(edit self, start: Position, siblings: Int) -> Position {
     }
 
     word = @word_at(at.bit)
-    size = if fall(word) < left { word_bits } else { bits_to_fall(word, left) }
+    size = if (~word).count_ones() < left or fall(word) < left {
+      word_bits
+    } else {
+      bits_to_fall(word, left)
+    }
+
     at = at.after(word, min(size, block_bits - at.bit % block_bits))
   }
 }

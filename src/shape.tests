@@ -115,6 +115,28 @@ test "a tree that's summarized by several jobs" {
   expect shape.leading_files(shape.enter(folder).1, count) == count
 }
 
+test "a summary matches one that's made a bit at a time" (pattern: List<u8>) {
+  block = List.filled_by(block_bytes + 1, at => pattern.get(at % max(pattern.size, 1)) else 0)
+  var ones = 0, folders = 0, deepest = 0
+  for bit in 0..block_bits {
+    two_bits = low_bits.peek_at(block, bit) & 3
+    ones += Int(two_bits & 1)
+    folders += Int(two_bits == 1)
+    deepest = max(deepest, bit + 1 - 2 * ones)
+  }
+
+  expect summarize_block(block)
+    == Summary { ones: i16(ones), files: i16(block_bits - ones - folders), fall: i16(deepest) }
+}
+
+test "the tables of nibbles" {
+  for nibble in 0..16 {
+    expect Int(nibble_falls[nibble]) == byte_fall(u8(0xf0 | nibble))
+    expect nibble_ones[nibble] == nibble.count_ones()
+      and nibble_drops[nibble] == 4 - 2 * nibble.count_ones()
+  }
+}
+
 test "bits that aren't one whole tree are refused" {
   expect Shape.open(Region.of([])) fails :bad_shape
   expect Shape.open(Region.of([0xff])) fails :bad_shape
