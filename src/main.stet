@@ -11,7 +11,7 @@ import ./listing
 import ./packing
 import ./region { Region }
 import ./reports
-import ./survey { Survey }
+import ./survey { Damaged, Survey }
 import ./tree
 
 // Records what fills a disk in a few bytes per file, and explains growth between two records.
@@ -144,48 +144,50 @@ fn Stored.with_bytes<T: Owned, E>(self, use: fn(Region) -> T fails E | io.Error)
   }
 }
 
-fn open_survey(file: cli.File, bytes: Region) -> Survey {
-  from bytes
+fn damaged(files: [cli.File], found: Damaged) -> Refused {
+  name = if found.index is some(index) {
+    file_name(files[index])
+  } else {
+    files.map(file_name).join(" or ")
+  }
 
-  Survey.open(bytes) catch Damage(damage) { fail damaged(file_name(file), damage) }
+  Refused { message: "{name}: {found.damage.message}" }
 }
-
-fn with_survey<T: Owned, E>(
-  file: cli.File,
-  use: fn(edit Survey) -> T fails E | Damage | io.Error,
-) -> T {
-  Stored.open(file).with_bytes(bytes => {
-    var disk = open_survey(file, bytes)
-    use(edit disk) catch Damage(damage) { fail damaged(file_name(file), damage) }
-  })
-}
-
-fn damaged(name: Str, damage: Damage) -> Refused { Refused { message: "{name}: {damage.message}" } }
 
 fn show_largest(file: cli.File, path: Text?, among: largest.Among, limit: Limit) {
-  report = with_survey(
-    file,
-    (edit disk) => reports.largest_items(edit disk, path_bytes(path), among, limit),
-  )
+  report = Stored.open(file).with_bytes(bytes => {
+    survey.ask(
+      [bytes],
+      (edit disks) => reports.largest_items(edit disks[0], path_bytes(path), among, limit),
+    )
+  }) catch Damaged(found) {
+    fail damaged([file], found)
+  }
+
   io.with_stdout(add => add(report))
 }
 
 fn show_growth(old_file: cli.File, new_file: cli.File, path: Text?, limit: Limit) {
   (old_stored, new_stored) = (Stored.open(old_file), Stored.open(new_file))
-  report = old_stored.with_bytes(old_bytes => new_stored.with_bytes(new_bytes => {
-    var before = open_survey(old_file, old_bytes), after = open_survey(new_file, new_bytes)
-    reports.changes(edit before, edit after, path_bytes(path), limit) catch Damage(damage) {
-      fail damaged("{file_name(old_file)} or {file_name(new_file)}", damage)
-    }
-  }))
+  report = old_stored.with_bytes(before => new_stored.with_bytes(after => {
+    survey.ask(
+      [before, after],
+      (edit disks) => reports.changes(edit disks[0], edit disks[1], path_bytes(path), limit),
+    )
+  })) catch Damaged(found) {
+    fail damaged([old_file, new_file], found)
+  }
 
   io.with_stdout(add => add(report))
 }
 
 fn show_listing(file: cli.File, ending: listing.Ending) {
-  with_survey(file, (edit disk) => {
+  Stored.open(file).with_bytes(bytes => {
+    var disk = Survey.open(bytes)
     dump.write(edit disk, ending, (), (edit _, lines) => io.with_stdout(add => add(lines)))
-  })
+  }) catch Damage(damage) {
+    fail damaged([file], Damaged { index: 0, damage })
+  }
 }
 
 fn line_ending(is_nul: Bool) -> listing.Ending {

@@ -64,16 +64,48 @@ pub fn Region.cut_part(self) -> (Region, Region) {
 }
 
 pub fn Region.crc32(self, stretch: Size = stretch_size) -> u32 {
-  starts = List.filled_by(@size.ceil_div(stretch), index => index * stretch)
-  sums = cores.map(starts, start => @between(start, min(start + stretch, @size)).crc32_in_order())
-  whole_shift = shift_for(stretch)
-  var sum = u32(0)
-  for index, start in starts {
-    shift = if start + stretch <= @size { whole_shift } else { shift_for(@size - start) }
-    sum = multiply(sum, shift) ^ sums[index]
+  crc32s_during([self], stretch, () => ()).0[0]
+}
+
+type Done<T> = summed(u32) | worked(T)
+
+// Returns the CRC-32 of each region, and the result of some other work, which one core does first.
+pub fn crc32s_during<T: Copy + Owned>(
+  regions: [Region],
+  stretch: Size = stretch_size,
+  work: concurrent fn() -> T,
+) -> (List<u32>, T) {
+  if regions.all(each_region => each_region.size <= stretch) {  // It isn't worth starting cores.
+    return (regions.map(each_region => each_region.crc32_in_order()), work())
   }
 
-  sum
+  // The first job is the work, and each other is a region's index and a stretch of it.
+  var jobs: List<(Int, Region)?> = [none]
+  for index, whole in regions {
+    for start in 0..whole.size by stretch {
+      jobs.push((index, whole.between(start, min(start + stretch, whole.size))))
+    }
+  }
+
+  results: List<Done<T>> = cores.map(jobs, job => {
+    if job is some((_, bytes)) {
+      Done<T>.summed(bytes.crc32_in_order())
+    } else {
+      Done<T>.worked(work())
+    }
+  })
+
+  var sums = List.filled(regions.size, u32(0))
+  whole_shift = shift_for(stretch)
+  for at, job in jobs {
+    if job is some((index, bytes)) and results[at] is :summed(sum) {
+      shift = if bytes.size == stretch { whole_shift } else { shift_for(bytes.size) }
+      sums[index] = multiply(sums[index], shift) ^ sum
+    }
+  }
+
+  :worked(answer) = results[0] else panic("the first job is the work")
+  (sums, answer)
 }
 
 fn Region.crc32_in_order(self) -> u32 {

@@ -18,3 +18,8 @@ test "a window shows the bytes that are asked for, in any order" (views: List<(u
     expect view[..view.size - padding] == bytes[100 + start..100 + end]
   }
 }
+
+test "several regions are summed beside other work" (first: List<u8>, second: List<u8>) {
+  (sums, answer) = crc32s_during([Region.of(first), Region.of(second)], 3, () => 7)
+  expect sums == [crc.crc32(0, first), crc.crc32(0, second)] and answer == 7
+}

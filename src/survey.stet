@@ -9,6 +9,7 @@
 //   4 bytes     the CRC-32 of all the above, little-endian
 //
 // Each of the four parts begins with its size, as a varint.
+import io
 import ./damage { Damage }
 import ./dictionary { Dictionary }
 import ./region { Region }
@@ -33,15 +34,73 @@ pub type Item {
 
 // Every byte is checked, but none is kept.
 pub fn Survey.open(bytes: Region) -> Survey {
+  (covered, checksum) = split_checksum(bytes)
+  if covered.crc32() != checksum { fail Damage.bad_checksum }
+  open_parts(covered)
+}
+
+// The survey at this index is damaged. With none, it may be any of them.
+pub data Damaged { index: Size?, damage: Damage }
+
+type Outcome<T, E> = answered(T) | failed(E)
+
+// Asks a question of some surveys on one core, while the others check every byte of them. Neither
+// its answer nor its failure is passed on unless they're all sound.
+pub fn ask<T: Copy + Owned, E: Copy>(
+  files: [Region],
+  question: concurrent fn(edit [Survey]) -> T fails E | Damage | io.Error,
+) -> T {
+  var covered = List<Region>(), expected = List<u32>()
+  for index, bytes in files {
+    (body, checksum) = split_checksum(bytes) catch Damage(damage) {
+      for earlier in 0..index {
+        _ = Survey.open(files[earlier]) catch Damage(first) {
+          fail Damaged { index: earlier, damage: first }
+        }
+      }
+
+      fail Damaged { index, damage }
+    }
+
+    covered.push(body)
+    expected.push(checksum)
+  }
+
+  (found, outcome) = region.crc32s_during(covered, () => outcome_of(() => {
+    var disks = List.filled_by(
+      covered.size,
+      index => open_parts(covered[index]) catch Damage(damage) { fail Damaged { index, damage } },
+    )
+    question(edit disks) catch Damage(damage) { fail Damaged { index: none, damage } }
+  }))
+
+  for index, checksum in found {
+    if checksum != expected[index] { fail Damaged { index, damage: :bad_checksum } }
+  }
+
+  match outcome {
+    :answered(answer) => answer
+    :failed(failure) => fail failure
+  }
+}
+
+fn outcome_of<T: Owned, E>(work: fn() -> T fails E) -> Outcome<T, E> {
+  answer = work() catch failure { return :failed(failure) }
+  :answered(answer)
+}
+
+// Checks the header. Returns the bytes that the checksum covers, and what it should be.
+fn split_checksum(bytes: Region) -> (Region, u32) {
   header = bytes.bytes_at(0, magic.size + 1)
   if not header.starts_with(magic) { fail Damage.not_a_survey }
   if header.get(magic.size) is some(found) and found != version { fail Damage.other_version }
   end = bytes.size - 4
-  if end <= magic.size or bytes.bytes_at(end, 4).load_le32(0) != bytes.between(0, end).crc32() {
-    fail Damage.bad_checksum
-  }
+  if end <= magic.size { fail Damage.bad_checksum }
+  (bytes.between(0, end), bytes.bytes_at(end, 4).load_le32(0))
+}
 
-  (shape_bytes, after_shape) = bytes.between(header.size, end).cut_part()
+fn open_parts(bytes: Region) -> Survey {
+  (shape_bytes, after_shape) = bytes.between(magic.size + 1, bytes.size).cut_part()
   tree_shape = Shape.open(shape_bytes)
   (size_bytes, after_sizes) = after_shape.cut_part()
   sizes = Totals.open(size_bytes, tree_shape.end.files)

@@ -46,6 +46,10 @@ test "any flipped bit, or any cut, is refused" {
       var damaged = copy bytes
       damaged[at] ^= u8(1 << bit)
       expect samples.open(damaged) fails Damage(_)
+      expect ask(
+        [Region.of(bytes), Region.of(damaged)],
+        (edit disks) => disks[1].find("a/b"),
+      ) fails Damaged { index: some(1), damage: :not_a_survey | :other_version | :bad_checksum }
     }
   }
 }
