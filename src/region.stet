@@ -109,7 +109,7 @@ pub fn crc32s_during<T: Copy + Owned>(
 }
 
 fn Region.crc32_in_order(self) -> u32 {
-  var buffer = [u8(0); chunk_size], sum = u32(0)
+  var buffer = List.filled(min(chunk_size, @size), u8(0)), sum = u32(0)
   for at in 0..@size by chunk_size {
     size = min(chunk_size, @size - at)
     @read_into(at, edit buffer[..size])

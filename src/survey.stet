@@ -150,9 +150,21 @@ pub fn Survey.file_sizes(self, first: Int, count: Size) -> List<Int> {
   })
 }
 
+// Returns the names in the order of the slots, but reads both parts of the file in their own order.
 pub fn Survey.names_at(edit self, slots: [Int]) -> NameList {
-  ids = slots.map(slot => @name_id(slot))
-  @names.names_of(ids)
+  var ids = List.filled(slots.size, 0), indexes = List.filled_by(slots.size, index => index)
+  if not slots.is_sorted() { indexes.sort_by_int(index => slots[index]) }
+  for index in indexes { ids[index] = @name_id(slots[index]) }
+  if ids.is_sorted() { return @names.names_of(ids) }
+
+  var distinct = ids.sorted(), names = NameList.new()
+  distinct.dedup()
+  decoded = @names.names_of(distinct)
+  for id in ids {
+    names.push(decoded.at(distinct.partition_point(other => other < id)))
+  }
+
+  names
 }
 
 // A folder's children that are still to come, in the order of their names.
