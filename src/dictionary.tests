@@ -65,3 +65,13 @@ test "similar names take under three bytes each" {
   names = List.filled_by(5000, i => concat(["IMG_{i.zero_pad(5)}.jpg"]))
   expect encoded(names).size < 3 * names.size
 }
+
+test "no forged bit makes the lanes panic" (position: u16) {
+  names = List.filled_by(70, i => concat(["{i.zero_pad(2)}"]))
+  var bytes = plain_format.encode_dictionary(NameList.of(names))
+  bit = 8 * bytes.size - 1 - Int(position) * 7 % (8 * bytes.size)
+  bytes[bit / 8] ^= u8(1 << (bit % 8))
+  var dictionary = Dictionary.open(Region.of(bytes)) catch Damage(_) { return }
+  unpacked = dictionary.unpack() catch Damage(_) { return }
+  expect NameList.join(unpacked.lists).count() == dictionary.count
+}
