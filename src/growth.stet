@@ -61,11 +61,11 @@ pub fn explain(
   limit: Limit,
   lookup_cost: Int = usual_lookup_cost,
 ) -> Report {
-  tested claim if succeeds {
+  claim if succeeds {
     result.total == (start.after?.size else 0) - (start.before?.size else 0)
   }
 
-  tested claim if succeeds { result.entries.size <= limit }
+  claim if succeeds { result.entries.size <= limit }
 
   var suspects = find_suspects(edit before, edit after, start, lookup_cost)
   chosen = choose(edit before, edit after, edit suspects, min(limit, max_entries))
@@ -87,7 +87,7 @@ fn choose(
   edit suspects: [Suspect],
   limit: Size,
 ) -> List<Size> {
-  tested claim if succeeds { result.size <= limit }
+  claim if succeeds { result.size <= limit }
 
   loop {
     chosen = selection.choose(suspects.map(suspect => candidate(suspect, suspect.share.low)), limit)

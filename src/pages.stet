@@ -2,8 +2,6 @@
 // and frees them as it reads them, so the next stage's pages take their place. Fresh memory is
 // slow.
 
-import hint
-
 pub const page_bytes = 4096
 
 // `last` is the page that's being filled.
@@ -19,8 +17,6 @@ pub inline fn Pages.make_room<T>(edit self, count: Int, capacity: Size) {
 }
 
 fn Pages.turn_page<T>(edit self, capacity: Size) {
-  hint.no_inline()
-
   if not @last.is_empty() { @full.push(@last.take()) }
   @last.reserve_exact(capacity)
 }

@@ -122,7 +122,7 @@ pub fn Totals.open(bytes: Region, count: Size) -> Totals {
 // Returns the sum of the first `count` numbers.
 pub inline fn Totals.sum_of_first(edit self, count: Int) -> Int {
   require 0 <= count <= @count
-  tested claim if succeeds { result >= 0 }
+  claim if succeeds { result >= 0 }
 
   if count == 0 { return 0 }
   block = (count - 1) / block_size
