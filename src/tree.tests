@@ -62,6 +62,11 @@ test "a larger listing matches it, however the work is divided" {
   expect_as_plain(samples.listing_of(samples.many_files(1500)), :newline, each(50, 700, 1 << 20))
 }
 
+test "so does one that has each folder's files together, with or without a late mistake" {
+  text = samples.listing_of(samples.many_files(1500).sorted_by(file => file.path[..]))
+  expect_as_plain(text + each("", "1 a/\n", "1 d2/e6\n"), :newline, 700)
+}
+
 test "lines are the same wherever the chunks are cut" {
   scale = each(1..40)
   expect_as_plain("12\t/a/b c\r\n\n0  x\t\n007 ./..a/b..", :newline, scale)
