@@ -50,9 +50,21 @@ The tree's shape takes two bits an item, as unary child counts in depth-first or
 Elias-Fano running totals, so a folder's size is one subtraction. Each distinct name is stored once,
 front-coded and Huffman-coded. The top of src/survey.stet has the layout.
 
-A real /usr of 126,000 files takes 7.6 bytes a file, and its listing 76. On ten million files made
-from copies of it, `pack` takes 3 s and 1.2 GB of memory (10 s if the lines are shuffled), `dump`
-takes 3 s, and `ls`, `top` and `growth` take under 0.1 s.
+A real /usr of 126,000 files takes 7.6 bytes a file, and its listing 76.
+
+The scripts in bench/ make and time a file server of ten million files, half of which have names of
+their own. Its listing is 805 MB, and its survey 104 MB. On four cores, with the files in the cache:
+
+| Command | Time | Memory |
+|-|-|-|
+| `pack`, in the order that find prints | 1.0 s | 510 MB |
+| `pack`, shuffled | 1.2 s | 490 MB |
+| `ls`, `top` or `top --folders` | 9 ms | 4 MB |
+| `growth` | 23 ms | 7 MB |
+| `dump` | 0.6 s | 250 MB |
+
+Most of a report's time goes on checking every byte of the survey. `pack` takes about a second longer
+from a pipe than from a file. To use fewer cores, set `STET_CORES`.
 
 ## What's proved, and what's tested
 Proved:
@@ -67,11 +79,14 @@ Tested, against plain versions on generated disks:
   and size.
 - The listing's order never affects the survey file.
 - No path in a growth report is inside another, and the remainder is the change in all other files.
-- `ls` and `top` show the largest items.
+- `ls` and `top` show the largest items, and `growth` names the items that its rule chooses.
+- However `pack` divides its work, it writes the same bytes as a plain packer, or names the same
+  mistake in the listing.
 
 Also tested: a kill, a power cut or a failing disk during `pack --force` leaves the old survey or the
 new one.
 
-Checked on every run: a survey's CRC-32, so that a damaged or incomplete one is refused. That's no
-defense against forgery. A survey that's altered along with its checksum may give wrong answers, and
-it's only tested that it can't crash the program.
+Checked on every run: the CRC-32 of the whole survey, so that a damaged or incomplete one is refused.
+A report is worked out during that check, and printed only once it has passed. That's no defense
+against forgery: a survey that's altered along with its checksum may give wrong answers. It's only
+tested that a damaged or forged survey can't crash the program.
