@@ -8,6 +8,7 @@ import ./dump
 import ./intake { Intake }
 import ./largest { Limit }
 import ./listing
+import ./outcome
 import ./packing
 import ./region { Region }
 import ./reports
@@ -136,10 +137,12 @@ fn has_offsets(file: io.File) -> Bool {
   stat.kind is :file and stat.size > 1 << 16
 }
 
-// Fails if the file is written to meanwhile, since its checksum would no longer speak for it.
-fn Stored.with_bytes<T: Owned, E>(self, use: fn(Region) -> T fails E | io.Error) -> T {
+// Fails if the file is written to meanwhile, since its checksum would no longer speak for it. That
+// comes before any failure of `use`, which could only be calling a sound survey damaged.
+fn Stored.with_bytes<T: Owned, E: Owned>(self, use: fn(Region) -> T fails E | io.Error) -> T {
   match self {
-    :in_place(file) => file.fail_if_changed(() => use(Region.of_file(file)))
+    :in_place(file) =>
+      outcome.pass_on(file.fail_if_changed(() => outcome.of(() => use(Region.of_file(file)))))
     :whole(bytes) => use(Region.of(bytes))
   }
 }

@@ -2,6 +2,7 @@
 import server/scenarios {
   CommandResult, check_all_or_nothing, check_concurrent, read_file, read_file_bytes, run_command,
 }
+import sim
 import ./samples
 
 const january = """
@@ -176,5 +177,55 @@ test "growth names what changed, and its lines add up" with scenarios {
     expect run_command("growth jan feb opt") == refused("/opt isn't in the survey")
     expect run_command("growth jan jan.txt") == refused("jan.txt: this isn't a survey")
     expect run_command("growth one.txt jan") == refused("one.txt: this isn't a survey")
+  })
+}
+
+// Each size takes about seven bytes, so the survey is too large to be read whole.
+fn large_survey(folder_count: Int) -> List<u8> {
+  lines = List.filled_by(9000, i => "{(1 << 49) + i} d{i % folder_count}/{i}\n")
+  bytes = samples.pack(lines.join(""), scale: 1 << 16)
+  expect bytes.size > 1 << 16
+  bytes
+}
+
+// Runs a command on the survey s again and again, with `disturb` before each of its file operations
+// in turn.
+fn disturbed_runs(command: Str, original: [u8], disturb: concurrent fn()) -> List<CommandResult> {
+  var results = List<CommandResult>()
+  loop {
+    scenarios.write_file("s", original)
+    (result, disturbed) =
+      sim.pause_at_file_operation(results.size + 1, 1m, () => run_command(command), _ => disturb())
+    if disturbed is none { return results }
+    results.push(result)
+  }
+}
+
+test "a command fails if its survey is written into while it's being read" with scenarios {
+  set_time_limit(120s)
+  with_january(() => {
+    (original, written) = (large_survey(3), large_survey(3000))
+    for command in ["ls s d1", "growth jan s", "growth s jan", "dump s"] {
+      results = disturbed_runs(command, original, () => scenarios.write_file("s", written))
+
+      // A write that comes before the first read only decides which survey is read.
+      scenarios.write_file("s", written)
+      early = run_command(command)
+      late = results[results.find_where(result => result != early) else results.size..]
+      expect early.exit_code == 0 and late.size > results.size / 2
+      for result in late {
+        expect result.exit_code == 2
+        expect result.stderr == "survey: \"s\": it has changed since it was read\n"
+        expect result.stdout == "" or command == "dump s"
+      }
+    }
+  })
+}
+
+test "pack --force doesn't disturb a command that's reading the survey in place" with scenarios {
+  set_time_limit(120s)
+  with_tool(() => {
+    scenarios.write_file("s", large_survey(3))
+    check_concurrent("ls s", "pack one.txt -o s --force")
   })
 }

@@ -15,6 +15,7 @@ import ./dictionary { Dictionary }
 import ./region { Region }
 import ./listing
 import ./name_list { NameList }
+import ./outcome
 import ./shape { Position, Shape }
 import ./totals { Totals }
 
@@ -42,8 +43,6 @@ pub fn Survey.open(bytes: Region) -> Survey {
 // The survey at this index is damaged. With none, it may be any of them.
 pub data Damaged { index: Size?, damage: Damage }
 
-type Outcome<T, E> = answered(T) | failed(E)
-
 // Asks a question of some surveys on one core, while the others check every byte of them. Neither
 // its answer nor its failure is passed on unless they're all sound.
 pub fn ask<T: Copy + Owned, E: Copy>(
@@ -66,7 +65,7 @@ pub fn ask<T: Copy + Owned, E: Copy>(
     expected.push(checksum)
   }
 
-  (found, outcome) = region.crc32s_during(covered, () => outcome_of(() => {
+  (found, held) = region.crc32s_during(covered, () => outcome.of(() => {
     var disks = List.filled_by(
       covered.size,
       index => open_parts(covered[index]) catch Damage(damage) { fail Damaged { index, damage } },
@@ -78,15 +77,7 @@ pub fn ask<T: Copy + Owned, E: Copy>(
     if checksum != expected[index] { fail Damaged { index, damage: :bad_checksum } }
   }
 
-  match outcome {
-    :answered(answer) => answer
-    :failed(failure) => fail failure
-  }
-}
-
-fn outcome_of<T: Owned, E>(work: fn() -> T fails E) -> Outcome<T, E> {
-  answer = work() catch failure { return :failed(failure) }
-  :answered(answer)
+  outcome.pass_on(held)
 }
 
 // Checks the header. Returns the bytes that the checksum covers, and what it should be.
