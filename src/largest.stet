@@ -1,4 +1,5 @@
 // Finds the largest items in a folder. No folder is entered unless it could hold one of them.
+import ./damage { Damage }
 import ./name_list { NameList }
 import ./survey { Children, Item, Survey }
 
@@ -135,6 +136,8 @@ fn walk_to(
       continue
     }
 
+    // This only happens if the survey has been written into since the folder's end was found.
+    if children.left == 0 or file < children.first_file() { fail Damage.bad_shape }
     disk.skip_files(edit children, file - children.first_file())
     step = Step { name_slot: children.name_slot, previous }
     entered = disk.enter_next(edit children)

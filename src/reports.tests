@@ -1,15 +1,13 @@
 import crc
+import io
+import system { FakeDisk }
 import ./damage { Damage }
 import ./dump
+import ./region { Region }
 import ./samples
 
-// Runs every command on a survey whose checksum has been mended, as someone might on purpose. Its
-// answers may be wrong, but each command has to end with an answer or a refusal. Returns
-// false if it's refused as it's opened.
-fn try_forged(original: [u8], take body: List<u8>) -> Bool {
-  body.put_le32(crc.crc32(0, body))
-  var honest = samples.open(original)
-  var forged = samples.open(body) catch _ { return false }
+// Its answers may be wrong, but each command has to end with an answer or a refusal.
+fn try_every_command(edit honest: Survey, edit forged: Survey) {
   for among in Among.all {
     _ = largest_items(edit forged, "", among, 5) catch _ { "" }
   }
@@ -18,6 +16,15 @@ fn try_forged(original: [u8], take body: List<u8>) -> Bool {
   _ = changes(edit honest, edit forged, "", 5) catch _ { "" }
   _ = changes(edit forged, edit honest, "/d1", 5) catch _ { "" }
   dump.write(edit forged, :nul, (), (edit _, _) => {}) catch Damage(_) {}
+}
+
+// Runs every command on a survey whose checksum has been mended, as someone might on purpose.
+// Returns false if it's refused as it's opened.
+fn try_forged(original: [u8], take body: List<u8>) -> Bool {
+  body.put_le32(crc.crc32(0, body))
+  var honest = samples.open(original)
+  var forged = samples.open(body) catch _ { return false }
+  try_every_command(edit honest, edit forged)
   true
 }
 
@@ -46,4 +53,26 @@ test "nor do forged bytes in a survey of several blocks" (forgeries: List<(u16, 
   }
 
   expect try_forged(original, body) or not forgeries.is_empty()
+}
+
+with Fs, Disk, FileInfo, FileControl = FakeDisk.new()
+
+// Fills some of the file with one byte, after it has been opened. The shape is the first 760 bytes,
+// and is longer than one read, so a command meets bits that its index wasn't made from.
+fn try_overwritten(start: Int, end: Int, byte: u8) {
+  original = samples.pack(samples.listing_of(samples.many_files(3000)), scale: 1 << 16)
+  Fs.files["s"] = original
+  file = io.open("s")
+  var honest = samples.open(original), changed = Survey.open(Region.of_file(file))
+  Fs.files["s"][start..min(end, original.size)].fill(byte)
+  try_every_command(edit honest, edit changed)
+}
+
+test "a survey that's overwritten once it's open can't make a command panic or hang" {
+  try_overwritten(each(0, 12, 300), each(400, 1 << 20), each(0, 0x55, 0xff))
+}
+
+test "nor can any run of bytes in its shape" (start: u16, size: u8, byte: u8) {
+  at = Int(start) * 31 % 770
+  try_overwritten(at, at + size, byte)
 }

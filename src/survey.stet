@@ -114,13 +114,21 @@ pub fn Item.file_count(self) -> Int { @end.files - @start.files }
 // Within one survey, this rises in the order of items' paths.
 pub fn Item.order(self) -> Int { @start.bit }
 
+// The shape was one whole tree when it was opened. But it's read again as it's needed, and if the
+// file has been written into since then, it may lead to files or names that aren't there.
+inline fn check_range(start: Int, end: Int, count: Size) {
+  if not 0 <= start <= end <= count { fail Damage.bad_shape }
+}
+
 pub fn Survey.name_id(edit self, slot: Int) -> Int {
+  check_range(slot, slot + 1, @name_ids.count)
   @name_ids.sum_of_first(slot + 1) % @names.count
 }
 
 // Adds the name ids of a folder's children, and returns where the first of them starts.
 pub fn Survey.add_name_ids(edit self, folder: Position, edit ids: List<u32>) -> Position {
   (count, first_child) = @shape.enter(folder)
+  check_range(folder.ones, folder.ones + count, @name_ids.count)
   var base = 0  // Siblings' ids rise, so this seldom has to divide.
   for slot in folder.ones..folder.ones + count {
     total = @name_ids.sum_of_first(slot + 1)
@@ -133,6 +141,7 @@ pub fn Survey.add_name_ids(edit self, folder: Position, edit ids: List<u32>) -> 
 
 // Returns the sizes of some files, by their numbers.
 pub fn Survey.file_sizes(self, first: Int, count: Size) -> List<Int> {
+  check_range(first, first + count, @sizes.count)
   var sizes = copy @sizes, before = sizes.sum_of_first(first)
   List.filled_by(count, index => {
     after = sizes.sum_of_first(first + index + 1)
@@ -195,6 +204,7 @@ pub inline fn Survey.next_child(edit self, edit children: Children) -> Item? {
   (name_slot, start) = (children.name_slot, children.start)
   is_folder = @shape.has_children(start)
   if is_folder { @skip(edit children, 1) } else { children.pass(1, start.after_files(1)) }
+  check_range(start.files, children.start.files, @sizes.count)
   bytes_before = @sizes.sum_of_first(start.files)
   bytes_after = @sizes.sum_of_first(children.start.files)
   if bytes_after < bytes_before { fail Damage.bad_totals }
