@@ -12,8 +12,11 @@
 // suspects, just those are matched, which gives bounds on their shares. The rest are matched only
 // if the report would depend on where a share is within its bounds, so the answer is always the
 // exact one.
+part proofs/growth
+
 import ./damage { Damage }
 import ./largest { Limit }
+import ./listing
 import ./pairs { Pair }
 import ./selection { Candidate }
 import ./survey { Survey }
@@ -36,12 +39,21 @@ pub type Report {
   pub readonly remainder: Int,
 }
   claim @entries.sum(entry => entry.change) + @remainder == @total
+  // No path is named twice, or along with one that's inside it.
+  claim every i, inner in @entries {
+    every j, outer in @entries { i == j or not is_at_or_in(inner.path, outer.path) }
+  }
+
+pub spec fn is_at_or_in(path: [u8], folder: [u8]) -> Bool {
+  folder.is_prefix_of(path) and (path.size == folder.size or path[folder.size] == '/')
+}
 
 data Bounds { low: i128, high: i128 }
 
 // The starting folder, or an item whose share may be above the fee.
 data Suspect {
   name: List<u8>,
+  path: ProofOnly<List<u8>>,
   pair: Pair,
   share: Bounds,
   depth: Int,
@@ -87,10 +99,16 @@ fn choose(
   edit suspects: [Suspect],
   limit: Size,
 ) -> List<Size> {
-  claim if succeeds { result.size <= limit }
+  proved require is_tree(suspects)
+  claim if succeeds { result.size <= limit and is_tree(suspects) }
+  claim if succeeds { are_apart(suspects, result) }
 
   loop {
-    chosen = selection.choose(suspects.map(suspect => candidate(suspect, suspect.share.low)), limit)
+    invariant is_tree(suspects)
+
+    candidates = suspects.map(suspect => candidate(suspect, suspect.share.low))
+    chosen = selection.choose(candidates, limit)
+    proof choice_is_apart(suspects, candidates, chosen)
     var rivals = suspects.map(suspect => candidate(suspect, suspect.share.high))
     for index in chosen {
       rivals[index] = candidate(suspects[index], suspects[index].share.low)
@@ -106,6 +124,8 @@ fn choose(
     if exact.low < suspects[folder].movement.low { fail Damage.bad_names }  // They're out of order.
     suspects[folder].movement = exact
     for index in folder + 1..suspects.size {
+      invariant is_tree(suspects)
+
       if suspects[index].parent is some(parent) {
         suspects[index].share = share_of(suspects[index].pair, suspects[parent])
       }
@@ -143,10 +163,22 @@ fn find_suspects(
   start: Pair,
   lookup_cost: Int,
 ) -> List<Suspect> {
-  top = Suspect { name: [], pair: start, share: exactly(whole_share), depth: 0, parent: none }
+  claim if succeeds { is_tree(result) }
+
+  top = Suspect {
+    name: [],
+    path: proof_only([]),
+    pair: start,
+    share: exactly(whole_share),
+    depth: 0,
+    parent: none,
+  }
+
   var suspects = List<Suspect>(), waiting: List<Suspect> = [top]
   while not waiting.is_empty() {
-    var suspect = waiting.remove(waiting.size - 1)
+    invariant is_tree(suspects) and can_join(suspects, waiting)
+
+    var suspect = waiting.remove(waiting.size - 1), children = List<Suspect>()
 
     // A folder that's new or gone is its own explanation.
     if suspect.depth == 0
@@ -154,24 +186,44 @@ fn find_suspects(
       inside = match_largest(edit before, edit after, suspect, lookup_cost)
         else match_all(edit before, edit after, suspect)
       suspect.movement = inside.movement
-      for (name, pair) in reverse inside.children {
-        share = share_of(pair, suspect)
-        if share.high > fee {
-          waiting.push(Suspect {
-            name,
-            pair,
-            share,
-            depth: suspect.depth + 1,
-            parent: suspects.size,
-          })
-        }
-      }
+      children = suspects_in(suspect, suspects.size, inside)
     }
 
     suspects.push(suspect)
+    waiting.append(children)
   }
 
   suspects
+}
+
+// Returns the children that may earn their fee, the last first.
+fn suspects_in(folder: Suspect, index: Size, inside: Inside) -> List<Suspect> {
+  claim if succeeds {
+    are_distinct(result)
+      and every child in result { child.parent == index and is_child_of(child, folder.path) }
+  }
+
+  var children = List<Suspect>()
+  for (name, pair) in reverse inside.children {
+    share = share_of(pair, folder)
+    if share.high <= fee { continue }
+
+    // Only a forged survey has such a name, which could spell another item's path.
+    if not listing.is_name(name) or name.has('/') or children.any(other => other.name == name) {
+      fail Damage.bad_names
+    }
+
+    children.push(Suspect {
+      name,
+      path: proof_only(folder.path + ['/'] + name),
+      pair,
+      share,
+      depth: folder.depth + 1,
+      parent: index,
+    })
+  }
+
+  children
 }
 
 // `children` has at least those whose share is above the fee, in the order of their names.
@@ -213,11 +265,17 @@ fn match_largest(
 }
 
 fn path_of(suspects: [Suspect], index: Size) -> List<u8> {
-  var names = List<[u8]>(), at = index
+  proved require is_tree(suspects) and index < suspects.size
+  claim result == suspects[index].path
+
+  var backward = List<u8>(), at = index
   while suspects[at].parent is some(parent) {
-    names.push(suspects[at].name)
+    invariant at < suspects.size and suspects[at].path + backward.reversed() == suspects[index].path
+
+    backward.append(suspects[at].name.reversed())
+    backward.push('/')
     at = parent
   }
 
-  names.reversed().flat_map(name => concat(["/", name]))
+  backward.reversed()
 }

@@ -1,4 +1,7 @@
 import random
+import ./name_list { NameList }
+import ./plain_format
+import ./plain_tree
 import ./samples { File, SampleFile }
 
 fn report_of(
@@ -179,4 +182,27 @@ test "the largest changes" {
   most = Int.max_value()
   expect summary("{most} a/x\n0 b", "0 a/x\n{most} b") == "/a/x {-most}, /b {most}, rest 0"
   expect summary("{most} a/x\n0 b", "0 a/x\n{most} b", 1) == "/a/x {-most}, rest {most}"
+}
+
+// No listing can make this survey, of a folder "a" that holds a file, and a file beside that.
+fn forged(other_name: Str) -> List<u8> {
+  plain_format.encode(plain_tree.Tree {
+    names: NameList.of([concat(["a"]), concat([other_name]), concat(["b"])]),
+    child_counts: [2, 1, 0, 0],
+    child_names: [0, 1, 2],
+    sizes: [50, 50],
+  })
+}
+
+fn paths_with_forged(other_name: Str, lookup_cost: Int) -> List<Text> {
+  (old_bytes, new_bytes) = (samples.pack("1 z"), forged(other_name))
+  var before = samples.open(old_bytes), after = samples.open(new_bytes)
+  start = Pair { before: before.root(), after: after.root() }
+  explain(edit before, edit after, start, 10, lookup_cost).entries.map(e => e.path.utf8_lossy())
+}
+
+test "a forged name can't put one entry's path inside another's" {
+  expect paths_with_forged(each("a/b", ""), each(0, usual_lookup_cost)) fails :bad_names
+  expect paths_with_forged("a", usual_lookup_cost) fails :bad_names
+  expect paths_with_forged("a", 0) == ["/a"]  // A lookup finds each name once.
 }
