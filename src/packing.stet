@@ -19,15 +19,16 @@ inline fn Sequence.add(edit self, span: Span) {
   @spans.push(span)
 }
 
-// Fills a list with a number for each child, from the one at `first` on.
+// Returns a number for each child, from the one at `first` up to `end`.
 inline fn Sequence.read(
   self,
   tree: Tree,
   first: Int,
-  edit into: [Int],
+  end: Int,
   number_for: fn(Child) -> Int,
-) {
-  var index = @ends.partition_point(end => end <= first), done = 0
+) -> List<Int> {
+  var into = List.filled(end - first, 0)
+  var index = @ends.partition_point(span_end => span_end <= first), done = 0
   while done < into.size {
     if @spans.get(index + 8) is some(span) {
       coming = tree.first_children(span)
@@ -43,21 +44,31 @@ inline fn Sequence.read(
     done += children.size
     index += Int(children.size == left)
   }
+
+  into
 }
 
 // Gives how far each name's id is above the one before, going around past the last name.
-simd fn name_steps(items: Sequence, tree: Tree, name_count: Int, first: Int, edit steps: [Int]) {
-  var before = [0]
-  if first > 0 {
-    items.read(tree, first - 1, edit before, child => child.name)
+simd fn name_steps(
+  items: Sequence,
+  tree: Tree,
+  name_count: Int,
+  first: Int,
+  end: Int,
+) -> List<Int> {
+  var previous = if first > 0 {
+    items.read(tree, first - 1, first, child => child.name)[0]
+  } else {
+    0
   }
 
-  items.read(tree, first, edit steps, child => child.name)
-  var previous = before[0]
+  var steps = items.read(tree, first, end, child => child.name)
   for edit step in steps {
     rise = step - replace(edit previous, step)
     step = rise + name_count * Int(rise < 0)
   }
+
+  steps
 }
 
 // Returns the parts that come before the dictionary.
@@ -78,13 +89,13 @@ fn encode_tree(tree: Tree, name_count: Int) -> Bits {
   parts.append_part(
     totals.encode_from(
       files.size(),
-      (first, edit sizes) => files.read(tree, first, edit sizes, child => child.value),
+      (first, end) => files.read(tree, first, end, child => child.value),
     )
   )
   parts.append_part(
     totals.encode_from(
       items.size(),
-      (first, edit steps) => name_steps(items, tree, name_count, first, edit steps),
+      (first, end) => name_steps(items, tree, name_count, first, end),
     )
   )
   parts

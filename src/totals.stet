@@ -9,9 +9,11 @@
 //              of each. Then, for each, a 0 for every step that its high bits rise, and a 1
 //
 // The count of numbers isn't stored here.
+part totals_format, proofs/totals
+
 import masks
 import parallel
-import ./bits { Bits, Writer }
+import ./bits { Bits, Writer, all_bits, field, first_bits, is_set }
 import ./damage { Damage }
 import ./region { Region, Window }
 
@@ -38,76 +40,176 @@ pub type Totals {
 
 // The numbers' sum has to fit in an Int.
 pub fn encode(numbers: [Int]) -> Bits {
-  encode_from(numbers.size, (first, edit into) => into.copy_from(numbers[first..first + into.size]))
+  claim result.list() == encoding(numbers)
+
+  encode_from(numbers.size, (start, end) => copy numbers[start..end])
 }
 
-// Encodes on every core. `fill` gives the numbers from a position on, and none may be negative.
-pub fn encode_from(count: Size, job_blocks: Size = 256, fill: pure fn(Int, edit [Int])) -> Bits {
+// Encodes on every core. `numbers_in` gives those in a range, and none may be negative.
+pub fn encode_from(
+  count: Size,
+  job_blocks: Size = 256,
+  numbers_in: pure fn(Size, Size) -> List<Int>,
+) -> Bits {
+  // How the work is divided makes no difference.
+  claim every numbers: List<Int> {
+    if gives(numbers_in, count, numbers) { result.list() == encoding(numbers) }
+  }
+
   job_size = job_blocks * block_size
   jobs = parallel.filled_by(count.ceil_div(job_size), job => {
-    var numbers = List.filled(min(job_size, count - job * job_size), 0)
-    fill(job * job_size, edit numbers)
-    encode_blocks(numbers)
+    encode_blocks(numbers_in(job * job_size, min((job + 1) * job_size, count)))
   })
 
-  var directory = List<u8>(), all_bits = Bits.new(), total = 0
-  for job in take jobs {
-    for (span, first_bit) in job.blocks {
-      directory.put_le_i64(total)
-      directory.put_le_i64(all_bits.size + first_bit)
+  prove every numbers: List<Int> {
+    if gives(numbers_in, count, numbers) { all_numbers(jobs) == numbers and can_be_joined(jobs) }
+  } by {
+    prove are_cut_from(jobs, numbers, job_size)
+    cuts_join_up(jobs, numbers, job_blocks, jobs.size)
+  }
+
+  join(jobs)
+}
+
+pub spec fn gives(numbers_in: fn(Size, Size) -> List<Int>, count: Size, numbers: [Int]) -> Bool {
+  numbers.size == count and every end in 0..=count {
+    every start in 0..=end {
+      if numbers_in(start, end) returns found { found == numbers[start..end] }
+    }
+  }
+}
+
+fn join(take jobs: List<Encoded>) -> Bits {
+  claim if can_be_joined(old jobs) { result.list() == encoding(all_numbers(old jobs)) }
+
+  var directory = List<u8>(), joined = Bits.new(), total = 0
+  spec (all_jobs, numbers) = (jobs, all_numbers(jobs))
+  for index, job in take jobs {
+    invariant if can_be_joined(all_jobs) {
+      has_entries(directory, total, numbers, blocks_in(all_jobs[..index]))
+        and joined.list() == bits_of_blocks(numbers, blocks_in(all_jobs[..index]))
+    }
+
+    spec first = blocks_in(all_jobs[..index])
+    proof if can_be_joined(all_jobs) { job_is_in_place(all_jobs, index) }
+    for block, (span, first_bit) in job.blocks {
+      invariant if can_be_joined(all_jobs) { has_entries(directory, total, numbers, first + block) }
+
+      proof total_after_block(numbers, first + block)
+      add_entry(edit directory, total, joined.size + first_bit)
       total += span
     }
 
-    all_bits.append(take job.bits)
+    joined.append(take job.bits)
   }
 
-  directory.put_le_i64(total)
-  directory.put_le_i64(all_bits.size)
+  add_entry(edit directory, total, joined.size)
   var out = Bits.of(directory)
-  out.append(all_bits)
+  out.append(joined)
   out
 }
 
+inline fn add_entry(edit directory: List<u8>, total: Int, first_bit: Int) {
+  claim all_bits(directory)
+    == all_bits(old directory) + field(u64.wrap(total), 64) + field(u64.wrap(first_bit), 64)
+
+  for number in [total, first_bit] {
+    spec before = directory
+    directory.put_le_i64(number)
+    proof bits.word_adds_field(before, directory, u64.wrap(number))
+  }
+}
+
 // `blocks` has the span and the first bit of each.
-data Encoded { blocks: List<(Int, Int)>, bits: Bits }
+data Encoded { blocks: List<(Int, Int)>, bits: Bits, numbers: ProofOnly<List<Int>> }
 
 simd fn encode_blocks(numbers: [Int]) -> Encoded {
+  claim is_encoded(result) and result.numbers == numbers
+
   var blocks = List<(Int, Int)>()
   var writer = Writer.new()
   var buffer = List.filled(8 * numbers.size + 32, u8(0))
-  for block in numbers.chunks(block_size) {
-    var sums = [u64(0); block_size], span = u64(0)
-    for index, number in block {
-      span += u64(number)
-      sums[index] = span
-    }
+  for index in 0..numbers.size.ceil_div(block_size) {
+    invariant writer.has_filled(buffer)
+      and first_bits(buffer, writer.size()) == bits_of_blocks(numbers, index)
+    invariant blocks.size == index and lists_blocks(blocks, numbers)
 
-    blocks.push((Int(span), writer.size()))
-    put_block(edit writer, edit buffer, sums[..block.size], low_width(Int(span), block.size))
+    block = numbers[index * block_size..].first_items(block_size)
+    prove block == block_of(numbers, index)
+    var sums = [u64(0); block_size]
+    span = add_up(block, edit sums)
+    blocks.push((span, writer.size()))
+    put_block(edit writer, edit buffer, sums[..block.size], low_width(span, block.size))
   }
 
-  Encoded { blocks, bits: writer.finish(buffer) }
+  Encoded { blocks, bits: writer.finish(buffer), numbers: proof_only(numbers) }
+}
+
+// Returns the last of the sums.
+inline fn add_up(block: [Int], edit sums: [u64; block_size]) -> Int {
+  proved require 0 < block.size <= block_size
+  claim result == block.sum() and result == sums[block.size - 1]
+  claim sums[..block.size] == sums_of(block) and is_rising(sums[..block.size])
+
+  var span = u64(0)
+  for index, number in block {
+    invariant span == total_of(block, index)
+    invariant every i in 0..index { block[i] >= 0 and sums[i] == total_of(block, i + 1) }
+
+    span += u64(number)
+    sums[index] = span
+  }
+
+  proof if span <= Int.max_value() { sums_rise(block) }
+  Int(span)
 }
 
 // This width makes a block's high bits take two or three bits for each number.
 fn low_width(span: Int, count: Int) -> Width {
   require span >= 0, count > 0
+  claim result == width_for(u64(span), count)
 
   (u64(span / count).bit_width() - 1).clamp(0, word_bits)
 }
 
 inline fn put_block(edit writer: Writer, edit buffer: [u8], sums: [u64], width: Width) {
+  proved require writer.has_filled(buffer) and is_rising(sums)
+  claim writer.has_filled(buffer)
+  claim first_bits(buffer, writer.size())
+    == first_bits(old buffer, (old writer).size())
+      + low_bits(sums, width, sums.size)
+      + high_bits(sums, width)
+
   // The high bits start as a byte each, so that setting one never waits for another.
   var highs = [u8(0); 3 * block_size + 32], high_size = 0
+  spec before = first_bits(buffer, writer.size())
   for index, sum in sums {
+    invariant writer.has_filled(buffer)
+    invariant first_bits(buffer, writer.size()) == before + low_bits(sums, width, index)
+    invariant high_size == mark_of(sums, width, index - 1) + 1
+    invariant every bit in 0..highs.size { (highs[bit] == 1) == is_mark(sums, width, index, bit) }
+
+    proof mask_keeps_field(sum, width)
     writer.put(edit buffer, sum & ((u64(1) << width) - 1), width)
     high_size = Int(sum >> width) + index + 1
+    prove high_size == mark_of(sums, width, index) + 1
     highs[high_size - 1] = 1
   }
 
-  for at in 0..high_size by 32 {
-    row = highs[at..at + 32]
-    writer.put(edit buffer, masks.bitmask_x32(k => row[k] == 1), min(32, high_size - at))
+  proof marks_rise(sums, width)
+  prove every bit in high_size..highs.size { highs[bit] != 1 }
+  spec (with_lows, all_highs) = (first_bits(buffer, writer.size()), high_bits(sums, width))
+  for row_number in 0..high_size.ceil_div(32) {
+    invariant writer.has_filled(buffer)
+    invariant first_bits(buffer, writer.size())
+      == with_lows + all_highs[..min(32 * row_number, high_size)]
+
+    at = 32 * row_number
+    (row, size) = (highs[at..at + 32], min(32, high_size - at))
+    ones = masks.bitmask_x32(k => row[k] == 1)
+    proof no_higher_bits(ones, size)
+    prove field(ones, size) == all_highs[at..at + size]
+    writer.put(edit buffer, ones, size)
   }
 }
 

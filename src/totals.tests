@@ -3,11 +3,7 @@ import ./plain_format
 fn expect_every_total(numbers: [Int]) {
   bytes = encode(numbers).into_bytes()
   expect bytes == plain_format.encode_totals(numbers)
-  in_jobs = encode_from(
-    numbers.size,
-    1,
-    (first, edit into) => into.copy_from(numbers[first..][..into.size]),
-  )
+  in_jobs = encode_from(numbers.size, 1, (start, end) => copy numbers[start..end])
   expect in_jobs.into_bytes() == bytes
   var totals = Totals.open(Region.of(bytes), numbers.size)
   var sum = 0

@@ -67,3 +67,12 @@ pub proof fn stored_bits(bytes: [u8], at: Int, word: u64) {
   claim every k in 0..8 { bytes[at + k] == byte_of(word, k) }
   claim every bit in 8 * at..8 * at + 64 { is_set(bytes, bit) == has_bit(word, bit - 8 * at) }
 }
+
+pub proof fn word_adds_field(before: [u8], after: [u8], word: u64) {
+  require after.size == before.size + 8,
+    after[..before.size] == before,
+    has_le64(after, before.size, word)
+  claim all_bits(after) == all_bits(before) + field(word, 64)
+
+  stored_bits(after, before.size, word)
+}
