@@ -15,8 +15,18 @@ const stretch_size = 1 << 20
 type Source = memory([u8]) | file(read io.File)
 
 pub type Region { source: Source, start: Size, pub readonly size: Size }
+  claim if @source is :memory(bytes) { @start + @size <= bytes.size }
+
+// A file may change between two reads, so what's read is only claimed of a region in memory.
+pub spec fn Region.is_in_memory(self) -> Bool { @source is :memory(_) }
+
+pub spec fn Region.bytes(self) -> [u8] {
+  if @source is :memory(bytes) { bytes[@start..@start + @size] } else { [] }
+}
 
 pub fn Region.of(bytes: [u8]) -> Region {
+  claim result.is_in_memory() and result.bytes() == bytes
+
   Region { source: :memory(bytes), start: 0, size: bytes.size }
 }
 
@@ -26,12 +36,17 @@ pub fn Region.of_file(file: io.File) -> Region {
 
 pub fn Region.between(self, start: Size, end: Size) -> Region {
   require start <= end <= @size
+  claim result.size == end - start
+  claim if @is_in_memory() {
+    result.is_in_memory() and result.bytes() == @bytes()[start..end]
+  }
 
   Region { source: @source, start: @start + start, size: end - start }
 }
 
 pub fn Region.read_into(self, at: Size, edit into: [u8]) {
   require at + into.size <= @size
+  claim if @is_in_memory() { succeeds and into == @bytes()[at..at + into.size] }
 
   match @source {
     :memory(bytes) => into.copy_from(bytes[@start + at..@start + at + into.size])
@@ -149,8 +164,12 @@ const short_gap = 8192  // Reading through a gap this long costs about as much a
 
 // Keeps the part of a region that was last read. It reads further ahead while it's used in order.
 pub type Window { pub readonly region: Region, start: Size, end: Size, buffer: List<u8> }
+  claim @start <= @end <= @region.size and @end - @start + padding <= @buffer.size
+  claim if @region.is_in_memory() { @buffer[..@end - @start] == @region.bytes()[@start..@end] }
 
 pub fn Window.new(region: Region) -> Window {
+  claim identical(result.region, region)
+
   Window { region, start: 0, end: 0, buffer: List.filled(padding, 0) }
 }
 
@@ -162,6 +181,9 @@ pub inline fn Window.view(edit self, start: Size, end: Size) -> edit [u8] fails 
 
 fn Window.move_to(edit self, start: Size, end: Size) {
   require start <= end <= @region.size
+  claim identical(@region, old @region)
+  claim if succeeds { @start == start and end <= @end }
+  claim if @region.is_in_memory() { succeeds }
 
   ahead = if @start <= start <= @end + short_gap { min(2 * (@end - @start), chunk_size) } else { 0 }
   size = min(max(end - start, max(ahead, least_read)), @region.size - start)

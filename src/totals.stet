@@ -9,7 +9,7 @@
 //              of each. Then, for each, a 0 for every step that its high bits rise, and a 1
 //
 // The count of numbers isn't stored here.
-part totals_format, proofs/totals
+part totals_format, proofs/totals_encoding, proofs/totals_reading
 
 import masks
 import parallel
@@ -213,11 +213,37 @@ inline fn put_block(edit writer: Writer, edit buffer: [u8], sums: [u64], width: 
   }
 }
 
+// It was opened from the encoding of these numbers, and what it has decoded so far is right.
+pub spec fn Totals.stores(self, numbers: [Int]) -> Bool {
+  @count == numbers.size
+    and are_parts_of(@directory.region, @bits.region, numbers)
+    and if @decoded_block is some(block) { has_totals(@sums, numbers, block) }
+}
+
+// The bytes are the encoding of these numbers, filled out with any bits.
+pub spec fn is_encoding(bytes: [u8], numbers: [Int]) -> Bool {
+  can_encode(numbers) and encoding(numbers).is_prefix_of(all_bits(bytes))
+}
+
 pub fn Totals.open(bytes: Region, count: Size) -> Totals {
+  claim if succeeds { result.count == count }
+  claim every numbers: List<Int> {
+    if bytes.is_in_memory() and is_encoding(bytes.bytes(), numbers) and count == numbers.size {
+      succeeds and result.stores(numbers)
+    }
+  }
+
+  prove every numbers: List<Int> {
+    if is_encoding(bytes.bytes(), numbers) { has_parts(bytes.bytes(), numbers) }
+  } by {
+    encoding_has_parts(bytes.bytes(), numbers)
+  }
+
   directory_size = (count.ceil_div(block_size) + 1) * entry_bytes
   if directory_size > bytes.size { fail Damage.bad_totals }
   var directory = Window.new(bytes.between(0, directory_size))
-  if directory.view(0, 8).load_le64(0) != 0 { fail Damage.bad_totals }
+  first_total = directory.view(0, 8).load_le64(0)
+  if first_total != 0 { fail Damage.bad_totals }
   Totals { directory, bits: Window.new(bytes.between(directory_size, bytes.size)), count }
 }
 
@@ -225,6 +251,12 @@ pub fn Totals.open(bytes: Region, count: Size) -> Totals {
 pub inline fn Totals.sum_of_first(edit self, count: Int) -> Int {
   require 0 <= count <= @count
   claim if succeeds { result >= 0 }
+  claim @count == old @count
+  claim every numbers: List<Int> {
+    if (old self).stores(numbers) {
+      succeeds and result == numbers[..count].sum() and @stores(numbers)
+    }
+  }
 
   if count == 0 { return 0 }
   block = (count - 1) / block_size
@@ -262,10 +294,39 @@ inline fn Totals.may_have_above(edit self, index: Size, floor: Int) -> Bool {
 }
 
 inline fn Totals.block(edit self, index: Size) -> Block {
+  claim identical(self, Totals { ..old self, directory: @directory })
+  claim identical(@directory.region, old @directory.region)
+  claim every numbers: List<Int> {
+    if (old self).stores(numbers) and index * block_size < numbers.size {
+      succeeds and describes(result, numbers, index)
+    }
+  }
+
   (bit_count, count) = (8 * @bits.region.size, min(block_size, @count - index * block_size))
   entry = @directory.view(index * entry_bytes, (index + 2) * entry_bytes)
   (before, start) = (entry.load_le64(0), entry.load_le64(8))
   (after, end) = (entry.load_le64(16), entry.load_le64(24))
+  spec (directory, bit_region) = (@directory.region, @bits.region)
+  prove if directory.is_in_memory() {
+    are_words_at(directory.bytes(), index * entry_bytes, before, start)
+      and are_words_at(directory.bytes(), (index + 1) * entry_bytes, after, end)
+  }
+
+  prove every numbers: List<Int> {
+    if are_parts_of(directory, bit_region, numbers) and index * block_size < numbers.size {
+      is_entry(before, start, numbers, index)
+        and is_entry(after, end, numbers, index + 1)
+        and before <= after <= Int.max_value()
+        and start <= end <= bit_count
+        and after - before == block_of(numbers, index).sum()
+    }
+  } by {
+    entry_reads_back(directory, bit_region, numbers, index, before, start)
+    entry_reads_back(directory, bit_region, numbers, index + 1, after, end)
+    totals_rise(numbers, index * block_size, (index + 1) * block_size)
+    total_after_block(numbers, index)
+  }
+
   if not (before <= after <= Int.max_value() and start <= end <= bit_count) {
     fail Damage.bad_totals
   }
@@ -280,36 +341,134 @@ inline fn Totals.block(edit self, index: Size) -> Block {
 }
 
 simd fn Totals.decode(edit self, index: Size) {
-  block = @block(index)
-  width = low_width(block.span, block.count)
-  low_mask = (u64(1) << width) - 1
-  bytes = @bits.view(block.start_bit / 8, block.end_bit.ceil_div(8))
-  low_start = block.start_bit % 8
-  high_start = low_start + block.count * width
-  high_size = low_start + block.end_bit - block.start_bit - high_start
-  @decoded_block = none
-  @sums[0] = block.before
-
-  var word_start = -word_bits, word = u64(0), previous = u64(0)
-  for number in 0..block.count {
-    while word == 0 {
-      word_start += word_bits
-      if word_start >= high_size { fail Damage.bad_totals }
-      word = word_at(bytes, high_start + word_start)
+  claim @count == old @count and (fails or @decoded_block == index)
+  claim every numbers: List<Int> {
+    if (old self).stores(numbers) and index * block_size < numbers.size {
+      succeeds and @stores(numbers)
     }
+  }
 
-    high = word_start + word.trailing_zeros() - number
-    word &= word - 1
-    if high > block.span >> width { fail Damage.bad_totals }
-    offset = (u64(high) << width) | (word_at(bytes, low_start + number * width) & low_mask)
-    if not previous <= offset <= block.span { fail Damage.bad_totals }
-    previous = offset
-    @sums[number + 1] = block.before + Int(offset)
+  block = @block(index)
+  spec (directory, bit_region) = (@directory.region, @bits.region)
+  bytes = @bits.view(block.start_bit / 8, block.end_bit.ceil_div(8))
+  prove every numbers: List<Int> {
+    if are_parts_of(directory, bit_region, numbers) and describes(block, numbers, index) {
+      holds_block(bytes, block, sums_of(block_of(numbers, index)))
+    }
+  } by {
+    block_reads_back(directory, bit_region, numbers, index, block, bytes)
+  }
+
+  @decoded_block = none
+  decode_block(bytes, block, edit @sums)
+  spec sums = @sums
+  prove every numbers: List<Int> {
+    if are_parts_of(directory, bit_region, numbers) and describes(block, numbers, index) {
+      has_totals(sums, numbers, index)
+    }
+  } by {
+    sums_make_totals(numbers, index, block, sums)
   }
 
   @decoded_block = index
 }
 
+// `bytes` starts with the one that has the block's first bit, and is padded.
+inline fn decode_block(bytes: [u8], block: Block, edit sums: [Total; block_size + 1]) {
+  claim every offsets: List<u64> {
+    if holds_block(bytes, block, offsets) {
+      succeeds and has_offsets(sums, block, offsets, block.count)
+    }
+  }
+
+  width = low_width(block.span, block.count)
+  low_mask = (u64(1) << width) - 1
+  low_start = block.start_bit % 8
+  high_start = low_start + block.count * width
+  high_size = low_start + block.end_bit - block.start_bit - high_start
+  sums[0] = block.before
+
+  var ones = Ones {}, previous = u64(0)
+  for number in 0..block.count {
+    invariant ones.is_in(bytes, high_start)
+    invariant every offsets: List<u64> {
+      if holds_block(bytes, block, offsets) {
+        has_offsets(sums, block, offsets, number)
+          and ones.next == mark_of(offsets, width, number - 1) + 1
+          and previous == if number == 0 { 0 } else { offsets[number - 1] }
+      }
+    }
+
+    spec from: Int = ones.next
+    prove every offsets: List<u64> {
+      if holds_block(bytes, block, offsets) {
+        is_next_one(bytes, high_start, from, mark_of(offsets, width, number))
+          and mark_of(offsets, width, number) < high_size
+      }
+    } by {
+      mark_is_next(bytes, block, offsets, number)
+    }
+
+    high = ones.take_next(bytes, high_start, high_size) - number
+    low = word_at(bytes, low_start + number * width) & low_mask
+    prove every offsets: List<u64> {
+      if holds_block(bytes, block, offsets) {
+        high == offsets[number] >> width
+          and high <= block.span >> width
+          and (u64.wrap(high) <<% width) | low == offsets[number]
+      }
+    } by {
+      prove high == offsets[number] >> width
+      low_bits_read_back(bytes, block, offsets, number, low)
+      shift_keeps_order(offsets[number], u64(block.span), width)
+    }
+
+    if high > block.span >> width { fail Damage.bad_totals }
+    offset = (u64(high) << width) | low
+    if not previous <= offset <= block.span { fail Damage.bad_totals }
+    previous = offset
+    sums[number + 1] = block.before + Int(offset)
+  }
+}
+
+// Goes through the 1s of a block's high bits. `word` has those of one load that are still to come.
+type Ones { word_start: Int = -word_bits, word: u64 = 0, next: ProofOnly<Int> = proof_only(0) }
+
+// The high bits are the `size` bits from `start`.
+inline fn Ones.take_next(edit self, bytes: [u8], start: Int, size: Int) -> Int {
+  proved require start >= 0 and @is_in(bytes, start)
+  claim if succeeds {
+    is_next_one(bytes, start, old @next, result) and @next == result + 1 and @is_in(bytes, start)
+  }
+
+  claim if fails { has_no_ones(bytes, start, old @next, size) }
+
+  while @word == 0 {
+    invariant @next == old @next
+      and @has_word(bytes, start)
+      and has_no_ones(bytes, start, @next, @word_start)
+
+    prove has_no_ones(bytes, start, @next, @word_start + word_bits)
+    @word_start += word_bits
+    if @word_start >= size { fail Damage.bad_totals }
+    @word = word_at(bytes, start + @word_start)
+  }
+
+  proof lowest_one(@word)
+  found = @word_start + @word.trailing_zeros()
+  prove is_next_one(bytes, start, @next, found)
+  @word &= @word - 1
+  @next = proof_only(found + 1)
+  found
+}
+
 inline fn word_at(bytes: [u8], bit: Int) -> u64 {
+  claim every k in 0..64 {
+    has_bit(result, k) == (k < word_bits and is_set(bytes, bit + k))
+  }
+
+  claim every at in bit..bit + word_bits { is_set(bytes, at) == has_bit(result, at - bit) }
+
+  proof bits.shifted_load(bytes, bit)
   (bytes.load_le64(bit >> 3) >> (bit & 7)) & word_mask
 }

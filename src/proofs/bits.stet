@@ -76,3 +76,38 @@ pub proof fn word_adds_field(before: [u8], after: [u8], word: u64) {
 
   stored_bits(after, before.size, word)
 }
+
+// A load and a shift give at least 56 of the bits from any position on, and one more.
+pub proof fn shifted_load(bytes: [u8], bit: Int) {
+  claim if 0 <= bit and bit / 8 + 8 <= bytes.size {
+    every k in 0..57 {
+      has_bit(bytes.load_le64(bit >> 3) >> (bit & 7), k) == is_set(bytes, bit + k)
+    }
+  }
+
+  if 0 <= bit and bit / 8 + 8 <= bytes.size {
+    stored_bits(bytes, bit / 8, bytes.load_le64(bit / 8))
+  }
+}
+
+pub proof fn same_bits(a: u64, b: u64) {
+  require every k in 0..64 { has_bit(a, k) == has_bit(b, k) }
+  claim a == b
+}
+
+pub proof fn field_is_word(bytes: [u8], at: Int, word: u64, value: u64) {
+  require has_le64(bytes, at, word), all_bits(bytes)[8 * at..8 * at + 64] == field(value, 64)
+  claim word == value
+
+  stored_bits(bytes, at, word)
+  prove every k in 0..64 {
+    field(value, 64)[k] == all_bits(bytes)[8 * at + k] and has_bit(word, k) == has_bit(value, k)
+  }
+
+  same_bits(word, value)
+}
+
+pub proof fn bits_of_slice(bytes: [u8], start: Int, end: Int) {
+  require 0 <= start <= end <= bytes.size
+  claim all_bits(bytes[start..end]) == all_bits(bytes)[8 * start..8 * end]
+}

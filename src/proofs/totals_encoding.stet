@@ -1,4 +1,4 @@
-// Lemmas about the format of running totals.
+// Why the encoder writes what totals_format.stet defines.
 part of totals
 
 spec fn is_rising(sums: [u64]) -> Bool {
