@@ -4,9 +4,11 @@
 //
 // No index is stored. One is made as the bits are opened, with a summary of each block, so that
 // skipping a folder only reads the blocks at its two ends.
+part proofs/shape_counts
+
 import cores
 import cursor/low_bits
-import ./bits { Bits }
+import ./bits { Bits, is_set }
 import ./damage { Damage }
 import ./region { Region, Window }
 
@@ -26,6 +28,10 @@ pub data Position {
 data Summary { ones: i16, files: i16, fall: i16 }
 
 pub type Shape { bits: Window, blocks: Frozen<List<Summary>>, pub readonly end: Position }
+  // The index agrees with the bits.
+  claim if @bits.region.is_in_memory() {
+    every index, block in @blocks { summarizes(block, @bits.region.bytes(), index * block_bits) }
+  }
 
 // Takes the items in depth-first order.
 pub type Writer { out: low_bits.Writer }
@@ -47,28 +53,61 @@ pub fn Writer.finish(take self) -> Bits { Bits.written_by(take @out) }
 
 // Checks that the bits are one whole tree, so that no later step can leave them.
 pub fn Shape.open(bits: Region) -> Shape {
-  count = bits.size.ceil_div(block_bytes)
-  firsts = List.filled_by(count.ceil_div(blocks_per_job), job => job * blocks_per_job)
-  blocks = cores.map(firsts, first => summarize(bits, first, min(blocks_per_job, count - first)))
-  var shape = Shape {
-    bits: Window.new(bits),
-    blocks: Frozen.of(blocks.flatten()),
-    end: Position {},
-  }
-
+  var shape = Shape { bits: Window.new(bits), blocks: Frozen.of(index_of(bits)), end: Position {} }
   (child_count, first_child) = shape.enter(Position {})
   shape.end = shape.skip(first_child, child_count)
   if shape.end.bit.ceil_div(8) != bits.size { fail Damage.bad_shape }
   shape
 }
 
+fn index_of(bits: Region) -> List<Summary> {
+  claim if succeeds and bits.is_in_memory() { summarize_from(result, bits.bytes(), 0) }
+
+  count = bits.size.ceil_div(block_bytes)
+  firsts = List.filled_by(count.ceil_div(blocks_per_job), job => job * blocks_per_job)
+  jobs = cores.map(firsts, first => summarize(bits, first, min(blocks_per_job, count - first)))
+  prove every job, summaries in jobs {
+    summaries.size == min(blocks_per_job, count - job * blocks_per_job)
+  }
+
+  prove if bits.is_in_memory() {
+    every job, summaries in jobs {
+      summarize_from(summaries, bits.bytes(), job * blocks_per_job)
+    }
+  }
+
+  var blocks = List<Summary>()
+  blocks.reserve_exact(count)
+  for job, summaries in jobs {
+    invariant blocks.size == min(job * blocks_per_job, count)
+    invariant if bits.is_in_memory() { summarize_from(blocks, bits.bytes(), 0) }
+
+    blocks.extend(summaries)
+  }
+
+  blocks
+}
+
 simd fn summarize(bits: Region, first_block: Size, count: Size) -> List<Summary> {
+  claim if succeeds { result.size == count }
+  claim if bits.is_in_memory() {
+    succeeds and summarize_from(result, bits.bytes(), first_block)
+  }
+
   var bytes = List.filled(count * block_bytes + 1, u8(0)), summaries = List<Summary>()
   size = min(bytes.size, bits.size - first_block * block_bytes)
   bits.read_into(first_block * block_bytes, edit bytes[..size])
   for index in 0..count {
+    invariant summaries.size == index
+    invariant if bits.is_in_memory() { summarize_from(summaries, bits.bytes(), first_block) }
+
     block = bytes[index * block_bytes..][..block_bytes + 1]
-    summaries.push(summarize_block(block))
+    summary = summarize_block(block)
+    proof if bits.is_in_memory() {
+      summary_carries_over(summary, block, bits.bytes(), first_block + index)
+    }
+
+    summaries.push(summary)
   }
 
   summaries
@@ -80,23 +119,41 @@ data Runs<n> { falls: [i8; n], drops: [i8; n] }
 // The block comes with the byte after it. No run here is longer than 64 bits, so nothing wraps.
 inline fn summarize_block(block: [u8]) -> Summary {
   require block.size == block_bytes + 1
+  claim summarizes(result, block, 0)
 
   var bytes = Runs<block_bytes> { falls: [0; block_bytes], drops: [0; block_bytes] }
   var folders = u16(0)
   for at in 0..block_bytes {
+    invariant every done in 0..at {
+      is_run(block, 8 * done, 8, bytes.falls[done], bytes.drops[done])
+    }
+
     (low, high) = (block[at] & 15, block[at] >> 4)
+    proof nibbles_make_run(block, at)
     bytes.falls[at] = max(nibble_falls[low], nibble_drops[low] +% nibble_falls[high])
     bytes.drops[at] = nibble_drops[low] +% nibble_drops[high]
   }
 
   for at in 0..block_bytes {
+    invariant folders == folders_before(block, 8 * at)
+
     last_ones = block[at] & ~((block[at] >> 1) | (block[at + 1] <<% 7))
+    proof nibbles_count_folders(block, at, last_ones)
     folders = folders +% u16(nibble_ones[last_ones & 15] +% nibble_ones[last_ones >> 4])
   }
 
-  words = join_pairs<64, 32>(join_pairs<128, 64>(join_pairs<block_bytes, 128>(bytes)))
+  pairs = join_pairs<block_bytes, 128>(bytes)
+  proof pairs_make_runs(block, 8, bytes.falls, bytes.drops, pairs.falls, pairs.drops)
+  fours = join_pairs<128, 64>(pairs)
+  proof pairs_make_runs(block, 16, pairs.falls, pairs.drops, fours.falls, fours.drops)
+  words = join_pairs<64, 32>(fours)
+  proof pairs_make_runs(block, 32, fours.falls, fours.drops, words.falls, words.drops)
   var deepest = 0, drop = 0
   for at in 0..32 {
+    invariant drop == drop_before(block, 64 * at) and 0 <= deepest <= 64 * at
+    invariant every bit in 0..=64 * at { drop_before(block, bit) <= deepest }
+
+    prove is_run(block, 64 * at, 64, words.falls[at], words.drops[at])
     deepest = max(deepest, drop + words.falls[at])
     drop += words.drops[at]
   }
@@ -110,6 +167,8 @@ const nibble_drops: [i8; 16] = [4, 2, 2, 0, 2, 0, 0, -2, 2, 0, 0, -2, 0, -2, -2,
 const nibble_ones: [u8; 16] = [0, 1, 1, 2, 1, 2, 2, 3, 1, 2, 2, 3, 2, 3, 3, 4]
 
 inline fn join_pairs<n, half>(runs: Runs<n>) -> Runs<half> {
+  claim are_joined(runs.falls, runs.drops, result.falls, result.drops)
+
   var joined = Runs<half> { falls: [0; half], drops: [0; half] }
   for at in 0..half {
     joined.falls[at] = max(runs.falls[2 * at], runs.drops[2 * at] +% runs.falls[2 * at + 1])
@@ -122,6 +181,11 @@ inline fn join_pairs<n, half>(runs: Runs<n>) -> Runs<half> {
 // Moves past the first `size` bits of a word. Each 0 is a file unless it ends a folder's count, and
 // that's taken off at the 1 before it, so `files` is only right once an item has ended.
 inline fn Position.after(self, word: u64, size: Int) -> Position {
+  claim result.bit == @bit + size and result.ones == @ones + low_ones(word, size)
+  claim result.files == @files + size - low_ones(word, size) - low_ones(word & ~(word >> 1), size)
+
+  proof counts_low_ones(word, size)
+  proof counts_low_ones(word & ~(word >> 1), size)
   passed = word & ((u64(1) << size) - 1)
   (ones, folders) = (passed.count_ones(), (passed & ~(word >> 1)).count_ones())
   Position { bit: @bit + size, ones: @ones + ones, files: @files + size - ones - folders }
@@ -130,9 +194,21 @@ inline fn Position.after(self, word: u64, size: Int) -> Position {
 // Each 1 adds an item to those that are still to come, and each 0 ends one. A run of bits' fall is
 // the most by which their number drops, at any point in it.
 inline fn fall(word: u64) -> Int {
+  claim every bit in 0..=word_bits { low_drop(word, bit) <= result }
+  claim any bit in 0..=word_bits { low_drop(word, bit) == result }
+
   var most = 0
   for index in reverse 0..word_bits / 8 {
+    invariant every bit in 8 * index..=word_bits {
+      low_drop(word, bit) <= low_drop(word, 8 * index) + most
+    }
+
+    invariant any bit in 8 * index..=word_bits {
+      low_drop(word, bit) == low_drop(word, 8 * index) + most
+    }
+
     byte = u8.wrap(word >> (8 * index))
+    proof byte_falls_in_word(word, index, byte)
     most = max(Int(byte_falls[byte]), most + 8 - 2 * byte.count_ones())
   }
 
@@ -152,9 +228,15 @@ fn byte_fall(byte: u8) -> u8 {
 
 // Returns at least `word_bits` + 1 bits. Any that are past the end may be anything.
 inline fn Shape.word_at(edit self, bit: Int) -> u64 {
+  claim identical(self, Shape { ..old self, bits: @bits })
+    and identical(@bits.region, old @bits.region)
+  claim if @has_bit(bit) { succeeds and is_word_at(result, @bytes(), bit) }
+
   (byte, size) = (bit >> 3, @bits.region.size)
   if byte >= size { fail Damage.bad_shape }
-  @bits.view(byte, min(byte + 8, size)).load_le64(0) >> (bit & 7)
+  bytes = @bits.view(byte, min(byte + 8, size))
+  proof bits.shifted_load(bytes, bit & 7)
+  bytes.load_le64(0) >> (bit & 7)
 }
 
 // Whether the item that starts here has children.
@@ -190,13 +272,29 @@ pub fn Position.after_files(self, count: Int) -> Position {
 
 // Returns the position after some siblings and all that's beneath them.
 pub simd fn Shape.skip(edit self, start: Position, siblings: Int) -> Position {
+  claim @is_same_as(old self)
+  claim every end: Int {
+    if @is_in_memory() and is_end_of(@bytes(), start.bit, siblings, end) {
+      succeeds and result.bit == end and leads_to(@bytes(), start, result)
+    }
+  }
+
   var at = start
+  spec bytes = @bytes()
   loop {
+    invariant @is_same_as(old self)
+    invariant every end: Int {
+      if @is_in_memory() and is_end_of(bytes, start.bit, siblings, end) {
+        start.bit <= at.bit <= end and leads_to(bytes, start, at)
+      }
+    }
+
     left = siblings + 2 * (at.ones - start.ones) - (at.bit - start.bit)
     if left == 0 { return at }
     if at.bit % block_bits == 0
         and @blocks.get(at.bit / block_bits) is some(block)
         and block.fall < left {
+      prove if @is_in_memory() { summarizes(block, bytes, at.bit) }
       at = Position {
         bit: at.bit + block_bits,
         ones: at.ones + block.ones,
@@ -207,23 +305,45 @@ pub simd fn Shape.skip(edit self, start: Position, siblings: Int) -> Position {
     }
 
     word = @word_at(at.bit)
+    proof drop_is_at_most_zeros(word)
     size = if (~word).count_ones() < left or fall(word) < left {
       word_bits
     } else {
       bits_to_fall(word, left)
     }
 
-    at = at.after(word, min(size, block_bits - at.bit % block_bits))
+    step = min(size, block_bits - at.bit % block_bits)
+    prove every end: Int {
+      if @is_in_memory() and is_end_of(bytes, start.bit, siblings, end) {
+        at.bit + step <= end and has_counts_of(word, step, bytes, at.bit)
+      }
+    } by {
+      word_is_passed(bytes, start.bit, siblings, end, at.bit, word, step)
+    }
+
+    at = at.after(word, step)
   }
 }
 
 // The word has to fall at least this far.
 inline fn bits_to_fall(word: u64, depth: Int) -> Int {
+  claim if falls_to(word, depth) {
+    0 < result <= word_bits and every bit in 0..result { low_drop(word, bit) < depth }
+  }
+
   var size = 0, left = depth
   loop {
+    invariant if falls_to(word, depth) {
+      0 <= size
+        and left == depth - low_drop(word, size)
+        and every bit in 0..=size { low_drop(word, bit) < depth }
+    }
+
     zeros = (word >> size).trailing_zeros()
+    proof if falls_to(word, depth) { drop_is_gradual(word, size) }
     if zeros >= left { return size + left }
     ones = (~word >> (size + zeros)).trailing_zeros()
+    proof if falls_to(word, depth) { passes_two_runs(word, size, zeros, ones) }
     size += zeros + ones
     left += ones - zeros
   }
