@@ -4,12 +4,14 @@
 //
 // No index is stored. One is made as the bits are opened, with a summary of each block, so that
 // skipping a folder only reads the blocks at its two ends.
-part proofs/shape_counts
+part proofs/shape_counts, proofs/shape_trees
 
 import cores
+import io
 import cursor/low_bits
 import ./bits { Bits, is_set }
 import ./damage { Damage }
+import ./model { Node, file_sizes_of, shape_of }
 import ./region { Region, Window }
 
 const word_bits = 56  // How many bits are used from each load.
@@ -51,11 +53,60 @@ pub inline fn Writer.add_files(edit self, count: u32) {
 
 pub fn Writer.finish(take self) -> Bits { Bits.written_by(take @out) }
 
+// The bytes have the shape of these siblings at this bit.
+pub spec fn has_shape(bytes: [u8], start: Int, nodes: [Node]) -> Bool {
+  end = start + shape_of(nodes).size
+  0 <= start
+    and end <= 8 * bytes.size
+    and every bit in start..end { is_set(bytes, bit) == shape_of(nodes)[bit - start] }
+}
+
+pub spec fn Shape.has(self, start: Position, nodes: [Node]) -> Bool {
+  @is_in_memory() and has_shape(@bytes(), start.bit, nodes)
+}
+
+// It's just past these siblings, which begin at `start`.
+pub spec fn Position.is_after(self, start: Position, nodes: [Node]) -> Bool {
+  @bit == start.bit + shape_of(nodes).size and @files == start.files + file_sizes_of(nodes).size
+}
+
+pub spec fn is_shape_of(bytes: [u8], root: Node) -> Bool {
+  root.is_folder() and has_shape(bytes, 0, [root]) and bytes.size == root.shape().size.ceil_div(8)
+}
+
 // Checks that the bits are one whole tree, so that no later step can leave them.
 pub fn Shape.open(bits: Region) -> Shape {
+  claim every root: Node {
+    if bits.is_in_memory() and is_shape_of(bits.bytes(), root) {
+      fails io.Error
+        or (succeeds
+          and result.has(Position {}, [root])
+          and result.end.is_after(Position {}, [root]))
+    }
+  }
+
   var shape = Shape { bits: Window.new(bits), blocks: Frozen.of(index_of(bits)), end: Position {} }
+  prove every root: Node {
+    if bits.is_in_memory() and is_shape_of(bits.bytes(), root) { shape.has(Position {}, [root]) }
+  }
+
   (child_count, first_child) = shape.enter(Position {})
-  shape.end = shape.skip(first_child, child_count)
+  prove every root: Node {
+    if bits.is_in_memory() and is_shape_of(bits.bytes(), root) {
+      shape.has(first_child, root.children) and child_count == root.children.size
+    }
+  }
+
+  end = shape.skip(first_child, child_count)
+  prove every root: Node {
+    if bits.is_in_memory() and is_shape_of(bits.bytes(), root) {
+      end.is_after(Position {}, [root]) and end.bit == root.shape().size
+    }
+  } by {
+    one_node(root)
+  }
+
+  shape.end = end
   if shape.end.bit.ceil_div(8) != bits.size { fail Damage.bad_shape }
   shape
 }
@@ -240,13 +291,61 @@ inline fn Shape.word_at(edit self, bit: Int) -> u64 {
 }
 
 // Whether the item that starts here has children.
-pub inline fn Shape.has_children(edit self, item: Position) -> Bool { @word_at(item.bit) & 1 == 1 }
+pub inline fn Shape.has_children(edit self, item: Position) -> Bool {
+  claim @is_same_as(old self)
+  claim every node: Node {
+    if @has(item, [node]) { succeeds and result == node.is_folder() }
+  }
+
+  prove every node: Node {
+    if @has(item, [node]) { has_count(@bytes(), item.bit, node.children.size) }
+  } by {
+    folder_has_parts(@bytes(), item.bit, node)
+  }
+
+  @word_at(item.bit) & 1 == 1
+}
 
 // Returns how many children a folder has, and where the first of them starts.
 pub fn Shape.enter(edit self, folder: Position) -> (Int, Position) {
+  claim @is_same_as(old self)
+  claim every node: Node {
+    if @has(folder, [node]) {
+      succeeds
+        and result.0 == node.children.size
+        and @has(result.1, node.children)
+        and result.1.bit == folder.bit + node.children.size + 1
+        and result.1.files == folder.files
+    }
+  }
+
+  spec bytes = @bytes()
+  prove every node: Node {
+    if @has(folder, [node]) {
+      has_count(bytes, folder.bit, node.children.size)
+        and has_shape(bytes, folder.bit + node.children.size + 1, node.children)
+    }
+  } by {
+    folder_has_parts(bytes, folder.bit, node)
+  }
+
   var count = 0
   loop {
-    run = min((~@word_at(folder.bit + count)).trailing_zeros(), word_bits)
+    invariant @is_same_as(old self) and count >= 0
+    invariant every whole: Int {
+      if @is_in_memory() and has_count(bytes, folder.bit, whole) { count <= whole }
+    }
+
+    word = @word_at(folder.bit + count)
+    run = min((~word).trailing_zeros(), word_bits)
+    prove every whole: Int {
+      if @is_in_memory() and has_count(bytes, folder.bit, whole) {
+        run == min(whole - count, word_bits)
+      }
+    } by {
+      counts_run_of_ones(bytes, folder.bit + count, whole - count, word)
+    }
+
     count += run
     if run < word_bits { break }
   }
@@ -256,14 +355,47 @@ pub fn Shape.enter(edit self, folder: Position) -> (Int, Position) {
 
 // Returns how many of the `siblings` that start here are files, before the first that's a folder.
 pub fn Shape.leading_files(edit self, start: Position, siblings: Int) -> Int {
+  claim @is_same_as(old self)
+  claim every nodes: List<Node> {
+    if @has(start, nodes) and 0 <= siblings <= nodes.size {
+      succeeds
+        and 0 <= result <= siblings
+        and shape_of(nodes[..result]).size == result == file_sizes_of(nodes[..result]).size
+    }
+  }
+
   var count = 0
+  spec bytes = @bytes()
   while count < siblings {
-    run = min(@word_at(start.bit + count).trailing_zeros(), word_bits)
+    invariant @is_same_as(old self) and count >= 0
+    invariant if @is_in_memory() and start.bit >= 0 { has_zeros(bytes, start.bit, count) }
+
+    prove every nodes: List<Node> {
+      if @has(start, nodes) and siblings <= nodes.size { @has_bit(start.bit + count) }
+    } by {
+      zeros_are_files(bytes, start, nodes, count)
+    }
+
+    word = @word_at(start.bit + count)
+    run = min(word.trailing_zeros(), word_bits)
+    proof if @has_bit(start.bit + count) {
+      counts_run_of_zeros(bytes, start.bit + count, word, run)
+    }
+
     count += run
     if run < word_bits { break }
   }
 
-  min(count, siblings)
+  files = min(count, siblings)
+  prove every nodes: List<Node> {
+    if @has(start, nodes) and 0 <= siblings <= nodes.size {
+      shape_of(nodes[..files]).size == files and file_sizes_of(nodes[..files]).size == files
+    }
+  } by {
+    zeros_are_files(bytes, start, nodes, files)
+  }
+
+  files
 }
 
 pub fn Position.after_files(self, count: Int) -> Position {
@@ -271,7 +403,24 @@ pub fn Position.after_files(self, count: Int) -> Position {
 }
 
 // Returns the position after some siblings and all that's beneath them.
-pub simd fn Shape.skip(edit self, start: Position, siblings: Int) -> Position {
+pub inline fn Shape.skip(edit self, start: Position, siblings: Int) -> Position {
+  claim @is_same_as(old self)
+  claim every nodes: List<Node> {
+    if (old self).has(start, nodes) and nodes.size == siblings {
+      succeeds and result.is_after(start, nodes)
+    }
+  }
+
+  prove every nodes: List<Node> {
+    if @has(start, nodes) { spans(@bytes(), start.bit, nodes) }
+  } by {
+    siblings_end_with_their_shape(@bytes(), start.bit, nodes)
+  }
+
+  @find_end(start, siblings)
+}
+
+simd fn Shape.find_end(edit self, start: Position, siblings: Int) -> Position {
   claim @is_same_as(old self)
   claim every end: Int {
     if @is_in_memory() and is_end_of(@bytes(), start.bit, siblings, end) {
