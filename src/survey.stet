@@ -9,11 +9,14 @@
 //   4 bytes     the CRC-32 of all the above, little-endian
 //
 // Each of the four parts begins with its size, as a varint.
+part proofs/survey
+
 import io
 import ./damage { Damage }
 import ./dictionary { Dictionary }
 import ./region { Region }
 import ./listing
+import ./model { Node, file_sizes_of, shape_of }
 import ./name_list { NameList }
 import ./outcome
 import ./shape { Position, Shape }
@@ -32,6 +35,27 @@ pub type Item {
   start: Position,
   end: Position,
 } where size >= 0
+
+// The survey's shape and sizes are those of this tree.
+pub spec fn Survey.stores(self, root: Node) -> Bool {
+  root.is_folder()
+    and root.file_sizes().size < 1 << 31
+    and @shape.has(Position {}, [root])
+    and @shape.end.is_after(Position {}, [root])
+    and @sizes.stores(root.file_sizes())
+}
+
+// The item is this node of the tree, so its size is exactly the sum of the files beneath it.
+pub spec fn Item.stands_for(self, node: Node, root: Node) -> Bool {
+  are_between(@start, @end, [node], root)
+    and @is_folder == node.is_folder()
+    and @size == node.size()
+}
+
+// These nodes are the ones that are still to come.
+pub spec fn Children.stand_for(self, nodes: [Node], root: Node) -> Bool {
+  @left == nodes.size and are_between(@start, @folder_end, nodes, root)
+}
 
 // Every byte is checked, but none is kept.
 pub fn Survey.open(bytes: Region) -> Survey {
@@ -104,6 +128,16 @@ fn open_parts(bytes: Region) -> Survey {
 }
 
 pub fn Survey.root(edit self) -> Item {
+  claim every root: Node {
+    if (old self).stores(root) { succeeds and @stores(root) and result.stands_for(root, root) }
+  }
+
+  prove every root: Node {
+    if @stores(root) { is_whole(root, @shape.end) }
+  } by {
+    root_is_whole(self, root)
+  }
+
   size = @sizes.sum_of_first(@sizes.count)
   Item { is_folder: true, size, name_slot: -1, start: Position {}, end: @shape.end }
 }
@@ -177,7 +211,16 @@ pub type Children {
 
 pub fn Survey.children(edit self, folder: Item) -> Children {
   require folder.is_folder
+  claim @is_same_as(old self)
+  claim every root: Node {
+    every node: Node {
+      if (old self).stores(root) and folder.stands_for(node, root) {
+        succeeds and result.stand_for(node.children, root)
+      }
+    }
+  }
 
+  proof folder_can_be_entered(self, folder.start, folder.end)
   (left, start) = @shape.enter(folder.start)
   Children { left, name_slot: folder.start.ones, start, folder_end: folder.end }
 }
@@ -189,6 +232,17 @@ fn Children.pass(edit self, count: Int, end: Position) {
 }
 
 fn Survey.skip(edit self, edit children: Children, count: Int) {
+  claim @is_same_as(old self)
+  claim every root: Node {
+    every nodes: List<Node> {
+      if can_pass(old self, old children, count, nodes, root) {
+        succeeds and has_passed(old children, children, count, nodes, root)
+      }
+    }
+  }
+
+  proof siblings_can_be_passed(self, children, count)
+
   // The last child ends where its folder does, so a long chain of folders isn't scanned twice.
   end = if count == children.left {
     children.folder_end
@@ -200,10 +254,40 @@ fn Survey.skip(edit self, edit children: Children, count: Int) {
 }
 
 pub inline fn Survey.next_child(edit self, edit children: Children) -> Item? {
+  claim every root: Node {
+    every nodes: List<Node> {
+      if (old self).stores(root) and (old children).stand_for(nodes, root) {
+        succeeds and @stores(root) and match result {
+          none => nodes.size == 0
+          some(item) => nodes.size > 0
+            and item.stands_for(nodes[0], root)
+            and children.stand_for(nodes[1..], root)
+        }
+      }
+    }
+  }
+
   if children.left == 0 { return none }
   (name_slot, start) = (children.name_slot, children.start)
+  spec (before, first) = (self, children)
+  proof siblings_can_be_passed(self, children, 1)
+  proof first_child_is_there(self, children)
   is_folder = @shape.has_children(start)
   if is_folder { @skip(edit children, 1) } else { children.pass(1, start.after_files(1)) }
+  prove every root: Node {
+    every nodes: List<Node> {
+      if can_pass(before, first, 1, nodes, root) {
+        @stores(root)
+          and is_folder == nodes[0].is_folder()
+          and has_passed(first, children, 1, nodes, root)
+          and is_one_subtraction(start, children.start, nodes[0], root)
+      }
+    }
+  } by {
+    prove has_passed(first, children, 1, nodes, root) and nodes[..1] == [nodes[0]]
+    size_is_one_subtraction(start, children.start, nodes[0], root)
+  }
+
   check_range(start.files, children.start.files, @sizes.count)
   bytes_before = @sizes.sum_of_first(start.files)
   bytes_after = @sizes.sum_of_first(children.start.files)
@@ -217,15 +301,53 @@ pub fn Children.end_file(self) -> Int { @folder_end.files }
 
 // Passes the files that come before the next folder.
 pub fn Survey.skip_files(edit self, edit children: Children, most: Int = Int.max_value()) {
+  claim @is_same_as(old self)
+  claim every root: Node {
+    every nodes: List<Node> {
+      if (old self).stores(root) and (old children).stand_for(nodes, root) and most >= 0 {
+        succeeds
+          and 0 <= children.left <= nodes.size
+          and children.stand_for(nodes[nodes.size - children.left..], root)
+      }
+    }
+  }
+
+  spec before = self
+  proof siblings_are_there(self, children)
   count = @shape.leading_files(children.start, min(children.left, most))
+  proof siblings_can_be_passed(before, children, count)
   children.pass(count, children.start.after_files(count))
 }
 
 // Passes the next child, and returns its children if it's a folder. It reads no sizes.
 pub fn Survey.enter_next(edit self, edit children: Children) -> Children? {
+  claim @is_same_as(old self)
+  claim every root: Node {
+    every nodes: List<Node> {
+      if (old self).stores(root) and (old children).stand_for(nodes, root) and nodes.size > 0 {
+        succeeds and children.stand_for(nodes[1..], root) and match result {
+          none => not nodes[0].is_folder()
+          some(inside) => inside.stand_for(nodes[0].children, root)
+        }
+      }
+    }
+  }
+
   if children.left == 0 { return none }
   folder = children.start
+  spec (before, first) = (self, children)
   @skip(edit children, 1)
+  prove every root: Node {
+    every nodes: List<Node> {
+      if can_pass(before, first, 1, nodes, root) {
+        @stores(root) and are_between(folder, children.start, [nodes[0]], root)
+      }
+    }
+  } by {
+    prove has_passed(first, children, 1, nodes, root) and nodes[..1] == [nodes[0]]
+  }
+
+  proof folder_can_be_entered(self, folder, children.start)
   (left, start) = @shape.enter(folder)
   if left == 0 { return none }
   Children { left, name_slot: folder.ones, start, folder_end: children.start }
