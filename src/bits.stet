@@ -94,14 +94,26 @@ pub fn Bits.append(edit self, take more: Bits) {
   @pieces.append(take more.pieces)
 }
 
-// Adds a part of a survey: its size in bytes as a varint, and then it, filled out to a whole byte.
+// A part of a survey: its size in bytes as a varint, and then it, filled out to a whole byte.
+pub spec fn as_part(list: [Bool]) -> [Bool] {
+  all_bits(leb128.encoding(list.size.ceil_div(8)))
+    + list
+    + first_bits([0], 8 * list.size.ceil_div(8) - list.size)
+}
+
 pub fn Bits.append_part(edit self, take more: Bits) {
+  claim if (old self).size % 8 == 0 {
+    @size % 8 == 0 and @list() == (old self).list() + as_part((old more).list())
+  }
+
   @append_varint(more.size.ceil_div(8))
   @append(more)
   @append(Bits.of_first([0], @size.round_up(8) - @size))
 }
 
 pub fn Bits.append_varint(edit self, number: Size) {
+  claim @list() == (old self).list() + all_bits(leb128.encoding(number))
+
   var bytes = List<u8>()
   leb128.put(edit bytes, u64(number))
   @append(Bits.of(bytes))

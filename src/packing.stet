@@ -1,8 +1,12 @@
 // Writes a tree as a survey file, whose layout is at the top of survey.stet.
+part proofs/packing
+
+import leb128
 import parallel
-import ./bits { Bits }
+import ./bits { Bits, all_bits, as_part }
 import ./dictionary { NameRun }
-import ./region { Region }
+import ./model { Node }
+import ./region { Region, after_part, first_part }
 import ./shape
 import ./survey
 import ./totals
@@ -71,8 +75,10 @@ simd fn name_steps(
   steps
 }
 
-// Returns the parts that come before the dictionary.
-fn encode_tree(tree: Tree, name_count: Int) -> Bits {
+// The parts that come before the dictionary.
+data TreeParts { outline: Bits, sizes: Bits, name_ids: Bits }
+
+fn encode_tree(tree: Tree, name_count: Int) -> TreeParts {
   var outline = shape.Writer.new(), items = Sequence {}, files = Sequence {}
   tree.walk((span, is_entering) => {
     if is_entering {
@@ -84,41 +90,62 @@ fn encode_tree(tree: Tree, name_count: Int) -> Bits {
     }
   })
 
-  var parts = Bits.new()
-  parts.append_part(outline.finish())
-  parts.append_part(
-    totals.encode_from(
+  TreeParts {
+    outline: outline.finish(),
+    sizes: totals.encode_from(
       files.size(),
       (first, end) => files.read(tree, first, end, child => child.value),
-    )
-  )
-  parts.append_part(
-    totals.encode_from(
+    ),
+    name_ids: totals.encode_from(
       items.size(),
       (first, end) => name_steps(items, tree, name_count, first, end),
-    )
-  )
-  parts
+    ),
+  }
 }
 
-fn encode_parts(take tree: Tree, take names: List<NameRun>) -> Bits {
+fn encode_parts(take tree: Tree, take names: List<NameRun>) -> (TreeParts, Bits) {
   name_count = names.sum(run => run.count)
-  (tree_parts, name_part) = parallel.both_complete(
-    () => encode_tree(tree, name_count),
-    () => dictionary.encode(names.take()),
-  )
-  var all = Bits.of(concat([survey.magic, [survey.version]]))
-  all.append(tree_parts)
-  all.append_part(name_part)
-  all
+  parallel.both_complete(() => encode_tree(tree, name_count), () => dictionary.encode(names.take()))
 }
 
 pub fn encode(take tree: Tree, take names: List<NameRun>) -> List<u8> {
-  var all = encode_parts(tree, names)
+  (tree_parts, name_part) = encode_parts(tree, names)
+  assemble(tree_parts, name_part)
+}
+
+fn assemble(take parts: TreeParts, take name_part: Bits) -> List<u8> {
+  // The reader finds the shape and the sizes that it was given.
+  claim every root: Node {
+    if succeeds and (old parts).are_of(root) {
+      survey.is_survey_of(result[..result.size - 4], root)
+    }
+  }
+
+  spec (outline, sizes) = (parts.outline.list(), parts.sizes.list())
+  var all = Bits.of(concat([survey.magic, [survey.version]]))
+  all.append_part(take parts.outline)
+  all.append_part(take parts.sizes)
+  spec front = all.list()
+  prove front.size >= 56 and front[56..] == as_part(outline) + as_part(sizes)
+  all.append_part(take parts.name_ids)
+  all.append_part(name_part)
   all.append(Bits.of([0; 4]))  // Room for the checksum.
+  prove front.is_prefix_of(all.list()) and front.size + 32 <= all.size
   var bytes = all.into_bytes()
   end = bytes.size - 4
+  spec body = bytes[..end]
+  proof bits.bits_of_slice(bytes, 0, end)
+  proof parts_are_found(body, front, outline, sizes)
   checksum = Region.of(bytes[..end]).crc32()
   bytes.store_le32(end, checksum)
+  prove bytes[..end] == body
   bytes
+}
+
+spec fn TreeParts.are_of(self, root: Node) -> Bool {
+  root.is_folder()
+    and root.file_sizes().size < 1 << 31
+    and totals.can_encode(root.file_sizes())
+    and @outline.list() == root.shape()
+    and @sizes.list() == totals.encoding(root.file_sizes())
 }

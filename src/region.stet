@@ -4,6 +4,7 @@ import cores
 import crc
 import cursor
 import io
+import leb128
 import ./damage { Damage }
 
 // Reads of this size stay in the processor's cache, and are long enough to hide a call's cost.
@@ -24,8 +25,10 @@ pub spec fn Region.bytes(self) -> [u8] {
   if @source is :memory(bytes) { bytes[@start..@start + @size] } else { [] }
 }
 
+pub spec fn Region.holds(self, bytes: [u8]) -> Bool { @is_in_memory() and @bytes() == bytes }
+
 pub fn Region.of(bytes: [u8]) -> Region {
-  claim result.is_in_memory() and result.bytes() == bytes
+  claim result.holds(bytes)
 
   Region { source: :memory(bytes), start: 0, size: bytes.size }
 }
@@ -37,9 +40,7 @@ pub fn Region.of_file(file: io.File) -> Region {
 pub fn Region.between(self, start: Size, end: Size) -> Region {
   require start <= end <= @size
   claim result.size == end - start
-  claim if @is_in_memory() {
-    result.is_in_memory() and result.bytes() == @bytes()[start..end]
-  }
+  claim if @is_in_memory() { result.holds(@bytes()[start..end]) }
 
   Region { source: @source, start: @start + start, size: end - start }
 }
@@ -57,14 +58,31 @@ pub fn Region.read_into(self, at: Size, edit into: [u8]) {
 // Returns fewer bytes if the region ends first.
 pub fn Region.bytes_at(self, at: Size, most: Size) -> List<u8> {
   require at <= @size
+  claim if @is_in_memory() { succeeds and result == @bytes()[at..min(at + most, @size)] }
 
   var bytes = List.filled(min(most, @size - at), u8(0))
   @read_into(at, edit bytes)
   bytes
 }
 
+pub spec fn varint_of(bytes: [u8]) -> Int { leb128.first(bytes[..min(10, bytes.size)]) }
+
+pub spec fn after_varint(bytes: [u8]) -> [u8] {
+  bytes[leb128.end(bytes[..min(10, bytes.size)], 0).clamp(0, bytes.size)..]
+}
+
+pub spec fn first_part(bytes: [u8]) -> [u8] {
+  after_varint(bytes)[..min(varint_of(bytes), after_varint(bytes).size)]
+}
+
+pub spec fn after_part(bytes: [u8]) -> [u8] { after_varint(bytes)[first_part(bytes).size..] }
+
 // Returns the varint at the start, and what follows it.
 pub fn Region.cut_varint(self) -> (Size, Region) {
+  claim if succeeds and @is_in_memory() {
+    result.0 == varint_of(@bytes()) and result.1.holds(after_varint(@bytes()))
+  }
+
   bytes = @bytes_at(0, 10)
   var input = cursor.new(bytes)
   number = input.varint_size() catch _ { fail Damage.bad_layout }
@@ -73,6 +91,10 @@ pub fn Region.cut_varint(self) -> (Size, Region) {
 
 // Returns the part at the start, which begins with its size as a varint, and what follows it.
 pub fn Region.cut_part(self) -> (Region, Region) {
+  claim if succeeds and @is_in_memory() {
+    result.0.holds(first_part(@bytes())) and result.1.holds(after_part(@bytes()))
+  }
+
   (size, rest) = @cut_varint()
   if size > rest.size { fail Damage.bad_layout }
   (rest.between(0, size), rest.between(size, rest.size))

@@ -14,7 +14,7 @@ part proofs/survey
 import io
 import ./damage { Damage }
 import ./dictionary { Dictionary }
-import ./region { Region }
+import ./region { Region, after_part, first_part }
 import ./listing
 import ./model { Node, file_sizes_of, shape_of }
 import ./name_list { NameList }
@@ -57,8 +57,22 @@ pub spec fn Children.stand_for(self, nodes: [Node], root: Node) -> Bool {
   @left == nodes.size and are_between(@start, @folder_end, nodes, root)
 }
 
+// The first two parts of the file, which is given without its checksum, are this tree's.
+pub spec fn is_survey_of(bytes: [u8], root: Node) -> Bool {
+  bytes.size > magic.size
+    and root.file_sizes().size < 1 << 31
+    and shape.is_shape_of(first_part(bytes[magic.size + 1..]), root)
+    and totals.is_encoding(first_part(after_part(bytes[magic.size + 1..])), root.file_sizes())
+}
+
 // Every byte is checked, but none is kept.
 pub fn Survey.open(bytes: Region) -> Survey {
+  claim every root: Node {
+    if succeeds and bytes.is_in_memory() and is_survey_of(bytes.bytes()[..bytes.size - 4], root) {
+      result.stores(root)
+    }
+  }
+
   (covered, checksum) = split_checksum(bytes)
   if covered.crc32() != checksum { fail Damage.bad_checksum }
   open_parts(covered)
@@ -106,6 +120,9 @@ pub fn ask<T: Copy + Owned, E: Copy>(
 
 // Checks the header. Returns the bytes that the checksum covers, and what it should be.
 fn split_checksum(bytes: Region) -> (Region, u32) {
+  claim if succeeds { bytes.size >= 4 }
+  claim if succeeds and bytes.is_in_memory() { result.0.holds(bytes.bytes()[..bytes.size - 4]) }
+
   header = bytes.bytes_at(0, magic.size + 1)
   if not header.starts_with(magic) { fail Damage.not_a_survey }
   if header.get(magic.size) is some(found) and found != version { fail Damage.other_version }
@@ -115,10 +132,25 @@ fn split_checksum(bytes: Region) -> (Region, u32) {
 }
 
 fn open_parts(bytes: Region) -> Survey {
+  claim every root: Node {
+    if succeeds and bytes.is_in_memory() and is_survey_of(bytes.bytes(), root) {
+      result.stores(root)
+    }
+  }
+
   (shape_bytes, after_shape) = bytes.between(magic.size + 1, bytes.size).cut_part()
   tree_shape = Shape.open(shape_bytes)
   (size_bytes, after_sizes) = after_shape.cut_part()
   sizes = Totals.open(size_bytes, tree_shape.end.files)
+  prove every root: Node {
+    if bytes.is_in_memory() and is_survey_of(bytes.bytes(), root) {
+      sizes.stores(root.file_sizes())
+    }
+  } by {
+    shape.one_node(root)
+    sizes_fit(root.file_sizes())
+  }
+
   (id_bytes, after_ids) = after_sizes.cut_part()
   name_ids = Totals.open(id_bytes, tree_shape.end.ones)
   (name_bytes, rest) = after_ids.cut_part()

@@ -158,3 +158,8 @@ proof fn size_is_one_subtraction(start: Position, end: Position, node: Node, roo
   shape.one_node(node)
   prove root.file_sizes()[..end.files] == root.file_sizes()[..start.files] + node.file_sizes()
 }
+
+proof fn sizes_fit(sizes: [Int]) {
+  require totals.can_encode(sizes)
+  claim every size in sizes { 0 <= size <= Int.max_value() }
+}
