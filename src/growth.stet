@@ -18,8 +18,9 @@ import ./damage { Damage }
 import ./largest { Limit }
 import ./listing
 import ./pairs { Pair }
+import ./remainder
 import ./selection { Candidate }
-import ./survey { Survey }
+import ./survey { Item, Survey }
 
 const whole_share = 1_000_000_000
 const fee = whole_share / 100
@@ -39,6 +40,10 @@ pub type Report {
   pub readonly remainder: Int,
 }
   claim @entries.sum(entry => entry.change) + @remainder == @total
+  // Each entry's change is its item's later size less its earlier one.
+  claim every entry in @entries {
+    entry.change == (entry.pair.after?.size else 0) - (entry.pair.before?.size else 0)
+  }
   // No path is named twice, or along with one that's inside it.
   claim every i, inner in @entries {
     every j, outer in @entries { i == j or not is_at_or_in(inner.path, outer.path) }
@@ -79,6 +84,21 @@ pub fn explain(
 
   claim if succeeds { result.entries.size <= limit }
 
+  // The remainder is the change in the files that no entry has.
+  claim every old_sizes: List<Int> {
+    every new_sizes: List<Int> {
+      if succeeds {
+        (old_items, new_items) = (items_before(result.entries), items_after(result.entries))
+        if remainder.all_add_up([start.before] + old_items, old_sizes)
+            and remainder.all_add_up([start.after] + new_items, new_sizes) {
+          result.remainder
+            == remainder.sum_outside(start.after, new_items, new_sizes)
+              - remainder.sum_outside(start.before, old_items, old_sizes)
+        }
+      }
+    }
+  }
+
   var suspects = find_suspects(edit before, edit after, start, lookup_cost)
   chosen = choose(edit before, edit after, edit suspects, min(limit, max_entries))
   var entries = chosen.map(index => {
@@ -87,10 +107,13 @@ pub fn explain(
   })
 
   entries.sort_by(entry => -entry.change.abs())
-  total = start.change()
-  remainder = Int(total - entries.sum(entry => i128(entry.change)))
-  Report { total, entries, remainder }
+  rest_before = remainder.of(start.before, items_before(entries))
+  rest_after = remainder.of(start.after, items_after(entries))
+  Report { total: start.change(), entries, remainder: rest_after - rest_before }
 }
+
+fn items_before(entries: [Entry]) -> List<Item?> { entries.map(entry => entry.pair.before) }
+fn items_after(entries: [Entry]) -> List<Item?> { entries.map(entry => entry.pair.after) }
 
 // A choice holds for all shares within the bounds if it holds when they're most against it.
 fn choose(

@@ -4,7 +4,41 @@ import system { FakeDisk }
 import ./damage { Damage }
 import ./dump
 import ./region { Region }
-import ./samples
+import ./samples { File, SampleFile }
+
+// Reads back each line's exact number, and its path or other label, as a person would.
+fn printed_rows(report: Str) -> List<(Int, Text)> {
+  report.lines().map(line => {
+    columns = line.split_text("  ").map(column => column.trim()).filter(column => column != "")
+    number = columns[0].replace(",", "").to_int() else panic("a line begins with a number")
+    (number, copy columns[2].trim_suffix("/"))
+  })
+}
+
+test "each line that growth prints has the change at its path, and no file is in two" (
+  kept: List<SampleFile>,
+  removed: List<SampleFile>,
+  added: List<SampleFile>,
+) {
+  (old_files, new_files) = (samples.files_of(removed + kept), samples.files_of(added + kept))
+  old_bytes = samples.pack(samples.listing_of(old_files))
+  new_bytes = samples.pack(samples.listing_of(new_files))
+  var before = samples.open(old_bytes), after = samples.open(new_bytes)
+  moves = new_files + old_files.map(file => File { ..file, size: -file.size })
+  for folder in [""] + samples.all_paths(moves).first_items(2) {
+    rows = printed_rows(changes(edit before, edit after, folder, 3))
+    entries = rows[..rows.size - 2]
+    for (change, path) in entries {
+      expect change == samples.size_at(moves, path) and samples.is_at_or_in(path, folder)
+      expect entries.count(((_, other)) => samples.is_at_or_in(other, path)) == 1
+    }
+
+    unnamed =
+      moves.filter(file => not entries.any(((_, path)) => samples.is_at_or_in(file.path, path)))
+    expect rows[rows.size - 2] == (samples.size_at(unnamed, folder), "everything else")
+    expect rows[rows.size - 1] == (samples.size_at(moves, folder), "total of {folder}")
+  }
+}
 
 // Its answers may be wrong, but each command has to end with an answer or a refusal.
 fn try_every_command(edit honest: Survey, edit forged: Survey) {

@@ -50,6 +50,7 @@ pub spec fn Item.stands_for(self, node: Node, root: Node) -> Bool {
   are_between(@start, @end, [node], root)
     and @is_folder == node.is_folder()
     and @size == node.size()
+    and @adds_up(root.file_sizes())
 }
 
 // These nodes are the ones that are still to come.
@@ -176,6 +177,16 @@ pub fn Survey.root(edit self) -> Item {
 
 // How many files are beneath a folder. For a file, it's 1.
 pub fn Item.file_count(self) -> Int { @end.files - @start.files }
+
+// Files are numbered from 0 in the order of their paths. These bound those at or beneath it.
+pub fn Item.first_file(self) -> Int { @start.files }
+pub fn Item.end_file(self) -> Int { @end.files }
+
+// Given the size of each of the survey's files, the item's is the sum of its own.
+pub spec fn Item.adds_up(self, sizes: [Int]) -> Bool {
+  0 <= @first_file() <= @end_file() <= sizes.size
+    and @size == sizes[@first_file()..@end_file()].sum()
+}
 
 // Within one survey, this rises in the order of items' paths.
 pub fn Item.order(self) -> Int { @start.bit }
@@ -327,7 +338,7 @@ pub inline fn Survey.next_child(edit self, edit children: Children) -> Item? {
   Item { is_folder, size: bytes_after - bytes_before, name_slot, start, end: children.start }
 }
 
-// Files are numbered from 0 in the order of their paths. These bound those that are still to come.
+// These bound the files that are still to come.
 pub fn Children.first_file(self) -> Int { @start.files }
 pub fn Children.end_file(self) -> Int { @folder_end.files }
 
