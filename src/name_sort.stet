@@ -1,7 +1,9 @@
 // Sorts names in two stages. A sample divides them among bins that each fit in a core's cache, and
 // each bin is then sorted by itself.
+part proofs/name_sort
+
 import sorted/numbers
-import ./records { Record }
+import ./records { Record, byte_at, is_key }
 
 const samples_per_bin = 8
 
@@ -151,48 +153,195 @@ pub data Sorted { index: u32, is_repeat: Bool = false }
 // Some neighbors in the order, whose names agree up to `depth`.
 data Tie { start: Size, end: Size, depth: Size }
 
+pub spec fn name_of(items: [Record], text: [u8], index: Int) -> [u8] {
+  item = items.get(index) else return []
+  if 0 <= item.name_start <= item.end <= text.size { text[item.name_start..item.end] } else { [] }
+}
+
+// Each record's name is in the text, and has no 0.
+pub spec fn have_names(items: [Record], text: [u8]) -> Bool {
+  every index, item in items {
+    0 <= item.name_start <= item.end <= text.size and not name_of(items, text, index).has(0)
+  }
+}
+
+// By name, and then by index.
+pub spec fn comes_before(items: [Record], text: [u8], a: Int, b: Int) -> Bool {
+  (first, second) = (name_of(items, text, a), name_of(items, text, b))
+  first.less(second) or (first == second and a < b)
+}
+
 // Returns the records' indexes in the order of their names. Equal names keep their order.
 pub simd fn sort(items: [Record], text: [u8]) -> List<Sorted> {
-  var order = List.filled_by(items.size, index => Sorted { index: u32(index) })
-  var all_keys = List.filled(items.size, u64(0)), ties = List<Tie>()
-  if items.size > 1 { ties.push(Tie { start: 0, end: items.size, depth: 0 }) }
-
-  // Each round sorts plain numbers, which have a few bytes of a name and then its index.
-  index_bits = u32(items.size).bit_width().round_up(8)
-  while ties.pop() is some(tie) {
-    edit keys = all_keys[..tie.end - tie.start]
-    edit tied = order[tie.start..tie.end]
-    depth = load_keys(items, text, tied, tie.depth, edit keys) else {
-      for edit place in tied[1..] { place.is_repeat = true }
-      continue
-    }
-
-    for at, edit key in keys {
-      key = ((key >> index_bits) << index_bits) | u64(tied[at].index)
-    }
-
-    sort_keys(edit keys)
-    var run_start = 0
-    for at, key in keys {
-      tied[at].index = u32(key & ((u64(1) << index_bits) - 1))
-      if at + 1 < keys.size and (key ^ keys[at + 1]) >> index_bits == 0 { continue }
-      if at > run_start {
-        if (key >> index_bits) & 255 == 0 {  // These names have ended.
-          for edit place in tied[run_start + 1..at + 1] { place.is_repeat = true }
-        } else {
-          ties.push(Tie {
-            start: tie.start + run_start,
-            end: tie.start + at + 1,
-            depth: depth + 8 - index_bits / 8,
-          })
-        }
-      }
-
-      run_start = at + 1
+  claim result.size == items.size
+  claim if have_names(items, text) {
+    every j, place in result {
+      place.index < items.size
+        and (every i in 0..j { comes_before(items, text, result[i].index, place.index) })
+        and place.is_repeat
+          == (j > 0
+            and name_of(items, text, result[j - 1].index) == name_of(items, text, place.index))
     }
   }
 
+  var order = List.filled_by(items.size, index => Sorted { index: u32(index) })
+  if items.size < 2 { return order }
+  var all_keys = List.filled(items.size, u64(0))
+  var ties: List<Tie> = [Tie { start: 0, end: items.size, depth: 0 }]
+
+  // Each round sorts plain numbers, which have a few bytes of a name and then its index.
+  index_bits = u32(items.size).bit_width().round_up(8)
+  spec has_names = have_names(items, text)
+  prove if has_names { is_sorted_but_for(ties, order, items, text) }
+  while not ties.is_empty() {
+    invariant order.size == items.size
+    invariant if has_names { is_sorted_but_for(ties, order, items, text) }
+
+    spec (old_order, old_ties) = (order, ties)
+    tie = ties.remove(ties.size - 1)
+    spec others = ties
+    prove if has_names {
+      is_tied(tie, order, items, text) and fits_indexes(index_bits, items.size)
+    }
+
+    break_tie(
+      items,
+      text,
+      tie,
+      index_bits,
+      edit order,
+      edit all_keys[..tie.end - tie.start],
+      edit ties,
+    )
+    proof if has_names {
+      round_keeps_order(old_order, order, others, tie, ties[others.size..], items, text)
+    }
+
+    prove old_ties == others + [tie] and ties == others + ties[others.size..]
+  }
+
   order
+}
+
+// Puts a tie in order by the next few bytes of its names, and adds the smaller ties that are left.
+inline fn break_tie(
+  items: [Record],
+  text: [u8],
+  tie: Tie,
+  index_bits: Int,
+  edit order: [Sorted],
+  edit keys: [u64],
+  edit ties: List<Tie>,
+) {
+  proved require keys.size == tie.end - tie.start and index_bits is 8 | 16 | 24 | 32
+  claim (old ties).is_prefix_of(ties)
+  claim if can_break(tie, old order, items, text, index_bits) {
+    is_rearranged(old order, order, tie)
+      and is_sorted_in(tie.start, tie.end, ties[old ties.size..], order, items, text)
+  }
+
+  spec (is_sound, start_order, known) =
+    (can_break(tie, order, items, text, index_bits), order, ties.size)
+  depth = load_keys(items, text, order[tie.start..tie.end], tie.depth, edit keys) else {
+    mark_repeats(edit order, tie.start, tie.end)
+    proof if is_sound { equal_names_are_sorted(start_order, order, tie, items, text) }
+    return
+  }
+
+  sort_by_keys(edit order[tie.start..tie.end], edit keys, index_bits)
+  spec by_keys = order
+  prove if is_sound { is_rearranged(start_order, order, tie) }
+  prove if is_sound {
+    has_sorted_keys(order, tie, keys, index_bits, depth, items, text)
+  }
+
+  var run_start = 0
+  for at, key in keys {
+    invariant 0 <= run_start <= at and known <= ties.size and ties[..known] == old ties
+    invariant has_same_indexes(by_keys, order, tie.start, tie.start + run_start)
+    invariant if at == keys.size { run_start == at }
+    invariant if at < keys.size {
+      every i in run_start..at { keys[i] >> index_bits == keys[at] >> index_bits }
+    }
+
+    invariant if 0 < run_start < keys.size {
+      keys[run_start - 1] >> index_bits != keys[run_start] >> index_bits
+    }
+
+    invariant if is_sound {
+      is_sorted_in(tie.start, tie.start + run_start, ties[known..], order, items, text)
+    }
+
+    if at + 1 < keys.size and key >> index_bits == keys[at + 1] >> index_bits { continue }
+    run = Tie {
+      start: tie.start + run_start,
+      end: tie.start + at + 1,
+      depth: depth + 8 - index_bits / 8,
+    }
+
+    has_ended = (key >> index_bits) & 255 == 0
+    spec (old_order, old_ties) = (order, ties[known..])
+    proof if is_sound {
+      run_is_next(by_keys, tie, keys, index_bits, depth, run, items, text)
+    }
+
+    if at > run_start {
+      if has_ended { mark_repeats(edit order, run.start, run.end) } else { ties.push(run) }
+    }
+
+    proof if is_sound {
+      run_keeps_order(
+        by_keys,
+        old_order,
+        order,
+        tie.start,
+        run,
+        has_ended,
+        old_ties,
+        ties[known..],
+        items,
+        text,
+      )
+    }
+
+    run_start = at + 1
+  }
+}
+
+inline fn mark_repeats(edit order: [Sorted], start: Int, end: Int) {
+  claim has_repeats(old order, order, start, end)
+
+  for edit place in order[start + 1..end] { place.is_repeat = true }
+}
+
+// Puts each place's index in the low bits of its key, and sorts both by that.
+inline fn sort_by_keys(edit tied: [Sorted], edit keys: [u64], index_bits: Int) {
+  proved require keys.size == tied.size and index_bits is 8 | 16 | 24 | 32
+  claim if can_tag(old tied, index_bits) { is_tagged(old tied, old keys, tied, keys, index_bits) }
+
+  for at, edit key in keys {
+    invariant every i in 0..keys.size {
+      keys[i]
+        == if i < at { tagged((old keys)[i], tied[i].index, index_bits) } else { (old keys)[i] }
+    }
+
+    key = ((key >> index_bits) << index_bits) | u64(tied[at].index)
+  }
+
+  spec unsorted = keys
+  sort_keys(edit keys)
+  for at, key in keys {
+    invariant every i in 0..tied.size {
+      tied[i].is_repeat == (old tied)[i].is_repeat
+        and (i >= at or tied[i].index == index_in(keys[i], index_bits))
+    }
+
+    tied[at].index = u32(key & ((u64(1) << index_bits) - 1))
+  }
+
+  proof if can_tag(old tied, index_bits) {
+    tags_follow_keys(old tied, old keys, unsorted, tied, keys, index_bits)
+  }
 }
 
 // Loads keys from about where the names first differ, and returns that depth, or none if they
@@ -204,24 +353,57 @@ inline fn load_keys(
   known: Size,
   edit keys: [u64],
 ) -> Size? {
+  proved require keys.size == tied.size
+  claim if have_names(items, text) and all_agree(tied, known, items, text) {
+    match result {
+      some(depth) =>
+        all_agree(tied, depth, items, text) and are_keys(keys, tied, depth, items, text)
+      none => are_all_equal(tied, items, text)
+    }
+  }
+
   var depth = known
+  spec is_sound = have_names(items, text) and all_agree(tied, known, items, text)
   loop {
+    invariant if is_sound { all_agree(tied, depth, items, text) }
+
     var in_any = u64(0), in_all = u64.max_value()
     for at, place in tied {
-      key = records.key(text, items[place.index].name_start + depth, items[place.index].end)
+      invariant if is_sound {
+        every i in 0..at { is_key(keys[i], name_of(items, text, tied[i].index), depth) }
+      }
+
+      invariant every i in 0..at { is_between(keys[i], in_all, in_any) }
+
+      item = items[place.index]
+      key = records.key(text, item.name_start + depth, item.end)
+      proof if is_sound { key_of_rest(key, text, item.name_start, item.end, depth) }
       keys[at] = key
+      prove every i in 0..=at { is_between(keys[i], in_all & key, in_any | key) } by {
+        bounds_widen(keys[i], key, in_all, in_any)
+      }
+
       in_any |= key
       in_all &= key
     }
 
     same_bytes = (in_any ^ in_all).leading_zeros() / 8
     if same_bytes < 2 { return depth }
+    proof if is_sound {
+      same_bytes_agree(keys, tied, depth, in_all, in_any, same_bytes, items, text)
+    }
+
     if same_bytes == 8 and in_any & 255 == 0 { return none }
     depth += same_bytes
   }
 }
 
 inline fn sort_keys(edit keys: [u64]) {
+  claim is_permutation(keys, old keys)
+  claim every j in 0..keys.size {
+    every i in 0..j { keys[i] <= keys[j] }
+  }
+
   if keys.size > 2 { return numbers.sort_u64s(edit keys) }
   (keys[0], keys[1]) = (min(keys[0], keys[1]), max(keys[0], keys[1]))
 }

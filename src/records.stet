@@ -21,6 +21,14 @@ pub inline fn add(edit out: Pages<u8>, record: Record, text: [u8]) {
 
 // The record's name is in `text`.
 pub inline fn put(edit out: List<u8>, record: Record, text: [u8]) {
+  // It reads back, and the records before it are left alone.
+  claim if record.name_start <= record.end {
+    found = at(out, old out.size)
+    (old out).is_prefix_of(out)
+      and (found.parent, found.value, found.end) == (record.parent, record.value, out.size)
+      and out[found.name_start..] == text[record.name_start..record.end]
+  }
+
   Record { parent, value, name_start, end } = record
   size = end - name_start
   if size < long and -value_limit <= value < value_limit {
@@ -60,8 +68,19 @@ pub inline fn at(bytes: [u8], start: Int) -> Record {
   }
 }
 
+// A name is taken to go on with 0s.
+pub spec fn byte_at(name: [u8], depth: Int) -> u8 { name.get(depth) else 0 }
+
+// The key has the eight bytes of the name from this depth on, the first highest.
+pub spec fn is_key(key: u64, name: [u8], depth: Int) -> Bool {
+  every at in depth..depth + 8 { byte_of(key, 7 - (at - depth)) == byte_at(name, at) }
+}
+
 // Returns up to eight bytes, followed by 0s. No name has a 0, so keys are in their names' order.
 pub inline fn key(text: [u8], start: Int, end: Int) -> u64 {
+  claim 0 <= start <= end
+  claim if end <= text.size { is_key(result, text[start..end], 0) }
+
   if start > text.size - 8 { return text[start..end].load_le64_padded().swap_bytes() }
   half_bits = 4 * min(end - start, 8)
   text.load_be64(start) & ~((u64.max_value() >> half_bits) >> half_bits)
