@@ -1,5 +1,7 @@
 // Turns some of a listing's lines into records. It only reads the table of folders, so every core
 // can work on a chunk at once.
+part proofs/chunk
+
 import masks
 import ./folders { Folders }
 import ./listing { Ending }
@@ -84,32 +86,83 @@ pub simd fn scan(text: [u8], ending: Ending, folders: Folders, sample_step: Size
   chunk
 }
 
+// The number that some decimal digits make.
+spec fn number_of(digits: [u8]) -> Int {
+  last = digits.last() else return 0
+  10 * number_of(digits[..digits.size - 1]) + Int(last) - '0'
+}
+
+spec fn has_none(text: [u8], start: Int, end: Int, byte: u8) -> Bool {
+  0 <= start and end <= text.size and every at in start..end { text[at] != byte }
+}
+
+// From `start` there are the size's digits, a separator and the path. The name is the path's last.
+spec fn is_line(line: Line, text: [u8], start: Int, path_start: Int) -> Bool {
+  0 <= start < path_start - 1
+    and path_start <= line.name_start < line.end <= text.size
+    and (every at in start..path_start - 1 { '0' <= text[at] <= '9' })
+    and line.size == number_of(text[start..path_start - 1])
+    and text[path_start - 1] is ' ' | '\t'
+    and (line.name_start == path_start or text[line.name_start - 1] == '/')
+    and has_none(text, line.name_start, line.end, '/')
+    and text[path_start..line.folder_start.clamp(path_start, line.name_start)] is []
+      | ['/']
+      | ['.', '/']
+}
+
 // Reads a line and moves past it, if its size has up to seven digits and its name is plainly one.
 inline fn plain_line(text: [u8], edit at: Int, ending: Ending) -> Line? {
+  claim match result {
+    none => at == old at
+    some(line) => 0 < at <= text.size
+      and text[at - 1] == ending.byte
+      and has_none(text, old at, at - 1, ending.byte)
+      and line.end == at - 1 - Int(ending == :newline and text.get(at - 2) == '\r')
+      and any path_start in old at..at { is_line(line, text, old at, path_start) }
+  }
+
   (end, last_slash) = try find_end(text, at, ending.byte)
   word = text.load_le64(at) ^ 0x3030_3030_3030_3030
   digits = (((word +% 0x7676_7676_7676_7676) | word) & 0x8080_8080_8080_8080).trailing_zeros() >> 3
   if digits == 0 or digits == 8 or text[at + digits] is not ' ' | '\t' { return none }
 
+  proof digits_are_read(text, at, word, digits)
   path_start = at + digits + 1
   name_start = max(last_slash + 1, path_start)
   name_end = end - Int(ending == :newline and text[end - 1] == '\r')
   if name_end == name_start or text[name_end - 1] == '.' { return none }
 
-  at = end + 1
-  Line {
+  line = Line {
     size: decimal(word <<% (64 - 8 * digits)),
     folder_start: path_start + root_size(text[path_start..name_start]),
     name_start,
     end: name_end,
   }
+
+  prove is_line(line, text, at, path_start)
+  at = end + 1
+  line
 }
 
 // Returns where a line ends, and where its last slash is or else -1. It gives up near the text's
 // end.
 inline fn find_end(text: [u8], start: Int, ending: u8) -> (Int, Int)? {
+  proved require ending != '/'
+  claim if result is some((end, last_slash)) {
+    start <= end < text.size
+      and text[end] == ending
+      and has_none(text, start, end, ending)
+      and is_last_slash(text, start, end, last_slash)
+  }
+
   var at = start, last_slash = -1
   while at <= text.size - scan_size {
+    invariant at == start
+      or (start < at
+        and has_none(text, start, at, ending)
+        and is_last_slash(text, start, at, last_slash))
+    invariant at > start or last_slash == -1
+
     (first, second) = (text[at..at + 64], text[at + 64..at + scan_size])
     first_ends = masks.bitmask_x64(k => first[k] == ending)
     second_ends = masks.bitmask_x64(k => second[k] == ending)
@@ -117,6 +170,19 @@ inline fn find_end(text: [u8], start: Int, ending: u8) -> (Int, Int)? {
     first_slashes = masks.bitmask_x64(k => first[k] == '/') & (first_ends ^ (first_ends -% 1))
     second_slashes =
       masks.bitmask_x64(k => second[k] == '/') & (second_ends ^ (second_ends -% 1)) & goes_on
+    spec (before, stop) = (
+      last_slash,
+      at
+        + first_ends.trailing_zeros()
+        + if first_ends == 0 { second_ends.trailing_zeros() } else { 0 },
+    )
+    proof masks_find_end(text, at, ending, first_ends, second_ends)
+    proof keeps_bits_to_end(first_ends)
+    proof keeps_bits_to_end(second_ends)
+    prove are_slashes(text, at, stop, first_slashes)
+      and are_slashes(text, at + 64, stop, second_slashes)
+    proof top_bit_is_last_slash(text, at, stop, first_slashes)
+    proof top_bit_is_last_slash(text, at + 64, stop, second_slashes)
     if first_slashes | second_slashes != 0 {
       last_slash = at
         - 1
@@ -126,6 +192,16 @@ inline fn find_end(text: [u8], start: Int, ending: u8) -> (Int, Int)? {
         )
     }
 
+    prove last_slash
+      == if second_slashes != 0 {
+        at + 63 + second_slashes.bit_width()
+      } else if first_slashes != 0 {
+        at - 1 + first_slashes.bit_width()
+      } else {
+        before
+      }
+
+    prove is_last_slash(text, start, stop, last_slash)
     if first_ends | second_ends != 0 {
       return (
         at + first_ends.trailing_zeros() + (second_ends.trailing_zeros() & Int.wrap(goes_on)),
@@ -141,6 +217,8 @@ inline fn find_end(text: [u8], start: Int, ending: u8) -> (Int, Int)? {
 
 // Returns the number that eight digits make, which are in the bytes of a word, the first lowest.
 inline fn decimal(digits: u64) -> Int {
+  claim if every k in 0..8 { byte_of(digits, k) <= 9 } { result == number_in(digits) }
+
   pairs = ((digits *% 10) +% (digits >> 8)) & 0x00ff_00ff_00ff_00ff
   fours = ((pairs *% 100) +% (pairs >> 16)) & 0x0000_ffff_0000_ffff
   Int(u32.wrap((fours *% 10_000) +% (fours >> 32)))
