@@ -3,8 +3,10 @@
 // The codes are canonical, so only their lengths are stored. Each context has a 0 bit if it's
 // unused. Otherwise it has a 1 bit, 8 bits for one less than its count of bytes, and for each of
 // those, 8 bits for the byte and 4 for the length of its code.
+part proofs/huffman
+
 import cursor/low_bits
-import ./bits { Writer }
+import ./bits { Writer, field, first_bits }
 import ./damage { Damage }
 
 pub const context_count = 257
@@ -14,7 +16,18 @@ pub type Context = Int where 0 <= it < context_count
 
 pub data Code { bits: u16, length: Length }
 pub type Length = u16 where it <= max_length
+
 pub type Encoder { pub readonly codes: List<Code> }
+  claim every code in @codes { code.bits >> code.length == 0 }
+
+// Each symbol's code, one after another.
+pub spec fn Encoder.bits_for(self, symbols: [u32]) -> [Bool] {
+  symbols.flat_map(each_symbol => if @codes.get(each_symbol) is some(code) {
+    field(code.bits, code.length)
+  } else {
+    []
+  })
+}
 
 // An entry has a length in its low four bits, and a byte above it.
 pub type Decoder { entries: List<u16>, used_contexts: List<Context> }
@@ -58,6 +71,8 @@ pub fn Counts.add_all(edit self, more: Counts) {
 pub fn Encoder.new(counts: Counts, edit writer: low_bits.Writer) -> Encoder {
   var all_codes = List.filled(context_count * 256, Code { bits: 0, length: 0 })
   for context in 0..context_count {
+    invariant every code in all_codes { code.bits >> code.length == 0 }
+
     used = counts.by_symbol.chunk(context, 256).count(count => count > 0)
     writer.put(Int(used > 0), 1)
     if used == 0 { continue }
@@ -67,6 +82,8 @@ pub fn Encoder.new(counts: Counts, edit writer: low_bits.Writer) -> Encoder {
     lengths = limited_lengths(row)
     codes = canonical_codes(lengths) else panic("Huffman's lengths always make a prefix code")
     for byte, length in lengths {
+      invariant every code in all_codes { code.bits >> code.length == 0 }
+
       if length > 0 { writer.put(byte | (length << 8), 12) }
       all_codes[context * 256 + byte] = Code { bits: u16(codes[byte]), length: u16(length) }
     }
@@ -77,12 +94,30 @@ pub fn Encoder.new(counts: Counts, edit writer: low_bits.Writer) -> Encoder {
 
 // The symbols have to have been counted. The writer is passed by value to keep it in registers.
 pub inline fn Encoder.put(self, start: Writer, edit buffer: [u8], symbols: [u32]) -> Writer {
+  claim if start.has_filled(old buffer) {
+    result.has_filled(buffer)
+      and first_bits(buffer, result.size())
+        == first_bits(old buffer, start.size()) + @bits_for(symbols)
+  }
+
   var writer = start, at = 0
   codes = @codes[..]
+  spec (is_ready, before) = (start.has_filled(buffer), first_bits(buffer, start.size()))
   while at + 5 <= symbols.size {
+    invariant 0 <= at <= symbols.size
+    invariant if is_ready {
+      writer.has_filled(buffer)
+        and first_bits(buffer, writer.size()) == before + @bits_for(symbols[..at])
+    }
+
     var word = u64(0), size = 0
     for k in 0..5 {
+      invariant 0 <= size <= max_length * k and word >> size == 0
+      invariant @bits_for(symbols[..at]) + field(word, size) == @bits_for(symbols[..at + k])
+
       code = codes[symbols[at + k]]
+      proof fields_join(word, size, code)
+      proof one_more_symbol(self, symbols, at + k)
       word |= u64(code.bits) << size
       size += code.length
     }
@@ -91,8 +126,15 @@ pub inline fn Encoder.put(self, start: Writer, edit buffer: [u8], symbols: [u32]
     at += 5
   }
 
-  for last in symbols[at..] {
-    writer.put(edit buffer, codes[last].bits, codes[last].length)
+  for index in at..symbols.size {
+    invariant if is_ready {
+      writer.has_filled(buffer)
+        and first_bits(buffer, writer.size()) == before + @bits_for(symbols[..index])
+    }
+
+    code = codes[symbols[index]]
+    proof one_more_symbol(self, symbols, index)
+    writer.put(edit buffer, code.bits, code.length)
   }
 
   writer
@@ -106,16 +148,40 @@ pub fn Decoder.new(edit reader: low_bits.Reader) -> Decoder {
     if is_used == 0 { continue }
     used_contexts.push(context)
     lengths = read_lengths(edit reader) catch _ { fail Damage.bad_names }
-    codes = canonical_codes(lengths) else fail Damage.bad_names
-    for byte, length in lengths {
-      if length == 0 { continue }
-      for above in 0..1 << (max_length - length) {
-        entries[(context << max_length) + (above << length) + codes[byte]] = u16(byte * 16 + length)
+    fill_table(edit entries.chunk(context, 1 << max_length), lengths)
+  }
+
+  Decoder { entries, used_contexts }
+}
+
+// Fills one context's part of a decoder, which is looked up by the next bits.
+inline fn fill_table(edit entries: [u16], lengths: [Int; 256]) {
+  // Bits that begin with a byte's code give that byte and that length, whatever follows them.
+  claim if succeeds {
+    every byte, length in lengths {
+      every next in 0..1 << max_length {
+        if length > 0 and begins_with(next, code_of(lengths, byte), length) {
+          entries.get(next) is some(entry) and entry == byte * 16 + length
+        }
       }
     }
   }
 
-  Decoder { entries, used_contexts }
+  codes = canonical_codes(lengths) else fail Damage.bad_names
+  for byte, length in lengths {
+    invariant decodes_first(entries, lengths, byte)
+
+    if length == 0 { continue }
+    for above in 0..1 << (max_length - length) {
+      invariant decodes_first(entries, lengths, byte) and decodes(entries, lengths, byte, above)
+
+      next = (above << length) + codes[byte]
+      proof entry_is_free(lengths, byte, above, next)
+      entries[next] = u16(byte * 16 + length)
+    }
+
+    proof every_entry_is_filled(entries, lengths, byte)
+  }
 }
 
 // Decodes the byte at a position in the bits, and moves past it.
@@ -183,18 +249,74 @@ fn read_lengths(edit reader: low_bits.Reader) -> [Int; 256] {
   lengths
 }
 
-// Returns each byte's code with its first bit lowest, or none if the lengths are impossible.
+// The codes of each length follow all the shorter ones, and are in the order of their bytes.
+spec fn first_value(lengths: [Int], length: Int) -> Int {
+  claim result >= 0
+
+  if length <= 1 {
+    0
+  } else {
+    2 * (first_value(lengths, length - 1) + lengths.count_of(length - 1))
+  }
+}
+
+spec fn value_of(lengths: [Int], byte: Int) -> Int {
+  length = lengths.get(byte) else return 0
+  first_value(lengths, length) + lengths[..byte].count_of(length)
+}
+
+// A byte's code, with its first bit lowest.
+spec fn code_of(lengths: [Int], byte: Int) -> Int {
+  reversed(u16.wrap(value_of(lengths, byte)), lengths.get(byte) else 0)
+}
+
+spec fn reversed(value: u16, length: Int) -> u16 {
+  if 0 < length <= max_length { value.reverse_bits() >> (16 - length) } else { 0 }
+}
+
+spec fn begins_with(bits: Int, code: Int, length: Int) -> Bool {
+  0 < length <= max_length and u16.wrap(bits) & ((u16(1) <<% length) -% 1) == code
+}
+
+// Returns each byte's code, or none if the lengths are impossible.
 fn canonical_codes(lengths: [Int; 256]) -> [Int; 256]? {
+  claim if result is some(codes) {
+    all_fit(lengths, 256) and every byte, code in codes {
+      code == code_of(lengths, byte) and 0 <= code < 1 << lengths[byte]
+    }
+  }
+
   if lengths.any(length => length > max_length) { return none }
 
-  // The codes of each length follow all the shorter ones.
   var counts = [0; max_length + 1], next = [0; max_length + 1], codes = [0; 256]
-  for length in lengths {
+  for byte, length in lengths {
+    invariant counts[0] == 0 and every each_length in 1..=max_length {
+      counts[each_length] == lengths[..byte].count_of(each_length)
+    }
+
     if length > 0 { counts[length] += 1 }
   }
 
-  for length in 1..=max_length { next[length] = 2 * (next[length - 1] + counts[length - 1]) }
+  for length in 1..max_length + 1 {
+    invariant next[0] == 0 and every done in 1..length { next[done] == first_value(lengths, done) }
+
+    next[length] = 2 * (next[length - 1] + counts[length - 1])
+  }
+
   for byte, length in lengths {
+    invariant all_fit(lengths, byte)
+    invariant every each_length in 1..=max_length {
+      next[each_length] == first_value(lengths, each_length) + lengths[..byte].count_of(each_length)
+    }
+
+    invariant every other, code in codes {
+      if other < byte {
+        code == code_of(lengths, other) and 0 <= code < 1 << lengths[other]
+      } else {
+        code == 0
+      }
+    }
+
     if length == 0 { continue }
     if next[length] >= 1 << length { return none }
     codes[byte] = Int(u16(next[length]).reverse_bits() >> (16 - length))
