@@ -61,6 +61,9 @@ Pack is cli.Cli {
   out as "-o --out SURVEY", null as "-0 --null", force as "-f --force"
 }
 
+// No other command can touch a survey, including one that's added later.
+claim never uses files except [files.read, pack]
+
 // The input was read, but can't be used. The message is safe to print.
 type Refused { message: Text }
 
