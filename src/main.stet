@@ -73,7 +73,7 @@ fn read_listing(source: cli.FileOrDash, ending: listing.Ending) -> Intake {
   match take opened {
     none => add_stream(edit listed, io.stdin())
     some(file) => if has_offsets(file) {
-      listed.add(Region.of_file(file))
+      read_in_place(file, text => listed.add(text))
     } else {
       add_stream(edit listed, file.into_reader())
     }
@@ -140,12 +140,15 @@ fn has_offsets(file: io.File) -> Bool {
   stat.kind is :file and stat.size > 1 << 16
 }
 
-// Fails if the file is written to meanwhile, since its checksum would no longer speak for it. That
-// comes before any failure of `use`, which could only be calling a sound survey damaged.
+// Fails if the file is written to meanwhile, since `use` may have read a mix of old and new bytes.
+// That comes before any failure of its own, which could be blaming a sound file.
+fn read_in_place<T: Owned, E: Owned>(file: io.File, use: fn(Region) -> T fails E | io.Error) -> T {
+  outcome.pass_on(file.fail_if_changed(() => outcome.of(() => use(Region.of_file(file)))))
+}
+
 fn Stored.with_bytes<T: Owned, E: Owned>(self, use: fn(Region) -> T fails E | io.Error) -> T {
   match self {
-    :in_place(file) =>
-      outcome.pass_on(file.fail_if_changed(() => outcome.of(() => use(Region.of_file(file)))))
+    :in_place(file) => read_in_place(file, use)
     :whole(bytes) => use(Region.of(bytes))
   }
 }

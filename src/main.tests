@@ -201,21 +201,24 @@ fn disturbed_runs(command: Str, original: [u8], disturb: concurrent fn()) -> Lis
   }
 }
 
+const changed = "survey: \"s\": it has changed since it was read\n"
+
 test "a command fails if its survey is written into while it's being read" with scenarios {
   set_time_limit(120s)
   with_january(() => {
-    (original, written) = (large_survey(3), large_survey(3000))
-    for command in ["ls s d1", "growth jan s", "growth s jan", "dump s"] {
+    original = large_survey(3)
+    written = each(large_survey(3000), original[..70_000], List.filled(original.size, u8(0)))
+    for command in ["ls s d1", "top s d1 -n 2", "growth jan s", "growth s jan", "dump s"] {
       results = disturbed_runs(command, original, () => scenarios.write_file("s", written))
 
       // A write that comes before the first read only decides which survey is read.
       scenarios.write_file("s", written)
       early = run_command(command)
       late = results[results.find_where(result => result != early) else results.size..]
-      expect early.exit_code == 0 and late.size > results.size / 2
+      expect early.exit_code != 2 and late.size > results.size / 2
       for result in late {
         expect result.exit_code == 2
-        expect result.stderr == "survey: \"s\": it has changed since it was read\n"
+        expect result.stderr == changed
         expect result.stdout == "" or command == "dump s"
       }
     }
@@ -262,5 +265,51 @@ test "of two surveys that can't be used, the first is named" with scenarios {
     scenarios.write_file("s", with_flipped_bit(samples.pack(january), 100))
     expect run_command("growth s one.txt") == refused("s: {bad_checksum}")
     expect run_command("growth one.txt s") == refused("one.txt: this isn't a survey")
+  })
+}
+
+// Its lines are long, so that it's large without being slow to pack.
+fn long_listing(count: Int, size: Int, separator: Str = "-", ending: Str = "\n") -> Text {
+  padding = "x".repeat(1000)
+  List.filled_by(count, i => "{size} {padding}/{i}{separator}{i}{ending}").join("")
+}
+
+test "a listing of several batches is read from a pipe, with either ending" with scenarios {
+  set_time_limit(120s)
+  with_tool(() => {
+    (lines, with_nuls) = (long_listing(2500, 7), long_listing(2500, 7, "\n", "\0"))
+    expect run_command("pack - -o a", input: lines).exit_code == 0
+    expect read_file_bytes("a") == samples.pack(lines, scale: 1 << 16)
+    expect run_command("pack - -0 -o b", input: with_nuls).exit_code == 0
+    expect read_file_bytes("b") == samples.pack(with_nuls, :nul, 1 << 16)
+  })
+}
+
+test "a listing that's written into while it's being read is never packed as a mix" with scenarios {
+  set_time_limit(120s)
+  with_tool(() => {
+    original = long_listing(1100, 1)
+    written = each(long_listing(1100, 2), long_listing(1100, 22), long_listing(100, 1))
+    whole = [samples.pack(original, scale: 1 << 16), samples.pack(written, scale: 1 << 16)]
+    var operation = 0, failures = 0
+    loop {
+      operation += 1
+      scenarios.write_file("s", original)
+      (result, disturbed) = sim.pause_at_file_operation(
+        operation,
+        1m,
+        () => run_command("pack s -o out{operation}"),
+        _ => scenarios.write_file("s", written),
+      )
+      if disturbed is none { break }
+      if read_file_bytes("out{operation}") is some(bytes) {
+        expect result.exit_code == 0 and whole.has(bytes)
+      } else {
+        expect result == CommandResult { exit_code: 2, stderr: changed }
+        failures += 1
+      }
+    }
+
+    expect failures > 0
   })
 }
