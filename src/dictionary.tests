@@ -1,3 +1,4 @@
+import random
 import ./plain_format
 
 type NameByte = u8 where it > 0
@@ -74,4 +75,23 @@ test "no forged bit makes the lanes panic" (position: u16) {
   var dictionary = Dictionary.open(Region.of(bytes)) catch Damage(_) { return }
   unpacked = dictionary.unpack() catch Damage(_) { return }
   expect NameList.join(unpacked.lists).count() == dictionary.count
+}
+
+test "long names that share any number of bytes, across buckets" (seed: u32) {
+  var rng = random.new(seed), name = List<u8>()
+  expect_every_name(List.filled_by(70, _ => {
+    name.truncate(max(name.size - rng.below(60), 0))
+    while name.size < 270 + rng.below(20) { name.push(u8(1 + rng.below(3))) }
+    copy name
+  }))
+}
+
+// Their codes are as long as their bytes, and one job's take more than the buffer that it reuses.
+test "many names that can't be shortened" {
+  var rng = random.new(1)
+  names = List.filled_by(3000, _ => List.filled_by(120, _ => u8(1 + rng.below(255)))).sorted()
+  bytes = encoded(names)
+  expect bytes.size > 2 * 32 * page_bytes
+  var dictionary = Dictionary.open(Region.of(bytes))
+  expect NameList.join(dictionary.unpack().lists) == NameList.of(names)
 }

@@ -26,3 +26,10 @@ test "folders are numbered as a plain list would number them" (paths: List<List<
     }
   }
 }
+
+test "paths of one length and one hash are told apart" {
+  var folders = Folders.new(1)
+  (first, second) = (folders.add("a/", 7, folders.hash("")), folders.add("b/", 7, folders.hash("")))
+  expect (first, second) == (1, 2)
+  expect (folders.find("a/", 7), folders.find("b/", 7), folders.find("c/", 7)) == (1, 2, none)
+}

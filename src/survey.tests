@@ -1,5 +1,6 @@
 import codec
 import random
+import ./dump
 import ./samples { File, SampleFile }
 
 fn expect_every_size(files: [File]) {
@@ -36,6 +37,48 @@ test "the listing's order never affects the file" (disk: List<SampleFile>, seed:
   files = files + files.first_items(2)  // Nor do repeated lines.
   rng.shuffle(edit files)
   expect samples.pack(samples.listing_of(files)) == expected
+}
+
+// A name of any bytes, which often begins like an earlier one and is sometimes very long.
+fn any_name(earlier: [List<u8>], edit rng: random.Rng) -> List<u8> {
+  start = rng.choice(earlier) else "x".bytes
+  var name = copy start[..1 + rng.below(start.size)]
+  for _ in 0..[0, 1, 3, 9, 70, 260][rng.below(6)] {
+    name.push([u8(1), '\n', '\r', ' ', '.', '0', 0xff][rng.below(7)])
+  }
+
+  name
+}
+
+// Each file's size and names, in the order of their paths.
+fn any_disk(edit rng: random.Rng) -> List<(Int, List<List<u8>>)> {
+  var names = List<List<u8>>(), files = List<(Int, List<List<u8>>)>()
+  for _ in 0..=rng.below(60) { names.push(any_name(names, edit rng)) }
+  for _ in 0..=rng.below(150) {
+    var path = List.filled_by(rng.below(4), _ => copy names[rng.below(min(names.size, 4))])
+    path.push(names[rng.below(names.size)])
+    if files.any(((_, other)) => other.starts_with(path) or path.starts_with(other)) { continue }
+    files.push((rng.below(1 << rng.below(56)), path))
+  }
+
+  files.sorted_by(((_, path)) => path[..])
+}
+
+test "nor do its spelling or how the work is divided, and every file comes back" (seed: u32) {
+  var rng = random.new(seed), plain = List<u8>(), lines = List<List<u8>>()
+  for (size, path) in any_disk(edit rng) {
+    plain.extend(concat(["{size}\t/", path.join("/"), [0]]))
+    for _ in 0..=rng.below(2) {
+      (root, slash) = (["", "/", "./"][rng.below(3)], ["/", "/", "//", "/./"][rng.below(4)])
+      lines.push(concat(["{size} {root}", path.join(slash), [0]]))
+    }
+  }
+
+  rng.shuffle(edit lines)
+  bytes = samples.pack(lines.flatten(), :nul, 10 + rng.below(2000))
+  expect bytes == samples.pack(plain, :nul, 1 << 18)
+  var disk = samples.open(bytes)
+  expect dump.write(edit disk, :nul, List<u8>(), (edit out, more) => out.extend(more)) == plain
 }
 
 test "any flipped bit, or any cut, is refused" {

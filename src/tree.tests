@@ -62,6 +62,11 @@ test "a larger listing matches it, however the work is divided" {
   expect_as_plain(samples.listing_of(samples.many_files(1500)), :newline, each(50, 700, 1 << 20))
 }
 
+test "and with the most shelves, which name the same mistake" {
+  text = List.filled_by(600, i => "1 {i}/a\n").join("")
+  expect_as_plain(text + each("", "2 500/a\n2 300/a\n", "2 300/a\n2 500/a\n"), :newline, 1)
+}
+
 test "so does one that has each folder's files together, with or without a late mistake" {
   text = samples.listing_of(samples.many_files(1500).sorted_by(file => file.path[..]))
   expect_as_plain(text + each("", "1 a/\n", "1 d2/e6\n"), :newline, 700)
