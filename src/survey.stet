@@ -218,13 +218,37 @@ pub fn Survey.add_name_ids(edit self, folder: Position, edit ids: List<u32>) -> 
 
 // Returns the sizes of some files, by their numbers.
 pub fn Survey.file_sizes(self, first: Int, count: Size) -> List<Int> {
+  claim every root: Node {
+    if @stores(root) and 0 <= first and first + count <= root.file_sizes().size {
+      succeeds and result == root.file_sizes()[first..first + count]
+    }
+  }
+
   check_range(first, first + count, @sizes.count)
-  var sizes = copy @sizes, before = sizes.sum_of_first(first)
-  List.filled_by(count, index => {
+  var sizes = copy @sizes, before = sizes.sum_of_first(first), found = List.filled(count, 0)
+  for index in 0..count {
+    invariant found.size == count
+    invariant every root: Node {
+      if @stores(root) {
+        all = root.file_sizes()
+        sizes.stores(all)
+          and before == all[..first + index].sum()
+          and found[..index] == all[first..first + index]
+      }
+    }
+
     after = sizes.sum_of_first(first + index + 1)
+    prove every root: Node {
+      if @stores(root) {
+        root.file_sizes()[first + index] == after - before and after >= before
+      }
+    }
+
     if after < before { fail Damage.bad_totals }
-    after - replace(edit before, after)
-  })
+    found[index] = after - replace(edit before, after)
+  }
+
+  found
 }
 
 // Returns the names in the order of the slots, but reads both parts of the file in their own order.
@@ -403,8 +427,24 @@ pub inline fn Survey.each_file_above(edit self, folder: Item, visit: fn(Int, Int
 
 // Returns the item at a path, which is spelled as in a listing.
 pub fn Survey.find(edit self, path: [u8]) -> Item? {
+  // Whichever item it finds has its exact size. That it's the one with this path is only tested.
+  claim every root: Node {
+    if (old self).stores(root) and succeeds {
+      @stores(root)
+        and if result is some(found) {
+          any node: Node { found.stands_for(node, root) }
+        }
+    }
+  }
+
   var item = @root()
   for part in path.split('/') {
+    invariant every root: Node {
+      if (old self).stores(root) {
+        @stores(root) and any node: Node { item.stands_for(node, root) }
+      }
+    }
+
     if listing.is_name(part) { item = try @child_named(item, part) }
   }
 
@@ -412,14 +452,41 @@ pub fn Survey.find(edit self, path: [u8]) -> Item? {
 }
 
 pub fn Survey.child_named(edit self, parent: Item, name: [u8]) -> Item? {
+  claim every root: Node {
+    every node: Node {
+      if (old self).stores(root) and parent.stands_for(node, root) and succeeds {
+        @stores(root)
+          and if result is some(found) {
+            any child in node.children { found.stands_for(child, root) }
+          }
+      }
+    }
+  }
+
   if not parent.is_folder { return none }
   var children = @children(parent), mark = @names.bookmark(), low = 0, high = children.left
+  spec first = children
   while low < high {
+    invariant @is_same_as(old self)
+      and identical(children, first)
+      and 0 <= low
+      and high <= children.left
+
     middle = (low + high) / 2
     id = @name_id(children.name_slot + middle)
     @names.seek(edit mark, id)
     if mark.name() == name {
       @skip(edit children, middle)
+      prove every root: Node {
+        every node: Node {
+          if (old self).stores(root) and parent.stands_for(node, root) {
+            @stores(root) and children.stand_for(node.children[middle..], root)
+          }
+        }
+      } by {
+        prove has_passed(first, children, middle, node.children, root)
+      }
+
       return @next_child(edit children)
     }
 
