@@ -62,7 +62,6 @@ fn Bits.of_first(bytes: [u8], size: Size) -> Bits {
   var pieces = List<Piece>(), done = 0
   while done < size {
     invariant 0 <= done <= size and (done == size or done % 8 == 0)
-    invariant joined(pieces) == first_bits(bytes, done)
 
     piece = Piece.of_first(bytes[done / 8..], min(8 * piece_bytes, size - done))
     prove first_bits(bytes, done) + first_bits(piece.bytes, piece.size)
@@ -147,7 +146,6 @@ pub fn Bits.into_bytes(take self) -> List<u8> {
     invariant out.size == @size.ceil_div(8)
       and has_only(out, list)
       and has_all(out, list, 0, starts[index])
-    invariant every i in 0..@pieces.size { has_all(out, list, 8 * bounds[i], starts[i + 1]) }
 
     add_head(edit out, starts[index], piece.bytes)
   }

@@ -181,7 +181,6 @@ inline fn find_end(text: [u8], start: Int, ending: u8) -> (Int, Int)? {
     proof keeps_bits_to_end(second_ends)
     prove are_slashes(text, at, stop, first_slashes)
       and are_slashes(text, at + 64, stop, second_slashes)
-    proof top_bit_is_last_slash(text, at, stop, first_slashes)
     proof top_bit_is_last_slash(text, at + 64, stop, second_slashes)
     if first_slashes | second_slashes != 0 {
       last_slash = at

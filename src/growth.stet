@@ -147,8 +147,6 @@ fn choose(
     if exact.low < suspects[folder].movement.low { fail Damage.bad_names }  // They're out of order.
     suspects[folder].movement = exact
     for index in folder + 1..suspects.size {
-      invariant is_tree(suspects)
-
       if suspects[index].parent is some(parent) {
         suspects[index].share = share_of(suspects[index].pair, suspects[parent])
       }

@@ -71,8 +71,6 @@ pub fn Counts.add_all(edit self, more: Counts) {
 pub fn Encoder.new(counts: Counts, edit writer: low_bits.Writer) -> Encoder {
   var all_codes = List.filled(context_count * 256, Code { bits: 0, length: 0 })
   for context in 0..context_count {
-    invariant every code in all_codes { code.bits >> code.length == 0 }
-
     used = counts.by_symbol.chunk(context, 256).count(count => count > 0)
     writer.put(Int(used > 0), 1)
     if used == 0 { continue }
@@ -82,8 +80,6 @@ pub fn Encoder.new(counts: Counts, edit writer: low_bits.Writer) -> Encoder {
     lengths = limited_lengths(row)
     codes = canonical_codes(lengths) else panic("Huffman's lengths always make a prefix code")
     for byte, length in lengths {
-      invariant every code in all_codes { code.bits >> code.length == 0 }
-
       if length > 0 { writer.put(byte | (length << 8), 12) }
       all_codes[context * 256 + byte] = Code { bits: u16(codes[byte]), length: u16(length) }
     }
@@ -104,7 +100,6 @@ pub inline fn Encoder.put(self, start: Writer, edit buffer: [u8], symbols: [u32]
   codes = @codes[..]
   spec (is_ready, before) = (start.has_filled(buffer), first_bits(buffer, start.size()))
   while at + 5 <= symbols.size {
-    invariant 0 <= at <= symbols.size
     invariant if is_ready {
       writer.has_filled(buffer)
         and first_bits(buffer, writer.size()) == before + @bits_for(symbols[..at])
@@ -117,7 +112,6 @@ pub inline fn Encoder.put(self, start: Writer, edit buffer: [u8], symbols: [u32]
 
       code = codes[symbols[at + k]]
       proof fields_join(word, size, code)
-      proof one_more_symbol(self, symbols, at + k)
       word |= u64(code.bits) << size
       size += code.length
     }
@@ -133,7 +127,6 @@ pub inline fn Encoder.put(self, start: Writer, edit buffer: [u8], symbols: [u32]
     }
 
     code = codes[symbols[index]]
-    proof one_more_symbol(self, symbols, index)
     writer.put(edit buffer, code.bits, code.length)
   }
 
@@ -304,7 +297,6 @@ fn canonical_codes(lengths: [Int; 256]) -> [Int; 256]? {
   }
 
   for byte, length in lengths {
-    invariant all_fit(lengths, byte)
     invariant every each_length in 1..=max_length {
       next[each_length] == first_value(lengths, each_length) + lengths[..byte].count_of(each_length)
     }

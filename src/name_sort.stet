@@ -192,18 +192,12 @@ pub simd fn sort(items: [Record], text: [u8]) -> List<Sorted> {
   // Each round sorts plain numbers, which have a few bytes of a name and then its index.
   index_bits = u32(items.size).bit_width().round_up(8)
   spec has_names = have_names(items, text)
-  prove if has_names { is_sorted_but_for(ties, order, items, text) }
   while not ties.is_empty() {
-    invariant order.size == items.size
     invariant if has_names { is_sorted_but_for(ties, order, items, text) }
 
-    spec (old_order, old_ties) = (order, ties)
+    spec old_order = order
     tie = ties.remove(ties.size - 1)
     spec others = ties
-    prove if has_names {
-      is_tied(tie, order, items, text) and fits_indexes(index_bits, items.size)
-    }
-
     break_tie(
       items,
       text,
@@ -216,8 +210,6 @@ pub simd fn sort(items: [Record], text: [u8]) -> List<Sorted> {
     proof if has_names {
       round_keeps_order(old_order, order, others, tie, ties[others.size..], items, text)
     }
-
-    prove old_ties == others + [tie] and ties == others + ties[others.size..]
   }
 
   order
@@ -240,36 +232,24 @@ inline fn break_tie(
       and is_sorted_in(tie.start, tie.end, ties[old ties.size..], order, items, text)
   }
 
-  spec (is_sound, start_order, known) =
-    (can_break(tie, order, items, text, index_bits), order, ties.size)
+  spec (is_sound, known) = (can_break(tie, order, items, text, index_bits), ties.size)
   depth = load_keys(items, text, order[tie.start..tie.end], tie.depth, edit keys) else {
     mark_repeats(edit order, tie.start, tie.end)
-    proof if is_sound { equal_names_are_sorted(start_order, order, tie, items, text) }
     return
   }
 
   sort_by_keys(edit order[tie.start..tie.end], edit keys, index_bits)
   spec by_keys = order
-  prove if is_sound { is_rearranged(start_order, order, tie) }
   prove if is_sound {
     has_sorted_keys(order, tie, keys, index_bits, depth, items, text)
   }
 
   var run_start = 0
   for at, key in keys {
-    invariant 0 <= run_start <= at and known <= ties.size and ties[..known] == old ties
-    invariant has_same_indexes(by_keys, order, tie.start, tie.start + run_start)
     invariant if at == keys.size { run_start == at }
-    invariant if at < keys.size {
-      every i in run_start..at { keys[i] >> index_bits == keys[at] >> index_bits }
-    }
 
     invariant if 0 < run_start < keys.size {
       keys[run_start - 1] >> index_bits != keys[run_start] >> index_bits
-    }
-
-    invariant if is_sound {
-      is_sorted_in(tie.start, tie.start + run_start, ties[known..], order, items, text)
     }
 
     if at + 1 < keys.size and key >> index_bits == keys[at + 1] >> index_bits { continue }
@@ -320,11 +300,6 @@ inline fn sort_by_keys(edit tied: [Sorted], edit keys: [u64], index_bits: Int) {
   claim if can_tag(old tied, index_bits) { is_tagged(old tied, old keys, tied, keys, index_bits) }
 
   for at, edit key in keys {
-    invariant every i in 0..keys.size {
-      keys[i]
-        == if i < at { tagged((old keys)[i], tied[i].index, index_bits) } else { (old keys)[i] }
-    }
-
     key = ((key >> index_bits) << index_bits) | u64(tied[at].index)
   }
 
@@ -365,24 +340,15 @@ inline fn load_keys(
   var depth = known
   spec is_sound = have_names(items, text) and all_agree(tied, known, items, text)
   loop {
-    invariant if is_sound { all_agree(tied, depth, items, text) }
-
     var in_any = u64(0), in_all = u64.max_value()
     for at, place in tied {
       invariant if is_sound {
         every i in 0..at { is_key(keys[i], name_of(items, text, tied[i].index), depth) }
       }
 
-      invariant every i in 0..at { is_between(keys[i], in_all, in_any) }
-
       item = items[place.index]
       key = records.key(text, item.name_start + depth, item.end)
-      proof if is_sound { key_of_rest(key, text, item.name_start, item.end, depth) }
       keys[at] = key
-      prove every i in 0..=at { is_between(keys[i], in_all & key, in_any | key) } by {
-        bounds_widen(keys[i], key, in_all, in_any)
-      }
-
       in_any |= key
       in_all &= key
     }

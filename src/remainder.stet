@@ -48,14 +48,6 @@ pub fn of(folder: Item?, items: [Item?]) -> Int {
   }
 
   for index, item in items {
-    invariant left >= 0
-      and left + items[..index].sum(done => done?.size else 0) == (folder?.size else 0)
-    invariant every sizes: List<Int> {
-      if all_add_up([folder], sizes) and all_add_up(items, sizes) {
-        left == sum_outside(folder, items[..index], sizes)
-      }
-    }
-
     if item is some(found) {
       if not is_within(found, folder) or items[..index].any(other => overlaps(found, other)) {
         fail Damage.bad_shape
@@ -70,7 +62,6 @@ pub fn of(folder: Item?, items: [Item?]) -> Int {
         left == sum_outside(folder, items[..index + 1], sizes)
       }
     } by {
-      prove items[..index + 1] == items[..index] + [item]
       one_more_taken(folder, items[..index], item, sizes)
     }
   }

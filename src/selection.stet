@@ -33,9 +33,6 @@ pub fn choose(candidates: [Candidate], limit: Size) -> List<Size> {
   var chosen = List<Size>(), index: Size = 0
   while index < candidates.size and chosen.size < limit {
     invariant every i in 0..chosen.size { chosen[i] < candidates.size and ends[chosen[i]] <= index }
-    invariant every i in 0..chosen.size {
-      every j in 0..i { ends[chosen[j]] <= chosen[i] }
-    }
 
     row = best[limit - chosen.size]
     if row[index] > row[index + 1] {

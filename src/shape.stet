@@ -86,25 +86,10 @@ pub fn Shape.open(bits: Region) -> Shape {
   }
 
   var shape = Shape { bits: Window.new(bits), blocks: Frozen.of(index_of(bits)), end: Position {} }
-  prove every root: Node {
-    if bits.is_in_memory() and is_shape_of(bits.bytes(), root) { shape.has(Position {}, [root]) }
-  }
 
   (child_count, first_child) = shape.enter(Position {})
-  prove every root: Node {
-    if bits.is_in_memory() and is_shape_of(bits.bytes(), root) {
-      shape.has(first_child, root.children) and child_count == root.children.size
-    }
-  }
 
   end = shape.skip(first_child, child_count)
-  prove every root: Node {
-    if bits.is_in_memory() and is_shape_of(bits.bytes(), root) {
-      end.is_after(Position {}, [root]) and end.bit == root.shape().size
-    }
-  } by {
-    one_node(root)
-  }
 
   shape.end = end
   if shape.end.bit.ceil_div(8) != bits.size { fail Damage.bad_shape }
@@ -131,7 +116,6 @@ fn index_of(bits: Region) -> List<Summary> {
   blocks.reserve_exact(count)
   for job, summaries in jobs {
     invariant blocks.size == min(job * blocks_per_job, count)
-    invariant if bits.is_in_memory() { summarize_from(blocks, bits.bytes(), 0) }
 
     blocks.extend(summaries)
   }
@@ -150,7 +134,6 @@ simd fn summarize(bits: Region, first_block: Size, count: Size) -> List<Summary>
   bits.read_into(first_block * block_bytes, edit bytes[..size])
   for index in 0..count {
     invariant summaries.size == index
-    invariant if bits.is_in_memory() { summarize_from(summaries, bits.bytes(), first_block) }
 
     block = bytes[index * block_bytes..][..block_bytes + 1]
     summary = summarize_block(block)
@@ -175,10 +158,6 @@ inline fn summarize_block(block: [u8]) -> Summary {
   var bytes = Runs<block_bytes> { falls: [0; block_bytes], drops: [0; block_bytes] }
   var folders = u16(0)
   for at in 0..block_bytes {
-    invariant every done in 0..at {
-      is_run(block, 8 * done, 8, bytes.falls[done], bytes.drops[done])
-    }
-
     (low, high) = (block[at] & 15, block[at] >> 4)
     proof nibbles_make_run(block, at)
     bytes.falls[at] = max(nibble_falls[low], nibble_drops[low] +% nibble_falls[high])
@@ -198,13 +177,11 @@ inline fn summarize_block(block: [u8]) -> Summary {
   fours = join_pairs<128, 64>(pairs)
   proof pairs_make_runs(block, 16, pairs.falls, pairs.drops, fours.falls, fours.drops)
   words = join_pairs<64, 32>(fours)
-  proof pairs_make_runs(block, 32, fours.falls, fours.drops, words.falls, words.drops)
   var deepest = 0, drop = 0
   for at in 0..32 {
     invariant drop == drop_before(block, 64 * at) and 0 <= deepest <= 64 * at
     invariant every bit in 0..=64 * at { drop_before(block, bit) <= deepest }
 
-    prove is_run(block, 64 * at, 64, words.falls[at], words.drops[at])
     deepest = max(deepest, drop + words.falls[at])
     drop += words.drops[at]
   }
@@ -325,16 +302,11 @@ pub fn Shape.enter(edit self, folder: Position) -> (Int, Position) {
       has_count(bytes, folder.bit, node.children.size)
         and has_shape(bytes, folder.bit + node.children.size + 1, node.children)
     }
-  } by {
-    folder_has_parts(bytes, folder.bit, node)
   }
 
   var count = 0
   loop {
     invariant @is_same_as(old self) and count >= 0
-    invariant every whole: Int {
-      if @is_in_memory() and has_count(bytes, folder.bit, whole) { count <= whole }
-    }
 
     word = @word_at(folder.bit + count)
     run = min((~word).trailing_zeros(), word_bits)
@@ -378,9 +350,6 @@ pub fn Shape.leading_files(edit self, start: Position, siblings: Int) -> Int {
 
     word = @word_at(start.bit + count)
     run = min(word.trailing_zeros(), word_bits)
-    proof if @has_bit(start.bit + count) {
-      counts_run_of_zeros(bytes, start.bit + count, word, run)
-    }
 
     count += run
     if run < word_bits { break }
@@ -431,7 +400,6 @@ simd fn Shape.find_end(edit self, start: Position, siblings: Int) -> Position {
   var at = start
   spec bytes = @bytes()
   loop {
-    invariant @is_same_as(old self)
     invariant every end: Int {
       if @is_in_memory() and is_end_of(bytes, start.bit, siblings, end) {
         start.bit <= at.bit <= end and leads_to(bytes, start, at)
@@ -443,7 +411,6 @@ simd fn Shape.find_end(edit self, start: Position, siblings: Int) -> Position {
     if at.bit % block_bits == 0
         and @blocks.get(at.bit / block_bits) is some(block)
         and block.fall < left {
-      prove if @is_in_memory() { summarizes(block, bytes, at.bit) }
       at = Position {
         bit: at.bit + block_bits,
         ones: at.ones + block.ones,
@@ -489,7 +456,6 @@ inline fn bits_to_fall(word: u64, depth: Int) -> Int {
     }
 
     zeros = (word >> size).trailing_zeros()
-    proof if falls_to(word, depth) { drop_is_gradual(word, size) }
     if zeros >= left { return size + left }
     ones = (~word >> (size + zeros)).trailing_zeros()
     proof if falls_to(word, depth) { passes_two_runs(word, size, zeros, ones) }

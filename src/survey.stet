@@ -143,14 +143,6 @@ fn open_parts(bytes: Region) -> Survey {
   tree_shape = Shape.open(shape_bytes)
   (size_bytes, after_sizes) = after_shape.cut_part()
   sizes = Totals.open(size_bytes, tree_shape.end.files)
-  prove every root: Node {
-    if bytes.is_in_memory() and is_survey_of(bytes.bytes(), root) {
-      sizes.stores(root.file_sizes())
-    }
-  } by {
-    shape.one_node(root)
-    sizes_fit(root.file_sizes())
-  }
 
   (id_bytes, after_ids) = after_sizes.cut_part()
   name_ids = Totals.open(id_bytes, tree_shape.end.ones)
@@ -227,7 +219,6 @@ pub fn Survey.file_sizes(self, first: Int, count: Size) -> List<Int> {
   check_range(first, first + count, @sizes.count)
   var sizes = copy @sizes, before = sizes.sum_of_first(first), found = List.filled(count, 0)
   for index in 0..count {
-    invariant found.size == count
     invariant every root: Node {
       if @stores(root) {
         all = root.file_sizes()
@@ -379,10 +370,8 @@ pub fn Survey.skip_files(edit self, edit children: Children, most: Int = Int.max
     }
   }
 
-  spec before = self
   proof siblings_are_there(self, children)
   count = @shape.leading_files(children.start, min(children.left, most))
-  proof siblings_can_be_passed(before, children, count)
   children.pass(count, children.start.after_files(count))
 }
 
@@ -410,8 +399,6 @@ pub fn Survey.enter_next(edit self, edit children: Children) -> Children? {
         @stores(root) and are_between(folder, children.start, [nodes[0]], root)
       }
     }
-  } by {
-    prove has_passed(first, children, 1, nodes, root) and nodes[..1] == [nodes[0]]
   }
 
   proof folder_can_be_entered(self, folder, children.start)
@@ -477,15 +464,6 @@ pub fn Survey.child_named(edit self, parent: Item, name: [u8]) -> Item? {
     @names.seek(edit mark, id)
     if mark.name() == name {
       @skip(edit children, middle)
-      prove every root: Node {
-        every node: Node {
-          if (old self).stores(root) and parent.stands_for(node, root) {
-            @stores(root) and children.stand_for(node.children[middle..], root)
-          }
-        }
-      } by {
-        prove has_passed(first, children, middle, node.children, root)
-      }
 
       return @next_child(edit children)
     }

@@ -64,7 +64,6 @@ pub fn encode_from(
   prove every numbers: List<Int> {
     if gives(numbers_in, count, numbers) { all_numbers(jobs) == numbers and can_be_joined(jobs) }
   } by {
-    prove are_cut_from(jobs, numbers, job_size)
     cuts_join_up(jobs, numbers, job_blocks, jobs.size)
   }
 
@@ -95,7 +94,6 @@ fn join(take jobs: List<Encoded>) -> Bits {
     for block, (span, first_bit) in job.blocks {
       invariant if can_be_joined(all_jobs) { has_entries(directory, total, numbers, first + block) }
 
-      proof total_after_block(numbers, first + block)
       add_entry(edit directory, total, joined.size + first_bit)
       total += span
     }
@@ -135,7 +133,6 @@ simd fn encode_blocks(numbers: [Int]) -> Encoded {
     invariant blocks.size == index and lists_blocks(blocks, numbers)
 
     block = numbers[index * block_size..].first_items(block_size)
-    prove block == block_of(numbers, index)
     var sums = [u64(0); block_size]
     span = add_up(block, edit sums)
     blocks.push((span, writer.size()))
@@ -160,7 +157,6 @@ inline fn add_up(block: [Int], edit sums: [u64; block_size]) -> Int {
     sums[index] = span
   }
 
-  proof if span <= Int.max_value() { sums_rise(block) }
   Int(span)
 }
 
@@ -184,7 +180,6 @@ inline fn put_block(edit writer: Writer, edit buffer: [u8], sums: [u64], width: 
   var highs = [u8(0); 3 * block_size + 32], high_size = 0
   spec before = first_bits(buffer, writer.size())
   for index, sum in sums {
-    invariant writer.has_filled(buffer)
     invariant first_bits(buffer, writer.size()) == before + low_bits(sums, width, index)
     invariant high_size == mark_of(sums, width, index - 1) + 1
     invariant every bit in 0..highs.size { (highs[bit] == 1) == is_mark(sums, width, index, bit) }
@@ -192,12 +187,10 @@ inline fn put_block(edit writer: Writer, edit buffer: [u8], sums: [u64], width: 
     proof mask_keeps_field(sum, width)
     writer.put(edit buffer, sum & ((u64(1) << width) - 1), width)
     high_size = Int(sum >> width) + index + 1
-    prove high_size == mark_of(sums, width, index) + 1
     highs[high_size - 1] = 1
   }
 
   proof marks_rise(sums, width)
-  prove every bit in high_size..highs.size { highs[bit] != 1 }
   spec (with_lows, all_highs) = (first_bits(buffer, writer.size()), high_bits(sums, width))
   for row_number in 0..high_size.ceil_div(32) {
     invariant writer.has_filled(buffer)
@@ -208,7 +201,6 @@ inline fn put_block(edit writer: Writer, edit buffer: [u8], sums: [u64], width: 
     (row, size) = (highs[at..at + 32], min(32, high_size - at))
     ones = masks.bitmask_x32(k => row[k] == 1)
     proof no_higher_bits(ones, size)
-    prove field(ones, size) == all_highs[at..at + size]
     writer.put(edit buffer, ones, size)
   }
 }
@@ -307,10 +299,6 @@ inline fn Totals.block(edit self, index: Size) -> Block {
   (before, start) = (entry.load_le64(0), entry.load_le64(8))
   (after, end) = (entry.load_le64(16), entry.load_le64(24))
   spec (directory, bit_region) = (@directory.region, @bits.region)
-  prove if directory.is_in_memory() {
-    are_words_at(directory.bytes(), index * entry_bytes, before, start)
-      and are_words_at(directory.bytes(), (index + 1) * entry_bytes, after, end)
-  }
 
   prove every numbers: List<Int> {
     if are_parts_of(directory, bit_region, numbers) and index * block_size < numbers.size {
@@ -323,8 +311,6 @@ inline fn Totals.block(edit self, index: Size) -> Block {
   } by {
     entry_reads_back(directory, bit_region, numbers, index, before, start)
     entry_reads_back(directory, bit_region, numbers, index + 1, after, end)
-    totals_rise(numbers, index * block_size, (index + 1) * block_size)
-    total_after_block(numbers, index)
   }
 
   if not (before <= after <= Int.max_value() and start <= end <= bit_count) {
@@ -390,7 +376,6 @@ inline fn decode_block(bytes: [u8], block: Block, edit sums: [Total; block_size 
 
   var ones = Ones {}, previous = u64(0)
   for number in 0..block.count {
-    invariant ones.is_in(bytes, high_start)
     invariant every offsets: List<u64> {
       if holds_block(bytes, block, offsets) {
         has_offsets(sums, block, offsets, number)
@@ -448,7 +433,6 @@ inline fn Ones.take_next(edit self, bytes: [u8], start: Int, size: Int) -> Int {
       and @has_word(bytes, start)
       and has_no_ones(bytes, start, @next, @word_start)
 
-    prove has_no_ones(bytes, start, @next, @word_start + word_bits)
     @word_start += word_bits
     if @word_start >= size { fail Damage.bad_totals }
     @word = word_at(bytes, start + @word_start)

@@ -49,17 +49,6 @@ proof fn store_adds_field(writer: Writer, before: [u8], after: [u8], value: u64,
 
   word = writer.word | (value <<% writer.pending)
   stored_bits(after, writer.at, word)
-  prove every k in 0..64 {
-    has_bit(word, k)
-      == if k < writer.pending {
-        has_bit(writer.word, k)
-      } else {
-        has_bit(value, k - writer.pending)
-      }
-  }
-
-  prove every bit in 0..writer.size() { is_set(after, bit) == is_set(before, bit) }
-  prove every bit in 0..size { is_set(after, writer.size() + bit) == has_bit(value, bit) }
 }
 
 pub proof fn stored_bits(bytes: [u8], at: Int, word: u64) {
@@ -103,8 +92,6 @@ pub proof fn field_is_word(bytes: [u8], at: Int, word: u64, value: u64) {
   prove every k in 0..64 {
     field(value, 64)[k] == all_bits(bytes)[8 * at + k] and has_bit(word, k) == has_bit(value, k)
   }
-
-  same_bits(word, value)
 }
 
 pub proof fn bits_of_slice(bytes: [u8], start: Int, end: Int) {

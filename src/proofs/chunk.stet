@@ -14,11 +14,6 @@ spec fn is_mask(text: [u8], start: Int, byte: u8, mask: u64) -> Bool {
     and every k in 0..64 { has_bit(mask, k) == (text[start + k] == byte) }
 }
 
-proof fn lowest_bit(mask: u64) {
-  claim every k in 0..64 { k >= mask.trailing_zeros() or not has_bit(mask, k) }
-  claim if mask == 0 { mask.trailing_zeros() == 64 } else { has_bit(mask, mask.trailing_zeros()) }
-}
-
 proof fn highest_bit(mask: u64) {
   claim every k in 0..64 { k < mask.bit_width() or not has_bit(mask, k) }
   claim if mask == 0 { mask.bit_width() == 0 } else { has_bit(mask, mask.bit_width() - 1) }
@@ -42,12 +37,6 @@ proof fn masks_find_end(text: [u8], start: Int, ending: u8, first: u64, second: 
   }
 
   claim first == 0 or stop < start + 64
-
-  lowest_bit(first)
-  lowest_bit(second)
-  prove every at in start..stop {
-    not has_bit(first, at - start) and not has_bit(second, at - start - 64)
-  }
 }
 
 spec fn are_slashes(text: [u8], start: Int, stop: Int, mask: u64) -> Bool {
@@ -66,7 +55,6 @@ proof fn top_bit_is_last_slash(text: [u8], start: Int, stop: Int, mask: u64) {
   )
 
   highest_bit(mask)
-  prove every at in start + mask.bit_width()..start + 64 { not has_bit(mask, at - start) }
 }
 
 // The number that a word's bytes make as decimal digits, the lowest first.
@@ -98,13 +86,11 @@ proof fn digits_are_read(text: [u8], start: Int, word: u64, count: Int) {
   claim every at in start..start + count { '0' <= text[at] <= '9' }
   claim every k in 0..8 { byte_of(shifted, k) <= 9 }
   claim number_in(shifted) == number_of(text[start..start + count]) by {
-    cases count
     unfold number_of(text[start..start + count]) 8
   }
 
   finds_digits(word, count)
   prove every k in 0..8 { k >= count or text[start + k] == byte_of(word, k) + '0' }
-  prove every at in start..start + count { text[at] == byte_of(word, at - start) + '0' }
   prove every k in 0..8 {
     byte_of(shifted, k) == if k < 8 - count { 0 } else { byte_of(word, k - 8 + count) }
   }

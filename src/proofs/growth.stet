@@ -83,6 +83,7 @@ proof fn paths_follow_parents(
 
   paths_are_distinct(suspects, inner, outer)
   if suspects[inner].parent is some(parent) {
+    // This is why a name mustn't have a slash.
     last_name_is_whole(suspects[parent].path, suspects[inner].name, suspects[outer].path)
     paths_follow_parents(suspects, candidates, parent, outer)
   }
@@ -94,12 +95,6 @@ proof fn paths_are_distinct(suspects: [Suspect], a: Size, b: Size) {
   decreases a
 
   if suspects[a].parent is some(above_a) and suspects[b].parent is some(above_b) {
-    one_way_to_split(
-      suspects[above_a].path,
-      suspects[a].name,
-      suspects[above_b].path,
-      suspects[b].name,
-    )
     paths_are_distinct(suspects, above_a, above_b)
   }
 }
@@ -109,12 +104,5 @@ proof fn last_name_is_whole(folder: [u8], name: [u8], outer: [u8]) {
   require not name.has('/')
   claim if is_at_or_in(folder + ['/'] + name, outer) {
     folder + ['/'] + name == outer or is_at_or_in(folder, outer)
-  }
-}
-
-proof fn one_way_to_split(folder: [u8], name: [u8], other_folder: [u8], other_name: [u8]) {
-  require not name.has('/'), not other_name.has('/')
-  claim if folder + ['/'] + name == other_folder + ['/'] + other_name {
-    folder == other_folder and name == other_name
   }
 }

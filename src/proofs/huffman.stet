@@ -28,9 +28,6 @@ proof fn values_differ(lengths: [Int], a: Int, b: Int) {
 
   if lengths[a] < lengths[b] {
     longer_codes_follow(lengths, lengths[a], lengths[b])
-    prove lengths[..a].count_of(lengths[a])
-      < lengths[..a + 1].count_of(lengths[a])
-      <= lengths.count_of(lengths[a])
   } else {
     (low, high) = (min(a, b), max(a, b))
     prove lengths[..low].count_of(lengths[a])
@@ -102,8 +99,6 @@ proof fn entry_is_free(lengths: [Int], byte: Int, above: Int, next: Int) {
     if begins_with(bits, code_of(lengths, byte), lengths[byte]) and bits >> lengths[byte] == above {
       bits == next
     }
-  } by {
-    cases lengths[byte]
   }
 
   prove begins_with(next, code_of(lengths, byte), lengths[byte]) by { cases lengths[byte] }
@@ -112,7 +107,7 @@ proof fn entry_is_free(lengths: [Int], byte: Int, above: Int, next: Int) {
 proof fn every_entry_is_filled(entries: [u16], lengths: [Int], byte: Int) {
   require 0 <= byte < lengths.size, 0 < lengths[byte] <= max_length
   require decodes(entries, lengths, byte, 1 << (max_length - lengths[byte]))
-  claim decodes(entries, lengths, byte, 1 << max_length) by { cases lengths[byte] }
+  claim decodes(entries, lengths, byte, 1 << max_length)
 }
 
 proof fn fields_join(word: u64, size: Int, code: Code) {
@@ -125,12 +120,4 @@ proof fn fields_join(word: u64, size: Int, code: Code) {
   prove every k in 0..64 {
     has_bit(joined, k) == if k < size { has_bit(word, k) } else { has_bit(code.bits, k - size) }
   }
-}
-
-proof fn one_more_symbol(encoder: Encoder, symbols: [u32], at: Int) {
-  require 0 <= at < symbols.size, symbols[at] < encoder.codes.size
-
-  spec code = encoder.codes[symbols[at]]
-  claim encoder.bits_for(symbols[..at + 1])
-    == encoder.bits_for(symbols[..at]) + field(code.bits, code.length)
 }

@@ -26,23 +26,8 @@ spec fn are_keys(keys: [u64], tied: [Sorted], depth: Int, items: [Record], text:
     and every at, place in tied { is_key(keys[at], name_of(items, text, place.index), depth) }
 }
 
-proof fn key_of_rest(key: u64, text: [u8], start: Int, end: Int, depth: Int) {
-  require 0 <= start <= start + depth <= end <= text.size, is_key(key, text[start + depth..end], 0)
-  claim is_key(key, text[start..end], depth)
-
-  prove every at in depth..depth + 8 {
-    byte_at(text[start..end], at) == byte_at(text[start + depth..end], at - depth)
-  }
-}
-
 spec fn is_between(key: u64, in_all: u64, in_any: u64) -> Bool {
   in_all & ~key == 0 and key & ~in_any == 0
-}
-
-proof fn bounds_widen(earlier: u64, key: u64, in_all: u64, in_any: u64) {
-  claim if is_between(earlier, in_all, in_any) or earlier == key {
-    is_between(earlier, in_all & key, in_any | key)
-  }
 }
 
 proof fn top_bytes_are_same(key: u64, in_all: u64, in_any: u64) {
@@ -56,9 +41,6 @@ proof fn top_bytes_are_same(key: u64, in_all: u64, in_any: u64) {
 proof fn ended_names_are_equal(a: [u8], b: [u8], depth: Int) {
   require not a.has(0), not b.has(0), depth > 0, agree(a, b, depth), byte_at(a, depth - 1) == 0
   claim a == b
-
-  prove byte_at(a, min(a.size, b.size)) == byte_at(b, min(a.size, b.size))
-  prove every at in 0..a.size { byte_at(a, at) == byte_at(b, at) }
 }
 
 proof fn first_difference_decides(a: [u8], b: [u8], depth: Int) {
@@ -68,11 +50,6 @@ proof fn first_difference_decides(a: [u8], b: [u8], depth: Int) {
     agree(a, b, depth),
     byte_at(a, depth) < byte_at(b, depth)
   claim a.less(b) and a != b
-
-  prove byte_at(a, min(a.size, depth)) <= byte_at(b, min(a.size, depth)) and depth <= a.size
-  prove every at in 0..depth { byte_at(a, at) == byte_at(b, at) and a[at] == b[at] }
-
-  less_past(a, b, depth)
 }
 
 proof fn same_bytes_agree(
@@ -207,14 +184,6 @@ proof fn tags_follow_keys(
     tag_reads_back(old_keys[i], old_tied[i].index, index_bits)
   }
 
-  prove every j in 0..unsorted.size {
-    every i in 0..j { unsorted[i] != unsorted[j] }
-  }
-
-  prove every j in 0..keys.size {
-    every i in 0..j { keys[i] != keys[j] }
-  }
-
   prove every j in 0..keys.size {
     every i in 0..j {
       top_of(keys[i], index_bits) < top_of(keys[j], index_bits)
@@ -224,8 +193,6 @@ proof fn tags_follow_keys(
   } by {
     order_of_tagged(keys[i], keys[j], index_bits)
   }
-
-  prove every key in keys { unsorted.has(key) }
 }
 
 spec fn starts_afresh(order: [Sorted], at: Int) -> Bool {
@@ -320,21 +287,6 @@ spec fn has_repeats(before: [Sorted], after: [Sorted], start: Int, end: Int) -> 
   has_same_indexes(before, after, start + 1, end) and every at, place in after {
     if start < at < end { place.is_repeat }
   }
-}
-
-proof fn equal_names_are_sorted(
-  before: [Sorted],
-  after: [Sorted],
-  tie: Tie,
-  items: [Record],
-  text: [u8],
-) {
-  require is_tied(tie, before, items, text), has_repeats(before, after, tie.start, tie.end)
-  require are_all_equal(before[tie.start..tie.end], items, text)
-  claim is_rearranged(before, after, tie)
-    and is_sorted_in(tie.start, tie.end, [], after, items, text)
-
-  prove every at in tie.start..tie.end { before[tie.start..tie.end][at - tie.start] == before[at] }
 }
 
 // The top of the key is that of the name's bytes from this depth on.
@@ -538,21 +490,6 @@ proof fn run_keeps_order(
   }
 
   claim is_sorted_in(start, run.end, ties, after, items, text)
-
-  prove every tie in old_ties { is_tied(tie, after, items, text) }
-  prove every j in start..run.start {
-    every i in start..j {
-      is_in_place(after, i, j, items, text) or share_tie(ties, i, j)
-    }
-  }
-
-  prove every j in run.start..run.end {
-    every i in start..j {
-      is_in_place(after, i, j, items, text) or share_tie(ties, i, j)
-    }
-  } by {
-    prove ties == old_ties or ties[old_ties.size] == run
-  }
 }
 
 proof fn round_keeps_order(
@@ -577,38 +514,5 @@ proof fn round_keeps_order(
     every i in 0..j {
       is_in_place(after, i, j, items, text) or share_tie(others + added, i, j)
     }
-  } by {
-    pair_stays_in_place(before, after, others, tie, added, i, j, items, text)
-  }
-}
-
-proof fn pair_stays_in_place(
-  before: [Sorted],
-  after: [Sorted],
-  others: [Tie],
-  tie: Tie,
-  added: [Tie],
-  i: Int,
-  j: Int,
-  items: [Record],
-  text: [u8],
-) {
-  require is_sorted_but_for(others + [tie], before, items, text), is_rearranged(before, after, tie)
-  require is_sorted_in(tie.start, tie.end, added, after, items, text), 0 <= i < j < after.size
-  require is_tied(tie, before, items, text), every other in others { other.end <= tie.start }
-  claim is_in_place(after, i, j, items, text) or share_tie(others + added, i, j)
-
-  if tie.start <= i and j < tie.end {
-    prove is_in_place(after, i, j, items, text) or share_tie(added, i, j)
-  } else if tie.start <= j < tie.end {
-    prove every from in tie.start..tie.end {
-      not share_tie(others + [tie], i, from) and is_in_place(before, i, from, items, text)
-    }
-  } else if tie.start <= i < tie.end {
-    prove every from in tie.start..tie.end {
-      not share_tie(others + [tie], from, j) and is_in_place(before, from, j, items, text)
-    }
-  } else {
-    prove is_in_place(before, i, j, items, text) or share_tie(others, i, j)
   }
 }

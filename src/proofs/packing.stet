@@ -35,13 +35,8 @@ proof fn part_is_found(bytes: [u8], list: [Bool], rest: [Bool]) {
   size = list.size.ceil_div(8)
   varint = leb128.encoding(size)
   varint_is_short(size, 10)
-  bits.bits_of_slice(bytes, 0, varint.size)
   same_bytes(bytes[..varint.size], varint)
-  leb128.reads_back(bytes[..min(10, bytes.size)], u64(size))
-  prove first_part(bytes) == bytes[varint.size..varint.size + size]
-    and after_part(bytes) == bytes[varint.size + size..]
   bits.bits_of_slice(bytes, varint.size, varint.size + size)
-  bits.bits_of_slice(bytes, varint.size + size, bytes.size)
 }
 
 proof fn parts_are_found(bytes: [u8], front: [Bool], outline: [Bool], sizes: [Bool]) {
@@ -51,7 +46,6 @@ proof fn parts_are_found(bytes: [u8], front: [Bool], outline: [Bool], sizes: [Bo
     and is_filled_out(first_part(bytes[7..]), outline)
     and is_filled_out(first_part(after_part(bytes[7..])), sizes)
 
-  bits.bits_of_slice(bytes, 7, bytes.size)
   part_is_found(bytes[7..], outline, as_part(sizes))
   part_is_found(after_part(bytes[7..]), sizes, [])
 }

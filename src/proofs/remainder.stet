@@ -32,10 +32,6 @@ proof fn one_more_taken(folder: Item?, items: [Item?], item: Item?, sizes: [Int]
     == sum_outside(folder, items, sizes) - (item?.size else 0)
 
   own_files_add_up(item, sizes, sizes.size)
-  prove every file in 0..sizes.size {
-    is_outside(folder, items + [item], file)
-      == (is_outside(folder, items, file) and not has_file(item, file))
-  }
 
   prove every count in 0..=sizes.size {
     range_list(0, count).sum(file => size_if(is_outside(folder, items, file), sizes, file))

@@ -70,24 +70,9 @@ proof fn summary_carries_over(summary: Summary, block: [u8], bytes: [u8], index:
 
   start = index * block_bits
   prove every bit in 0..=block_bits { is_set(block, bit) == is_set(bytes, start + bit) }
-  same_counts(block, bytes, start, block_bits)
   prove every bit in start..=start + block_bits {
     drop_before(bytes, bit) == drop_before(bytes, start) + drop_before(block, bit - start)
-  } by {
-    same_counts(block, bytes, start, bit - start)
   }
-}
-
-proof fn same_counts(block: [u8], bytes: [u8], start: Int, count: Int) {
-  require start >= 0,
-    count >= 0,
-    every bit in 0..=count { is_set(block, bit) == is_set(bytes, start + bit) }
-  claim ones_before(bytes, start + count) == ones_before(bytes, start) + ones_before(block, count)
-  claim folders_before(bytes, start + count)
-    == folders_before(bytes, start) + folders_before(block, count)
-  decreases count
-
-  if count > 0 { same_counts(block, bytes, start, count - 1) }
 }
 
 spec fn is_run(bytes: [u8], start: Int, size: Int, fall: i8, drop: i8) -> Bool {
@@ -119,9 +104,6 @@ proof fn pairs_make_runs(
   require every at in 0..falls.size { is_run(bytes, size * at, size, falls[at], drops[at]) }
   claim every at in 0..joined_falls.size {
     is_run(bytes, 2 * size * at, 2 * size, joined_falls[at], joined_drops[at])
-  } by {
-    prove is_run(bytes, 2 * size * at, size, falls[2 * at], drops[2 * at])
-    prove is_run(bytes, 2 * size * at + size, size, falls[2 * at + 1], drops[2 * at + 1])
   }
 }
 
@@ -150,9 +132,7 @@ proof fn counts_low_ones(word: u64, count: Int) {
 proof fn one_more_bit(word: u64, count: Int) {
   require 0 <= count < 63
   claim (word & ((u64(1) <<% (count + 1)) -% 1)).count_ones()
-      == (word & ((u64(1) <<% count) -% 1)).count_ones() + Int(has_bit(word, count)) by {
-    cases count
-  }
+    == (word & ((u64(1) <<% count) -% 1)).count_ones() + Int(has_bit(word, count))
 }
 
 // The word has the bits from this one on, as far as there are any.
@@ -225,7 +205,6 @@ proof fn nibbles_count_folders(block: [u8], at: Int, last_ones: u8) {
     == folders_before(block, 8 * at) + (nibble_ones[last_ones & 15] +% nibble_ones[last_ones >> 4])
 
   nibble_tables(last_ones)
-  counts_low_ones(last_ones, 8)
   word_has_folders(last_ones, block, 8 * at, 8)
 }
 
@@ -249,10 +228,6 @@ proof fn byte_falls_in_word(word: u64, index: Int, byte: u8) {
     shifted_ones(word, start, byte, count)
     counts_low_ones(byte, count)
   }
-
-  prove every bit in start..=start + 8 {
-    low_drop(word, bit) == before + byte_drop(byte, bit - start)
-  }
 }
 
 proof fn shifted_ones(word: u64, start: Int, other: u64, count: Int) {
@@ -269,7 +244,6 @@ proof fn drop_is_at_most_zeros(word: u64) {
   claim every bit in 0..=word_bits { low_drop(word, bit) <= (~word).count_ones() } by {
     counts_low_ones(~word, bit)
     ones_and_zeros(word, bit)
-    fewer_bits(~word, bit)
   }
 }
 
@@ -279,11 +253,6 @@ proof fn ones_and_zeros(word: u64, count: Int) {
   decreases count
 
   if count > 0 { ones_and_zeros(word, count - 1) }
-}
-
-proof fn fewer_bits(word: u64, count: Int) {
-  require 0 <= count < 64
-  claim (word & ((u64(1) <<% count) -% 1)).count_ones() <= word.count_ones()
 }
 
 spec fn falls_to(word: u64, depth: Int) -> Bool {
@@ -317,11 +286,8 @@ proof fn passes_two_runs(word: u64, from: Int, zeros: Int, ones: Int) {
 
   drop_is_gradual(word, from)
   run_of_bits(word, from, from + zeros, false)
-  prove every bit in from + zeros..min(from + zeros + ones, 64) { has_bit(word, bit) }
   prove every bit in from + zeros..=min(from + zeros + ones, 64) {
     low_drop(word, bit) == low_drop(word, from) + zeros - (bit - from - zeros)
-  } by {
-    run_of_bits(word, from + zeros, bit, true)
   }
 }
 
@@ -350,11 +316,4 @@ proof fn word_is_passed(
   claim at + size <= end and has_counts_of(word, size, bytes, at)
 
   word_has_ones(word, bytes, at, min(size, end - at))
-  prove at + size <= end
-  prove drop_before(bytes, end - 1) < drop_before(bytes, end) and not is_set(bytes, end - 1)
-  prove every k in 0..size {
-    has_bit(word & ~(word >> 1), k) == (has_bit(word, k) and not has_bit(word, k + 1))
-  }
-
-  word_has_folders(word & ~(word >> 1), bytes, at, size)
 }

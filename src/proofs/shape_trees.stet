@@ -13,16 +13,6 @@ spec fn has_count(bytes: [u8], start: Int, count: Int) -> Bool {
 proof fn counts_run_of_ones(bytes: [u8], start: Int, count: Int, word: u64) {
   require has_count(bytes, start, count), is_word_at(word, bytes, start)
   claim min((~word).trailing_zeros(), word_bits) == min(count, word_bits)
-
-  prove every k in 0..min(count, word_bits) { has_bit(word, k) }
-  prove count >= word_bits or not has_bit(word, count)
-
-  first_zero(word)
-}
-
-proof fn first_zero(word: u64) {
-  claim not has_bit(word, (~word).trailing_zeros())
-  claim every k in 0..(~word).trailing_zeros() { has_bit(word, k) }
 }
 
 pub proof fn one_node(node: Node) {
@@ -39,8 +29,6 @@ proof fn folder_has_parts(bytes: [u8], start: Int, node: Node) {
   require has_shape(bytes, start, [node])
   claim has_count(bytes, start, node.children.size)
   claim has_shape(bytes, start + node.children.size + 1, node.children)
-
-  one_node(node)
 }
 
 pub proof fn siblings_split(bytes: [u8], start: Int, nodes: [Node], count: Int) {
@@ -76,18 +64,11 @@ proof fn siblings_end_with_their_shape(bytes: [u8], start: Int, nodes: [Node]) {
   if nodes.size > 0 {
     (first, count) = (nodes[0], nodes[0].children.size)
     siblings_split(bytes, start, nodes, 1)
-    prove nodes[..1] == [first]
-    one_node(first)
-    folder_has_parts(bytes, start, first)
     counts_of_ones(bytes, start, count, count)
     prove every bit in start..=start + count {
       drop_before(bytes, bit) <= drop_before(bytes, start)
-    } by {
-      counts_of_ones(bytes, start, count, bit - start)
     }
 
-    prove drop_before(bytes, start + count + 1) == drop_before(bytes, start) + 1 - count
-    prove files_before(bytes, start + count + 1) == files_before(bytes, start) + Int(count == 0)
     siblings_end_with_their_shape(bytes, start + count + 1, first.children)
     siblings_end_with_their_shape(bytes, start + first.shape().size, nodes[1..])
   }
@@ -95,14 +76,6 @@ proof fn siblings_end_with_their_shape(bytes: [u8], start: Int, nodes: [Node]) {
 
 spec fn has_zeros(bytes: [u8], start: Int, count: Int) -> Bool {
   every bit in start..start + count { not is_set(bytes, bit) }
-}
-
-proof fn counts_run_of_zeros(bytes: [u8], start: Int, word: u64, count: Int) {
-  require is_word_at(word, bytes, start), count == min(word.trailing_zeros(), word_bits)
-  claim has_zeros(bytes, start, count)
-
-  prove every k in 0..count { not has_bit(word, k) }
-  prove every bit in start..start + count { not has_bit(word, bit - start) }
 }
 
 proof fn zeros_are_files(bytes: [u8], start: Position, nodes: [Node], count: Int) {

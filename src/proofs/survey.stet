@@ -26,14 +26,6 @@ proof fn root_is_whole(disk: Survey, root: Node) {
   claim is_whole(root, disk.shape.end)
 
   model.size_is_sum_of_files(root)
-  shape.one_node(root)
-}
-
-proof fn shape_is_there(disk: Survey, start: Position, end: Position, nodes: [Node], root: Node) {
-  require disk.stores(root), are_between(start, end, nodes, root)
-  claim disk.shape.has(start, nodes)
-
-  shape.one_node(root)
 }
 
 proof fn siblings_are_there(disk: Survey, children: Children) {
@@ -43,8 +35,6 @@ proof fn siblings_are_there(disk: Survey, children: Children) {
         disk.shape.has(children.start, nodes)
       }
     }
-  } by {
-    shape_is_there(disk, children.start, children.folder_end, nodes, root)
   }
 }
 
@@ -56,9 +46,6 @@ proof fn folder_can_be_entered(disk: Survey, start: Position, end: Position) {
           and (not node.is_folder() or has_children_inside(start, end, node, root))
       }
     }
-  } by {
-    shape_is_there(disk, start, end, [node], root)
-    if node.is_folder() { children_are_inside(start, end, node, root) }
   }
 }
 
@@ -68,14 +55,6 @@ spec fn has_children_inside(start: Position, end: Position, node: Node, root: No
       are_between(first, end, node.children, root)
     }
   }
-}
-
-proof fn children_are_inside(start: Position, end: Position, node: Node, root: Node) {
-  require are_between(start, end, [node], root), node.is_folder()
-  claim has_children_inside(start, end, node, root)
-
-  shape.one_node(node)
-  prove node.shape()[node.children.size + 1..] == shape_of(node.children)
 }
 
 spec fn can_pass(disk: Survey, children: Children, count: Int, nodes: [Node], root: Node) -> Bool {
@@ -114,17 +93,8 @@ proof fn siblings_can_be_passed(disk: Survey, children: Children, count: Int) {
       }
     }
   } by {
-    shape_is_there(disk, children.start, children.folder_end, nodes, root)
     shape.siblings_split(disk.shape.bytes(), children.start.bit, nodes, count)
-    nodes_split(children, count, nodes, root)
   }
-}
-
-proof fn nodes_split(children: Children, count: Int, nodes: [Node], root: Node) {
-  require children.stand_for(nodes, root), 0 <= count <= nodes.size
-  claim split_after(children, count, nodes, root)
-
-  shape.siblings_split([], 0, nodes, count)
 }
 
 proof fn first_child_is_there(disk: Survey, children: Children) {
@@ -138,8 +108,6 @@ proof fn first_child_is_there(disk: Survey, children: Children) {
     }
   } by {
     siblings_can_be_passed(disk, children, 1)
-    prove nodes[..1] == [nodes[0]]
-    shape.one_node(nodes[0])
   }
 }
 
@@ -155,11 +123,4 @@ proof fn size_is_one_subtraction(start: Position, end: Position, node: Node, roo
   claim is_one_subtraction(start, end, node, root)
 
   model.size_is_sum_of_files(node)
-  shape.one_node(node)
-  prove root.file_sizes()[..end.files] == root.file_sizes()[..start.files] + node.file_sizes()
-}
-
-proof fn sizes_fit(sizes: [Int]) {
-  require totals.can_encode(sizes)
-  claim every size in sizes { 0 <= size <= Int.max_value() }
 }

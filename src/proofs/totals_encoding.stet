@@ -11,8 +11,6 @@ proof fn marks_rise(sums: [u64], width: Width) {
   require is_rising(sums)
   claim every j in 0..sums.size {
     every i in 0..j { mark_of(sums, width, i) < mark_of(sums, width, j) }
-  } by {
-    shift_keeps_order(sums[i], sums[j], width)
   }
 }
 
@@ -20,22 +18,12 @@ proof fn shift_keeps_order(a: u64, b: u64, width: Width) {
   claim if a <= b { a >> width <= b >> width }
 }
 
-proof fn totals_rise(numbers: [Int], a: Int, b: Int) {
-  require every number in numbers { number >= 0 }
-  require a <= b
-  claim 0 <= total_of(numbers, a) <= total_of(numbers, b) <= numbers.sum()
-}
-
 proof fn sums_rise(block: [Int]) {
   require can_encode(block)
-  claim every i in 0..block.size { sums_of(block)[i] == total_of(block, i + 1) } by {
-    totals_rise(block, 0, i + 1)
-  }
+  claim every i in 0..block.size { sums_of(block)[i] == total_of(block, i + 1) }
 
   claim every j in 0..block.size {
     every i in 0..j { sums_of(block)[i] <= sums_of(block)[j] }
-  } by {
-    totals_rise(block, i + 1, j + 1)
   }
 }
 
@@ -88,28 +76,13 @@ proof fn cuts_join_up(jobs: [Encoded], numbers: [Int], job_blocks: Int, count: I
   claim every index in 0..min(count, jobs.size - 1) { jobs[index].numbers.size % block_size == 0 }
   decreases count
 
-  if count > 0 {
-    cuts_join_up(jobs, numbers, job_blocks, count - 1)
-    prove all_numbers(jobs[..count]) == all_numbers(jobs[..count - 1]) + jobs[count - 1].numbers
-    prove if count < jobs.size {
-      is_encoded(jobs[count])
-        and count * job_blocks * block_size < numbers.size
-        and jobs[count - 1].numbers.size == job_blocks * block_size
-    }
-  }
+  if count > 0 { cuts_join_up(jobs, numbers, job_blocks, count - 1) }
 }
 
 // The directory has the entries of this many blocks, and `total` is for the next.
 spec fn has_entries(directory: [u8], total: Int, numbers: [Int], blocks: Int) -> Bool {
   all_bits(directory) == directory_bits(numbers, blocks)
     and total == total_of(numbers, blocks * block_size)
-}
-
-proof fn total_after_block(numbers: [Int], block: Int) {
-  claim if block >= 0 {
-    total_of(numbers, (block + 1) * block_size)
-      == total_of(numbers, block * block_size) + block_of(numbers, block).sum()
-  }
 }
 
 proof fn job_is_in_place(jobs: [Encoded], index: Int) {

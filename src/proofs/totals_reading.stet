@@ -72,7 +72,6 @@ proof fn entry_reads_back(
 
   entry_is_in_place(numbers, block_count(numbers) + 1, index)
   earlier_blocks_come_first(numbers, index, block_count(numbers))
-  totals_rise(numbers, 0, index * block_size)
   bits.field_is_word(
     directory.bytes(),
     index * entry_bytes,
@@ -129,9 +128,6 @@ spec fn has_offsets(
 proof fn block_can_be_encoded(numbers: [Int], index: Int) {
   require can_encode(numbers), index >= 0
   claim can_encode(block_of(numbers, index))
-
-  total_after_block(numbers, index)
-  totals_rise(numbers, index * block_size, (index + 1) * block_size)
 }
 
 proof fn block_reads_back(
@@ -164,12 +160,7 @@ proof fn sums_make_totals(numbers: [Int], index: Int, block: Block, sums: [Total
   require has_offsets(sums, block, sums_of(block_of(numbers, index)), block.count)
   claim has_totals(sums, numbers, index)
 
-  block_can_be_encoded(numbers, index)
   sums_rise(block_of(numbers, index))
-  prove every k in 0..=block.count {
-    total_of(numbers, index * block_size + k)
-      == block.before + total_of(block_of(numbers, index), k)
-  }
 }
 
 spec fn has_no_ones(bytes: [u8], start: Int, from: Int, to: Int) -> Bool {
@@ -249,11 +240,7 @@ proof fn low_bits_read_back(bytes: [u8], block: Block, offsets: [u64], index: In
   claim ((offsets[index] >> width) <<% width) | low == offsets[index]
 
   low_bits_are_in_place(offsets, width, block.count, index)
-  prove every k in 0..width { has_bit(low, k) == has_bit(offsets[index], k) } by {
-    prove block_bits(offsets)[index * width + k] == field(offsets[index], width)[k]
-  }
-
-  bits.same_bits(((offsets[index] >> width) <<% width) | low, offsets[index])
+  prove every k in 0..width { has_bit(low, k) == has_bit(offsets[index], k) }
 }
 
 // The whole round trip, which shows that the encoder's claim is the one that the reader needs.
