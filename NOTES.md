@@ -24,6 +24,7 @@
 - Items of equal size, or equal change, are shown in the order of their paths. Growth is ordered by the size of the change, whatever its sign.
 - `top --folders` may show a folder and one inside it, so it has no total.
 - A path that was a file and is now a folder, or the reverse, is one entry in the growth report.
+- `growth` refuses a survey as damaged if the items that it looks at have names that no listing could give, such as one with a slash, or if two entries would share a file.
 - If change is spread so thinly that no item is worth naming, the growth report has only its remainder.
 - Reports show control characters and bytes that aren't UTF-8 as `\xNN`, and a backslash as `\\`. `dump` prints names as they are, and without `-0` it refuses a survey in which a name has a newline or ends with a CR.
 - A survey or a listing of over 64 KiB is read in place, so a command fails with exit code 2 if another program writes into that file meanwhile. `dump` may have printed lines by then, and `pack` writes nothing. The write is seen by the file's size and time, so one that keeps both isn't. `pack --force` replaces a survey whole, which doesn't disturb a reader.

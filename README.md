@@ -67,26 +67,61 @@ Most of a report's time goes on checking every byte of the survey. `pack` takes 
 from a pipe than from a file. To use fewer cores, set `STET_CORES`.
 
 ## What's proved, and what's tested
-Proved:
-- The growth report's entries plus its remainder equal its total, which is the later size less the
-  earlier one. It has no more entries than you asked for. Printing those numbers is only tested.
-- Of the candidates for that report, none is chosen twice, or along with one that it's inside.
-  Finding the candidates and spelling their paths is only tested.
-- Without `--force`, `pack` writes only by the call that refuses to replace a file.
+The claims are beside the code, and the longer lemmas are in src/proofs/. A claim about a result says
+nothing of a run that panics.
 
-Tested, against plain versions on generated disks:
-- A folder's size is exactly the sum of the files beneath it, and every file comes back with its name
-  and size.
-- The listing's order never affects the survey file.
-- No path in a growth report is inside another, and the remainder is the change in all other files.
-- `ls` and `top` show the largest items, and `growth` names the items that its rule chooses.
-- However `pack` divides its work, it writes the same bytes as a plain packer, or names the same
-  mistake in the listing.
+### A folder's size
+Proved, for any tree of fewer than 2^31 files (src/model.stet):
+- Running totals are written exactly as src/totals_format.stet defines them, however the work is
+  divided, and each one reads back.
+- Given a tree's shape and sizes, `pack` puts together a file in which a reader finds that tree, if
+  it accepts the file.
+- In such a survey, the root, each child of a folder and whatever a path leads to has exactly the sum
+  of the files beneath it as its size. The sizes that are read for `dump` are exact too.
 
-Also tested: a kill, a power cut or a failing disk during `pack --force` leaves the old survey or the
-new one.
+The proofs about reading are of a survey in memory. One of over 64 KiB is read in place by the same
+code, and fetching its bytes from the file is only tested. So is the rest of the way: that `pack`
+turns a listing into the right shape and sizes, that a whole sound survey is accepted, that a path
+leads to the item with that name, `top`'s search for the largest files, and printing the numbers.
+
+### The growth report
+Proved, of any report that's made:
+- No path in it is named twice, or along with one that's inside it. This relies on a check at run
+  time, which refuses a forged survey's repeated name or name with a slash.
+- Each entry's change is its item's later size less its earlier one, and the total is the same for
+  the starting folder. The entries plus the remainder equal the total.
+- The remainder is the change in the files that no entry has, if each item's size is the sum of its
+  files. That no two entries share a file is checked on every call.
+- It has no more entries than you asked for.
+
+Only tested: that an entry's two items are the ones at its path, that the entries are those that the
+rule above chooses, that sound surveys always get a report, and printing it.
+
+### Order, and getting every file back
+That the listing's order never affects the file, and that every file comes back with its name and
+size, are **only tested** as a whole. These parts are proved:
+- A line that takes the fast path is cut at its end and its last slash, and has the size that its
+  digits say. The record that holds it reads back as it was written.
+- Each bin of names is sorted exactly, with its repeats marked, given that no name has a NUL.
+- Bits that are written in pieces, on several cores, join up as one string.
+- The Huffman encoder writes its symbols' codes, and a decoder's table gives the right byte for each
+  code that its lengths define.
+
+Dividing names among bins, gathering them into folders, storing the codes' lengths, and spelling and
+decoding the dictionary's names have no proofs. The tests compare them with plain versions on
+generated disks: however `pack` divides its work, it writes the same bytes as a plain packer, or names
+the same mistake in the listing. `ls` and `top` are compared with plain versions too.
+
+### Keeping a survey safe
+Proved: only `pack` writes files, and without `--force` only by the call that refuses to replace one.
 
 Checked on every run: the CRC-32 of the whole survey, so that a damaged or incomplete one is refused.
 A report is worked out during that check, and printed only once it has passed. That's no defense
-against forgery: a survey that's altered along with its checksum may give wrong answers. It's only
-tested that a damaged or forged survey can't crash the program.
+against forgery: a survey that's altered along with its checksum may give wrong answers. A file that's
+read in place is also checked for a change in its size or time.
+
+Tested:
+- Every command refuses a damaged survey, and prints none of it.
+- A write into a survey or a listing, between any two of a command's reads, ends it with exit code 2.
+- A damaged, forged or overwritten survey can't crash the program or make it hang.
+- A kill, a power cut or a failing disk during `pack --force` leaves the old survey or the new one.
