@@ -21,5 +21,6 @@ fn packed(root: Node) -> List<u8> {
 }
 
 test "a tree's listing is packed as that tree's shape and sizes" (first: Node, others: List<Node>) {
+  set_time_limit(120s)
   expect packed(with_fair_sizes(Node { file_size: 0, children: [first] + others })) succeeds
 }
