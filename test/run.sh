@@ -29,3 +29,11 @@ END
 code=0
 "$PROGRAM" dump before > /dev/full || code=$?
 [ "$code" = 2 ]
+
+# pack won't replace the listing that it's reading.
+echo '1 a' > listing
+code=0
+"$PROGRAM" pack - -o listing --force < listing 2> out || code=$?
+[ "$code" = 1 ]
+echo 'survey: the survey would replace its own listing' | diff - out
+echo '1 a' | cmp - listing
