@@ -30,10 +30,23 @@ code=0
 "$PROGRAM" dump before > /dev/full || code=$?
 [ "$code" = 2 ]
 
-# pack won't replace the listing that it's reading.
+# However the listing is given, and by whichever name, pack replaces any file but that one.
 echo '1 a' > listing
-code=0
-"$PROGRAM" pack - -o listing --force < listing 2> out || code=$?
-[ "$code" = 1 ]
-echo 'survey: the survey would replace its own listing' | diff - out
-echo '1 a' | cmp - listing
+ln listing hard
+ln -s listing soft
+"$PROGRAM" pack listing -o expected
+for name in listing ./listing hard soft; do
+  for source in "$name" - /dev/stdin; do
+    for target in listing hard soft; do
+      code=0
+      "$PROGRAM" pack "$source" -o "$target" --force < "$name" 2> out || code=$?
+      [ "$code" = 1 ]
+      echo 'survey: the survey would replace its own listing' | diff - out
+      echo '1 a' | cmp - "$target"
+    done
+
+    cp listing copy
+    "$PROGRAM" pack "$source" -o copy --force < "$name"
+    cmp expected copy
+  done
+done
