@@ -20,7 +20,7 @@
 - A line that's repeated counts once. Empty lines are skipped.
 - Without `-0`, a CR before a newline is dropped, and the last newline is optional. With `-0`, a missing last NUL means that the listing was cut short, and it's refused. A listing that stops between two lines can't be told from a whole one.
 - A survey holds less than 2^63 bytes, and fewer than 2^31 files and folders.
-- `pack` won't write over the listing that it's given by name, even with `--force`. It prints its summary to standard error.
+- `pack` won't write over its listing, even with `--force`, whether that's given by name or by `< FILE`. It can't tell where a pipe's bytes come from. It prints its summary to standard error.
 - Items of equal size, or equal change, are shown in the order of their paths. Growth is ordered by the size of the change, whatever its sign.
 - `top --folders` may show a folder and one inside it, so it has no total.
 - A path that was a file and is now a folder, or the reverse, is one entry in the growth report.

@@ -67,9 +67,9 @@ claim never uses files except [files.read, pack]
 // The input was read, but can't be used. The message is safe to print.
 type Refused { message: Text }
 
-fn read_listing(source: cli.FileOrDash, ending: listing.Ending) -> Intake {
+// With no file, it reads standard input as a stream.
+fn read_listing(take opened: io.File?, ending: listing.Ending) -> Intake {
   var listed = Intake.new(ending, intake.Tuning { seed: Random.bytes(8).load_le64(0) })
-  opened: io.File? = if source.path() is some(path) { io.open(path) } else { io.open_stdin() }
   match take opened {
     none => add_stream(edit listed, io.stdin())
     some(file) => if has_offsets(file) {
@@ -104,11 +104,12 @@ fn pack(source: cli.FileOrDash, options: Pack) {
   // `save_new` would refuse too, but only after the whole disk had been listed.
   out = options.out.path()
   if not options.force and io.exists(out) { fail already_exists(options.out) }
-  if source.path() is some(path) and io.is_same_file(path, out) {
+  opened: io.File? = if source.path() is some(path) { io.open(path) } else { io.open_stdin() }
+  if opened is some(file) and io.stat(out) is some(target) and file.stat().is_same_file(target) {
     fail Refused { message: "the survey would replace its own listing" }
   }
 
-  (gathered, names) = tree.build(read_listing(source, line_ending(options.null)))
+  (gathered, names) = tree.build(read_listing(opened, line_ending(options.null)))
   (files, total) = (gathered.file_count, gathered.total)
   if files == 0 { fail Refused { message: "the listing has no files" } }
   bytes = packing.encode(gathered, names)
