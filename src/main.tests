@@ -285,31 +285,40 @@ test "a listing of several batches is read from a pipe, with either ending" with
   })
 }
 
+// Packs a listing again and again, and writes into it before each file operation in turn. A survey
+// has to be wholly of the old listing or the new. Returns how many runs failed for the change.
+fn pack_while_writing(original: Str, written: Str) -> Int {
+  whole = [samples.pack(original, scale: 1 << 16), samples.pack(written, scale: 1 << 16)]
+  var operation = 0, failures = 0
+  loop {
+    operation += 1
+    scenarios.write_file("s", original)
+    (result, disturbed) = sim.pause_at_file_operation(
+      operation,
+      1m,
+      () => run_command("pack s -o out{operation}"),
+      _ => scenarios.write_file("s", written),
+    )
+    if disturbed is none { return failures }
+    if read_file_bytes("out{operation}") is some(bytes) {
+      expect result.exit_code == 0 and whole.has(bytes)
+    } else {
+      expect result == CommandResult { exit_code: 2, stderr: changed }
+      failures += 1
+    }
+  }
+}
+
 test "a listing that's written into while it's being read is never packed as a mix" with scenarios {
   set_time_limit(120s)
   with_tool(() => {
-    original = long_listing(1100, 1)
     written = each(long_listing(1100, 2), long_listing(1100, 22), long_listing(100, 1))
-    whole = [samples.pack(original, scale: 1 << 16), samples.pack(written, scale: 1 << 16)]
-    var operation = 0, failures = 0
-    loop {
-      operation += 1
-      scenarios.write_file("s", original)
-      (result, disturbed) = sim.pause_at_file_operation(
-        operation,
-        1m,
-        () => run_command("pack s -o out{operation}"),
-        _ => scenarios.write_file("s", written),
-      )
-      if disturbed is none { break }
-      if read_file_bytes("out{operation}") is some(bytes) {
-        expect result.exit_code == 0 and whole.has(bytes)
-      } else {
-        expect result == CommandResult { exit_code: 2, stderr: changed }
-        failures += 1
-      }
-    }
+    expect pack_while_writing(long_listing(1100, 1), written) > 0
+  })
+}
 
-    expect failures > 0
+test "nor is a small one" with scenarios {
+  with_tool(() => {
+    _ = pack_while_writing(long_listing(20, 1), long_listing(20, 2))
   })
 }
