@@ -225,6 +225,29 @@ test "a command fails if its survey is written into while it's being read" with 
   })
 }
 
+// It's read whole, but is too long for a stream's first read.
+fn small_survey(least_size: Int) -> List<u8> {
+  lines = List.filled_by(2000, i => "{least_size + i} {i}\n")
+  bytes = samples.pack(lines.join(""), scale: 1 << 16)
+  expect 1 << 13 < bytes.size < 1 << 16
+  bytes
+}
+
+test "a small survey that's written into is reported as it was, or as it became" with scenarios {
+  with_tool(() => {
+    (original, written) = (small_survey(1 << 49), small_survey(1 << 48))
+    command = each("ls s", "dump s")
+    whole = [original, written].map(bytes => {
+      scenarios.write_file("s", bytes)
+      run_command(command)
+    })
+
+    for result in disturbed_runs(command, original, () => scenarios.write_file("s", written)) {
+      expect whole.has(result)
+    }
+  })
+}
+
 test "pack --force doesn't disturb a command that's reading the survey in place" with scenarios {
   set_time_limit(120s)
   with_tool(() => {
@@ -317,8 +340,11 @@ test "a listing that's written into while it's being read is never packed as a m
   })
 }
 
-test "nor is a small one" with scenarios {
+// A file of 65 such lines or more is read in place.
+test "nor is one of any other size, whatever size it becomes" with scenarios {
+  set_time_limit(120s)
   with_tool(() => {
-    _ = pack_while_writing(long_listing(20, 1), long_listing(20, 2))
+    (old_count, new_count) = (each(1, 20, 64, 66), each(1, 20, 64, 66))
+    _ = pack_while_writing(long_listing(old_count, 1), long_listing(new_count, 2))
   })
 }
