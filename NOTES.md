@@ -27,4 +27,4 @@
 - `growth` refuses a survey as damaged if the items that it looks at have names that no listing could give, such as one with a slash, or if two entries would share a file.
 - If change is spread so thinly that no item is worth naming, the growth report has only its remainder.
 - Reports show control characters and bytes that aren't UTF-8 as `\xNN`, and a backslash as `\\`. `dump` prints names as they are, and without `-0` it refuses a survey in which a name has a newline or ends with a CR.
-- A survey or a listing of over 64 KiB is read in place, so a command fails with exit code 2 if another program writes into that file meanwhile. `dump` may have printed lines by then, and `pack` writes nothing. The write is seen by the file's size and time, so one that keeps both isn't. `pack --force` replaces a survey whole, which doesn't disturb a reader.
+- A survey or a listing of over 64 KiB is read in place, so a command fails with exit code 2 if another program writes into that file meanwhile. `dump` may have printed lines by then, and `pack` writes nothing. A smaller file is read again. The write is seen by the file's size and time, so one that keeps both isn't. `pack --force` replaces a survey whole, which doesn't disturb a reader.

@@ -122,6 +122,7 @@ read in place is also checked for a change in its size or time.
 
 Tested:
 - Every command refuses a damaged survey, and prints none of it.
-- A write into a survey or a listing, between any two of a command's reads, ends it with exit code 2.
+- A write into a survey or a listing, between any two of a command's reads, never gives a mix of the
+  old file and the new. A small file is read again, and a large one ends the command with exit code 2.
 - A damaged, forged or overwritten survey can't crash the program or make it hang.
 - A kill, a power cut or a failing disk during `pack --force` leaves the old survey or the new one.

@@ -72,8 +72,8 @@ fn read_listing(take opened: io.File?, ending: listing.Ending) -> Intake {
   var listed = Intake.new(ending, intake.Tuning { seed: Random.bytes(8).load_le64(0) })
   match take opened {
     none => add_stream(edit listed, io.stdin())
-    some(file) => if has_offsets(file) {
-      read_in_place(file, text => listed.add(text))
+    some(file) => if file.stat().kind is :file {
+      Stored.of(file).with_bytes(text => listed.add(text))
     } else {
       add_stream(edit listed, file.into_reader())
     }
@@ -127,11 +127,13 @@ fn pack(source: cli.FileOrDash, options: Pack) {
   )
 }
 
-// A survey's file. One that can't be read at an offset, such as a pipe, is read whole.
+// A survey's or a listing's bytes, which are never a mix of two versions of its file. One that's
+// small, or can't be read at an offset, is read whole, and again if it changes meanwhile.
 type Stored = in_place(io.File) | whole(List<u8>)
 
-fn Stored.open(name: cli.File) -> Stored {
-  file = io.open(name.path())
+fn Stored.open(name: cli.File) -> Stored { Stored.of(io.open(name.path())) }
+
+fn Stored.of(take file: io.File) -> Stored {
   if has_offsets(file) { :in_place(file) } else { :whole(file.read_all()) }
 }
 
