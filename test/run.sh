@@ -50,3 +50,17 @@ for name in listing ./listing hard soft; do
     cmp expected copy
   done
 done
+
+# Input that's wrong from its start is refused without being read to its end, since it may be a
+# whole disk. Takes the message, and then a command, which is piped far more than a pipe holds.
+refuses_early() {
+  message=$1
+  shift
+  code=0
+  { head -c 100000000 /dev/zero && touch finished; } | "$PROGRAM" "$@" 2> out || code=$?
+  [ "$code" = 1 ]
+  echo "survey: $message" | diff - out
+  [ ! -e finished ]
+}
+
+refuses_early "/dev/stdin: this isn't a survey" ls /dev/stdin
