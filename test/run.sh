@@ -64,3 +64,10 @@ refuses_early() {
 }
 
 refuses_early "/dev/stdin: this isn't a survey" ls /dev/stdin
+refuses_early "/dev/stdin: this isn't a survey" top /dev/stdin
+refuses_early "/dev/stdin: this isn't a survey" dump /dev/stdin
+refuses_early "/dev/stdin: this isn't a survey" growth /dev/stdin after
+refuses_early "/dev/stdin: this isn't a survey" growth before /dev/stdin
+for source in - /dev/stdin; do
+  refuses_early "line 1: there's a NUL byte. If those end the lines, use -0" pack "$source" -o new
+done
