@@ -86,6 +86,7 @@ fn Intake.scan(self, text: Region, start: Size, end: Size) -> Scanned {
   loop {
     last += bytes[last..].find_or_end(ending)
     if last < bytes.size or offset + last == text.size { break }
+    if listing.has_stray_nul(bytes[first..], @ending) { break }
     bytes.append(text.bytes_at(offset + last, last))
   }
 

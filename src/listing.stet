@@ -39,6 +39,11 @@ pub fn first_mistake(text: [u8], ending: Ending) -> BadLine? {
   none
 }
 
+// If so, the listing is refused whatever follows, and its line may never end.
+pub inline fn has_stray_nul(text: [u8], ending: Ending) -> Bool {
+  ending == :newline and text.has(0)
+}
+
 pub fn without_return(line: [u8], ending: Ending) -> [u8] {
   if ending == :newline { line.strip_suffix("\r") else line } else { line }
 }

@@ -86,6 +86,7 @@ fn add_stream(edit listed: Intake, take input: io.Reader) {
   var text = List<u8>()
   for piece in take input {
     text.extend(piece)
+    if listing.has_stray_nul(piece, listed.ending) { break }  // It's refused below.
     if text.size >= listed.batch_size() and piece.find_last(listed.ending.byte) is some(last) {
       end = text.size - piece.size + last + 1
       listed.add(Region.of(text[..end]))
@@ -131,10 +132,23 @@ fn pack(source: cli.FileOrDash, options: Pack) {
 // small, or can't be read at an offset, is read whole, and again if it changes meanwhile.
 type Stored = in_place(io.File) | whole(List<u8>)
 
-fn Stored.open(name: cli.File) -> Stored { Stored.of(io.open(name.path())) }
-
 fn Stored.of(take file: io.File) -> Stored {
   if has_offsets(file) { :in_place(file) } else { :whole(file.read_all()) }
+}
+
+// A pipe or a device may be endless, so if it isn't a survey, just enough is kept to refuse it.
+fn open_survey(name: cli.File) -> Stored {
+  file = io.open(name.path())
+  if file.stat().kind is :file { return Stored.of(file) }
+  var input = file.into_reader()
+  _ = input.fill(survey.magic.size)
+  :whole(
+    if input.buffered().starts_with(survey.magic) {
+      input.read_all()
+    } else {
+      copy input.buffered()
+    }
+  )
 }
 
 // A file in /proc or /sys says that it's empty or one page long, whatever it holds.
@@ -167,7 +181,7 @@ fn damaged(files: [cli.File], found: Damaged) -> Refused {
 }
 
 fn show_largest(file: cli.File, path: Text?, among: largest.Among, limit: Limit) {
-  report = Stored.open(file).with_bytes(bytes => {
+  report = open_survey(file).with_bytes(bytes => {
     survey.ask(
       [bytes],
       (edit disks) => reports.largest_items(edit disks[0], path_bytes(path), among, limit),
@@ -180,7 +194,7 @@ fn show_largest(file: cli.File, path: Text?, among: largest.Among, limit: Limit)
 }
 
 fn show_growth(old_file: cli.File, new_file: cli.File, path: Text?, limit: Limit) {
-  (old_stored, new_stored) = (Stored.open(old_file), Stored.open(new_file))
+  (old_stored, new_stored) = (open_survey(old_file), open_survey(new_file))
   report = old_stored.with_bytes(before => new_stored.with_bytes(after => {
     survey.ask(
       [before, after],
@@ -194,7 +208,7 @@ fn show_growth(old_file: cli.File, new_file: cli.File, path: Text?, limit: Limit
 }
 
 fn show_listing(file: cli.File, ending: listing.Ending) {
-  Stored.open(file).with_bytes(bytes => {
+  open_survey(file).with_bytes(bytes => {
     var disk = Survey.open(bytes)
     dump.write(edit disk, ending, (), (edit _, lines) => io.with_stdout(add => add(lines)))
   }) catch Damage(damage) {
