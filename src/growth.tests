@@ -165,6 +165,13 @@ test "changes that cancel inside a folder don't crowd out real growth" {
   ) == "/home/x 10, rest 0"
 }
 
+test "nor is a rotated log named in place of the growth beside it" {
+  expect summary(
+    "1000000000 var/log/app-0101\n5 var/log/db.log",
+    "1000000000 var/log/app-0201\n15000005 var/log/db.log",
+  ) == "/var/log/db.log 15000000, rest 0"
+}
+
 test "growth isn't hidden by shrinking elsewhere" {
   expect summary("500 a/x\n0 b/y", "0 a/x\n500 b/y") == "/a/x -500, /b/y 500, rest 0"
 }
