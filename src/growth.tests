@@ -172,6 +172,34 @@ test "nor is a rotated log named in place of the growth beside it" {
   ) == "/var/log/db.log 15000000, rest 0"
 }
 
+// The logs are far larger than anything else on the disk.
+fn rotated_logs(folder: Str, month: Int, count: Int, extra: Int = 0) -> Text {
+  numbered("{folder}/log-{month}-#", count, (1 << 55) + extra)
+}
+
+test "rotating the logs in any folder makes no difference to the report" (
+  kept: List<SampleFile>,
+  removed: List<SampleFile>,
+  added: List<SampleFile>,
+  log_growth: u32,
+) {
+  (old_files, new_files) = (samples.files_of(removed + kept), samples.files_of(added + kept))
+  (before, after) = (samples.listing_of(old_files), samples.listing_of(new_files))
+  folders = samples.all_paths(old_files).filter(path => {
+    [old_files, new_files].all(files => files.any(file => file.path.starts_with("{path}/")))
+  })
+
+  for index, folder in folders.first_items(3) {
+    old_listing = before + rotated_logs(folder, 1, index + 1)
+    expect summary(old_listing, after + rotated_logs(folder, 2, index + 1))
+      == summary(before, after)
+
+    // If the new ones are a little larger, that's their folder's growth.
+    grown = after + rotated_logs(folder, 2, index + 1, log_growth)
+    expect not summary(old_listing, grown).contains("log-")
+  }
+}
+
 test "growth isn't hidden by shrinking elsewhere" {
   expect summary("500 a/x\n0 b/y", "0 a/x\n500 b/y") == "/a/x -500, /b/y 500, rest 0"
 }
