@@ -2,7 +2,7 @@
 
 ## Open questions about the spec
 - **May the growth report name a file?** The spec speaks of "the few folders", but also of "something inside" a folder. It names a file when that file is the explanation, such as one runaway log.
-- **Which folders "explain" the growth?** The spec doesn't say. README.md gives the rule that was chosen. Changes that cancel inside a folder aren't growth, so they aren't reported.
+- **Which folders "explain" the growth?** The spec doesn't say. README.md gives the rule that was chosen. An item that changed over ten times as much as its folder isn't reported, since nearly all of that was canceled. Is ten right? With two, +100 GB in /home/ann and -60 GB in /home/bob would show only as /home. As it is, large rotated logs are still named if their folder grew by a tenth of one, and a move within /home isn't shown unless /home is the starting folder.
 - **What does a listing look like?** The spec doesn't say. It's a size and a path for each file, and has no lines for folders, so an empty folder isn't recorded. Sizes are taken as given: a file with two hard links counts twice if both are listed.
 
 ## Rules that must always hold

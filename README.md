@@ -42,8 +42,11 @@ proportion to how much each grew or shrank. An item `d` levels down is worth `d 
 share, less 1% of the whole, and the report names the separate items that are worth most together.
 
 So one runaway log is named itself, and a thousand small mails are named by their folder. A folder
-that's new or gone is named whole. Changes that cancel inside a folder, such as rotated logs, don't
-count. To look inside any folder, give its path.
+that's new or gone is named whole.
+
+An item that changed over ten times as much as its folder did, such as a rotated log, is taken to be
+canceled by its neighbors. It isn't named, and such items count only for their net change. That
+doesn't apply to the starting folder's own children, so to see inside any folder, give its path.
 
 ## Size and speed
 The tree's shape takes two bits an item, as unary child counts in depth-first order. Sizes are

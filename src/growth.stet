@@ -1,8 +1,9 @@
 // Names the few items that explain the change between two surveys.
 //
 // Each item has a share of the explanation. The starting folder has all of it, and a folder divides
-// its share among its children in proportion to how much each grew or shrank. So changes that
-// cancel out, such as rotated logs, can't crowd out real growth.
+// its share among its children in proportion to how much each grew or shrank. Below the starting
+// folder, children that changed far more than their folder did are canceled: they count together,
+// for their net change, and get no share. So rotated logs can't crowd out real growth.
 //
 // An item that's d levels down is worth d / (d + 1) of its share, since a deeper answer is more
 // useful, less a fee that keeps the report short. The report has the items that are worth the most
@@ -27,6 +28,9 @@ const fee = whole_share / 100
 
 // Each entry has to earn its fee, and separate items' shares add up to at most the whole.
 const max_entries = whole_share / fee
+
+// A child is canceled if it changed over this many times as much as its folder.
+const cancel_ratio = 10
 
 // About how many children can be matched in order in the time that it takes to look one up.
 const usual_lookup_cost = 100
@@ -69,6 +73,24 @@ data Suspect {
 fn exactly(number: i128) -> Bounds { Bounds { low: number, high: number } }
 
 fn moved(pair: Pair) -> i128 { pair.change().abs() }
+
+// The starting folder's children all count, since it can't be named in their place.
+fn is_canceled(child: Pair, folder: Suspect) -> Bool {
+  folder.depth > 0 and moved(child) > cancel_ratio * moved(folder.pair)
+}
+
+// Adds up how much some of a folder's children grew or shrank.
+type Movement { counted: i128 = 0, canceled_change: i128 = 0 }
+
+fn Movement.add(edit self, child: Pair, folder: Suspect) {
+  if is_canceled(child, folder) {
+    @canceled_change += child.change()
+  } else {
+    @counted += moved(child)
+  }
+}
+
+fn Movement.total(self) -> i128 { @counted + @canceled_change.abs() }
 
 // The largest changes come first, and equal ones in the order of their paths.
 pub fn explain(
@@ -170,7 +192,7 @@ fn inexact_folder_above(suspects: [Suspect], index: Size) -> Size? {
 }
 
 fn share_of(child: Pair, folder: Suspect) -> Bounds {
-  if child.change() == 0 { return exactly(0) }
+  if child.change() == 0 or is_canceled(child, folder) { return exactly(0) }
   Bounds {
     low: moved(child) * folder.share.low / folder.movement.high,
     high: moved(child) * folder.share.high / folder.movement.low,
@@ -251,14 +273,14 @@ fn suspects_in(folder: Suspect, index: Size, inside: Inside) -> List<Suspect> {
 data Inside { movement: Bounds, children: List<(List<u8>, Pair)> }
 
 fn match_all(edit before: Survey, edit after: Survey, folder: Suspect) -> Inside {
-  var movement = i128(0), children = List<(List<u8>, Pair)>()
+  var movement = Movement {}, children = List<(List<u8>, Pair)>()
   pairs.each_child(edit before, edit after, folder.pair, (name, pair) => {
     // A share only falls as the movement grows, so a huge folder leaves few children to keep.
-    movement += moved(pair)
-    if moved(pair) * folder.share.high > movement * fee { children.push((name, pair)) }
+    movement.add(pair, folder)
+    if moved(pair) * folder.share.high > movement.counted * fee { children.push((name, pair)) }
   })
 
-  Inside { movement: exactly(movement), children }
+  Inside { movement: exactly(movement.total()), children }
 }
 
 fn match_largest(
@@ -270,9 +292,11 @@ fn match_largest(
   folders = folder.pair.without_files()
 
   // The movement is at least the folder's own change, so a child this small can't earn its fee.
+  // Nor can it be canceled.
   floor = Int(moved(folders) * fee / folder.share.high)
   children = try pairs.children_above(edit before, edit after, folders, floor, lookup_cost)
-  known = children.sum(((_, pair)) => moved(pair))
+  var known = Movement {}
+  for (_, pair) in children { known.add(pair, folder) }
   rest_before = i128(folders.size_before()) - children.sum(((_, pair)) => i128(pair.size_before()))
   rest_after = i128(folders.size_after()) - children.sum(((_, pair)) => i128(pair.size_after()))
   if rest_before < 0 or rest_after < 0 { fail Damage.bad_totals }
@@ -280,7 +304,7 @@ fn match_largest(
   // At one extreme the rest all changed the same way, and at the other none of their names match.
   least = max(rest_before, rest_after) - min(rest_before, rest_after)
   Inside {
-    movement: Bounds { low: known + least, high: known + rest_before + rest_after },
+    movement: Bounds { low: known.total() + least, high: known.total() + rest_before + rest_after },
     children,
   }
 }

@@ -75,12 +75,16 @@ fn add_plain_candidates(
 ) {
   parent = Size.of(paths.size - 1)
   children = samples.all_paths(old_files + new_files).filter(path => path.cut_last('/').0 == folder)
-  moves = children.map(
-    path => (samples.size_at(new_files, path) - samples.size_at(old_files, path)).abs()
-  )
+  changes =
+    children.map(path => samples.size_at(new_files, path) - samples.size_at(old_files, path))
+  moves = changes.map(change => {
+    if depth > 1 and change.abs() > 10 * changes.sum().abs() { 0 } else { change }
+  })
+
+  movement = moves.sum(move => move.abs()) + (changes.sum() - moves.sum()).abs()
   for index, path in children {
     if moves[index] == 0 { continue }
-    own_share = Int(i128(moves[index]) * share / moves.sum())
+    own_share = Int(i128(moves[index].abs()) * share / movement)
     paths.push(path)
     candidates.push(Candidate { parent, worth: i32(own_share * depth / (depth + 1) - fee) })
     if [old_files, new_files].all(files => files.any(file => file.path.starts_with("{path}/"))) {
@@ -198,6 +202,17 @@ test "rotating the logs in any folder makes no difference to the report" (
     grown = after + rotated_logs(folder, 2, index + 1, log_growth)
     expect not summary(old_listing, grown).contains("log-")
   }
+}
+
+test "a change is canceled only if it's over ten times its folder's" {
+  before = "0 home/ann\n900 home/bob"
+  expect summary(before, "1000 home/ann\n0 home/bob") == "/home/ann 1000, /home/bob -900, rest 0"
+  expect summary(before, "999 home/ann\n0 home/bob") == "/home 99, rest 0"
+  expect report_of(before, "999 home/ann\n0 home/bob", 10, "/home").entries.size == 2
+}
+
+test "what's left of canceled changes isn't put down to a small one" {
+  expect summary("5000 log/old\n0 log/x", "5100 log/new\n1 log/x") == "/log 101, rest 0"
 }
 
 test "growth isn't hidden by shrinking elsewhere" {
