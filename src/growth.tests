@@ -136,6 +136,13 @@ test "bounds on the shares never change the report" (seed: u32) {
   expect_as_plain(old_files, any_visit(edit rng), "")
 }
 
+test "nor do they where a log was rotated" (seed: u32) {
+  var rng = random.new(seed)
+  old_files = any_visit(edit rng) + [File { path: "/d0/e0/old", size: 50_000 }]
+  new_files = any_visit(edit rng) + [File { path: "/d0/e0/new", size: 50_000 + rng.below(3000) }]
+  expect_as_plain(old_files, new_files, "")
+}
+
 test "small files that were renamed take a share from a large one" {
   before = numbered("a/#", 300, 10) + "0 a/log"
   expect summary(before, numbered("a/#", 300, 10) + "2000 a/log") == "/a/log 2000, rest 0"
