@@ -4,6 +4,11 @@
 - **May the growth report name a file?** The spec speaks of "the few folders", but also of "something inside" a folder. It names a file when that file is the explanation, such as one runaway log.
 - **Which folders "explain" the growth?** The spec doesn't say. README.md gives the rule that was chosen. An item that changed over ten times as much as its folder isn't reported, since nearly all of that was canceled. Is ten right? With two, +100 GB in /home/ann and -60 GB in /home/bob would show only as /home. As it is, large rotated logs are still named if their folder grew by a tenth of one, and a move within /home isn't shown unless /home is the starting folder.
 - **What does a listing look like?** The spec doesn't say. It's a size and a path for each file, and has no lines for folders, so an empty folder isn't recorded. Sizes are taken as given: a file with two hard links counts twice if both are listed.
+- **Should a listing without its last newline be refused?** It's accepted, since people type them so. But one that a full disk cut off in a path is then packed with no warning, with that name cut short and the later files missing. Refusing it would catch most such cuts, as `-0` does.
+- **Should a CR before a newline be kept?** It's dropped, for listings from Windows. So without `-0`, a Mac's `Icon\r` comes back as `Icon`.
+- **Should `--force` replace only surveys?** It replaces any file, after reading it into memory, so `cat LIST | survey pack - -o LIST --force` loses the listing.
+- **Should names have a longest size?** They have none, so a small survey can stand for a huge tree. A forged one of 30 KB makes `growth` take 3 GB, and a larger one could use up the memory.
+- **Should `dump` hold a whole survey in memory?** It reads a large one in place, to use less. So if another survey of the same size is written into the file and its time is put back, `dump` can print a mix of the two and exit with 0. Reports have the same gap, for their few milliseconds.
 
 ## Rules that must always hold
 1. A folder's size is exactly the sum of the files beneath it.

@@ -82,10 +82,11 @@ Proved, for any tree of fewer than 2^31 files (src/model.stet):
 - In such a survey, the root, each child of a folder and whatever a path leads to has exactly the sum
   of the files beneath it as its size. The sizes that are read for `dump` are exact too.
 
-The proofs about reading are of a survey in memory. One of over 64 KiB is read in place by the same
-code, and fetching its bytes from the file is only tested. So is the rest of the way: that `pack`
-turns a listing into the right shape and sizes, that a whole sound survey is accepted, that a path
-leads to the item with that name, `top`'s search for the largest files, and printing the numbers.
+The proofs about reading are of a survey in memory. One of over 64 KiB, which is about 8,000 files,
+is read in place by the same code, and fetching its bytes from the file is only tested. So is the
+rest of the way: that `pack` turns a listing into the right shape and sizes, that a whole sound
+survey is accepted, that a path leads to the item with that name, `top`'s search for the largest
+files, and printing the numbers.
 
 ### The growth report
 Proved, of any report that's made:
@@ -97,8 +98,9 @@ Proved, of any report that's made:
   files. That no two entries share a file is checked on every call.
 - It has no more entries than you asked for.
 
-Only tested: that an entry's two items are the ones at its path, that the entries are those that the
-rule above chooses, that sound surveys always get a report, and printing it.
+A report with no entries would meet all of those. Only tested: that the entries are those that the
+rule above chooses, that rotating a large log doesn't change them, that an entry's two items are the
+ones at its path, that sound surveys always get a report, and printing it.
 
 ### Order, and getting every file back
 That the listing's order never affects the file, and that every file comes back with its name and
@@ -126,6 +128,11 @@ read in place is also checked for a change in its size or time.
 Tested:
 - Every command refuses a damaged survey, and prints none of it.
 - A write into a survey or a listing, between any two of a command's reads, never gives a mix of the
-  old file and the new. A small file is read again, and a large one ends the command with exit code 2.
-- A damaged, forged or overwritten survey can't crash the program or make it hang.
+  old file and the new, unless it keeps the file's size and time. A small file is read again, and a
+  large one ends the command with exit code 2.
+- Damaged, forged or overwritten bytes in a survey don't make a command panic or hang. But a survey
+  that's forged to repeat a huge name can use up the memory.
+- `pack` doesn't replace the file that it's reading.
+- Input that doesn't begin as a survey, or a listing that needs `-0`, is refused without being read to
+  its end.
 - A kill, a power cut or a failing disk during `pack --force` leaves the old survey or the new one.
