@@ -52,6 +52,7 @@ test "any line is read as the plain parser reads it" (seed: u32, ending: Ending)
     // With more after it, it's far enough from the end to be scanned as a plain line.
     for all in [
       copy text,
+      concat([text, [ending.byte]]),
       concat([text, [ending.byte], "1 ", "z".repeat(scan_size), [ending.byte]]),
     ] {
       expect scanned(all, ending) == parsed(all, ending)

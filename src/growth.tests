@@ -144,9 +144,9 @@ test "nor do they where a log was rotated" (seed: u32) {
 }
 
 test "small files that were renamed take a share from a large one" {
-  before = numbered("a/#", 300, 10) + "0 a/log"
-  expect summary(before, numbered("a/#", 300, 10) + "2000 a/log") == "/a/log 2000, rest 0"
-  expect summary(before, numbered("a/x#", 300, 10) + "2000 a/log") == "/a 2000, rest 0"
+  before = numbered("a/#", 300, 10) + "0 a/log\n"
+  expect summary(before, numbered("a/#", 300, 10) + "2000 a/log\n") == "/a/log 2000, rest 0"
+  expect summary(before, numbered("a/x#", 300, 10) + "2000 a/log\n") == "/a 2000, rest 0"
 }
 
 test "a starting folder that used to be a larger file" {
@@ -154,7 +154,7 @@ test "a starting folder that used to be a larger file" {
 }
 
 test "one runaway file is named, however deep it is" {
-  expect summary("1 a/b/c/log\n5 a/x", "1001 a/b/c/log\n6 a/x") == "/a/b/c/log 1000, rest 1"
+  expect summary("1 a/b/c/log\n5 a/x\n", "1001 a/b/c/log\n6 a/x\n") == "/a/b/c/log 1000, rest 1"
 }
 
 test "growth that's spread through a folder names that folder" {
@@ -163,7 +163,7 @@ test "growth that's spread through a folder names that folder" {
 }
 
 test "with less room, the entries are broader" {
-  (before, after) = ("0 a/x\n0 a/y\n0 b/z", "40 a/x\n35 a/y\n25 b/z")
+  (before, after) = ("0 a/x\n0 a/y\n0 b/z\n", "40 a/x\n35 a/y\n25 b/z\n")
   expect summary(before, after, 3) == "/a/x 40, /a/y 35, /b/z 25, rest 0"
   expect summary(before, after, 2) == "/a 75, /b/z 25, rest 0"
   expect summary(before, after, 1) == "/a 75, rest 25"
@@ -171,15 +171,15 @@ test "with less room, the entries are broader" {
 
 test "changes that cancel inside a folder don't crowd out real growth" {
   expect summary(
-    numbered("log/old#", 20, 1000) + "0 home/x",
-    numbered("log/new#", 20, 1000) + "10 home/x",
+    numbered("log/old#", 20, 1000) + "0 home/x\n",
+    numbered("log/new#", 20, 1000) + "10 home/x\n",
   ) == "/home/x 10, rest 0"
 }
 
 test "nor is a rotated log named in place of the growth beside it" {
   expect summary(
-    "1000000000 var/log/app-0101\n5 var/log/db.log",
-    "1000000000 var/log/app-0201\n15000005 var/log/db.log",
+    "1000000000 var/log/app-0101\n5 var/log/db.log\n",
+    "1000000000 var/log/app-0201\n15000005 var/log/db.log\n",
   ) == "/var/log/db.log 15000000, rest 0"
 }
 
@@ -212,33 +212,34 @@ test "rotating the logs in any folder makes no difference to the report" (
 }
 
 test "a change is canceled only if it's over ten times its folder's" {
-  before = "0 home/ann\n900 home/bob"
-  expect summary(before, "1000 home/ann\n0 home/bob") == "/home/ann 1000, /home/bob -900, rest 0"
-  expect summary(before, "999 home/ann\n0 home/bob") == "/home 99, rest 0"
-  expect report_of(before, "999 home/ann\n0 home/bob", 10, "/home").entries.size == 2
+  before = "0 home/ann\n900 home/bob\n"
+  expect summary(before, "1000 home/ann\n0 home/bob\n") == "/home/ann 1000, /home/bob -900, rest 0"
+  expect summary(before, "999 home/ann\n0 home/bob\n") == "/home 99, rest 0"
+  expect report_of(before, "999 home/ann\n0 home/bob\n", 10, "/home").entries.size == 2
 }
 
 test "what's left of canceled changes isn't put down to a small one" {
-  expect summary("5000 log/old\n0 log/x", "5100 log/new\n1 log/x") == "/log 101, rest 0"
+  expect summary("5000 log/old\n0 log/x\n", "5100 log/new\n1 log/x\n") == "/log 101, rest 0"
 }
 
 test "growth isn't hidden by shrinking elsewhere" {
-  expect summary("500 a/x\n0 b/y", "0 a/x\n500 b/y") == "/a/x -500, /b/y 500, rest 0"
+  expect summary("500 a/x\n0 b/y\n", "0 a/x\n500 b/y\n") == "/a/x -500, /b/y 500, rest 0"
 }
 
 test "a folder that's new, gone or replaced is named whole" {
-  expect summary("10 gone/a/b\n1 x", "30 new/a/b\n21 x/y") == "/new 30, /x 20, /gone -10, rest 0"
+  expect summary("10 gone/a/b\n1 x\n", "30 new/a/b\n21 x/y\n")
+    == "/new 30, /x 20, /gone -10, rest 0"
 }
 
 test "no change, and change that no few items explain" {
-  expect summary("5 a/b", "5 a/b") == "rest 0"
+  expect summary("5 a/b\n", "5 a/b\n") == "rest 0"
   expect summary(numbered("#", 200, 1), numbered("#", 200, 2)) == "rest 200"
 }
 
 test "the largest changes" {
   most = Int.max_value()
-  expect summary("{most} a/x\n0 b", "0 a/x\n{most} b") == "/a/x {-most}, /b {most}, rest 0"
-  expect summary("{most} a/x\n0 b", "0 a/x\n{most} b", 1) == "/a/x {-most}, rest {most}"
+  expect summary("{most} a/x\n0 b\n", "0 a/x\n{most} b\n") == "/a/x {-most}, /b {most}, rest 0"
+  expect summary("{most} a/x\n0 b\n", "0 a/x\n{most} b\n", 1) == "/a/x {-most}, rest {most}"
 }
 
 // No listing can make this survey, of a folder "a" that holds a file, and a file beside that.
@@ -252,7 +253,7 @@ fn forged(other_name: Str) -> List<u8> {
 }
 
 fn paths_with_forged(other_name: Str, lookup_cost: Int) -> List<Text> {
-  (old_bytes, new_bytes) = (samples.pack("1 z"), forged(other_name))
+  (old_bytes, new_bytes) = (samples.pack("1 z\n"), forged(other_name))
   var before = samples.open(old_bytes), after = samples.open(new_bytes)
   start = Pair { before: before.root(), after: after.root() }
   explain(edit before, edit after, start, 10, lookup_cost).entries.map(e => e.path.utf8_lossy())

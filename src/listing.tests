@@ -9,7 +9,8 @@ fn describe(line: Line) -> Text {
 }
 
 test "a line has a size, a folder and a name" {
-  expect parse("12\t/a/b c\r\n\n0  x\t\n007 ./..a/b..") == ["12|/a/|b c", "0|| x\t", "7|./..a/|b.."]
+  expect parse("12\t/a/b c\r\n\n0  x\t\n007 ./..a/b..\n")
+    == ["12|/a/|b c", "0|| x\t", "7|./..a/|b.."]
 }
 
 test "with NUL endings, a name keeps its line breaks" {
@@ -17,7 +18,7 @@ test "with NUL endings, a name keeps its line breaks" {
 }
 
 test "the largest size" {
-  expect parse("9223372036854775807 a") == ["9223372036854775807||a"]
+  expect parse("9223372036854775807 a\n") == ["9223372036854775807||a"]
 }
 
 test "a bad size is refused, with its line's number" {
@@ -26,12 +27,12 @@ test "a bad size is refused, with its line's number" {
 }
 
 test "a path that isn't plainly a file's is refused" {
-  expect parse(each("5 ", "5 /", "5 a/", "5 .", "5 a/.")) fails BadLine {
+  expect parse(each("5 \n", "5 /\n", "5 a/\n", "5 .\n", "5 a/.\n")) fails BadLine {
     mistake: :no_file_name,
     ..,
   }
 
-  expect parse(each("5 ..", "5 ../a", "5 a/../b", "5 a/..")) fails BadLine {
+  expect parse(each("5 ..\n", "5 ../a\n", "5 a/../b\n", "5 a/..\n")) fails BadLine {
     mistake: :has_dot_dot,
     ..,
   }

@@ -11,11 +11,11 @@ const january = """
   500\t/home/bob/todo
   2000\t/var/log/app.log
   7000\t/var/db
-  4000\t/swap
+  4000\t/swap\n
   """
 
 fn with_tool(scene: fn()) {
-  scenarios.run(main, autostart: false, files: [("jan.txt", january), ("one.txt", "1 a")], scene)
+  scenarios.run(main, autostart: false, files: [("jan.txt", january), ("one.txt", "1 a\n")], scene)
 }
 
 fn refused(message: Str) -> CommandResult {
@@ -30,20 +30,20 @@ test "pack reads a file or standard input" with scenarios {
 
     expect run_command("pack jan.txt -o a") == summary
     expect run_command("pack - -o b", input: january) == summary
-    expect run_command("pack - -0 -o c", input: january.replace("\n", "\0") + "\0") == summary
+    expect run_command("pack - -0 -o c", input: january.replace("\n", "\0")) == summary
     for name in ["a", "b", "c"] { expect read_file_bytes(name) == samples.pack(january) }
   })
 }
 
 test "a bad listing is explained, and writes nothing" with scenarios {
   with_tool(() => {
-    expect run_command("pack - -o a", input: "1 a\n2 b/")
+    expect run_command("pack - -o a", input: "1 a\n2 b/\n")
       == refused("line 2: the path doesn't end in a file's name")
-    expect run_command("pack - -o a", input: "1 a\u{1b}\n2 a\u{1b}")
+    expect run_command("pack - -o a", input: "1 a\u{1b}\n2 a\u{1b}\n")
       == refused(`/a\x1b is listed with two different sizes`)
-    expect run_command("pack - -o a", input: "1 a/b\n1 a")
+    expect run_command("pack - -o a", input: "1 a/b\n1 a\n")
       == refused("/a is listed as a file, but has files beneath it. List only files")
-    expect run_command("pack - -o a", input: "9223372036854775807 a\n1 b")
+    expect run_command("pack - -o a", input: "9223372036854775807 a\n1 b\n")
       == refused("the sizes add up to 2^63 bytes or more")
     expect run_command("pack - -o a") == refused("the listing has no files")
     expect run_command("pack x -o a")
@@ -59,10 +59,10 @@ test "a survey is replaced only with --force, and a listing never is" with scena
       == refused("a exists already. To replace it, use --force")
     expect read_file_bytes("a") == samples.pack(january)
     expect run_command("pack one.txt -o a --force").exit_code == 0
-    expect read_file_bytes("a") == samples.pack("1 a")
+    expect read_file_bytes("a") == samples.pack("1 a\n")
     expect run_command("pack one.txt -o ./one.txt --force")
       == refused("the survey would replace its own listing")
-    expect read_file("one.txt") == "1 a"
+    expect read_file("one.txt") == "1 a\n"
   })
 }
 
@@ -153,7 +153,7 @@ const february = """
   12000\t/home/eve/a/b
   500\t/home/bob/todo
   52000\t/var/log/app.log
-  16000\t/var/db/data
+  16000\t/var/db/data\n
   """
 
 test "growth names what changed, and its lines add up" with scenarios {

@@ -1,7 +1,7 @@
 import ./samples
 
 fn left_of(folder: Str, paths: [Str]) -> Int {
-  bytes = samples.pack("1 a/x\n20 a/y\n0 a/z\n300 b/x\n4000 c")
+  bytes = samples.pack("1 a/x\n20 a/y\n0 a/z\n300 b/x\n4000 c\n")
   var disk = samples.open(bytes), items = List<Item?>()
   for path in paths { items.push(disk.find(path)) }
   of(disk.find(folder), items)

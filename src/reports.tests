@@ -64,7 +64,7 @@ fn try_forged(original: [u8], take body: List<u8>) -> Bool {
 
 test "no forged bit makes a command panic" {
   set_time_limit(120s)
-  original = samples.pack("1 d1/e1/a\n70000 d1/e1/ab\n300 d1/b\n0 c")
+  original = samples.pack("1 d1/e1/a\n70000 d1/e1/ab\n300 d1/b\n0 c\n")
   var opened = 0
   for at in 0..original.size - 4 {
     for bit in 0..8 {

@@ -26,7 +26,7 @@ test "a folder's size is the sum of the files beneath it" (disk: List<SampleFile
 test "sizes are right across blocks" { expect_every_size(samples.many_files(400)) }
 
 test "a name from elsewhere in the survey isn't found" {
-  bytes = samples.pack("1 a/b\n2 c")
+  bytes = samples.pack("1 a/b\n2 c\n")
   var survey = samples.open(bytes)
   expect survey.find(each("b", "a/c", "c/a", "a/b/b", "a/..")) is none
 }
@@ -82,7 +82,7 @@ test "nor do its spelling or how the work is divided, and every file comes back"
 }
 
 test "any flipped bit, or any cut, is refused" {
-  bytes = samples.pack("1 a/b\n2 c")
+  bytes = samples.pack("1 a/b\n2 c\n")
   for at in 0..bytes.size {
     expect samples.open(bytes[..at]) fails Damage(_)
     for bit in 0..8 {
@@ -104,7 +104,7 @@ test "other files and other versions are told apart" {
 
 // Surveys are kept for years. If this fails, the format has changed and needs a new version.
 test "version 1 of the format stays as it is" {
-  expect codec.hex(samples.pack("5 a/b\n1 a/c\n9 b"))
+  expect codec.hex(samples.pack("5 a/b\n1 a/c\n9 b\n"))
     == [
       "53555256455901021b0022000000000000000000000000000000000f000000000000000c00000000",
       "000000b9092100000000000000000000000000000000020000000000000006000000000000002d55",

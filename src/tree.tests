@@ -7,7 +7,7 @@ import ./samples { SampleFile, pack }
 
 test "a tree, worked by hand" {
   // As whole paths, a.txt would sort before a/b. As names, a comes first.
-  expect pack("1 /b\n2 /a/c/a\n3 /a.txt\n4 /a/b") == plain_format.encode(plain_tree.Tree {
+  expect pack("1 /b\n2 /a/c/a\n3 /a.txt\n4 /a/b\n") == plain_format.encode(plain_tree.Tree {
     names: NameList.of(["a", "a.txt", "b", "c"].map(name => concat([name]))),
     child_counts: [3, 2, 0, 1, 0, 0, 0],
     child_names: [0, 1, 2, 2, 3, 0],
@@ -25,18 +25,18 @@ test "an empty listing is an empty root" {
 }
 
 test "a file counts once, however its path is spelled" {
-  expect pack("1 a/b\n1 /a/b\n1 ./a//./b") == pack("1 a/b")
-  expect pack("9223372036854775807 a\n9223372036854775807 a")
-    == plain_format.encode(plain_tree.build("9223372036854775807 a"))
+  expect pack("1 a/b\n1 /a/b\n1 ./a//./b\n") == pack("1 a/b\n")
+  expect pack("9223372036854775807 a\n9223372036854775807 a\n")
+    == plain_format.encode(plain_tree.build("9223372036854775807 a\n"))
 }
 
 test "a listing that contradicts itself is refused" {
-  expect pack("1 x/y/a\n1 b\n2 x/y/a") fails :two_sizes(path) and path == "/x/y/a".bytes
-  expect pack(each("0 x/a\n1 x/a/b", "1 x/a/b\n0 x/a")) fails :file_and_folder(_)
+  expect pack("1 x/y/a\n1 b\n2 x/y/a\n") fails :two_sizes(path) and path == "/x/y/a".bytes
+  expect pack(each("0 x/a\n1 x/a/b\n", "1 x/a/b\n0 x/a\n")) fails :file_and_folder(_)
 }
 
 test "a total that's too large is refused" {
-  expect pack("9223372036854775807 a\n1 b/c") fails :too_many_bytes
+  expect pack("9223372036854775807 a\n1 b/c\n") fails :too_many_bytes
 }
 
 type Outcome = packed(List<u8>) | bad_line(BadLine) | refused(Refusal)
@@ -74,7 +74,7 @@ test "so does one that has each folder's files together, with or without a late 
 
 test "lines are the same wherever the chunks are cut" {
   scale = each(1..40)
-  expect_as_plain("12\t/a/b c\r\n\n0  x\t\n007 ./..a/b..", :newline, scale)
+  expect_as_plain("12\t/a/b c\r\n\n0  x\t\n007 ./..a/b.." + each("", "\n"), :newline, scale)
   expect_as_plain("1 a\n/b\0\02 c\03 cut", :nul, scale)
 }
 
