@@ -52,6 +52,22 @@ test "a bad listing is explained, and writes nothing" with scenarios {
   })
 }
 
+fn cut_short(line: Int) -> CommandResult {
+  refused("line {line}: there's no newline at its end, so the listing was cut short")
+}
+
+test "a listing that was cut off inside a path is refused" with scenarios {
+  with_january(() => {
+    for output in ["a", "jan --force"] {
+      expect run_command("pack - -o {output}", input: "100 /home/ann/a\n9000 /var/lo")
+        == cut_short(2)
+    }
+
+    expect read_file_bytes("a") is none
+    expect read_file_bytes("jan") == samples.pack(january)
+  })
+}
+
 test "a survey is replaced only with --force, and a listing never is" with scenarios {
   with_tool(() => {
     expect run_command("pack jan.txt -o a").exit_code == 0
