@@ -46,6 +46,10 @@ test "a bad listing is explained, and writes nothing" with scenarios {
     expect run_command("pack - -o a", input: "9223372036854775807 a\n1 b\n")
       == refused("the sizes add up to 2^63 bytes or more")
     expect run_command("pack - -o a") == refused("the listing has no files")
+    expect run_command("pack - -o a", input: "1 a\02 b\0")
+      == refused("line 1: there's a NUL byte. If those end the lines, use -0")
+    expect run_command("pack - -0 -o a", input: "1 a\02 b")
+      == refused("line 2: there's no NUL at its end, so the listing was cut short")
     expect run_command("pack x -o a")
       == CommandResult { exit_code: 2, stderr: "survey: \"x\": no such file or folder\n" }
     expect read_file_bytes("a") is none
@@ -321,6 +325,24 @@ test "a listing of several batches is read from a pipe, with either ending" with
     expect read_file_bytes("a") == samples.pack(lines, scale: 1 << 16)
     expect run_command("pack - -0 -o b", input: with_nuls).exit_code == 0
     expect read_file_bytes("b") == samples.pack(with_nuls, :nul, 1 << 16)
+  })
+}
+
+// These are read whole, in place, in several chunks and in several batches.
+test "a listing of any size that stops inside a line is refused, from a file or a pipe"
+    with scenarios {
+  set_time_limit(120s)
+  with_tool(() => {
+    count = each(1, 64, 66, 300, 1100)
+    whole = long_listing(count, 7)
+    for lost in [1, 500] {
+      cut = whole[..whole.size - lost]
+      scenarios.write_file("cut", cut)
+      expect run_command("pack cut -o a") == cut_short(count)
+      expect run_command("pack - -o a", input: cut) == cut_short(count)
+    }
+
+    expect read_file_bytes("a") is none
   })
 }
 

@@ -39,6 +39,23 @@ test "a total that's too large is refused" {
   expect pack("9223372036854775807 a\n1 b/c\n") fails :too_many_bytes
 }
 
+test "a listing is packed only if it stops between lines" (disk: List<SampleFile>, scale: u8) {
+  (ending, line_end) = each((Ending.newline, "\n"), (Ending.newline, "\r\n"), (Ending.nul, "\0"))
+  lines = samples.files_of(disk).first_items(8).map(file => "{file.size} {file.path}{line_end}")
+  var whole = List<u8>()
+  for index, line in lines + ["{line_end}"] {
+    for cut in 1..line.size {
+      text = concat([whole, line.bytes[..cut]])
+      expect pack(text, ending, Int(scale) + 1) fails BadLine(bad)
+        and bad.number == index + 1
+        and bad.mistake.message.ends_with("cut short")
+    }
+
+    whole.extend(line)
+    expect pack(whole, ending, Int(scale) + 1) succeeds
+  }
+}
+
 type Outcome = packed(List<u8>) | bad_line(BadLine) | refused(Refusal)
 
 fn outcome<E>(make: fn() -> List<u8> fails E | BadLine | Refusal) -> Outcome {

@@ -36,6 +36,16 @@ disk 500 | "$PROGRAM" pack - -o after
 printf '500000 /d3/e07/\n0 everything\n500000 total\n' > expected
 "$PROGRAM" growth before after | numbers | diff expected -
 
+# Takes the start of the message with which the listing `bad` is refused, from a file or a pipe.
+is_refused() {
+  "$PROGRAM" pack bad -o unwritten 2>&1 | grep -q "^survey: $1"
+  cat bad | "$PROGRAM" pack - -o unwritten 2>&1 | grep -q "^survey: $1"
+  [ ! -e unwritten ]
+}
+
+head -c -3 listing > bad
+is_refused "line 1000000: there's no newline at its end"
+
 # A survey may come through a pipe, and damage is found even where a command has no need to look.
 "$PROGRAM" top before > expected
 cat before | "$PROGRAM" top /dev/stdin | diff expected -
