@@ -36,6 +36,9 @@ A listing has a line for each file, and none for folders: the size in bytes, one
 the path. With `-0`, lines end with NUL, and names may hold line breaks. The exit code is 1 if the
 input is refused, and 2 for a wrong option or a file that can't be read or written.
 
+Every line needs its ending, even the last. Otherwise the listing is refused as cut short, which is
+what a full disk does to one. A listing that stops between two lines can't be told from a whole one.
+
 ## How growth is explained
 The starting folder has the whole explanation. Each folder divides its share among its children, in
 proportion to how much each grew or shrank. An item `d` levels down is worth `d / (d + 1)` of its

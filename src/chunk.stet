@@ -34,7 +34,7 @@ data Line { size: Int = 0, folder_start: Int = 0, name_start: Int = 0, end: Int 
 // Returns none if a line has a mistake. It keeps one name in every `sample_step` as a sample.
 pub simd fn scan(text: [u8], ending: Ending, folders: Folders, sample_step: Size) -> Chunk? {
   if listing.has_stray_nul(text, ending) { return none }
-  if ending == :nul and (text.last() else 0) != 0 { return none }
+  if text.last() is some(last) and last != ending.byte { return none }
 
   var chunk = Chunk { known_folders: folders.count() }, out = Pages.new<u8>(), at = 0
   var lines = [Line {}; group_size], hashes = [u32(0); group_size]

@@ -10,7 +10,8 @@ pub table Mistake | message: Str {
   has_nul         | "there's a NUL byte. If those end the lines, use -0"
   no_file_name    | "the path doesn't end in a file's name"
   has_dot_dot     | "the path has .. in it. List the folder by its full path, or from inside it"
-  cut_short       | "there's no NUL at its end, so the listing was cut short"
+  no_last_newline | "there's no newline at its end, so the listing was cut short"
+  no_last_nul     | "there's no NUL at its end, so the listing was cut short"
 }
 
 pub data BadLine { number: Int, mistake: Mistake }
@@ -23,14 +24,22 @@ pub fn each_line(text: [u8], ending: Ending, handle: fn(Line)) {
   while not rest.is_empty() {
     (bytes, after) = rest.cut(ending.byte)
     (rest, number) = (after else [], number + 1)
+    if after is none {
+      fail BadLine { number, mistake: why_unfinished(bytes, ending) }
+    }
 
-    // People often leave out a last newline, but a program that ends lines with NUL always writes
-    // it.
-    if after is none and ending == :nul { fail BadLine { number, mistake: :cut_short } }
     line = without_return(bytes, ending)
     if not line.is_empty() {
       handle(parse_line(line) catch mistake { fail BadLine { number, mistake } })
     }
+  }
+}
+
+// A listing that needs -0 has no last newline either, though it's whole.
+fn why_unfinished(line: [u8], ending: Ending) -> Mistake {
+  match ending {
+    :newline => if line.has(0) { :has_nul } else { :no_last_newline }
+    :nul => :no_last_nul
   }
 }
 

@@ -41,5 +41,5 @@ test "a path that isn't plainly a file's is refused" {
 }
 
 test "with NUL endings, a listing that stops inside a line is refused" {
-  expect parse("1 a\02 b", :nul) fails BadLine { number: 2, mistake: :cut_short }
+  expect parse("1 a\02 b", :nul) fails BadLine { number: 2, mistake: :no_last_nul }
 }
