@@ -86,6 +86,17 @@ test "a survey is replaced only with --force, and a listing never is" with scena
   })
 }
 
+fn not_replaced(name: Str) -> CommandResult {
+  refused("{name} isn't a survey, so --force won't replace it")
+}
+
+test "--force doesn't replace a listing that comes through a pipe" with scenarios {
+  with_tool(() => {
+    expect run_command("pack - -o jan.txt --force", input: january) == not_replaced("jan.txt")
+    expect read_file("jan.txt") == january
+  })
+}
+
 test "whatever fails, the survey is the old one or the new one" with scenarios {
   with_tool(() => {
     expect run_command("pack jan.txt -o a").exit_code == 0
