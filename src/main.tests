@@ -1,4 +1,5 @@
 // These tests run the real main on a simulated machine.
+import file_details
 import server/scenarios {
   CommandResult, check_all_or_nothing, check_concurrent, read_file, read_file_bytes, run_command,
 }
@@ -94,6 +95,64 @@ test "--force doesn't replace a listing that comes through a pipe" with scenario
   with_tool(() => {
     expect run_command("pack - -o jan.txt --force", input: january) == not_replaced("jan.txt")
     expect read_file("jan.txt") == january
+  })
+}
+
+test "--force replaces just an empty file, or one that begins as a survey" (rest: List<u8>)
+    with scenarios {
+  with_tool(() => {
+    start = "SURVEY\u{1}".bytes
+    for matching in 0..=start.size {
+      held = concat([start[..matching], rest])
+      scenarios.write_file("a", held)
+      result = run_command("pack one.txt -o a --force")
+      if held.is_empty() or held.starts_with(start) {
+        expect result.exit_code == 0 and read_file_bytes("a") == samples.pack("1 a\n")
+      } else {
+        expect result == not_replaced("a") and read_file_bytes("a") == held
+      }
+    }
+  })
+}
+
+fn is_on_disk(bytes: [u8]) -> Bool {
+  scenarios.main_host().edit_disk(disk => disk.files.any((_, held) => held == bytes))
+}
+
+test "--force doesn't replace notes that are put there while pack runs" with scenarios {
+  with_tool(() => {
+    held: List<u8>? = each(none, [], samples.pack(january))
+    if held is some(bytes) { scenarios.write_file("a", bytes) }
+    (operation, packed) = (each(1..=30), samples.pack("1 a\n"))
+    (result, was_packed) = sim.pause_at_file_operation(
+      operation,
+      1m,
+      () => run_command("pack one.txt -o a --force"),
+      _ => {
+        is_packed = is_on_disk(packed)
+        scenarios.write_file("a", "notes")
+        is_packed
+      },
+    )
+
+    // Once the new survey is written beside the file, no look at it can be in one step with the
+    // rename (`stet doc io.update`).
+    if was_packed == false {
+      expect result == not_replaced("a") and read_file("a") == "notes"
+      expect operation < 30  // So none was left out.
+    }
+  })
+}
+
+test "an output that can't be written is an error, whatever it holds" with scenarios {
+  with_tool(() => {
+    scenarios.write_file("a", each([], concat(["notes"]), samples.pack(january)))
+    with Disk = scenarios.SceneDisk {}, FileControl = scenarios.SceneFileControl {} {
+      file_details.chmod("a", 0o444)
+    }
+
+    expect run_command("pack one.txt -o a --force")
+      == CommandResult { exit_code: 2, stderr: "survey: \"a\": access is denied\n" }
   })
 }
 

@@ -30,7 +30,7 @@ code=0
 "$PROGRAM" dump before > /dev/full || code=$?
 [ "$code" = 2 ]
 
-# However the listing is given, and by whichever name, pack replaces any file but that one.
+# However the listing is given, and by whichever name, pack never replaces it.
 echo '1 a' > listing
 ln listing hard
 ln -s listing soft
@@ -45,7 +45,7 @@ for name in listing ./listing hard soft; do
       echo '1 a' | cmp - "$target"
     done
 
-    cp listing copy
+    cp before copy
     "$PROGRAM" pack "$source" -o copy --force < "$name"
     cmp expected copy
   done
@@ -70,4 +70,22 @@ refuses_early "/dev/stdin: this isn't a survey" growth /dev/stdin after
 refuses_early "/dev/stdin: this isn't a survey" growth before /dev/stdin
 for source in - /dev/stdin; do
   refuses_early "line 1: there's a NUL byte. If those end the lines, use -0" pack "$source" -o new
+done
+
+# Nor is the listing read if the output isn't a survey.
+truncate -s 2G huge
+for target in listing soft huge; do
+  refuses_early "$target isn't a survey, so --force won't replace it" pack - -0 -o "$target" --force
+done
+
+echo '1 a' | cmp - listing
+[ "$(wc -c < huge)" -eq 2147483648 ]
+
+# An output that isn't a plain file is an error, and pack doesn't wait to read it.
+mkfifo pipe
+for target in disk pipe /dev/null /dev/stdout; do
+  code=0
+  "$PROGRAM" pack listing -o "$target" --force > printed 2> out || code=$?
+  [ "$code" = 2 ]
+  grep -q "^survey: \"$target\": " out
 done
