@@ -26,7 +26,7 @@ To survey a real tree, with GNU find:
 
 | Command | What it does |
 |-|-|
-| `pack LISTING -o SURVEY [-0] [--force]` | Makes a survey. `-` is standard input. Only `--force` replaces a file. |
+| `pack LISTING -o SURVEY [-0] [--force]` | Makes a survey. `-` is standard input. Only `--force` replaces a survey. |
 | `ls SURVEY [PATH] [-n 20]` | Shows a folder's size and its largest children. |
 | `top SURVEY [PATH] [-n 10] [--folders]` | Shows the largest files, or folders, at any depth. |
 | `growth BEFORE AFTER [PATH] [-n 10]` | Names the few items that explain the change. |
@@ -38,6 +38,9 @@ input is refused, and 2 for a wrong option or a file that can't be read or writt
 
 Every line needs its ending, even the last. Otherwise the listing is refused as cut short, which is
 what a full disk does to one. A listing that stops between two lines can't be told from a whole one.
+
+`--force` replaces only an empty file, or one that begins with a survey's mark and version, even if
+it's damaged further on. Any other file is refused by its first bytes, before the listing is read.
 
 ## How growth is explained
 The starting folder has the whole explanation. Each folder divides its share among its children, in
@@ -121,7 +124,11 @@ generated disks: however `pack` divides its work, it writes the same bytes as a 
 the same mistake in the listing. `ls` and `top` are compared with plain versions too.
 
 ### Keeping a survey safe
-Proved: only `pack` writes files, and without `--force` only by the call that refuses to replace one.
+Proved:
+- Only `pack` writes files, and without `--force` only by the call that refuses to replace one.
+- With `--force`, the output is looked at again as it's replaced, and that goes ahead just if it's
+  missing, is empty or begins as a survey. What another program writes there in the instant between
+  the last look and the rename can still be lost.
 
 Checked on every run: the CRC-32 of the whole survey, so that a damaged or incomplete one is refused.
 A report is worked out during that check, and printed only once it has passed. That's no defense
@@ -135,7 +142,8 @@ Tested:
   large one ends the command with exit code 2.
 - Damaged, forged or overwritten bytes in a survey don't make a command panic or hang. But a survey
   that's forged to repeat a huge name can use up the memory.
-- `pack` doesn't replace the file that it's reading.
+- `pack` doesn't replace the file that it's reading, and refuses an output that isn't a survey before
+  it reads the listing.
 - Input that doesn't begin as a survey, or a listing that needs `-0`, is refused without being read to
   its end.
 - A kill, a power cut or a failing disk during `pack --force` leaves the old survey or the new one.

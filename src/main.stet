@@ -2,6 +2,7 @@
 import cli
 import io
 import system
+import unix { FileInfo }
 import ./damage { Damage }
 import ./display
 import ./dump
@@ -102,6 +103,10 @@ fn pack(source: cli.FileOrDash, options: Pack) {
   claim if not options.force { io.update never called }
   claim never uses files except [files.read, io.update, io.save_new]
 
+  // With it, the output is checked before the listing is read, and again as it's replaced.
+  claim before read_listing(_, _) { not options.force or check_output returned _ }
+  claim never uses io.update except [replace_survey]
+
   // `save_new` would refuse too, but only after the whole disk had been listed.
   out = options.out.path()
   if not options.force and io.exists(out) { fail already_exists(options.out) }
@@ -110,12 +115,13 @@ fn pack(source: cli.FileOrDash, options: Pack) {
     fail Refused { message: "the survey would replace its own listing" }
   }
 
+  if options.force { check_output(options) }
   (gathered, names) = tree.build(read_listing(opened, line_ending(options.null)))
   (files, total) = (gathered.file_count, gathered.total)
   if files == 0 { fail Refused { message: "the listing has no files" } }
   bytes = packing.encode(gathered, names)
   if options.force {
-    io.update(out, _ => copy bytes)  // Unlike `save`, this waits for another run to finish.
+    replace_survey(options, bytes)
   } else {
     io.save_new(out, bytes) catch io.Error { reason: :exists, .. } {
       fail already_exists(options.out)
@@ -126,6 +132,38 @@ fn pack(source: cli.FileOrDash, options: Pack) {
     "Recorded {display.count(files, "file")} ({display.rounded(total)})"
       + " in {display.count(bytes.size, "byte")}, {(F64(bytes.size) / F64(files)).to_fixed(1)} per file."
   )
+}
+
+// Fails unless --force may replace the output, and reads only its first bytes. Anything but a plain
+// file is left for `update` to refuse.
+fn check_output(options: Pack) {
+  out = options.out.path()
+  stat = io.stat(out) else return
+  if stat.kind is not :file or stat.size == 0 { return }
+  var start = List.filled(survey.magic.size + 1, u8(0))
+  size = io.open(out).read_at(0, edit start)
+  if may_replace(start[..size]) { return }
+
+  // A file that can't be written is an error, whatever it holds.
+  if FileInfo.check_access(out, :write) is :failed(reason) { fail io.error(out, reason) }
+  fail not_a_survey(options.out)
+}
+
+fn replace_survey(options: Pack, bytes: [u8]) {
+  check_output(options)  // Another file may be there by now, which `update` would read whole.
+
+  // Unlike `save`, this waits for another run to finish, and asks again if the file changes.
+  io.update(options.out.path(), held => {
+    claim succeeds == (held is none or held is some([] | ['S', 'U', 'R', 'V', 'E', 'Y', 1, ..]))
+
+    if held is some(contents) and not may_replace(contents) { fail not_a_survey(options.out) }
+    copy bytes
+  })
+}
+
+// A survey that's damaged after its version may be replaced too.
+fn may_replace(start: [u8]) -> Bool {
+  start.is_empty() or start.starts_with(concat([survey.magic, [survey.version]]))
 }
 
 // A survey's or a listing's bytes, which are never a mix of two versions of its file. One that's
@@ -225,6 +263,10 @@ fn path_bytes(path: Text?) -> List<u8> { listing.plain_path(system.raw_name_byte
 
 fn already_exists(out: cli.File) -> Refused {
   Refused { message: "{file_name(out)} exists already. To replace it, use --force" }
+}
+
+fn not_a_survey(out: cli.File) -> Refused {
+  Refused { message: "{file_name(out)} isn't a survey, so --force won't replace it" }
 }
 
 fn file_name(file: cli.File) -> Text { display.path(system.raw_name_bytes(file.text())) }
