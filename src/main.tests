@@ -73,6 +73,18 @@ test "a listing that was cut off inside a path is refused" with scenarios {
   })
 }
 
+test "a name that ends with a CR is refused, and comes back whole with -0" with scenarios {
+  with_tool(() => {
+    lines = "0 /p/Icon\r\n5 /p/a\n"
+    expect run_command("pack - -o a", input: lines) == refused(
+      "line 2: its ending differs from the first file's, so a CR may be part of a name. Use -0"
+    )
+    expect read_file_bytes("a") is none
+    expect run_command("pack - -0 -o a", input: lines.replace("\n", "\0")).exit_code == 0
+    expect run_command("dump a -0") == CommandResult { stdout: "0\t/p/Icon\r\05\t/p/a\0" }
+  })
+}
+
 test "a survey is replaced only with --force, and a listing never is" with scenarios {
   with_tool(() => {
     expect run_command("pack jan.txt -o a").exit_code == 0
