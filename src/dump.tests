@@ -1,3 +1,4 @@
+import random
 import ./samples { File, SampleFile }
 
 fn dumped(bytes: [u8], ending: Ending = :newline, piece_size: Size = 100) -> List<u8> {
@@ -24,5 +25,43 @@ test "a name may hold any bytes but a slash and NUL" (bytes: List<u8>) {
 test "a name that would be misread as a line is refused" {
   expect dumped(samples.pack(each("1 a\nb\0", "1 a\r\0", "1 a\n/b\0"), :nul)) fails HasLineBreak {
     ..,
+  }
+}
+
+data SampleLine { file: u8?, has_return: Bool }
+
+// With no file, it's an empty line. The sizes and names suit both of a scan's ways to read a line.
+fn SampleLine.spelled(self) -> Text {
+  rest = if @has_return { "\r\n" } else { "\n" }
+  file = @file else return rest
+  "{Int(file).pow(3)}\t/{Int(file).zero_pad(3)}{["", ".", "\rx", "y".repeat(130)][file % 4]}{rest}"
+}
+
+test "in any order, a name loses its CR only if every name has one" (
+  drawn: List<SampleLine>,
+  seed: u32,
+) {
+  // Most drawn listings are mixed from the start, so some are made alike, or all but one line.
+  var rng = random.new(seed), lines = copy drawn
+  (kept, has_return) = (each(0, 1, drawn.size), rng.below(2) == 0)
+  for index, edit line in lines {
+    if index >= kept and line.file is not none { line.has_return = has_return }
+  }
+
+  files = lines.filter(line => line.file is not none)
+  is_mixed = files.any(line => line.has_return) and files.any(line => not line.has_return)
+  var expected = files.map(line => SampleLine { ..line, has_return: false }.spelled()).sorted()
+  expected.dedup()
+  for scale in [1 + rng.below(30), 30 + rng.below(500), 1 << 18] {
+    rng.shuffle(edit lines)
+    text = lines.map(line => line.spelled()).join("")
+    if is_mixed and lines.first_where(line => line.file is not none) is some(first) {
+      odd = lines.find_where(line => line.file is not none and line.has_return != first.has_return)
+      expect samples.pack(text, :newline, scale) fails listing.BadLine(bad)
+        and bad.number - 1 == odd
+        and bad.mistake.message.ends_with("Use -0")
+    } else {
+      expect dumped(samples.pack(text, :newline, scale)) == expected.join("").bytes
+    }
   }
 }

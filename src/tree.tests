@@ -95,6 +95,14 @@ test "lines are the same wherever the chunks are cut" {
   expect_as_plain("1 a\n/b\0\02 c\03 cut", :nul, scale)
 }
 
+test "so is the first mistake, among lines with any endings" (picks: List<u8>, scale: u8) {
+  lines: List<Str> = [
+    "1 a\n", "1 a\r\n", "1 b\r\r\n", "\n", "\r\n", "1 c/\n", "1 c/\r\n", "1 d", "\0",
+  ]
+  text = picks.map(pick => lines[Int(pick) % lines.size]).join("")
+  expect_as_plain(text, :newline, Int(scale) % 24 + 1)
+}
+
 test "of several mistakes, the same one is named" (seed: u32, ending: Ending, scale: u8) {
   var rng = random.new(seed), text = List<u8>()
   folders: List<Str> = ["a/", "b/", "c/", "./", "/"]

@@ -46,6 +46,14 @@ is_refused() {
 head -c -3 listing > bad
 is_refused "line 1000000: there's no newline at its end"
 
+# From Windows it's the same survey, but one line that ends the other way is refused.
+sed 's/$/\r/' listing | "$PROGRAM" pack - -o windows
+cmp before windows
+sed '900000s/$/\r/' listing > bad
+is_refused 'line 900000: its ending differs'
+sed '900000!s/$/\r/' listing > bad
+is_refused 'line 900000: its ending differs'
+
 # A survey may come through a pipe, and damage is found even where a command has no need to look.
 "$PROGRAM" top before > expected
 cat before | "$PROGRAM" top /dev/stdin | diff expected -
