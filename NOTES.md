@@ -4,7 +4,6 @@
 - **May the growth report name a file?** The spec speaks of "the few folders", but also of "something inside" a folder. It names a file when that file is the explanation, such as one runaway log.
 - **Which folders "explain" the growth?** The spec doesn't say. README.md gives the rule that was chosen. An item that changed over ten times as much as its folder isn't reported, since nearly all of that was canceled. Is ten right? With two, +100 GB in /home/ann and -60 GB in /home/bob would show only as /home. As it is, large rotated logs are still named if their folder grew by a tenth of one, and a move within /home isn't shown unless /home is the starting folder.
 - **What does a listing look like?** The spec doesn't say. It's a size and a path for each file, and has no lines for folders, so an empty folder isn't recorded. Sizes are taken as given: a file with two hard links counts twice if both are listed.
-- **Should a CR before a newline be kept?** It's dropped, for listings from Windows. So without `-0`, a Mac's `Icon\r` comes back as `Icon`.
 - **Should names have a longest size?** They have none, so a small survey can stand for a huge tree. A forged one of 30 KB makes `growth` take 3 GB, and a larger one could use up the memory.
 - **Should `dump` hold a whole survey in memory?** It reads a large one in place, to use less. So if another survey of the same size is written into the file and its time is put back, `dump` can print a mix of the two and exit with 0. Reports have the same gap, for their few milliseconds.
 
@@ -18,12 +17,13 @@
 7. A survey that I already have is never lost or half overwritten.
 8. A listing that stops inside a line is never packed, whatever its size, from a file or a pipe.
 9. `pack` never replaces a file that holds something other than a survey.
+10. Whether a listing's line endings are accepted never depends on the order of its lines.
 
 ## Other rules
 - `/a/b`, `./a/b` and `a//b` are one path, which is shown as `/a/b`. Names are compared byte by byte, so case matters. Two surveys only match up if they were listed from the same place.
 - A listing is refused, and nothing is written, if a line is malformed, a path has `..` or ends in a slash, a path has two sizes or is both a file and a folder, or there are no files.
 - A line that's repeated counts once. Empty lines are skipped.
-- Without `-0`, a CR before a newline is dropped.
+- Of several bad lines, the first is named. A malformed line is named for that, and not for a CR that differs from the first file's.
 - A last line with no ending is called cut short, whatever else is wrong with it, unless it has a NUL and so needs `-0`.
 - A survey holds less than 2^63 bytes, and fewer than 2^31 files and folders.
 - `pack` won't write over its listing, even with `--force`, whether that's given by name or by `< FILE`. It prints its summary to standard error.

@@ -39,6 +39,14 @@ input is refused, and 2 for a wrong option or a file that can't be read or writt
 Every line needs its ending, even the last. Otherwise the listing is refused as cut short, which is
 what a full disk does to one. A listing that stops between two lines can't be told from a whole one.
 
+Without `-0`, either every file's line ends with CR and newline, and that CR is dropped, or none
+does. Empty lines don't count. A mix is refused, since a CR may then be part of a name, as in a Mac's
+`Icon\r`. To pack such a listing with its names intact:
+
+    LC_ALL=C tr '\n' '\0' < mac.txt | ./survey pack - -0 -o mac.survey
+
+If every name ends with a CR, the listing is taken to be from Windows, so only `-0` keeps those CRs.
+
 `--force` replaces only an empty file, or one that begins with a survey's mark and version, even if
 it's damaged further on. Any other file is refused by its first bytes, before the listing is read.
 
@@ -122,6 +130,9 @@ Dividing names among bins, gathering them into folders, storing the codes' lengt
 decoding the dictionary's names have no proofs. The tests compare them with plain versions on
 generated disks: however `pack` divides its work, it writes the same bytes as a plain packer, or names
 the same mistake in the listing. `ls` and `top` are compared with plain versions too.
+
+Also only tested: that a listing that stops inside a line is refused, from a file or a pipe, and that
+mixed line endings are refused, whatever the order of the lines.
 
 ### Keeping a survey safe
 Proved:

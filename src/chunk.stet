@@ -38,7 +38,7 @@ pub simd fn scan(text: [u8], ending: Ending, folders: Folders, sample_step: Size
 
   var chunk = Chunk { known_folders: folders.count() }, out = Pages.new<u8>(), at = 0
   var lines = [Line {}; group_size], hashes = [u32(0); group_size]
-  var last_path: [u8] = [], parent = u32(0)
+  var last_path: [u8] = [], parent = u32(0), return_count = 0
   while at < text.size {
     // `moves` has a bit for each line whose folder isn't that of the line before.
     var count = 0, moves = u64(0), move_count = 0
@@ -46,6 +46,7 @@ pub simd fn scan(text: [u8], ending: Ending, folders: Folders, sample_step: Size
       chunk.line_count += 1
       line = plain_line(text, edit at, ending) else try any_line(text, edit at, ending)
       if line.name_start == line.end { continue }
+      return_count += at - 1 - line.end  // Only a CR can come between a name and its line's end.
       path = text[line.folder_start..line.name_start]
       if path != last_path {
         hashes[move_count] = folders.hash(path)
@@ -82,6 +83,7 @@ pub simd fn scan(text: [u8], ending: Ending, folders: Folders, sample_step: Size
     chunk.move_count += move_count
   }
 
+  if 0 < return_count < chunk.file_count { return none }
   chunk.records = out.take_all()
   chunk
 }

@@ -54,6 +54,7 @@ test "any line is read as the plain parser reads it" (seed: u32, ending: Ending)
       copy text,
       concat([text, [ending.byte]]),
       concat([text, [ending.byte], "1 ", "z".repeat(scan_size), [ending.byte]]),
+      concat([text, ['\r', ending.byte], "1 ", "z".repeat(scan_size), ['\r', ending.byte]]),
     ] {
       expect scanned(all, ending) == parsed(all, ending)
     }

@@ -3,7 +3,7 @@
 import cores
 import ./chunk { Chunk }
 import ./folders { Folders }
-import ./listing { BadLine, Ending }
+import ./listing { BadLine, Ending, FirstFile }
 import ./name_list { NameList }
 import ./region { Region }
 
@@ -37,6 +37,7 @@ pub data Intake {
   samples: List<NameList> = [],
   line_count: Int = 0,
   file_count: Int = 0,
+  has_returns: Bool? = none,  // Whether the files' lines end with a CR, once there's been one.
   // Whether a folder's files have lately come together, as find prints them. A scan would then find
   // few of its folders in the table, so it does without, and the table is filled at the same time.
   is_grouped: Bool = false,
@@ -49,7 +50,9 @@ pub fn Intake.new(ending: Ending, tuning: Tuning) -> Intake {
 // The first batches are small, since the folders that they find spare the later ones work.
 pub fn Intake.batch_size(self) -> Size { @chunks.size.clamp(4, largest_batch) * @tuning.chunk_size }
 
-type Scanned = good(Chunk) | bad(BadLine)
+// A scan only compares the line endings within its own chunk.
+data Scanned { lines: Lines, first_file: FirstFile? = none }
+type Lines = good(Chunk) | bad(BadLine)
 
 // The text has to stop at the end of a line, unless it's the last.
 pub fn Intake.add(edit self, text: Region) {
@@ -82,7 +85,7 @@ fn Intake.scan(self, text: Region, start: Size, end: Size) -> Scanned {
   var bytes = text.bytes_at(offset, end - offset + @tuning.chunk_size / 256)
   var last = end - offset - 1
   first = if start == 0 { 0 } else { bytes.find_or_end(ending) + 1 }
-  if first > last { return :good(Chunk { known_folders: 0 }) }
+  if first > last { return Scanned { lines: :good(Chunk { known_folders: 0 }) } }
   loop {
     last += bytes[last..].find_or_end(ending)
     if last < bytes.size or offset + last == text.size { break }
@@ -91,14 +94,26 @@ fn Intake.scan(self, text: Region, start: Size, end: Size) -> Scanned {
   }
 
   lines = bytes[first..min(last + 1, bytes.size)]
-  found = chunk.scan(lines, @ending, @folders, @tuning.sample_step) else return :bad(
-    listing.first_mistake(lines, @ending) else panic("a scan only stops at a mistake")
-  )
-  :good(found)
+  Scanned {
+    lines: match chunk.scan(lines, @ending, @folders, @tuning.sample_step) {
+      some(found) => :good(found)
+      none =>
+        :bad(listing.first_mistake(lines, @ending) else panic("a scan only stops at a mistake"))
+    },
+    first_file: listing.first_file(lines, @ending),
+  }
 }
 
 fn Intake.add_chunk(edit self, take scanned: Scanned) {
-  found = match take scanned {
+  if scanned.first_file is some(first) {
+    if @has_returns is some(expected) and first.has_return != expected {
+      fail BadLine { number: @line_count + first.number, mistake: :mixed_endings }
+    }
+
+    @has_returns = first.has_return
+  }
+
+  found = match take scanned.lines {
     :good(good) => good
     :bad(line) => fail BadLine { ..line, number: @line_count + line.number }
   }

@@ -12,6 +12,7 @@ pub table Mistake | message: Str {
   has_dot_dot     | "the path has .. in it. List the folder by its full path, or from inside it"
   no_last_newline | "there's no newline at its end, so the listing was cut short"
   no_last_nul     | "there's no NUL at its end, so the listing was cut short"
+  mixed_endings   | "its ending differs from the first file's, so a CR may be part of a name. Use -0"
 }
 
 pub data BadLine { number: Int, mistake: Mistake }
@@ -20,7 +21,7 @@ pub data Line { size: Int, folder: [u8], name: [u8] }
 
 // Reads a listing plainly. chunk.stet does so faster, and leaves it to this to explain a mistake.
 pub fn each_line(text: [u8], ending: Ending, handle: fn(Line)) {
-  var rest = text, number = 0
+  var rest = text, number = 0, has_returns: Bool? = none
   while not rest.is_empty() {
     (bytes, after) = rest.cut(ending.byte)
     (rest, number) = (after else [], number + 1)
@@ -29,10 +30,34 @@ pub fn each_line(text: [u8], ending: Ending, handle: fn(Line)) {
     }
 
     line = without_return(bytes, ending)
-    if not line.is_empty() {
-      handle(parse_line(line) catch mistake { fail BadLine { number, mistake } })
+    if line.is_empty() { continue }
+    file = parse_line(line) catch mistake { fail BadLine { number, mistake } }
+    has_return = line.size < bytes.size
+    if has_returns is some(expected) and has_return != expected {
+      fail BadLine { number, mistake: :mixed_endings }
     }
+
+    has_returns = has_return
+    handle(file)
   }
+}
+
+// Every file's line has to end as the first one's does. If only some had a CR, it could be the end
+// of their names.
+pub data FirstFile { number: Int, has_return: Bool }
+
+// Returns none if there are no files, or a mistake comes first.
+pub fn first_file(text: [u8], ending: Ending) -> FirstFile? {
+  var rest = text, number = 0
+  while rest.cut(ending.byte) is (bytes, some(after)) {
+    (rest, number) = (after, number + 1)
+    line = without_return(bytes, ending)
+    if line.is_empty() { continue }
+    _ = parse_line(line) catch _ { return none }
+    return FirstFile { number, has_return: line.size < bytes.size }
+  }
+
+  none
 }
 
 // A listing that needs -0 has no last newline either, though it's whole.

@@ -9,7 +9,8 @@ fn describe(line: Line) -> Text {
 }
 
 test "a line has a size, a folder and a name" {
-  expect parse("12\t/a/b c\r\n\n0  x\t\n007 ./..a/b..\n")
+  end = each("\n", "\r\n")
+  expect parse("12\t/a/b c{end}\n0  x\t{end}007 ./..a/b..{end}")
     == ["12|/a/|b c", "0|| x\t", "7|./..a/|b.."]
 }
 
@@ -42,4 +43,9 @@ test "a path that isn't plainly a file's is refused" {
 
 test "with NUL endings, a listing that stops inside a line is refused" {
   expect parse("1 a\02 b", :nul) fails BadLine { number: 2, mistake: :no_last_nul }
+}
+
+test "a line's own mistake is named before its ending" {
+  expect parse("1 a\r\n2 b/\n") fails BadLine { number: 2, mistake: :no_file_name }
+  expect parse("1 a\r\n2 b") fails BadLine { number: 2, mistake: :no_last_newline }
 }

@@ -91,7 +91,10 @@ test "so does one that has each folder's files together, with or without a late 
 
 test "lines are the same wherever the chunks are cut" {
   scale = each(1..40)
-  expect_as_plain("12\t/a/b c\r\n\n0  x\t\n007 ./..a/b.." + each("", "\n"), :newline, scale)
+  (first_end, end) = (each("\n", "\r\n"), each("\n", "\r\n"))
+  text = "12\t/a/b c{first_end}\n0  x\t{end}007 ./..a/b.."
+  expect_as_plain(text, :newline, scale)
+  expect_as_plain(text + end, :newline, scale)
   expect_as_plain("1 a\n/b\0\02 c\03 cut", :nul, scale)
 }
 
