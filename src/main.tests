@@ -127,6 +127,26 @@ test "--force replaces just an empty file, or one that begins as a survey" (rest
   })
 }
 
+test "--force replaces a damaged survey, but not notes that start with its mark" with scenarios {
+  with_tool(() => {
+    scenarios.write_file("a", "SURVEY\u{1}\u{1}\u{1}")
+    expect run_command("pack - -o a --force", input: "\n5 /b\r\n\r\n\n7 /a\r\n").exit_code == 0
+    expect run_command("dump a") == printed(["7\t/a", "5\t/b"])
+    scenarios.write_file("notes", "SURVEY of the mail server\n")
+    expect run_command("pack - -o notes --force", input: "5 /a\n") == not_replaced("notes")
+  })
+}
+
+test "--force keeps the old survey if the listing is refused" with scenarios {
+  with_tool(() => {
+    scenarios.write_file("L", "100 /home/ann/a\n9000 /var/log/app.log\n")
+    expect run_command("pack L -o s").exit_code == 0
+    input = each("100 /home/ann/a\n9000 /var/lo", "0 /p/Icon\r\n5 /p/a\n")
+    expect run_command("pack - -o s --force", input).exit_code == 1
+    expect run_command("dump s") == printed(["100\t/home/ann/a", "9000\t/var/log/app.log"])
+  })
+}
+
 fn is_on_disk(bytes: [u8]) -> Bool {
   scenarios.main_host().edit_disk(disk => disk.files.any((_, held) => held == bytes))
 }
