@@ -1,12 +1,5 @@
 # Notes
 
-## Open questions about the spec
-- **May the growth report name a file?** The spec speaks of "the few folders", but also of "something inside" a folder. It names a file when that file is the explanation, such as one runaway log.
-- **Which folders "explain" the growth?** The spec doesn't say. README.md gives the rule that was chosen. An item that changed over ten times as much as its folder isn't reported, since nearly all of that was canceled. Is ten right? With two, +100 GB in /home/ann and -60 GB in /home/bob would show only as /home. As it is, large rotated logs are still named if their folder grew by a tenth of one, and a move within /home isn't shown unless /home is the starting folder.
-- **What does a listing look like?** The spec doesn't say. It's a size and a path for each file, and has no lines for folders, so an empty folder isn't recorded. Sizes are taken as given: a file with two hard links counts twice if both are listed.
-- **Should names have a longest size?** They have none, so a small survey can stand for a huge tree. A forged one of 30 KB makes `growth` take 3 GB, and a larger one could use up the memory.
-- **Should `dump` hold a whole survey in memory?** It reads a large one in place, to use less. So if another survey of the same size is written into the file and its time is put back, `dump` can print a mix of the two and exit with 0. Reports have the same gap, for their few milliseconds.
-
 ## Rules that must always hold
 1. A folder's size is exactly the sum of the files beneath it.
 2. The growth report never names both a folder and something inside it.
@@ -20,6 +13,10 @@
 10. Whether a listing's line endings are accepted never depends on the order of its lines.
 
 ## Other rules
+- A listing has files only, so an empty folder isn't recorded. Sizes are taken as given, so a file with two hard links counts twice if both are listed.
+- Names have no longest size, and defense against forged surveys isn't wanted. A forged one of 30 KB can make `growth` take 3 GB.
+- Every run that reads a survey checks all of it, however little it shows.
+- The growth report may name a file. Its rule is the one in README.md, with the ratio of ten, so a large rotated log is still named if its folder grew by a tenth of it.
 - `/a/b`, `./a/b` and `a//b` are one path, which is shown as `/a/b`. Names are compared byte by byte, so case matters. Two surveys only match up if they were listed from the same place.
 - A listing is refused, and nothing is written, if a line is malformed, a path has `..` or ends in a slash, a path has two sizes or is both a file and a folder, or there are no files.
 - A line that's repeated counts once. Empty lines are skipped.
@@ -34,4 +31,4 @@
 - `growth` refuses a survey as damaged if the items that it looks at have names that no listing could give, such as one with a slash, or if two entries would share a file.
 - If change is spread so thinly that no item is worth naming, the growth report has only its remainder.
 - Reports show control characters and bytes that aren't UTF-8 as `\xNN`, and a backslash as `\\`. `dump` prints names as they are, and without `-0` it refuses a survey in which a name has a newline or ends with a CR.
-- A survey or a listing of over 64 KiB is read in place, so a command fails with exit code 2 if another program writes into that file meanwhile. `dump` may have printed lines by then, and `pack` writes nothing. A smaller file is read again. The write is seen by the file's size and time, so one that keeps both isn't. `pack --force` replaces a survey whole, which doesn't disturb a reader.
+- A survey or a listing of over 64 KiB is read in place, so a command fails with exit code 2 if another program writes into that file meanwhile. `dump` may have printed lines by then, and `pack` writes nothing. A smaller file is read again. The write is seen by the file's size and time, so one that keeps both may go unseen, and give a mix of old and new. `pack --force` replaces a survey whole, which doesn't disturb a reader.
