@@ -37,21 +37,23 @@ fn SampleLine.spelled(self) -> Text {
   "{Int(file).pow(3)}\t/{Int(file).zero_pad(3)}{["", ".", "\rx", "y".repeat(130)][file % 4]}{rest}"
 }
 
-test "in any order, a name loses its CR only if every name has one" (
-  drawn: List<SampleLine>,
-  seed: u32,
-) {
-  // Most drawn listings are mixed from the start, so some are made alike, or all but one line.
-  var rng = random.new(seed), lines = copy drawn
-  (kept, has_return) = (each(0, 1, drawn.size), rng.below(2) == 0)
+test "in any order, a name loses its CR only if every name has one" (seed: u32) {
+  var rng = random.new(seed)
+  var lines = List.filled_by(rng.below(40), _ => {
+    file: u8? = if rng.below(4) == 0 { none } else { u8(rng.below(256)) }
+    SampleLine { file, has_return: rng.below(2) == 0 }
+  })
+
+  // Most of those are mixed from the start, so some are made alike, or all but one line.
+  (kept, has_return) = (each(0, 1, lines.size), rng.below(2) == 0)
   for index, edit line in lines {
     if index >= kept and line.file is not none { line.has_return = has_return }
   }
 
   files = lines.filter(line => line.file is not none)
   is_mixed = files.any(line => line.has_return) and files.any(line => not line.has_return)
-  var expected = files.map(line => SampleLine { ..line, has_return: false }.spelled()).sorted()
-  expected.dedup()
+  in_order = Set.of(lines.filter_map(line => line.file)).keys().sorted()
+  expected = in_order.map(file => SampleLine { file, has_return: false }.spelled())
   for scale in [1 + rng.below(30), 30 + rng.below(500), 1 << 18] {
     rng.shuffle(edit lines)
     text = lines.map(line => line.spelled()).join("")
