@@ -11,6 +11,9 @@
 8. A listing that stops inside a line is never packed, whatever its size, from a file or a pipe.
 9. `pack` never replaces a file that holds something other than a survey.
 10. Whether a listing's line endings are accepted never depends on the order of its lines.
+11. Down to its total, the report of `growth --moves` is exactly what plain `growth` would print had I made those moves before taking the first survey.
+12. Moves never change the total.
+13. No file, in either survey, is part of two moves.
 
 ## Other rules
 - A listing has files only, so an empty folder isn't recorded. Sizes are taken as given, so a file with two hard links counts twice if both are listed.
@@ -30,5 +33,9 @@
 - A path that was a file and is now a folder, or the reverse, is one entry in the growth report.
 - `growth` refuses a survey as damaged if the items that it looks at have names that no listing could give, such as one with a slash, or if two entries would share a file.
 - If change is spread so thinly that no item is worth naming, the growth report has only its remainder.
+- For `--moves`, an item is gone if only BEFORE has its path, and new if only AFTER has, at any depth strictly beneath PATH. Nothing counts at or beneath a path that's a file in one survey and a folder in the other.
+- Matches that share equally many bytes are taken in the order of their old paths, and then of their new ones. A folder comes before what's in it.
+- A folder that the moves leave empty is no longer in BEFORE, so it's "new" if AFTER has it. A folder that they fill is in BEFORE, so it "was" the size of what moved in.
+- The count in "and 1,990 more moved" has commas, like every other count.
 - Reports show control characters and bytes that aren't UTF-8 as `\xNN`, and a backslash as `\\`. `dump` prints names as they are, and without `-0` it refuses a survey in which a name has a newline or ends with a CR.
 - A survey or a listing of over 64 KiB is read in place, so a command fails with exit code 2 if another program writes into that file meanwhile. `dump` may have printed lines by then, and `pack` writes nothing. A smaller file is read again. The write is seen by the file's size and time, so one that keeps both may go unseen, and give a mix of old and new. `pack --force` replaces a survey whole, which doesn't disturb a reader.
