@@ -1,0 +1,66 @@
+import ./plain_moves { mebibyte }
+import ./samples { File }
+
+fn paths_moved(old_listing: Str, new_listing: Str, folder: Str = "") -> List<(Text, Text)> {
+  (old_bytes, new_bytes) = (samples.pack(old_listing), samples.pack(new_listing))
+  var before = samples.open(old_bytes), after = samples.open(new_bytes)
+  start = Pair { before: before.find(folder), after: after.find(folder) }
+  find(edit before, edit after, start).map(move => {
+    (folder + move.before.path.utf8_lossy(), folder + move.after.path.utf8_lossy())
+  })
+}
+
+// Takes files such as "2 a/x, 1 b", whose sizes are in MiB.
+fn listing_of(files: Str) -> Text {
+  files.split_text(", ")
+    .map(file => {
+      (size, path) = file.cut(' ')
+      "{(size.to_int() else panic("a size comes first")) * mebibyte} {path else ""}\n"
+    })
+    .join("")
+}
+
+fn summary(old_files: Str, new_files: Str, folder: Str = "") -> Text {
+  paths_moved(listing_of(old_files), listing_of(new_files), folder)
+    .map(((old_path, new_path)) => "{old_path} -> {new_path}")
+    .join(", ")
+}
+
+fn expect_as_plain(old_files: [File], new_files: [File], folder: Str) {
+  expect paths_moved(samples.listing_of(old_files), samples.listing_of(new_files), folder)
+    == plain_moves.find(old_files, new_files, folder)
+}
+
+test "matches a plain version" (seed: u32) {
+  (old_files, new_files) = plain_moves.any_visits(seed)
+  for folder in ["", "/a"] {
+    expect_as_plain(old_files, new_files, folder)
+    expect_as_plain(new_files, old_files, folder)
+  }
+}
+
+test "a file has to keep its name and its size" {
+  expect summary("2 x", "2 a/x") == "/x -> /a/x"
+  expect summary("2 x", each("2 y", "3 a/x", "2 a/x/y")) == ""
+}
+
+test "a file of less than a mebibyte isn't followed" {
+  expect paths_moved("1048576 x\n", "1048576 a/x\n").size == 1
+  expect paths_moved("1048575 x\n", "1048575 a/x\n").size == 0
+}
+
+test "a copy isn't a move" { expect summary("2 x", "2 x, 2 a/x") == "" }
+
+test "the largest go first, and equal ones pair up in the order of their paths" {
+  expect summary("1 x, 2 y, 1 k/x, 0 k/k", "1 a.b/x, 1 a/x, 1 c/x, 2 c/y, 0 k/k")
+    == "/y -> /c/y, /k/x -> /a/x, /x -> /a.b/x"
+}
+
+test "only what's strictly beneath the starting folder counts" {
+  expect summary("2 a/x, 0 a/k", "2 b/x, 0 a/k", each("/a", "/b", "/a/x", "/a/k")) == ""
+}
+
+test "nothing counts at or beneath a path that changed between a file and a folder" {
+  (one, other) = each(("2 x", "2 x/x"), ("2 x, 0 a", "2 a/b/x"), ("2 x", "0 x/y, 2 a/x"))
+  expect summary(one, other) == "" and summary(other, one) == ""
+}

@@ -1,0 +1,46 @@
+// Keeps track of which of one survey's strays are still free to be part of a move.
+//
+// Twins are strays that match just the same items, and share as much with each. Only the first twin
+// that's free can be taken next, so a thousand copies of a folder cost no more to match than one.
+import ./strays { Kind, Node }
+
+// What twins have in common.
+pub data Likeness { kind: Kind, size: Int, contents: u32 }
+
+pub type Pool {
+  nodes: [Node],
+  is_free: List<Bool>,
+  next_twins: List<u32?>,  // It may skip those that aren't free.
+  pub readonly first_twins: Map<Likeness, u32>,
+}
+
+// A node with no likeness can't match anything.
+pub fn Pool.new(nodes: [Node], likeness_of: fn(u32) -> Likeness?) -> Pool {
+  var next_twins: List<u32?> = List.filled(nodes.size, none), first_twins = Map<Likeness, u32>()
+  for node in reverse 0..nodes.size {
+    if likeness_of(u32(node)) is some(likeness) {
+      next_twins[node] = first_twins.put(likeness, u32(node))
+    }
+  }
+
+  Pool { nodes, is_free: List.filled(nodes.size, true), next_twins, first_twins }
+}
+
+// Returns the node if it's free, or else the first of its later twins that is.
+pub fn Pool.first_free(edit self, node: u32) -> u32? {
+  if @is_free[node] { return node }
+  var at = node
+  while not @is_free[at] and @next_twins[at] is some(next) { at = next }
+  found: u32? = if @is_free[at] { at } else { none }
+
+  var passed = node
+  while passed != at and replace(edit @next_twins[passed], found) is some(next) { passed = next }
+  found
+}
+
+// After this, nothing is free that is the node, holds it or lies inside it.
+pub fn Pool.use_up(edit self, node: u32) {
+  @is_free[node..@nodes[node].end].fill(false)
+  var above = @nodes[node].parent
+  while replace(edit @is_free[above], false) { above = @nodes[above].parent }
+}
