@@ -46,6 +46,7 @@ data Top {
 
 data Growth {
   limit: Limit = 10,  // the most items to name
+  moves: Bool,        // find what moved, and explain the change that's left
 }
 
 data Dump {
@@ -68,9 +69,11 @@ claim never uses files except [files.read, pack]
 // The input was read, but can't be used. The message is safe to print.
 type Refused { message: Text }
 
+fn usual_tuning() -> intake.Tuning { intake.Tuning { seed: Random.bytes(8).load_le64(0) } }
+
 // With no file, it reads standard input as a stream.
 fn read_listing(take opened: io.File?, ending: listing.Ending) -> Intake {
-  var listed = Intake.new(ending, intake.Tuning { seed: Random.bytes(8).load_le64(0) })
+  var listed = Intake.new(ending, usual_tuning())
   match take opened {
     none => add_stream(edit listed, io.stdin())
     some(file) => if file.stat().kind is :file {
@@ -231,13 +234,17 @@ fn show_largest(file: cli.File, path: Text?, among: largest.Among, limit: Limit)
   io.with_stdout(add => add(report))
 }
 
-fn show_growth(old_file: cli.File, new_file: cli.File, path: Text?, limit: Limit) {
+fn show_growth(old_file: cli.File, new_file: cli.File, path: Text?, options: Growth) {
+  (start, limit) = (path_bytes(path), options.limit)
   (old_stored, new_stored) = (open_survey(old_file), open_survey(new_file))
   report = old_stored.with_bytes(before => new_stored.with_bytes(after => {
-    survey.ask(
-      [before, after],
-      (edit disks) => reports.changes(edit disks[0], edit disks[1], path_bytes(path), limit),
-    )
+    survey.ask([before, after], (edit disks) => {
+      if options.moves {
+        reports.changes_and_moves(edit disks[0], edit disks[1], start, limit, usual_tuning())
+      } else {
+        reports.changes(edit disks[0], edit disks[1], start, limit)
+      }
+    })
   })) catch Damaged(found) {
     fail damaged([old_file, new_file], found)
   }
@@ -286,7 +293,7 @@ fn run(command: Command) {
     :ls(file, path, options) => show_largest(file, path, :children, options.limit)
     :top(file, path, options) =>
       show_largest(file, path, if options.folders { :folders } else { :files }, options.limit)
-    :growth(before, after, path, options) => show_growth(before, after, path, options.limit)
+    :growth(before, after, path, options) => show_growth(before, after, path, options)
     :dump(file, options) => show_listing(file, line_ending(options.null))
   }
 }

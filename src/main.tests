@@ -302,6 +302,29 @@ test "growth names what changed, and its lines add up" with scenarios {
   })
 }
 
+test "where nothing moved, --moves changes no answer or refusal" with scenarios {
+  with_january(() => {
+    scenarios.write_file("feb", samples.pack(february))
+    paths = ["", "home/eve", "swap", "var/db", "opt"].map(path => "jan feb {path}")
+    for operands in paths + ["jan jan", "jan jan.txt", "missing feb", "jan feb -n 0"] {
+      expect run_command("growth {operands} --moves") == run_command("growth {operands}")
+    }
+  })
+}
+
+test "--moves shows the growth that a moved file would hide" with scenarios {
+  with_tool(() => {
+    scenarios.write_file("a", samples.pack("629145600 win.img\n10 log\n"))
+    scenarios.write_file("b", samples.pack("629145600 vm/win.img\n90 log\n"))
+    expect run_command("growth a b --moves") == printed([
+      "+80  +80 B  /log  (was 10 B)",
+      "  0    0 B  everything else",
+      "+80  +80 B  total of /  (was 600.0 MiB)",
+      "moved /win.img -> /vm/win.img  (was 600.0 MiB)",
+    ])
+  })
+}
+
 // Each size takes about seven bytes, so the survey is too large to be read whole.
 fn large_survey(folder_count: Int) -> List<u8> {
   lines = List.filled_by(9000, i => "{(1 << 49) + i} d{i % folder_count}/{i}\n")
@@ -330,7 +353,14 @@ test "a command fails if its survey is written into while it's being read" with 
   with_january(() => {
     original = large_survey(3)
     written = each(large_survey(3000), original[..70_000], List.filled(original.size, u8(0)))
-    for command in ["ls s d1", "top s d1 -n 2", "growth jan s", "growth s jan", "dump s"] {
+    for command in [
+      "ls s d1",
+      "top s d1 -n 2",
+      "growth jan s",
+      "growth s jan",
+      "growth s jan --moves",
+      "dump s",
+    ] {
       results = disturbed_runs(command, original, () => scenarios.write_file("s", written))
 
       // A write that comes before the first read only decides which survey is read.
@@ -398,6 +428,10 @@ test "every command refuses a damaged survey, and prints none of it" with scenar
       for damaged in copies {
         scenarios.write_file("s", damaged)
         for command in ["ls s", "top s", "growth jan s", "growth s jan", "dump s", "ls s missing"] {
+          expect run_command(command) == refused("s: {bad_checksum}")
+        }
+
+        for command in ["growth jan s --moves", "growth s jan --moves"] {
           expect run_command(command) == refused("s: {bad_checksum}")
         }
       }

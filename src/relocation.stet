@@ -29,6 +29,7 @@ pub fn survey_after(
 
   relisting.flush()
   (gathered, names) = tree.build(take relisting.listed) catch Refusal(_) { fail Damage.bad_names }
+  if gathered.total != folder.size { fail Damage.bad_names }  // A forged survey repeats a path.
   packing.encode(gathered, names)
 }
 

@@ -1,8 +1,12 @@
 // The text that each command prints. Paths are in the form that `listing.plain_path` gives.
 import ./display
 import ./growth
+import ./intake { Tuning }
 import ./largest { Among, Limit }
+import ./moves { Move }
 import ./pairs { Pair }
+import ./region { Region }
+import ./relocation
 import ./survey { Item, Survey }
 
 pub data NotFound { path: List<u8> }
@@ -51,6 +55,34 @@ pub fn changes(edit before: Survey, edit after: Survey, path: [u8], limit: Limit
   rows.push(display.change_row(report.remainder, "everything else"))
   rows.push(display.change_row(report.total, "total of {pair_label(start, path)}"))
   display.aligned(rows)
+}
+
+pub fn changes_and_moves(
+  edit before: Survey,
+  edit after: Survey,
+  path: [u8],
+  limit: Limit,
+  tuning: Tuning,
+) -> Text {
+  folder = before.find(path) else return changes(edit before, edit after, path, limit)
+  made = moves.find(edit before, edit after, Pair { before: folder, after: after.find(path) })
+  if made.is_empty() { return changes(edit before, edit after, path, limit) }
+
+  bytes = relocation.survey_after(edit before, path, folder, made, tuning)
+  var relocated = Survey.open(Region.of(bytes)), later = copy after
+  var text = changes(edit relocated, edit later, path, limit)
+  for move in made.first_items(limit) { text.add(move_line(move, path)) }
+  if made.size > limit {
+    text.add("and {(made.size - limit).with_commas()} more moved\n")
+  }
+
+  text
+}
+
+fn move_line(move: Move, folder: [u8]) -> Text {
+  old_path = display.item_path(concat([folder, move.before.path]), move.is_folder)
+  new_path = display.item_path(concat([folder, move.after.path]), move.is_folder)
+  "moved {old_path} -> {new_path}  (was {display.rounded(move.size)})\n"
 }
 
 fn pair_label(pair: Pair, path: [u8]) -> Text {

@@ -3,7 +3,10 @@ import io
 import system { FakeDisk }
 import ./damage { Damage }
 import ./dump
-import ./region { Region }
+import ./name_list { NameList }
+import ./plain_format
+import ./plain_moves
+import ./plain_tree
 import ./samples { File, SampleFile }
 
 // Reads back each line's exact number, and its path or other label, as a person would.
@@ -40,6 +43,72 @@ test "each line that growth prints has the change at its path, and no file is in
   }
 }
 
+const tuning = Tuning { chunk_size: 1000, sample_step: 10, seed: 1 }
+
+fn with_moves(old_bytes: [u8], new_bytes: [u8], folder: Str = "", limit: Limit = 10) -> Text {
+  var before = samples.open(old_bytes), after = samples.open(new_bytes)
+  changes_and_moves(edit before, edit after, folder, limit, tuning)
+}
+
+fn pack_files(files: [File]) -> List<u8> { samples.pack(samples.listing_of(files)) }
+
+test "with moves, it's the plain report had they been made first, and has the same total" (
+  seed: u32,
+) {
+  (old_files, new_files) = plain_moves.any_visits(seed)
+  (new_bytes, limit) = (pack_files(new_files), 1 + Int(seed) % 5)
+  for folder in [""] + samples.all_paths(new_files).first_items(1) {
+    made = plain_moves.find(old_files, new_files, folder)
+    moved_bytes = pack_files(plain_moves.apply(old_files, made))
+    var moved = samples.open(moved_bytes), after = samples.open(new_bytes)
+    plain = changes(edit moved, edit after, folder, limit)
+    var expected = copy plain
+    for (old_path, new_path) in made.first_items(limit) {
+      slash = if plain_moves.is_file(old_files, old_path) { "" } else { "/" }
+      size = display.rounded(samples.size_at(old_files, old_path))
+      expected.add("moved {old_path}{slash} -> {new_path}{slash}  (was {size})\n")
+    }
+
+    if made.size > limit { expected.add("and {made.size - limit} more moved\n") }
+    expect with_moves(pack_files(old_files), new_bytes, folder, limit) == expected
+    total = samples.size_at(new_files, folder) - samples.size_at(old_files, folder)
+    expect printed_rows(plain).last() == (total, "total of {folder}")
+  }
+}
+
+test "a folder that the moves empty is new, and one that they fill isn't" {
+  before = samples.pack("1048576 a/x\n")
+  after = samples.pack("300 a/y\n1048576 b/x\n2097152 b/z\n4194304 a/z\n")
+  expect with_moves(before, after) == """
+    +4,194,604  +4.0 MiB  /a/  (new)
+    +2,097,152  +2.0 MiB  /b/z  (new)
+             0       0 B  everything else
+    +6,291,756  +6.0 MiB  total of /  (was 1.0 MiB)
+    moved /a/x -> /b/x  (was 1.0 MiB)\n
+    """
+}
+
+test "a moved name may hold any bytes" {
+  before = samples.pack("1048576 / x\n\r\0", :nul)
+  after = samples.pack(concat(["1048576 /", [0xff], "\t/ x\n\r\0"]), :nul)
+  expect with_moves(before, after).lines() == [
+    "0  0 B  everything else",
+    "0  0 B  total of /  (was 1.0 MiB)",
+    `moved / x\x0a\x0d -> /\xff\x09/ x\x0a\x0d  (was 1.0 MiB)`,
+  ]
+}
+
+test "forged names can't make moves change the total, or another item's path" {
+  forged = plain_format.encode(plain_tree.Tree {
+    names: NameList.of([concat(["a"]), concat([each("a", "a/b", "..", "")]), concat(["x"])]),
+    child_counts: [3, 0, 0, 0],
+    child_names: [0, 1, 2],
+    sizes: [50, each(50, 60), 1 << 20],
+  })
+
+  expect with_moves(forged, samples.pack("1048576 b/x\n")) fails :bad_names
+}
+
 // Its answers may be wrong, but each command has to end with an answer or a refusal.
 fn try_every_command(edit honest: Survey, edit forged: Survey) {
   for among in Among.all {
@@ -49,6 +118,7 @@ fn try_every_command(edit honest: Survey, edit forged: Survey) {
   _ = largest_items(edit forged, "/d1/e1", :children, 5) catch _ { "" }
   _ = changes(edit honest, edit forged, "", 5) catch _ { "" }
   _ = changes(edit forged, edit honest, "/d1", 5) catch _ { "" }
+  _ = changes_and_moves(edit honest, edit forged, "", 5, tuning) catch _ { "" }
   dump.write(edit forged, :nul, (), (edit _, _) => {}) catch Damage(_) {}
 }
 
@@ -75,6 +145,22 @@ test "no forged bit makes a command panic" {
   }
 
   expect opened > original.size  // Many forgeries get as far as the commands.
+}
+
+test "nor does one where things have moved" {
+  set_time_limit(120s)
+  original = samples.pack("2000000 a/b/x\n70000 a/b/y\n3000000 a/z\n4000000 c\n5 k\n")
+  other = samples.pack("2000000 d/b/x\n3000000 d/z\n4000000 e/c\n5 k\n")
+  var moved = 0
+  for bit in 0..8 * (original.size - 4) {
+    var forged = copy original[..original.size - 4]
+    forged[bit / 8] ^= u8(1 << (bit % 8))
+    forged.put_le32(crc.crc32(0, forged))
+    moved += Int((with_moves(forged, other) catch _ { "" }).contains("moved"))
+    _ = with_moves(other, forged) catch _ { "" }
+  }
+
+  expect moved > original.size / 2  // Many forgeries get all the way.
 }
 
 test "nor do forged bytes in a survey of several blocks" (forgeries: List<(u16, u8)>) {
