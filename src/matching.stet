@@ -1,8 +1,7 @@
 // Takes the matches between gone and new items, those that share the most bytes first.
-import ./pool { Likeness, Pool }
+import ./pool { Pool }
+import ./sharing { Contents }
 import ./strays { Node }
-
-const min_shared = 1_048_576
 
 // A gone node, a new one, and the bytes that they share.
 pub data Match { shared: Int, gone: u32, added: u32 }
@@ -13,11 +12,13 @@ fn Match.precedes(self, other: Match) -> Bool {
 
 // Returns the matches that are moves, in the order taken.
 pub fn take_best(old_nodes: [Node], new_nodes: [Node]) -> List<Match> {
-  var gone = Pool.new(old_nodes, node => likeness(old_nodes[node]))
-  var added = Pool.new(new_nodes, node => likeness(new_nodes[node]))
+  old_contents = Contents.new(old_nodes, sharing.namesakes(new_nodes))
+  new_contents = Contents.new(new_nodes, sharing.namesakes(old_nodes))
+  var gone = Pool.new(old_nodes, node => old_contents.likeness(node))
+  var added = Pool.new(new_nodes, node => new_contents.likeness(node))
   var queue = Heap<Match>(), taken = List<Match>()
   for file, node in gone.first_twins {
-    if added.first_twins.get(file) is some(other) {
+    if file.kind == :file and added.first_twins.get(file) is some(other) {
       queue.push(Match { shared: file.size, gone: node, added: other }, (a, b) => a.precedes(b))
     }
   }
@@ -34,11 +35,6 @@ pub fn take_best(old_nodes: [Node], new_nodes: [Node]) -> List<Match> {
   }
 
   taken
-}
-
-fn likeness(node: Node) -> Likeness? {
-  if node.kind != :file or node.size < min_shared { return none }
-  Likeness { kind: :file, size: node.size, contents: node.name }
 }
 
 fn first_free(edit gone: Pool, edit added: Pool, found: Match) -> Match? {

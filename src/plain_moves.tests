@@ -16,6 +16,19 @@ pub fn only_in(files: [File], others: [File], folder: Str) -> List<Text> {
 
 pub const mebibyte = 1 << 20
 
+pub fn shared_by_folders(
+  old_files: [File],
+  old_path: Str,
+  new_files: [File],
+  new_path: Str,
+) -> Int {
+  old_files.sum(file => {
+    relative = file.path.strip_prefix("{old_path}/") else return 0
+    path = "{new_path}/{relative}"
+    min(file.size, new_files.first_where(other => other.path == path)?.size else 0)
+  })
+}
+
 // What a gone item shares with a new one, or 0 if they don't match.
 fn shared_by(old_files: [File], old_path: Str, new_files: [File], new_path: Str) -> Int {
   (old_size, new_size) =

@@ -1,0 +1,31 @@
+import ./plain_moves
+import ./samples
+import ./strays { Strays }
+
+fn folders_in(found: Strays) -> List<(u32, Text)> {
+  List
+    .filled_by(found.nodes.size, node => u32(node))
+    .filter(node => found.nodes[node].kind == :folder)
+    .map(node => (node, found.path_of(node).utf8_lossy()))
+}
+
+test "any two folders share what the plain version says, and twins share alike" (seed: u32) {
+  (old_files, new_files) = plain_moves.any_visits(seed)
+  old_bytes = samples.pack(samples.listing_of(old_files))
+  new_bytes = samples.pack(samples.listing_of(new_files))
+  var before = samples.open(old_bytes), after = samples.open(new_bytes)
+  (old_root, new_root) = (before.root(), after.root())
+  (gone, added) = strays.find(edit before, edit after, old_root, new_root)
+  left = Contents.new(gone.nodes, namesakes(added.nodes))
+  right = Contents.new(added.nodes, namesakes(gone.nodes))
+  var by_id = Map<(u32, u32), Int>()
+  for (old_folder, old_path) in folders_in(gone) {
+    for (new_folder, new_path) in folders_in(added) {
+      expected = plain_moves.shared_by_folders(old_files, old_path, new_files, new_path)
+      expect shared(left, old_folder, right, new_folder, expected) is none
+      expect expected == 0 or shared(left, old_folder, right, new_folder, expected - 1) == expected
+      expect by_id.get_or_insert((left.ids[old_folder], right.ids[new_folder]), expected)
+        == expected
+    }
+  }
+}
