@@ -1,37 +1,85 @@
 // Takes the matches between gone and new items, those that share the most bytes first.
+//
+// There can be far too many matches to list. So a queue holds those that are known, and for each
+// folder a search that stands in for the rest, at the best that any of them could be. A match that
+// reaches the front is therefore the best of all. A large folder's turn comes before those of the
+// folders inside it, so if it moved whole, they're never searched for.
+//
+// Each round of a folder's search posts more of its clues, and queues more of its matches.
+import ./clues { Board }
 import ./pool { Pool }
 import ./sharing { Contents }
 import ./strays { Node }
 
+// How many times as many clues and matches a round has as the one before.
+const usual_widening = 16
+
 // A gone node, a new one, and the bytes that they share.
 pub data Match { shared: Int, gone: u32, added: u32 }
 
-fn Match.precedes(self, other: Match) -> Bool {
-  (-@shared, @gone, @added) < (-other.shared, other.gone, other.added)
+fn Match.order(self) -> (Int, u32, u32) { (-@shared, @gone, @added) }
+
+// `done` is the breadth of the round before.
+data Search { is_gone: Bool, folder: u32, done: Int = 0 }
+
+fn Search.pair(self, own: u32, other: u32, shared: Int) -> Match {
+  if @is_gone {
+    Match { shared, gone: own, added: other }
+  } else {
+    Match { shared, gone: other, added: own }
+  }
 }
 
-// Returns the matches that are moves, in the order taken.
-pub fn take_best(old_nodes: [Node], new_nodes: [Node]) -> List<Match> {
-  old_contents = Contents.new(old_nodes, sharing.namesakes(new_nodes))
-  new_contents = Contents.new(new_nodes, sharing.namesakes(old_nodes))
-  var gone = Pool.new(old_nodes, node => old_contents.likeness(node))
-  var added = Pool.new(new_nodes, node => new_contents.likeness(node))
-  var queue = Heap<Match>(), taken = List<Match>()
-  for file, node in gone.first_twins {
-    if file.kind == :file and added.first_twins.get(file) is some(other) {
-      queue.push(Match { shared: file.size, gone: node, added: other }, (a, b) => a.precedes(b))
-    }
+// With a search, `best` is only a bound on what that could find.
+data Task { best: Match, search: Search? = none }
+
+fn precedes(a: Task, b: Task) -> Bool { a.best.order() < b.best.order() }
+
+// One survey's strays.
+type Side { contents: read Contents, pool: Pool, board: Board }
+
+fn Side.new(contents: Contents, ranks: [i16]) -> Side {
+  Side {
+    contents,
+    pool: Pool.new(contents.nodes, node => contents.likeness(node)),
+    board: Board.new(contents, ranks),
   }
+}
 
-  while queue.pop((a, b) => a.precedes(b)) is some(found) {
-    free = first_free(edit gone, edit added, found) else continue
-    if free == found {
-      gone.use_up(found.gone)
-      added.use_up(found.added)
-      taken.push(found)
+fn Side.floor(self, node: u32) -> Int { sharing.floor(@contents.nodes[node].size) }
+
+// Returns the matches that are moves, in the order taken.
+pub fn take_best(
+  old_nodes: [Node],
+  new_nodes: [Node],
+  widening: Int = usual_widening,
+) -> List<Match> {
+  require widening > 1
+
+  (old_names, new_names) = (sharing.namesakes(old_nodes), sharing.namesakes(new_nodes))
+  old_contents = Contents.new(old_nodes, new_names)
+  new_contents = Contents.new(new_nodes, old_names)
+  ranks = clues.name_ranks(old_names, new_names)
+  var gone = Side.new(old_contents, ranks), added = Side.new(new_contents, ranks)
+  var queue = Heap.of(first_tasks(gone, added), precedes), taken = List<Match>()
+  while queue.pop(precedes) is some(task) {
+    if task.search is some(search) {
+      tasks = if search.is_gone {
+        run_search(search, edit gone, edit added, task.best.shared, widening)
+      } else {
+        run_search(search, edit added, edit gone, task.best.shared, widening)
+      }
+
+      for next in tasks { queue.push(next, precedes) }
+    } else if first_free(edit gone.pool, edit added.pool, task.best) is some(free) {
+      if free == task.best {
+        gone.pool.use_up(free.gone)
+        added.pool.use_up(free.added)
+        taken.push(free)
+      }
+
+      queue.push(Task { best: free }, precedes)  // Their twins share as much.
     }
-
-    queue.push(free, (a, b) => a.precedes(b))  // Their twins share as much.
   }
 
   taken
@@ -39,4 +87,91 @@ pub fn take_best(old_nodes: [Node], new_nodes: [Node]) -> List<Match> {
 
 fn first_free(edit gone: Pool, edit added: Pool, found: Match) -> Match? {
   Match { ..found, gone: try gone.first_free(found.gone), added: try added.first_free(found.added) }
+}
+
+fn first_tasks(gone: Side, added: Side) -> List<Task> {
+  files = gone.pool.first_twins.filter_map((like, node) => {
+    if like.kind != :file { return none }
+    Task {
+      best: Match { shared: like.size, gone: node, added: try added.pool.first_twins.get(like) },
+    }
+  })
+
+  files + first_searches(gone, is_gone: true) + first_searches(added, is_gone: false)
+}
+
+fn first_searches(side: Side, is_gone: Bool) -> List<Task> {
+  side.pool.first_twins.filter_map((like, folder) => {
+    if like.kind != :folder { return none }
+    search = Search { is_gone, folder }
+    Task { best: search.pair(folder, 0, side.contents.sharable(folder)), search }
+  })
+}
+
+// Returns the matches that a round finds, and the next round if there could be others. The search
+// was at the front of the queue, so no two free items share over `most` bytes.
+fn run_search(
+  search: Search,
+  edit own: Side,
+  edit other: Side,
+  most: Int,
+  widening: Int,
+) -> List<Task> {
+  folder = own.pool.first_free(search.folder) else return []
+  breadth = max(search.done * widening, 1)
+  posted = own.board.post(search.folder, search.done, breadth)
+  posters = other.board.posters_of(
+    posted.clues,
+    poster => sharing.floor(other.contents.nodes[poster].size) < most
+      and other.pool.first_free(poster) is not none,
+  )
+
+  rivals = posters.filter_map(poster => other.pool.first_free(poster))
+  partners = best_partners(own, folder, other, rivals, most, breadth)
+  var tasks =
+    partners.map(partner => Task { best: search.pair(folder, partner.node, partner.shared) })
+
+  // Any other match ranks below these, or has no clue in common yet.
+  var bound = Partner { shared: posted.left, node: 0 }
+  if partners.get(breadth - 1) is some(last) and last.shared > posted.left {
+    bound = Partner { ..last, node: last.node + 1 }
+  }
+
+  if bound.shared > own.floor(folder) {
+    tasks.push(Task {
+      best: search.pair(folder, bound.node, bound.shared),
+      search: Search { ..search, done: breadth },
+    })
+  }
+
+  tasks
+}
+
+data Partner { shared: Int, node: u32 }
+
+fn ranks_below(a: Partner, b: Partner) -> Bool { (a.shared, b.node) < (b.shared, a.node) }
+
+// Returns up to `count` of the rivals that match the folder, the best first.
+fn best_partners(
+  own: Side,
+  folder: u32,
+  other: Side,
+  rivals: [u32],
+  most: Int,
+  count: Int,
+) -> List<Partner> {
+  var kept = Heap<Partner>()
+  for node in rivals {
+    var above = max(own.floor(folder), other.floor(node))
+    if kept.size == count and kept.peek() is some(last) {
+      above = max(above, if node < last.node { last.shared - 1 } else { last.shared })
+    }
+
+    if above >= most { continue }
+    shared = sharing.shared(own.contents, folder, other.contents, node, above) else continue
+    kept.push(Partner { shared, node }, ranks_below)
+    if kept.size > count { kept.pop(ranks_below) }
+  }
+
+  kept.into_list().sorted_by(partner => (-partner.shared, partner.node))
 }

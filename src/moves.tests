@@ -64,3 +64,41 @@ test "nothing counts at or beneath a path that changed between a file and a fold
   (one, other) = each(("2 x", "2 x/x"), ("2 x, 0 a", "2 a/b/x"), ("2 x", "0 x/y, 2 a/x"))
   expect summary(one, other) == "" and summary(other, one) == ""
 }
+
+test "folders match if they share more than half of each" {
+  expect summary("3 a/x, 2 a/y", "4 b/x, 1 b/z") == "/a -> /b"
+  expect summary("3 a/x, 3 a/y", "4 b/x, 1 b/z") == ""
+  expect summary("3 a/x, 2 a/y", "4 b/x, 2 b/z") == ""
+}
+
+test "small files count toward their folder's mebibyte" {
+  expect paths_moved("1048575 a/x\n1 a/y\n", "1048575 b/x\n9 b/y\n").size == 1
+  expect paths_moved("1048575 a/x\n1 a/y\n", "1048575 b/x\n9 b/z\n").size == 0
+}
+
+test "only a relative path that's a file in both folders is shared" {
+  expect summary("2 a/x, 1 a/y", "3 b/x/x, 2 b/y") == "/a -> /b/x"
+  expect summary("2 a/x, 1 a/y", "2 b/x/z, 2 b/y") == ""
+}
+
+test "a folder may move out of a gone folder, and into a new one" {
+  expect summary("2 a/db/x, 5 a/y", "3 b/c/data/x, 5 b/z") == "/a/db -> /b/c/data"
+}
+
+test "a folder goes before what's in it, which then can't move by itself" {
+  expect summary("2 a/in/x", "2 b/in/x") == "/a -> /b"
+  expect summary("5 a/x, 2 a/y", "5 b/x, 2 y") == "/a -> /b"
+  expect summary("5 a/x, 2 y", "5 b/x, 2 b/y") == "/a -> /b"
+}
+
+test "a folder can't move once something in it has" {
+  expect summary("5 a/x", "4 b/x, 5 x") == "/a/x -> /x"
+  expect summary("4 b/x, 5 x", "5 a/x") == "/x -> /a/x"
+}
+
+test "the largest sizes" {
+  most = Int.max_value()
+  expect paths_moved("{most} a/x\n", "{most} b/x\n").size == 1
+  expect paths_moved("{most} a/x\n", "{most / 2 + 1} b/x\n{most / 2} c/x\n").size == 1
+  expect paths_moved("{most} a/x\n", "{most / 2} b/x\n").size == 0
+}

@@ -35,7 +35,9 @@ fn shared_by(old_files: [File], old_path: Str, new_files: [File], new_path: Str)
     (samples.size_at(old_files, old_path), samples.size_at(new_files, new_path))
   are_files = is_file(old_files, old_path) and is_file(new_files, new_path)
   has_same_name = old_path.cut_last('/').1 == new_path.cut_last('/').1
-  if are_files and has_same_name and old_size == new_size { old_size } else { 0 }
+  if are_files and has_same_name and old_size == new_size { return old_size }
+  shared = shared_by_folders(old_files, old_path, new_files, new_path)
+  if 2 * shared > old_size and 2 * shared > new_size { shared } else { 0 }
 }
 
 fn overlap(a: Str, b: Str) -> Bool { samples.is_at_or_in(a, b) or samples.is_at_or_in(b, a) }

@@ -1,0 +1,42 @@
+import random
+import ./plain_moves { mebibyte }
+import ./samples { File }
+import ./strays
+
+fn expect_as_plain(old_files: [File], new_files: [File]) {
+  old_bytes = samples.pack(samples.listing_of(old_files))
+  new_bytes = samples.pack(samples.listing_of(new_files))
+  var before = samples.open(old_bytes), after = samples.open(new_bytes)
+  (old_root, new_root) = (before.root(), after.root())
+  (gone, added) = strays.find(edit before, edit after, old_root, new_root)
+  expected = plain_moves.find(old_files, new_files, "")
+  for widening in [2, 3, usual_widening] {
+    paths = take_best(gone.nodes, added.nodes, widening).map(found => {
+      (gone.path_of(found.gone).utf8_lossy(), added.path_of(found.added).utf8_lossy())
+    })
+
+    expect paths == expected
+  }
+}
+
+test "how a search is divided into rounds never changes the moves" (seed: u32) {
+  (old_files, new_files) = plain_moves.any_visits(seed)
+  expect_as_plain(old_files, new_files)
+}
+
+// Most of these match most of the other visit's, so each is likely to lose its first choices.
+fn lookalikes(edit rng: random.Rng, prefix: Str) -> List<File> {
+  (paths, spread) = (["a", "b", "in/a", "in/c", "in/in/a"], 1 + rng.below(5))
+  List
+    .filled_by(7 * paths.size, i => File {
+      path: "/{prefix}{i / paths.size}/{paths[i % paths.size]}",
+      size: (2 + rng.below(spread)) * mebibyte / 4,
+    })
+    .filter(_ => rng.below(7) > 0)
+}
+
+test "nor where many folders compete for the same partners" (seed: u32) {
+  var rng = random.new(seed)
+  old_files = lookalikes(edit rng, "old")
+  expect_as_plain(old_files, lookalikes(edit rng, "new"))
+}
