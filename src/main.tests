@@ -325,6 +325,120 @@ test "--moves shows the growth that a moved file would hide" with scenarios {
   })
 }
 
+const before_moves = """
+  500 /var/lib/state
+  600 /home/bob/todo
+  104857600 /home/vm/old.img
+  2097152 /edge/kept/k
+  3145728000 /var/lib/db/orders
+  1048576000 /var/lib/db/users
+  10485760 /var/log/app.log
+  629145600 /home/bob/win.img
+  2097152 /edge/half/p
+  2097152 /edge/half/q
+  1048575 /edge/small/s
+  1048576 /edge/one/u
+  3145728 /edge/a.iso
+  2097152 /tie/a.b/in/f
+  2097152 /tie/a/in/f
+  4194304 /tie/c/g\n
+  """
+
+const after_moves = """
+  500 /var/lib/state
+  600 /home/bob/todo
+  104857600 /home/vm/old.img
+  2097152 /edge/kept/k
+  3187671040 /data/db/orders
+  1048576000 /data/db/users
+  62914560 /var/log/app.log
+  629145600 /home/vm/win.img
+  2097152 /edge/half2/p
+  1048576 /edge/half2/r
+  1048575 /edge/small2/s
+  1048576 /edge/one2/u
+  3145728 /edge/b.iso
+  2097152 /edge/copy/k
+  2097152 /tie/x/in/f
+  3145728 /tie/y/g
+  5242880 /tie/z/g\n
+  """
+
+fn with_moves(scene: fn()) {
+  with_tool(() => {
+    expect run_command("pack - -o jan", input: before_moves).exit_code == 0
+    expect run_command("pack - -o feb", input: after_moves).exit_code == 0
+    scene()
+  })
+}
+
+test "only --moves sees the growth inside a moved folder" with scenarios {
+  with_moves(() => {
+    expect run_command("growth jan feb --moves -n 2") == printed([
+      "+52,428,800  +50.0 MiB  /var/log/app.log  (was 10.0 MiB)",
+      "+41,943,040  +40.0 MiB  /data/db/orders  (was 2.9 GiB)",
+      " +3,145,728   +3.0 MiB  everything else",
+      "+97,517,568  +93.0 MiB  total of /  (was 4.6 GiB)",
+      "moved /var/lib/db/ -> /data/db/  (was 3.9 GiB)",
+      "moved /home/bob/win.img -> /home/vm/win.img  (was 600.0 MiB)",
+      "and 4 more moved",
+    ])
+    expect run_command("growth jan feb") == printed([
+      "+4,236,247,040   +3.9 GiB  /data/  (new)",
+      "-4,194,304,000   -3.9 GiB  /var/lib/db/  (gone)",
+      "   +55,574,528  +53.0 MiB  everything else",
+      "   +97,517,568  +93.0 MiB  total of /  (was 4.6 GiB)",
+    ])
+  })
+}
+
+test "what left the starting folder is simply gone" with scenarios {
+  with_moves(() => {
+    expect run_command("growth jan feb /home --moves") == printed([
+      "0  0 B  everything else",
+      "0  0 B  total of /home/  (was 700.0 MiB)",
+      "moved /home/bob/win.img -> /home/vm/win.img  (was 600.0 MiB)",
+    ])
+    expect run_command("growth jan feb /var --moves") == printed([
+      "-4,194,304,000   -3.9 GiB  /var/lib/db/  (gone)",
+      "   +52,428,800  +50.0 MiB  everything else",
+      "-4,141,875,200   -3.9 GiB  total of /var/  (was 3.9 GiB)",
+    ])
+  })
+}
+
+test "halves, small folders, renamed files and copies aren't moves" with scenarios {
+  with_moves(() => {
+    expect run_command("growth jan feb /edge --moves") == printed([
+      "-3,145,728  -3.0 MiB  /edge/a.iso  (gone)",
+      "+3,145,728  +3.0 MiB  /edge/b.iso  (new)",
+      "+2,097,152  +2.0 MiB  /edge/copy/  (new)",
+      "-2,097,152  -2.0 MiB  /edge/half/  (gone)",
+      "+1,048,576  +1.0 MiB  /edge/half2/r  (new)",
+      "-1,048,575  -1.0 MiB  /edge/small/  (gone)",
+      "+1,048,575  +1.0 MiB  /edge/small2/  (new)",
+      "         0       0 B  everything else",
+      "+1,048,576  +1.0 MiB  total of /edge/  (was 11.0 MiB)",
+      "moved /edge/half/p -> /edge/half2/p  (was 2.0 MiB)",
+      "moved /edge/one/ -> /edge/one2/  (was 1.0 MiB)",
+    ])
+  })
+}
+
+test "the most shared bytes win, and then the first path" with scenarios {
+  with_moves(() => {
+    expect run_command("growth jan feb /tie --moves") == printed([
+      "+3,145,728  +3.0 MiB  /tie/y/  (new)",
+      "-2,097,152  -2.0 MiB  /tie/a.b/  (gone)",
+      "+1,048,576  +1.0 MiB  /tie/z/g  (was 4.0 MiB)",
+      "         0       0 B  everything else",
+      "+2,097,152  +2.0 MiB  total of /tie/  (was 8.0 MiB)",
+      "moved /tie/c/ -> /tie/z/  (was 4.0 MiB)",
+      "moved /tie/a/ -> /tie/x/  (was 2.0 MiB)",
+    ])
+  })
+}
+
 // Each size takes about seven bytes, so the survey is too large to be read whole.
 fn large_survey(folder_count: Int) -> List<u8> {
   lines = List.filled_by(9000, i => "{(1 << 49) + i} d{i % folder_count}/{i}\n")
