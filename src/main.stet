@@ -238,13 +238,15 @@ fn show_growth(old_file: cli.File, new_file: cli.File, path: Text?, options: Gro
   (start, limit) = (path_bytes(path), options.limit)
   (old_stored, new_stored) = (open_survey(old_file), open_survey(new_file))
   report = old_stored.with_bytes(before => new_stored.with_bytes(after => {
-    survey.ask([before, after], (edit disks) => {
-      if options.moves {
+    if options.moves {
+      survey.ask_after_check([before, after], (edit disks) => {
         reports.changes_and_moves(edit disks[0], edit disks[1], start, limit, usual_tuning())
-      } else {
+      })
+    } else {
+      survey.ask([before, after], (edit disks) => {
         reports.changes(edit disks[0], edit disks[1], start, limit)
-      }
-    })
+      })
+    }
   })) catch Damaged(found) {
     fail damaged([old_file, new_file], found)
   }

@@ -119,6 +119,20 @@ pub fn ask<T: Copy + Owned, E: Copy>(
   outcome.pass_on(held)
 }
 
+// Like `ask`, but checks them first, so that a long question can have every core.
+pub fn ask_after_check<T: Owned, E>(
+  files: [Region],
+  question: fn(edit [Survey]) -> T fails E | Damage | io.Error,
+) -> T {
+  ask(files, (edit _) => ())
+  {
+    var disks = files.map(bytes => open_parts(split_checksum(bytes).0))
+    question(edit disks)
+  } catch Damage(damage) {
+    fail Damaged { index: none, damage }
+  }
+}
+
 // Checks the header. Returns the bytes that the checksum covers, and what it should be.
 fn split_checksum(bytes: Region) -> (Region, u32) {
   claim if succeeds { bytes.size >= 4 }
