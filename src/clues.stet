@@ -14,7 +14,7 @@ pub fn name_ranks(gone: [Namesakes], added: [Namesakes]) -> List<i16> {
   List.filled_by(min(gone.size, added.size), name => {
     pairs = u64(gone[name].count) * added[name].count
     bytes = u64(min(gone[name].largest, added[name].largest))
-    i16(64 * pairs.bit_width() - bytes.bit_width())
+    i16(2 * pairs.bit_width() - bytes.bit_width())
   })
 }
 
@@ -53,9 +53,12 @@ pub fn Board.post(edit self, folder: u32, done: Int, count: Int) -> Posted {
   while posted.clues.size < count and posted.left > sharing.floor(top.size) {
     file = @ordered[posted.clues.size]
     clue = @hashes[file] -% @hashes[folder] *% @powers[@contents.nodes[file].depth - top.depth]
-    if posted.clues.size >= done { @posters.get_or_insert(clue, []).push(folder) }
     posted.clues.push(clue)
     posted.left -= @contents.sharable(file)
+  }
+
+  for index in done..posted.clues.size {
+    @posters.get_or_insert(posted.clues[index], []).push(folder)
   }
 
   posted

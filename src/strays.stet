@@ -77,6 +77,8 @@ type Walk {
   name: u32 = 0,
   name_id: u32 = 0,
   open: List<OpenFolder> = [],
+  // The name ids and ranks of the open folders' children that are still to come, the next last.
+  coming: List<(u32, u32)> = [],
   nodes: List<Node> = [],
 }
 
@@ -123,8 +125,16 @@ fn Walk.add(edit self, edit disk: Survey, is_kept: Bool) {
     end: node + 1,
   })
 
-  if @item.is_folder { @open.push(OpenFolder { node, rest: disk.children(@item) }) }
+  if @item.is_folder { @open_folder(edit disk, node) }
   @advance(edit disk)
+}
+
+// The ranks are looked up together, so that the waits for memory overlap.
+fn Walk.open_folder(edit self, edit disk: Survey, node: u32) {
+  rest = disk.children(@item)
+  ids = List.filled_by(rest.left, index => u32(disk.name_id(rest.name_slot + index)))
+  for id in reverse ids { @coming.push((id, @ranks[id])) }
+  @open.push(OpenFolder { node, rest })
 }
 
 fn Walk.advance(edit self, edit disk: Survey) {
@@ -133,8 +143,7 @@ fn Walk.advance(edit self, edit disk: Survey) {
       // This only fails if the survey has been written into since the folder's end was found.
       if not item.first_file() < item.end_file() <= folder.rest.end_file() { fail Damage.bad_shape }
       @item = item
-      @name_id = u32(disk.name_id(item.name_slot))
-      @name = @ranks[@name_id]
+      (@name_id, @name) = @coming.remove(@coming.size - 1)
       return
     }
 
