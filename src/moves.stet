@@ -12,9 +12,19 @@ pub data Move { before: Place, after: Place, is_folder: Bool, size: Int }
 
 // Returns the moves beneath the starting folder, in the order taken.
 pub fn find(edit before: Survey, edit after: Survey, start: Pair) -> List<Move> {
+  // No file, in either survey, is part of two moves.
+  claim if succeeds {
+    every j in 0..result.size {
+      every i in 0..j {
+        share_no_file(result[i].before.files, result[j].before.files)
+          and share_no_file(result[i].after.files, result[j].after.files)
+      }
+    }
+  }
+
   Pair { before: some(old_folder), after: some(new_folder) } = start.without_files() else return []
   (gone, added) = strays.find(edit before, edit after, old_folder, new_folder)
-  matching.take_best(gone.nodes, added.nodes).map(found => {
+  made = matching.take_best(gone.nodes, added.nodes).map(found => {
     node = gone.nodes[found.gone]
     Move {
       before: Place { path: gone.path_of(found.gone), files: node.files },
@@ -23,4 +33,35 @@ pub fn find(edit before: Survey, edit after: Survey, start: Pair) -> List<Move> 
       size: node.size,
     }
   })
+
+  if not are_apart(made.map(move => move.before.files))
+      or not are_apart(made.map(move => move.after.files)) {
+    panic("a match is only taken if both its items are free")
+  }
+
+  made
+}
+
+spec fn share_no_file(a: Files, b: Files) -> Bool {
+  every file in a.first..a.end { not b.first <= file < b.end }
+}
+
+fn are_apart(runs: [Files]) -> Bool {
+  claim if result {
+    every j in 0..runs.size {
+      every i in 0..j { share_no_file(runs[i], runs[j]) }
+    }
+  }
+
+  var is_used = List.filled(runs.map(run => run.end).max() else 0, false)
+  for index, run in runs {
+    invariant every i in 0..index {
+      every file in runs[i].first..runs[i].end { file < is_used.size and is_used[file] }
+    }
+
+    if is_used[run.first..run.end].has(true) { return false }
+    is_used[run.first..run.end].fill(true)
+  }
+
+  true
 }
