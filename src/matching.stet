@@ -120,20 +120,19 @@ fn run_search(
   folder = own.pool.first_free(search.folder) else return []
   breadth = max(search.done * widening, 1)
   posted = own.board.post(search.folder, search.done, breadth)
-  posters = other.board.posters_of(
-    posted.clues,
-    poster => sharing.floor(other.contents.nodes[poster].size) < most
-      and other.pool.first_free(poster) is not none,
-  )
 
-  rivals = posters.filter_map(poster => other.pool.first_free(poster))
-  partners = best_partners(own, folder, other, rivals, most, breadth)
+  // Most folders that moved are unchanged, so the first round only looks for a perfect match.
+  least = if search.done == 0 { most } else { 0 }
+  rivals =
+    other.board.rivals(posted, least, most, rival => other.pool.first_free(rival) is not none)
+  free = rivals.folders.filter_map(rival => other.pool.first_free(rival))
+  partners = best_partners(own, folder, other, free, most, breadth)
   var tasks =
     partners.map(partner => Task { best: search.pair(folder, partner.node, partner.shared) })
 
-  // Any other match ranks below these, or has no clue in common yet.
-  var bound = Partner { shared: posted.left, node: 0 }
-  if partners.get(breadth - 1) is some(last) and last.shared > posted.left {
+  // Any other match ranks below these, was passed over, or has no clue in common yet.
+  var bound = Partner { shared: max(posted.left, rivals.passed_over), node: 0 }
+  if partners.get(breadth - 1) is some(last) and last.shared > bound.shared {
     bound = Partner { ..last, node: last.node + 1 }
   }
 
