@@ -31,7 +31,7 @@
 - Items of equal size, or equal change, are shown in the order of their paths. Growth is ordered by the size of the change, whatever its sign.
 - `top --folders` may show a folder and one inside it, so it has no total.
 - A path that was a file and is now a folder, or the reverse, is one entry in the growth report.
-- `growth` refuses a survey as damaged if the items that it looks at have names that no listing could give, such as one with a slash, or if two entries would share a file.
+- `growth` refuses a survey as damaged if the items that it looks at have names that no listing could give, such as one with a slash, or if two entries would share a file. `--moves` looks at every name.
 - If change is spread so thinly that no item is worth naming, the growth report has only its remainder.
 - For `--moves`, an item is gone if only BEFORE has its path, and new if only AFTER has, at any depth strictly beneath PATH. Nothing counts at or beneath a path that's a file in one survey and a folder in the other.
 - Matches that share equally many bytes are taken in the order of their old paths, and then of their new ones. A folder comes before what's in it.

@@ -29,7 +29,7 @@ To survey a real tree, with GNU find:
 | `pack LISTING -o SURVEY [-0] [--force]` | Makes a survey. `-` is standard input. Only `--force` replaces a survey. |
 | `ls SURVEY [PATH] [-n 20]` | Shows a folder's size and its largest children. |
 | `top SURVEY [PATH] [-n 10] [--folders]` | Shows the largest files, or folders, at any depth. |
-| `growth BEFORE AFTER [PATH] [-n 10]` | Names the few items that explain the change. |
+| `growth BEFORE AFTER [PATH] [-n 10] [--moves]` | Names the few items that explain the change. `--moves` sees through what moved. |
 | `dump SURVEY [-0]` | Prints the listing again, in the order of its paths. |
 
 A listing has a line for each file, and none for folders: the size in bytes, one tab or space, and
@@ -62,6 +62,34 @@ An item that changed over ten times as much as its folder did, such as a rotated
 canceled by its neighbors. It isn't named, and such items count only for their net change. That
 doesn't apply to the starting folder's own children, so to see inside any folder, give its path.
 
+## Seeing through moves
+A folder that moved shows up as gone and as new, which can hide the growth. `--moves` prints the
+report that you'd get had the moves been made before the first survey, and then lists them:
+
+    $ printf '3000000000 /var/db/orders\n900000000 /var/db/users\n2000000 /var/log/app.log\n' | ./survey pack - -o mar.survey
+    $ printf '3040000000 /data/db/orders\n900000000 /data/db/users\n52000000 /var/log/app.log\n' | ./survey pack - -o apr.survey
+    $ ./survey growth mar.survey apr.survey --moves
+    +50,000,000  +47.7 MiB  /var/log/app.log  (was 1.9 MiB)
+    +40,000,000  +38.1 MiB  /data/db/orders  (was 2.8 GiB)
+              0        0 B  everything else
+    +90,000,000  +85.8 MiB  total of /  (was 3.6 GiB)
+    moved /var/db/ -> /data/db/  (was 3.6 GiB)
+
+`-n` limits the list separately from the entries, and moves that aren't shown still apply. Gone and
+new items are matched at any depth beneath PATH:
+- Two files match if they have the same name and size, and they share that size.
+- Two folders share the smaller size of each file that both have at the same relative path. They
+  match, whatever their names, if that's over half of each one's size.
+- A match has to share at least 1 MiB. Those that share most are taken first, and one is skipped if
+  either of its items is, holds or lies inside one that's been taken.
+
+A survey holds no contents, so a move is a guess:
+- A copy isn't a move, since the original isn't gone.
+- A renamed file isn't found. Nor is one that moved by itself and changed its size.
+- Unrelated items that look alike are taken for a move.
+- An item that left PATH is simply gone. Nothing is matched at or beneath a path that's a file in one
+  survey and a folder in the other.
+
 ## Size and speed
 The tree's shape takes two bits an item, as unary child counts in depth-first order. Sizes are
 Elias-Fano running totals, so a folder's size is one subtraction. Each distinct name is stored once,
@@ -82,6 +110,21 @@ their own. Its listing is 805 MB, and its survey 104 MB. On four cores, with the
 
 Most of a report's time goes on checking every byte of the survey. `pack` takes about a second longer
 from a pipe than from a file. To use fewer cores, set `STET_CORES`.
+
+`--moves` reads all of both surveys, and packs the first again in memory if anything moved. These are
+from bench/time_moves.py, and vary by a third from run to run:
+
+| What moved | Time | Memory |
+|-|-|-|
+| Nothing, on that file server | 2 s | 520 MB |
+| Three million of its files, in one folder | 5 s | 1.2 GB |
+| The same files, each to a folder of its own | 15 s | 2 GB |
+| 2,000 identical folders of 20 files, each renamed | 20 ms | 14 MB |
+| 300,000 identical folders of 10 files | 2 s | 460 MB |
+| 300,000 folders with the same 10 file names and other sizes, a tenth of which changed | 19 s | 580 MB |
+
+Folders like the last ones, which look alike and also changed, take time that grows with the square
+of their number. So can a chain of nested folders above a file that changed.
 
 ## What's proved, and what's tested
 The claims are beside the code, and the longer lemmas are in src/proofs/. A claim about a result says
@@ -115,6 +158,18 @@ Proved, of any report that's made:
 A report with no entries would meet all of those. Only tested: that the entries are those that the
 rule above chooses, that rotating a large log doesn't change them, that an entry's two items are the
 ones at its path, that sound surveys always get a report, and printing it.
+
+### Moves
+With `--moves`, the same code reports on the first survey as it would have been after the moves, so
+the proofs above hold of that survey. Also proved: the threshold for a match is exactly "over half of
+the item's size, and at least 1 MiB".
+
+Checked on every call: that no file, in either survey, is part of two moves, by a check that's proved
+to catch any overlap, and that the moves leave the starting folder's size, and so the total, as it was.
+
+Only tested, against a plain version on generated disks: what's gone or new, what two items share,
+which matches are taken and in what order, and that the report is exactly what plain `growth` prints
+had the moves been made first.
 
 ### Order, and getting every file back
 That the listing's order never affects the file, and that every file comes back with its name and
