@@ -1,5 +1,8 @@
 # Notes
 
+## Open questions
+- Should `--watch` on an item inside a new or gone folder let the report name that folder's other contents? The folder can't be named (rule 2), and what's in it is worth nothing today, which the ticket keeps. So the rest of it goes to "everything else", however large. The same goes for a path that's a file in one survey and a folder in the other.
+
 ## Rules that must always hold
 1. A folder's size is exactly the sum of the files beneath it.
 2. The growth report never names both a folder and something inside it.
@@ -14,6 +17,8 @@
 11. Down to its total, the report of `growth --moves` is exactly what plain `growth` would print had I made those moves before taking the first survey.
 12. Moves never change the total.
 13. No file, in either survey, is part of two moves.
+14. Every report with `--watch` has exactly one entry for the watched item, with its exact change.
+15. Watching never changes the total.
 
 ## Other rules
 - A listing has files only, so an empty folder isn't recorded. Sizes are taken as given, so a file with two hard links counts twice if both are listed.
@@ -32,10 +37,12 @@
 - `top --folders` may show a folder and one inside it, so it has no total.
 - A path that was a file and is now a folder, or the reverse, is one entry in the growth report.
 - `growth` refuses a survey as damaged if the items that it looks at have names that no listing could give, such as one with a slash, or if two entries would share a file. `--moves` looks at every name.
-- If change is spread so thinly that no item is worth naming, the growth report has only its remainder.
+- If change is spread so thinly that no item is worth naming, the growth report has only its remainder, and any watched item.
+- Whether a watched item is beneath PATH goes by their names alone, and is checked before either survey is opened. If neither survey has PATH, the refusal names PATH and not the item.
 - For `--moves`, an item is gone if only BEFORE has its path, and new if only AFTER has, at any depth strictly beneath PATH. Nothing counts at or beneath a path that's a file in one survey and a folder in the other.
 - Matches that share equally many bytes are taken in the order of their old paths, and then of their new ones. A folder comes before what's in it.
 - A folder that the moves leave empty is no longer in BEFORE, so it's "new" if AFTER has it. A folder that they fill is in BEFORE, so it "was" the size of what moved in.
+- With `--moves`, a watched item is looked for once the moves are made. So a moved item's old path is refused with exit code 1, and so is a gone folder that the moves leave empty.
 - The count in "and 1,990 more moved" has commas, like every other count.
 - Reports show control characters and bytes that aren't UTF-8 as `\xNN`, and a backslash as `\\`. `dump` prints names as they are, and without `-0` it refuses a survey in which a name has a newline or ends with a CR.
 - A survey or a listing of over 64 KiB is read in place, so a command fails with exit code 2 if another program writes into that file meanwhile. `dump` may have printed lines by then, and `pack` writes nothing. A smaller file is read again. The write is seen by the file's size and time, so one that keeps both may go unseen, and give a mix of old and new. `pack --force` replaces a survey whole, which doesn't disturb a reader.
