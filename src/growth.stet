@@ -13,6 +13,9 @@
 // suspects, just those are matched, which gives bounds on their shares. The rest are matched only
 // if the report would depend on where a share is within its bounds, so the answer is always the
 // exact one.
+//
+// A watched item has an entry whatever it's worth. The others are chosen as usual, but only from
+// the items that neither hold it nor lie inside it.
 part proofs/growth
 
 import ./damage { Damage }
@@ -37,6 +40,9 @@ const usual_lookup_cost = 100
 
 // The path is from the starting folder, and begins with /.
 pub data Entry { path: List<u8>, pair: Pair, change: Int }
+
+// An item that has to be named. Its path is like an entry's.
+pub data Watched { path: List<u8>, pair: Pair }
 
 pub type Report {
   pub readonly total: Int,
@@ -68,6 +74,7 @@ data Suspect {
   depth: Int,
   parent: Size?,
   movement: Bounds = exactly(0),  // How much its children grew or shrank, in all.
+  overlaps_watched: Bool = false,
 }
 
 fn exactly(number: i128) -> Bounds { Bounds { low: number, high: number } }
@@ -98,6 +105,7 @@ pub fn explain(
   edit after: Survey,
   start: Pair,
   limit: Limit,
+  watched: Watched? = none,
   lookup_cost: Int = usual_lookup_cost,
 ) -> Report {
   claim if succeeds {
@@ -122,11 +130,18 @@ pub fn explain(
   }
 
   var suspects = find_suspects(edit before, edit after, start, lookup_cost)
-  chosen = choose(edit before, edit after, edit suspects, min(limit, max_entries))
+  if watched is some(item) { mark_overlaps(edit suspects, item.path) }
+  room = if watched is none { limit } else { limit - 1 }
+  chosen = choose(edit before, edit after, edit suspects, min(room, max_entries))
   var entries = chosen.map(index => {
     pair = suspects[index].pair
     Entry { path: path_of(suspects, index), pair, change: pair.change() }
   })
+
+  if watched is some(item) {
+    place = entries.count(entry => comes_before(entry.path, item.path))
+    entries.insert(place, Entry { path: item.path, pair: item.pair, change: item.pair.change() })
+  }
 
   entries.sort_by(entry => -entry.change.abs())
   rest_before = remainder.of(start.before, items_before(entries))
@@ -136,6 +151,35 @@ pub fn explain(
 
 fn items_before(entries: [Entry]) -> List<Item?> { entries.map(entry => entry.pair.before) }
 fn items_after(entries: [Entry]) -> List<Item?> { entries.map(entry => entry.pair.after) }
+
+// Paths are ordered name by name, so /a/b comes before /a.b.
+fn comes_before(path: [u8], other: [u8]) -> Bool {
+  path.replace("/", "\0").less(other.replace("/", "\0"))
+}
+
+// Marks each suspect that is, holds or lies inside the watched item. It goes by their names, since
+// spelling out every path in a long chain of folders would take quadratic time.
+fn mark_overlaps(edit suspects: [Suspect], watched: [u8]) {
+  var shared_sizes = List<Size?>()
+  for index in 0..suspects.size {
+    shared: Size? = match suspects[index].parent {
+      none => 0
+      some(parent) => shared_by_child(watched, shared_sizes[parent], suspects[index].name)
+    }
+
+    shared_sizes.push(shared)
+    suspects[index].overlaps_watched = shared is not none
+  }
+}
+
+// How many bytes of the watched path a child's path shares, or none if the two items don't overlap.
+fn shared_by_child(watched: [u8], shared_by_folder: Size?, name: [u8]) -> Size? {
+  shared = try shared_by_folder
+  if shared == watched.size { return shared }
+  end = shared + 1 + name.size
+  if watched.slice(shared + 1, end) != name { return none }
+  if end == watched.size or watched[end] == '/' { end } else { none }
+}
 
 // A choice holds for all shares within the bounds if it holds when they're most against it.
 fn choose(
@@ -177,6 +221,7 @@ fn choose(
 }
 
 fn candidate(suspect: Suspect, share: i128) -> Candidate {
+  if suspect.overlaps_watched { return Candidate { parent: suspect.parent, worth: 0 } }
   Candidate {
     parent: suspect.parent,
     worth: i32(Int(share) * suspect.depth / (suspect.depth + 1) - fee),
