@@ -107,3 +107,11 @@ pub fn plain_path(path: [u8]) -> List<u8> {
 }
 
 expect plain_path("./a//b/") == "/a/b".bytes and plain_path("/") == []
+
+// Whether one plain path is strictly beneath another.
+pub fn is_beneath(path: [u8], folder: [u8]) -> Bool {
+  path.starts_with(folder) and path.get(folder.size) == '/'
+}
+
+expect is_beneath("/a", "") and is_beneath("/a/b/c", "/a")
+expect not is_beneath("/a", "/a") and not is_beneath("/ab", "/a") and not is_beneath("/b/c", "/a")

@@ -47,6 +47,7 @@ data Top {
 data Growth {
   limit: Limit = 10,  // the most items to name
   moves: Bool,        // find what moved, and explain the change that's left
+  watch: Text?,       // always name this file or folder, given by its whole path
 }
 
 data Dump {
@@ -54,7 +55,7 @@ data Dump {
 }
 
 Command is cli.Cli
-Growth is cli.Cli { limit as "-n --limit" }
+Growth is cli.Cli { limit as "-n --limit", watch as "--watch ITEM" }
 Dump is cli.Cli { null as "-0 --null" }
 Ls is cli.Cli { limit as "-n --limit" }
 Top is cli.Cli { limit as "-n --limit" }
@@ -68,6 +69,9 @@ claim never uses files except [files.read, pack]
 
 // The input was read, but can't be used. The message is safe to print.
 type Refused { message: Text }
+
+// The command line is wrong, in a way that `cli` doesn't check. The message is safe to print.
+type WrongOption { message: Text }
 
 fn usual_tuning() -> intake.Tuning { intake.Tuning { seed: Random.bytes(8).load_le64(0) } }
 
@@ -234,17 +238,49 @@ fn show_largest(file: cli.File, path: Text?, among: largest.Among, limit: Limit)
   io.with_stdout(add => add(report))
 }
 
+fn watched_path(item: Str, folder: [u8]) -> List<u8> {
+  if times_given("--watch") > 1 {
+    fail WrongOption { message: "--watch: can be given only once" }
+  }
+
+  path = path_bytes(item)
+  if not listing.is_beneath(path, folder) {
+    shown = display.item_path(path, is_folder: path.is_empty())
+    fail WrongOption {
+      message: "--watch: {shown} isn't beneath {display.item_path(folder, is_folder: true)}",
+    }
+  }
+
+  path
+}
+
+// `cli` rejects repeats of all options or of none, and its help says that any List can be repeated.
+// It never takes an argument that looks like an option for a value, so this count is exact.
+fn times_given(option: Str) -> Int {
+  args = Env.args()
+  end = args.find_where(arg => arg == "--") else args.size
+  args[..end].count(arg => arg.cut('=').0 == option)
+}
+
 fn show_growth(old_file: cli.File, new_file: cli.File, path: Text?, options: Growth) {
   (start, limit) = (path_bytes(path), options.limit)
+  watched = options.watch.map(item => watched_path(item, start))
   (old_stored, new_stored) = (open_survey(old_file), open_survey(new_file))
   report = old_stored.with_bytes(before => new_stored.with_bytes(after => {
     if options.moves {
       survey.ask_after_check([before, after], (edit disks) => {
-        reports.changes_and_moves(edit disks[0], edit disks[1], start, limit, usual_tuning())
+        reports.changes_and_moves(
+          edit disks[0],
+          edit disks[1],
+          start,
+          limit,
+          usual_tuning(),
+          watched,
+        )
       })
     } else {
       survey.ask([before, after], (edit disks) => {
-        reports.changes(edit disks[0], edit disks[1], start, limit)
+        reports.changes(edit disks[0], edit disks[1], start, limit, watched)
       })
     }
   })) catch Damaged(found) {
@@ -300,9 +336,9 @@ fn run(command: Command) {
   }
 }
 
-fn refuse(message: Str) -> u8 {
+fn refuse(message: Str, exit_code: u8 = 1) -> u8 {
   io.print_error("survey: {message}")
-  1
+  exit_code
 }
 
 fn main() -> u8 {
@@ -315,6 +351,7 @@ fn main() -> u8 {
       tree.Refusal(refusal) => refuse(explain(refusal))
       reports.NotFound(missing) => refuse("{display.path(missing.path)} isn't in the survey")
       dump.HasLineBreak(bad) => refuse("the name {display.path(bad.name)} has a line break. Use -0")
+      WrongOption(wrong) => refuse(wrong.message, exit_code: 2)
       io.Error(failure) => io.report(2, "survey: {failure}")
     }
   }

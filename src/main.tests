@@ -439,6 +439,142 @@ test "the most shared bytes win, and then the first path" with scenarios {
   })
 }
 
+const before_mail = """
+  10485760 /var/log/app.log
+  1000 /var/mail/root
+  2000 /var/mail/ann
+  94371840 /home/ann/video
+  300 /etc/hosts
+  2097152 /old/db/orders\n
+  """
+
+const after_mail = """
+  534773760 /var/log/app.log
+  1500 /var/mail/root
+  2200 /var/mail/ann
+  94371840 /home/ann/video
+  209715200 /home/eve/a
+  300 /etc/hosts
+  2101248 /data/db/orders\n
+  """
+
+fn with_mail(scene: fn()) {
+  with_tool(() => {
+    expect run_command("pack - -o jan", input: before_mail).exit_code == 0
+    expect run_command("pack - -o feb", input: after_mail).exit_code == 0
+    scene()
+  })
+}
+
+test "--watch names an item however little it changed, as one of the -n entries" with scenarios {
+  with_mail(() => {
+    expect run_command("growth jan feb --watch /var/mail") == printed([
+      "+524,288,000  +500.0 MiB  /var/log/app.log  (was 10.0 MiB)",
+      "+209,715,200  +200.0 MiB  /home/eve/  (new)",
+      "        +700      +700 B  /var/mail/  (was 2.9 KiB)",
+      "      +4,096    +4.0 KiB  everything else",
+      "+734,007,996  +700.0 MiB  total of /  (was 102.0 MiB)",
+    ])
+    expect run_command("growth jan feb --watch /etc/hosts -n 2") == printed([
+      "+524,288,000  +500.0 MiB  /var/log/app.log  (was 10.0 MiB)",
+      "           0         0 B  /etc/hosts  (was 300 B)",
+      "+209,719,996  +200.0 MiB  everything else",
+      "+734,007,996  +700.0 MiB  total of /  (was 102.0 MiB)",
+    ])
+  })
+}
+
+test "--watch changes nothing if its item is named anyway" with scenarios {
+  with_mail(() => {
+    expect run_command("growth jan feb --watch ./home//eve/") == printed([
+      "+524,288,000  +500.0 MiB  /var/log/app.log  (was 10.0 MiB)",
+      "+209,715,200  +200.0 MiB  /home/eve/  (new)",
+      "      +4,796    +4.7 KiB  everything else",
+      "+734,007,996  +700.0 MiB  total of /  (was 102.0 MiB)",
+    ])
+    expect run_command("growth jan feb --watch home/eve") == run_command("growth jan feb")
+  })
+}
+
+test "a watched item's path is from the root, whatever the starting folder" with scenarios {
+  with_mail(() => {
+    expect run_command("growth feb jan home/ --watch home/eve/a") == printed([
+      "-209,715,200  -200.0 MiB  /home/eve/a  (gone)",
+      "           0         0 B  everything else",
+      "-209,715,200  -200.0 MiB  total of /home/  (was 290.0 MiB)",
+    ])
+  })
+}
+
+test "with --moves, a moved item is watched by its new path" with scenarios {
+  with_mail(() => {
+    expect run_command("growth jan feb --moves --watch /data/db") == printed([
+      "+524,288,000  +500.0 MiB  /var/log/app.log  (was 10.0 MiB)",
+      "+209,715,200  +200.0 MiB  /home/eve/  (new)",
+      "      +4,096    +4.0 KiB  /data/db/  (was 2.0 MiB)",
+      "        +700      +700 B  everything else",
+      "+734,007,996  +700.0 MiB  total of /  (was 102.0 MiB)",
+      "moved /old/ -> /data/  (was 2.0 MiB)",
+    ])
+    expect run_command("growth jan feb --moves --watch /old/db")
+      == refused("/old/db isn't in the survey")
+  })
+}
+
+test "an item is still watched if --moves finds none" with scenarios {
+  with_mail(() => {
+    (folder, item) = each(("/var", "/var/mail/ann"), ("/data", "/data/db/orders"))
+    result = run_command("growth jan feb {folder} --moves --watch {item}")
+    expect result == run_command("growth jan feb {folder} --watch {item}")
+    expect result.stdout.contains(item)
+  })
+}
+
+test "a watched item that neither survey has is refused" with scenarios {
+  with_mail(() => {
+    for command in ["growth jan feb", "growth jan feb --moves"] {
+      for item in ["/var/mial", "/etc/hosts/x", "/var/../etc"] {
+        expect run_command("{command} --watch {item}") == refused("{item} isn't in the survey")
+      }
+
+      expect run_command("{command} /opt --watch /opt/x") == refused("/opt isn't in the survey")
+    }
+  })
+}
+
+fn wrong_watch(message: Str) -> CommandResult {
+  CommandResult { exit_code: 2, stderr: "survey: --watch: {message}\n" }
+}
+
+test "a watched item has to be strictly beneath the starting folder" with scenarios {
+  with_mail(() => {
+    for item in ["/var/mail", "/home", "/homework", "/"] {
+      expect run_command("growth jan feb /home --watch {item}")
+        == wrong_watch("{item} isn't beneath /home/")
+    }
+
+    for operands in ["jan feb", "jan feb --moves", "jan missing"] {
+      expect run_command("growth {operands} --watch .") == wrong_watch("/ isn't beneath /")
+    }
+  })
+}
+
+test "--watch is in the help, and is the one option that can't be repeated" with scenarios {
+  with_mail(() => {
+    help = run_command("growth --help").stdout
+    expect help.contains("--watch ITEM") and not help.contains("repeated")
+    for second in ["--watch /etc", "--watch=/var", "-n 1 -n 2 --watch /var"] {
+      expect run_command("growth jan feb --watch /etc {second}")
+        == wrong_watch("can be given only once")
+    }
+
+    // After --, it's only the name of a folder.
+    expect run_command("growth jan feb --watch=--watch/x -- --watch")
+      == refused("/--watch isn't in the survey")
+    expect run_command("growth jan feb -n 5 -n 1") == run_command("growth jan feb -n 1")
+  })
+}
+
 // Each size takes about seven bytes, so the survey is too large to be read whole.
 fn large_survey(folder_count: Int) -> List<u8> {
   lines = List.filled_by(9000, i => "{(1 << 49) + i} d{i % folder_count}/{i}\n")
@@ -547,6 +683,10 @@ test "every command refuses a damaged survey, and prints none of it" with scenar
 
         for command in ["growth jan s --moves", "growth s jan --moves"] {
           expect run_command(command) == refused("s: {bad_checksum}")
+        }
+
+        for item in ["home", "missing"] {
+          expect run_command("growth jan s --watch {item}") == refused("s: {bad_checksum}")
         }
       }
     }

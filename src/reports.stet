@@ -1,8 +1,9 @@
 // The text that each command prints. Paths are in the form that `listing.plain_path` gives.
 import ./display
-import ./growth
+import ./growth { Watched }
 import ./intake { Tuning }
 import ./largest { Among, Limit }
+import ./listing
 import ./moves { Move }
 import ./pairs { Pair }
 import ./region { Region }
@@ -44,10 +45,27 @@ fn row(size: Int, file_count: Int?, path: [u8]) -> display.Row {
 
 fn with_file_count(label: Str, files: Int) -> Text { "{label}  ({display.count(files, "file")})" }
 
-pub fn changes(edit before: Survey, edit after: Survey, path: [u8], limit: Limit) -> Text {
-  start = Pair { before: before.find(path), after: after.find(path) }
-  if start.before is none and start.after is none { fail NotFound { path } }
-  report = growth.explain(edit before, edit after, start, limit)
+fn pair_at(edit before: Survey, edit after: Survey, path: [u8]) -> Pair {
+  pair = Pair { before: before.find(path), after: after.find(path) }
+  if pair.before is none and pair.after is none { fail NotFound { path } }
+  pair
+}
+
+pub fn changes(
+  edit before: Survey,
+  edit after: Survey,
+  path: [u8],
+  limit: Limit,
+  watched_path: [u8]? = none,
+) -> Text {
+  require if watched_path is some(item) { listing.is_beneath(item, path) }
+
+  start = pair_at(edit before, edit after, path)
+  watched = watched_path.map(item => {
+    Watched { path: item[path.size..], pair: pair_at(edit before, edit after, item) }
+  })
+
+  report = growth.explain(edit before, edit after, start, limit, watched)
   var rows = report.entries.map(entry => {
     display.change_row(entry.change, pair_label(entry.pair, concat([path, entry.path])))
   })
@@ -63,14 +81,17 @@ pub fn changes_and_moves(
   path: [u8],
   limit: Limit,
   tuning: Tuning,
+  watched_path: [u8]? = none,
 ) -> Text {
-  folder = before.find(path) else return changes(edit before, edit after, path, limit)
+  folder = before.find(path) else return changes(edit before, edit after, path, limit, watched_path)
   made = moves.find(edit before, edit after, Pair { before: folder, after: after.find(path) })
-  if made.is_empty() { return changes(edit before, edit after, path, limit) }
+  if made.is_empty() {
+    return changes(edit before, edit after, path, limit, watched_path)
+  }
 
   bytes = relocation.survey_after(edit before, path, folder, made, tuning)
   var relocated = Survey.open(Region.of(bytes)), later = copy after
-  var text = changes(edit relocated, edit later, path, limit)
+  var text = changes(edit relocated, edit later, path, limit, watched_path)
   for move in made.first_items(limit) { text.add(move_line(move, path)) }
   if made.size > limit {
     text.add("and {(made.size - limit).with_commas()} more moved\n")

@@ -1,5 +1,6 @@
 import crc
 import io
+import random
 import system { FakeDisk }
 import ./damage { Damage }
 import ./dump
@@ -76,6 +77,26 @@ test "with moves, it's the plain report had they been made first, and has the sa
   }
 }
 
+test "watching an item changes neither the moves nor the total" (seed: u32) {
+  (old_files, new_files) = plain_moves.any_visits(seed)
+  moved_files = plain_moves.apply(old_files, plain_moves.find(old_files, new_files, ""))
+  (old_bytes, new_bytes) = (pack_files(old_files), pack_files(new_files))
+  (moved_bytes, paths) = (pack_files(moved_files), samples.all_paths(moved_files + new_files))
+  var before = samples.open(old_bytes), moved = samples.open(moved_bytes)
+  var after = samples.open(new_bytes), rng = random.new(seed)
+  (item, limit) = (rng.choice(paths) else return, 1 + rng.below(5))
+  plain = changes(edit moved, edit after, "", limit, item.bytes)
+  list = with_moves(old_bytes, new_bytes, "", limit)
+    .trim_prefix(changes(edit moved, edit after, "", limit))
+  expect changes_and_moves(edit before, edit after, "", limit, tuning, item.bytes) == plain + list
+
+  rows = printed_rows(plain)
+  change = samples.size_at(new_files, item) - samples.size_at(moved_files, item)
+  expect rows.filter(((_, path)) => path == item) == [(change, item)]
+  expect rows.last()
+    == (samples.size_at(new_files, "") - samples.size_at(old_files, ""), "total of ")
+}
+
 test "a folder that the moves empty is new, and one that they fill isn't" {
   before = samples.pack("1048576 a/x\n")
   after = samples.pack("300 a/y\n1048576 b/x\n2097152 b/z\n4194304 a/z\n")
@@ -118,6 +139,7 @@ fn try_every_command(edit honest: Survey, edit forged: Survey) {
   _ = largest_items(edit forged, "/d1/e1", :children, 5) catch _ { "" }
   _ = changes(edit honest, edit forged, "", 5) catch _ { "" }
   _ = changes(edit forged, edit honest, "/d1", 5) catch _ { "" }
+  _ = changes(edit honest, edit forged, "", 5, "/d1/e1".bytes) catch _ { "" }
   _ = changes_and_moves(edit honest, edit forged, "", 5, tuning) catch _ { "" }
   dump.write(edit forged, :nul, (), (edit _, _) => {}) catch Damage(_) {}
 }

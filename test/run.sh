@@ -25,6 +25,13 @@ diff - out <<'END'
 +5,000  +4.9 KiB  total of /  (was 2.9 KiB)
 END
 
+"$PROGRAM" growth before after --watch "disk/$odd" -n 1 > out
+diff - out <<'END'
+     0       0 B  /disk/caf\xe9/  (was 5 B)
++5,000  +4.9 KiB  everything else
++5,000  +4.9 KiB  total of /  (was 2.9 KiB)
+END
+
 # Output that was lost is an error.
 code=0
 "$PROGRAM" dump before > /dev/full || code=$?
