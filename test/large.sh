@@ -35,6 +35,8 @@ sort -s -k1,1nr sorted | awk 'NR <= 40 { print $1, $2 }' > expected
 disk 500 | "$PROGRAM" pack - -o after
 printf '500000 /d3/e07/\n0 everything\n500000 total\n' > expected
 "$PROGRAM" growth before after | numbers | diff expected -
+printf '500000 /d3/e07/\n0 /d3/e08/\n0 everything\n500000 total\n' > expected
+"$PROGRAM" growth before after --watch d3/e08 | numbers | diff expected -
 
 # Takes the start of the message with which the listing `bad` is refused, from a file or a pipe.
 is_refused() {
@@ -67,6 +69,8 @@ awk 'BEGIN { for (i = 0; i < 500000; i++) print 2, "mail/" i }' | "$PROGRAM" pac
 [ "$("$PROGRAM" ls wide mail -n 500000 | wc -l)" -eq 500001 ]
 printf '500000 /mail/\n0 everything\n500000 total\n' > expected
 "$PROGRAM" growth wide wider | numbers | diff expected -
+printf '1 /mail/499999\n499999 everything\n500000 total\n' > expected
+"$PROGRAM" growth wide wider --watch mail/499999 | numbers | diff expected -
 
 # One file below 200,000 folders.
 awk 'BEGIN { printf "1\t"; for (i = 0; i < 200000; i++) printf "/a"; print "/end" }' > listing
@@ -75,3 +79,8 @@ awk 'BEGIN { printf "1\t"; for (i = 0; i < 200000; i++) printf "/a"; print "/end
 sed 's/^1/8/' listing | "$PROGRAM" pack - -o deeper
 "$PROGRAM" top deep | grep -c '/a/end$' > /dev/null
 "$PROGRAM" growth deep deeper | numbers | grep -c '^7 /a/a/' > /dev/null
+
+# That's too deep for one argument, so this watches a folder that's 60,000 down.
+item=$(cut -c 3-120002 listing)
+printf '7 %s/\n0 everything\n7 total\n' "$item" > expected
+"$PROGRAM" growth deep deeper --watch "$item" | numbers | cmp expected -
