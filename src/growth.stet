@@ -42,7 +42,7 @@ const usual_lookup_cost = 100
 pub data Entry { path: List<u8>, pair: Pair, change: Int }
 
 // An item that has to be named. Its path is like an entry's.
-pub data Watched { path: List<u8>, pair: Pair }
+pub data Watched { path: List<u8>, pair: Pair } where path.first() == '/'
 
 pub type Report {
   pub readonly total: Int,
@@ -114,6 +114,11 @@ pub fn explain(
 
   claim if succeeds { result.entries.size <= limit }
 
+  // The watched item has an entry. By Report's claims it has just one, with its exact change.
+  claim if succeeds and watched is some(item) {
+    any entry in result.entries { entry.path == item.path and entry.pair == item.pair }
+  }
+
   // The remainder is the change in the files that no entry has.
   claim every old_sizes: List<Int> {
     every new_sizes: List<Int> {
@@ -133,6 +138,25 @@ pub fn explain(
   if watched is some(item) { mark_overlaps(edit suspects, item.path) }
   room = if watched is none { limit } else { limit - 1 }
   chosen = choose(edit before, edit after, edit suspects, min(room, max_entries))
+  entries = entries_of(suspects, chosen, watched)
+  rest_before = remainder.of(start.before, items_before(entries))
+  rest_after = remainder.of(start.after, items_after(entries))
+  Report { total: start.change(), entries, remainder: rest_after - rest_before }
+}
+
+fn entries_of(suspects: [Suspect], chosen: [Size], watched: Watched?) -> List<Entry> {
+  proved require is_tree(suspects) and are_apart(suspects, chosen)
+  proved require if watched is some(item) {
+    every index in chosen { shared_size(suspects[index].path, item.path) is none }
+  }
+
+  claim result.size == chosen.size + Int(watched is not none)
+  claim every entry in result { entry.change == entry.pair.change() }
+  claim are_separate(result)
+  claim if watched is some(item) {
+    any entry in result { entry.path == item.path and entry.pair == item.pair }
+  }
+
   var entries = chosen.map(index => {
     pair = suspects[index].pair
     Entry { path: path_of(suspects, index), pair, change: pair.change() }
@@ -141,12 +165,12 @@ pub fn explain(
   if watched is some(item) {
     place = entries.count(entry => comes_before(entry.path, item.path))
     entries.insert(place, Entry { path: item.path, pair: item.pair, change: item.pair.change() })
+    prove entries[place].path == item.path and entries[place].pair == item.pair
   }
 
+  prove are_separate(entries)
   entries.sort_by(entry => -entry.change.abs())
-  rest_before = remainder.of(start.before, items_before(entries))
-  rest_after = remainder.of(start.after, items_after(entries))
-  Report { total: start.change(), entries, remainder: rest_after - rest_before }
+  entries
 }
 
 fn items_before(entries: [Entry]) -> List<Item?> { entries.map(entry => entry.pair.before) }
@@ -160,13 +184,23 @@ fn comes_before(path: [u8], other: [u8]) -> Bool {
 // Marks each suspect that is, holds or lies inside the watched item. It goes by their names, since
 // spelling out every path in a long chain of folders would take quadratic time.
 fn mark_overlaps(edit suspects: [Suspect], watched: [u8]) {
+  proved require is_tree(suspects) and is_at_or_in(watched, [])
+  claim is_tree(suspects) and are_marked(suspects, watched)
+
   var shared_sizes = List<Size?>()
   for index in 0..suspects.size {
+    invariant is_tree(suspects) and shared_sizes.size == index
+    invariant every i in 0..index {
+      shared_sizes[i] == shared_size(suspects[i].path, watched)
+        and suspects[i].overlaps_watched == (shared_sizes[i] is not none)
+    }
+
     shared: Size? = match suspects[index].parent {
       none => 0
       some(parent) => shared_by_child(watched, shared_sizes[parent], suspects[index].name)
     }
 
+    prove shared == shared_size(suspects[index].path, watched)
     shared_sizes.push(shared)
     suspects[index].overlaps_watched = shared is not none
   }
@@ -174,6 +208,12 @@ fn mark_overlaps(edit suspects: [Suspect], watched: [u8]) {
 
 // How many bytes of the watched path a child's path shares, or none if the two items don't overlap.
 fn shared_by_child(watched: [u8], shared_by_folder: Size?, name: [u8]) -> Size? {
+  claim every folder: List<u8> {
+    if shared_by_folder == shared_size(folder, watched) and not name.has('/') {
+      result == shared_size(folder + ['/'] + name, watched)
+    }
+  }
+
   shared = try shared_by_folder
   if shared == watched.size { return shared }
   end = shared + 1 + name.size
@@ -191,9 +231,13 @@ fn choose(
   proved require is_tree(suspects)
   claim if succeeds { result.size <= limit and is_tree(suspects) }
   claim if succeeds { are_apart(suspects, result) }
+  claim if succeeds {
+    has_same_marks(suspects, old suspects)
+      and every index in result { not suspects[index].overlaps_watched }
+  }
 
   loop {
-    invariant is_tree(suspects)
+    invariant is_tree(suspects) and has_same_marks(suspects, old suspects)
 
     candidates = suspects.map(suspect => candidate(suspect, suspect.share.low))
     chosen = selection.choose(candidates, limit)

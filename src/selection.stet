@@ -20,6 +20,7 @@ pub fn choose(candidates: [Candidate], limit: Size) -> List<Size> {
 
   claim result.size <= limit
   claim every i in 0..result.size { result[i] < candidates.size }
+  claim every index in result { candidates[index].worth > 0 }
   claim every i in 0..result.size {
     every j in 0..i { result[j] < result[i] }
   }
@@ -35,7 +36,7 @@ pub fn choose(candidates: [Candidate], limit: Size) -> List<Size> {
     invariant every i in 0..chosen.size { chosen[i] < candidates.size and ends[chosen[i]] <= index }
 
     row = best[limit - chosen.size]
-    if row[index] > row[index + 1] {
+    if candidates[index].worth > 0 and row[index] > row[index + 1] {
       chosen.push(index)
       index = ends[index]
     } else {

@@ -106,3 +106,27 @@ proof fn last_name_is_whole(folder: [u8], name: [u8], outer: [u8]) {
     folder + ['/'] + name == outer or is_at_or_in(folder, outer)
   }
 }
+
+// If one path is at or inside the other, this is the size of the shorter.
+spec fn shared_size(a: [u8], b: [u8]) -> Int? {
+  if is_at_or_in(a, b) { b.size } else if is_at_or_in(b, a) { a.size } else { none }
+}
+
+spec fn are_marked(suspects: [Suspect], watched: [u8]) -> Bool {
+  every suspect in suspects {
+    suspect.overlaps_watched == (shared_size(suspect.path, watched) is not none)
+  }
+}
+
+spec fn has_same_marks(suspects: [Suspect], others: [Suspect]) -> Bool {
+  suspects.size == others.size and every index, suspect in suspects {
+    suspect.path == others[index].path
+      and suspect.overlaps_watched == others[index].overlaps_watched
+  }
+}
+
+spec fn are_separate(entries: [Entry]) -> Bool {
+  every i, inner in entries {
+    every j, outer in entries { i == j or not is_at_or_in(inner.path, outer.path) }
+  }
+}
