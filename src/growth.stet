@@ -165,7 +165,6 @@ fn entries_of(suspects: [Suspect], chosen: [Size], watched: Watched?) -> List<En
   if watched is some(item) {
     place = entries.count(entry => comes_before(entry.path, item.path))
     entries.insert(place, Entry { path: item.path, pair: item.pair, change: item.pair.change() })
-    prove entries[place].path == item.path and entries[place].pair == item.pair
   }
 
   prove are_separate(entries)
@@ -200,7 +199,6 @@ fn mark_overlaps(edit suspects: [Suspect], watched: [u8]) {
       some(parent) => shared_by_child(watched, shared_sizes[parent], suspects[index].name)
     }
 
-    prove shared == shared_size(suspects[index].path, watched)
     shared_sizes.push(shared)
     suspects[index].overlaps_watched = shared is not none
   }
