@@ -29,7 +29,7 @@ To survey a real tree, with GNU find:
 | `pack LISTING -o SURVEY [-0] [--force]` | Makes a survey. `-` is standard input. Only `--force` replaces a survey. |
 | `ls SURVEY [PATH] [-n 20]` | Shows a folder's size and its largest children. |
 | `top SURVEY [PATH] [-n 10] [--folders]` | Shows the largest files, or folders, at any depth. |
-| `growth BEFORE AFTER [PATH] [-n 10] [--moves]` | Names the few items that explain the change. `--moves` sees through what moved. |
+| `growth BEFORE AFTER [PATH] [-n 10] [--moves] [--watch ITEM]` | Names the few items that explain the change. `--moves` sees through what moved, and `--watch` always names ITEM. |
 | `dump SURVEY [-0]` | Prints the listing again, in the order of its paths. |
 
 A listing has a line for each file, and none for folders: the size in bytes, one tab or space, and
@@ -61,6 +61,24 @@ that's new or gone is named whole.
 An item that changed over ten times as much as its folder did, such as a rotated log, is taken to be
 canceled by its neighbors. It isn't named, and such items count only for their net change. That
 doesn't apply to the starting folder's own children, so to see inside any folder, give its path.
+
+## Watching one item
+`--watch ITEM` gives one file or folder an entry, however little it changed:
+
+    $ ./survey growth jan.survey feb.survey --watch /home/bob
+    +50,000  +48.8 KiB  /var/log/app.log  (was 2.0 KiB)
+    +12,000  +11.7 KiB  /home/eve/  (new)
+       +100     +100 B  /home/bob/  (was 500 B)
+          0        0 B  everything else
+    +62,100  +60.6 KiB  total of /  (was 90.3 KiB)
+
+It counts as one of the `-n` entries. The rest are chosen by the rule above, from the items that
+neither hold ITEM nor lie inside it, so if ITEM would have been named anyway, the report is the same.
+If ITEM is inside a new or gone folder, the rest of that folder goes to "everything else".
+
+ITEM is a whole path from the root, and has to be strictly beneath PATH. If it isn't, or there's a
+second `--watch`, the exit code is 2. If neither survey has it, the exit code is 1. With `--moves`,
+give a moved item by its new path.
 
 ## Seeing through moves
 A folder that moved shows up as gone and as new, which can hide the growth. `--moves` prints the
@@ -154,10 +172,12 @@ Proved, of any report that's made:
 - The remainder is the change in the files that no entry has, if each item's size is the sum of its
   files. That no two entries share a file is checked on every call.
 - It has no more entries than you asked for.
+- A watched item has exactly one entry, and the total doesn't depend on what's watched.
 
-A report with no entries would meet all of those. Only tested: that the entries are those that the
-rule above chooses, that rotating a large log doesn't change them, that an entry's two items are the
-ones at its path, that sound surveys always get a report, and printing it.
+A report with no other entries would meet all of those. Only tested: that the entries are those that
+the rule above chooses, and their order, that neither rotating a large log nor watching one of them
+changes them, that an entry's two items are the ones at its path, that the watched item is the one
+on the command line, that sound surveys always get a report, and printing it.
 
 ### Moves
 With `--moves`, the same code reports on the first survey as it would have been after the moves, so
@@ -168,8 +188,8 @@ Checked on every call: that no file, in either survey, is part of two moves, by 
 to catch any overlap, and that the moves leave the starting folder's size, and so the total, as it was.
 
 Only tested, against a plain version on generated disks: what's gone or new, what two items share,
-which matches are taken and in what order, and that the report is exactly what plain `growth` prints
-had the moves been made first.
+which matches are taken and in what order, that `--watch` doesn't change them, and that the report is
+exactly what plain `growth` prints had the moves been made first.
 
 ### Order, and getting every file back
 That the listing's order never affects the file, and that every file comes back with its name and

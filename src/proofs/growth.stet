@@ -1,4 +1,5 @@
-// Why suspects that aren't inside each other have paths that aren't.
+// Why suspects that aren't inside each other have paths that aren't, and what it means for one to
+// overlap the watched item.
 part of growth
 
 // The first is the starting folder. Each other follows its parent, and no two have one path.
