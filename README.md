@@ -152,16 +152,16 @@ nothing of a run that panics.
 Proved, for any tree of fewer than 2^31 files (src/model.stet):
 - Running totals are written exactly as src/totals_format.stet defines them, however the work is
   divided, and each one reads back.
-- Given a tree's shape and sizes, `pack` puts together a file in which a reader finds that tree, if
-  it accepts the file.
+- Given a tree's shape and sizes, `pack` puts together a file in which a reader finds that shape and
+  those sizes, if it accepts the file.
 - In such a survey, the root, each child of a folder and whatever a path leads to has exactly the sum
   of the files beneath it as its size. The sizes that are read for `dump` are exact too.
 
 The proofs about reading are of a survey in memory. One of over 64 KiB, which is about 8,000 files,
 is read in place by the same code, and fetching its bytes from the file is only tested. So is the
 rest of the way: that `pack` turns a listing into the right shape and sizes, that a whole sound
-survey is accepted, that a path leads to the item with that name, `top`'s search for the largest
-files, and printing the numbers.
+survey is accepted, that each item has the right name and is found by it, which items `ls` and `top`
+show, their "everything else", and printing the numbers.
 
 ### The growth report
 Proved, of any report that's made:
@@ -174,37 +174,45 @@ Proved, of any report that's made:
 - It has no more entries than you asked for.
 - A watched item has exactly one entry, and the total doesn't depend on what's watched.
 
-A report with no other entries would meet all of those. Only tested: that the entries are those that
-the rule above chooses, and their order, that neither rotating a large log nor watching one of them
-changes them, that an entry's two items are the ones at its path, that the watched item is the one
-on the command line, that sound surveys always get a report, and printing it.
+None of that says that the entries explain the growth well. Only tested:
+- The entries are those that the rule above chooses, with the largest change first.
+- A rotated log that the rule cancels doesn't crowd out real growth.
+- Watching an item that would be named anyway changes nothing.
+- Each entry, watched or not, has the sizes of the item at its path, and the watched item is the one
+  that you gave.
+- Sound surveys always get a report, and it's printed correctly.
 
 ### Moves
-With `--moves`, the same code reports on the first survey as it would have been after the moves, so
-the proofs above hold of that survey. Also proved: the threshold for a match is exactly "over half of
-the item's size, and at least 1 MiB".
+With `--moves`, the program rebuilds the first survey as if the moves had been made, and the proofs
+above hold of the report on that survey. That it's rebuilt correctly is only tested.
+
+Proved: the least that an item has to share to match is worked out as "over half of its size, and at
+least 1 MiB". That every move shares that much is only tested.
 
 Checked on every call: that no file, in either survey, is part of two moves, by a check that's proved
 to catch any overlap, and that the moves leave the starting folder's size, and so the total, as it was.
 
-Only tested, against a plain version on generated disks: what's gone or new, what two items share,
-which matches are taken and in what order, that `--watch` doesn't change them, and that the report is
-exactly what plain `growth` prints had the moves been made first.
+Also only tested, against a plain version on generated disks: what's gone or new, what two items
+share, which matches are taken and in what order, that `--watch` doesn't change them, and that the
+report is exactly what plain `growth` prints had the moves been made first.
 
 ### Order, and getting every file back
 That the listing's order never affects the file, and that every file comes back with its name and
 size, are **only tested** as a whole. These parts are proved:
-- A line that takes the fast path is cut at its end and its last slash, and has the size that its
-  digits say. The record that holds it reads back as it was written.
-- Each bin of names is sorted exactly, with its repeats marked, given that no name has a NUL.
+- A line that the fast reader accepts has the size that its digits say, and the name that follows its
+  last slash. That size and name are then stored exactly in memory.
+- Names are sorted in groups. Each group is sorted exactly, with its repeats marked, given that no
+  name has a NUL.
 - Bits that are written in pieces, on several cores, join up as one string.
-- The Huffman encoder writes its symbols' codes, and a decoder's table gives the right byte for each
-  code that its lengths define.
+- When names are compressed, each byte is written as its Huffman code, and the table that decodes one
+  byte at a time gives the right byte for each code.
 
-Dividing names among bins, gathering them into folders, storing the codes' lengths, and spelling and
-decoding the dictionary's names have no proofs. The tests compare them with plain versions on
-generated disks: however `pack` divides its work, it writes the same bytes as a plain packer, or names
-the same mistake in the listing. `ls` and `top` are compared with plain versions too.
+The fast reader leaves some lines to a slower one, which is only tested. Those include every file of
+10 MB or more, and every name that ends with a dot. Nor are there proofs of dividing names into groups,
+gathering them into folders, or the rest of storing and decoding them, such as the faster table that
+`dump` uses. The tests compare all of those with plain versions on generated disks: however `pack`
+divides its work, it writes the same bytes as a plain packer, or names the same mistake in the
+listing. `ls` and `top` are compared with plain versions too.
 
 Also only tested: that a listing that stops inside a line is refused, from a file or a pipe, and that
 mixed line endings are refused, whatever the order of the lines.
