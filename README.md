@@ -167,8 +167,8 @@ show, their "everything else", and printing the numbers.
 Proved, of any report that's made:
 - No path in it is named twice, or along with one that's inside it. This relies on a check at run
   time, which refuses a forged survey's repeated name or name with a slash.
-- Each entry's change is its item's later size less its earlier one, and the total is the same for
-  the starting folder. The entries plus the remainder equal the total.
+- Each entry's change is its item's later size less its earlier one, and the total is the starting
+  folder's change. The entries plus the remainder equal the total.
 - The remainder is the change in the files that no entry has, if each item's size is the sum of its
   files. That no two entries share a file is checked on every call.
 - It has no more entries than you asked for.
@@ -200,7 +200,7 @@ report is exactly what plain `growth` prints had the moves been made first.
 That the listing's order never affects the file, and that every file comes back with its name and
 size, are **only tested** as a whole. These parts are proved:
 - A line that the fast reader accepts has the size that its digits say, and the name that follows its
-  last slash. That size and name are then stored exactly in memory.
+  last slash. A size and a name that are put in one of `pack`'s working records read back unchanged.
 - Names are sorted in groups. Each group is sorted exactly, with its repeats marked, given that no
   name has a NUL.
 - Bits that are written in pieces, on several cores, join up as one string.
