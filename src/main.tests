@@ -439,6 +439,21 @@ test "the most shared bytes win, and then the first path" with scenarios {
   })
 }
 
+test "a folder that moved unchanged isn't paired with a larger new one" with scenarios {
+  with_tool(() => {
+    kept = "1 vm/notes\n1 pool/notes\n"
+    scenarios.write_file("a", samples.pack("{kept}{30 << 30} vm/web/disk.img\n"))
+    later = "{kept}{30 << 30} pool/web/disk.img\n{50 << 30} pool/db/disk.img\n"
+    scenarios.write_file("b", samples.pack(later))
+    expect run_command("growth a b --moves") == printed([
+      "+53,687,091,200  +50.0 GiB  /pool/db/  (new)",
+      "              0        0 B  everything else",
+      "+53,687,091,200  +50.0 GiB  total of /  (was 30.0 GiB)",
+      "moved /vm/web/ -> /pool/web/  (was 30.0 GiB)",
+    ])
+  })
+}
+
 const before_mail = """
   10485760 /var/log/app.log
   1000 /var/mail/root
