@@ -40,3 +40,27 @@ test "nor where many folders compete for the same partners" (seed: u32) {
   old_files = lookalikes(edit rng, "old")
   expect_as_plain(old_files, lookalikes(edit rng, "new"))
 }
+
+// These have few sizes between them, and a file that the other visit has elsewhere or not at all.
+// So most matches tie, and some folders are too large for the partners of one that's otherwise
+// alike.
+fn padded(edit rng: random.Rng, prefix: Str) -> List<File> {
+  var files = List<File>()
+  padding = if rng.below(2) == 0 { prefix } else { "{prefix}/log" }
+  for index in 0..8 {
+    folder = "/{prefix}{rng.below(4)}/{prefix}{index}"
+    files.extend([
+      File { path: "{folder}/a", size: (3 + rng.below(2)) * mebibyte / 4 },
+      File { path: "{folder}/in/b", size: (1 + rng.below(2)) * mebibyte / 2 },
+      File { path: "{folder}/{padding}", size: rng.below(5) * mebibyte / 2 },
+    ])
+  }
+
+  files
+}
+
+test "nor where their sizes have to decide" (seed: u32) {
+  var rng = random.new(seed)
+  old_files = padded(edit rng, "old")
+  expect_as_plain(old_files, padded(edit rng, "new"))
+}

@@ -1,3 +1,4 @@
+import random
 import ./plain_moves { mebibyte }
 import ./samples { File }
 
@@ -39,6 +40,27 @@ test "matches a plain version" (seed: u32) {
   }
 }
 
+// This goes by what really happened on the disk, and not by the rules.
+test "whatever else came or went, each folder that moved unchanged is followed" (seed: u32) {
+  var rng = random.new(seed), old_files = List<File>(), new_files = List<File>()
+  var moved = List<(Text, Text)>()
+  names = ["x", "in/y", "z"].first_items(1 + rng.below(3))
+  for id in 0..12 {
+    (old_path, new_path) = ("/old{rng.below(9)}-{id}", "/new{rng.below(3)}/{rng.below(9)}-{id}")
+    (is_old, is_new) = (rng.below(4) > 0, rng.below(4) > 0)
+    for name in names {
+      size = (3 + rng.below(3)) * mebibyte + id  // No two folders are just the same.
+      if is_old { old_files.push(File { path: "{old_path}/{name}", size }) }
+      if is_new { new_files.push(File { path: "{new_path}/{name}", size }) }
+    }
+
+    if is_old and is_new { moved.push((old_path, new_path)) }
+  }
+
+  found = paths_moved(samples.listing_of(old_files), samples.listing_of(new_files))
+  for move in moved { expect found.has(move) }
+}
+
 test "a file has to keep its name and its size" {
   expect summary("2 x", "2 a/x") == "/x -> /a/x"
   expect summary("2 x", each("2 y", "3 a/x", "2 a/x/y")) == ""
@@ -54,6 +76,17 @@ test "a copy isn't a move" { expect summary("2 x", "2 x, 2 a/x") == "" }
 test "the largest go first, and equal ones pair up in the order of their paths" {
   expect summary("1 x, 2 y, 1 k/x, 0 k/k", "1 a.b/x, 1 a/x, 1 c/x, 2 c/y, 0 k/k")
     == "/y -> /c/y, /k/x -> /a/x, /x -> /a.b/x"
+}
+
+test "of matches that share as much, the one with the least sizes goes first" {
+  expect summary("3 a/x", "5 b/x, 4 c/x, 4 d/x") == "/a -> /c"
+  expect summary("5 b/x, 4 c/x, 4 d/x", "3 a/x") == "/c -> /a"
+  expect summary("5 a/x, 6 b/y, 1 b/k", "9 c/x, 5 d/y") == "/b -> /d, /a -> /c"
+}
+
+test "even if it lies inside the other" {
+  expect summary("3 a/in/x, 1 a/y", "3 b/in/x") == "/a/in -> /b/in"
+  expect summary("3 a/x", "3 b/x, 1 b/y") == "/a/x -> /b/x"
 }
 
 test "only what's strictly beneath the starting folder counts" {
@@ -101,4 +134,5 @@ test "the largest sizes" {
   expect paths_moved("{most} a/x\n", "{most} b/x\n").size == 1
   expect paths_moved("{most} a/x\n", "{most / 2 + 1} b/x\n{most / 2} c/x\n").size == 1
   expect paths_moved("{most} a/x\n", "{most / 2} b/x\n").size == 0
+  expect paths_moved("{most - 1} a/x\n1 a/y\n", "{most - 1} b/x\n1 b/z\n") == [("/a/x", "/b/x")]
 }

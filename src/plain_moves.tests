@@ -44,16 +44,18 @@ fn overlap(a: Str, b: Str) -> Bool { samples.is_at_or_in(a, b) or samples.is_at_
 
 // Returns each move's old path and its new one, in the order taken.
 pub fn find(old_files: [File], new_files: [File], folder: Str) -> List<(Text, Text)> {
-  var matches = List<(Int, Text, Text)>(), taken = List<(Text, Text)>()
+  var matches = List<((Int, i128), Text, Text)>(), taken = List<(Text, Text)>()
   new_paths = only_in(new_files, old_files, folder)
   for old_path in only_in(old_files, new_files, folder) {
     for new_path in new_paths {
       shared = shared_by(old_files, old_path, new_files, new_path)
-      if shared >= mebibyte { matches.push((shared, old_path, new_path)) }
+      if shared < mebibyte { continue }
+      sizes = i128(samples.size_at(old_files, old_path)) + samples.size_at(new_files, new_path)
+      matches.push(((-shared, sizes), old_path, new_path))
     }
   }
 
-  for (_, old_path, new_path) in matches.sorted_by(((shared, _, _)) => -shared) {
+  for (_, old_path, new_path) in matches.sorted_by(((rank, _, _)) => rank) {
     if not taken.any(move => overlap(move.0, old_path) or overlap(move.1, new_path)) {
       taken.push((old_path, new_path))
     }
