@@ -40,7 +40,7 @@
 - If change is spread so thinly that no item is worth naming, the growth report has only its remainder, and any watched item.
 - Whether a watched item is beneath PATH goes by their names alone, and is checked before either survey is opened. If neither survey has PATH, the refusal names PATH and not the item.
 - For `--moves`, an item is gone if only BEFORE has its path, and new if only AFTER has, at any depth strictly beneath PATH. Nothing counts at or beneath a path that's a file in one survey and a folder in the other.
-- Matches that share equally many bytes are taken in the order of their old paths, and then of their new ones. A folder comes before what's in it.
+- Matches that share equally many bytes and whose sizes add up to the same are taken in the order of their old paths, and then of their new ones. In that order, a folder comes before what's in it.
 - A folder that the moves leave empty is no longer in BEFORE, so it's "new" if AFTER has it. A folder that they fill is in BEFORE, so it "was" the size of what moved in.
 - With `--moves`, a watched item is looked for once the moves are made. So a moved item's old path is refused with exit code 1, and so is a gone folder that the moves leave empty.
 - The count in "and 1,990 more moved" has commas, like every other count.

@@ -100,11 +100,14 @@ new items are matched at any depth beneath PATH:
   match, whatever their names, if that's over half of each one's size.
 - A match has to share at least 1 MiB. Those that share most are taken first, and one is skipped if
   either of its items is, holds or lies inside one that's been taken.
+- Of those that share equally many bytes, the first is the one whose old and new sizes add up to
+  least, even if it lies inside another. So a folder that moved unchanged keeps its own partner.
 
 A survey holds no contents, so a move is a guess:
 - A copy isn't a move, since the original isn't gone.
 - A renamed file isn't found. Nor is one that moved by itself and changed its size.
 - Unrelated items that look alike are taken for a move.
+- Path alone decides between equally good partners, such as two copies of one folder.
 - An item that left PATH is simply gone. Nothing is matched at or beneath a path that's a file in one
   survey and a folder in the other.
 

@@ -1,4 +1,5 @@
-// Takes the matches between gone and new items, those that share the most bytes first.
+// Takes the matches between gone and new items, those that share the most bytes first. Of those
+// that share as much, the smallest go first, and then they go by their paths.
 //
 // There can be far too many matches to list. So a queue holds those that are known, and for each
 // folder a search that stands in for the rest, at the best that any of them could be. A match that
@@ -14,21 +15,13 @@ import ./strays { Node }
 // How many times as many clues and matches a round has as the one before.
 const usual_widening = 16
 
-// A gone node, a new one, and the bytes that they share.
-pub data Match { shared: Int, gone: u32, added: u32 }
+// A gone node, a new one, the bytes that they share, and the sum of their sizes.
+pub data Match { shared: Int, sizes: u64, gone: u32, added: u32 }
 
-fn Match.order(self) -> (Int, u32, u32) { (-@shared, @gone, @added) }
+fn Match.order(self) -> (Int, u64, u32, u32) { (-@shared, @sizes, @gone, @added) }
 
 // `done` is the breadth of the round before.
 data Search { is_gone: Bool, folder: u32, done: Int = 0 }
-
-fn Search.pair(self, own: u32, other: u32, shared: Int) -> Match {
-  if @is_gone {
-    Match { shared, gone: own, added: other }
-  } else {
-    Match { shared, gone: other, added: own }
-  }
-}
 
 // With a search, `best` is only a bound on what that could find.
 data Task { best: Match, search: Search? = none }
@@ -36,17 +29,24 @@ data Task { best: Match, search: Search? = none }
 fn precedes(a: Task, b: Task) -> Bool { a.best.order() < b.best.order() }
 
 // One survey's strays.
-type Side { contents: read Contents, pool: Pool, board: Board }
+type Side { is_gone: Bool, contents: read Contents, pool: Pool, board: Board }
 
-fn Side.new(contents: Contents, ranks: [i16]) -> Side {
+fn Side.new(contents: Contents, ranks: [i16], is_gone: Bool) -> Side {
   Side {
+    is_gone,
     contents,
     pool: Pool.new(contents.nodes, node => contents.likeness(node)),
     board: Board.new(contents, ranks),
   }
 }
 
-fn Side.floor(self, node: u32) -> Int { sharing.floor(@contents.nodes[node].size) }
+fn Side.size_of(self, node: u32) -> Int { @contents.nodes[node].size }
+fn Side.floor(self, node: u32) -> Int { sharing.floor(@size_of(node)) }
+
+fn Side.pair(self, own: u32, partner: Partner) -> Match {
+  (gone, added) = if @is_gone { (own, partner.node) } else { (partner.node, own) }
+  Match { shared: partner.shared, sizes: u64(@size_of(own)) + u64(partner.size), gone, added }
+}
 
 // Returns the matches that are moves, in the order taken.
 pub fn take_best(
@@ -60,7 +60,8 @@ pub fn take_best(
   old_contents = Contents.new(old_nodes, new_names)
   new_contents = Contents.new(new_nodes, old_names)
   ranks = clues.name_ranks(old_names, new_names)
-  var gone = Side.new(old_contents, ranks), added = Side.new(new_contents, ranks)
+  var gone = Side.new(old_contents, ranks, is_gone: true)
+  var added = Side.new(new_contents, ranks, is_gone: false)
   var queue = Heap.of(first_tasks(gone, added), precedes), taken = List<Match>()
   while queue.pop(precedes) is some(task) {
     if task.search is some(search) {
@@ -92,19 +93,20 @@ fn first_free(edit gone: Pool, edit added: Pool, found: Match) -> Match? {
 fn first_tasks(gone: Side, added: Side) -> List<Task> {
   files = gone.pool.first_twins.filter_map((like, node) => {
     if like.kind != :file { return none }
-    Task {
-      best: Match { shared: like.size, gone: node, added: try added.pool.first_twins.get(like) },
-    }
+    twin = try added.pool.first_twins.get(like)
+    Task { best: gone.pair(node, Partner { shared: like.size, size: like.size, node: twin }) }
   })
 
-  files + first_searches(gone, is_gone: true) + first_searches(added, is_gone: false)
+  files + first_searches(gone) + first_searches(added)
 }
 
-fn first_searches(side: Side, is_gone: Bool) -> List<Task> {
+fn first_searches(side: Side) -> List<Task> {
   side.pool.first_twins.filter_map((like, folder) => {
     if like.kind != :folder { return none }
-    search = Search { is_gone, folder }
-    Task { best: search.pair(folder, 0, side.contents.sharable(folder)), search }
+    Task {
+      best: side.pair(folder, ideal_partner(side.contents.sharable(folder))),
+      search: Search { is_gone: side.is_gone, folder },
+    }
   })
 }
 
@@ -127,28 +129,29 @@ fn run_search(
     other.board.rivals(posted, least, most, rival => other.pool.first_free(rival) is not none)
   free = rivals.folders.filter_map(rival => other.pool.first_free(rival))
   partners = best_partners(own, folder, other, free, most, breadth)
-  var tasks =
-    partners.map(partner => Task { best: search.pair(folder, partner.node, partner.shared) })
+  var tasks = partners.map(partner => Task { best: own.pair(folder, partner) })
 
   // Any other match ranks below these, was passed over, or has no clue in common yet.
-  var bound = Partner { shared: max(posted.left, rivals.passed_over), node: 0 }
+  var bound = ideal_partner(max(posted.left, rivals.passed_over))
   if partners.get(breadth - 1) is some(last) and last.shared > bound.shared {
     bound = Partner { ..last, node: last.node + 1 }
   }
 
   if bound.shared > own.floor(folder) {
-    tasks.push(Task {
-      best: search.pair(folder, bound.node, bound.shared),
-      search: Search { ..search, done: breadth },
-    })
+    tasks.push(Task { best: own.pair(folder, bound), search: Search { ..search, done: breadth } })
   }
 
   tasks
 }
 
-data Partner { shared: Int, node: u32 }
+data Partner { shared: Int, size: Int, node: u32 }
 
-fn ranks_below(a: Partner, b: Partner) -> Bool { (a.shared, b.node) < (b.shared, a.node) }
+fn ranks_below(a: Partner, b: Partner) -> Bool {
+  (a.shared, b.size, b.node) < (b.shared, a.size, a.node)
+}
+
+// No partner that shares this much ranks above the result.
+fn ideal_partner(shared: Int) -> Partner { Partner { shared, size: shared, node: 0 } }
 
 // Returns up to `count` of the rivals that match the folder, the best first.
 fn best_partners(
@@ -161,16 +164,18 @@ fn best_partners(
 ) -> List<Partner> {
   var kept = Heap<Partner>()
   for node in rivals {
+    size = other.size_of(node)
     var above = max(own.floor(folder), other.floor(node))
     if kept.size == count and kept.peek() is some(last) {
-      above = max(above, if node < last.node { last.shared - 1 } else { last.shared })
+      wins_tie = (size, node) < (last.size, last.node)
+      above = max(above, last.shared - Int(wins_tie))
     }
 
     if above >= most { continue }
     shared = sharing.shared(own.contents, folder, other.contents, node, above) else continue
-    kept.push(Partner { shared, node }, ranks_below)
+    kept.push(Partner { shared, size, node }, ranks_below)
     if kept.size > count { kept.pop(ranks_below) }
   }
 
-  kept.into_list().sorted_by(partner => (-partner.shared, partner.node))
+  kept.into_list().sorted_by(partner => (-partner.shared, partner.size, partner.node))
 }

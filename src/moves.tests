@@ -86,7 +86,8 @@ test "of matches that share as much, the one with the least sizes goes first" {
 
 test "even if it lies inside the other" {
   expect summary("3 a/in/x, 1 a/y", "3 b/in/x") == "/a/in -> /b/in"
-  expect summary("3 a/x", "3 b/x, 1 b/y") == "/a/x -> /b/x"
+  expect summary("5 a/x, 2 a/y", "5 b/x, 2 y") == "/a/x -> /b/x, /a/y -> /y"
+  expect summary("5 a/x, 2 y", "5 b/x, 2 b/y") == "/a/x -> /b/x, /y -> /b/y"
 }
 
 test "only what's strictly beneath the starting folder counts" {
@@ -120,8 +121,8 @@ test "a folder may move out of a gone folder, and into a new one" {
 
 test "a folder goes before what's in it, which then can't move by itself" {
   expect summary("2 a/in/x", "2 b/in/x") == "/a -> /b"
-  expect summary("5 a/x, 2 a/y", "5 b/x, 2 y") == "/a -> /b"
-  expect summary("5 a/x, 2 y", "5 b/x, 2 b/y") == "/a -> /b"
+  expect summary("5 a/x, 1 a/z, 2 a/y", "5 b/x, 1 b/z, 2 y") == "/a -> /b"
+  expect summary("5 a/x, 1 a/z, 2 y", "5 b/x, 1 b/z, 2 b/y") == "/a -> /b"
 }
 
 test "a folder can't move once something in it has" {
