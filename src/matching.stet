@@ -72,7 +72,7 @@ pub fn take_best(
       }
 
       for next in tasks { queue.push(next, precedes) }
-    } else if first_free(edit gone.pool, edit added.pool, task.best) is some(free) {
+    } else if first_free(edit gone, edit added, task.best) is some(free) {
       if free == task.best {
         gone.pool.use_up(free.gone)
         added.pool.use_up(free.added)
@@ -86,15 +86,20 @@ pub fn take_best(
   taken
 }
 
-fn first_free(edit gone: Pool, edit added: Pool, found: Match) -> Match? {
-  Match { ..found, gone: try gone.first_free(found.gone), added: try added.first_free(found.added) }
+// Returns the match of the two items' first free twins, unless one is too large for it.
+fn first_free(edit gone: Side, edit added: Side, found: Match) -> Match? {
+  (own, node) = (try gone.pool.first_free(found.gone), try added.pool.first_free(found.added))
+  if found.shared <= max(gone.floor(own), added.floor(node)) { return none }
+  gone.pair(own, Partner { shared: found.shared, size: added.size_of(node), node })
 }
 
 fn first_tasks(gone: Side, added: Side) -> List<Task> {
   files = gone.pool.first_twins.filter_map((like, node) => {
     if like.kind != :file { return none }
     twin = try added.pool.first_twins.get(like)
-    Task { best: gone.pair(node, Partner { shared: like.size, size: like.size, node: twin }) }
+    Task {
+      best: gone.pair(node, Partner { shared: like.sharable, size: like.sharable, node: twin }),
+    }
   })
 
   files + first_searches(gone) + first_searches(added)

@@ -1,11 +1,12 @@
 // Keeps track of which of one survey's strays are still free to be part of a move.
 //
-// Twins are strays that match just the same items, and share as much with each. Only the first twin
-// that's free can be taken next, so a thousand copies of a folder cost no more to match than one.
+// Twins are strays that share as much as each other with every item. They're in the order of their
+// sizes, and then of their paths. Only the first twin that's free can be taken next, so a thousand
+// copies of a folder cost no more to match than one.
 import ./strays { Kind, Node }
 
 // What twins have in common.
-pub data Likeness { kind: Kind, size: Int, contents: u32 }
+pub data Likeness { kind: Kind, sharable: Int, contents: u32 }
 
 pub type Pool {
   nodes: [Node],
@@ -16,12 +17,16 @@ pub type Pool {
 
 // A node with no likeness can't match anything.
 pub fn Pool.new(nodes: [Node], likeness_of: fn(u32) -> Likeness?) -> Pool {
-  var next_twins: List<u32?> = List.filled(nodes.size, none), first_twins = Map<Likeness, u32>()
-  for node in reverse 0..nodes.size {
-    if likeness_of(u32(node)) is some(likeness) {
-      next_twins[node] = first_twins.put(likeness, u32(node))
-    }
+  var matchable = List<(u32, Likeness)>()
+  for node in 0..nodes.size {
+    if likeness_of(u32(node)) is some(likeness) { matchable.push((u32(node), likeness)) }
   }
+
+  // This orders twins by size, and leaves most other nodes in their order, which is quicker to
+  // visit.
+  matchable.sort_by(((node, likeness)) => nodes[node].size - likeness.sharable)
+  var next_twins: List<u32?> = List.filled(nodes.size, none), first_twins = Map<Likeness, u32>()
+  for (node, likeness) in reverse matchable { next_twins[node] = first_twins.put(likeness, node) }
 
   Pool { nodes, is_free: List.filled(nodes.size, true), next_twins, first_twins }
 }

@@ -84,11 +84,12 @@ pub inline fn Contents.sharable(self, node: u32) -> Int { @sums[@nodes[node].end
 // Returns none for an item that can't match anything.
 pub fn Contents.likeness(self, node: u32) -> Likeness? {
   Node { kind, size, name, .. } = @nodes[node]
-  if @sharable(node) <= floor(size) { return none }
+  sharable = @sharable(node)
+  if sharable <= floor(size) { return none }
   match kind {
-    :file => Likeness { kind, size, contents: name }
-    :folder => Likeness { kind, size, contents: @ids[node] }
-    :kept_folder => none
+    :file if sharable == size => Likeness { kind, sharable, contents: name }
+    :folder => Likeness { kind, sharable, contents: @ids[node] }
+    :file | :kept_folder => none
   }
 }
 

@@ -43,6 +43,14 @@ visit_twice 'for (i = 0; i < 100000; i++) {
 reports '0 0 B everything else' '0 0 B total of / (was 97.7 GiB)' \
   'moved /old0/ -> /new99999/ (was 1.0 MiB)' 'and 99,999 more moved'
 
+# Every pair of these shares as much, so their sizes decide.
+visit_twice 'for (i = 0; i < 100000; i++) {
+  folder = later ? "new" (99999 - i) : "old" i
+  print 1048576, folder "/a"; print 1048576, folder "/b"; print i, folder "/" folder ".log"
+}'
+reports '0 0 B everything else' '0 0 B total of / (was 200.0 GiB)' \
+  'moved /old0/ -> /new99999/ (was 2.0 MiB)' 'and 99,999 more moved'
+
 # The top of 200,000 nested folders was renamed.
 visit_twice 'printf "1048576 %s", later ? "new" : "old"
   for (i = 0; i < 200000; i++) printf "/a"
