@@ -302,6 +302,21 @@ test "growth names what changed, and its lines add up" with scenarios {
   })
 }
 
+test "growth looks inside the one folder that was surveyed" with scenarios {
+  with_tool(() => {
+    for (name, log, other) in [("a", 0, 0), ("b", 8 << 30, 20 << 20)] {
+      others = List.filled_by(100, i => "{other} /mnt/data/user{i}/file\n").join("")
+      scenarios.write_file(name, samples.pack("{log} /mnt/data/ann/app.log\n{others}"))
+    }
+
+    expect run_command("growth a b {each("", "/", "-n 50", "--moves")}") == printed([
+      " +8,589,934,592   +8.0 GiB  /mnt/data/ann/app.log  (was 0 B)",
+      " +2,097,152,000   +2.0 GiB  everything else",
+      "+10,687,086,592  +10.0 GiB  total of /  (was 0 B)",
+    ])
+  })
+}
+
 test "where nothing moved, --moves changes no answer or refusal" with scenarios {
   with_january(() => {
     scenarios.write_file("feb", samples.pack(february))
