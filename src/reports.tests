@@ -97,6 +97,97 @@ test "watching an item changes neither the moves nor the total" (seed: u32) {
     == (samples.size_at(new_files, "") - samples.size_at(old_files, ""), "total of ")
 }
 
+// The root's report, with the prefix in front of every path.
+fn report_under(
+  prefix: Str,
+  visits: (List<File>, List<File>),
+  limit: Limit,
+  has_moves: Bool,
+  watched: Str?,
+) -> Text {
+  old_bytes = pack_files(plain_moves.apply(visits.0, [("", prefix)]))
+  new_bytes = pack_files(plain_moves.apply(visits.1, [("", prefix)]))
+  var before = samples.open(old_bytes), after = samples.open(new_bytes)
+  item = watched.map(path => concat([prefix, path]))
+  if has_moves {
+    return changes_and_moves(edit before, edit after, "", limit, tuning, item)
+  }
+
+  changes(edit before, edit after, "", limit, item)
+}
+
+test "the same folders in front of every path change only the paths in the root's report" (
+  seed: u32,
+  has_moves: Bool,
+) {
+  visits = plain_moves.any_visits(seed)
+  var rng = random.new(seed)
+  (prefix, limit) = (["/a", "/mnt/data", "/a/a/o0"][rng.below(3)], 1 + rng.below(8))
+  for watched in [none, rng.choice(samples.all_paths(visits.1))] {
+    expected = report_under("", visits, limit, has_moves, watched)
+      .replace(" /", " {prefix}/")
+      .replace("total of {prefix}/", "total of /")
+    expect report_under(prefix, visits, limit, has_moves, watched) == expected
+  }
+}
+
+test "the root has the entries of the deepest folder that holds every file" (seed: u32) {
+  (old_disk, new_disk) = plain_moves.any_visits(seed)
+  var rng = random.new(seed)
+  tops: List<Text> = ["/m/n", "/m/n", "/m/n", "/m/n/a", "/m/o"]
+  old_files = plain_moves.apply(old_disk.first_items(1 + rng.below(9)), [("", tops[rng.below(5)])])
+  new_files = plain_moves.apply(new_disk.first_items(1 + rng.below(9)), [("", tops[rng.below(5)])])
+  files = old_files + new_files
+  deepest = samples.all_paths(files)
+      .last_where(path => files.all(file => file.path.starts_with("{path}/")))
+    else panic("/m does")
+  (old_bytes, new_bytes) = (pack_files(old_files), pack_files(new_files))
+  var before = samples.open(old_bytes), after = samples.open(new_bytes)
+  expect changes(edit before, edit after, "", 5)
+    == changes(edit before, edit after, deepest, 5).replace("total of {deepest}/", "total of /")
+}
+
+fn rows_of(old_listing: Str, new_listing: Str, folder: Str = "", watched: Str? = none) -> Text {
+  (old_bytes, new_bytes) = (samples.pack(old_listing), samples.pack(new_listing))
+  var before = samples.open(old_bytes), after = samples.open(new_bytes)
+  rows = printed_rows(changes(edit before, edit after, folder, 10, watched.map(path => path.bytes)))
+  rows[..rows.size - 1].map(((change, label)) => "{label} {change}").join(", ")
+}
+
+fn thin_spread(folder: Str, size: Int) -> Text {
+  List.filled_by(60, i => "{size} {folder}/{i}\n").join("")
+}
+
+test "that may name nothing, but the folder can be watched, and another PATH names it" {
+  (before, after) = (thin_spread("/m/n", 1), thin_spread("/m/n", 2))
+  expect rows_of(before, after) == "everything else 60"
+  expect rows_of(before, after, watched: "/m/n/7") == "/m/n/7 1, everything else 59"
+  expect rows_of(before, after, watched: "/m/n") == "/m/n 60, everything else 0"
+  expect rows_of(before, after, watched: "/m") == "/m 60, everything else 0"
+  expect rows_of(before, after, "/m") == "/m/n 60, everything else 0"
+  expect rows_of(before, after, watched: each("/x", "/m/nn", "/m/n/x")) fails NotFound { .. }
+}
+
+test "a path that's a file in either survey doesn't hold every file" {
+  expect rows_of(each("1 m/n\n", "1 m/n/x\n"), "5 m/n\n") == "/m/n 4, everything else 0"
+  expect rows_of("1 m/n\n", "5 m/n/x\n") == "/m/n 4, everything else 0"
+}
+
+test "an empty file has to be held too" {
+  (before, after) = (thin_spread("/m/n", 1), thin_spread("/m/n", 2))
+  expect rows_of(before + "0 z\n", after) == "/m/n 60, everything else 0"
+  expect rows_of(before, after + "0 z\n") == "/m/n 60, everything else 0"
+}
+
+test "the folder that holds every file is found once the moves are made" {
+  before = samples.pack(thin_spread("/old", 1 << 20))
+  expect with_moves(before, samples.pack(thin_spread("/m/n", (1 << 20) + 1))) == """
+    +60  +60 B  everything else
+    +60  +60 B  total of /  (was 60.0 MiB)
+    moved /old/ -> /m/n/  (was 60.0 MiB)\n
+    """
+}
+
 test "a folder that the moves empty is new, and one that they fill isn't" {
   before = samples.pack("1048576 a/x\n")
   after = samples.pack("300 a/y\n1048576 b/x\n2097152 b/z\n4194304 a/z\n")
