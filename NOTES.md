@@ -1,7 +1,7 @@
 # Notes
 
 ## Open questions
-- Should `--watch` on an item inside a new or gone folder let the report name that folder's other contents? The folder can't be named (rule 2), and what's in it is worth nothing today, which the ticket keeps. So the rest of it goes to "everything else", however large. The same goes for a path that's a file in one survey and a folder in the other.
+None.
 
 ## Rules that must always hold
 1. A folder's size is exactly the sum of the files beneath it.
@@ -19,6 +19,7 @@
 13. No file, in either survey, is part of two moves.
 14. Every report with `--watch` has exactly one entry for the watched item, with its exact change.
 15. Watching never changes the total.
+16. Putting the same folders in front of every path in both listings changes the root's growth report only in the paths of its entries and moves.
 
 ## Other rules
 - A listing has files only, so an empty folder isn't recorded. Sizes are taken as given, so a file with two hard links counts twice if both are listed.

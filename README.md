@@ -62,6 +62,11 @@ An item that changed over ten times as much as its folder did, such as a rotated
 canceled by its neighbors. It isn't named, and such items count only for their net change. That
 doesn't apply to the starting folder's own children, so to see inside any folder, give its path.
 
+The starting folder is PATH. If that's the root or isn't given, it's the deepest folder that holds
+every file of both surveys, though the total's line still says `/`. So a listing of /mnt/data gets
+the same entries with whole paths as from inside. With `--moves`, that folder is found once the moves
+are made.
+
 ## Watching one item
 `--watch ITEM` gives one file or folder an entry, however little it changed:
 
@@ -74,7 +79,8 @@ doesn't apply to the starting folder's own children, so to see inside any folder
 
 It counts as one of the `-n` entries. The rest are chosen by the rule above, from the items that
 neither hold ITEM nor lie inside it, so if ITEM would have been named anyway, the report is the same.
-If ITEM is inside a new or gone folder, the rest of that folder goes to "everything else".
+If ITEM is inside a new or gone folder, or a path that changed between a file and a folder, the rest of
+that goes to "everything else". If ITEM holds every file, it's the only entry.
 
 ITEM is a whole path from the root, and has to be strictly beneath PATH. If it isn't, or there's a
 second `--watch`, the exit code is 2. If neither survey has it, the exit code is 1. With `--moves`,

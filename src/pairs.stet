@@ -1,4 +1,6 @@
 // Walks one folder of two surveys side by side, matching children by name.
+import ./damage { Damage }
+import ./listing
 import ./name_list { NameList }
 import ./survey { Children, Item, Survey }
 
@@ -17,6 +19,30 @@ pub fn Pair.without_files(self) -> Pair {
     before: if @before?.is_folder == true { @before } else { none },
     after: if @after?.is_folder == true { @after } else { none },
   }
+}
+
+// Returns the deepest folder that holds every file of both surveys, and its plain path.
+pub fn common_folder(edit before: Survey, edit after: Survey) -> (Pair, List<u8>) {
+  var folder = Pair { before: before.root(), after: after.root() }, path = List<u8>()
+  while only_subfolder(edit before, folder.before) is some((name, old_child))
+      and only_subfolder(edit after, folder.after) is some((new_name, new_child))
+      and name == new_name {
+    // Only a forged survey has such a name, which could spell another item's path.
+    if not listing.is_name(name) or name.has('/') { fail Damage.bad_names }
+    path.push('/')
+    path.extend(name)
+    folder = Pair { before: old_child, after: new_child }
+  }
+
+  (folder, path)
+}
+
+// Returns none unless the folder holds one folder and nothing else.
+fn only_subfolder(edit disk: Survey, folder: Item?) -> (List<u8>, Item)? {
+  var children = try children_of(edit disk, folder)
+  if children.left != 1 { return none }
+  item = try disk.next_child(edit children)
+  if item.is_folder { named(edit disk, [item])[0] } else { none }
 }
 
 // Visits each name that either folder has, in order. A file or a missing item has no children.

@@ -51,6 +51,24 @@ fn pair_at(edit before: Survey, edit after: Survey, path: [u8]) -> Pair {
   pair
 }
 
+// The root's report starts at the deepest folder that holds every file, which has the root's sizes,
+// so it doesn't matter where the disk was listed from. But if the watched item holds every file,
+// it's the only entry, and the report has to start above it.
+fn starting_folder(
+  edit before: Survey,
+  edit after: Survey,
+  path: [u8],
+  watched_path: [u8]?,
+) -> (Pair, List<u8>) {
+  if path.is_empty() {
+    (common, common_path) = pairs.common_folder(edit before, edit after)
+    item = watched_path else return (common, common_path)
+    if listing.is_beneath(item, common_path) { return (common, common_path) }
+  }
+
+  (pair_at(edit before, edit after, path), path)
+}
+
 pub fn changes(
   edit before: Survey,
   edit after: Survey,
@@ -60,14 +78,14 @@ pub fn changes(
 ) -> Text {
   require if watched_path is some(item) { listing.is_beneath(item, path) }
 
-  start = pair_at(edit before, edit after, path)
+  (start, start_path) = starting_folder(edit before, edit after, path, watched_path)
   watched = watched_path.map(item => {
-    Watched { path: item[path.size..], pair: pair_at(edit before, edit after, item) }
+    Watched { path: item[start_path.size..], pair: pair_at(edit before, edit after, item) }
   })
 
   report = growth.explain(edit before, edit after, start, limit, watched)
   var rows = report.entries.map(entry => {
-    display.change_row(entry.change, pair_label(entry.pair, concat([path, entry.path])))
+    display.change_row(entry.change, pair_label(entry.pair, concat([start_path, entry.path])))
   })
 
   rows.push(display.change_row(report.remainder, "everything else"))

@@ -67,8 +67,12 @@ printf 'oops' | dd of=damaged bs=1 seek=1500000 conv=notrunc 2> /dev/null
 awk 'BEGIN { for (i = 0; i < 500000; i++) print 2, "mail/" i }' | "$PROGRAM" pack - -o wide
 "$PROGRAM" dump wide | sed 's/^2/3/' | "$PROGRAM" pack - -o wider
 [ "$("$PROGRAM" ls wide mail -n 500000 | wc -l)" -eq 500001 ]
-printf '500000 /mail/\n0 everything\n500000 total\n' > expected
+printf '500000 everything\n500000 total\n' > expected
 "$PROGRAM" growth wide wider | numbers | diff expected -
+printf '500000 /mail/\n0 everything\n500000 total\n' > expected
+"$PROGRAM" growth wide wider --watch mail | numbers | diff expected -
+{ "$PROGRAM" dump wider; echo 0 other; } | "$PROGRAM" pack - -o beside
+"$PROGRAM" growth wide beside | numbers | diff expected -
 printf '1 /mail/499999\n499999 everything\n500000 total\n' > expected
 "$PROGRAM" growth wide wider --watch mail/499999 | numbers | diff expected -
 
@@ -78,7 +82,9 @@ awk 'BEGIN { printf "1\t"; for (i = 0; i < 200000; i++) printf "/a"; print "/end
 "$PROGRAM" dump deep | cmp - listing
 sed 's/^1/8/' listing | "$PROGRAM" pack - -o deeper
 "$PROGRAM" top deep | grep -c '/a/end$' > /dev/null
-"$PROGRAM" growth deep deeper | numbers | grep -c '^7 /a/a/' > /dev/null
+"$PROGRAM" growth deep deeper | numbers | grep -c '^7 /a/a/.*/end$' > /dev/null
+{ "$PROGRAM" dump deeper; echo 0 other; } | "$PROGRAM" pack - -o beside --force
+"$PROGRAM" growth deep beside | numbers | grep -c '^7 /a/a/' > /dev/null
 
 # That's too deep for one argument, so this watches a folder that's 60,000 down.
 item=$(cut -c 3-120002 listing)
