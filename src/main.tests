@@ -572,6 +572,67 @@ test "a watched item that neither survey has is refused" with scenarios {
   })
 }
 
+const before_data = """
+  32212254720 /mnt/data/vm/web/disk.img
+  500 /mnt/data/vm/notes
+  600 /mnt/data/pool/notes
+  1000 /mnt/data/ann/app.log
+  5242880 /mnt/data/mail/mbox
+  4294967296 /mnt/data/vm/git/repo.pack\n
+  """
+
+const after_data = """
+  32212254720 /mnt/data/pool/web/disk.img
+  53687091200 /mnt/data/pool/db/disk.img
+  500 /mnt/data/vm/notes
+  600 /mnt/data/pool/notes
+  8589935592 /mnt/data/ann/app.log
+  5242880 /mnt/data/ann/mbox
+  7516192768 /mnt/data/pool/ci/repo.pack
+  6442450944 /mnt/data/pool/scm/repo.pack\n
+  """
+
+fn with_data(scene: fn()) {
+  with_tool(() => {
+    expect run_command("pack - -o jan", input: before_data).exit_code == 0
+    expect run_command("pack - -o feb", input: after_data).exit_code == 0
+    scene()
+  })
+}
+
+test "a disk that was listed as /mnt/data, from the root and from /mnt" with scenarios {
+  with_data(() => {
+    expect run_command("growth jan feb --moves") == printed([
+      "+53,687,091,200  +50.0 GiB  /mnt/data/pool/db/  (new)",
+      " +8,589,934,592   +8.0 GiB  /mnt/data/ann/app.log  (was 1000 B)",
+      " +7,516,192,768   +7.0 GiB  /mnt/data/pool/ci/  (new)",
+      " +2,147,483,648   +2.0 GiB  /mnt/data/pool/scm/repo.pack  (was 4.0 GiB)",
+      "              0        0 B  everything else",
+      "+71,940,702,208  +67.0 GiB  total of /  (was 34.0 GiB)",
+      "moved /mnt/data/vm/web/ -> /mnt/data/pool/web/  (was 30.0 GiB)",
+      "moved /mnt/data/vm/git/ -> /mnt/data/pool/scm/  (was 4.0 GiB)",
+      "moved /mnt/data/mail/mbox -> /mnt/data/ann/mbox  (was 5.0 MiB)",
+    ])
+    expect run_command("growth jan feb -n 2") == printed([
+      "+99,857,989,632  +93.0 GiB  /mnt/data/pool/  (was 600 B)",
+      "-32,212,254,720  -30.0 GiB  /mnt/data/vm/web/  (gone)",
+      " +4,294,967,296   +4.0 GiB  everything else",
+      "+71,940,702,208  +67.0 GiB  total of /  (was 34.0 GiB)",
+    ])
+    expect run_command("growth jan feb --watch /mnt/data") == printed([
+      "+71,940,702,208  +67.0 GiB  /mnt/data/  (was 34.0 GiB)",
+      "              0        0 B  everything else",
+      "+71,940,702,208  +67.0 GiB  total of /  (was 34.0 GiB)",
+    ])
+    expect run_command("growth jan feb /mnt -n 2") == printed([
+      "+99,857,989,632  +93.0 GiB  /mnt/data/pool/  (was 600 B)",
+      "-36,507,222,016  -34.0 GiB  /mnt/data/vm/  (was 34.0 GiB)",
+      " +8,589,934,592   +8.0 GiB  everything else",
+      "+71,940,702,208  +67.0 GiB  total of /mnt/  (was 34.0 GiB)",
+    ])
+  })
+}
+
 fn wrong_watch(message: Str) -> CommandResult {
   CommandResult { exit_code: 2, stderr: "survey: --watch: {message}\n" }
 }
