@@ -547,7 +547,7 @@ test "with --moves, a moved item is watched by its new path" with scenarios {
       "moved /old/ -> /data/  (was 2.0 MiB)",
     ])
     expect run_command("growth jan feb --moves --watch /old/db")
-      == refused("/old/db isn't in the survey")
+      == refused("/old/db moved, so watch /data/db instead")
   })
 }
 
@@ -630,6 +630,17 @@ test "a disk that was listed as /mnt/data, from the root and from /mnt" with sce
       " +8,589,934,592   +8.0 GiB  everything else",
       "+71,940,702,208  +67.0 GiB  total of /mnt/  (was 34.0 GiB)",
     ])
+  })
+}
+
+test "watching what moved doesn't look like a typing mistake" with scenarios {
+  with_data(() => {
+    expect run_command("growth jan feb --moves --watch /mnt/data/vm/web/disk.img")
+      == refused("/mnt/data/vm/web/disk.img moved, so watch /mnt/data/pool/web/disk.img instead")
+    expect run_command("growth jan feb --moves --watch /mnt/data/mail")
+      == refused("/mnt/data/mail can't be watched, since everything in it moved")
+    expect run_command("growth jan feb --moves --watch /mnt/data/vm/web/disc.img")
+      == refused("/mnt/data/vm/web/disc.img isn't in the survey")
   })
 }
 
