@@ -1,10 +1,12 @@
 // These tests run the real main on a simulated machine.
 import file_details
+import random
 import server/scenarios {
   CommandResult, check_all_or_nothing, check_concurrent, read_file, read_file_bytes, run_command,
 }
 import sim
-import ./samples
+import ./plain_moves
+import ./samples { File }
 
 const january = """
   4000\t/home/ann/notes.txt
@@ -641,6 +643,39 @@ test "watching what moved doesn't look like a typing mistake" with scenarios {
       == refused("/mnt/data/mail can't be watched, since everything in it moved")
     expect run_command("growth jan feb --moves --watch /mnt/data/vm/web/disc.img")
       == refused("/mnt/data/vm/web/disc.img isn't in the survey")
+  })
+}
+
+// Why `--moves --watch` refuses an item, from the paths alone, or none if it doesn't.
+fn watch_refusal(item: Str, old_files: [File], new_files: [File], made: [(Text, Text)]) -> Text? {
+  if samples.all_paths(plain_moves.apply(old_files, made) + new_files).has(item) { return none }
+  if not samples.all_paths(old_files).has(item) { return "{item} isn't in the survey" }
+  new_path = plain_moves.apply([File { path: item, size: 0 }], made)[0].path
+  if new_path == item {
+    return "{item} can't be watched, since everything in it moved"
+  }
+
+  expect watch_refusal(new_path, old_files, new_files, made) is none
+  "{item} moved, so watch {new_path} instead"
+}
+
+test "only an item that neither survey has is said not to be there" (seed: u32) with scenarios {
+  with_tool(() => {
+    (old_files, new_files) = plain_moves.any_visits(seed)
+    scenarios.write_file("a", samples.pack(samples.listing_of(old_files)))
+    scenarios.write_file("b", samples.pack(samples.listing_of(new_files)))
+    var rng = random.new(seed)
+    for folder in ["", "/a"] {
+      made = plain_moves.find(old_files, new_files, folder)
+      for ending in ["", "", "/typo"] {
+        item = (rng.choice(plain_moves.only_in(old_files, new_files, folder)) else break) + ending
+        result = run_command("growth a b {folder}/ --moves --watch {item}")
+        match watch_refusal(item, old_files, new_files, made) {
+          some(message) => expect result == refused(message)
+          none => expect result.exit_code == 0
+        }
+      }
+    }
   })
 }
 
