@@ -43,7 +43,7 @@ None.
 - For `--moves`, an item is gone if only BEFORE has its path, and new if only AFTER has, at any depth strictly beneath PATH. Nothing counts at or beneath a path that's a file in one survey and a folder in the other.
 - Matches that share equally many bytes and whose sizes add up to the same are taken in the order of their old paths, and then of their new ones. In that order, a folder comes before what's in it.
 - A folder that the moves leave empty is no longer in BEFORE, so it's "new" if AFTER has it. A folder that they fill is in BEFORE, so it "was" the size of what moved in.
-- With `--moves`, a watched item is looked for once the moves are made. So a moved item's old path is refused with exit code 1, and so is a gone folder that the moves leave empty.
+- With `--moves`, a watched item is looked for once the moves are made. So a file that was deleted from a moved folder is watched by the path that it would have had, which neither survey has.
 - The count in "and 1,990 more moved" has commas, like every other count.
 - Reports show control characters and bytes that aren't UTF-8 as `\xNN`, and a backslash as `\\`. `dump` prints names as they are, and without `-0` it refuses a survey in which a name has a newline or ends with a CR.
 - A survey or a listing of over 64 KiB is read in place, so a command fails with exit code 2 if another program writes into that file meanwhile. `dump` may have printed lines by then, and `pack` writes nothing. A smaller file is read again. The write is seen by the file's size and time, so one that keeps both may go unseen, and give a mix of old and new. `pack --force` replaces a survey whole, which doesn't disturb a reader.

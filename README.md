@@ -84,7 +84,8 @@ that goes to "everything else". If ITEM holds every file, it's the only entry.
 
 ITEM is a whole path from the root, and has to be strictly beneath PATH. If it isn't, or there's a
 second `--watch`, the exit code is 2. If neither survey has it, the exit code is 1. With `--moves`,
-give a moved item by its new path.
+give a moved item by its new path. Its old path is refused with exit code 1, and the message gives the
+path to watch instead. A gone folder that the moves emptied is refused too, since everything in it moved.
 
 ## Seeing through moves
 A folder that moved shows up as gone and as new, which can hide the growth. `--moves` prints the

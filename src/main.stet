@@ -325,6 +325,14 @@ fn explain(refusal: tree.Refusal) -> Text {
   }
 }
 
+fn explain_move(item: reports.MovedAway) -> Text {
+  path = display.path(item.path)
+  match item.new_path {
+    some(new_path) => "{path} moved, so watch {display.path(new_path)} instead"
+    none => "{path} can't be watched, since everything in it moved"
+  }
+}
+
 fn run(command: Command) {
   match command {
     :pack(source, options) => pack(source, options)
@@ -350,6 +358,7 @@ fn main() -> u8 {
       intake.TooManyItems(_) => refuse("there are 2^31 or more files and folders")
       tree.Refusal(refusal) => refuse(explain(refusal))
       reports.NotFound(missing) => refuse("{display.path(missing.path)} isn't in the survey")
+      reports.MovedAway(item) => refuse(explain_move(item))
       dump.HasLineBreak(bad) => refuse("the name {display.path(bad.name)} has a line break. Use -0")
       WrongOption(wrong) => refuse(wrong.message, exit_code: 2)
       io.Error(failure) => io.report(2, "survey: {failure}")

@@ -12,6 +12,10 @@ import ./survey { Item, Survey }
 
 pub data NotFound { path: List<u8> }
 
+// The first survey has the path, but not once the moves are made. A folder that they emptied has no
+// new path.
+pub data MovedAway { path: List<u8>, new_path: List<u8>? }
+
 pub fn largest_items(edit disk: Survey, path: [u8], among: Among, limit: Limit) -> Text {
   start = disk.find(path) else fail NotFound { path }
   if not start.is_folder { return display.aligned([item_row(start, path)]) }
@@ -109,13 +113,33 @@ pub fn changes_and_moves(
 
   bytes = relocation.survey_after(edit before, path, folder, made, tuning)
   var relocated = Survey.open(Region.of(bytes)), later = copy after
-  var text = changes(edit relocated, edit later, path, limit, watched_path)
+  var text = changes(
+    edit relocated,
+    edit later,
+    path,
+    limit,
+    watched_path,
+  ) catch NotFound(missing) {
+    if before.find(missing.path) is none { fail missing }
+    fail MovedAway { path: missing.path, new_path: path_after(made, path, missing.path) }
+  }
+
   for move in made.first_items(limit) { text.add(move_line(move, path)) }
   if made.size > limit {
     text.add("and {(made.size - limit).with_commas()} more moved\n")
   }
 
   text
+}
+
+// Returns the new path of an item beneath the folder, if it is or lies inside one that moved.
+fn path_after(made: [Move], folder: [u8], item: [u8]) -> List<u8>? {
+  path = item[folder.size..]
+  move = try made.first_where(move => {
+    path == move.before.path or listing.is_beneath(path, move.before.path)
+  })
+
+  concat([folder, move.after.path, path[move.before.path.size..]])
 }
 
 fn move_line(move: Move, folder: [u8]) -> Text {
