@@ -36,3 +36,10 @@ start_with 1000000
 uploads after 0 1010000 1
 follows 1000000
 head -n 1 report | grep -q 'everything else$'  # The new ones are spread too thinly to be named.
+
+# Folders with no partner may be on either side or on both, and there may be many.
+start_with 150000
+for range in '0 200000' '50000 150000' '25000 175000'; do
+  uploads after $range 1
+  follows $((150000 - ${range% *}))
+done
