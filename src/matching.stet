@@ -6,10 +6,13 @@
 // reaches the front is therefore the best of all. A large folder's turn comes before those of the
 // folders inside it, so if it moved whole, they're never searched for.
 //
+// The matches of items that are alike are known from the start. So a folder that moved unchanged is
+// taken before its search, and is never compared with the folders that are waiting for a partner.
+//
 // Each round of a folder's search posts more of its clues, and queues more of its matches.
 import ./clues { Board }
 import ./pool { Pool }
-import ./sharing { Contents }
+import ./sharing { Contents, Numbering }
 import ./strays { Node }
 
 // How many times as many clues and matches a round has as the one before.
@@ -57,8 +60,14 @@ pub fn take_best(
   require widening > 1
 
   (old_names, new_names) = (sharing.namesakes(old_nodes), sharing.namesakes(new_nodes))
-  old_contents = Contents.new(old_nodes, new_names)
-  new_contents = Contents.new(new_nodes, old_names)
+  (old_contents, new_contents) = {
+    var numbering = Numbering.new()
+    (
+      Contents.new(old_nodes, new_names, edit numbering),
+      Contents.new(new_nodes, old_names, edit numbering),
+    )
+  }
+
   ranks = clues.name_ranks(old_names, new_names)
   var gone = Side.new(old_contents, ranks, is_gone: true)
   var added = Side.new(new_contents, ranks, is_gone: false)
@@ -94,22 +103,24 @@ fn first_free(edit gone: Side, edit added: Side, found: Match) -> Match? {
 }
 
 fn first_tasks(gone: Side, added: Side) -> List<Task> {
-  files = gone.pool.first_twins.filter_map((like, node) => {
-    if like.kind != :file { return none }
-    twin = try added.pool.first_twins.get(like)
+  alike = gone.pool.first_twins.filter_map((like, own) => {
+    node = try added.pool.first_twins.get(like)
     Task {
-      best: gone.pair(node, Partner { shared: like.sharable, size: like.sharable, node: twin }),
+      best: gone.pair(own, Partner { shared: like.sharable, size: added.size_of(node), node }),
     }
   })
 
-  files + first_searches(gone) + first_searches(added)
+  alike + first_searches(gone) + first_searches(added)
 }
 
 fn first_searches(side: Side) -> List<Task> {
   side.pool.first_twins.filter_map((like, folder) => {
     if like.kind != :folder { return none }
+
+    // A partner that holds just what the folder can share is alike, so it's queued already.
+    bound = side.pair(folder, ideal_partner(like.sharable))
     Task {
-      best: side.pair(folder, ideal_partner(side.contents.sharable(folder))),
+      best: Match { ..bound, sizes: bound.sizes + 1 },
       search: Search { is_gone: side.is_gone, folder },
     }
   })

@@ -37,11 +37,17 @@ pub fn namesakes(nodes: [Node]) -> List<Namesakes> {
 pub type Contents {
   pub readonly nodes: [Node],
   sums: List<Int>,  // The sharable bytes that come before each node, and then all of them.
-  // Folders have the same id if they have the same sharable bytes at the same relative paths.
+  // Folders of either survey have the same id if they have the same sharable bytes at the same
+  // relative paths.
   ids: List<u32>,
 }
 
-pub fn Contents.new(nodes: [Node], others: [Namesakes]) -> Contents {
+// The folders' contents that have been given ids so far.
+pub type Numbering { known: Map<List<Int>, ()> }
+
+pub fn Numbering.new() -> Numbering { Numbering { known: Map() } }
+
+pub fn Contents.new(nodes: [Node], others: [Namesakes], edit numbering: Numbering) -> Contents {
   from nodes
 
   var sums = List.filled(nodes.size + 1, 0)
@@ -56,12 +62,12 @@ pub fn Contents.new(nodes: [Node], others: [Namesakes]) -> Contents {
   }
 
   var contents = Contents { nodes, sums, ids: List.filled(nodes.size, u32(0)) }
-  contents.number_folders()
+  contents.number_folders(edit numbering)
   contents
 }
 
-fn Contents.number_folders(edit self) {
-  var known = Map<List<Int>, ()>(), children = List<Int>()
+fn Contents.number_folders(edit self, edit numbering: Numbering) {
+  var children = List<Int>()
   for folder in reverse 0..@nodes.size {
     if @nodes[folder].kind != :folder { continue }
     var child = u32(folder + 1)
@@ -74,7 +80,7 @@ fn Contents.number_folders(edit self) {
       child = @nodes[child].end
     }
 
-    @ids[folder] = u32(known.position_or_insert(children, ()))
+    @ids[folder] = u32(numbering.known.position_or_insert(children, ()))
     children.clear()
   }
 }

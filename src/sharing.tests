@@ -16,8 +16,9 @@ test "any two folders share what the plain version says, and twins share alike" 
   var before = samples.open(old_bytes), after = samples.open(new_bytes)
   (old_root, new_root) = (before.root(), after.root())
   (gone, added) = strays.find(edit before, edit after, old_root, new_root)
-  left = Contents.new(gone.nodes, namesakes(added.nodes))
-  right = Contents.new(added.nodes, namesakes(gone.nodes))
+  var numbering = Numbering.new()
+  left = Contents.new(gone.nodes, namesakes(added.nodes), edit numbering)
+  right = Contents.new(added.nodes, namesakes(gone.nodes), edit numbering)
   var by_id = Map<(u32, u32), Int>()
   for (old_folder, old_path) in folders_in(gone) {
     for (new_folder, new_path) in folders_in(added) {
@@ -26,6 +27,9 @@ test "any two folders share what the plain version says, and twins share alike" 
       expect expected == 0 or shared(left, old_folder, right, new_folder, expected - 1) == expected
       expect by_id.get_or_insert((left.ids[old_folder], right.ids[new_folder]), expected)
         == expected
+      if left.ids[old_folder] == right.ids[new_folder] {
+        expect expected == left.sharable(old_folder)
+      }
     }
   }
 }
