@@ -27,3 +27,41 @@ videos='for (i = 0; i < 20; i++) add("seg" i ".ts", any_size())'
 replace_cache 16000 "$videos"
 find_moves 40
 [ "$(wc -l < moves)" -eq 16000 ]
+
+# The folders may have more files, or subfolders, or differ in which files they have.
+long='for (i = 0; i < 100; i++) add("seg" i ".ts", any_size())'
+nested='for (i = 0; i < 20; i++) add("q" i % 4 "/seg" int(i / 4) ".ts", any_size())'
+patchy='for (i = 0; i < 24; i++) if (below(20) > 0) add("seg" i ".ts", any_size())'
+for cache in "4000 $long" "8000 $nested" "8000 $patchy"; do
+  count=${cache%% *}
+  replace_cache "$count" "${cache#* }"
+  find_moves 15
+  [ "$(wc -l < moves)" -eq "$count" ]
+done
+
+# There are enough of these for several rounds of each search. The moves have to be just those that
+# comparing every pair gives, also where most tie, or differ by a few bytes in a terabyte.
+tied='for (i = 0; i < 6; i++) add(i, (3 + below(2)) * 1048576); add(day "_" folder "/log", below(99))'
+huge='for (i = 0; i < 6; i++) add(i, 2 ^ 40 + below(9999))'
+for files in "$videos" "$tied" "$huge"; do
+  replace_cache 400 "$files"
+  find_moves 15
+  awk '
+    NR == FNR { old[$2] += $1; name[$2, count[$2]++] = $3 }
+    NR != FNR { new[$2] += $1 }
+    { size[$2 $3] = $1 }
+    END {
+      for (a in old) for (b in new) {
+        shared = 0
+        for (i = 0; i < count[a]; i++) {
+          x = size[a name[a, i]]; y = size[b name[a, i]]
+          shared += x < y ? x : y
+        }
+        if (2 * shared > old[a] && 2 * shared > new[b]) {
+          printf "%.0f %.0f %s %s\n", shared, old[a] + new[b], a, b
+        }
+      }
+    }
+  ' files1 files2 | sort -k1,1nr -k2,2n -k3 |
+    awk '!taken[$3] && !taken[$4] { taken[$3] = taken[$4] = 1; print $3, $4 }' | cmp moves -
+done
