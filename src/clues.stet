@@ -5,10 +5,16 @@
 // common, one of them has posted nothing that they share, and they share no more than it has left
 // to post. Two paths with the same hash only cost a needless comparison.
 import ./sharing { Contents, Namesakes }
-import ./strays { Files }
+import ./sketch { Piles, Scale }
+import ./strays { Files, Node }
 
 const multiplier: u64 = 0x9e37_79b9_7f4a_7c15
-const pile_count = 8
+
+// Each posting goes through all of a folder's files, so a large folder posts its clues in batches.
+const most_batches = 256
+
+// Asking whether a folder is still free costs more than reading its sketch.
+const reads_per_sweep = 8
 
 // Returns, for each name that both surveys' strays may have, how late its files are posted.
 pub fn name_ranks(gone: [Namesakes], added: [Namesakes]) -> List<i16> {
@@ -19,30 +25,47 @@ pub fn name_ranks(gone: [Namesakes], added: [Namesakes]) -> List<i16> {
   })
 }
 
-// A folder's sharable bytes, divided into a few piles by their files' names.
-data Sketch { piles: [Int; pile_count] = [0; pile_count] }
-
-inline fn Sketch.most_shared(self, other: Sketch) -> Int {
-  var total = 0
-  for pile in 0..pile_count { total += min(@piles[pile], other.piles[pile]) }
-  total
+// The folders that have posted just the same clues, with one scale. Look-alikes end up in a few
+// groups, so their sketches are read in a row, and only once however many clues they have in
+// common.
+type Group {
+  scale: Scale,
+  earlier: u32?,  // The group that they joined in their round before, and are still in.
+  posters: List<Poster> = [],
+  sketches: List<Piles> = [],
+  reads: Size = 0,
+  is_listed: Bool = false,  // It's false, except while `groups_with` runs.
 }
 
-// `is_listed` is false, except while `wanted_posters` runs.
-data Poster { floor: Int, sketch: Sketch, is_listed: Bool = false }
+// What a group's folders have in common. The clues are those that are new since the earlier group.
+data Posting { scale: Scale, earlier: u32?, clues: List<u64> }
+
+data Poster { folder: u32, size: Int, floor: Int }
+
+fn Group.retain(edit self, is_wanted: fn(Poster) -> Bool) {
+  for index in reverse 0..@posters.size {
+    if is_wanted(@posters[index]) { continue }
+    @posters.swap_remove(index)
+    for offset in reverse 0..@scale.width { @sketches.swap_remove(index * @scale.width + offset) }
+  }
+}
+
+data SharableFile { hash: u64, bytes: Int, depth: u32, rank: i16 }
 
 // The clues that one survey's folders have posted.
 pub type Board {
   contents: read Contents,
   ranks: [i16],
-  hashes: List<u64>,                     // Of each node's path, as a polynomial in the multiplier.
-  powers: List<u64>,                     // Of the multiplier.
-  posters: Map<u32, Poster> = Map(),     // By folder.
-  by_clue: Map<u64, List<u32>> = Map(),  // Positions in `posters`.
+  hashes: List<u64>,  // Of each node's path, as a polynomial in the multiplier.
+  powers: List<u64>,  // Of the multiplier.
+  groups: List<Group> = [],
+  // These hold positions in `groups`. A folder's is that of the last group that it joined.
+  by_clue: Map<u64, List<u32>> = Map(),
+  by_posting: Map<Posting, u32> = Map(),
+  by_folder: Map<u32, u32> = Map(),
   // The last folder's files in the order of posting. Folders that only hold each other share it.
-  ordered: List<u32> = [],
+  ordered: List<SharableFile> = [],
   ordered_files: Files? = none,
-  ordered_sketch: Sketch = Sketch {},
 }
 
 pub fn Board.new(contents: Contents, ranks: [i16]) -> Board {
@@ -55,91 +78,124 @@ pub fn Board.new(contents: Contents, ranks: [i16]) -> Board {
   Board { contents, ranks, hashes, powers }
 }
 
-// All the clues that a folder has posted, and the sharable bytes that it has left.
-pub type Posted { clues: List<u64>, pub readonly left: Int, sketch: Sketch }
+// A folder's files in the order of posting, all the clues that it has posted, and the sharable
+// bytes that it has left.
+pub type Posted { files: List<sketch.File>, clues: List<u64>, pub readonly left: Int }
 
-// Goes on from the `done` clues that the folder has posted until there are `count`, or until what's
-// left couldn't make a match.
+// Goes on from the `done` batches of clues that the folder has posted until there are `count`, or
+// until what's left couldn't make a match.
 pub fn Board.post(edit self, folder: u32, done: Int, count: Int) -> Posted {
-  @put_in_order(folder)
-  top = @contents.nodes[folder]
-  var posted = Posted { clues: [], left: @contents.sharable(folder), sketch: @ordered_sketch }
-  while posted.clues.size < count and posted.left > sharing.floor(top.size) {
-    file = @ordered[posted.clues.size]
-    clue = @hashes[file] -% @hashes[folder] *% @powers[@contents.nodes[file].depth - top.depth]
-    posted.clues.push(clue)
-    posted.left -= @contents.sharable(file)
+  (size, sharable) = (@contents.nodes[folder].size, @contents.sharable(folder))
+  var posted = Posted { files: @files_of(folder), clues: [], left: sharable }
+  batch = posted.files.size.ceil_div(most_batches)
+  while posted.clues.size < count * batch and posted.left > sharing.floor(size) {
+    file = posted.files[posted.clues.size]
+    posted.clues.push(file.clue)
+    posted.left -= file.bytes
   }
 
-  poster = Poster { floor: sharing.floor(top.size), sketch: posted.sketch }
-  position = u32(@posters.position_or_insert(folder, poster))
-  for index in done..posted.clues.size {
-    @by_clue.get_or_insert(posted.clues[index], []).push(position)
+  if posted.clues.size > done * batch {
+    scale = Scale.new(posted.files.size, sharable)
+    clues = posted.clues[done * batch..]
+    position = @group_for(Posting { scale, earlier: @by_folder.get(folder), clues })
+    @by_folder[folder] = position
+    @groups[position].posters.push(Poster { folder, size, floor: sharing.floor(size) })
+    @groups[position].sketches.append(sketch.of(posted.files, scale))
   }
 
   posted
+}
+
+// A group that has been emptied isn't used again, since `by_clue` may have dropped it.
+fn Board.group_for(edit self, take posting: Posting) -> u32 {
+  if @by_posting.get(posting) is some(known) and not @groups[known].posters.is_empty() {
+    return known
+  }
+
+  position = u32(@groups.size)
+  @groups.push(Group { scale: posting.scale, earlier: posting.earlier })
+  for clue in posting.clues { @by_clue.get_or_insert(clue, []).push(position) }
+  @by_posting[posting] = position
+  position
+}
+
+fn Board.files_of(edit self, folder: u32) -> List<sketch.File> {
+  @put_in_order(folder)
+  (hash, depth) = (@hashes[folder], @contents.nodes[folder].depth)
+  @ordered.map(file => sketch.File {
+    clue: file.hash -% hash *% @powers[file.depth - depth],
+    bytes: file.bytes,
+  })
 }
 
 // Files of equal rank stay in the order of their relative paths, which is the same in every folder.
 fn Board.put_in_order(edit self, folder: u32) {
   nodes = @contents.nodes
   if @ordered_files == nodes[folder].files { return }
-  var files = List<(i16, u32)>()
-  @ordered_sketch = Sketch {}
+  @ordered.clear()
   for node in folder..nodes[folder].end {
-    if nodes[node].kind == :file and @contents.sharable(u32(node)) > 0 {
-      files.push((@ranks[nodes[node].name], u32(node)))
-      @ordered_sketch.piles[nodes[node].name % pile_count] += @contents.sharable(u32(node))
+    (Node { kind, name, depth, .. }, bytes) = (nodes[node], @contents.sharable(u32(node)))
+    if kind == :file and bytes > 0 {
+      @ordered.push(SharableFile { hash: @hashes[node], bytes, depth, rank: @ranks[name] })
     }
   }
 
-  files.sort_by_int(((rank, _)) => rank)
-  @ordered = files.map(((_, node)) => node)
+  @ordered.sort_by_int(file => file.rank)
   @ordered_files = nodes[folder].files
 }
 
-// The folders are in order. `passed_over` is the most that one that was left out could share.
-pub data Rivals { folders: List<u32> = [], passed_over: Int = 0 }
+// A folder of the other survey, and what it shares with one of this, or the most that it could.
+pub data Partner { shared: Int, size: Int, node: u32 }
 
-// Returns the folders that have a clue in common with the other survey's, and may share at least
-// `least` bytes with it. It forgets those that aren't free, or need over `most` bytes to match.
+// Returns the folders that have a clue in common with the other survey's, and may share over
+// `above` bytes with it. Before long, it forgets those that aren't free, or need over `most` bytes
+// to match.
 pub fn Board.rivals(
   edit self,
   other: Posted,
-  least: Int,
+  above: Int,
   most: Int,
   is_free: fn(u32) -> Bool,
-) -> Rivals {
-  var rivals = Rivals {}
-  for position in @wanted_posters(other.clues, most, is_free) {
-    bound = @posters.value_at(position).sketch.most_shared(other.sketch)
-    if bound >= least {
-      rivals.folders.push(@posters.key_at(position))
-    } else {
-      rivals.passed_over = max(rivals.passed_over, bound)
+) -> List<Partner> {
+  var rivals = List<Partner>(), bounds = List<Int>(), sketches = Map<Scale, List<Piles>>()
+  for position in @groups_with(other.clues) {
+    edit group = @groups[position]
+    if group.reads % reads_per_sweep == 0 {
+      group.retain(poster => poster.floor < most and is_free(poster.folder))
+    }
+
+    group.reads += 1
+    own = sketches.get_or_insert_by(group.scale, () => sketch.of(other.files, group.scale))
+    bounds.grow_to(group.posters.size, 0)
+    sketch.most_shared(own, group.sketches, group.scale, edit bounds[..group.posters.size])
+    for index, poster in group.posters {
+      shared = min(bounds[index], most)
+      if shared > max(above, poster.floor) {
+        rivals.push(Partner { shared, size: poster.size, node: poster.folder })
+      }
     }
   }
 
-  rivals.folders.sort()
   rivals
 }
 
-fn Board.wanted_posters(edit self, clues: [u64], most: Int, is_free: fn(u32) -> Bool) -> List<u32> {
+// Returns groups that have each folder that has posted one of the clues, just once.
+fn Board.groups_with(edit self, clues: [u64]) -> List<u32> {
   var found = List<u32>()
   for clue in clues {
     edit positions = @by_clue.get(clue) else continue
-    positions.retain(position => {
-      if @posters.value_at(position).is_listed { return true }
-      if @posters.value_at(position).floor >= most or not is_free(@posters.key_at(position)) {
-        return false
-      }
-
-      @posters.value_at(position).is_listed = true
-      found.push(position)
-      true
-    })
+    positions.retain(position => not @groups[position].posters.is_empty())
+    for position in positions {
+      if not replace(edit @groups[position].is_listed, true) { found.push(position) }
+    }
   }
 
-  for position in found { @posters.value_at(position).is_listed = false }
-  found
+  earliest = found.filter(position => not @is_listed_earlier(position))
+  for position in found { @groups[position].is_listed = false }
+  earliest
+}
+
+fn Board.is_listed_earlier(self, position: u32) -> Bool {
+  earlier = @groups[position].earlier else return false
+  @groups[earlier].is_listed or @is_listed_earlier(earlier)
 }

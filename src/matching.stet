@@ -10,7 +10,8 @@
 // taken before its search, and is never compared with the folders that are waiting for a partner.
 //
 // Each round of a folder's search posts more of its clues, and queues more of its matches.
-import ./clues { Board }
+import sorted
+import ./clues { Board, Partner }
 import ./pool { Pool }
 import ./sharing { Contents, Numbering }
 import ./strays { Node }
@@ -139,18 +140,21 @@ fn run_search(
   breadth = max(search.done * widening, 1)
   posted = own.board.post(search.folder, search.done, breadth)
 
-  // Most folders that moved are unchanged, so the first round only looks for a perfect match.
-  least = if search.done == 0 { most } else { 0 }
+  // Any folder that has no clue in common yet shares no more than this.
+  above = max(posted.left, own.floor(folder))
   rivals =
-    other.board.rivals(posted, least, most, rival => other.pool.first_free(rival) is not none)
-  free = rivals.folders.filter_map(rival => other.pool.first_free(rival))
-  partners = best_partners(own, folder, other, free, most, breadth)
-  var tasks = partners.map(partner => Task { best: own.pair(folder, partner) })
+    other.board.rivals(posted, above, most, rival => other.pool.first_free(rival) is not none)
+  partners = best_partners(rivals, breadth, (rival, least) => {
+    node = try other.pool.first_free(rival)
+    floor = max(max(above, other.floor(node)), least - 1)
+    shared = try sharing.shared(own.contents, folder, other.contents, node, floor)
+    Partner { shared, size: other.size_of(node), node }
+  })
 
-  // Any other match ranks below these, was passed over, or has no clue in common yet.
-  var bound = ideal_partner(max(posted.left, rivals.passed_over))
-  if partners.get(breadth - 1) is some(last) and last.shared > bound.shared {
-    bound = Partner { ..last, node: last.node + 1 }
+  var tasks = partners.map(partner => Task { best: own.pair(folder, partner) })
+  bound = match partners.get(breadth - 1) {
+    some(last) => Partner { ..last, node: last.node + 1 }
+    none => ideal_partner(above)
   }
 
   if bound.shared > own.floor(folder) {
@@ -160,38 +164,40 @@ fn run_search(
   tasks
 }
 
-data Partner { shared: Int, size: Int, node: u32 }
-
-fn ranks_below(a: Partner, b: Partner) -> Bool {
-  (a.shared, b.size, b.node) < (b.shared, a.size, a.node)
+fn ranks_above(a: Partner, b: Partner) -> Bool {
+  (b.shared, a.size, a.node) < (a.shared, b.size, b.node)
 }
+
+fn ranks_below(a: Partner, b: Partner) -> Bool { ranks_above(b, a) }
 
 // No partner that shares this much ranks above the result.
 fn ideal_partner(shared: Int) -> Partner { Partner { shared, size: shared, node: 0 } }
 
-// Returns up to `count` of the rivals that match the folder, the best first.
+// Returns the best `count` partners, in order. Each rival is the best that it could be, and
+// `compare` gives what it really is, if it matches and shares at least so many bytes.
 fn best_partners(
-  own: Side,
-  folder: u32,
-  other: Side,
-  rivals: [u32],
-  most: Int,
-  count: Int,
+  rivals: [Partner],
+  count: Size,
+  compare: fn(u32, Int) -> Partner?,
 ) -> List<Partner> {
-  var kept = Heap<Partner>()
-  for node in rivals {
-    size = other.size_of(node)
-    var above = max(own.floor(folder), other.floor(node))
+  // With the likeliest compared first, few of the rest have to be.
+  likeliest = sorted.smallest(rivals, count, ranks_above)
+  cutoff = likeliest.last() else return []
+  var kept = Heap.of(likeliest.filter_map(rival => compare(rival.node, 0)), ranks_below)
+  for rival in rivals {
     if kept.size == count and kept.peek() is some(last) {
-      wins_tie = (size, node) < (last.size, last.node)
-      above = max(above, last.shared - Int(wins_tie))
+      if ranks_above(rival, last)
+          and ranks_below(rival, cutoff)
+          and compare(rival.node, last.shared) is some(partner)
+          and ranks_above(partner, last) {
+        kept.replace_first(partner, ranks_below)
+      }
+    } else if ranks_below(rival, cutoff) and compare(rival.node, 0) is some(partner) {
+      kept.push(partner, ranks_below)
     }
-
-    if above >= most { continue }
-    shared = sharing.shared(own.contents, folder, other.contents, node, above) else continue
-    kept.push(Partner { shared, size, node }, ranks_below)
-    if kept.size > count { kept.pop(ranks_below) }
   }
 
-  kept.into_list().sorted_by(partner => (-partner.shared, partner.size, partner.node))
+  var partners = kept.into_list()
+  partners.sort_with(ranks_above)
+  partners
 }

@@ -41,6 +41,17 @@ test "nor where many folders compete for the same partners" (seed: u32) {
   expect_as_plain(old_files, lookalikes(edit rng, "new"))
 }
 
+test "nor where they're too large for their sketches to tell them apart" (seed: u32) {
+  var rng = random.new(seed)
+  factor = 1 << (8 + rng.below(29))
+  visits = ["old", "new"].map(prefix => {
+    lookalikes(edit rng, prefix)
+      .map(file => File { ..file, size: file.size * factor + rng.below(3) })
+  })
+
+  expect_as_plain(visits[0], visits[1])
+}
+
 // These have few sizes between them, and a file that the other visit has elsewhere or not at all.
 // So most matches tie, and some folders are too large for the partners of one that's otherwise
 // alike.

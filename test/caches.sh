@@ -43,8 +43,9 @@ done
 # comparing every pair gives, also where most tie, or differ by a few bytes in a terabyte.
 tied='for (i = 0; i < 6; i++) add(i, (3 + below(2)) * 1048576); add(day "_" folder "/log", below(99))'
 huge='for (i = 0; i < 6; i++) add(i, 2 ^ 40 + below(9999))'
-for files in "$videos" "$tied" "$huge"; do
-  replace_cache 400 "$files"
+sparse='for (i = 0; i < 1500; i++) if (below(5) > 0) add(i, any_size())'
+for cache in "400 $videos" "400 $tied" "400 $huge" "30 $sparse"; do
+  replace_cache "${cache%% *}" "${cache#* }"
   find_moves 15
   awk '
     NR == FNR { old[$2] += $1; name[$2, count[$2]++] = $3 }
