@@ -9,7 +9,7 @@
 // The matches of items that are alike are known from the start. So a folder that moved unchanged is
 // taken before its search, and is never compared with the folders that are waiting for a partner.
 //
-// Each round of a folder's search posts more of its clues, and queues more of its matches.
+// Each round of a folder's search posts more of its clues, and finds more of its matches.
 import sorted
 import ./clues { Board, Partner }
 import ./pool { Pool }
@@ -24,8 +24,12 @@ pub data Match { shared: Int, sizes: u64, gone: u32, added: u32 }
 
 fn Match.order(self) -> (Int, u64, u32, u32) { (-@shared, @sizes, @gone, @added) }
 
-// `done` is the breadth of the round before.
-data Search { is_gone: Bool, folder: u32, done: Int = 0 }
+data Search { is_gone: Bool, folder: u32 }
+
+// What a search's last round found. Most of its partners are taken by others before their turn, so
+// they're kept here, the best last, and join the queue one at a time. None that it didn't find
+// ranks above `bound`.
+data Round { breadth: Int, partners: List<Partner>, bound: Partner }
 
 // With a search, `best` is only a bound on what that could find.
 data Task { best: Match, search: Search? = none }
@@ -33,7 +37,13 @@ data Task { best: Match, search: Search? = none }
 fn precedes(a: Task, b: Task) -> Bool { a.best.order() < b.best.order() }
 
 // One survey's strays.
-type Side { is_gone: Bool, contents: read Contents, pool: Pool, board: Board }
+type Side {
+  is_gone: Bool,
+  contents: read Contents,
+  pool: Pool,
+  board: Board,
+  rounds: Map<u32, Round> = Map(),
+}
 
 fn Side.new(contents: Contents, ranks: [i16], is_gone: Bool) -> Side {
   Side {
@@ -127,8 +137,8 @@ fn first_searches(side: Side) -> List<Task> {
   })
 }
 
-// Returns the matches that a round finds, and the next round if there could be others. The search
-// was at the front of the queue, so no two free items share over `most` bytes.
+// Returns the search's next match, and the search again if there could be others. It was at the
+// front of the queue, so no two free items share over `most` bytes.
 fn run_search(
   search: Search,
   edit own: Side,
@@ -136,11 +146,41 @@ fn run_search(
   most: Int,
   widening: Int,
 ) -> List<Task> {
+  last = own.rounds.swap_remove(search.folder)
   folder = own.pool.first_free(search.folder) else return []
-  breadth = max(search.done * widening, 1)
-  posted = own.board.post(search.folder, search.done, breadth)
+  done = last?.breadth else 0
+  var tasks = List<Task>()
+  var round = match take last {
+    some(unfinished) if not unfinished.partners.is_empty() => unfinished
+    else => run_round(edit own, search.folder, edit other, most, done, max(done * widening, 1))
+  }
 
-  // Any folder that has no clue in common yet shares no more than this.
+  if round.partners.pop() is some(partner) { tasks.push(Task { best: own.pair(folder, partner) }) }
+  while round.partners.last() is some(partner) and other.pool.first_free(partner.node) is none {
+    round.partners.pop()
+  }
+
+  next = round.partners.last() else round.bound
+  if next.shared > own.floor(folder) {
+    tasks.push(Task { best: own.pair(folder, next), search })
+    own.rounds[search.folder] = round
+  }
+
+  tasks
+}
+
+// `done` is the breadth of the round before.
+fn run_round(
+  edit own: Side,
+  folder: u32,
+  edit other: Side,
+  most: Int,
+  done: Int,
+  breadth: Size,
+) -> Round {
+  posted = own.board.post(folder, done, breadth)
+
+  // A match with no clue in common yet shares no more than this, or is left to the other's search.
   above = max(posted.left, own.floor(folder))
   rivals =
     other.board.rivals(posted, above, most, rival => other.pool.first_free(rival) is not none)
@@ -151,17 +191,13 @@ fn run_search(
     Partner { shared, size: other.size_of(node), node }
   })
 
-  var tasks = partners.map(partner => Task { best: own.pair(folder, partner) })
-  bound = match partners.get(breadth - 1) {
-    some(last) => Partner { ..last, node: last.node + 1 }
-    none => ideal_partner(above)
+  bound = if partners.size == breadth {
+    Partner { ..partners[0], node: partners[0].node + 1 }
+  } else {
+    ideal_partner(above)
   }
 
-  if bound.shared > own.floor(folder) {
-    tasks.push(Task { best: own.pair(folder, bound), search: Search { ..search, done: breadth } })
-  }
-
-  tasks
+  Round { breadth, partners, bound }
 }
 
 fn ranks_above(a: Partner, b: Partner) -> Bool {
@@ -173,7 +209,7 @@ fn ranks_below(a: Partner, b: Partner) -> Bool { ranks_above(b, a) }
 // No partner that shares this much ranks above the result.
 fn ideal_partner(shared: Int) -> Partner { Partner { shared, size: shared, node: 0 } }
 
-// Returns the best `count` partners, in order. Each rival is the best that it could be, and
+// Returns the best `count` partners, the best last. Each rival is the best that it could be, and
 // `compare` gives what it really is, if it matches and shares at least so many bytes.
 fn best_partners(
   rivals: [Partner],
@@ -198,6 +234,6 @@ fn best_partners(
   }
 
   var partners = kept.into_list()
-  partners.sort_with(ranks_above)
+  partners.sort_with(ranks_below)
   partners
 }
