@@ -17,15 +17,21 @@ replace_cache() {
   done
 }
 
-# Takes a limit in seconds of the processor's time, which other scripts can't use up.
+# Identical folders need no search. Their time is a unit that suits this machine and this build.
+replace_cache 300000 'for (i = 0; i < 10; i++) add(i, 1048576)'
+start=$(date +%s)
+"$PROGRAM" growth survey1 survey2 --moves > report
+unit=$(($(date +%s) - start + 1))
+
+# Takes a limit, in those units, on the processor's time, which other scripts can't use up.
 find_moves() {
-  (ulimit -t "$1"; "$PROGRAM" growth survey1 survey2 --moves -n 99999 > report)
+  (ulimit -t $(($1 * unit)); "$PROGRAM" growth survey1 survey2 --moves -n 99999 > report)
   awk '/^moved/ { print $2, $4 }' report > moves
 }
 
 videos='for (i = 0; i < 20; i++) add("seg" i ".ts", any_size())'
 replace_cache 16000 "$videos"
-find_moves 40
+find_moves 20
 [ "$(wc -l < moves)" -eq 16000 ]
 
 # The folders may have more files, or subfolders, or differ in which files they have.
@@ -35,7 +41,7 @@ patchy='for (i = 0; i < 24; i++) if (below(20) > 0) add("seg" i ".ts", any_size(
 for cache in "4000 $long" "8000 $nested" "8000 $patchy"; do
   count=${cache%% *}
   replace_cache "$count" "${cache#* }"
-  find_moves 15
+  find_moves 8
   [ "$(wc -l < moves)" -eq "$count" ]
 done
 
@@ -46,7 +52,7 @@ huge='for (i = 0; i < 6; i++) add(i, 2 ^ 40 + below(9999))'
 sparse='for (i = 0; i < 1500; i++) if (below(5) > 0) add(i, any_size())'
 for cache in "400 $videos" "400 $tied" "400 $huge" "30 $sparse"; do
   replace_cache "${cache%% *}" "${cache#* }"
-  find_moves 15
+  find_moves 8
   awk '
     NR == FNR { old[$2] += $1; name[$2, count[$2]++] = $3 }
     NR != FNR { new[$2] += $1 }
