@@ -20,6 +20,7 @@ None.
 14. Every report with `--watch` has exactly one entry for the watched item, with its exact change.
 15. Watching never changes the total.
 16. Putting the same folders in front of every path in both listings changes the root's growth report only in the paths of its entries and moves.
+17. Which moves are found follows the stated rules exactly, however many folders look alike.
 
 ## Other rules
 - A listing has files only, so an empty folder isn't recorded. Sizes are taken as given, so a file with two hard links counts twice if both are listed.

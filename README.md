@@ -79,13 +79,14 @@ are made.
 
 It counts as one of the `-n` entries. The rest are chosen by the rule above, from the items that
 neither hold ITEM nor lie inside it, so if ITEM would have been named anyway, the report is the same.
-If ITEM is inside a new or gone folder, or a path that changed between a file and a folder, the rest of
-that goes to "everything else". If ITEM holds every file, it's the only entry.
+If ITEM is inside a new or gone folder, or a path that changed between a file and a folder, the rest
+of that goes to "everything else". If ITEM holds every file, it's the only entry.
 
 ITEM is a whole path from the root, and has to be strictly beneath PATH. If it isn't, or there's a
 second `--watch`, the exit code is 2. If neither survey has it, the exit code is 1. With `--moves`,
-give a moved item by its new path. Its old path is refused with exit code 1, and the message gives the
-path to watch instead. A gone folder that the moves emptied is refused too, since everything in it moved.
+give a moved item by its new path. Its old path is refused with exit code 1, and the message gives
+the path to watch instead. A gone folder that the moves emptied is refused too, with the message that
+everything in it moved.
 
 ## Seeing through moves
 A folder that moved shows up as gone and as new, which can hide the growth. `--moves` prints the
@@ -108,7 +109,7 @@ new items are matched at any depth beneath PATH:
 - A match has to share at least 1 MiB. Those that share most are taken first, and one is skipped if
   either of its items is, holds or lies inside one that's been taken.
 - Of those that share equally many bytes, the first is the one whose old and new sizes add up to
-  least, even if it lies inside another. So a folder that moved unchanged keeps its own partner.
+  least, even if it lies inside another. So an exact match beats a larger look-alike.
 
 A survey holds no contents, so a move is a guess:
 - A copy isn't a move, since the original isn't gone.
@@ -146,13 +147,16 @@ from bench/time_moves.py, and vary by a third from run to run:
 |-|-|-|
 | Nothing, on that file server | 2 s | 520 MB |
 | Three million of its files, in one folder | 5 s | 1.2 GB |
-| The same files, each to a folder of its own | 15 s | 2 GB |
+| The same files, each to a folder of its own | 12 s | 2.4 GB |
 | 2,000 identical folders of 20 files, each renamed | 20 ms | 14 MB |
-| 300,000 identical folders of 10 files | 2 s | 460 MB |
-| 300,000 folders with the same 10 file names and other sizes, a tenth of which changed | 19 s | 580 MB |
+| 300,000 identical folders of 10 files | 2 s | 500 MB |
+| 300,000 folders with the same 10 file names and other sizes, a tenth of which changed | 4 s | 530 MB |
+| A million uploads, each a folder of three pictures, unchanged | 9 s | 930 MB |
+| The same, with 10,000 new uploads as well | 9 s | 930 MB |
+| Nothing, but a cache's 16,000 folders of 20 files were replaced by 16,000 others | 8 s | 110 MB |
 
-Folders like the last ones, which look alike and also changed, take time that grows with the square
-of their number. So can a chain of nested folders above a file that changed.
+Folders that look alike, and also changed or were replaced, take time that grows with the square of
+their number. So can a chain of nested folders above a file that changed or was replaced.
 
 ## What's proved, and what's tested
 The claims are beside the code, and the longer lemmas are in src/proofs/. A claim about a result says
@@ -186,6 +190,8 @@ Proved, of any report that's made:
 
 None of that says that the entries explain the growth well. Only tested:
 - The entries are those that the rule above chooses, with the largest change first.
+- The root's report starts at the deepest folder that holds every file, so its total is the root's,
+  and the same folders in front of every path change only the paths that it shows.
 - A rotated log that the rule cancels doesn't crowd out real growth.
 - Watching an item that would be named anyway changes nothing.
 - Each entry, watched or not, has the sizes of the item at its path, and the watched item is the one
@@ -204,7 +210,8 @@ to catch any overlap, and that the moves leave the starting folder's size, and s
 
 Also only tested, against a plain version on generated disks: what's gone or new, what two items
 share, which matches are taken and in what order, that `--watch` doesn't change them, and that the
-report is exactly what plain `growth` prints had the moves been made first.
+report is exactly what plain `growth` prints had the moves been made first. So is that a folder that
+moved unchanged is followed among look-alikes, and what's said of a watched item that moved.
 
 ### Order, and getting every file back
 That the listing's order never affects the file, and that every file comes back with its name and

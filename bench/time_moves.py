@@ -70,6 +70,27 @@ def loose_files(is_later):
         yield MIB + file, f"/d{(file + is_later) % 1000}/f{file}"
 
 
+def uploads(count, new_count):
+    """Folders of three pictures, which move unchanged, and are joined by some new ones."""
+
+    def visit(is_later):
+        rng = random.Random(1)
+        for _ in range(count + is_later * new_count):
+            name, size = f"{rng.getrandbits(64):016x}", rng.randrange(2 * MIB, 8 * MIB)
+            folder = f"/uploads/{name[:2]}/{name}" if is_later else f"/uploads/{name}"
+            for picture, part in ("original", 1), ("medium", 10), ("thumb", 100):
+                yield size // part, f"{folder}/{picture}.jpg"
+
+    return visit
+
+
+def replaced_cache(is_later):
+    rng = random.Random(is_later)
+    for video in range(16_000):
+        for part in range(20):
+            yield rng.randrange(MIB, 3 * MIB), f"/cache/v{is_later}_{video}/seg{part}.ts"
+
+
 cases = {
     "none": server(lambda rng, size, path: (in_use(rng, size), path)),
     "whole": server(lambda rng, size, path: (in_use(rng, size), "/mnt/disk" + path)),
@@ -84,6 +105,9 @@ cases = {
     "lookalikes_in_use": renamed(30_000, 100, any_size, in_use),
     "small_lookalikes_in_use": renamed(300_000, 10, any_size, in_use),
     "rewritten": renamed(2000, 100, any_size, any_size),
+    "uploads": uploads(1_000_000, 0),
+    "more_uploads": uploads(1_000_000, 10_000),
+    "replaced_cache": replaced_cache,
 }
 
 program = sys.argv[1]
