@@ -50,6 +50,19 @@ If every name ends with a CR, the listing is taken to be from Windows, so only `
 `--force` replaces only an empty file, or one that begins with a survey's mark and version, even if
 it's damaged further on. Any other file is refused by its first bytes, before the listing is read.
 
+## Limits that you may meet
+- Two surveys only match up if they were listed from the same place.
+- Only slashes divide folders. Backslashes don't, so `C:\Users\ann\a.txt` is packed as one name in
+  the root, with no warning. Change them to slashes before you pack a listing from Windows.
+- Reports show control characters and bytes that aren't UTF-8 as `\xNN`, and a backslash as `\\`. A
+  path that's shown with such an escape can't be pasted back as PATH or ITEM. Give its real bytes,
+  as in `"$(printf '/caf\351')"` for `/caf\xe9`.
+- Fifty children that grew equally get no entry, whatever `-n` is, though forty-nine do. The report
+  names the folder that holds them instead. If that's the starting folder, the report has only
+  "everything else" and any watched item, as it does whenever change is spread too thinly.
+- If another program writes into a large survey or listing while it's being read, that's noticed by
+  the file's size and time. A write that keeps both may go unseen, and give a mix of old and new.
+
 ## How growth is explained
 The starting folder has the whole explanation. Each folder divides its share among its children, in
 proportion to how much each grew or shrank. An item `d` levels down is worth `d / (d + 1)` of its
@@ -59,8 +72,9 @@ So one runaway log is named itself, and a thousand small mails are named by thei
 that's new or gone is named whole.
 
 An item that changed over ten times as much as its folder did, such as a rotated log, is taken to be
-canceled by its neighbors. It isn't named, and such items count only for their net change. That
-doesn't apply to the starting folder's own children, so to see inside any folder, give its path.
+canceled by its neighbors. It isn't named, and such items count only for their net change. So a large
+rotated log can still be named if its folder grew by a tenth of it. The starting folder's own
+children are never canceled, so to see inside any folder, give its path.
 
 The starting folder is PATH. If that's the root or isn't given, it's the deepest folder that holds
 every file of both surveys, though the total's line still says `/`. So a listing of /mnt/data gets
