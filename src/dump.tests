@@ -8,7 +8,7 @@ fn dumped(bytes: [u8], ending: Ending = :newline, piece_size: Size = 100) -> Lis
 
 fn expect_round_trip(files: [File]) {
   in_order = files.sorted_by(file => file.path.replace("/", "\0"))
-  expect dumped(samples.pack(samples.listing_of(files))) == samples.listing_of(in_order).bytes
+  expect dumped(samples.pack_files(files)) == samples.listing_of(in_order).bytes
 }
 
 test "every file comes back with its name and size" (disk: List<SampleFile>) {

@@ -12,15 +12,15 @@ fn report_of(
   lookup_cost: Int = usual_lookup_cost,
   watched: Str? = none,
 ) -> Report {
-  (old_bytes, new_bytes) = (samples.pack(old_listing), samples.pack(new_listing))
-  var before = samples.open(old_bytes), after = samples.open(new_bytes)
-  start = Pair { before: before.find(folder), after: after.find(folder) }
-  item = watched.map(path => Watched {
-    path: path.bytes[folder.size..],
-    pair: Pair { before: before.find(path), after: after.find(path) },
-  })
+  samples.with_listings(old_listing, new_listing, (edit before, edit after) => {
+    start = Pair { before: before.find(folder), after: after.find(folder) }
+    item = watched.map(path => Watched {
+      path: path.bytes[folder.size..],
+      pair: Pair { before: before.find(path), after: after.find(path) },
+    })
 
-  explain(edit before, edit after, start, limit, item, lookup_cost)
+    explain(edit before, edit after, start, limit, item, lookup_cost)
+  })
 }
 
 fn summary(old_listing: Str, new_listing: Str, limit: Limit = 10, watched: Str? = none) -> Text {
@@ -362,11 +362,11 @@ fn forged(other_name: Str) -> List<u8> {
 }
 
 fn paths_with_forged(other_name: Str, lookup_cost: Int) -> List<Text> {
-  (old_bytes, new_bytes) = (samples.pack("1 z\n"), forged(other_name))
-  var before = samples.open(old_bytes), after = samples.open(new_bytes)
-  start = Pair { before: before.root(), after: after.root() }
-  explain(edit before, edit after, start, 10, none, lookup_cost).entries
-    .map(e => e.path.utf8_lossy())
+  samples.with_surveys(samples.pack("1 z\n"), forged(other_name), (edit before, edit after) => {
+    start = Pair { before: before.root(), after: after.root() }
+    explain(edit before, edit after, start, 10, none, lookup_cost).entries
+      .map(e => e.path.utf8_lossy())
+  })
 }
 
 test "a forged name can't put one entry's path inside another's" {

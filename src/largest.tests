@@ -20,7 +20,7 @@ fn plain_find(files: [File], folder: Str, among: Among, limit: Limit) -> List<(T
 }
 
 fn expect_as_plain(files: [File], among: Among, limit: Limit) {
-  bytes = samples.pack(samples.listing_of(files))
+  bytes = samples.pack_files(files)
   var disk = samples.open(bytes)
   for path in ["", "/a", "/d1"] {
     folder = disk.find(path) else continue

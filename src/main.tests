@@ -662,8 +662,8 @@ fn watch_refusal(item: Str, old_files: [File], new_files: [File], made: [(Text, 
 test "only an item that neither survey has is said not to be there" (seed: u32) with scenarios {
   with_tool(() => {
     (old_files, new_files) = plain_moves.any_visits(seed)
-    scenarios.write_file("a", samples.pack(samples.listing_of(old_files)))
-    scenarios.write_file("b", samples.pack(samples.listing_of(new_files)))
+    scenarios.write_file("a", samples.pack_files(old_files))
+    scenarios.write_file("b", samples.pack_files(new_files))
     var rng = random.new(seed)
     for folder in ["", "/a"] {
       made = plain_moves.find(old_files, new_files, folder)

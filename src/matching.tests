@@ -4,19 +4,18 @@ import ./samples { File }
 import ./strays
 
 fn expect_as_plain(old_files: [File], new_files: [File]) {
-  old_bytes = samples.pack(samples.listing_of(old_files))
-  new_bytes = samples.pack(samples.listing_of(new_files))
-  var before = samples.open(old_bytes), after = samples.open(new_bytes)
-  (old_root, new_root) = (before.root(), after.root())
-  (gone, added) = strays.find(edit before, edit after, old_root, new_root)
-  expected = plain_moves.find(old_files, new_files, "")
-  for widening in [2, 3, usual_widening] {
-    paths = take_best(gone.nodes, added.nodes, widening).map(found => {
-      (gone.path_of(found.gone).utf8_lossy(), added.path_of(found.added).utf8_lossy())
-    })
+  samples.with_disks(old_files, new_files, (edit before, edit after) => {
+    (old_root, new_root) = (before.root(), after.root())
+    (gone, added) = strays.find(edit before, edit after, old_root, new_root)
+    expected = plain_moves.find(old_files, new_files, "")
+    for widening in [2, 3, usual_widening] {
+      paths = take_best(gone.nodes, added.nodes, widening).map(found => {
+        (gone.path_of(found.gone).utf8_lossy(), added.path_of(found.added).utf8_lossy())
+      })
 
-    expect paths == expected
-  }
+      expect paths == expected
+    }
+  })
 }
 
 test "how a search is divided into rounds never changes the moves" (seed: u32) {

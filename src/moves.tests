@@ -3,11 +3,11 @@ import ./plain_moves { mebibyte }
 import ./samples { File }
 
 fn paths_moved(old_listing: Str, new_listing: Str, folder: Str = "") -> List<(Text, Text)> {
-  (old_bytes, new_bytes) = (samples.pack(old_listing), samples.pack(new_listing))
-  var before = samples.open(old_bytes), after = samples.open(new_bytes)
-  start = Pair { before: before.find(folder), after: after.find(folder) }
-  find(edit before, edit after, start).map(move => {
-    (folder + move.before.path.utf8_lossy(), folder + move.after.path.utf8_lossy())
+  samples.with_listings(old_listing, new_listing, (edit before, edit after) => {
+    start = Pair { before: before.find(folder), after: after.find(folder) }
+    find(edit before, edit after, start).map(move => {
+      (folder + move.before.path.utf8_lossy(), folder + move.after.path.utf8_lossy())
+    })
   })
 }
 

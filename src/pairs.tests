@@ -1,19 +1,18 @@
 import ./samples { File, SampleFile }
 
 fn expect_as_plain(old_files: [File], new_files: [File], folder: Str) {
-  old_bytes = samples.pack(samples.listing_of(old_files))
-  new_bytes = samples.pack(samples.listing_of(new_files))
-  var before = samples.open(old_bytes), after = samples.open(new_bytes)
-  var visited = List<(Text, Int?, Int?)>()
-  start = Pair { before: before.find(folder), after: after.find(folder) }
-  each_child(edit before, edit after, start, each(3, batch_size), (name, pair) => {
-    visited.push(("{folder}/{name.utf8_lossy()}", pair.before?.size, pair.after?.size))
-  })
+  samples.with_disks(old_files, new_files, (edit before, edit after) => {
+    var visited = List<(Text, Int?, Int?)>()
+    start = Pair { before: before.find(folder), after: after.find(folder) }
+    each_child(edit before, edit after, start, each(3, batch_size), (name, pair) => {
+      visited.push(("{folder}/{name.utf8_lossy()}", pair.before?.size, pair.after?.size))
+    })
 
-  expected = samples.all_paths(old_files + new_files)
-    .filter(path => path.cut_last('/').0 == folder)
-    .map(path => (path, size_if_there(old_files, path), size_if_there(new_files, path)))
-  expect visited == expected
+    expected = samples.all_paths(old_files + new_files)
+      .filter(path => path.cut_last('/').0 == folder)
+      .map(path => (path, size_if_there(old_files, path), size_if_there(new_files, path)))
+    expect visited == expected
+  })
 }
 
 fn size_if_there(files: [File], path: Str) -> Int? {

@@ -4,19 +4,19 @@ import ./samples
 
 test "gives the very survey that would have been packed after the moves" (seed: u32) {
   (old_files, new_files) = plain_moves.any_visits(seed)
-  old_bytes = samples.pack(samples.listing_of(old_files))
-  new_bytes = samples.pack(samples.listing_of(new_files))
-  var before = samples.open(old_bytes), after = samples.open(new_bytes)
-  for path in ["", "/a"] {
-    folder = before.find(path) else continue
-    made = moves.find(edit before, edit after, Pair { before: folder, after: after.find(path) })
-    expected = plain_moves.apply(
-      old_files.filter(file => samples.is_at_or_in(file.path, path)),
-      made.map(move => (path + move.before.path.utf8_lossy(), path + move.after.path.utf8_lossy())),
-    )
+  samples.with_disks(old_files, new_files, (edit before, edit after) => {
+    for path in ["", "/a"] {
+      folder = before.find(path) else continue
+      made = moves.find(edit before, edit after, Pair { before: folder, after: after.find(path) })
+      expected = plain_moves.apply(
+        old_files.filter(file => samples.is_at_or_in(file.path, path)),
+        made.map(
+          move => (path + move.before.path.utf8_lossy(), path + move.after.path.utf8_lossy())
+        ),
+      )
 
-    tuning = Tuning { chunk_size: 50 + seed % 200, seed }
-    expect survey_after(edit before, path, folder, made, tuning)
-      == samples.pack(samples.listing_of(expected))
-  }
+      tuning = Tuning { chunk_size: 50 + seed % 200, seed }
+      expect survey_after(edit before, path, folder, made, tuning) == samples.pack_files(expected)
+    }
+  })
 }

@@ -8,7 +8,7 @@ import ./name_list { NameList }
 import ./plain_format
 import ./plain_moves
 import ./plain_tree
-import ./samples { File, SampleFile }
+import ./samples { File, SampleFile, pack_files }
 
 // Reads back each line's exact number, and its path or other label, as a person would.
 fn printed_rows(report: Str) -> List<(Int, Text)> {
@@ -25,33 +25,50 @@ test "each line that growth prints has the change at its path, and no file is in
   added: List<SampleFile>,
 ) {
   (old_files, new_files) = (samples.files_of(removed + kept), samples.files_of(added + kept))
-  old_bytes = samples.pack(samples.listing_of(old_files))
-  new_bytes = samples.pack(samples.listing_of(new_files))
-  var before = samples.open(old_bytes), after = samples.open(new_bytes)
-  moves = new_files + old_files.map(file => File { ..file, size: -file.size })
-  for folder in [""] + samples.all_paths(moves).first_items(2) {
-    rows = printed_rows(changes(edit before, edit after, folder, 3))
-    entries = rows[..rows.size - 2]
-    for (change, path) in entries {
-      expect change == samples.size_at(moves, path) and samples.is_at_or_in(path, folder)
-      expect entries.count(((_, other)) => samples.is_at_or_in(other, path)) == 1
-    }
+  samples.with_disks(old_files, new_files, (edit before, edit after) => {
+    moves = new_files + old_files.map(file => File { ..file, size: -file.size })
+    for folder in [""] + samples.all_paths(moves).first_items(2) {
+      rows = printed_rows(changes(edit before, edit after, folder, 3))
+      entries = rows[..rows.size - 2]
+      for (change, path) in entries {
+        expect change == samples.size_at(moves, path) and samples.is_at_or_in(path, folder)
+        expect entries.count(((_, other)) => samples.is_at_or_in(other, path)) == 1
+      }
 
-    unnamed =
-      moves.filter(file => not entries.any(((_, path)) => samples.is_at_or_in(file.path, path)))
-    expect rows[rows.size - 2] == (samples.size_at(unnamed, folder), "everything else")
-    expect rows[rows.size - 1] == (samples.size_at(moves, folder), "total of {folder}")
-  }
+      unnamed =
+        moves.filter(file => not entries.any(((_, path)) => samples.is_at_or_in(file.path, path)))
+      expect rows[rows.size - 2] == (samples.size_at(unnamed, folder), "everything else")
+      expect rows[rows.size - 1] == (samples.size_at(moves, folder), "total of {folder}")
+    }
+  })
 }
 
 const tuning = Tuning { chunk_size: 1000, sample_step: 10, seed: 1 }
 
-fn with_moves(old_bytes: [u8], new_bytes: [u8], folder: Str = "", limit: Limit = 10) -> Text {
-  var before = samples.open(old_bytes), after = samples.open(new_bytes)
-  changes_and_moves(edit before, edit after, folder, limit, tuning)
+fn plain_report(
+  old_bytes: [u8],
+  new_bytes: [u8],
+  folder: Str = "",
+  limit: Limit = 10,
+  watched: Str? = none,
+) -> Text {
+  samples.with_surveys(old_bytes, new_bytes, (edit before, edit after) => {
+    changes(edit before, edit after, folder, limit, watched.map(path => path.bytes))
+  })
 }
 
-fn pack_files(files: [File]) -> List<u8> { samples.pack(samples.listing_of(files)) }
+fn moves_report(
+  old_bytes: [u8],
+  new_bytes: [u8],
+  folder: Str = "",
+  limit: Limit = 10,
+  watched: Str? = none,
+) -> Text {
+  samples.with_surveys(old_bytes, new_bytes, (edit before, edit after) => {
+    item = watched.map(path => path.bytes)
+    changes_and_moves(edit before, edit after, folder, limit, tuning, item)
+  })
+}
 
 test "with moves, it's the plain report had they been made first, and has the same total" (
   seed: u32,
@@ -61,8 +78,7 @@ test "with moves, it's the plain report had they been made first, and has the sa
   for folder in [""] + samples.all_paths(new_files).first_items(1) {
     made = plain_moves.find(old_files, new_files, folder)
     moved_bytes = pack_files(plain_moves.apply(old_files, made))
-    var moved = samples.open(moved_bytes), after = samples.open(new_bytes)
-    plain = changes(edit moved, edit after, folder, limit)
+    plain = plain_report(moved_bytes, new_bytes, folder, limit)
     var expected = copy plain
     for (old_path, new_path) in made.first_items(limit) {
       slash = if plain_moves.is_file(old_files, old_path) { "" } else { "/" }
@@ -71,7 +87,7 @@ test "with moves, it's the plain report had they been made first, and has the sa
     }
 
     if made.size > limit { expected.add("and {made.size - limit} more moved\n") }
-    expect with_moves(pack_files(old_files), new_bytes, folder, limit) == expected
+    expect moves_report(pack_files(old_files), new_bytes, folder, limit) == expected
     total = samples.size_at(new_files, folder) - samples.size_at(old_files, folder)
     expect printed_rows(plain).last() == (total, "total of {folder}")
   }
@@ -82,13 +98,12 @@ test "watching an item changes neither the moves nor the total" (seed: u32) {
   moved_files = plain_moves.apply(old_files, plain_moves.find(old_files, new_files, ""))
   (old_bytes, new_bytes) = (pack_files(old_files), pack_files(new_files))
   (moved_bytes, paths) = (pack_files(moved_files), samples.all_paths(moved_files + new_files))
-  var before = samples.open(old_bytes), moved = samples.open(moved_bytes)
-  var after = samples.open(new_bytes), rng = random.new(seed)
+  var rng = random.new(seed)
   (item, limit) = (rng.choice(paths) else return, 1 + rng.below(5))
-  plain = changes(edit moved, edit after, "", limit, item.bytes)
-  list = with_moves(old_bytes, new_bytes, "", limit)
-    .trim_prefix(changes(edit moved, edit after, "", limit))
-  expect changes_and_moves(edit before, edit after, "", limit, tuning, item.bytes) == plain + list
+  plain = plain_report(moved_bytes, new_bytes, "", limit, item)
+  list = moves_report(old_bytes, new_bytes, "", limit)
+    .trim_prefix(plain_report(moved_bytes, new_bytes, "", limit))
+  expect moves_report(old_bytes, new_bytes, "", limit, item) == plain + list
 
   rows = printed_rows(plain)
   change = samples.size_at(new_files, item) - samples.size_at(moved_files, item)
@@ -107,13 +122,9 @@ fn report_under(
 ) -> Text {
   old_bytes = pack_files(plain_moves.apply(visits.0, [("", prefix)]))
   new_bytes = pack_files(plain_moves.apply(visits.1, [("", prefix)]))
-  var before = samples.open(old_bytes), after = samples.open(new_bytes)
-  item = watched.map(path => concat([prefix, path]))
-  if has_moves {
-    return changes_and_moves(edit before, edit after, "", limit, tuning, item)
-  }
-
-  changes(edit before, edit after, "", limit, item)
+  item = watched.map(path => "{prefix}{path}")
+  if has_moves { return moves_report(old_bytes, new_bytes, "", limit, item) }
+  plain_report(old_bytes, new_bytes, "", limit, item)
 }
 
 test "the same folders in front of every path change only the paths in the root's report" (
@@ -141,17 +152,18 @@ test "the root has the entries of the deepest folder that holds every file" (see
   deepest = samples.all_paths(files)
       .last_where(path => files.all(file => file.path.starts_with("{path}/")))
     else panic("/m does")
-  (old_bytes, new_bytes) = (pack_files(old_files), pack_files(new_files))
-  var before = samples.open(old_bytes), after = samples.open(new_bytes)
-  expect changes(edit before, edit after, "", 5)
-    == changes(edit before, edit after, deepest, 5).replace("total of {deepest}/", "total of /")
+  samples.with_disks(old_files, new_files, (edit before, edit after) => {
+    expect changes(edit before, edit after, "", 5)
+      == changes(edit before, edit after, deepest, 5).replace("total of {deepest}/", "total of /")
+  })
 }
 
 fn rows_of(old_listing: Str, new_listing: Str, folder: Str = "", watched: Str? = none) -> Text {
-  (old_bytes, new_bytes) = (samples.pack(old_listing), samples.pack(new_listing))
-  var before = samples.open(old_bytes), after = samples.open(new_bytes)
-  rows = printed_rows(changes(edit before, edit after, folder, 10, watched.map(path => path.bytes)))
-  rows[..rows.size - 1].map(((change, label)) => "{label} {change}").join(", ")
+  samples.with_listings(old_listing, new_listing, (edit before, edit after) => {
+    rows =
+      printed_rows(changes(edit before, edit after, folder, 10, watched.map(path => path.bytes)))
+    rows[..rows.size - 1].map(((change, label)) => "{label} {change}").join(", ")
+  })
 }
 
 fn thin_spread(folder: Str, size: Int) -> Text {
@@ -181,7 +193,7 @@ test "an empty file has to be held too" {
 
 test "the folder that holds every file is found once the moves are made" {
   before = samples.pack(thin_spread("/old", 1 << 20))
-  expect with_moves(before, samples.pack(thin_spread("/m/n", (1 << 20) + 1))) == """
+  expect moves_report(before, samples.pack(thin_spread("/m/n", (1 << 20) + 1))) == """
     +60  +60 B  everything else
     +60  +60 B  total of /  (was 60.0 MiB)
     moved /old/ -> /m/n/  (was 60.0 MiB)\n
@@ -191,7 +203,7 @@ test "the folder that holds every file is found once the moves are made" {
 test "a folder that the moves empty is new, and one that they fill isn't" {
   before = samples.pack("1048576 a/x\n")
   after = samples.pack("300 a/y\n1048576 b/x\n2097152 b/z\n4194304 a/z\n")
-  expect with_moves(before, after) == """
+  expect moves_report(before, after) == """
     +4,194,604  +4.0 MiB  /a/  (new)
     +2,097,152  +2.0 MiB  /b/z  (new)
              0       0 B  everything else
@@ -203,7 +215,7 @@ test "a folder that the moves empty is new, and one that they fill isn't" {
 test "a moved name may hold any bytes" {
   before = samples.pack("1048576 / x\n\r\0", :nul)
   after = samples.pack(concat(["1048576 /", [0xff], "\t/ x\n\r\0"]), :nul)
-  expect with_moves(before, after).lines() == [
+  expect moves_report(before, after).lines() == [
     "0  0 B  everything else",
     "0  0 B  total of /  (was 1.0 MiB)",
     `moved / x\x0a\x0d -> /\xff\x09/ x\x0a\x0d  (was 1.0 MiB)`,
@@ -218,7 +230,7 @@ test "forged names can't make moves change the total, or another item's path" {
     sizes: [50, each(50, 60), 1 << 20],
   })
 
-  expect with_moves(forged, samples.pack("1048576 b/x\n")) fails :bad_names
+  expect moves_report(forged, samples.pack("1048576 b/x\n")) fails :bad_names
 }
 
 // Its answers may be wrong, but each command has to end with an answer or a refusal.
@@ -269,8 +281,8 @@ test "nor does one where things have moved" {
     var forged = copy original[..original.size - 4]
     forged[bit / 8] ^= u8(1 << (bit % 8))
     forged.put_le32(crc.crc32(0, forged))
-    moved += Int((with_moves(forged, other) catch _ { "" }).contains("moved"))
-    _ = with_moves(other, forged) catch _ { "" }
+    moved += Int((moves_report(forged, other) catch _ { "" }).contains("moved"))
+    _ = moves_report(other, forged) catch _ { "" }
   }
 
   expect moved > original.size / 2  // Many forgeries get all the way.
@@ -278,7 +290,7 @@ test "nor does one where things have moved" {
 
 test "nor do forged bytes in a survey of several blocks" (forgeries: List<(u16, u8)>) {
   set_time_limit(120s)
-  original = samples.pack(samples.listing_of(samples.many_files(150)))
+  original = pack_files(samples.many_files(150))
   var body = copy original[..original.size - 4]
   for (position, byte) in forgeries.first_items(4) {
     at = Int(position) * 31 % body.size

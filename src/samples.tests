@@ -67,7 +67,35 @@ pub fn pack(text: [u8], ending: listing.Ending = :newline, scale: Size = 1000) -
   packing.encode(built, names)
 }
 
+pub fn pack_files(files: [File]) -> List<u8> { pack(listing_of(files)) }
+
 pub fn open(bytes: [u8]) -> Survey { Survey.open(Region.of(bytes)) }
+
+// Opens an earlier survey and a later one. They borrow their bytes, so they can't be returned.
+pub fn with_surveys<T: Owned, E>(
+  old_bytes: [u8],
+  new_bytes: [u8],
+  use: fn(edit Survey, edit Survey) -> T fails E,
+) -> T {
+  var before = open(old_bytes), after = open(new_bytes)
+  use(edit before, edit after)
+}
+
+pub fn with_listings<T: Owned, E>(
+  old_listing: [u8],
+  new_listing: [u8],
+  use: fn(edit Survey, edit Survey) -> T fails E,
+) -> T {
+  with_surveys(pack(old_listing), pack(new_listing), use)
+}
+
+pub fn with_disks<T: Owned, E>(
+  old_files: [File],
+  new_files: [File],
+  use: fn(edit Survey, edit Survey) -> T fails E,
+) -> T {
+  with_surveys(pack_files(old_files), pack_files(new_files), use)
+}
 
 // Enough files to fill several blocks of totals and buckets of names.
 pub fn many_files(count: Int) -> List<File> {

@@ -19,14 +19,13 @@ fn expect_side(found: Strays, files: [File], others: [File], folder: Str) {
 }
 
 fn expect_as_plain(old_files: [File], new_files: [File], folder: Str) {
-  old_bytes = samples.pack(samples.listing_of(old_files))
-  new_bytes = samples.pack(samples.listing_of(new_files))
-  var before = samples.open(old_bytes), after = samples.open(new_bytes)
-  (some(old_folder), some(new_folder)) = (before.find(folder), after.find(folder)) else return
-  if not old_folder.is_folder or not new_folder.is_folder { return }
-  (gone, added) = find(edit before, edit after, old_folder, new_folder)
-  expect_side(gone, old_files, new_files, folder)
-  expect_side(added, new_files, old_files, folder)
+  samples.with_disks(old_files, new_files, (edit before, edit after) => {
+    (some(old_folder), some(new_folder)) = (before.find(folder), after.find(folder)) else return
+    if not old_folder.is_folder or not new_folder.is_folder { return }
+    (gone, added) = find(edit before, edit after, old_folder, new_folder)
+    expect_side(gone, old_files, new_files, folder)
+    expect_side(added, new_files, old_files, folder)
+  })
 }
 
 test "matches a plain version" (old_disk: List<SampleFile>, new_disk: List<SampleFile>) {

@@ -4,7 +4,7 @@ import ./dump
 import ./samples { File, SampleFile }
 
 fn expect_every_size(files: [File]) {
-  bytes = samples.pack(samples.listing_of(files))
+  bytes = samples.pack_files(files)
   var survey = samples.open(bytes)
   for path in [""] + samples.all_paths(files) {
     item = survey.find(path) else panic("{path} is missing")
@@ -33,10 +33,10 @@ test "a name from elsewhere in the survey isn't found" {
 
 test "the listing's order never affects the file" (disk: List<SampleFile>, seed: u32) {
   var files = samples.files_of(disk), rng = random.new(seed)
-  expected = samples.pack(samples.listing_of(files))
+  expected = samples.pack_files(files)
   files = files + files.first_items(2)  // Nor do repeated lines.
   rng.shuffle(edit files)
-  expect samples.pack(samples.listing_of(files)) == expected
+  expect samples.pack_files(files) == expected
 }
 
 // A name of any bytes, which often begins like an earlier one and is sometimes very long.
