@@ -44,6 +44,8 @@ test "a bad listing is explained, and writes nothing" with scenarios {
       == refused("line 2: the path doesn't end in a file's name")
     expect run_command("pack - -o a", input: "1 a\u{1b}\n2 a\u{1b}\n")
       == refused(`/a\x1b is listed with two different sizes`)
+    expect run_command("pack - -o a", input: "5 /a/b\n6 ./a//b\n")
+      == refused("/a/b is listed with two different sizes")
     expect run_command("pack - -o a", input: "1 a/b\n1 a\n")
       == refused("/a is listed as a file, but has files beneath it. List only files")
     expect run_command("pack - -o a", input: "9223372036854775807 a\n1 b\n")
@@ -219,6 +221,15 @@ fn with_january(scene: fn()) {
   })
 }
 
+// Packs two listings as the surveys jan and feb.
+fn with_visits(old_listing: Str, new_listing: Str, scene: fn()) {
+  with_tool(() => {
+    expect run_command("pack - -o jan", input: old_listing).exit_code == 0
+    expect run_command("pack - -o feb", input: new_listing).exit_code == 0
+    scene()
+  })
+}
+
 test "ls shows children that add up to their folder" with scenarios {
   with_january(() => {
     expect run_command("ls jan") == printed([
@@ -271,6 +282,63 @@ test "dump prints the listing, with NULs if it has to" with scenarios {
   })
 }
 
+// Its paths are spelled in several ways, /swap is there twice, and one name has to be escaped.
+const untidy_january = [
+  "90000 /home/ann/video.mp4",
+  "7000 /home/bob/to\ndo\\x",
+  "0 /empty",
+  "7000 var//db",
+  "7000 ./swap",
+  "1048576 /var/log/app-01",
+  "2000 /var/log/db.log",
+  "7000 /swap",
+].join("\0") + "\0"
+
+const untidy_february = [
+  "90000 /home/ann/video.mp4",
+  "7000 /home/bob/to\ndo\\x",
+  "0 /empty",
+  "16000 /var/db/data",
+  "1048576 /var/log/app-02",
+  "52000 /var/log/db.log",
+].join("\0") + "\0"
+
+test "each report on an untidy listing has plain paths, escaped names and ties in order"
+    with scenarios {
+  with_tool(() => {
+    expect run_command("pack - -0 -o jan", input: untidy_january).exit_code == 0
+    expect run_command("pack - -0 -o feb", input: untidy_february).exit_code == 0
+    expect run_command("ls jan -n 3") == printed([
+      "1,057,576   1.0 MiB  /var/  (3 files)",
+      "   97,000  94.7 KiB  /home/  (2 files)",
+      "    7,000   6.8 KiB  /swap",
+      "        0       0 B  everything else  (1 file)",
+      "1,161,576   1.1 MiB  total of /  (7 files)",
+    ])
+    expect run_command("top jan -n 4") == printed([
+      "1,048,576   1.0 MiB  /var/log/app-01",
+      "   90,000  87.9 KiB  /home/ann/video.mp4",
+      `    7,000   6.8 KiB  /home/bob/to\x0ado\\x`,
+      "    7,000   6.8 KiB  /swap",
+      "    9,000   8.8 KiB  everything else  (3 files)",
+      "1,161,576   1.1 MiB  total of /  (7 files)",
+    ])
+    expect run_command("top jan --folders -n 3") == printed([
+      "1,057,576   1.0 MiB  /var/  (3 files)",
+      "1,050,576   1.0 MiB  /var/log/  (2 files)",
+      "   97,000  94.7 KiB  /home/  (2 files)",
+    ])
+    expect run_command("growth jan feb") == printed([
+      "+50,000  +48.8 KiB  /var/log/db.log  (was 2.0 KiB)",
+      " +9,000   +8.8 KiB  /var/db/  (was a file of 6.8 KiB)",
+      " -7,000   -6.8 KiB  /swap  (gone)",
+      "      0        0 B  everything else",
+      "+52,000  +50.8 KiB  total of /  (was 1.1 MiB)",
+    ])
+    expect run_command("dump jan") == refused(`the name to\x0ado\\x has a line break. Use -0`)
+  })
+}
+
 const february = """
   4100\t/home/ann/notes.txt
   90000\t/home/ann/video.mp4
@@ -281,8 +349,7 @@ const february = """
   """
 
 test "growth names what changed, and its lines add up" with scenarios {
-  with_january(() => {
-    scenarios.write_file("feb", samples.pack(february))
+  with_visits(january, february, () => {
     expect run_command("growth jan feb") == printed([
       "+50,000  +48.8 KiB  /var/log/app.log  (was 2.0 KiB)",
       "+12,000  +11.7 KiB  /home/eve/  (new)",
@@ -320,8 +387,7 @@ test "growth looks inside the one folder that was surveyed" with scenarios {
 }
 
 test "where nothing moved, --moves changes no answer or refusal" with scenarios {
-  with_january(() => {
-    scenarios.write_file("feb", samples.pack(february))
+  with_visits(january, february, () => {
     paths = ["", "home/eve", "swap", "var/db", "opt"].map(path => "jan feb {path}")
     for operands in paths + ["jan jan", "jan jan.txt", "missing feb", "jan feb -n 0"] {
       expect run_command("growth {operands} --moves") == run_command("growth {operands}")
@@ -330,10 +396,8 @@ test "where nothing moved, --moves changes no answer or refusal" with scenarios 
 }
 
 test "--moves shows the growth that a moved file would hide" with scenarios {
-  with_tool(() => {
-    scenarios.write_file("a", samples.pack("629145600 win.img\n10 log\n"))
-    scenarios.write_file("b", samples.pack("629145600 vm/win.img\n90 log\n"))
-    expect run_command("growth a b --moves") == printed([
+  with_visits("629145600 win.img\n10 log\n", "629145600 vm/win.img\n90 log\n", () => {
+    expect run_command("growth jan feb --moves") == printed([
       "+80  +80 B  /log  (was 10 B)",
       "  0    0 B  everything else",
       "+80  +80 B  total of /  (was 600.0 MiB)",
@@ -381,16 +445,8 @@ const after_moves = """
   5242880 /tie/z/g\n
   """
 
-fn with_moves(scene: fn()) {
-  with_tool(() => {
-    expect run_command("pack - -o jan", input: before_moves).exit_code == 0
-    expect run_command("pack - -o feb", input: after_moves).exit_code == 0
-    scene()
-  })
-}
-
 test "only --moves sees the growth inside a moved folder" with scenarios {
-  with_moves(() => {
+  with_visits(before_moves, after_moves, () => {
     expect run_command("growth jan feb --moves -n 2") == printed([
       "+52,428,800  +50.0 MiB  /var/log/app.log  (was 10.0 MiB)",
       "+41,943,040  +40.0 MiB  /data/db/orders  (was 2.9 GiB)",
@@ -410,7 +466,7 @@ test "only --moves sees the growth inside a moved folder" with scenarios {
 }
 
 test "what left the starting folder is simply gone" with scenarios {
-  with_moves(() => {
+  with_visits(before_moves, after_moves, () => {
     expect run_command("growth jan feb /home --moves") == printed([
       "0  0 B  everything else",
       "0  0 B  total of /home/  (was 700.0 MiB)",
@@ -425,7 +481,7 @@ test "what left the starting folder is simply gone" with scenarios {
 }
 
 test "halves, small folders, renamed files and copies aren't moves" with scenarios {
-  with_moves(() => {
+  with_visits(before_moves, after_moves, () => {
     expect run_command("growth jan feb /edge --moves") == printed([
       "-3,145,728  -3.0 MiB  /edge/a.iso  (gone)",
       "+3,145,728  +3.0 MiB  /edge/b.iso  (new)",
@@ -443,7 +499,7 @@ test "halves, small folders, renamed files and copies aren't moves" with scenari
 }
 
 test "the most shared bytes win, and then the first path" with scenarios {
-  with_moves(() => {
+  with_visits(before_moves, after_moves, () => {
     expect run_command("growth jan feb /tie --moves") == printed([
       "+3,145,728  +3.0 MiB  /tie/y/  (new)",
       "-2,097,152  -2.0 MiB  /tie/a.b/  (gone)",
@@ -457,12 +513,11 @@ test "the most shared bytes win, and then the first path" with scenarios {
 }
 
 test "a folder that moved unchanged isn't paired with a larger new one" with scenarios {
-  with_tool(() => {
-    kept = "1 vm/notes\n1 pool/notes\n"
-    scenarios.write_file("a", samples.pack("{kept}{30 << 30} vm/web/disk.img\n"))
-    later = "{kept}{30 << 30} pool/web/disk.img\n{50 << 30} pool/db/disk.img\n"
-    scenarios.write_file("b", samples.pack(later))
-    expect run_command("growth a b --moves") == printed([
+  kept = "1 vm/notes\n1 pool/notes\n"
+  before = "{kept}{30 << 30} vm/web/disk.img\n"
+  after = "{kept}{30 << 30} pool/web/disk.img\n{50 << 30} pool/db/disk.img\n"
+  with_visits(before, after, () => {
+    expect run_command("growth jan feb --moves") == printed([
       "+53,687,091,200  +50.0 GiB  /pool/db/  (new)",
       "              0        0 B  everything else",
       "+53,687,091,200  +50.0 GiB  total of /  (was 30.0 GiB)",
@@ -490,16 +545,8 @@ const after_mail = """
   2101248 /data/db/orders\n
   """
 
-fn with_mail(scene: fn()) {
-  with_tool(() => {
-    expect run_command("pack - -o jan", input: before_mail).exit_code == 0
-    expect run_command("pack - -o feb", input: after_mail).exit_code == 0
-    scene()
-  })
-}
-
 test "--watch names an item however little it changed, as one of the -n entries" with scenarios {
-  with_mail(() => {
+  with_visits(before_mail, after_mail, () => {
     expect run_command("growth jan feb --watch /var/mail") == printed([
       "+524,288,000  +500.0 MiB  /var/log/app.log  (was 10.0 MiB)",
       "+209,715,200  +200.0 MiB  /home/eve/  (new)",
@@ -517,7 +564,7 @@ test "--watch names an item however little it changed, as one of the -n entries"
 }
 
 test "--watch changes nothing if its item is named anyway" with scenarios {
-  with_mail(() => {
+  with_visits(before_mail, after_mail, () => {
     expect run_command("growth jan feb --watch ./home//eve/") == printed([
       "+524,288,000  +500.0 MiB  /var/log/app.log  (was 10.0 MiB)",
       "+209,715,200  +200.0 MiB  /home/eve/  (new)",
@@ -529,7 +576,7 @@ test "--watch changes nothing if its item is named anyway" with scenarios {
 }
 
 test "a watched item's path is from the root, whatever the starting folder" with scenarios {
-  with_mail(() => {
+  with_visits(before_mail, after_mail, () => {
     expect run_command("growth feb jan home/ --watch home/eve/a") == printed([
       "-209,715,200  -200.0 MiB  /home/eve/a  (gone)",
       "           0         0 B  everything else",
@@ -539,7 +586,7 @@ test "a watched item's path is from the root, whatever the starting folder" with
 }
 
 test "with --moves, a moved item is watched by its new path" with scenarios {
-  with_mail(() => {
+  with_visits(before_mail, after_mail, () => {
     expect run_command("growth jan feb --moves --watch /data/db") == printed([
       "+524,288,000  +500.0 MiB  /var/log/app.log  (was 10.0 MiB)",
       "+209,715,200  +200.0 MiB  /home/eve/  (new)",
@@ -554,7 +601,7 @@ test "with --moves, a moved item is watched by its new path" with scenarios {
 }
 
 test "an item is still watched if --moves finds none" with scenarios {
-  with_mail(() => {
+  with_visits(before_mail, after_mail, () => {
     (folder, item) = each(("/var", "/var/mail/ann"), ("/data", "/data/db/orders"))
     result = run_command("growth jan feb {folder} --moves --watch {item}")
     expect result == run_command("growth jan feb {folder} --watch {item}")
@@ -563,7 +610,7 @@ test "an item is still watched if --moves finds none" with scenarios {
 }
 
 test "a watched item that neither survey has is refused" with scenarios {
-  with_mail(() => {
+  with_visits(before_mail, after_mail, () => {
     for command in ["growth jan feb", "growth jan feb --moves"] {
       for item in ["/var/mial", "/etc/hosts/x", "/var/../etc"] {
         expect run_command("{command} --watch {item}") == refused("{item} isn't in the survey")
@@ -594,16 +641,8 @@ const after_data = """
   6442450944 /mnt/data/pool/scm/repo.pack\n
   """
 
-fn with_data(scene: fn()) {
-  with_tool(() => {
-    expect run_command("pack - -o jan", input: before_data).exit_code == 0
-    expect run_command("pack - -o feb", input: after_data).exit_code == 0
-    scene()
-  })
-}
-
 test "a disk that was listed as /mnt/data, from the root and from /mnt" with scenarios {
-  with_data(() => {
+  with_visits(before_data, after_data, () => {
     expect run_command("growth jan feb --moves") == printed([
       "+53,687,091,200  +50.0 GiB  /mnt/data/pool/db/  (new)",
       " +8,589,934,592   +8.0 GiB  /mnt/data/ann/app.log  (was 1000 B)",
@@ -636,7 +675,7 @@ test "a disk that was listed as /mnt/data, from the root and from /mnt" with sce
 }
 
 test "watching what moved doesn't look like a typing mistake" with scenarios {
-  with_data(() => {
+  with_visits(before_data, after_data, () => {
     expect run_command("growth jan feb --moves --watch /mnt/data/vm/web/disk.img")
       == refused("/mnt/data/vm/web/disk.img moved, so watch /mnt/data/pool/web/disk.img instead")
     expect run_command("growth jan feb --moves --watch /mnt/data/mail")
@@ -684,7 +723,7 @@ fn wrong_watch(message: Str) -> CommandResult {
 }
 
 test "a watched item has to be strictly beneath the starting folder" with scenarios {
-  with_mail(() => {
+  with_visits(before_mail, after_mail, () => {
     for item in ["/var/mail", "/home", "/homework", "/"] {
       expect run_command("growth jan feb /home --watch {item}")
         == wrong_watch("{item} isn't beneath /home/")
@@ -697,7 +736,7 @@ test "a watched item has to be strictly beneath the starting folder" with scenar
 }
 
 test "--watch is in the help, and is the one option that can't be repeated" with scenarios {
-  with_mail(() => {
+  with_visits(before_mail, after_mail, () => {
     help = run_command("growth --help").stdout
     expect help.contains("--watch ITEM") and not help.contains("repeated")
     for second in ["--watch /etc", "--watch=/var", "-n 1 -n 2 --watch /var"] {
