@@ -53,12 +53,12 @@ test "every name reads back" (names: List<List<NameByte>>) {
   expect_every_name(names.map(name => name.map(byte => u8(byte))))
 }
 
-test "at the edges of a bucket" {
+test "names read back at the edges of a bucket" {
   count = each(0, 1, 31, 32, 33, 64, 200)
   expect_every_name(List.filled_by(count, i => concat(["photo {i * 7}.jpg"])))
 }
 
-test "names that share more bytes than a count can hold" {
+test "names read back if they share more bytes than a count can hold" {
   expect_every_name(List.filled_by(6, i => concat(["x".repeat(253 + i), "y"])))
 }
 
@@ -77,7 +77,7 @@ test "no forged bit makes the lanes panic" (position: u16) {
   expect NameList.join(unpacked.lists).count() == dictionary.count
 }
 
-test "long names that share any number of bytes, across buckets" (seed: u32) {
+test "long names read back across buckets, however many bytes they share" (seed: u32) {
   var rng = random.new(seed), name = List<u8>()
   expect_every_name(List.filled_by(70, _ => {
     name.truncate(max(name.size - rng.below(60), 0))
@@ -87,7 +87,7 @@ test "long names that share any number of bytes, across buckets" (seed: u32) {
 }
 
 // Their codes are as long as their bytes, and one job's take more than the buffer that it reuses.
-test "many names that can't be shortened" {
+test "many names that can't be shortened read back" {
   var rng = random.new(1)
   names = List.filled_by(3000, _ => List.filled_by(120, _ => u8(1 + rng.below(255)))).sorted()
   bytes = encoded(names)

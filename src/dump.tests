@@ -15,7 +15,9 @@ test "every file comes back with its name and size" (disk: List<SampleFile>) {
   expect_round_trip(samples.files_of(disk))
 }
 
-test "a listing of several pieces" { expect_round_trip(samples.many_files(6000)) }
+test "every file comes back from a listing of several pieces" {
+  expect_round_trip(samples.many_files(6000))
+}
 
 test "a name may hold any bytes but a slash and NUL" (bytes: List<u8>) {
   line = concat(["7\t/x", bytes.filter(byte => byte != '/' and byte != 0), [0]])

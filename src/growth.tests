@@ -64,7 +64,7 @@ test "entries never nest, and the remainder is the change in all other files" (
   }
 }
 
-test "the rules hold in a larger tree" {
+test "in a larger tree, entries never nest and the remainder is the change in all other files" {
   files = samples.many_files(900)
   expect_rules(files[..600], files[200..], each(1, 5, 1000), each("", "/d2"))
 }
@@ -120,7 +120,10 @@ fn expect_as_plain(old_files: [File], new_files: [File], folder: Str) {
   }
 }
 
-test "matches a plain version" (old_disk: List<SampleFile>, new_disk: List<SampleFile>) {
+test "the entries are those that a plain version chooses" (
+  old_disk: List<SampleFile>,
+  new_disk: List<SampleFile>,
+) {
   for folder in ["", "/a"] {
     expect_as_plain(samples.files_of(old_disk), samples.files_of(new_disk), folder)
   }
@@ -142,7 +145,7 @@ test "bounds on the shares never change the report" (seed: u32) {
   expect_as_plain(old_files, any_visit(edit rng), "")
 }
 
-test "nor do they where a log was rotated" (seed: u32) {
+test "bounds on the shares never change the report where a log was rotated" (seed: u32) {
   var rng = random.new(seed)
   old_files = any_visit(edit rng) + [File { path: "/d0/e0/old", size: 50_000 }]
   new_files = any_visit(edit rng) + [File { path: "/d0/e0/new", size: 50_000 + rng.below(3000) }]
@@ -155,7 +158,7 @@ test "small files that were renamed take a share from a large one" {
   expect summary(before, numbered("a/x#", 300, 10) + "2000 a/log\n") == "/a 2000, rest 0"
 }
 
-test "a starting folder that used to be a larger file" {
+test "a starting folder that used to be a larger file gets the plain version's entries" {
   expect_as_plain([File { path: "/a", size: 9000 }], [File { path: "/a/b", size: 5 }], "/a")
 }
 
@@ -182,7 +185,7 @@ test "changes that cancel inside a folder don't crowd out real growth" {
   ) == "/home/x 10, rest 0"
 }
 
-test "nor is a rotated log named in place of the growth beside it" {
+test "a rotated log isn't named in place of the growth beside it" {
   expect summary(
     "1000000000 var/log/app-0101\n5 var/log/db.log\n",
     "1000000000 var/log/app-0201\n15000005 var/log/db.log\n",
@@ -237,12 +240,12 @@ test "a folder that's new, gone or replaced is named whole" {
     == "/new 30, /x 20, /gone -10, rest 0"
 }
 
-test "no change, and change that no few items explain" {
+test "there's no entry if nothing changed, or if no few items explain the change" {
   expect summary("5 a/b\n", "5 a/b\n") == "rest 0"
   expect summary(numbered("#", 200, 1), numbered("#", 200, 2)) == "rest 200"
 }
 
-test "the largest changes" {
+test "the largest possible changes are reported exactly" {
   most = Int.max_value()
   expect summary("{most} a/x\n0 b\n", "0 a/x\n{most} b\n") == "/a/x {-most}, /b {most}, rest 0"
   expect summary("{most} a/x\n0 b\n", "0 a/x\n{most} b\n", 1) == "/a/x {-most}, rest {most}"
@@ -296,7 +299,7 @@ fn small_files(disk: [SampleFile]) -> List<File> {
   samples.files_of(disk).map(file => File { ..file, size: file.size % 3 })
 }
 
-test "watching matches a plain version" (
+test "with a watched item, the entries are those that a plain version chooses" (
   old_disk: List<SampleFile>,
   new_disk: List<SampleFile>,
   seed: u32,

@@ -26,7 +26,7 @@ fn padded(first: [Int]) -> [Int; 256] {
   all
 }
 
-test "lengths and codes, worked by hand" {
+test "lengths and codes are those worked out by hand" {
   expect best_lengths(padded([8, 1, 0, 2, 4])) == padded([1, 3, 0, 3, 2])
   expect best_lengths(padded([0, 7])) == padded([0, 1])
   expect canonical_codes(padded([1, 3, 0, 3, 2])) == padded([0b0, 0b011, 0, 0b111, 0b01])
@@ -34,7 +34,7 @@ test "lengths and codes, worked by hand" {
 
 test "decoding undoes encoding" (symbols: List<(Context, u8)>) { expect_round_trip(symbols) }
 
-test "every byte in one context, with counts that would make long codes" {
+test "every byte of one context reads back, with counts that would make long codes" {
   var symbols = List<(Context, u8)>()
   for byte in 0..256 {
     symbols.grow_by(if byte < 14 { 1 << byte } else { 1 }, (256, u8(byte)))

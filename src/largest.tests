@@ -30,11 +30,15 @@ fn expect_as_plain(files: [File], among: Among, limit: Limit) {
   }
 }
 
-test "matches a plain version" (disk: List<SampleFile>, among: Among, limit: Limit) {
+test "the largest items are those that a plain version finds" (
+  disk: List<SampleFile>,
+  among: Among,
+  limit: Limit,
+) {
   expect_as_plain(samples.files_of(disk), among, limit)
 }
 
-test "ties go by path" (disk: List<SampleFile>, among: Among) {
+test "items of equal size are in the order of their paths" (disk: List<SampleFile>, among: Among) {
   expect_as_plain(
     samples.files_of(disk).map(file => File { ..file, size: file.size % 2 }),
     among,
@@ -42,6 +46,6 @@ test "ties go by path" (disk: List<SampleFile>, among: Among) {
   )
 }
 
-test "in a larger tree" {
+test "in a larger tree, the largest items are those that a plain version finds" {
   expect_as_plain(samples.many_files(200), each(Among.all), each(7, 1, 500))
 }

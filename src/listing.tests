@@ -18,7 +18,7 @@ test "with NUL endings, a name keeps its line breaks" {
   expect parse("1\ta\nb\r\02\tc\0", :nul) == ["1||a\nb\r", "2||c"]
 }
 
-test "the largest size" {
+test "a line may have the largest size, 2^63 - 1" {
   expect parse("9223372036854775807 a\n") == ["9223372036854775807||a"]
 }
 

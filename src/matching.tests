@@ -34,13 +34,15 @@ fn lookalikes(edit rng: random.Rng, prefix: Str) -> List<File> {
     .filter(_ => rng.below(7) > 0)
 }
 
-test "nor where many folders compete for the same partners" (seed: u32) {
+test "the moves are the plain version's where many folders compete for the same partners" (
+  seed: u32,
+) {
   var rng = random.new(seed)
   old_files = lookalikes(edit rng, "old")
   expect_as_plain(old_files, lookalikes(edit rng, "new"))
 }
 
-test "nor where they're too large for their sketches to tell them apart" (seed: u32) {
+test "the moves are the plain version's where sketches can't tell huge folders apart" (seed: u32) {
   var rng = random.new(seed)
   factor = 1 << (8 + rng.below(29))
   visits = ["old", "new"].map(prefix => {
@@ -69,7 +71,7 @@ fn padded(edit rng: random.Rng, prefix: Str) -> List<File> {
   files
 }
 
-test "nor where their sizes have to decide" (seed: u32) {
+test "the moves are the plain version's where sizes decide between equal matches" (seed: u32) {
   var rng = random.new(seed)
   old_files = padded(edit rng, "old")
   expect_as_plain(old_files, padded(edit rng, "new"))

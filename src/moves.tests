@@ -32,7 +32,7 @@ fn expect_as_plain(old_files: [File], new_files: [File], folder: Str) {
     == plain_moves.find(old_files, new_files, folder)
 }
 
-test "matches a plain version" (seed: u32) {
+test "the moves, and their order, are those that a plain version finds" (seed: u32) {
   (old_files, new_files) = plain_moves.any_visits(seed)
   for folder in ["", "/a"] {
     expect_as_plain(old_files, new_files, folder)
@@ -61,7 +61,7 @@ test "whatever else came or went, each folder that moved unchanged is followed" 
   for move in moved { expect found.has(move) }
 }
 
-test "a file has to keep its name and its size" {
+test "a moved file has to keep its name and its size" {
   expect summary("2 x", "2 a/x") == "/x -> /a/x"
   expect summary("2 x", each("2 y", "3 a/x", "2 a/x/y")) == ""
 }
@@ -73,7 +73,7 @@ test "a file of less than a mebibyte isn't followed" {
 
 test "a copy isn't a move" { expect summary("2 x", "2 x, 2 a/x") == "" }
 
-test "the largest go first, and equal ones pair up in the order of their paths" {
+test "the largest files move first, and equal ones pair up in the order of their paths" {
   expect summary("1 x, 2 y, 1 k/x, 0 k/k", "1 a.b/x, 1 a/x, 1 c/x, 2 c/y, 0 k/k")
     == "/y -> /c/y, /k/x -> /a/x, /x -> /a.b/x"
 }
@@ -84,17 +84,17 @@ test "of matches that share as much, the one with the least sizes goes first" {
   expect summary("5 a/x, 6 b/y, 1 b/k", "9 c/x, 5 d/y") == "/b -> /d, /a -> /c"
 }
 
-test "even if it lies inside the other" {
+test "of matches that share as much, the one with the least sizes wins even inside the other" {
   expect summary("3 a/in/x, 1 a/y", "3 b/in/x") == "/a/in -> /b/in"
   expect summary("5 a/x, 2 a/y", "5 b/x, 2 y") == "/a/x -> /b/x, /a/y -> /y"
   expect summary("5 a/x, 2 y", "5 b/x, 2 b/y") == "/a/x -> /b/x, /y -> /b/y"
 }
 
-test "only what's strictly beneath the starting folder counts" {
+test "only what's strictly beneath PATH can be part of a move" {
   expect summary("2 a/x, 0 a/k", "2 b/x, 0 a/k", each("/a", "/b", "/a/x", "/a/k")) == ""
 }
 
-test "nothing counts at or beneath a path that changed between a file and a folder" {
+test "nothing moves at or beneath a path that changed between a file and a folder" {
   (one, other) = each(("2 x", "2 x/x"), ("2 x, 0 a", "2 a/b/x"), ("2 x", "0 x/y, 2 a/x"))
   expect summary(one, other) == "" and summary(other, one) == ""
 }
@@ -130,7 +130,7 @@ test "a folder can't move once something in it has" {
   expect summary("4 b/x, 5 x", "5 a/x") == "/x -> /a/x"
 }
 
-test "the largest sizes" {
+test "items of the largest possible sizes match by the same rules" {
   most = Int.max_value()
   expect paths_moved("{most} a/x\n", "{most} b/x\n").size == 1
   expect paths_moved("{most} a/x\n", "{most / 2 + 1} b/x\n{most / 2} c/x\n").size == 1

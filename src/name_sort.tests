@@ -21,7 +21,7 @@ fn as_records(names: [List<u8>]) -> (List<Record>, List<u8>) {
   (items, bytes)
 }
 
-test "matches a plain stable sort" (seed: u32) {
+test "names are in the order that a plain stable sort gives" (seed: u32) {
   names = any_names(seed)
   (items, bytes) = as_records(names)
   plain = List.filled_by(names.size, index => u32(index)).sorted_by(index => names[index][..])

@@ -20,13 +20,16 @@ fn size_if_there(files: [File], path: Str) -> Int? {
   samples.size_at(files, path)
 }
 
-test "matches a plain version" (old_disk: List<SampleFile>, new_disk: List<SampleFile>) {
+test "children are paired as a plain version pairs them" (
+  old_disk: List<SampleFile>,
+  new_disk: List<SampleFile>,
+) {
   for folder in ["", "/a", "/b/a"] {
     expect_as_plain(samples.files_of(old_disk), samples.files_of(new_disk), folder)
   }
 }
 
-test "with dictionaries that number their names differently" {
+test "children are paired by name, though the dictionaries number their names differently" {
   files = samples.many_files(900)
   expect_as_plain(files[..600], files[200..], "/d1/e3")
 }

@@ -2,7 +2,7 @@ test "the checksum is the same however it's shared out" (bytes: List<u8>, stretc
   expect Region.of(bytes).crc32(Int(stretch) + 1) == crc.crc32(0, bytes)
 }
 
-test "the checksum of several chunks" {
+test "the checksum of several chunks is that of all their bytes" {
   bytes = List.filled_by(3 * chunk_size + 5, i => u8(i % 251))
   expect Region.of(bytes).crc32(each(chunk_size, 2 * chunk_size + 1, stretch_size))
     == crc.crc32(0, bytes)

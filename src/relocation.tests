@@ -2,7 +2,7 @@ import ./pairs { Pair }
 import ./plain_moves
 import ./samples
 
-test "gives the very survey that would have been packed after the moves" (seed: u32) {
+test "relocating gives the very survey that would have been packed after the moves" (seed: u32) {
   (old_files, new_files) = plain_moves.any_visits(seed)
   samples.with_disks(old_files, new_files, (edit before, edit after) => {
     for path in ["", "/a"] {

@@ -70,7 +70,7 @@ fn moves_report(
   })
 }
 
-test "with moves, it's the plain report had they been made first, and has the same total" (
+test "the report with moves is the plain one had they been made first, and has the same total" (
   seed: u32,
 ) {
   (old_files, new_files) = plain_moves.any_visits(seed)
@@ -170,7 +170,7 @@ fn thin_spread(folder: Str, size: Int) -> Text {
   List.filled_by(60, i => "{size} {folder}/{i}\n").join("")
 }
 
-test "that may name nothing, but the folder can be watched, and another PATH names it" {
+test "the folder that holds every file is named only if it's watched, or PATH is above it" {
   (before, after) = (thin_spread("/m/n", 1), thin_spread("/m/n", 2))
   expect rows_of(before, after) == "everything else 60"
   expect rows_of(before, after, watched: "/m/n/7") == "/m/n/7 1, everything else 59"
@@ -185,7 +185,7 @@ test "a path that's a file in either survey doesn't hold every file" {
   expect rows_of("1 m/n\n", "5 m/n/x\n") == "/m/n 4, everything else 0"
 }
 
-test "an empty file has to be held too" {
+test "the folder that holds every file has to hold the empty ones too" {
   (before, after) = (thin_spread("/m/n", 1), thin_spread("/m/n", 2))
   expect rows_of(before + "0 z\n", after) == "/m/n 60, everything else 0"
   expect rows_of(before, after + "0 z\n") == "/m/n 60, everything else 0"
@@ -272,7 +272,7 @@ test "no forged bit makes a command panic" {
   expect opened > original.size  // Many forgeries get as far as the commands.
 }
 
-test "nor does one where things have moved" {
+test "no forged bit makes --moves panic where things have moved" {
   set_time_limit(120s)
   original = samples.pack("2000000 a/b/x\n70000 a/b/y\n3000000 a/z\n4000000 c\n5 k\n")
   other = samples.pack("2000000 d/b/x\n3000000 d/z\n4000000 e/c\n5 k\n")
@@ -288,7 +288,9 @@ test "nor does one where things have moved" {
   expect moved > original.size / 2  // Many forgeries get all the way.
 }
 
-test "nor do forged bytes in a survey of several blocks" (forgeries: List<(u16, u8)>) {
+test "no forged bytes in a survey of several blocks make a command panic" (
+  forgeries: List<(u16, u8)>,
+) {
   set_time_limit(120s)
   original = pack_files(samples.many_files(150))
   var body = copy original[..original.size - 4]
@@ -317,7 +319,11 @@ test "a survey that's overwritten once it's open can't make a command panic or h
   try_overwritten(each(0, 12, 300), each(400, 1 << 20), each(0, 0x55, 0xff))
 }
 
-test "nor can any run of bytes in its shape" (start: u16, size: u8, byte: u8) {
+test "no run of bytes written into an open survey's shape makes a command panic or hang" (
+  start: u16,
+  size: u8,
+  byte: u8,
+) {
   at = Int(start) * 31 % 770
   try_overwritten(at, at + size, byte)
 }

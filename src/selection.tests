@@ -24,7 +24,10 @@ fn has_nesting(candidates: [Candidate], chosen: [Size]) -> Bool {
   false
 }
 
-test "no other choice is worth more" (steps: List<(i8, u8)>, limit: SmallLimit) {
+test "no other choice of candidates is worth more than the one that's made" (
+  steps: List<(i8, u8)>,
+  limit: SmallLimit,
+) {
   candidates = depth_first_tree(steps)
   var most = 0
   for subset in 0..1 << candidates.size {

@@ -49,17 +49,17 @@ fn expect_every_step(tree: [u32]) {
 
 type SmallCount = u32 where it <= 4
 
-test "the format, worked by hand" {
+test "a shape is encoded as worked out by hand" {
   // The root has a folder of one file, and then a file.
   expect encode([2, 1, 0, 0]) == [0b0_0_01_011]
   expect encode([0]) == [0]
 }
 
-test "steps match a plain version" (counts: List<SmallCount>) {
+test "steps through a shape match a plain version" (counts: List<SmallCount>) {
   expect_every_step(whole_tree(counts.map(count => u32(count))))
 }
 
-test "runs of ones and zeros that are longer than a load" {
+test "steps are right across runs of ones and zeros that are longer than a load" {
   count = u32(each(31, 32, 33, 55, 56, 57, 64, 112, 113))
   expect_every_step(whole_tree([count]))
   expect_every_step(whole_tree([3, 0, count, 0, 1, count]))
@@ -105,7 +105,7 @@ test "skipping across blocks matches a plain version" (seed: u32) {
   }
 }
 
-test "a tree that's summarized by several jobs" {
+test "skipping is right in a tree that's summarized by several jobs" {
   count = blocks_per_job * block_bits / 2 + each(-3, -2, 100)
   bits = encode(whole_tree([2, u32(count)]))
   var shape = Shape.open(Region.of(bits))
@@ -129,7 +129,7 @@ test "a summary matches one that's made a bit at a time" (pattern: List<u8>) {
     == Summary { ones: i16(ones), files: i16(block_bits - ones - folders), fall: i16(deepest) }
 }
 
-test "the tables of nibbles" {
+test "the tables of nibbles agree with their bits" {
   for nibble in 0..16 {
     expect Int(nibble_falls[nibble]) == byte_fall(u8(0xf0 | nibble))
     expect nibble_ones[nibble] == nibble.count_ones()

@@ -28,13 +28,16 @@ fn expect_as_plain(old_files: [File], new_files: [File], folder: Str) {
   })
 }
 
-test "matches a plain version" (old_disk: List<SampleFile>, new_disk: List<SampleFile>) {
+test "the strays are those that a plain version finds" (
+  old_disk: List<SampleFile>,
+  new_disk: List<SampleFile>,
+) {
   for folder in ["", "/a"] {
     expect_as_plain(samples.files_of(old_disk), samples.files_of(new_disk), folder)
   }
 }
 
-test "with dictionaries that number their names differently" {
+test "strays are found by name, though the dictionaries number their names differently" {
   files = samples.many_files(150)
   expect_as_plain(files[..100], files[40..], each("", "/d1"))
 }

@@ -64,7 +64,9 @@ fn any_disk(edit rng: random.Rng) -> List<(Int, List<List<u8>>)> {
   files.sorted_by(((_, path)) => path[..])
 }
 
-test "nor do its spelling or how the work is divided, and every file comes back" (seed: u32) {
+test "a listing's spelling and the division of work never affect the file, and all comes back" (
+  seed: u32,
+) {
   var rng = random.new(seed), plain = List<u8>(), lines = List<List<u8>>()
   for (size, path) in any_disk(edit rng) {
     plain.extend(concat(["{size}\t/", path.join("/"), [0]]))

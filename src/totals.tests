@@ -14,7 +14,7 @@ fn expect_every_total(numbers: [Int]) {
   }
 }
 
-test "the format, worked by hand" {
+test "running totals are encoded as worked out by hand" {
   // The totals are 5, 6 and 15, and the width is 2. Their low bits are 1, 2 and 3, and their high
   // bits rise by 1, 0 and 2.
   var expected = List<u8>()
@@ -26,14 +26,14 @@ test "every running total reads back" (numbers: List<u32>, shift: u8) {
   expect_every_total(numbers.map(number => Int(number) << (shift % 20)))
 }
 
-test "every width, at the edges of a block" {
+test "totals of every width read back at the edges of a block" {
   count = each(0, 1, 127, 128, 129, 256, 300)
   for width in 0..=54 {
     expect_every_total(List.filled_by(count, i => ((1 << width) - 1) / (1 + i % 3)))
   }
 }
 
-test "one huge number among zeros" {
+test "one huge number among zeros reads back" {
   count = each(1, 2, 128, 129)
   for at in [0, count / 2, count - 1] {
     expect_every_total(List.filled_by(count, i => if i == at { Int.max_value() } else { 0 }))

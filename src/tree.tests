@@ -5,7 +5,7 @@ import ./plain_format
 import ./plain_tree
 import ./samples { SampleFile, pack }
 
-test "a tree, worked by hand" {
+test "a tree is packed as worked out by hand" {
   // As whole paths, a.txt would sort before a/b. As names, a comes first.
   expect pack("1 /b\n2 /a/c/a\n3 /a.txt\n4 /a/b\n") == plain_format.encode(plain_tree.Tree {
     names: NameList.of(["a", "a.txt", "b", "c"].map(name => concat([name]))),
@@ -71,20 +71,20 @@ fn expect_as_plain(text: [u8], ending: Ending, scale: Size) {
     == outcome(() => plain_format.encode(plain_tree.build(text, ending)))
 }
 
-test "matches the plain version" (disk: List<SampleFile>, scale: u8) {
+test "a listing is packed as the plain packer packs it" (disk: List<SampleFile>, scale: u8) {
   expect_as_plain(samples.listing_of(samples.files_of(disk)), :newline, Int(scale) + 1)
 }
 
-test "a larger listing matches it, however the work is divided" {
+test "a larger listing is packed as the plain packer packs it, however the work is divided" {
   expect_as_plain(samples.listing_of(samples.many_files(1500)), :newline, each(50, 700, 1 << 20))
 }
 
-test "and with the most shelves, which name the same mistake" {
+test "with the most shelves, the survey or the mistake is the plain packer's" {
   text = List.filled_by(600, i => "1 {i}/a\n").join("")
   expect_as_plain(text + each("", "2 500/a\n2 300/a\n", "2 300/a\n2 500/a\n"), :newline, 1)
 }
 
-test "so does one that has each folder's files together, with or without a late mistake" {
+test "with each folder's files together, the survey or a late mistake is the plain packer's" {
   text = samples.listing_of(samples.many_files(1500).sorted_by(file => file.path[..]))
   expect_as_plain(text + each("", "1 a/\n", "1 d2/e6\n"), :newline, 700)
 }
@@ -98,7 +98,10 @@ test "lines are the same wherever the chunks are cut" {
   expect_as_plain("1 a\n/b\0\02 c\03 cut", :nul, scale)
 }
 
-test "so is the first mistake, among lines with any endings" (picks: List<u8>, scale: u8) {
+test "among lines with any endings, the first mistake is the one that the plain packer names" (
+  picks: List<u8>,
+  scale: u8,
+) {
   lines: List<Str> = [
     "1 a\n", "1 a\r\n", "1 b\r\r\n", "\n", "\r\n", "1 c/\n", "1 c/\r\n", "1 d", "\0",
   ]
@@ -106,7 +109,11 @@ test "so is the first mistake, among lines with any endings" (picks: List<u8>, s
   expect_as_plain(text, :newline, Int(scale) % 24 + 1)
 }
 
-test "of several mistakes, the same one is named" (seed: u32, ending: Ending, scale: u8) {
+test "of several mistakes, the one that's named is the plain packer's" (
+  seed: u32,
+  ending: Ending,
+  scale: u8,
+) {
   var rng = random.new(seed), text = List<u8>()
   folders: List<Str> = ["a/", "b/", "c/", "./", "/"]
   for _ in 0..rng.below(25) {

@@ -81,7 +81,7 @@ test "only --moves sees the growth inside a moved folder" with scenarios {
   })
 }
 
-test "what left the starting folder is simply gone" with scenarios {
+test "with --moves, what left PATH is simply gone" with scenarios {
   with_visits(before_moves, after_moves, () => {
     expect run_command("growth jan feb /home --moves") == printed([
       "0  0 B  everything else",
@@ -114,7 +114,8 @@ test "halves, small folders, renamed files and copies aren't moves" with scenari
   })
 }
 
-test "the most shared bytes win, and then the first path" with scenarios {
+test "the match that shares most wins, then the one with the least sizes, then the first path"
+    with scenarios {
   with_visits(before_moves, after_moves, () => {
     expect run_command("growth jan feb /tie --moves") == printed([
       "+3,145,728  +3.0 MiB  /tie/y/  (new)",
@@ -162,7 +163,8 @@ pub const after_data = """
   6442450944 /mnt/data/pool/scm/repo.pack\n
   """
 
-test "a disk that was listed as /mnt/data, from the root and from /mnt" with scenarios {
+test "the root's report on a disk listed as /mnt/data starts there, and /mnt's starts at /mnt"
+    with scenarios {
   with_visits(before_data, after_data, () => {
     expect run_command("growth jan feb --moves") == printed([
       "+53,687,091,200  +50.0 GiB  /mnt/data/pool/db/  (new)",

@@ -112,7 +112,8 @@ test "a listing that's written into while it's being read is never packed as a m
 }
 
 // A file of 65 such lines or more is read in place.
-test "nor is one of any other size, whatever size it becomes" with scenarios {
+test "a listing that's written into is never packed as a mix, whatever its old and new sizes"
+    with scenarios {
   set_time_limit(120s)
   with_tool(() => {
     (old_count, new_count) = (each(1, 20, 64, 66), each(1, 20, 64, 66))

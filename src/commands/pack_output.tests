@@ -110,7 +110,7 @@ test "an output that can't be written is an error, whatever it holds" with scena
   })
 }
 
-test "whatever fails, the survey is the old one or the new one" with scenarios {
+test "whatever fails during pack --force, the survey is the old one or the new one" with scenarios {
   with_tool(() => {
     expect run_command("pack jan.txt -o a").exit_code == 0
     check_all_or_nothing("pack one.txt -o a --force")
@@ -123,9 +123,7 @@ table Concurrent | arguments: Str {
   forced         | "pack one.txt -o a --force"
 }
 
-test "two commands at once act as if one ran after the other" (
-  first: Concurrent,
-  second: Concurrent,
-) with scenarios {
+test "two packs at once act as if one ran after the other" (first: Concurrent, second: Concurrent)
+    with scenarios {
   with_tool(() => check_concurrent(first.arguments, second.arguments))
 }

@@ -55,7 +55,7 @@ test "--watch changes nothing if its item is named anyway" with scenarios {
   })
 }
 
-test "a watched item's path is from the root, whatever the starting folder" with scenarios {
+test "a watched item's path is from the root, whatever PATH is" with scenarios {
   with_visits(before_mail, after_mail, () => {
     expect run_command("growth feb jan home/ --watch home/eve/a") == printed([
       "-209,715,200  -200.0 MiB  /home/eve/a  (gone)",
@@ -125,7 +125,8 @@ fn watch_refusal(item: Str, old_files: [File], new_files: [File], made: [(Text, 
   "{item} moved, so watch {new_path} instead"
 }
 
-test "only an item that neither survey has is said not to be there" (seed: u32) with scenarios {
+test "a watched item is said not to be there only if neither survey has it" (seed: u32)
+    with scenarios {
   with_tool(() => {
     (old_files, new_files) = plain_moves.any_visits(seed)
     scenarios.write_file("a", samples.pack_files(old_files))
@@ -149,7 +150,7 @@ fn wrong_watch(message: Str) -> CommandResult {
   CommandResult { exit_code: 2, stderr: "survey: --watch: {message}\n" }
 }
 
-test "a watched item has to be strictly beneath the starting folder" with scenarios {
+test "a watched item has to be strictly beneath PATH" with scenarios {
   with_visits(before_mail, after_mail, () => {
     for item in ["/var/mail", "/home", "/homework", "/"] {
       expect run_command("growth jan feb /home --watch {item}")
