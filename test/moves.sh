@@ -1,17 +1,10 @@
 #!/bin/sh
 # Runs `growth --moves` of the built program, $PROGRAM, where comparing every pair would take hours.
-set -eu
-export LC_ALL=C
-
-# Takes an awk program that prints a listing, and surveys it with `later` as 0 and then as 1.
-visit_twice() {
-  awk -v later=0 "BEGIN { $1 }" | "$PROGRAM" pack - -o before --force
-  awk -v later=1 "BEGIN { $1 }" | "$PROGRAM" pack - -o after --force
-}
+. "$(dirname "$0")/visits.sh"
 
 # Takes the lines that the report should have with -n 1, without their padding.
 reports() {
-  "$PROGRAM" growth before after --moves -n 1 > report
+  find_moves 1
   printf '%s\n' "$@" > expected
   sed 's/^ *//; s/  */ /g' report | cmp expected -
 }
@@ -29,10 +22,11 @@ for count in 2000 100000; do
   visit_twice 'for (i = 0; i < 8 * '$count'; i++) {
     printf "131072 %s%06d/f%d\n", later ? "new" : "old", i / 8, i % 8
   }'
-  "$PROGRAM" growth before after --moves -n $count | tail -n +3 > report
+  find_moves $count
+  tail -n +3 report > moves
   awk -v count=$count 'BEGIN {
     for (i = 0; i < count; i++) printf "moved /old%06d/ -> /new%06d/  (was 1.0 MiB)\n", i, i
-  }' | cmp report -
+  }' | cmp moves -
 done
 
 # Every pair of these folders matches, but a small file tells which is which.
