@@ -7,6 +7,7 @@ import ./folders { Folders }
 import ./listing { Ending }
 import ./name_list { NameList }
 import ./pages { Pages }
+import ./paths
 import ./records { Record }
 
 // Lines are handled this many at a time, so that their waits for the table overlap.
@@ -251,7 +252,7 @@ fn Chunk.unknown_folder(edit self, path: [u8], hash: u32, folders: Folders) -> u
   var plain = List<u8>()
   for name in path.split('/') {
     if name == "..".bytes { return none }
-    if listing.is_name(name) {
+    if paths.is_name(name) {
       plain.extend(name)
       plain.push('/')
     }

@@ -24,7 +24,7 @@ fn parsed(text: [u8], ending: Ending) -> List<(Int, List<u8>)>? {
 }
 
 fn file_of(line: listing.Line) -> (Int, List<u8>) {
-  (line.size, listing.plain_path(concat([line.folder, line.name])))
+  (line.size, paths.plain(concat([line.folder, line.name])))
 }
 
 test "any line is read as the plain parser reads it" (seed: u32, ending: Ending) {

@@ -20,8 +20,8 @@ part proofs/growth
 
 import ./damage { Damage }
 import ./largest { Limit }
-import ./listing
 import ./pairs { Pair }
+import ./paths
 import ./remainder
 import ./selection { Candidate }
 import ./survey { Item, Survey }
@@ -163,7 +163,7 @@ fn entries_of(suspects: [Suspect], chosen: [Size], watched: Watched?) -> List<En
   })
 
   if watched is some(item) {
-    place = entries.count(entry => comes_before(entry.path, item.path))
+    place = entries.count(entry => paths.comes_before(entry.path, item.path))
     entries.insert(place, Entry { path: item.path, pair: item.pair, change: item.pair.change() })
   }
 
@@ -174,11 +174,6 @@ fn entries_of(suspects: [Suspect], chosen: [Size], watched: Watched?) -> List<En
 
 fn items_before(entries: [Entry]) -> List<Item?> { entries.map(entry => entry.pair.before) }
 fn items_after(entries: [Entry]) -> List<Item?> { entries.map(entry => entry.pair.after) }
-
-// Paths are ordered name by name, so /a/b comes before /a.b.
-fn comes_before(path: [u8], other: [u8]) -> Bool {
-  path.replace("/", "\0").less(other.replace("/", "\0"))
-}
 
 // Marks each suspect that is, holds or lies inside the watched item. It goes by their names, since
 // spelling out every path in a long chain of folders would take quadratic time.
@@ -337,12 +332,8 @@ fn suspects_in(folder: Suspect, index: Size, inside: Inside) -> List<Suspect> {
   for (name, pair) in reverse inside.children {
     share = share_of(pair, folder)
     if share.high <= fee { continue }
-
-    // Only a forged survey has such a name, which could spell another item's path.
-    if not listing.is_name(name) or name.has('/') or children.any(other => other.name == name) {
-      fail Damage.bad_names
-    }
-
+    paths.check_stored_name(name)
+    if children.any(other => other.name == name) { fail Damage.bad_names }
     children.push(Suspect {
       name,
       path: proof_only(folder.path + ['/'] + name),
@@ -400,14 +391,7 @@ fn path_of(suspects: [Suspect], index: Size) -> List<u8> {
   proved require is_tree(suspects) and index < suspects.size
   claim result == suspects[index].path
 
-  var backward = List<u8>(), at = index
-  while suspects[at].parent is some(parent) {
-    invariant at < suspects.size and suspects[at].path + backward.reversed() == suspects[index].path
-
-    backward.append(suspects[at].name.reversed())
-    backward.push('/')
-    at = parent
-  }
-
-  backward.reversed()
+  spec all = paths.Table { paths: suspects.map(suspect => suspect.path) }
+  prove all.follows(at => (try suspects[at].parent, suspects[at].name[..]))
+  paths.spell(index, at => (try suspects[at].parent, suspects[at].name[..]))
 }

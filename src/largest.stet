@@ -1,6 +1,6 @@
 // Finds the largest items in a folder. No folder is entered unless it could hold one of them.
 import ./damage { Damage }
-import ./name_list { NameList }
+import ./paths
 import ./survey { Children, Item, Survey }
 
 pub type Limit = Int where it >= 1, "has to be at least 1"
@@ -11,8 +11,11 @@ pub type Among = children | files | folders
 // The path is from the folder, and begins with /. A file has no count of files.
 pub data Found { size: Int, file_count: Int?, path: List<u8> }
 
-// The last name of a path, and the step before it. Paths share their steps.
-data Step { name_slot: Int, previous: Size? }
+// The last name of a path, and the step before it. Paths share their steps, which are numbered from
+// 1 as they're taken.
+data Step { name_slot: Int, previous: Size }
+
+const no_step = 0
 
 data Choice { size: Int, file_count: Int?, step: Size }
 
@@ -20,8 +23,8 @@ data Choice { size: Int, file_count: Int?, step: Size }
 pub fn find(edit disk: Survey, folder: Item, among: Among, limit: Limit) -> List<Found> {
   var steps = List<Step>()
   var choices = match among {
-    :children =>
-      largest_children(edit disk, folder, among, limit).map(item => choose(item, none, edit steps))
+    :children => largest_children(edit disk, folder, among, limit)
+      .map(item => choose(item, no_step, edit steps))
     :files => largest_files(edit disk, folder, limit, edit steps)
     :folders => largest_folders(edit disk, folder, limit, edit steps)
   }
@@ -29,17 +32,18 @@ pub fn find(edit disk: Survey, folder: Item, among: Among, limit: Limit) -> List
   choices.sort_by_int(choice => -choice.size)  // Ties are in order already.
   names = disk.names_at(steps.map(step => step.name_slot))
   choices.map(choice => {
-    Found {
-      size: choice.size,
-      file_count: choice.file_count,
-      path: path_of(steps, names, choice.step),
-    }
+    path = paths.spell(choice.step, step => {
+      if step == no_step { return none }
+      (steps[step - 1].previous, names.at(step - 1))
+    })
+
+    Found { size: choice.size, file_count: choice.file_count, path }
   })
 }
 
-fn choose(item: Item, previous: Size?, edit steps: List<Step>) -> Choice {
+fn choose(item: Item, previous: Size, edit steps: List<Step>) -> Choice {
   steps.push(Step { name_slot: item.name_slot, previous })
-  Choice { size: item.size, file_count: files_in(item), step: steps.size - 1 }
+  Choice { size: item.size, file_count: files_in(item), step: steps.size }
 }
 
 pub fn files_in(item: Item) -> Int? {
@@ -87,10 +91,11 @@ fn largest_folders(
   limit: Limit,
   edit steps: List<Step>,
 ) -> List<Choice> {
-  var choices = List<Choice>(), waiting = Heap<Ranked<(Item, Size?)>>(), folder = start
+  var choices = List<Choice>(), waiting = Heap<Ranked<(Item, Size)>>(), folder = start
   while choices.size < limit {
+    step = choices.last()?.step else no_step
     for item in largest_children(edit disk, folder, :folders, limit - choices.size) {
-      ranked = Ranked { size: item.size, order: item.order(), value: (item, choices.last()?.step) }
+      ranked = Ranked { size: item.size, order: item.order(), value: (item, step) }
       waiting.push(ranked, (a, b) => ranks_below(b, a))
     }
 
@@ -115,10 +120,10 @@ fn largest_files(
     best.floor
   })
 
-  var open: List<(Children, Size?)> = [(disk.children(folder), none)]
+  var open: List<(Children, Size)> = [(disk.children(folder), no_step)]
   best.in_path_order().map(file => {
     walk_to(edit disk, file.order, edit open, edit steps)
-    Choice { size: file.size, file_count: none, step: steps.size - 1 }
+    Choice { size: file.size, file_count: none, step: steps.size }
   })
 }
 
@@ -127,7 +132,7 @@ fn largest_files(
 fn walk_to(
   edit disk: Survey,
   file: Int,
-  edit open: List<(Children, Size?)>,
+  edit open: List<(Children, Size)>,
   edit steps: List<Step>,
 ) {
   while edit open.last() is some((children, previous)) {
@@ -144,19 +149,8 @@ fn walk_to(
     if file >= children.first_file() { continue }
     steps.push(step)
     inside = entered else return
-    open.push((inside, steps.size - 1))
+    open.push((inside, steps.size))
   }
 
   panic("the file is beneath the first folder")
-}
-
-fn path_of(steps: [Step], names: NameList, last: Size) -> List<u8> {
-  var indexes: List<Size> = [last], path = List<u8>()
-  while steps[indexes[indexes.size - 1]].previous is some(previous) { indexes.push(previous) }
-  for index in reverse indexes {
-    path.push('/')
-    path.extend(names.at(index))
-  }
-
-  path
 }

@@ -1,4 +1,5 @@
 // The text that a survey is made from: for each file, its size, a tab or a space, and its path.
+import ./paths
 
 pub table Ending | byte: u8 {
   newline        | '\n'
@@ -94,24 +95,6 @@ pub fn parse_line(text: [u8]) -> Line {
     fail Mistake.has_dot_dot
   }
 
-  if not is_name(name) { fail Mistake.no_file_name }
+  if not paths.is_name(name) { fail Mistake.no_file_name }
   Line { size, folder: path[..name_start], name }
 }
-
-// Whether a part of a path is a step down. So /a/b, ./a/b and a//b are all the same path.
-pub fn is_name(part: [u8]) -> Bool { not part.is_empty() and part != ".".bytes }
-
-// Spells a path with one slash before each name. The root's path is empty.
-pub fn plain_path(path: [u8]) -> List<u8> {
-  path.split('/').filter(is_name).flat_map(name => concat(["/", name]))
-}
-
-expect plain_path("./a//b/") == "/a/b".bytes and plain_path("/") == []
-
-// Whether one plain path is strictly beneath another.
-pub fn is_beneath(path: [u8], folder: [u8]) -> Bool {
-  path.starts_with(folder) and path.get(folder.size) == '/'
-}
-
-expect is_beneath("/a", "") and is_beneath("/a/b/c", "/a")
-expect not is_beneath("/a", "/a") and not is_beneath("/ab", "/a") and not is_beneath("/b/c", "/a")

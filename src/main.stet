@@ -11,6 +11,7 @@ import ./largest { Limit }
 import ./listing
 import ./outcome
 import ./packing
+import ./paths
 import ./region { Region }
 import ./reports
 import ./survey { Damaged, Survey }
@@ -244,7 +245,7 @@ fn watched_path(item: Str, folder: [u8]) -> List<u8> {
   }
 
   path = path_bytes(item)
-  if not listing.is_beneath(path, folder) {
+  if not paths.is_beneath(path, folder) {
     shown = display.item_path(path, is_folder: path.is_empty())
     fail WrongOption {
       message: "--watch: {shown} isn't beneath {display.item_path(folder, is_folder: true)}",
@@ -304,7 +305,7 @@ fn line_ending(is_nul: Bool) -> listing.Ending {
 }
 
 // With no path, a command is about the root.
-fn path_bytes(path: Text?) -> List<u8> { listing.plain_path(system.raw_name_bytes(path else "")) }
+fn path_bytes(path: Text?) -> List<u8> { paths.plain(system.raw_name_bytes(path else "")) }
 
 fn already_exists(out: cli.File) -> Refused {
   Refused { message: "{file_name(out)} exists already. To replace it, use --force" }

@@ -1,7 +1,6 @@
 // Walks one folder of two surveys side by side, matching children by name.
-import ./damage { Damage }
-import ./listing
 import ./name_list { NameList }
+import ./paths
 import ./survey { Children, Item, Survey }
 
 // How many names are decoded at a time.
@@ -27,8 +26,7 @@ pub fn common_folder(edit before: Survey, edit after: Survey) -> (Pair, List<u8>
   while only_subfolder(edit before, folder.before) is some((name, old_child))
       and only_subfolder(edit after, folder.after) is some((new_name, new_child))
       and name == new_name {
-    // Only a forged survey has such a name, which could spell another item's path.
-    if not listing.is_name(name) or name.has('/') { fail Damage.bad_names }
+    paths.check_stored_name(name)
     path.push('/')
     path.extend(name)
     folder = Pair { before: old_child, after: new_child }

@@ -1,6 +1,7 @@
 // The first way of gathering a listing into a tree, on one core. The fast one has to match it.
 import ./listing { Line }
 import ./name_list { NameList }
+import ./paths
 import ./tree { Refusal }
 
 // The columns of a survey. Items are in depth-first order, and siblings in the order of their
@@ -37,7 +38,7 @@ fn Builder.add(edit self, line: Line) {
   if line.folder != @last_path {
     var folder = u32(0)
     for part in line.folder.split('/') {
-      if listing.is_name(part) { folder = @subfolder(folder, part) }
+      if paths.is_name(part) { folder = @subfolder(folder, part) }
     }
 
     @last_folder = folder

@@ -1,11 +1,11 @@
-// The text that each command prints. Paths are in the form that `listing.plain_path` gives.
+// The text that each command prints. Paths are plain, as paths.stet defines that.
 import ./display
 import ./growth { Watched }
 import ./intake { Tuning }
 import ./largest { Among, Limit }
-import ./listing
 import ./moves { Move }
 import ./pairs { Pair }
+import ./paths
 import ./region { Region }
 import ./relocation
 import ./survey { Item, Survey }
@@ -67,7 +67,7 @@ fn starting_folder(
   if path.is_empty() {
     (common, common_path) = pairs.common_folder(edit before, edit after)
     item = watched_path else return (common, common_path)
-    if listing.is_beneath(item, common_path) { return (common, common_path) }
+    if paths.is_beneath(item, common_path) { return (common, common_path) }
   }
 
   (pair_at(edit before, edit after, path), path)
@@ -80,7 +80,7 @@ pub fn changes(
   limit: Limit,
   watched_path: [u8]? = none,
 ) -> Text {
-  require if watched_path is some(item) { listing.is_beneath(item, path) }
+  require if watched_path is some(item) { paths.is_beneath(item, path) }
 
   (start, start_path) = starting_folder(edit before, edit after, path, watched_path)
   watched = watched_path.map(item => {
@@ -135,10 +135,7 @@ pub fn changes_and_moves(
 // Returns the new path of an item beneath the folder, if it is or lies inside one that moved.
 fn path_after(made: [Move], folder: [u8], item: [u8]) -> List<u8>? {
   path = item[folder.size..]
-  move = try made.first_where(move => {
-    path == move.before.path or listing.is_beneath(path, move.before.path)
-  })
-
+  move = try made.first_where(move => paths.is_at_or_beneath(path, move.before.path))
   concat([folder, move.after.path, path[move.before.path.size..]])
 }
 

@@ -1,7 +1,7 @@
 // Finds the strays beneath a folder: the items whose paths only one of two surveys has.
 import ./damage { Damage }
 import ./dictionary { Unpacked }
-import ./listing
+import ./paths
 import ./survey { Children, Item, Survey }
 
 // A kept folder is in both surveys. It's only listed because it leads to strays.
@@ -26,18 +26,10 @@ pub type Strays { pub readonly nodes: List<Node>, names: Unpacked }
 
 // The path is from the starting folder, and begins with /.
 pub fn Strays.path_of(self, node: u32) -> List<u8> {
-  var ids = List<u32>(), at = node, path = List<u8>()
-  while at > 0 {
-    ids.push(@nodes[at].name_id)
-    at = @nodes[at].parent
-  }
-
-  for id in reverse ids {
-    path.push('/')
-    path.extend(@names.at(id))
-  }
-
-  path
+  paths.spell(node, at => {
+    if at == 0 { return none }
+    (Size(@nodes[at].parent), @names.at(@nodes[at].name_id))
+  })
 }
 
 // Returns those that are gone, and those that are new.
@@ -103,8 +95,7 @@ fn rank_names(edit left: Walk, left_count: Size, edit right: Walk, right_count: 
 fn Walk.unranked(self) -> [u8] { @names.at(u32(@ranks.size)) }
 
 fn Walk.rank_next(edit self, rank: u32) {
-  // Only a forged survey has such a name, which could spell another item's path.
-  if not listing.is_name(@unranked()) or @unranked().has('/') { fail Damage.bad_names }
+  paths.check_stored_name(@unranked())
   @ranks.push(rank)
 }
 

@@ -15,10 +15,10 @@ import io
 import ./damage { Damage }
 import ./dictionary { Dictionary }
 import ./region { Region, after_part, first_part }
-import ./listing
 import ./model { Node, file_sizes_of, shape_of }
 import ./name_list { NameList }
 import ./outcome
+import ./paths
 import ./shape { Position, Shape }
 import ./totals { Totals }
 
@@ -446,7 +446,7 @@ pub fn Survey.find(edit self, path: [u8]) -> Item? {
       }
     }
 
-    if listing.is_name(part) { item = try @child_named(item, part) }
+    if paths.is_name(part) { item = try @child_named(item, part) }
   }
 
   item
