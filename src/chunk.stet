@@ -25,7 +25,7 @@ pub data Chunk {
   samples: NameList = NameList.new(),
   line_count: Int = 0,
   file_count: Int = 0,
-  move_count: Int = 0,  // How many files aren't in the folder of the one before.
+  run_count: Int = 0,  // A run is some files in a row that are in one folder.
 }
 
 // Where a line's parts are in the text. The folder leaves out a first / or ./, and may be
@@ -41,8 +41,8 @@ pub simd fn scan(text: [u8], ending: Ending, folders: Folders, sample_step: Size
   var lines = [Line {}; group_size], hashes = [u32(0); group_size]
   var last_path: [u8] = [], parent = u32(0), return_count = 0
   while at < text.size {
-    // `moves` has a bit for each line whose folder isn't that of the line before.
-    var count = 0, moves = u64(0), move_count = 0
+    // `run_starts` has a bit for each line whose folder isn't that of the line before.
+    var count = 0, run_starts = u64(0), run_count = 0
     while count < group_size and at < text.size {
       chunk.line_count += 1
       line = plain_line(text, edit at, ending) else try any_line(text, edit at, ending)
@@ -50,23 +50,25 @@ pub simd fn scan(text: [u8], ending: Ending, folders: Folders, sample_step: Size
       return_count += at - 1 - line.end  // Only a CR can come between a name and its line's end.
       path = text[line.folder_start..line.name_start]
       if path != last_path {
-        hashes[move_count] = folders.hash(path)
-        folders.prefetch_slot(hashes[move_count])
-        (moves, move_count, last_path) = (moves | (u64(1) << count), move_count + 1, path)
+        hashes[run_count] = folders.hash(path)
+        folders.prefetch_slot(hashes[run_count])
+        run_starts |= u64(1) << count
+        run_count += 1
+        last_path = path
       }
 
       lines[count] = line
       count += 1
     }
 
-    for hash in hashes[..move_count] { folders.prefetch_path(hash) }
-    move_count = 0
+    for hash in hashes[..run_count] { folders.prefetch_path(hash) }
+    run_count = 0
     for index, line in lines[..count] {
-      if (moves >> index) & 1 == 1 {
+      if (run_starts >> index) & 1 == 1 {
         path = text[line.folder_start..line.name_start]
-        parent = folders.find(path, hashes[move_count])
-          else try chunk.unknown_folder(path, hashes[move_count], folders)
-        move_count += 1
+        parent = folders.find(path, hashes[run_count])
+          else try chunk.unknown_folder(path, hashes[run_count], folders)
+        run_count += 1
       }
 
       records.add(
@@ -81,7 +83,7 @@ pub simd fn scan(text: [u8], ending: Ending, folders: Folders, sample_step: Size
     }
 
     chunk.file_count += count
-    chunk.move_count += move_count
+    chunk.run_count += run_count
   }
 
   if 0 < return_count < chunk.file_count { return none }

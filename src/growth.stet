@@ -9,8 +9,8 @@
 // useful, less a fee that keeps the report short. The report has the items that are worth the most
 // together. A share below the fee can't be worth anything, so most folders are never entered.
 //
-// Matching every name in a large folder is slow. If a few large children could be its only
-// suspects, just those are matched, which gives bounds on their shares. The rest are matched only
+// Pairing every name in a large folder is slow. If a few large children could be its only
+// suspects, just those are paired, which gives bounds on their shares. The rest are paired only
 // if the report would depend on where a share is within its bounds, so the answer is always the
 // exact one.
 //
@@ -35,7 +35,7 @@ const max_entries = whole_share / fee
 // A child is canceled if it changed over this many times as much as its folder.
 const cancel_ratio = 10
 
-// About how many children can be matched in order in the time that it takes to look one up.
+// About how many children can be paired in order in the time that it takes to look one up.
 const usual_lookup_cost = 100
 
 // The path is from the starting folder, and begins with /.
@@ -73,31 +73,31 @@ data Suspect {
   share: Bounds,
   depth: Int,
   parent: Size?,
-  movement: Bounds = exactly(0),  // How much its children grew or shrank, in all.
+  gross_change: Bounds = exactly(0),  // How much its children grew or shrank, in all.
   overlaps_watched: Bool = false,
 }
 
 fn exactly(number: i128) -> Bounds { Bounds { low: number, high: number } }
 
-fn moved(pair: Pair) -> i128 { pair.change().abs() }
+fn absolute_change(pair: Pair) -> i128 { pair.change().abs() }
 
 // The starting folder's children all count, since it can't be named in their place.
 fn is_canceled(child: Pair, folder: Suspect) -> Bool {
-  folder.depth > 0 and moved(child) > cancel_ratio * moved(folder.pair)
+  folder.depth > 0 and absolute_change(child) > cancel_ratio * absolute_change(folder.pair)
 }
 
 // Adds up how much some of a folder's children grew or shrank.
-type Movement { counted: i128 = 0, canceled_change: i128 = 0 }
+type GrossChange { counted: i128 = 0, canceled_change: i128 = 0 }
 
-fn Movement.add(edit self, child: Pair, folder: Suspect) {
+fn GrossChange.add(edit self, child: Pair, folder: Suspect) {
   if is_canceled(child, folder) {
     @canceled_change += child.change()
   } else {
-    @counted += moved(child)
+    @counted += absolute_change(child)
   }
 }
 
-fn Movement.total(self) -> i128 { @counted + @canceled_change.abs() }
+fn GrossChange.total(self) -> i128 { @counted + @canceled_change.abs() }
 
 // The largest changes come first, and equal ones in the order of their paths.
 pub fn explain(
@@ -246,9 +246,11 @@ fn choose(
     disputed = (chosen + other).filter(index => chosen.has(index) != other.has(index))
     folder = disputed.filter_map(index => inexact_folder_above(suspects, index)).first()
       else panic("choices can only differ over a share that isn't exact")
-    exact = match_all(edit before, edit after, suspects[folder]).movement
-    if exact.low < suspects[folder].movement.low { fail Damage.bad_names }  // They're out of order.
-    suspects[folder].movement = exact
+    exact = pair_all_children(edit before, edit after, suspects[folder]).gross_change
+
+    // They're out of order.
+    if exact.low < suspects[folder].gross_change.low { fail Damage.bad_names }
+    suspects[folder].gross_change = exact
     for index in folder + 1..suspects.size {
       if suspects[index].parent is some(parent) {
         suspects[index].share = share_of(suspects[index].pair, suspects[parent])
@@ -269,15 +271,15 @@ fn inexact_folder_above(suspects: [Suspect], index: Size) -> Size? {
   var at = index
   loop {
     at = try suspects[at].parent
-    if suspects[at].movement.low < suspects[at].movement.high { return at }
+    if suspects[at].gross_change.low < suspects[at].gross_change.high { return at }
   }
 }
 
 fn share_of(child: Pair, folder: Suspect) -> Bounds {
   if child.change() == 0 or is_canceled(child, folder) { return exactly(0) }
   Bounds {
-    low: moved(child) * folder.share.low / folder.movement.high,
-    high: moved(child) * folder.share.high / folder.movement.low,
+    low: absolute_change(child) * folder.share.low / folder.gross_change.high,
+    high: absolute_change(child) * folder.share.high / folder.gross_change.low,
   }
 }
 
@@ -308,9 +310,9 @@ fn find_suspects(
     // A folder that's new or gone is its own explanation.
     if suspect.depth == 0
         or (suspect.pair.before?.is_folder == true and suspect.pair.after?.is_folder == true) {
-      inside = match_largest(edit before, edit after, suspect, lookup_cost)
-        else match_all(edit before, edit after, suspect)
-      suspect.movement = inside.movement
+      inside = pair_largest_children(edit before, edit after, suspect, lookup_cost)
+        else pair_all_children(edit before, edit after, suspect)
+      suspect.gross_change = inside.gross_change
       children = suspects_in(suspect, suspects.size, inside)
     }
 
@@ -348,20 +350,22 @@ fn suspects_in(folder: Suspect, index: Size, inside: Inside) -> List<Suspect> {
 }
 
 // `children` has at least those whose share is above the fee, in the order of their names.
-data Inside { movement: Bounds, children: List<(List<u8>, Pair)> }
+data Inside { gross_change: Bounds, children: List<(List<u8>, Pair)> }
 
-fn match_all(edit before: Survey, edit after: Survey, folder: Suspect) -> Inside {
-  var movement = Movement {}, children = List<(List<u8>, Pair)>()
+fn pair_all_children(edit before: Survey, edit after: Survey, folder: Suspect) -> Inside {
+  var gross_change = GrossChange {}, children = List<(List<u8>, Pair)>()
   pairs.each_child(edit before, edit after, folder.pair, (name, pair) => {
-    // A share only falls as the movement grows, so a huge folder leaves few children to keep.
-    movement.add(pair, folder)
-    if moved(pair) * folder.share.high > movement.counted * fee { children.push((name, pair)) }
+    // A share only falls as the gross change grows, so a huge folder leaves few children to keep.
+    gross_change.add(pair, folder)
+    if absolute_change(pair) * folder.share.high > gross_change.counted * fee {
+      children.push((name, pair))
+    }
   })
 
-  Inside { movement: exactly(movement.total()), children }
+  Inside { gross_change: exactly(gross_change.total()), children }
 }
 
-fn match_largest(
+fn pair_largest_children(
   edit before: Survey,
   edit after: Survey,
   folder: Suspect,
@@ -369,11 +373,11 @@ fn match_largest(
 ) -> Inside? {
   folders = folder.pair.without_files()
 
-  // The movement is at least the folder's own change, so a child this small can't earn its fee.
-  // Nor can it be canceled.
-  floor = Int(moved(folders) * fee / folder.share.high)
+  // The gross change is at least the folder's own, so a child this small can't earn its fee. Nor
+  // can it be canceled.
+  floor = Int(absolute_change(folders) * fee / folder.share.high)
   children = try pairs.children_above(edit before, edit after, folders, floor, lookup_cost)
-  var known = Movement {}
+  var known = GrossChange {}
   for (_, pair) in children { known.add(pair, folder) }
   rest_before = i128(folders.size_before()) - children.sum(((_, pair)) => i128(pair.size_before()))
   rest_after = i128(folders.size_after()) - children.sum(((_, pair)) => i128(pair.size_after()))
@@ -382,7 +386,10 @@ fn match_largest(
   // At one extreme the rest all changed the same way, and at the other none of their names match.
   least = max(rest_before, rest_after) - min(rest_before, rest_after)
   Inside {
-    movement: Bounds { low: known.total() + least, high: known.total() + rest_before + rest_after },
+    gross_change: Bounds {
+      low: known.total() + least,
+      high: known.total() + rest_before + rest_after,
+    },
     children,
   }
 }

@@ -83,14 +83,14 @@ fn add_plain_candidates(
   children = samples.all_paths(old_files + new_files).filter(path => path.cut_last('/').0 == folder)
   changes =
     children.map(path => samples.size_at(new_files, path) - samples.size_at(old_files, path))
-  moves = changes.map(change => {
+  counted = changes.map(change => {
     if depth > 1 and change.abs() > 10 * changes.sum().abs() { 0 } else { change }
   })
 
-  movement = moves.sum(move => move.abs()) + (changes.sum() - moves.sum()).abs()
+  gross_change = counted.sum(change => change.abs()) + (changes.sum() - counted.sum()).abs()
   for index, path in children {
-    if moves[index] == 0 { continue }
-    own_share = Int(i128(moves[index].abs()) * share / movement)
+    if counted[index] == 0 { continue }
+    own_share = Int(i128(counted[index].abs()) * share / gross_change)
     paths.push(path)
     candidates.push(Candidate { parent, worth: i32(own_share * depth / (depth + 1) - fee) })
     if [old_files, new_files].all(files => files.any(file => file.path.starts_with("{path}/"))) {

@@ -118,7 +118,7 @@ fn Intake.add_chunk(edit self, take scanned: Scanned) {
     :bad(line) => fail BadLine { ..line, number: @line_count + line.number }
   }
 
-  @is_grouped = 3 * found.move_count <= found.file_count
+  @is_grouped = 3 * found.run_count <= found.file_count
   first_new = u32(@folders.count())
   new_numbers = @folders.add_all(found.new_paths, found.new_hashes)
   @line_count += found.line_count

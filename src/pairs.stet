@@ -1,4 +1,4 @@
-// Walks one folder of two surveys side by side, matching children by name.
+// Walks one folder of two surveys side by side, pairing children by name.
 import ./name_list { NameList }
 import ./paths
 import ./survey { Children, Item, Survey }
@@ -69,7 +69,7 @@ pub fn each_child(
 }
 
 // Returns the children that are larger than `floor` in either survey, in the order of their names.
-// It looks each up, which costs as much as matching `lookup_cost` children in `each_child`, so it
+// It looks each up, which costs as much as pairing `lookup_cost` children in `each_child`, so it
 // returns none if that would be quicker.
 pub fn children_above(
   edit before: Survey,
@@ -130,7 +130,7 @@ fn children_of(edit disk: Survey, folder: Item?) -> Children? {
   if folder is some(item) and item.is_folder { disk.children(item) } else { none }
 }
 
-// One survey's child that's next to be matched. Ids differ between surveys, so its name is decoded.
+// One survey's child that's next to be paired. Ids differ between surveys, so its name is decoded.
 type Side {
   rest: Children?,
   batch: Size,

@@ -26,19 +26,20 @@ test "each line that growth prints has the change at its path, and no file is in
 ) {
   (old_files, new_files) = (samples.files_of(removed + kept), samples.files_of(added + kept))
   samples.with_disks(old_files, new_files, (edit before, edit after) => {
-    moves = new_files + old_files.map(file => File { ..file, size: -file.size })
-    for folder in [""] + samples.all_paths(moves).first_items(2) {
+    signed_files = new_files + old_files.map(file => File { ..file, size: -file.size })
+    for folder in [""] + samples.all_paths(signed_files).first_items(2) {
       rows = printed_rows(changes(edit before, edit after, folder, 3))
       entries = rows[..rows.size - 2]
       for (change, path) in entries {
-        expect change == samples.size_at(moves, path) and samples.is_at_or_in(path, folder)
+        expect change == samples.size_at(signed_files, path) and samples.is_at_or_in(path, folder)
         expect entries.count(((_, other)) => samples.is_at_or_in(other, path)) == 1
       }
 
-      unnamed =
-        moves.filter(file => not entries.any(((_, path)) => samples.is_at_or_in(file.path, path)))
+      unnamed = signed_files.filter(
+        file => not entries.any(((_, path)) => samples.is_at_or_in(file.path, path))
+      )
       expect rows[rows.size - 2] == (samples.size_at(unnamed, folder), "everything else")
-      expect rows[rows.size - 1] == (samples.size_at(moves, folder), "total of {folder}")
+      expect rows[rows.size - 1] == (samples.size_at(signed_files, folder), "total of {folder}")
     }
   })
 }

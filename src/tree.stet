@@ -3,8 +3,8 @@ import parallel
 import ./dictionary { NameRun }
 import ./folders { Folders }
 import ./intake { Intake }
+import ./name_sections { Entry, Section }
 import ./pages { page_bytes }
-import ./ranking { Entry, Section }
 
 // A shelf of this many children is put in order within a core's cache.
 const usual_shelf_size = 1 << 15
@@ -38,7 +38,7 @@ data Shelf {
 }
 
 // An entry that contradicts an earlier one.
-data Clash { section: Int, rank: Int, entry: Entry, is_two_sizes: Bool }
+data Clash { section: Int, place_in_section: Int, entry: Entry, is_two_sizes: Bool }
 
 pub type Tree {
   shelves: List<Shelf>,
@@ -52,7 +52,7 @@ pub fn build(take listed: Intake, shelf_size: Size = usual_shelf_size) -> (Tree,
   listed.folders.close()
   Intake { chunks, samples, folders, file_count, .. } = take listed
   shelf_bits = u64(min(file_count / shelf_size, most_shelves - 1)).bit_width()
-  var sections = ranking.sections(chunks, samples, folders, 1 << shelf_bits)
+  var sections = name_sections.build(chunks, samples, folders, 1 << shelf_bits)
   var entries = List.filled_by(sections.size << shelf_bits, index => {
     sections[index % sections.size].shelves[index / sections.size].take_all()
   })
@@ -63,7 +63,7 @@ pub fn build(take listed: Intake, shelf_size: Size = usual_shelf_size) -> (Tree,
   })
 
   clashes = shelves.filter_map(shelf => shelf.clash)
-  if clashes.min_by(clash => (clash.section, clash.rank)) is some(first) {
+  if clashes.min_by(clash => (clash.section, clash.place_in_section)) is some(first) {
     fail refusal(first, sections[first.section], folders)
   }
 
@@ -106,10 +106,11 @@ simd fn fill_shelf(
         if folder.end > folder.start and child_at(children, folder.end - 1).name == child.name {
           earlier = child_at(children, folder.end - 1).value
           if earlier == child.value { continue }
-          rank = section.rank(shelf, page_number * ranking.entries_per_page + at)
+          place_in_section =
+            section.place_of(shelf, page_number * name_sections.entries_per_page + at)
           clash = Clash {
             section: index,
-            rank,
+            place_in_section,
             entry,
             is_two_sizes: earlier >= 0 and child.value >= 0,
           }

@@ -26,18 +26,18 @@ pub type Section {
 }
 
 // Returns the place in the section of the entry at this index in a shelf. It's only for a message.
-pub fn Section.rank(self, shelf: Int, index: Int) -> Int {
+pub fn Section.place_of(self, shelf: Int, index: Int) -> Int {
   var left = index
-  for rank, found in @shelf_order {
+  for place, found in @shelf_order {
     left -= Int(found == shelf)
-    if left < 0 { return rank }
+    if left < 0 { return place }
   }
 
   panic("the shelf has that many entries")
 }
 
 // The number of shelves has to be a power of two, up to 256.
-pub fn sections(
+pub fn build(
   take chunks: List<Numbered>,
   samples: [NameList],
   folders: Folders,
