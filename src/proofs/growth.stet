@@ -109,13 +109,13 @@ proof fn last_name_is_whole(folder: [u8], name: [u8], outer: [u8]) {
 }
 
 // If one path is at or inside the other, this is the size of the shorter.
-spec fn shared_size(a: [u8], b: [u8]) -> Int? {
+spec fn overlap_size(a: [u8], b: [u8]) -> Int? {
   if is_at_or_in(a, b) { b.size } else if is_at_or_in(b, a) { a.size } else { none }
 }
 
 spec fn are_marked(suspects: [Suspect], watched: [u8]) -> Bool {
   every suspect in suspects {
-    suspect.overlaps_watched == (shared_size(suspect.path, watched) is not none)
+    suspect.overlaps_watched == (overlap_size(suspect.path, watched) is not none)
   }
 }
 
