@@ -16,7 +16,7 @@ part growth_shares, growth_watching, proofs/growth
 
 import ./damage { Damage }
 import ./largest { Limit }
-import ./pairs { Pair }
+import ./pairs { Located, Pair }
 import ./paths
 import ./remainder
 import ./selection { Candidate }
@@ -28,11 +28,8 @@ const fee = whole_share / 100
 // Each entry has to earn its fee, and separate items' shares add up to at most the whole.
 const max_entries = whole_share / fee
 
-// The path is from the starting folder, and begins with /.
+// The path is whole, from the root.
 pub data Entry { path: List<u8>, pair: Pair, change: Int }
-
-// An item that has to be named. Its path is like an entry's.
-pub data Watched { path: List<u8>, pair: Pair } where path.first() == '/'
 
 pub type Report {
   pub readonly total: Int,
@@ -57,13 +54,15 @@ pub spec fn is_at_or_in(path: [u8], folder: [u8]) -> Bool {
 pub fn explain(
   edit before: Survey,
   edit after: Survey,
-  start: Pair,
+  start: Located,
   limit: Limit,
-  watched: Watched? = none,
+  watched: Located? = none,
   lookup_cost: Int = usual_lookup_cost,
 ) -> Report {
+  require if watched is some(item) { paths.is_beneath(item.path, start.path) }
+
   claim if succeeds {
-    result.total == (start.after?.size else 0) - (start.before?.size else 0)
+    result.total == (start.pair.after?.size else 0) - (start.pair.before?.size else 0)
   }
 
   claim if succeeds { result.entries.size <= limit }
@@ -78,11 +77,11 @@ pub fn explain(
     every new_sizes: List<Int> {
       if succeeds {
         (old_items, new_items) = (items_before(result.entries), items_after(result.entries))
-        if remainder.all_add_up([start.before] + old_items, old_sizes)
-            and remainder.all_add_up([start.after] + new_items, new_sizes) {
+        if remainder.all_add_up([start.pair.before] + old_items, old_sizes)
+            and remainder.all_add_up([start.pair.after] + new_items, new_sizes) {
           result.remainder
-            == remainder.sum_outside(start.after, new_items, new_sizes)
-              - remainder.sum_outside(start.before, old_items, old_sizes)
+            == remainder.sum_outside(start.pair.after, new_items, new_sizes)
+              - remainder.sum_outside(start.pair.before, old_items, old_sizes)
         }
       }
     }
@@ -93,12 +92,12 @@ pub fn explain(
   room = if watched is none { limit } else { limit - 1 }
   chosen = choose(edit before, edit after, edit suspects, min(room, max_entries))
   entries = entries_of(suspects, chosen, watched)
-  rest_before = remainder.of(start.before, items_before(entries))
-  rest_after = remainder.of(start.after, items_after(entries))
-  Report { total: start.change(), entries, remainder: rest_after - rest_before }
+  rest_before = remainder.of(start.pair.before, items_before(entries))
+  rest_after = remainder.of(start.pair.after, items_after(entries))
+  Report { total: start.pair.change(), entries, remainder: rest_after - rest_before }
 }
 
-fn entries_of(suspects: [Suspect], chosen: [Size], watched: Watched?) -> List<Entry> {
+fn entries_of(suspects: [Suspect], chosen: [Size], watched: Located?) -> List<Entry> {
   proved require is_tree(suspects) and are_apart(suspects, chosen)
   proved require if watched is some(item) {
     every index in chosen { overlap_size(suspects[index].path, item.path) is none }
@@ -187,6 +186,6 @@ fn path_of(suspects: [Suspect], index: Size) -> List<u8> {
   claim result == suspects[index].path
 
   spec all = paths.Table { paths: suspects.map(suspect => suspect.path) }
-  prove all.follows(at => (try suspects[at].parent, suspects[at].name[..]))
-  paths.spell(index, at => (try suspects[at].parent, suspects[at].name[..]))
+  prove all.follows(suspects[0].name, at => (try suspects[at].parent, suspects[at].name[..]))
+  paths.spell(index, suspects[0].name, at => (try suspects[at].parent, suspects[at].name[..]))
 }

@@ -4,6 +4,11 @@ import ./plain_format
 import ./plain_tree
 import ./samples { File, SampleFile }
 
+// It may be in neither survey.
+fn at_path(edit before: Survey, edit after: Survey, path: Str) -> Located {
+  Located { path: path.bytes, pair: Pair { before: before.find(path), after: after.find(path) } }
+}
+
 fn report_of(
   old_listing: Str,
   new_listing: Str,
@@ -13,12 +18,8 @@ fn report_of(
   watched: Str? = none,
 ) -> Report {
   samples.with_listings(old_listing, new_listing, (edit before, edit after) => {
-    start = Pair { before: before.find(folder), after: after.find(folder) }
-    item = watched.map(path => Watched {
-      path: path.bytes[folder.size..],
-      pair: Pair { before: before.find(path), after: after.find(path) },
-    })
-
+    start = at_path(edit before, edit after, folder)
+    item = watched.map(path => at_path(edit before, edit after, path))
     explain(edit before, edit after, start, limit, item, lookup_cost)
   })
 }
@@ -38,7 +39,7 @@ fn numbered(pattern: Str, count: Int, size: Int) -> Text {
 fn expect_rules(old_files: [File], new_files: [File], limit: Limit, folder: Str) {
   report = report_of(samples.listing_of(old_files), samples.listing_of(new_files), limit, folder)
   changes = new_files + old_files.map(file => File { ..file, size: -file.size })
-  paths = report.entries.map(entry => "{folder}{entry.path.utf8_lossy()}")
+  paths = report.entries.map(entry => entry.path.utf8_lossy())
   expect report.total == samples.size_at(changes, folder)
   expect paths.size <= limit
   expect report.entries.is_sorted_by(entry => -entry.change.abs())
@@ -115,7 +116,7 @@ fn expect_as_plain(old_files: [File], new_files: [File], folder: Str) {
     expected = selection.choose(candidates, limit).map(index => paths[index]).sorted()
     for lookup_cost in [0, 2, usual_lookup_cost] {
       report = report_of(old_listing, new_listing, limit, folder, lookup_cost)
-      expect report.entries.map(entry => folder + entry.path.utf8_lossy()).sorted() == expected
+      expect report.entries.map(entry => entry.path.utf8_lossy()).sorted() == expected
     }
   }
 }
@@ -263,7 +264,7 @@ fn forged(other_name: Str) -> List<u8> {
 
 fn paths_with_forged(other_name: Str, lookup_cost: Int) -> List<Text> {
   samples.with_surveys(samples.pack("1 z\n"), forged(other_name), (edit before, edit after) => {
-    start = Pair { before: before.root(), after: after.root() }
+    start = at_path(edit before, edit after, "")
     explain(edit before, edit after, start, 10, none, lookup_cost).entries
       .map(e => e.path.utf8_lossy())
   })

@@ -16,7 +16,7 @@ data Bounds { low: i128, high: i128 }
 
 // The starting folder, or an item whose share may be above the fee.
 data Suspect {
-  name: List<u8>,
+  name: List<u8>,  // The starting folder's is its whole path.
   path: ProofOnly<List<u8>>,
   pair: Pair,
   share: Bounds,
@@ -68,15 +68,17 @@ fn share_of(child: Pair, folder: Suspect) -> Bounds {
 fn find_suspects(
   edit before: Survey,
   edit after: Survey,
-  start: Pair,
+  start: Located,
   lookup_cost: Int,
 ) -> List<Suspect> {
-  claim if succeeds { is_tree(result) }
+  claim if succeeds {
+    is_tree(result) and result.size > 0 and result[0].path == start.path
+  }
 
   top = Suspect {
-    name: [],
-    path: proof_only([]),
-    pair: start,
+    name: start.path,
+    path: proof_only(start.path),
+    pair: start.pair,
     share: exactly(whole_share),
     depth: 0,
     parent: none,
@@ -85,6 +87,7 @@ fn find_suspects(
   var suspects = List<Suspect>(), waiting: List<Suspect> = [top]
   while not waiting.is_empty() {
     invariant is_tree(suspects) and can_join(suspects, waiting)
+    invariant (if suspects.is_empty() { waiting[0] } else { suspects[0] }).path == start.path
 
     var suspect = waiting.remove(waiting.size - 1), children = List<Suspect>()
 

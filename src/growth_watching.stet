@@ -5,7 +5,7 @@ part of growth
 // Marks each suspect that is, holds or lies inside the watched item. It goes by their names, since
 // spelling out every path in a long chain of folders would take quadratic time.
 fn mark_overlaps(edit suspects: [Suspect], watched: [u8]) {
-  proved require is_tree(suspects) and is_at_or_in(watched, [])
+  proved require is_tree(suspects) and suspects.size > 0 and is_at_or_in(watched, suspects[0].path)
   claim is_tree(suspects) and are_marked(suspects, watched)
 
   var overlaps = List<Size?>()
@@ -17,7 +17,7 @@ fn mark_overlaps(edit suspects: [Suspect], watched: [u8]) {
     }
 
     overlap: Size? = match suspects[index].parent {
-      none => 0
+      none => suspects[index].name.size
       some(parent) => overlap_with_child(watched, overlaps[parent], suspects[index].name)
     }
 

@@ -37,8 +37,7 @@ fn expect_watching_as_plain(old_files: [File], new_files: [File], folder: Str, s
         .map(path => (copy path, samples.size_at(changes, path)))
         .sorted_by(((_, change)) => -change.abs())
       report = report_of(old_listing, new_listing, limit, folder, lookup_cost, watched)
-      expect report.entries.map(entry => (folder + entry.path.utf8_lossy(), entry.change))
-        == expected
+      expect report.entries.map(entry => (entry.path.utf8_lossy(), entry.change)) == expected
       expect report.total == samples.size_at(changes, folder)
     }
   }

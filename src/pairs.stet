@@ -20,8 +20,18 @@ pub fn Pair.without_files(self) -> Pair {
   }
 }
 
-// Returns the deepest folder that holds every file of both surveys, and its plain path.
-pub fn common_folder(edit before: Survey, edit after: Survey) -> (Pair, List<u8>) {
+// A pair, and its whole path from the root.
+pub data Located { path: List<u8>, pair: Pair }
+
+// Returns none if neither survey has the path.
+pub fn locate(edit before: Survey, edit after: Survey, path: [u8]) -> Located? {
+  pair = Pair { before: before.find(path), after: after.find(path) }
+  if pair.before is none and pair.after is none { return none }
+  Located { path, pair }
+}
+
+// Returns the deepest folder that holds every file of both surveys.
+pub fn common_folder(edit before: Survey, edit after: Survey) -> Located {
   var folder = Pair { before: before.root(), after: after.root() }, path = List<u8>()
   while only_subfolder(edit before, folder.before) is some((name, old_child))
       and only_subfolder(edit after, folder.after) is some((new_name, new_child))
@@ -32,7 +42,7 @@ pub fn common_folder(edit before: Survey, edit after: Survey) -> (Pair, List<u8>
     folder = Pair { before: old_child, after: new_child }
   }
 
-  (folder, path)
+  Located { path, pair: folder }
 }
 
 // Returns none unless the folder holds one folder and nothing else.

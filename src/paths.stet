@@ -30,17 +30,17 @@ pub fn comes_before(path: [u8], other: [u8]) -> Bool {
   path.replace("/", "\0").less(other.replace("/", "\0"))
 }
 
-// Spells the path of a tree's item from the top, given its number. `step_up` gives an item's parent
-// and its own name, or none for the top.
-pub fn spell(item: Size, step_up: pure fn(Size) -> (Size, [u8])?) -> List<u8> {
+// Spells the path of a tree's item, given its number. `step_up` gives an item's parent and its own
+// name, or none for the top.
+pub fn spell(item: Size, top_path: [u8] = [], step_up: pure fn(Size) -> (Size, [u8])?) -> List<u8> {
   claim every all: Table {
-    if item < all.paths.size and all.follows(step_up) { result == all.paths[item] }
+    if item < all.paths.size and all.follows(top_path, step_up) { result == all.paths[item] }
   }
 
   var backward = List<u8>(), at = item
   while step_up(at) is some((parent, name)) {
     invariant every all: Table {
-      if item < all.paths.size and all.follows(step_up) {
+      if item < all.paths.size and all.follows(top_path, step_up) {
         0 <= at < all.paths.size and all.paths[at] + backward.reversed() == all.paths[item]
       }
     }
@@ -52,6 +52,7 @@ pub fn spell(item: Size, step_up: pure fn(Size) -> (Size, [u8])?) -> List<u8> {
     at = parent
   }
 
+  backward.extend(top_path.reversed())
   backward.reverse()
   backward
 }
@@ -59,12 +60,12 @@ pub fn spell(item: Size, step_up: pure fn(Size) -> (Size, [u8])?) -> List<u8> {
 // A path for each of a tree's items.
 pub spec data Table { paths: List<List<u8>> }
 
-// The top's path is empty, and each other item's is its parent's, a slash and its name.
-pub spec fn Table.follows(self, step_up: fn(Size) -> (Size, [u8])?) -> Bool {
+// The top has this path, and each other item has its parent's, a slash and its name.
+pub spec fn Table.follows(self, top_path: [u8], step_up: fn(Size) -> (Size, [u8])?) -> Bool {
   @paths.size <= Size.largest() and every item in 0..@paths.size {
     if step_up(item) returns step {
       match step {
-        none => @paths[item].is_empty()
+        none => @paths[item] == top_path
         some((parent, name)) =>
           0 <= parent < @paths.size and @paths[item] == @paths[parent] + ['/'] + name
       }

@@ -17,10 +17,11 @@ test "a folder comes before what's in it, and that comes before a longer name" {
   }
 }
 
-test "a path is spelled from the top of its chain of parents, which has no name" {
+test "a path is spelled from the path of the top of its chain of parents" {
   (names, parents) = (["top", "a", "bc", "de"], [0, 0, 0, 2])
+  top_path = each("", "/m/n")
   for item, expected in ["", "/a", "/bc", "/bc/de"] {
-    expect spell(item, at => if at > 0 { (parents[at], names[at].bytes) } else { none })
-      == expected.bytes
+    expect spell(item, top_path, at => if at > 0 { (parents[at], names[at].bytes) } else { none })
+      == concat([top_path, expected])
   }
 }

@@ -1,10 +1,10 @@
 // The text that each command prints. Paths are plain, as paths.stet defines that.
 import ./display
-import ./growth { Watched }
+import ./growth
 import ./intake { Tuning }
 import ./largest { Among, Limit }
 import ./moves { Move }
-import ./pairs { Pair }
+import ./pairs { Located, Pair }
 import ./paths
 import ./region { Region }
 import ./relocation
@@ -49,10 +49,8 @@ fn row(size: Int, file_count: Int?, path: [u8]) -> display.Row {
 
 fn with_file_count(label: Str, files: Int) -> Text { "{label}  ({display.count(files, "file")})" }
 
-fn pair_at(edit before: Survey, edit after: Survey, path: [u8]) -> Pair {
-  pair = Pair { before: before.find(path), after: after.find(path) }
-  if pair.before is none and pair.after is none { fail NotFound { path } }
-  pair
+fn locate(edit before: Survey, edit after: Survey, path: [u8]) -> Located {
+  pairs.locate(edit before, edit after, path) else fail NotFound { path }
 }
 
 // The root's report starts at the deepest folder that holds every file, which has the root's sizes,
@@ -63,14 +61,14 @@ fn starting_folder(
   edit after: Survey,
   path: [u8],
   watched_path: [u8]?,
-) -> (Pair, List<u8>) {
+) -> Located {
   if path.is_empty() {
-    (common, common_path) = pairs.common_folder(edit before, edit after)
-    item = watched_path else return (common, common_path)
-    if paths.is_beneath(item, common_path) { return (common, common_path) }
+    common = pairs.common_folder(edit before, edit after)
+    item = watched_path else return common
+    if paths.is_beneath(item, common.path) { return common }
   }
 
-  (pair_at(edit before, edit after, path), path)
+  locate(edit before, edit after, path)
 }
 
 pub fn changes(
@@ -82,18 +80,15 @@ pub fn changes(
 ) -> Text {
   require if watched_path is some(item) { paths.is_beneath(item, path) }
 
-  (start, start_path) = starting_folder(edit before, edit after, path, watched_path)
-  watched = watched_path.map(item => {
-    Watched { path: item[start_path.size..], pair: pair_at(edit before, edit after, item) }
-  })
-
+  start = starting_folder(edit before, edit after, path, watched_path)
+  watched = watched_path.map(item => locate(edit before, edit after, item))
   report = growth.explain(edit before, edit after, start, limit, watched)
   var rows = report.entries.map(entry => {
-    display.change_row(entry.change, pair_label(entry.pair, concat([start_path, entry.path])))
+    display.change_row(entry.change, pair_label(entry.pair, entry.path))
   })
 
   rows.push(display.change_row(report.remainder, "everything else"))
-  rows.push(display.change_row(report.total, "total of {pair_label(start, path)}"))
+  rows.push(display.change_row(report.total, "total of {pair_label(start.pair, path)}"))
   display.aligned(rows)
 }
 

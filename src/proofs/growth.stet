@@ -10,7 +10,7 @@ spec fn is_tree(suspects: [Suspect]) -> Bool {
 
 // The suspect's parent is among the first `count`.
 spec fn fits_after(suspect: Suspect, suspects: [Suspect], count: Int) -> Bool {
-  parent = suspect.parent else return count == 0 and suspect.path.size == 0
+  parent = suspect.parent else return count == 0 and suspect.path == suspect.name
   parent < count <= suspects.size and is_child_of(suspect, suspects[parent].path)
 }
 
@@ -83,6 +83,7 @@ proof fn paths_follow_parents(
   decreases inner
 
   paths_are_distinct(suspects, inner, outer)
+  start_is_shortest(suspects, outer)
   if suspects[inner].parent is some(parent) {
     // This is why a name mustn't have a slash.
     last_name_is_whole(suspects[parent].path, suspects[inner].name, suspects[outer].path)
@@ -95,9 +96,19 @@ proof fn paths_are_distinct(suspects: [Suspect], a: Size, b: Size) {
   claim if suspects[a].path == suspects[b].path { a == b }
   decreases a
 
+  start_is_shortest(suspects, a)
+  start_is_shortest(suspects, b)
   if suspects[a].parent is some(above_a) and suspects[b].parent is some(above_b) {
     paths_are_distinct(suspects, above_a, above_b)
   }
+}
+
+proof fn start_is_shortest(suspects: [Suspect], index: Size) {
+  require is_tree(suspects), index < suspects.size
+  claim index == 0 or suspects[index].path.size > suspects[0].path.size
+  decreases index
+
+  if suspects[index].parent is some(parent) { start_is_shortest(suspects, parent) }
 }
 
 // A path is only inside its folder, and what that's inside.
