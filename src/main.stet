@@ -239,16 +239,22 @@ fn show_largest(file: cli.File, path: Text?, among: largest.Among, limit: Limit)
   io.with_stdout(add => add(report))
 }
 
-fn watched_path(item: Str, folder: [u8]) -> List<u8> {
+fn growth_request(path: Text?, options: Growth) -> reports.GrowthRequest {
+  scope = path_bytes(path)
+  watched = options.watch.map(item => watched_path(item, scope))
+  reports.GrowthRequest { scope, limit: options.limit, watched, has_moves: options.moves }
+}
+
+fn watched_path(item: Str, scope: [u8]) -> List<u8> {
   if times_given("--watch") > 1 {
     fail WrongOption { message: "--watch: can be given only once" }
   }
 
   path = path_bytes(item)
-  if not paths.is_beneath(path, folder) {
+  if not paths.is_beneath(path, scope) {
     shown = display.item_path(path, is_folder: path.is_empty())
     fail WrongOption {
-      message: "--watch: {shown} isn't beneath {display.item_path(folder, is_folder: true)}",
+      message: "--watch: {shown} isn't beneath {display.item_path(scope, is_folder: true)}",
     }
   }
 
@@ -264,26 +270,14 @@ fn times_given(option: Str) -> Int {
 }
 
 fn show_growth(old_file: cli.File, new_file: cli.File, path: Text?, options: Growth) {
-  (start, limit) = (path_bytes(path), options.limit)
-  watched = options.watch.map(item => watched_path(item, start))
+  request = growth_request(path, options)
+  tuning = usual_tuning()
   (old_stored, new_stored) = (open_survey(old_file), open_survey(new_file))
   report = old_stored.with_bytes(before => new_stored.with_bytes(after => {
-    if options.moves {
-      survey.ask_after_check([before, after], (edit disks) => {
-        reports.changes_and_moves(
-          edit disks[0],
-          edit disks[1],
-          start,
-          limit,
-          usual_tuning(),
-          watched,
-        )
-      })
-    } else {
-      survey.ask([before, after], (edit disks) => {
-        reports.changes(edit disks[0], edit disks[1], start, limit, watched)
-      })
-    }
+    check: survey.Check = if request.has_moves { :first } else { :alongside }
+    survey.ask([before, after], check, (edit disks) => {
+      reports.growth_report(edit disks[0], edit disks[1], request, tuning)
+    })
   })) catch Damaged(found) {
     fail damaged([old_file, new_file], found)
   }

@@ -4,14 +4,14 @@ import ./pairs { Pair }
 import ./strays { Files }
 import ./survey { Survey }
 
-// The path is from the starting folder, and begins with /.
+// The path is from the scope, and begins with /.
 pub data Place { path: List<u8>, files: Files }
 
 // The size is the one that it had before.
 pub data Move { before: Place, after: Place, is_folder: Bool, size: Int }
 
-// Returns the moves beneath the starting folder, in the order taken.
-pub fn find(edit before: Survey, edit after: Survey, start: Pair) -> List<Move> {
+// Returns the moves beneath the scope, which is PATH, in the order taken.
+pub fn find(edit before: Survey, edit after: Survey, scope: Pair) -> List<Move> {
   // No file, in either survey, is part of two moves.
   claim if succeeds {
     every j in 0..result.size {
@@ -22,7 +22,7 @@ pub fn find(edit before: Survey, edit after: Survey, start: Pair) -> List<Move> 
     }
   }
 
-  Pair { before: some(old_folder), after: some(new_folder) } = start.without_files() else return []
+  Pair { before: some(old_folder), after: some(new_folder) } = scope.without_files() else return []
   (gone, added) = strays.find(edit before, edit after, old_folder, new_folder)
   made = matching.take_best(gone.nodes, added.nodes).map(found => {
     node = gone.nodes[found.gone]

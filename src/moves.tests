@@ -4,8 +4,8 @@ import ./samples { File }
 
 fn paths_moved(old_listing: Str, new_listing: Str, folder: Str = "") -> List<(Text, Text)> {
   samples.with_listings(old_listing, new_listing, (edit before, edit after) => {
-    start = Pair { before: before.find(folder), after: after.find(folder) }
-    find(edit before, edit after, start).map(move => {
+    scope = Pair { before: before.find(folder), after: after.find(folder) }
+    find(edit before, edit after, scope).map(move => {
       (folder + move.before.path.utf8_lossy(), folder + move.after.path.utf8_lossy())
     })
   })

@@ -100,8 +100,10 @@ pub fn Region.cut_part(self) -> (Region, Region) {
   (rest.between(0, size), rest.between(size, rest.size))
 }
 
-pub fn Region.crc32(self, stretch: Size = stretch_size) -> u32 {
-  crc32s_during([self], stretch, () => ()).0[0]
+pub fn Region.crc32(self, stretch: Size = stretch_size) -> u32 { crc32s([self], stretch)[0] }
+
+pub fn crc32s(regions: [Region], stretch: Size = stretch_size) -> List<u32> {
+  crc32s_during(regions, stretch, () => ()).0
 }
 
 type Done<T> = summed(u32) | worked(T)

@@ -12,10 +12,6 @@ import ./survey { Item, Survey }
 
 pub data NotFound { path: List<u8> }
 
-// The first survey has the path, but not once the moves are made. A folder that they emptied has no
-// new path.
-pub data MovedAway { path: List<u8>, new_path: List<u8>? }
-
 pub fn largest_items(edit disk: Survey, path: [u8], among: Among, limit: Limit) -> Text {
   start = disk.find(path) else fail NotFound { path }
   if not start.is_folder { return display.aligned([item_row(start, path)]) }
@@ -49,95 +45,100 @@ fn row(size: Int, file_count: Int?, path: [u8]) -> display.Row {
 
 fn with_file_count(label: Str, files: Int) -> Text { "{label}  ({display.count(files, "file")})" }
 
+// The options of `growth`. The scope is PATH: the report is about what's beneath it.
+pub data GrowthRequest {
+  scope: List<u8>,
+  limit: Limit,
+  watched: List<u8>? = none,
+  has_moves: Bool = false,
+} where if watched is some(item) { paths.is_beneath(item, scope) }
+
+// The first survey has the path, but not once the moves are made. A folder that they emptied has no
+// new path.
+pub data MovedAway { path: List<u8>, new_path: List<u8>? }
+
+// If anything moved, it reports on the survey that would have been taken after the moves, in place
+// of `before`, and then lists them.
+pub fn growth_report(
+  edit before: Survey,
+  edit after: Survey,
+  request: GrowthRequest,
+  tuning: Tuning,
+) -> Text {
+  scope = locate(edit before, edit after, request.scope)
+  made = if request.has_moves { moves.find(edit before, edit after, scope.pair) } else { List() }
+  if made.is_empty() { return changes(edit before, edit after, scope, request) }
+
+  folder = scope.pair.before else panic("something in it moved")
+  bytes = relocation.survey_after(edit before, scope.path, folder, made, tuning)
+  var relocated = Survey.open(Region.of(bytes)), later = copy after
+  relocated_scope = locate(edit relocated, edit later, scope.path)
+  if request.watched is some(item)
+      and pairs.locate(edit relocated, edit later, item) is none
+      and before.find(item) is not none {
+    fail MovedAway { path: item, new_path: path_after(made, scope.path, item) }
+  }
+
+  changes(edit relocated, edit later, relocated_scope, request) + move_lines(made, request)
+}
+
 fn locate(edit before: Survey, edit after: Survey, path: [u8]) -> Located {
   pairs.locate(edit before, edit after, path) else fail NotFound { path }
 }
 
-// The root's report starts at the deepest folder that holds every file, which has the root's sizes,
-// so it doesn't matter where the disk was listed from. But if the watched item holds every file,
-// it's the only entry, and the report has to start above it.
-fn starting_folder(
+// The report, down to its total.
+fn changes(
   edit before: Survey,
   edit after: Survey,
-  path: [u8],
-  watched_path: [u8]?,
-) -> Located {
-  if path.is_empty() {
-    common = pairs.common_folder(edit before, edit after)
-    item = watched_path else return common
-    if paths.is_beneath(item, common.path) { return common }
-  }
-
-  locate(edit before, edit after, path)
-}
-
-pub fn changes(
-  edit before: Survey,
-  edit after: Survey,
-  path: [u8],
-  limit: Limit,
-  watched_path: [u8]? = none,
+  scope: Located,
+  request: GrowthRequest,
 ) -> Text {
-  require if watched_path is some(item) { paths.is_beneath(item, path) }
-
-  start = starting_folder(edit before, edit after, path, watched_path)
-  watched = watched_path.map(item => locate(edit before, edit after, item))
-  report = growth.explain(edit before, edit after, start, limit, watched)
-  var rows = report.entries.map(entry => {
-    display.change_row(entry.change, pair_label(entry.pair, entry.path))
-  })
-
+  start = starting_folder(edit before, edit after, scope, request.watched)
+  watched = request.watched.map(item => locate(edit before, edit after, item))
+  report = growth.explain(edit before, edit after, start, request.limit, watched)
+  var rows = report.entries.map(
+    entry => display.change_row(entry.change, pair_label(entry.pair, entry.path))
+  )
   rows.push(display.change_row(report.remainder, "everything else"))
-  rows.push(display.change_row(report.total, "total of {pair_label(start.pair, path)}"))
+  rows.push(display.change_row(report.total, "total of {pair_label(start.pair, scope.path)}"))
   display.aligned(rows)
 }
 
-pub fn changes_and_moves(
+// Shares are divided from the starting folder, which is usually the scope. For the root, it's the
+// deepest folder that holds every file, which has the root's sizes, so it doesn't matter where the
+// disk was listed from. But if the watched item holds every file, it's the only entry, and the
+// report has to start above it.
+fn starting_folder(
   edit before: Survey,
   edit after: Survey,
-  path: [u8],
-  limit: Limit,
-  tuning: Tuning,
-  watched_path: [u8]? = none,
-) -> Text {
-  folder = before.find(path) else return changes(edit before, edit after, path, limit, watched_path)
-  made = moves.find(edit before, edit after, Pair { before: folder, after: after.find(path) })
-  if made.is_empty() {
-    return changes(edit before, edit after, path, limit, watched_path)
+  scope: Located,
+  watched: [u8]?,
+) -> Located {
+  if not scope.path.is_empty() { return scope }
+  common = pairs.common_folder(edit before, edit after)
+  if watched is some(item) and not paths.is_beneath(item, common.path) { scope } else { common }
+}
+
+// Returns the new path of an item beneath the scope, if it is or lies inside one that moved.
+fn path_after(made: [Move], scope: [u8], item: [u8]) -> List<u8>? {
+  path = item[scope.size..]
+  move = try made.first_where(move => paths.is_at_or_beneath(path, move.before.path))
+  concat([scope, move.after.path, path[move.before.path.size..]])
+}
+
+fn move_lines(made: [Move], request: GrowthRequest) -> Text {
+  var text = ""
+  for move in made.first_items(request.limit) {
+    old_path = display.item_path(concat([request.scope, move.before.path]), move.is_folder)
+    new_path = display.item_path(concat([request.scope, move.after.path]), move.is_folder)
+    text.add("moved {old_path} -> {new_path}  (was {display.rounded(move.size)})\n")
   }
 
-  bytes = relocation.survey_after(edit before, path, folder, made, tuning)
-  var relocated = Survey.open(Region.of(bytes)), later = copy after
-  var text = changes(
-    edit relocated,
-    edit later,
-    path,
-    limit,
-    watched_path,
-  ) catch NotFound(missing) {
-    if before.find(missing.path) is none { fail missing }
-    fail MovedAway { path: missing.path, new_path: path_after(made, path, missing.path) }
-  }
-
-  for move in made.first_items(limit) { text.add(move_line(move, path)) }
-  if made.size > limit {
-    text.add("and {(made.size - limit).with_commas()} more moved\n")
+  if made.size > request.limit {
+    text.add("and {(made.size - request.limit).with_commas()} more moved\n")
   }
 
   text
-}
-
-// Returns the new path of an item beneath the folder, if it is or lies inside one that moved.
-fn path_after(made: [Move], folder: [u8], item: [u8]) -> List<u8>? {
-  path = item[folder.size..]
-  move = try made.first_where(move => paths.is_at_or_beneath(path, move.before.path))
-  concat([folder, move.after.path, path[move.before.path.size..]])
-}
-
-fn move_line(move: Move, folder: [u8]) -> Text {
-  old_path = display.item_path(concat([folder, move.before.path]), move.is_folder)
-  new_path = display.item_path(concat([folder, move.after.path]), move.is_folder)
-  "moved {old_path} -> {new_path}  (was {display.rounded(move.size)})\n"
 }
 
 fn pair_label(pair: Pair, path: [u8]) -> Text {

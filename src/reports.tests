@@ -10,6 +10,20 @@ import ./plain_moves
 import ./plain_tree
 import ./samples { File, SampleFile, pack_files }
 
+fn report_on(
+  edit before: Survey,
+  edit after: Survey,
+  scope: Str,
+  limit: Limit,
+  watched: Str? = none,
+  has_moves: Bool = false,
+) -> Text {
+  item = watched.map(path => copy path.bytes)
+  request = GrowthRequest { scope: scope.bytes, limit, watched: item, has_moves }
+  tuning = Tuning { chunk_size: 1000, sample_step: 10, seed: 1 }
+  growth_report(edit before, edit after, request, tuning)
+}
+
 // Reads back each line's exact number, and its path or other label, as a person would.
 fn printed_rows(report: Str) -> List<(Int, Text)> {
   report.lines().map(line => {
@@ -28,7 +42,7 @@ test "each line that growth prints has the change at its path, and no file is in
   samples.with_disks(old_files, new_files, (edit before, edit after) => {
     signed_files = new_files + old_files.map(file => File { ..file, size: -file.size })
     for folder in [""] + samples.all_paths(signed_files).first_items(2) {
-      rows = printed_rows(changes(edit before, edit after, folder, 3))
+      rows = printed_rows(report_on(edit before, edit after, folder, 3))
       entries = rows[..rows.size - 2]
       for (change, path) in entries {
         expect change == samples.size_at(signed_files, path) and samples.is_at_or_in(path, folder)
@@ -44,8 +58,6 @@ test "each line that growth prints has the change at its path, and no file is in
   })
 }
 
-const tuning = Tuning { chunk_size: 1000, sample_step: 10, seed: 1 }
-
 fn plain_report(
   old_bytes: [u8],
   new_bytes: [u8],
@@ -54,7 +66,7 @@ fn plain_report(
   watched: Str? = none,
 ) -> Text {
   samples.with_surveys(old_bytes, new_bytes, (edit before, edit after) => {
-    changes(edit before, edit after, folder, limit, watched.map(path => path.bytes))
+    report_on(edit before, edit after, folder, limit, watched)
   })
 }
 
@@ -66,8 +78,7 @@ fn moves_report(
   watched: Str? = none,
 ) -> Text {
   samples.with_surveys(old_bytes, new_bytes, (edit before, edit after) => {
-    item = watched.map(path => path.bytes)
-    changes_and_moves(edit before, edit after, folder, limit, tuning, item)
+    report_on(edit before, edit after, folder, limit, watched, has_moves: true)
   })
 }
 
@@ -154,15 +165,14 @@ test "the root has the entries of the deepest folder that holds every file" (see
       .last_where(path => files.all(file => file.path.starts_with("{path}/")))
     else panic("/m does")
   samples.with_disks(old_files, new_files, (edit before, edit after) => {
-    expect changes(edit before, edit after, "", 5)
-      == changes(edit before, edit after, deepest, 5).replace("total of {deepest}/", "total of /")
+    expect report_on(edit before, edit after, "", 5)
+      == report_on(edit before, edit after, deepest, 5).replace("total of {deepest}/", "total of /")
   })
 }
 
 fn rows_of(old_listing: Str, new_listing: Str, folder: Str = "", watched: Str? = none) -> Text {
   samples.with_listings(old_listing, new_listing, (edit before, edit after) => {
-    rows =
-      printed_rows(changes(edit before, edit after, folder, 10, watched.map(path => path.bytes)))
+    rows = printed_rows(report_on(edit before, edit after, folder, 10, watched))
     rows[..rows.size - 1].map(((change, label)) => "{label} {change}").join(", ")
   })
 }
@@ -241,10 +251,10 @@ fn try_every_command(edit honest: Survey, edit forged: Survey) {
   }
 
   _ = largest_items(edit forged, "/d1/e1", :children, 5) catch _ { "" }
-  _ = changes(edit honest, edit forged, "", 5) catch _ { "" }
-  _ = changes(edit forged, edit honest, "/d1", 5) catch _ { "" }
-  _ = changes(edit honest, edit forged, "", 5, "/d1/e1".bytes) catch _ { "" }
-  _ = changes_and_moves(edit honest, edit forged, "", 5, tuning) catch _ { "" }
+  _ = report_on(edit honest, edit forged, "", 5) catch _ { "" }
+  _ = report_on(edit forged, edit honest, "/d1", 5) catch _ { "" }
+  _ = report_on(edit honest, edit forged, "", 5, "/d1/e1") catch _ { "" }
+  _ = report_on(edit honest, edit forged, "", 5, has_moves: true) catch _ { "" }
   dump.write(edit forged, :nul, (), (edit _, _) => {}) catch Damage(_) {}
 }
 

@@ -21,10 +21,10 @@ pub data Node {
   end: u32,  // The first node that's past it and all that's inside it.
 }
 
-// The nodes are in the order of their paths, and the first is the starting folder.
+// The nodes are in the order of their paths, and the first is the folder that was searched.
 pub type Strays { pub readonly nodes: List<Node>, names: Unpacked }
 
-// The path is from the starting folder, and begins with /.
+// The path is from the first node, and begins with /.
 pub fn Strays.path_of(self, node: u32) -> List<u8> {
   paths.spell(node, at => {
     if at == 0 { return none }

@@ -82,55 +82,71 @@ pub fn Survey.open(bytes: Region) -> Survey {
 // The survey at this index is damaged. With none, it may be any of them.
 pub data Damaged { index: Size?, damage: Damage }
 
-// Asks a question of some surveys on one core, while the others check every byte of them. Neither
-// its answer nor its failure is passed on unless they're all sound.
+// When the checksums are worked out. A short question can be answered on one core while the others
+// do that. One that's long is asked afterward, so that it can have every core.
+pub type Check = alongside | first
+
+// Asks a question of some surveys. Neither its answer nor its failure is passed on unless every
+// byte of them is sound.
 pub fn ask<T: Copy + Owned, E: Copy>(
   files: [Region],
+  check: Check = :alongside,
   question: concurrent fn(edit [Survey]) -> T fails E | Damage | io.Error,
 ) -> T {
+  (covered, expected) = split_checksums(files)
+  match check {
+    :first => {
+      compare_checksums(region.crc32s(covered), expected)
+      answer(covered, question)
+    }
+    :alongside => {
+      (found, held) =
+        region.crc32s_during(covered, () => outcome.of(() => answer(covered, question)))
+      compare_checksums(found, expected)
+      outcome.pass_on(held)
+    }
+  }
+}
+
+fn split_checksums(files: [Region]) -> (List<Region>, List<u32>) {
   var covered = List<Region>(), expected = List<u32>()
   for index, bytes in files {
     (body, checksum) = split_checksum(bytes) catch Damage(damage) {
-      for earlier in 0..index {
-        _ = Survey.open(files[earlier]) catch Damage(first) {
-          fail Damaged { index: earlier, damage: first }
-        }
-      }
-
-      fail Damaged { index, damage }
+      // Of several surveys that can't be used, the first is named. So far, only the earlier ones'
+      // headers have been looked at.
+      fail first_damaged(files[..index]) else Damaged { index, damage }
     }
 
     covered.push(body)
     expected.push(checksum)
   }
 
-  (found, held) = region.crc32s_during(covered, () => outcome.of(() => {
-    var disks = List.filled_by(
-      covered.size,
-      index => open_parts(covered[index]) catch Damage(damage) { fail Damaged { index, damage } },
-    )
-    question(edit disks) catch Damage(damage) { fail Damaged { index: none, damage } }
-  }))
+  (covered, expected)
+}
 
+fn first_damaged(files: [Region]) -> Damaged? {
+  for index, bytes in files {
+    _ = Survey.open(bytes) catch Damage(damage) { return Damaged { index, damage } }
+  }
+
+  none
+}
+
+fn compare_checksums(found: [u32], expected: [u32]) {
   for index, checksum in found {
     if checksum != expected[index] { fail Damaged { index, damage: :bad_checksum } }
   }
-
-  outcome.pass_on(held)
 }
 
-// Like `ask`, but checks them first, so that a long question can have every core.
-pub fn ask_after_check<T: Owned, E>(
-  files: [Region],
+fn answer<T: Owned, E>(
+  covered: [Region],
   question: fn(edit [Survey]) -> T fails E | Damage | io.Error,
 ) -> T {
-  ask(files, (edit _) => ())
-  {
-    var disks = files.map(bytes => open_parts(split_checksum(bytes).0))
-    question(edit disks)
-  } catch Damage(damage) {
-    fail Damaged { index: none, damage }
-  }
+  var disks = List.filled_by(
+    covered.size,
+    index => open_parts(covered[index]) catch Damage(damage) { fail Damaged { index, damage } },
+  )
+  question(edit disks) catch Damage(damage) { fail Damaged { index: none, damage } }
 }
 
 // Checks the header. Returns the bytes that the checksum covers, and what it should be.

@@ -84,7 +84,7 @@ test "a listing's spelling and the division of work never affect the file, and a
 }
 
 test "any flipped bit, or any cut, is refused" {
-  bytes = samples.pack("1 a/b\n2 c\n")
+  (bytes, check) = (samples.pack("1 a/b\n2 c\n"), each(Check.all))
   for at in 0..bytes.size {
     expect samples.open(bytes[..at]) fails Damage(_)
     for bit in 0..8 {
@@ -93,6 +93,7 @@ test "any flipped bit, or any cut, is refused" {
       expect samples.open(damaged) fails Damage(_)
       expect ask(
         [Region.of(bytes), Region.of(damaged)],
+        check,
         (edit disks) => disks[1].find("a/b"),
       ) fails Damaged { index: some(1), damage: :not_a_survey | :other_version | :bad_checksum }
     }
