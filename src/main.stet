@@ -6,13 +6,12 @@ import unix { FileInfo }
 import ./damage { Damage }
 import ./display
 import ./dump
-import ./intake { Intake }
+import ./input
+import ./intake
 import ./largest { Limit }
 import ./listing
-import ./outcome
 import ./packing
 import ./paths
-import ./region { Region }
 import ./reports
 import ./survey { Damaged, Survey }
 import ./tree
@@ -76,43 +75,13 @@ type WrongOption { message: Text }
 
 fn usual_tuning() -> intake.Tuning { intake.Tuning { seed: Random.bytes(8).load_le64(0) } }
 
-// With no file, it reads standard input as a stream.
-fn read_listing(take opened: io.File?, ending: listing.Ending) -> Intake {
-  var listed = Intake.new(ending, usual_tuning())
-  match take opened {
-    none => add_stream(edit listed, io.stdin())
-    some(file) => if file.stat().kind is :file {
-      Stored.of(file).with_bytes(text => listed.add(text))
-    } else {
-      add_stream(edit listed, file.into_reader())
-    }
-  }
-
-  listed
-}
-
-fn add_stream(edit listed: Intake, take input: io.Reader) {
-  var text = List<u8>()
-  for piece in take input {
-    text.extend(piece)
-    if listing.has_stray_nul(piece, listed.ending) { break }  // It's refused below.
-    if text.size >= listed.batch_size() and piece.find_last(listed.ending.byte) is some(last) {
-      end = text.size - piece.size + last + 1
-      listed.add(Region.of(text[..end]))
-      text.remove_range(0, end)
-    }
-  }
-
-  listed.add(Region.of(text))
-}
-
 fn pack(source: cli.FileOrDash, options: Pack) {
   // Without --force, nothing is called that could replace a file.
   claim if not options.force { io.update never called }
   claim never uses files except [files.read, io.update, io.save_new]
 
   // With it, the output is checked before the listing is read, and again as it's replaced.
-  claim before read_listing(_, _) { not options.force or check_output returned _ }
+  claim before input.read_listing(_, _, _) { not options.force or check_output returned _ }
   claim never uses io.update except [replace_survey]
 
   // `save_new` would refuse too, but only after the whole disk had been listed.
@@ -124,7 +93,8 @@ fn pack(source: cli.FileOrDash, options: Pack) {
   }
 
   if options.force { check_output(options) }
-  (gathered, names) = tree.build(read_listing(opened, line_ending(options.null)))
+  (gathered, names) =
+    tree.build(input.read_listing(opened, line_ending(options.null), usual_tuning()))
   (files, total) = (gathered.file_count, gathered.total)
   if files == 0 { fail Refused { message: "the listing has no files" } }
   bytes = packing.encode(gathered, names)
@@ -174,48 +144,6 @@ fn may_replace(start: [u8]) -> Bool {
   start.is_empty() or start.starts_with(concat([survey.magic, [survey.version]]))
 }
 
-// A survey's or a listing's bytes, which are never a mix of two versions of its file. One that's
-// small, or can't be read at an offset, is read whole, and again if it changes meanwhile.
-type Stored = in_place(io.File) | whole(List<u8>)
-
-fn Stored.of(take file: io.File) -> Stored {
-  if has_offsets(file) { :in_place(file) } else { :whole(file.read_all()) }
-}
-
-// A pipe or a device may be endless, so if it isn't a survey, just enough is kept to refuse it.
-fn open_survey(name: cli.File) -> Stored {
-  file = io.open(name.path())
-  if file.stat().kind is :file { return Stored.of(file) }
-  var input = file.into_reader()
-  _ = input.fill(survey.magic.size)
-  :whole(
-    if input.buffered().starts_with(survey.magic) {
-      input.read_all()
-    } else {
-      copy input.buffered()
-    }
-  )
-}
-
-// A file in /proc or /sys says that it's empty or one page long, whatever it holds.
-fn has_offsets(file: io.File) -> Bool {
-  stat = file.stat()
-  stat.kind is :file and stat.size > 1 << 16
-}
-
-// Fails if the file is written to meanwhile, since `use` may have read a mix of old and new bytes.
-// That comes before any failure of its own, which could be blaming a sound file.
-fn read_in_place<T: Owned, E: Owned>(file: io.File, use: fn(Region) -> T fails E | io.Error) -> T {
-  outcome.pass_on(file.fail_if_changed(() => outcome.of(() => use(Region.of_file(file)))))
-}
-
-fn Stored.with_bytes<T: Owned, E: Owned>(self, use: fn(Region) -> T fails E | io.Error) -> T {
-  match self {
-    :in_place(file) => read_in_place(file, use)
-    :whole(bytes) => use(Region.of(bytes))
-  }
-}
-
 fn damaged(files: [cli.File], found: Damaged) -> Refused {
   name = if found.index is some(index) {
     file_name(files[index])
@@ -227,7 +155,7 @@ fn damaged(files: [cli.File], found: Damaged) -> Refused {
 }
 
 fn show_largest(file: cli.File, path: Text?, among: largest.Among, limit: Limit) {
-  report = open_survey(file).with_bytes(bytes => {
+  report = input.open_survey(file).with_bytes(bytes => {
     survey.ask(
       [bytes],
       (edit disks) => reports.largest_items(edit disks[0], path_bytes(path), among, limit),
@@ -272,7 +200,7 @@ fn times_given(option: Str) -> Int {
 fn show_growth(old_file: cli.File, new_file: cli.File, path: Text?, options: Growth) {
   request = growth_request(path, options)
   tuning = usual_tuning()
-  (old_stored, new_stored) = (open_survey(old_file), open_survey(new_file))
+  (old_stored, new_stored) = (input.open_survey(old_file), input.open_survey(new_file))
   report = old_stored.with_bytes(before => new_stored.with_bytes(after => {
     check: survey.Check = if request.has_moves { :first } else { :alongside }
     survey.ask([before, after], check, (edit disks) => {
@@ -286,7 +214,7 @@ fn show_growth(old_file: cli.File, new_file: cli.File, path: Text?, options: Gro
 }
 
 fn show_listing(file: cli.File, ending: listing.Ending) {
-  open_survey(file).with_bytes(bytes => {
+  input.open_survey(file).with_bytes(bytes => {
     var disk = Survey.open(bytes)
     dump.write(edit disk, ending, (), (edit _, lines) => io.with_stdout(add => add(lines)))
   }) catch Damage(damage) {
