@@ -2,7 +2,6 @@
 import cli
 import io
 import system
-import unix { FileInfo }
 import ./damage { Damage }
 import ./display
 import ./dump
@@ -10,6 +9,7 @@ import ./input
 import ./intake
 import ./largest { Limit }
 import ./listing
+import ./output
 import ./packing
 import ./paths
 import ./reports
@@ -81,29 +81,27 @@ fn pack(source: cli.FileOrDash, options: Pack) {
   claim never uses files except [files.read, io.update, io.save_new]
 
   // With it, the output is checked before the listing is read, and again as it's replaced.
-  claim before input.read_listing(_, _, _) { not options.force or check_output returned _ }
-  claim never uses io.update except [replace_survey]
-
-  // `save_new` would refuse too, but only after the whole disk had been listed.
-  out = options.out.path()
-  if not options.force and io.exists(out) { fail already_exists(options.out) }
-  opened: io.File? = if source.path() is some(path) { io.open(path) } else { io.open_stdin() }
-  if opened is some(file) and io.stat(out) is some(target) and file.stat().is_same_file(target) {
-    fail Refused { message: "the survey would replace its own listing" }
+  claim before input.read_listing(_, _, _) {
+    not options.force or output.check_replaceable returned _
   }
 
-  if options.force { check_output(options) }
+  claim never uses io.update except [output.replace_survey]
+
+  // `save_new` would refuse too, but only after the whole disk had been listed.
+  if not options.force { output.check_missing(options.out) }
+  opened: io.File? = if source.path() is some(path) { io.open(path) } else { io.open_stdin() }
+  if opened is some(file) { output.check_differs(options.out, file) }
+  if options.force { output.check_replaceable(options.out) }
+
   (gathered, names) =
     tree.build(input.read_listing(opened, line_ending(options.null), usual_tuning()))
   (files, total) = (gathered.file_count, gathered.total)
   if files == 0 { fail Refused { message: "the listing has no files" } }
   bytes = packing.encode(gathered, names)
   if options.force {
-    replace_survey(options, bytes)
+    output.replace_survey(options.out, bytes)
   } else {
-    io.save_new(out, bytes) catch io.Error { reason: :exists, .. } {
-      fail already_exists(options.out)
-    }
+    output.save_new(options.out, bytes)
   }
 
   io.print_error(
@@ -112,43 +110,11 @@ fn pack(source: cli.FileOrDash, options: Pack) {
   )
 }
 
-// Fails unless --force may replace the output, and reads only its first bytes. Anything but a plain
-// file is left for `update` to refuse.
-fn check_output(options: Pack) {
-  out = options.out.path()
-  stat = io.stat(out) else return
-  if stat.kind is not :file or stat.size == 0 { return }
-  var start = List.filled(survey.magic.size + 1, u8(0))
-  size = io.open(out).read_at(0, edit start)
-  if may_replace(start[..size]) { return }
-
-  // A file that can't be written is an error, whatever it holds.
-  if FileInfo.check_access(out, :write) is :failed(reason) { fail io.error(out, reason) }
-  fail not_a_survey(options.out)
-}
-
-fn replace_survey(options: Pack, bytes: [u8]) {
-  check_output(options)  // Another file may be there by now, which `update` would read whole.
-
-  // Unlike `save`, this waits for another run to finish, and asks again if the file changes.
-  io.update(options.out.path(), held => {
-    claim succeeds == (held is none or held is some([] | ['S', 'U', 'R', 'V', 'E', 'Y', 1, ..]))
-
-    if held is some(contents) and not may_replace(contents) { fail not_a_survey(options.out) }
-    copy bytes
-  })
-}
-
-// A survey that's damaged after its version may be replaced too.
-fn may_replace(start: [u8]) -> Bool {
-  start.is_empty() or start.starts_with(concat([survey.magic, [survey.version]]))
-}
-
 fn damaged(files: [cli.File], found: Damaged) -> Refused {
   name = if found.index is some(index) {
-    file_name(files[index])
+    file_name(files[index].text())
   } else {
-    files.map(file_name).join(" or ")
+    files.map(file => file_name(file.text())).join(" or ")
   }
 
   Refused { message: "{name}: {found.damage.message}" }
@@ -229,15 +195,15 @@ fn line_ending(is_nul: Bool) -> listing.Ending {
 // With no path, a command is about the root.
 fn path_bytes(path: Text?) -> List<u8> { paths.plain(system.raw_name_bytes(path else "")) }
 
-fn already_exists(out: cli.File) -> Refused {
-  Refused { message: "{file_name(out)} exists already. To replace it, use --force" }
-}
+fn file_name(name: Str) -> Text { display.path(system.raw_name_bytes(name)) }
 
-fn not_a_survey(out: cli.File) -> Refused {
-  Refused { message: "{file_name(out)} isn't a survey, so --force won't replace it" }
+fn explain_output(refusal: output.Refusal) -> Text {
+  match refusal {
+    :exists(name) => "{file_name(name)} exists already. To replace it, use --force"
+    :is_the_listing => "the survey would replace its own listing"
+    :not_a_survey(name) => "{file_name(name)} isn't a survey, so --force won't replace it"
+  }
 }
-
-fn file_name(file: cli.File) -> Text { display.path(system.raw_name_bytes(file.text())) }
 
 fn explain(refusal: tree.Refusal) -> Text {
   match refusal {
@@ -280,6 +246,7 @@ fn main() -> u8 {
       listing.BadLine(line) => refuse("line {line.number}: {line.mistake.message}")
       intake.TooManyItems(_) => refuse("there are 2^31 or more files and folders")
       tree.Refusal(refusal) => refuse(explain(refusal))
+      output.Refusal(refusal) => refuse(explain_output(refusal))
       reports.NotFound(missing) => refuse("{display.path(missing.path)} isn't in the survey")
       reports.MovedAway(item) => refuse(explain_move(item))
       dump.HasLineBreak(bad) => refuse("the name {display.path(bad.name)} has a line break. Use -0")
