@@ -1,4 +1,5 @@
-// The command line, and all that touches files or the standard streams.
+// The command line, and the steps of each command. input.stet reads its files, output.stet writes a
+// survey, reports.stet has the text that's printed, and refusals.stet words each refusal.
 import cli
 import io
 import system
@@ -12,6 +13,7 @@ import ./listing
 import ./output
 import ./packing
 import ./paths
+import ./refusals { WrongWatch }
 import ./reports
 import ./survey { Damaged, Survey }
 import ./tree
@@ -67,12 +69,6 @@ Pack is cli.Cli {
 // No other command can touch a survey, including one that's added later.
 claim never uses files except [files.read, pack]
 
-// The input was read, but can't be used. The message is safe to print.
-type Refused { message: Text }
-
-// The command line is wrong, in a way that `cli` doesn't check. The message is safe to print.
-type WrongOption { message: Text }
-
 fn usual_tuning() -> intake.Tuning { intake.Tuning { seed: Random.bytes(8).load_le64(0) } }
 
 fn pack(source: cli.FileOrDash, options: Pack) {
@@ -96,7 +92,7 @@ fn pack(source: cli.FileOrDash, options: Pack) {
   (gathered, names) =
     tree.build(input.read_listing(opened, line_ending(options.null), usual_tuning()))
   (files, total) = (gathered.file_count, gathered.total)
-  if files == 0 { fail Refused { message: "the listing has no files" } }
+  if files == 0 { fail refusals.NoFiles {} }
   bytes = packing.encode(gathered, names)
   if options.force {
     output.replace_survey(options.out, bytes)
@@ -110,16 +106,6 @@ fn pack(source: cli.FileOrDash, options: Pack) {
   )
 }
 
-fn damaged(files: [cli.File], found: Damaged) -> Refused {
-  name = if found.index is some(index) {
-    file_name(files[index].text())
-  } else {
-    files.map(file => file_name(file.text())).join(" or ")
-  }
-
-  Refused { message: "{name}: {found.damage.message}" }
-}
-
 fn show_largest(file: cli.File, path: Text?, among: largest.Among, limit: Limit) {
   report = input.open_survey(file).with_bytes(bytes => {
     survey.ask(
@@ -127,7 +113,7 @@ fn show_largest(file: cli.File, path: Text?, among: largest.Among, limit: Limit)
       (edit disks) => reports.largest_items(edit disks[0], path_bytes(path), among, limit),
     )
   }) catch Damaged(found) {
-    fail damaged([file], found)
+    fail refusals.damaged([file], found)
   }
 
   io.with_stdout(add => add(report))
@@ -140,18 +126,9 @@ fn growth_request(path: Text?, options: Growth) -> reports.GrowthRequest {
 }
 
 fn watched_path(item: Str, scope: [u8]) -> List<u8> {
-  if times_given("--watch") > 1 {
-    fail WrongOption { message: "--watch: can be given only once" }
-  }
-
+  if times_given("--watch") > 1 { fail WrongWatch.repeated }
   path = path_bytes(item)
-  if not paths.is_beneath(path, scope) {
-    shown = display.item_path(path, is_folder: path.is_empty())
-    fail WrongOption {
-      message: "--watch: {shown} isn't beneath {display.item_path(scope, is_folder: true)}",
-    }
-  }
-
+  if not paths.is_beneath(path, scope) { fail WrongWatch.not_beneath(path, scope) }
   path
 }
 
@@ -173,7 +150,7 @@ fn show_growth(old_file: cli.File, new_file: cli.File, path: Text?, options: Gro
       reports.growth_report(edit disks[0], edit disks[1], request, tuning)
     })
   })) catch Damaged(found) {
-    fail damaged([old_file, new_file], found)
+    fail refusals.damaged([old_file, new_file], found)
   }
 
   io.with_stdout(add => add(report))
@@ -184,7 +161,7 @@ fn show_listing(file: cli.File, ending: listing.Ending) {
     var disk = Survey.open(bytes)
     dump.write(edit disk, ending, (), (edit _, lines) => io.with_stdout(add => add(lines)))
   }) catch Damage(damage) {
-    fail damaged([file], Damaged { index: 0, damage })
+    fail refusals.damaged([file], Damaged { index: 0, damage })
   }
 }
 
@@ -194,33 +171,6 @@ fn line_ending(is_nul: Bool) -> listing.Ending {
 
 // With no path, a command is about the root.
 fn path_bytes(path: Text?) -> List<u8> { paths.plain(system.raw_name_bytes(path else "")) }
-
-fn file_name(name: Str) -> Text { display.path(system.raw_name_bytes(name)) }
-
-fn explain_output(refusal: output.Refusal) -> Text {
-  match refusal {
-    :exists(name) => "{file_name(name)} exists already. To replace it, use --force"
-    :is_the_listing => "the survey would replace its own listing"
-    :not_a_survey(name) => "{file_name(name)} isn't a survey, so --force won't replace it"
-  }
-}
-
-fn explain(refusal: tree.Refusal) -> Text {
-  match refusal {
-    :two_sizes(path) => "{display.path(path)} is listed with two different sizes"
-    :file_and_folder(path) =>
-      "{display.path(path)} is listed as a file, but has files beneath it. List only files"
-    :too_many_bytes => "the sizes add up to 2^63 bytes or more"
-  }
-}
-
-fn explain_move(item: reports.MovedAway) -> Text {
-  path = display.path(item.path)
-  match item.new_path {
-    some(new_path) => "{path} moved, so watch {display.path(new_path)} instead"
-    none => "{path} can't be watched, since everything in it moved"
-  }
-}
 
 fn run(command: Command) {
   match command {
@@ -242,15 +192,16 @@ fn main() -> u8 {
   command = cli.read<Command>("survey") catch e { return cli.report(e) }
   run(command) catch e {
     return match e {
-      Refused(refused) => refuse(refused.message)
-      listing.BadLine(line) => refuse("line {line.number}: {line.mistake.message}")
-      intake.TooManyItems(_) => refuse("there are 2^31 or more files and folders")
-      tree.Refusal(refusal) => refuse(explain(refusal))
-      output.Refusal(refusal) => refuse(explain_output(refusal))
-      reports.NotFound(missing) => refuse("{display.path(missing.path)} isn't in the survey")
-      reports.MovedAway(item) => refuse(explain_move(item))
-      dump.HasLineBreak(bad) => refuse("the name {display.path(bad.name)} has a line break. Use -0")
-      WrongOption(wrong) => refuse(wrong.message, exit_code: 2)
+      listing.BadLine(line) => refuse(refusals.of_line(line))
+      intake.TooManyItems(_) => refuse(refusals.too_many_items)
+      tree.Refusal(refusal) => refuse(refusals.of_listing(refusal))
+      refusals.NoFiles(_) => refuse(refusals.no_files)
+      output.Refusal(refusal) => refuse(refusals.of_output(refusal))
+      refusals.DamagedFile(file) => refuse(refusals.of_damage(file))
+      reports.NotFound(item) => refuse(refusals.of_missing(item))
+      reports.MovedAway(item) => refuse(refusals.of_move(item))
+      dump.HasLineBreak(name) => refuse(refusals.of_line_break(name))
+      WrongWatch(wrong) => refuse(refusals.of_watch(wrong), exit_code: 2)
       io.Error(failure) => io.report(2, "survey: {failure}")
     }
   }
