@@ -4,6 +4,7 @@
 // clues in one order, with rare names and large files first. So if two folders have posted none in
 // common, one of them has posted nothing that they share, and they share no more than it has left
 // to post. Two paths with the same hash only cost a needless comparison.
+import ./match_order { Rival, Seeker }
 import ./sharing { Contents, Namesakes }
 import ./sketch { Piles, Scale }
 import ./strays { Files, Node }
@@ -144,34 +145,32 @@ fn Board.put_in_order(edit self, folder: u32) {
   @ordered_files = nodes[folder].files
 }
 
-// A folder of the other survey, and what it shares with one of this, or the most that it could.
-pub data Partner { shared: Int, size: Int, node: u32 }
-
-// Returns the folders that have a clue in common with the other survey's, and may share over
-// `above` bytes with it. Before long, it forgets those that aren't free, or need over `most` bytes
-// to match.
+// Returns the folders that have a clue in common with those that the seeker posted, and may share
+// over `above` bytes with it. Before long, it forgets those that aren't free, or need over `most`
+// bytes to match.
 pub fn Board.rivals(
   edit self,
-  other: Posted,
+  seeker: Seeker,
+  posted: Posted,
   above: Int,
   most: Int,
   is_free: fn(u32) -> Bool,
-) -> List<Partner> {
-  var rivals = List<Partner>(), bounds = List<Int>(), sketches = Map<Scale, List<Piles>>()
-  for position in @groups_with(other.clues) {
+) -> List<Rival> {
+  var rivals = List<Rival>(), bounds = List<Int>(), sketches = Map<Scale, List<Piles>>()
+  for position in @groups_with(posted.clues) {
     edit group = @groups[position]
     if group.reads % reads_per_sweep == 0 {
       group.retain(poster => poster.floor < most and is_free(poster.folder))
     }
 
     group.reads += 1
-    own = sketches.get_or_insert_by(group.scale, () => sketch.of(other.files, group.scale))
+    own = sketches.get_or_insert_by(group.scale, () => sketch.of(posted.files, group.scale))
     bounds.grow_to(group.posters.size, 0)
     sketch.most_shared(own, group.sketches, group.scale, edit bounds[..group.posters.size])
     for index, poster in group.posters {
-      shared = min(bounds[index], most)
-      if shared > max(above, poster.floor) {
-        rivals.push(Partner { shared, size: poster.size, node: poster.folder })
+      most_shared = min(bounds[index], most)
+      if most_shared > max(above, poster.floor) {
+        rivals.push(seeker.rival(most_shared, poster.size, poster.folder))
       }
     }
   }

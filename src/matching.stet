@@ -1,5 +1,4 @@
-// Takes the matches between gone and new items, those that share the most bytes first. Of those
-// that share as much, the smallest go first, and then they go by their paths.
+// Takes the matches between gone and new items, in the order that match_order.stet gives.
 //
 // There can be far too many matches to list. So a queue holds those that are known, and for each
 // folder a search that stands in for the rest, at the best that any of them could be. A match that
@@ -11,7 +10,8 @@
 //
 // Each round of a folder's search posts more of its clues, and finds more of its matches.
 import sorted
-import ./clues { Board, Partner }
+import ./clues { Board }
+import ./match_order { Bound, Match, Partner, Rank, Rival, Seeker }
 import ./pool { Pool }
 import ./sharing { Contents, Numbering }
 import ./strays { Node }
@@ -19,22 +19,21 @@ import ./strays { Node }
 // How many times as many clues and matches a round has as the one before.
 const usual_widening = 16
 
-// A gone node, a new one, the bytes that they share, and the sum of their sizes.
-pub data Match { shared: Int, sizes: u64, gone: u32, added: u32 }
-
-fn Match.order(self) -> (Int, u64, u32, u32) { (-@shared, @sizes, @gone, @added) }
-
 data Search { is_gone: Bool, folder: u32 }
 
 // What a search's last round found. Most of its partners are taken by others before their turn, so
-// they're kept here, the best last, and join the queue one at a time. None that it didn't find
-// ranks above `bound`.
-data Round { breadth: Int, partners: List<Partner>, bound: Partner }
+// they're kept here, the best last, and join the queue one at a time.
+data Round { breadth: Int, partners: List<Partner>, unfound: Bound }
 
-// With a search, `best` is only a bound on what that could find.
-data Task { best: Match, search: Search? = none }
+// An offer has its match's own rank, and a search has the best that it could still find.
+data Task { rank: Rank, work: Work }
+type Work = offer(Match) | search(Search)
 
-fn precedes(a: Task, b: Task) -> Bool { a.best.order() < b.best.order() }
+fn precedes(a: Task, b: Task) -> Bool { a.rank.precedes(b.rank) }
+
+fn offer(seeker: Seeker, partner: Partner) -> Task {
+  Task { rank: seeker.rank_with(partner), work: :offer(seeker.match_with(partner.node)) }
+}
 
 // One survey's strays.
 type Side {
@@ -57,9 +56,12 @@ fn Side.new(contents: Contents, ranks: [i16], is_gone: Bool) -> Side {
 fn Side.size_of(self, node: u32) -> Int { @contents.nodes[node].size }
 fn Side.floor(self, node: u32) -> Int { sharing.floor(@size_of(node)) }
 
-fn Side.pair(self, own: u32, partner: Partner) -> Match {
-  (gone, added) = if @is_gone { (own, partner.node) } else { (partner.node, own) }
-  Match { shared: partner.shared, sizes: u64(@size_of(own)) + u64(partner.size), gone, added }
+fn Side.seeker(self, node: u32) -> Seeker {
+  Seeker { is_gone: @is_gone, size: @size_of(node), node }
+}
+
+fn Side.partner(self, node: u32, shared: Int) -> Partner {
+  Partner { shared, size: @size_of(node), node }
 }
 
 // Returns the matches that are moves, in the order taken.
@@ -84,22 +86,27 @@ pub fn take_best(
   var added = Side.new(new_contents, ranks, is_gone: false)
   var queue = Heap.of(first_tasks(gone, added), precedes), taken = List<Match>()
   while queue.pop(precedes) is some(task) {
-    if task.search is some(search) {
-      tasks = if search.is_gone {
-        run_search(search, edit gone, edit added, task.best.shared, widening)
-      } else {
-        run_search(search, edit added, edit gone, task.best.shared, widening)
-      }
+    shared = task.rank.shared
+    match task.work {
+      :search(search) => {
+        tasks = if search.is_gone {
+          run_search(search, edit gone, edit added, shared, widening)
+        } else {
+          run_search(search, edit added, edit gone, shared, widening)
+        }
 
-      for next in tasks { queue.push(next, precedes) }
-    } else if first_free(edit gone, edit added, task.best) is some(free) {
-      if free == task.best {
-        gone.pool.use_up(free.gone)
-        added.pool.use_up(free.added)
-        taken.push(free)
+        for next in tasks { queue.push(next, precedes) }
       }
+      :offer(offered) => if first_free(edit gone, edit added, offered, shared) is some(free) {
+        if free == offered {
+          gone.pool.use_up(free.gone)
+          added.pool.use_up(free.added)
+          taken.push(free)
+        }
 
-      queue.push(Task { best: free }, precedes)  // Their twins share as much.
+        // Their twins share as much, so the offer passes to those.
+        queue.push(offer(gone.seeker(free.gone), added.partner(free.added, shared)), precedes)
+      }
     }
   }
 
@@ -107,18 +114,18 @@ pub fn take_best(
 }
 
 // Returns the match of the two items' first free twins, unless one is too large for it.
-fn first_free(edit gone: Side, edit added: Side, found: Match) -> Match? {
-  (own, node) = (try gone.pool.first_free(found.gone), try added.pool.first_free(found.added))
-  if found.shared <= max(gone.floor(own), added.floor(node)) { return none }
-  gone.pair(own, Partner { shared: found.shared, size: added.size_of(node), node })
+fn first_free(edit gone: Side, edit added: Side, offered: Match, shared: Int) -> Match? {
+  free = Match {
+    gone: try gone.pool.first_free(offered.gone),
+    added: try added.pool.first_free(offered.added),
+  }
+
+  if shared > max(gone.floor(free.gone), added.floor(free.added)) { free } else { none }
 }
 
 fn first_tasks(gone: Side, added: Side) -> List<Task> {
   alike = gone.pool.first_twins.filter_map((like, own) => {
-    node = try added.pool.first_twins.get(like)
-    Task {
-      best: gone.pair(own, Partner { shared: like.sharable, size: added.size_of(node), node }),
-    }
+    offer(gone.seeker(own), added.partner(try added.pool.first_twins.get(like), like.sharable))
   })
 
   alike + first_searches(gone) + first_searches(added)
@@ -128,11 +135,10 @@ fn first_searches(side: Side) -> List<Task> {
   side.pool.first_twins.filter_map((like, folder) => {
     if like.kind != :folder { return none }
 
-    // A partner that holds just what the folder can share is alike, so it's queued already.
-    bound = side.pair(folder, ideal_partner(like.sharable))
+    // A partner that holds just what the folder can share is alike, so it's offered already.
     Task {
-      best: Match { ..bound, sizes: bound.sizes + 1 },
-      search: Search { is_gone: side.is_gone, folder },
+      rank: side.seeker(folder).best_rank_within(:is_not_alike(like.sharable)),
+      work: :search(Search { is_gone: side.is_gone, folder }),
     }
   })
 }
@@ -148,21 +154,25 @@ fn run_search(
 ) -> List<Task> {
   last = own.rounds.swap_remove(search.folder)
   folder = own.pool.first_free(search.folder) else return []
-  done = last?.breadth else 0
+  (seeker, done) = (own.seeker(folder), last?.breadth else 0)
   var tasks = List<Task>()
   var round = match take last {
     some(unfinished) if not unfinished.partners.is_empty() => unfinished
     else => run_round(edit own, search.folder, edit other, most, done, max(done * widening, 1))
   }
 
-  if round.partners.pop() is some(partner) { tasks.push(Task { best: own.pair(folder, partner) }) }
+  if round.partners.pop() is some(partner) { tasks.push(offer(seeker, partner)) }
   while round.partners.last() is some(partner) and other.pool.first_free(partner.node) is none {
     round.partners.pop()
   }
 
-  next = round.partners.last() else round.bound
-  if next.shared > own.floor(folder) {
-    tasks.push(Task { best: own.pair(folder, next), search })
+  rank = match round.partners.last() {
+    some(next) => seeker.rank_with(next)
+    none => seeker.best_rank_within(round.unfound)
+  }
+
+  if rank.shared > own.floor(folder) {
+    tasks.push(Task { rank, work: :search(search) })
     own.rounds[search.folder] = round
   }
 
@@ -178,62 +188,79 @@ fn run_round(
   done: Int,
   breadth: Size,
 ) -> Round {
-  posted = own.board.post(folder, done, breadth)
+  (seeker, posted) = (own.seeker(folder), own.board.post(folder, done, breadth))
 
   // A match with no clue in common yet shares no more than this, or is left to the other's search.
   above = max(posted.left, own.floor(folder))
-  rivals =
-    other.board.rivals(posted, above, most, rival => other.pool.first_free(rival) is not none)
-  partners = best_partners(rivals, breadth, (rival, least) => {
+  rivals = other.board.rivals(
+    seeker,
+    posted,
+    above,
+    most,
+    rival => other.pool.first_free(rival) is not none,
+  )
+  partners = best_partners(seeker, rivals, breadth, (rival, least) => {
     node = try other.pool.first_free(rival)
     floor = max(max(above, other.floor(node)), least - 1)
-    shared = try sharing.shared(own.contents, folder, other.contents, node, floor)
-    Partner { shared, size: other.size_of(node), node }
+    other.partner(node, try sharing.shared(own.contents, folder, other.contents, node, floor))
   })
 
-  bound = if partners.size == breadth {
-    Partner { ..partners[0], node: partners[0].node + 1 }
+  unfound: Bound = if partners.size == breadth {
+    :ranks_after(partners[0])
   } else {
-    ideal_partner(above)
+    :shares_at_most(above)
   }
 
-  Round { breadth, partners, bound }
+  Round { breadth, partners, unfound }
 }
 
-fn ranks_above(a: Partner, b: Partner) -> Bool {
-  (b.shared, a.size, a.node) < (a.shared, b.size, b.node)
-}
-
-fn ranks_below(a: Partner, b: Partner) -> Bool { ranks_above(b, a) }
-
-// No partner that shares this much ranks above the result.
-fn ideal_partner(shared: Int) -> Partner { Partner { shared, size: shared, node: 0 } }
-
-// Returns the best `count` partners, the best last. Each rival is the best that it could be, and
-// `compare` gives what it really is, if it matches and shares at least so many bytes.
+// Returns the best `count` partners, the best last. `compare` gives the partner that a rival's node
+// turns out to be, if it matches and shares at least so many bytes.
 fn best_partners(
-  rivals: [Partner],
+  seeker: Seeker,
+  rivals: [Rival],
   count: Size,
   compare: fn(u32, Int) -> Partner?,
 ) -> List<Partner> {
   // With the likeliest compared first, few of the rest have to be.
-  likeliest = sorted.smallest(rivals, count, ranks_above)
-  cutoff = likeliest.last() else return []
-  var kept = Heap.of(likeliest.filter_map(rival => compare(rival.node, 0)), ranks_below)
+  likeliest = sorted.smallest(rivals, count, (a, b) => a.best_rank.precedes(b.best_rank))
+  last_compared = likeliest.last() else return []
+  var best = Shortlist { count }
+  for rival in likeliest {
+    if compare(seeker.node_of(rival), 0) is some(partner) { best.add(seeker.rank_with(partner)) }
+  }
+
   for rival in rivals {
-    if kept.size == count and kept.peek() is some(last) {
-      if ranks_above(rival, last)
-          and ranks_below(rival, cutoff)
-          and compare(rival.node, last.shared) is some(partner)
-          and ranks_above(partner, last) {
-        kept.replace_first(partner, ranks_below)
-      }
-    } else if ranks_below(rival, cutoff) and compare(rival.node, 0) is some(partner) {
-      kept.push(partner, ranks_below)
+    if best.admits(rival.best_rank)
+        and last_compared.best_rank.precedes(rival.best_rank)
+        and compare(seeker.node_of(rival), best.to_beat?.shared else 0) is some(partner) {
+      best.add(seeker.rank_with(partner))
     }
   }
 
-  var partners = kept.into_list()
-  partners.sort_with(ranks_below)
-  partners
+  best.worst_first().map(rank => seeker.partner_at(rank))
+}
+
+// The best `count` ranks so far. Once it's full, another has to beat the worst of them.
+type Shortlist { count: Size, kept: Heap<Rank> = Heap(), to_beat: Rank? = none }
+
+fn is_worse(a: Rank, b: Rank) -> Bool { b.precedes(a) }
+
+inline fn Shortlist.admits(self, rank: Rank) -> Bool { rank.precedes(@to_beat else return true) }
+
+fn Shortlist.add(edit self, rank: Rank) {
+  if not @admits(rank) { return }
+  if @kept.size == @count {
+    @kept.replace_first(rank, is_worse)
+  } else {
+    @kept.push(rank, is_worse)
+  }
+
+  if @kept.size == @count { @to_beat = @kept.peek() }
+}
+
+fn Shortlist.worst_first(take self) -> List<Rank> {
+  var ranks = @kept.into_list()
+  ranks.sort_with(is_worse)
+  ranks
 }
