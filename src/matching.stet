@@ -1,9 +1,9 @@
 // Takes the matches between gone and new items, in the order that match_order.stet gives.
 //
-// There can be far too many matches to list. So a queue holds those that are known, and for each
-// folder a search that stands in for the rest, at the best that any of them could be. A match that
-// reaches the front is therefore the best of all. A large folder's turn comes before those of the
-// folders inside it, so if it moved whole, they're never searched for.
+// There can be far too many matches to list. So a queue holds offers of those that are known, and
+// for each folder a search that stands in for the rest, at the best rank that any of them could
+// have. An offer that reaches the front is therefore the best match of all. A large folder's turn
+// comes before those of the folders inside it, so if it moved whole, they're never searched for.
 //
 // The matches of items that are alike are known from the start. So a folder that moved unchanged is
 // taken before its search, and is never compared with the folders that are waiting for a partner.
@@ -44,12 +44,12 @@ type Side {
   rounds: Map<u32, Round> = Map(),
 }
 
-fn Side.new(contents: Contents, ranks: [i16], is_gone: Bool) -> Side {
+fn Side.new(contents: Contents, name_ranks: [i16], is_gone: Bool) -> Side {
   Side {
     is_gone,
     contents,
     pool: Pool.new(contents.nodes, node => contents.likeness(node)),
-    board: Board.new(contents, ranks),
+    board: Board.new(contents, name_ranks),
   }
 }
 
@@ -81,9 +81,9 @@ pub fn take_best(
     )
   }
 
-  ranks = clues.name_ranks(old_names, new_names)
-  var gone = Side.new(old_contents, ranks, is_gone: true)
-  var added = Side.new(new_contents, ranks, is_gone: false)
+  name_ranks = clues.name_ranks(old_names, new_names)
+  var gone = Side.new(old_contents, name_ranks, is_gone: true)
+  var added = Side.new(new_contents, name_ranks, is_gone: false)
   var queue = Heap.of(first_tasks(gone, added), precedes), taken = List<Match>()
   while queue.pop(precedes) is some(task) {
     shared = task.rank.shared
@@ -125,7 +125,7 @@ fn first_free(edit gone: Side, edit added: Side, offered: Match, shared: Int) ->
 
 fn first_tasks(gone: Side, added: Side) -> List<Task> {
   alike = gone.pool.first_twins.filter_map((like, own) => {
-    offer(gone.seeker(own), added.partner(try added.pool.first_twins.get(like), like.sharable))
+    offer(gone.seeker(own), added.partner(try added.pool.first_twins.get(like), like.sharable()))
   })
 
   alike + first_searches(gone) + first_searches(added)
@@ -133,11 +133,11 @@ fn first_tasks(gone: Side, added: Side) -> List<Task> {
 
 fn first_searches(side: Side) -> List<Task> {
   side.pool.first_twins.filter_map((like, folder) => {
-    if like.kind != :folder { return none }
+    :folder(_, sharable) = like else return none
 
     // A partner that holds just what the folder can share is alike, so it's offered already.
     Task {
-      rank: side.seeker(folder).best_rank_within(:is_not_alike(like.sharable)),
+      rank: side.seeker(folder).best_rank_within(:is_not_alike(sharable)),
       work: :search(Search { is_gone: side.is_gone, folder }),
     }
   })

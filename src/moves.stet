@@ -1,4 +1,23 @@
-// Guesses what was moved between two surveys.
+// Guesses what was moved between two surveys. README.md has the rules, and plain_moves.tests
+// follows them by comparing every gone item with every new one. These modules get the same answer
+// quickly:
+//
+//   strays       lists the items whose paths only one survey has: the gone ones and the new ones
+//   sharing      works out what two strays share, and each one's likeness, which decides that
+//   match_order  says which of two matches is taken first
+//   matching     takes the matches in that order, and looks for one only if it could be next
+//   pool         tells matching which strays are still free
+//   clues        gives matching a folder's rivals, which are the few that it may match
+//   sketch       tells clues the most that each of those could share, so few have to be compared
+//
+// relocation.stet then makes the survey that would have been taken after the moves.
+//
+// Strays can resemble each other in three ways:
+// - Twins are in the same survey, and have one likeness. They're searched for as one.
+// - A gone item and a new one are alike if they have one likeness, as they usually do if it moved
+//   unchanged. They share all that either could, so their match needs no search.
+// - Look-alikes are folders whose files have the same relative paths, but maybe not the same sizes.
+//   Nearly any two may match, so they're the slow case, which sketches are for.
 import ./matching
 import ./pairs { Pair }
 import ./strays { Files }

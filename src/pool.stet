@@ -1,12 +1,10 @@
 // Keeps track of which of one survey's strays are still free to be part of a move.
 //
-// Twins are strays that share as much as each other with every item. They're in the order of their
-// sizes, and then of their paths. Only the first twin that's free can be taken next, so a thousand
-// copies of a folder cost no more to match than one.
-import ./strays { Kind, Node }
-
-// What twins have in common.
-pub data Likeness { kind: Kind, sharable: Int, contents: u32 }
+// Twins have one likeness, so they share as much as each other with every item. They're in the
+// order of their sizes, and then of their paths. Only the first twin that's free can be taken next,
+// so a thousand copies of a folder cost no more to match than one.
+import ./sharing { Likeness }
+import ./strays { Node }
 
 pub type Pool {
   nodes: [Node],
@@ -24,7 +22,7 @@ pub fn Pool.new(nodes: [Node], likeness_of: fn(u32) -> Likeness?) -> Pool {
 
   // This orders twins by size, and leaves most other nodes in their order, which is quicker to
   // visit.
-  matchable.sort_by(((node, likeness)) => nodes[node].size - likeness.sharable)
+  matchable.sort_by(((node, likeness)) => nodes[node].size - likeness.sharable())
   var next_twins: List<u32?> = List.filled(nodes.size, none), first_twins = Map<Likeness, u32>()
   for (node, likeness) in reverse matchable { next_twins[node] = first_twins.put(likeness, node) }
 

@@ -3,7 +3,6 @@
 // A file can't share more than the size of its largest namesake among the other survey's strays.
 // That much of it is sharable. Only those bytes are looked at here, which changes no answer.
 import ./damage { Damage }
-import ./pool { Likeness }
 import ./strays { Node }
 
 const min_shared = 1_048_576
@@ -87,14 +86,24 @@ fn Contents.number_folders(edit self, edit numbering: Numbering) {
 
 pub inline fn Contents.sharable(self, node: u32) -> Int { @sums[@nodes[node].end] - @sums[node] }
 
+// All that decides what an item shares with any other.
+pub type Likeness = file(name: u32, size: Int) | folder(contents_id: u32, sharable: Int)
+
+pub fn Likeness.sharable(self) -> Int {
+  match self {
+    :file(_, size) => size
+    :folder(_, sharable) => sharable
+  }
+}
+
 // Returns none for an item that can't match anything.
 pub fn Contents.likeness(self, node: u32) -> Likeness? {
   Node { kind, size, name, .. } = @nodes[node]
   sharable = @sharable(node)
   if sharable <= floor(size) { return none }
   match kind {
-    :file if sharable == size => Likeness { kind, sharable, contents: name }
-    :folder => Likeness { kind, sharable, contents: @ids[node] }
+    :file if sharable == size => Likeness.file(name, size)
+    :folder => Likeness.folder(@ids[node], sharable)
     :file | :kept_folder => none
   }
 }

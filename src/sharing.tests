@@ -9,7 +9,9 @@ fn folders_in(found: Strays) -> List<(u32, Text)> {
     .map(node => (node, found.path_of(node).utf8_lossy()))
 }
 
-test "any two folders share what the plain version says, and twins share alike" (seed: u32) {
+test "any two folders share what the plain version says, and twins share as much as each other" (
+  seed: u32,
+) {
   (old_files, new_files) = plain_moves.any_visits(seed)
   samples.with_disks(old_files, new_files, (edit before, edit after) => {
     (old_root, new_root) = (before.root(), after.root())
