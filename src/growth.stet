@@ -110,10 +110,11 @@ fn entries_of(suspects: [Suspect], chosen: [Size], watched: Located?) -> List<En
     any entry in result { entry.path == item.path and entry.pair == item.pair }
   }
 
-  var entries = chosen.map(index => {
+  var entries = List<Entry>()
+  for index in chosen {
     pair = suspects[index].pair
-    Entry { path: path_of(suspects, index), pair, change: pair.change() }
-  })
+    entries.push(Entry { path: path_of(suspects, index), pair, change: pair.change() })
+  }
 
   if watched is some(item) {
     place = entries.count(entry => paths.comes_before(entry.path, item.path))

@@ -32,7 +32,7 @@ pub fn comes_before(path: [u8], other: [u8]) -> Bool {
 
 // Spells the path of a tree's item, given its number. `step_up` gives an item's parent and its own
 // name, or none for the top.
-pub fn spell(item: Size, top_path: [u8] = [], step_up: pure fn(Size) -> (Size, [u8])?) -> List<u8> {
+pub fn spell(item: Size, top_path: [u8] = [], step_up: fn(Size) -> (Size, [u8])?) -> List<u8> {
   claim every all: Table {
     if item < all.paths.size and all.follows(top_path, step_up) { result == all.paths[item] }
   }
