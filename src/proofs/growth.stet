@@ -96,6 +96,7 @@ proof fn paths_are_distinct(suspects: [Suspect], a: Size, b: Size) {
   claim if suspects[a].path == suspects[b].path { a == b }
   decreases a
 
+  // If either is the starting folder, then so is the other.
   start_is_shortest(suspects, a)
   start_is_shortest(suspects, b)
   if suspects[a].parent is some(above_a) and suspects[b].parent is some(above_b) {
