@@ -1,29 +1,66 @@
 # Pocket Disk Survey
 
-`survey` freezes a machine's directory tree into a few bytes per file. Later, and without unpacking
-it, you can browse its sizes, or compare two surveys to see what grew.
+`survey` tells you what made a disk fill up. You survey the disk today, come back later to survey it
+again, and it names the few files and folders that explain the growth. A survey records every file's
+path and size in a few bytes, so it's small enough to carry away and keep.
 
-    stet build -o survey
+## See what grew
+Build the program, and make a small folder to stand in for a disk:
 
-## Try it
+    $ stet build -o survey
+    $ mkdir -p tmp/disk/home/ann tmp/disk/home/bob tmp/disk/var/log
+    $ truncate -s 90000 tmp/disk/home/ann/video.mp4
+    $ truncate -s 500 tmp/disk/home/bob/todo
+    $ truncate -s 2000 tmp/disk/var/log/app.log
 
-    $ printf '90000 /home/ann/video.mp4\n500 /home/bob/todo\n2000 /var/log/app.log\n' | ./survey pack - -o jan.survey
-    $ printf '90000 /home/ann/video.mp4\n600 /home/bob/todo\n52000 /var/log/app.log\n12000 /home/eve/a\n' | ./survey pack - -o feb.survey
-    $ ./survey ls feb.survey /home
-     90,000   87.9 KiB  /home/ann/  (1 file)
-     12,000   11.7 KiB  /home/eve/  (1 file)
-        600      600 B  /home/bob/  (1 file)
-    102,600  100.2 KiB  total of /home/  (3 files)
+To survey it, list its files with GNU find, and pack that listing:
+
+    $ find tmp/disk -xdev -type f -printf '%s\t%P\0' | ./survey pack - -0 -o jan.survey
+    Recorded 3 files (90.3 KiB) in 252 bytes, 84.0 per file.
+
+A month later, a log has run away, a list has grown a little, and there's a new user:
+
+    $ truncate -s 52000 tmp/disk/var/log/app.log
+    $ truncate -s 600 tmp/disk/home/bob/todo
+    $ mkdir tmp/disk/home/eve
+    $ truncate -s 12000 tmp/disk/home/eve/mail
+
+Survey the disk again in the same way, and ask what grew:
+
+    $ find tmp/disk -xdev -type f -printf '%s\t%P\0' | ./survey pack - -0 -o feb.survey
+    Recorded 4 files (151.0 KiB) in 271 bytes, 67.8 per file.
     $ ./survey growth jan.survey feb.survey
     +50,000  +48.8 KiB  /var/log/app.log  (was 2.0 KiB)
     +12,000  +11.7 KiB  /home/eve/  (new)
        +100     +100 B  everything else
     +62,100  +60.6 KiB  total of /  (was 90.3 KiB)
 
-To survey a real tree, with GNU find:
+The lines above the total add up to it exactly. You can also browse one survey without the disk:
 
-    find /usr -xdev -type f -printf '%s\t%p\0' | ./survey pack - -0 -o usr.survey
+    $ ./survey ls feb.survey /home
+     90,000   87.9 KiB  /home/ann/  (1 file)
+     12,000   11.7 KiB  /home/eve/  (1 file)
+        600      600 B  /home/bob/  (1 file)
+    102,600  100.2 KiB  total of /home/  (3 files)
 
+For a real disk, give find its mount point in place of tmp/disk.
+
+## How far you can trust it
+Stet's prover checks some of the program's rules for every input. These are proved:
+- In a sound survey that's in memory, a folder's size is exactly the sum of the files beneath it.
+- The growth report never names both a folder and something inside it, and its entries plus
+  "everything else" equal the total change.
+- Only `pack` writes files, and it replaces none unless you give `--force`.
+
+Most of the rest is only tested, often against a plain version of the same rule. That includes:
+- that `pack` records every file with its name and size, whatever the listing's order
+- reading a survey of more than about 8,000 files, which is fetched from its file as it's needed
+- which items a report chooses, which moves it finds, and how it's printed.
+
+Every command that reads a survey verifies its checksum, and refuses it if it's damaged. The last
+section of this page has the details.
+
+## Commands
 | Command | What it does |
 |-|-|
 | `pack LISTING -o SURVEY [-0] [--force]` | Makes a survey. `-` is standard input. Only `--force` replaces a survey. |
@@ -40,8 +77,8 @@ Every line needs its ending, even the last. Otherwise the listing is refused as 
 what a full disk does to one. A listing that stops between two lines can't be told from a whole one.
 
 Without `-0`, either every file's line ends with CR and newline, and that CR is dropped, or none
-does. Empty lines don't count. A mix is refused, since a CR may then be part of a name, as in a Mac's
-`Icon\r`. To pack such a listing with its names intact:
+does. Empty lines don't count. A mix is refused, since a CR may then be part of a name, as in a
+Mac's `Icon\r`. This packs such a listing with its names intact:
 
     LC_ALL=C tr '\n' '\0' < mac.txt | ./survey pack - -0 -o mac.survey
 
@@ -57,9 +94,9 @@ it's damaged further on. Any other file is refused by its first bytes, before th
 - Reports show control characters and bytes that aren't UTF-8 as `\xNN`, and a backslash as `\\`. A
   path that's shown with such an escape can't be pasted back as PATH or ITEM. Give its real bytes,
   as in `"$(printf '/caf\351')"` for `/caf\xe9`.
-- Fifty children that grew equally get no entry, whatever `-n` is, though forty-nine do. The report
-  names the folder that holds them instead. If that's the starting folder, the report has only
-  "everything else" and any watched item, as it does whenever change is spread too thinly.
+- Fifty children that grew equally get no entry, whatever `-n` is, since each is worth too little
+  by the rule below. At best, the report names their folder. If that's the starting folder, or change
+  is spread as thinly in another way, the report has only "everything else" and any watched item.
 - If another program writes into a large survey or listing while it's being read, that's noticed by
   the file's size and time. A write that keeps both may go unseen, and give a mix of old and new.
 
@@ -72,14 +109,14 @@ So one runaway log is named itself, and a thousand small mails are named by thei
 that's new or gone is named whole.
 
 An item that changed over ten times as much as its folder did, such as a rotated log, is taken to be
-canceled by its neighbors. It isn't named, and such items count only for their net change. So a large
-rotated log can still be named if its folder grew by a tenth of it. The starting folder's own
+canceled by its neighbors. It isn't named, and such items count only for their net change. So a
+large rotated log can still be named if its folder grew by a tenth of it. The starting folder's own
 children are never canceled, so to see inside any folder, give its path.
 
 The starting folder is PATH. If that's the root or isn't given, it's the deepest folder that holds
 every file of both surveys, though the total's line still says `/`. So a listing of /mnt/data gets
-the same entries with whole paths as from inside. With `--moves`, that folder is found once the moves
-are made.
+the same entries with whole paths as from inside. With `--moves`, that folder is found once the
+moves are made.
 
 ## Watching one item
 `--watch ITEM` gives one file or folder an entry, however little it changed:
@@ -92,22 +129,24 @@ are made.
     +62,100  +60.6 KiB  total of /  (was 90.3 KiB)
 
 It counts as one of the `-n` entries. The rest are chosen by the rule above, from the items that
-neither hold ITEM nor lie inside it, so if ITEM would have been named anyway, the report is the same.
-If ITEM is inside a new or gone folder, or a path that changed between a file and a folder, the rest
-of that goes to "everything else". If ITEM holds every file, it's the only entry.
+neither hold ITEM nor lie inside it, so if ITEM would have been named anyway, the report is the
+same. If ITEM is inside a new or gone folder, or a path that changed between a file and a folder,
+the rest of that goes to "everything else". If ITEM holds every file, it's the only entry.
 
 ITEM is a whole path from the root, and has to be strictly beneath PATH. If it isn't, or there's a
 second `--watch`, the exit code is 2. If neither survey has it, the exit code is 1. With `--moves`,
 give a moved item by its new path. Its old path is refused with exit code 1, and the message gives
-the path to watch instead. A gone folder that the moves emptied is refused too, with the message that
-everything in it moved.
+the path to watch instead. A gone folder that the moves emptied is refused too, with the message
+that everything in it moved.
 
 ## Seeing through moves
 A folder that moved shows up as gone and as new, which can hide the growth. `--moves` prints the
 report that you'd get had the moves been made before the first survey, and then lists them:
 
     $ printf '3000000000 /var/db/orders\n900000000 /var/db/users\n2000000 /var/log/app.log\n' | ./survey pack - -o mar.survey
+    Recorded 3 files (3.6 GiB) in 227 bytes, 75.7 per file.
     $ printf '3040000000 /data/db/orders\n900000000 /data/db/users\n52000000 /var/log/app.log\n' | ./survey pack - -o apr.survey
+    Recorded 3 files (3.7 GiB) in 237 bytes, 79.0 per file.
     $ ./survey growth mar.survey apr.survey --moves
     +50,000,000  +47.7 MiB  /var/log/app.log  (was 1.9 MiB)
     +40,000,000  +38.1 MiB  /data/db/orders  (was 2.8 GiB)
@@ -134,14 +173,14 @@ A survey holds no contents, so a move is a guess:
   survey and a folder in the other.
 
 ## Size and speed
-The tree's shape takes two bits an item, as unary child counts in depth-first order. Sizes are
-Elias-Fano running totals, so a folder's size is one subtraction. Each distinct name is stored once,
-front-coded and Huffman-coded. The top of src/survey.stet has the layout.
-
-A real /usr of 126,000 files takes 7.6 bytes a file, and its listing 76.
+A survey of a real /usr with 126,000 files takes 7.6 bytes a file, where its listing takes 76. The
+tree's shape takes two bits an item, and each distinct name is stored once, compressed. Sizes are
+stored as running totals, so a folder's size is one subtraction. The top of src/survey.stet
+describes the format.
 
 The scripts in bench/ make and time a file server of ten million files, half of which have names of
-their own. Its listing is 805 MB, and its survey 104 MB. On four cores, with the files in the cache:
+their own. Its listing is 805 MB, and its survey 104 MB. These times are on four cores, with the
+files in the cache:
 
 | Command | Time | Memory |
 |-|-|-|
@@ -151,11 +190,11 @@ their own. Its listing is 805 MB, and its survey 104 MB. On four cores, with the
 | `growth` | 23 ms | 7 MB |
 | `dump` | 0.6 s | 250 MB |
 
-Most of a report's time goes on checking every byte of the survey. `pack` takes about a second longer
-from a pipe than from a file. To use fewer cores, set `STET_CORES`.
+Most of a report's time goes on checking every byte of the survey. `pack` takes about a second
+longer from a pipe than from a file. To use fewer cores, set `STET_CORES`.
 
-`--moves` reads all of both surveys, and packs the first again in memory if anything moved. These are
-from bench/time_moves.py, and vary by a third from run to run:
+`--moves` reads all of both surveys, and packs the first again in memory if anything moved. These
+times are from bench/time_moves.py, and vary by a third from run to run:
 
 | What moved | Time | Memory |
 |-|-|-|
@@ -172,12 +211,12 @@ from bench/time_moves.py, and vary by a third from run to run:
 Folders that look alike, and also changed or were replaced, take time that grows with the square of
 their number. So can a chain of nested folders above a file that changed or was replaced.
 
-## What's proved, and what's tested
-The claims are beside the code, and the longer lemmas are in src/proofs/. A claim about a result says
-nothing of a run that panics.
+## What's proved and what's tested, in detail
+The claims are beside the code, and the longer lemmas are in src/proofs/. A claim about a result
+says nothing of a run that panics.
 
 ### A folder's size
-Proved, for any tree of fewer than 2^31 files (src/model.stet):
+These are proved for any tree of fewer than 2^31 files, as src/model.stet defines a tree:
 - Running totals are written exactly as src/totals_format.stet defines them, however the work is
   divided, and each one reads back.
 - Given a tree's shape and sizes, `pack` puts together a file in which a reader finds that shape and
@@ -192,7 +231,7 @@ survey is accepted, that each item has the right name and is found by it, which 
 show, their "everything else", and printing the numbers.
 
 ### The growth report
-Proved, of any report that's made:
+These are proved of any report that's made:
 - No path in it is named twice, or along with one that's inside it. This relies on a check at run
   time, which refuses a forged survey's repeated name or name with a slash.
 - Each entry's change is its item's later size less its earlier one, and the total is the starting
@@ -200,9 +239,10 @@ Proved, of any report that's made:
 - The remainder is the change in the files that no entry has, if each item's size is the sum of its
   files. That no two entries share a file is checked on every call.
 - It has no more entries than you asked for.
-- A watched item has exactly one entry, and the total doesn't depend on what's watched.
+- A watched item has exactly one entry. From a given starting folder, watching doesn't change the
+  total.
 
-None of that says that the entries explain the growth well. Only tested:
+None of that says that the entries explain the growth well. These are only tested:
 - The entries are those that the rule above chooses, with the largest change first.
 - The root's report starts at the deepest folder that holds every file, so its total is the root's,
   and the same folders in front of every path change only the paths that it shows.
@@ -216,20 +256,22 @@ None of that says that the entries explain the growth well. Only tested:
 With `--moves`, the program rebuilds the first survey as if the moves had been made, and the proofs
 above hold of the report on that survey. That it's rebuilt correctly is only tested.
 
-Proved: the least that an item has to share to match is worked out as "over half of its size, and at
-least 1 MiB". That every move shares that much is only tested.
+It's proved that the least that an item has to share to match is worked out as "over half of its
+size, and at least 1 MiB". That every move shares that much is only tested.
 
-Checked on every call: that no file, in either survey, is part of two moves, by a check that's proved
-to catch any overlap, and that the moves leave the starting folder's size, and so the total, as it was.
+Two rules are checked on every call. One is that no file, in either survey, is part of two moves,
+and that check is proved to catch any overlap. The other is that the moves leave PATH's size, and so
+the total, as it was.
 
-Also only tested, against a plain version on generated disks: what's gone or new, what two items
-share, which matches are taken and in what order, that `--watch` doesn't change them, and that the
-report is exactly what plain `growth` prints had the moves been made first. So is that a folder that
-moved unchanged is followed among look-alikes, and what's said of a watched item that moved.
+The rest is only tested, against a plain version on generated disks. The tests cover what's gone or
+new, what two items share, which matches are taken and in what order, that `--watch` doesn't change
+them, and that the report is exactly what plain `growth` prints had the moves been made first. They
+also check that a folder that moved unchanged is followed among look-alikes, and what's said of a
+watched item that moved.
 
 ### Order, and getting every file back
 That the listing's order never affects the file, and that every file comes back with its name and
-size, are **only tested** as a whole. These parts are proved:
+size, are only tested as a whole. These parts are proved:
 - A line that the fast reader accepts has the size that its digits say, and the name that follows its
   last slash. A size and a name that are put in one of `pack`'s working records read back unchanged.
 - Names are sorted in groups. Each group is sorted exactly, with its repeats marked, given that no
@@ -239,28 +281,28 @@ size, are **only tested** as a whole. These parts are proved:
   byte at a time gives the right byte for each code.
 
 The fast reader leaves some lines to a slower one, which is only tested. Those include every file of
-10 MB or more, and every name that ends with a dot. Nor are there proofs of dividing names into groups,
-gathering them into folders, or the rest of storing and decoding them, such as the faster table that
-`dump` uses. The tests compare all of those with plain versions on generated disks: however `pack`
-divides its work, it writes the same bytes as a plain packer, or names the same mistake in the
-listing. `ls` and `top` are compared with plain versions too.
+10 MB or more, and every name that ends with a dot. Nor are there proofs of dividing names into
+groups, gathering them into folders, or the rest of storing and decoding them, such as the faster
+table that `dump` uses. The tests compare all of those with plain versions on generated disks:
+however `pack` divides its work, it writes the same bytes as a plain packer, or names the same
+mistake in the listing. `ls` and `top` are compared with plain versions too.
 
-Also only tested: that a listing that stops inside a line is refused, from a file or a pipe, and that
-mixed line endings are refused, whatever the order of the lines.
+It's also only tested that a listing that stops inside a line is refused, from a file or a pipe, and
+that mixed line endings are refused, whatever the order of the lines.
 
 ### Keeping a survey safe
-Proved:
+These are proved:
 - Only `pack` writes files, and without `--force` only by the call that refuses to replace one.
 - With `--force`, the output is looked at again as it's replaced, and that goes ahead just if it's
   missing, is empty or begins as a survey. What another program writes there in the instant between
   the last look and the rename can still be lost.
 
-Checked on every run: the CRC-32 of the whole survey, so that a damaged or incomplete one is refused.
-A report is worked out during that check, and printed only once it has passed. That's no defense
-against forgery: a survey that's altered along with its checksum may give wrong answers. A file that's
-read in place is also checked for a change in its size or time.
+Every run checks the CRC-32 of the whole survey, so that a damaged or incomplete one is refused. A
+report is printed only once that check has passed. That's no defense against forgery: a survey
+that's altered along with its checksum may give wrong answers. A file that's read in place is also
+checked for a change in its size or time.
 
-Tested:
+These are only tested:
 - Every command refuses a damaged survey, and prints none of it.
 - A write into a survey or a listing, between any two of a command's reads, never gives a mix of the
   old file and the new, unless it keeps the file's size and time. A small file is read again, and a
