@@ -83,22 +83,20 @@ fn pack(source: cli.FileOrDash, options: Pack) {
 
   claim never uses io.update except [output.replace_survey]
 
+  out = output.Target { path: options.out.path(), name: options.out.text() }
+
   // `save_new` would refuse too, but only after the whole disk had been listed.
-  if not options.force { output.check_missing(options.out) }
+  if not options.force { output.check_missing(out) }
   opened: io.File? = if source.path() is some(path) { io.open(path) } else { io.open_stdin() }
-  if opened is some(file) { output.check_differs(options.out, file) }
-  if options.force { output.check_replaceable(options.out) }
+  if opened is some(file) { output.check_differs(out, file) }
+  if options.force { output.check_replaceable(out) }
 
   (gathered, names) =
     tree.build(input.read_listing(opened, line_ending(options.null), usual_tuning()))
   (files, total) = (gathered.file_count, gathered.total)
   if files == 0 { fail refusals.NoFiles {} }
   bytes = packing.encode(gathered, names)
-  if options.force {
-    output.replace_survey(options.out, bytes)
-  } else {
-    output.save_new(options.out, bytes)
-  }
+  if options.force { output.replace_survey(out, bytes) } else { output.save_new(out, bytes) }
 
   io.print_error(
     "Recorded {display.count(files, "file")} ({display.rounded(total)})"
